@@ -1,0 +1,16 @@
+# Notes
+
+## Open questions about the spec
+- **Which of two mutations on one branch is later?** The spec gives mutations no dates. At one position, a mutation on a lower branch is later than one above it, and on the same branch the one that was added last is later.
+- **What is a pair's distance to a common ancestor?** We take their most recent common ancestor, and the time back to it, as the mean of the two animals' own times. Each position of the chromosome counts equally, so a tree counts by its length.
+- **What if a pair has no common ancestor on some stretch?** That stretch is left out of their average, and the length that was counted is reported beside it. With no such length there's no average.
+- **How are the two orders packed?** The links are kept in their order of arrival, so that order needs only a packed offset for each tree. The order of departure is a packed list of link numbers, with offsets of its own.
+
+## Rules that must always hold
+1. The tree at a position is the one that I gave, whether the cursor arrived from the left, from the right or by jumping.
+2. An animal carries a mutation exactly when it descends from that branch and no later mutation there replaced it.
+3. A pair's average distance is the exact average over the trees, each counted by its length.
+4. Each parent link is stored once with its whole span, and a cursor changes only the links that differ.
+5. Input that isn't a family tree is refused: nobody has two parents at one position, or is their own ancestor.
+
+## Other rules

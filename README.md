@@ -1,0 +1,2 @@
+# ancestry
+The family trees along a chromosome, stored as a succinct tree sequence. NOTES.md has its rules.
