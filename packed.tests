@@ -1,0 +1,33 @@
+fn Packed.list(self) -> List<Int> { List.filled_by(@size, index => @at(index)) }
+
+test "the layout, worked by hand" {
+  packed = Packed.of([6, 1, 4])
+  expect packed.width == 3
+  expect packed.bytes[..2] == [0b00_001_110, 0b1]
+}
+
+test "numbers are read back as they were given" (numbers: List<Natural>) {
+  given = numbers.map(number => Int(number))
+  expect Packed.of(given).list() == given
+}
+
+// Generated lists seldom need one particular width, or put full numbers beside empty ones.
+test "every width, at every offset in a byte" {
+  for bits in 0..=63 {
+    largest = Int((u64(1) << bits) - 1)
+    for size in 0..=25 {
+      given = List.filled_by(size, index => [largest, 0, largest / 3][index % 3])
+      expect Packed.of(given).list() == given
+      expect Packed.of(List.filled(size, largest)).list() == List.filled(size, largest)
+    }
+  }
+}
+
+test "a number takes no more bits than the largest needs" {
+  expect Packed.filled_by(8000, 1023, index => index % 1024).byte_size() == 10_000 + 8
+}
+
+test "a search counts the numbers that pass" (numbers: List<u8>, limit: u8) {
+  packed = Packed.of(numbers.sorted().map(number => Int(number)))
+  expect packed.partition_point(number => number < limit) == numbers.count(number => number < limit)
+}
