@@ -1,0 +1,65 @@
+import random
+
+// The table doesn't care whether its links make trees. Most are short, and a few are long.
+fn random_links(edit rng: random.Rng, count: Size, length: Int) -> List<Link> {
+  links = List.filled_by(count, _ => {
+    left = rng.below(length)
+    longest = if rng.chance(0.05) { length - left } else { min(3, length - left) }
+    right = left + 1 + rng.below(longest)
+    Link { child: Node(rng.below(9)), parent: Node(rng.below(9)), left, right }
+  })
+
+  links.sorted_by(link => link.left)
+}
+
+fn covers(link: Link, position: Int) -> Bool { link.left <= position < link.right }
+
+fn numbers_where(links: [Link], passes: fn(Link) -> Bool) -> List<Int> {
+  List.filled_by(links.size, number => number).filter(number => passes(links[number]))
+}
+
+fn expect_difference(table: LinkTable, links: [Link], here: Int, there: Int) {
+  var found = List<Int>()
+  table.each_only_in(table.tree_at(here), table.tree_at(there), link => found.push(link))
+  expect found.sorted()
+    == numbers_where(links, link => covers(link, here) and not covers(link, there))
+}
+
+test "a tree starts wherever a link arrives or departs" {
+  links = [
+    Link { child: 0, parent: 2, left: 5, right: 30 },
+    Link { child: 1, parent: 2, left: 10, right: 20 },
+  ]
+
+  table = LinkTable.of(links, 40, 3)
+  expect List.filled_by(table.tree_count() + 1, tree => table.boundary(tree))
+    == [0, 5, 10, 20, 30, 40]
+  expect [0, 4, 5, 19, 20, 39].map(position => table.tree_at(position)) == [0, 0, 1, 2, 3, 4]
+}
+
+test "the links are read back as they were given" (seed: Int, count: u8) {
+  var rng = random.new(seed)
+  links = random_links(edit rng, count, 50)
+  expect LinkTable.of(links, 50, 9).list() == links
+}
+
+test "it visits just the links of a tree, or those that another lacks" (seed: Int, count: u8) {
+  var rng = random.new(seed)
+  links = random_links(edit rng, count % 40, 12)
+  table = LinkTable.of(links, 12, 9)
+  for here in 0..12 {
+    var found = List<Int>()
+    table.each_in(table.tree_at(here), link => found.push(link))
+    expect found == numbers_where(links, link => covers(link, here))
+    for there in 0..12 { expect_difference(table, links, here, there) }
+  }
+}
+
+test "trees that are thousands of links apart differ by just the right ones" {
+  var rng = random.new(1)
+  links = random_links(edit rng, 5000, 2000)
+  table = LinkTable.of(links, 2000, 9)
+  for _ in 0..60 {
+    expect_difference(table, links, rng.below(2000), rng.below(2000))
+  }
+}
