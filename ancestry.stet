@@ -1,3 +1,56 @@
 // The family trees along a chromosome, stored as a succinct tree sequence.
+//
+// Neighboring trees share most of their parent links, so each link is stored once, with the stretch
+// of chromosome that it covers. Give the trees to a Builder, and ask the Ancestry that it makes.
 
 pub module
+
+import ./builder
+import ./link_table { LinkTable }
+import ./packed { Packed }
+
+pub type Builder = builder.Builder
+pub type Link = link_table.Link
+pub type Node = link_table.Node
+pub type Refusal = builder.Refusal
+
+// The trees of one chromosome. Its methods require nodes that came from its own Builder.
+pub type Ancestry {
+  // Positions run from 0 up to but not including this.
+  pub readonly length: Int,
+
+  // The nodes that were added as animals, in rising order.
+  pub readonly animals: List<Node>,
+  ages: Packed,
+  internal readonly table: LinkTable,
+}
+
+internal fn Ancestry.of(
+  length: Int,
+  take animals: List<Node>,
+  ages: [Int],
+  links: [Link],
+) -> Ancestry {
+  Ancestry { length, animals, ages: Packed.of(ages), table: LinkTable.of(links, length, ages.size) }
+}
+
+pub fn Ancestry.node_count(self) -> Size { @ages.size }
+
+pub fn Ancestry.link_count(self) -> Size { @table.size() }
+
+// Neighboring stretches that have the same links count as one tree.
+pub fn Ancestry.tree_count(self) -> Size { @table.tree_count() }
+
+pub fn Ancestry.age(self, node: Node) -> Int {
+  require Int(node) < @node_count()
+
+  @ages.at(Int(node))
+}
+
+// Returns every link with its whole span, in order of their left ends.
+pub fn Ancestry.links(self) -> List<Link> { @table.list() }
+
+// Returns about how much memory it takes.
+pub fn Ancestry.byte_size(self) -> Size {
+  4 * @animals.size + @ages.byte_size() + @table.byte_size()
+}

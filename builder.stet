@@ -1,0 +1,158 @@
+// Collects nodes and links, and refuses any that can't be part of a family tree.
+
+import ./ancestry { Ancestry }
+import ./link_table { Link, Node }
+
+// Nodes are numbered in 32 bits, and the last number is kept to mean "nobody".
+const max_nodes = 0xffff_ffff
+
+pub type Refusal =
+  | empty_chromosome
+  | negative_age(Int)
+  | too_many_nodes
+  | unknown_node(Node)
+  | bad_span(Int, Int)
+  | parent_not_older(Link)
+  // Holds the child, and a position at which it has both.
+  | two_parents(Node, Int)
+
+Refusal is Shown {
+  fn text(self) -> Text {
+    match self {
+      :empty_chromosome => "a chromosome needs a length of at least 1"
+      :negative_age(age) => "the age {age} is negative"
+      :too_many_nodes => "there can be at most {max_nodes} nodes"
+      :unknown_node(node) => "node {node} hasn't been added"
+      :bad_span(left, right) => "the span {left}..{right} is empty or leaves the chromosome"
+      :parent_not_older(link) => "node {link.parent} isn't older than its child, node {link.child}"
+      :two_parents(child, position) => "node {child} has two parents at position {position}"
+    }
+  }
+}
+
+pub type Builder {
+  length: Int,
+  ages: List<Int> = [],
+  animals: List<Node> = [],
+  links: List<Link> = [],
+
+  // For each node, where `links` has the last link that it was the child of. Lengthening that link
+  // keeps a long series of whole trees from taking the memory of all their copies.
+  latest_links: List<Size?> = [],
+}
+  claim every link in @links { is_sound(link, @ages, @length) }
+
+// Starts a chromosome whose positions are `0..length`.
+pub fn Builder.new(length: Int) -> Builder fails Refusal {
+  if length < 1 { fail :empty_chromosome }
+  Builder { length }
+}
+
+// Adds one of the animals under study. Its age is how long ago it was born, in a unit of your
+// choice such as generations, so 0 suits a living one. An animal may be another's ancestor.
+pub fn Builder.add_animal(edit self, age: Int = 0) -> Node fails Refusal {
+  node = @add_ancestor(age)
+  @animals.push(node)
+  node
+}
+
+// Adds a node that's only there to join others.
+pub fn Builder.add_ancestor(edit self, age: Int) -> Node fails Refusal {
+  if age < 0 { fail :negative_age(age) }
+  if @ages.size >= max_nodes { fail :too_many_nodes }
+  @ages.push(age)
+  @latest_links.push(none)
+  Node(@ages.size - 1)
+}
+
+// Adds a link. Links may come in any order, and may repeat or overlap if they agree.
+pub fn Builder.add_link(edit self, link: Link) fails Refusal {
+  claim succeeds == is_sound(link, old @ages, old @length)
+  claim if fails { identical(self, old self) }
+
+  @check_link(link)
+  @store(link)
+}
+
+// Adds the tree for the positions `left..right`, as a (child, parent) pair for each of its links.
+pub fn Builder.add_tree(edit self, left: Int, right: Int, pairs: [(Node, Node)]) fails Refusal {
+  claim succeeds
+    == (0 <= left < right <= old @length and every pair in pairs {
+      is_sound(Link { child: pair.0, parent: pair.1, left, right }, old @ages, old @length)
+    })
+
+  claim if fails { identical(self, old self) }
+
+  @check_span(left, right)
+  for (child, parent) in pairs { @check_link(Link { child, parent, left, right }) }
+  for (child, parent) in pairs { @store(Link { child, parent, left, right }) }
+}
+
+// Packs all that was added. It fails if a child was given two parents at one position.
+pub fn Builder.finish(take self) -> Ancestry fails Refusal {
+  Builder { length, ages, animals, links, .. } = take self
+  Ancestry.of(length, animals, ages, joined(links, ages.size))
+}
+
+fn Builder.check_node(self, node: Node) fails Refusal {
+  if Int(node) >= @ages.size { fail :unknown_node(node) }
+}
+
+fn Builder.check_span(self, left: Int, right: Int) fails Refusal {
+  if not 0 <= left < right <= @length { fail :bad_span(left, right) }
+}
+
+fn Builder.check_link(self, link: Link) fails Refusal {
+  @check_node(link.child)
+  @check_node(link.parent)
+  @check_span(link.left, link.right)
+  if @ages[Int(link.parent)] <= @ages[Int(link.child)] { fail :parent_not_older(link) }
+}
+
+fn Builder.store(edit self, link: Link) {
+  proved require is_sound(link, @ages, @length)
+
+  edit latest = @latest_links[Int(link.child)]
+  if latest is some(at) and @links[at].parent == link.parent and @links[at].right == link.left {
+    @links[at].right = link.right
+  } else {
+    latest = @links.size
+    @links.push(link)
+  }
+}
+
+// Sorts links by their left ends, and makes one of any that touch and have the same two nodes.
+fn joined(take links: List<Link>, node_count: Size) -> List<Link> fails Refusal {
+  if not links.is_sorted_by(link => link.left) { links.sort_by_int(link => link.left) }
+
+  // The links that are kept move to the front of the list.
+  var latest_links = List<Size?>.filled(node_count, none), kept: Size = 0
+  for index in 0..links.size {
+    link = links[index]
+    edit latest = latest_links[Int(link.child)]
+    if latest is some(at) and link.left <= links[at].right {
+      if links[at].parent == link.parent {
+        links[at].right = max(links[at].right, link.right)
+        continue
+      }
+
+      if link.left < links[at].right { fail :two_parents(link.child, link.left) }
+    }
+
+    latest = kept
+    links[kept] = link
+    kept += 1
+  }
+
+  links.truncate(kept)
+  links
+}
+
+// A link joins two known nodes on a real stretch of the chromosome. Its parent is older than its
+// child, which is why no chain of links can lead back to where it began.
+spec fn is_sound(link: Link, ages: [Int], length: Int) -> Bool {
+  Int(link.child) < ages.size
+    and Int(link.parent) < ages.size
+    and ages[Int(link.child)] < ages[Int(link.parent)]
+    and 0 <= link.left < link.right <= length
+}
