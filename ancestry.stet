@@ -6,12 +6,15 @@
 pub module
 
 import ./builder
+import ./cursor
 import ./link_table { LinkTable }
 import ./packed { Packed }
 
 pub type Builder = builder.Builder
+pub type Cursor = cursor.Cursor
 pub type Link = link_table.Link
 pub type Node = link_table.Node
+pub type OffChromosome = cursor.OffChromosome
 pub type Refusal = builder.Refusal
 
 // The trees of one chromosome. Its methods require nodes that came from its own Builder.
@@ -45,6 +48,20 @@ pub fn Ancestry.age(self, node: Node) -> Int {
   require Int(node) < @node_count()
 
   @ages.at(Int(node))
+}
+
+// Returns a cursor on the leftmost tree. Moving a cursor is much cheaper than making another.
+pub fn Ancestry.first_tree(self) -> Cursor { Cursor.at_tree(self, 0) }
+
+pub fn Ancestry.last_tree(self) -> Cursor { Cursor.at_tree(self, @tree_count() - 1) }
+
+pub fn Ancestry.tree_at(self, position: Int) -> Cursor fails OffChromosome {
+  Cursor.at_tree(self, @tree_index(position))
+}
+
+internal fn Ancestry.tree_index(self, position: Int) -> Size fails OffChromosome {
+  if not 0 <= position < @length { fail OffChromosome { position } }
+  @table.tree_at(position)
 }
 
 // Returns every link with its whole span, in order of their left ends.

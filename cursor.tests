@@ -1,0 +1,98 @@
+import random
+import ./plain { Plain }
+
+fn expect_tree(cursor: Cursor, plain: Plain, position: Int) {
+  tree = plain.trees[position]
+  expect cursor.left() <= position < cursor.right()
+  expect plain.nodes().map(node => cursor.parent(node)) == tree
+  expect cursor.pairs() == plain.pairs(position)
+  for node in plain.nodes() {
+    expect cursor.children(node) == plain.nodes().filter(child => tree[Int(child)] == node)
+  }
+}
+
+test "the tree is the one that was given, from the left, the right or anywhere" (seed: Int) {
+  var rng = random.new(seed)
+  plain = Plain.random(edit rng, 1 + rng.below(9), 1 + rng.below(10))
+  ancestry = plain.build(edit rng)
+
+  var rightward = ancestry.first_tree(), leftward = ancestry.last_tree()
+  for position in 0..ancestry.length {
+    if position == rightward.right() { expect rightward.next() }
+    expect_tree(rightward, plain, position)
+  }
+
+  for position in reverse 0..ancestry.length {
+    if position < leftward.left() { expect leftward.previous() }
+    expect_tree(leftward, plain, position)
+  }
+
+  expect not rightward.next() and not leftward.previous()
+  expect_tree(rightward, plain, ancestry.length - 1)
+  expect_tree(leftward, plain, 0)
+
+  for start in 0..ancestry.length {
+    for position in 0..ancestry.length {
+      var cursor = ancestry.tree_at(start)
+      cursor.seek(position)
+      expect_tree(cursor, plain, position)
+    }
+  }
+}
+
+test "a long walk of steps and jumps stays on the trees that were given" {
+  var rng = random.new(1)
+  plain = Plain.random(edit rng, 20, 3000)
+  ancestry = plain.build(edit rng)
+  var cursor = ancestry.first_tree()
+  for _ in 0..1000 {
+    match rng.below(3) {
+      0 => _ = cursor.next()
+      1 => _ = cursor.previous()
+      else => cursor.seek(rng.below(3000))
+    }
+
+    expect_tree(cursor, plain, cursor.left())
+  }
+}
+
+test "trees and links are counted once for each unbroken run" (seed: Int) {
+  var rng = random.new(seed)
+  plain = Plain.random(edit rng, rng.below(10), 1 + rng.below(30))
+  var trees = 1, links = plain.pairs(0).size
+  for position in 1..plain.trees.size {
+    if plain.trees[position] != plain.trees[position - 1] { trees += 1 }
+    links += plain.pairs(position).count(pair => not plain.pairs(position - 1).has(pair))
+  }
+
+  ancestry = plain.build(edit rng)
+  expect ancestry.tree_count() == trees and ancestry.link_count() == links
+}
+
+test "roots and common ancestors are those of the plain tree" (seed: Int) {
+  var rng = random.new(seed)
+  plain = Plain.random(edit rng, rng.below(14), 3)
+  ancestry = plain.build(edit rng)
+  var cursor = ancestry.last_tree()
+  cursor.seek(1)
+
+  oldest = plain.animals.filter_map(animal => plain.lineage(1, animal).last())
+  expect cursor.roots() == plain.nodes().filter(node => oldest.has(node))
+  for a in plain.nodes() {
+    for b in plain.nodes() {
+      expect cursor.common_ancestor(a, b) == plain.common_ancestor(1, a, b)
+    }
+  }
+}
+
+test "a position off the chromosome is refused, and the cursor stays" {
+  var rng = random.new(1)
+  plain = Plain.random(edit rng, 8, 10)
+  ancestry = plain.build(edit rng)
+  var cursor = ancestry.tree_at(5)
+  for position in [Int.min_value(), -1, 10, Int.max_value()] {
+    expect ancestry.tree_at(position) fails OffChromosome { position }
+    expect cursor.seek(position) fails OffChromosome { position }
+    expect_tree(cursor, plain, 5)
+  }
+}

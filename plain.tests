@@ -1,0 +1,78 @@
+// The slow and obvious version that the tests compare with. It keeps a whole tree for every
+// position, and uses the package only to build the Ancestry that's being tested.
+
+import random
+import ./ancestry { Ancestry, Builder, Link, Node }
+
+pub data Plain {
+  ages: List<Int>,
+  animals: List<Node>,
+
+  // The parent of each node, at each position.
+  trees: List<List<Node?>>,
+}
+
+// The trees are untidy on purpose. They have tied ages, animals that are ancestors, ancestors of
+// nobody, several roots, and any number of children to a parent.
+pub fn Plain.random(edit rng: random.Rng, node_count: Size, length: Size) -> Plain {
+  ages = List.filled_by(node_count, _ => if rng.chance(0.3) { 0 } else { rng.below(node_count) })
+  nodes = List.filled_by(node_count, index => Node(index))
+  animals = nodes.filter(node => rng.chance(if ages[Int(node)] == 0 { 0.9 } else { 0.3 }))
+  orphan_chance = [0.0, 0.1, 0.4][rng.below(3)]
+
+  var parents = List<Node?>.filled(node_count, none), trees = List<List<Node?>>()
+  for position in 0..length {
+    change_chance = if position == 0 or rng.chance(0.02) { 1.0 } else { F64(rng.below(3)) * 0.1 }
+    for child in 0..node_count {
+      if not rng.chance(change_chance) { continue }
+      older = nodes.filter(node => ages[Int(node)] > ages[child]).sorted_by(node => ages[Int(node)])
+      candidates = older.first_items(if rng.chance(0.7) { 3 } else { node_count })
+      parents[child] = if rng.chance(orphan_chance) { none } else { rng.choice(candidates) }
+    }
+
+    trees.push(parents)
+  }
+
+  Plain { ages, animals, trees }
+}
+
+pub fn Plain.nodes(self) -> List<Node> { List.filled_by(@ages.size, index => Node(index)) }
+
+pub fn Plain.pairs(self, position: Int) -> List<(Node, Node)> {
+  @nodes().filter_map(child => @trees[position][Int(child)].map(parent => (child, parent)))
+}
+
+// Returns a node and then its ancestors, oldest last.
+pub fn Plain.lineage(self, position: Int, node: Node) -> List<Node> {
+  var lineage: List<Node> = [node]
+  while @trees[position][Int(lineage[lineage.size - 1])] is some(parent) { lineage.push(parent) }
+  lineage
+}
+
+pub fn Plain.common_ancestor(self, position: Int, a: Node, b: Node) -> Node? {
+  of_b = @lineage(position, b)
+  @lineage(position, a).filter(node => of_b.has(node)).first()
+}
+
+// Gives the trees to a Builder, either whole and in order, or as shuffled links.
+pub fn Plain.build(self, edit rng: random.Rng) -> Ancestry {
+  var builder = Builder(@trees.size), links = List<Link>()
+  for node in @nodes() {
+    age = @ages[Int(node)]
+    _ = if @animals.has(node) { builder.add_animal(age) } else { builder.add_ancestor(age) }
+  }
+
+  as_trees = rng.chance(0.5)
+  for left in 0..@trees.size {
+    if as_trees {
+      builder.add_tree(left, left + 1, @pairs(left))
+    } else {
+      links.append(@pairs(left)
+        .map(((child, parent)) => Link { child, parent, left, right: left + 1 }))
+    }
+  }
+
+  rng.shuffle(edit links)
+  for link in links { builder.add_link(link) }
+  builder.finish()
+}
