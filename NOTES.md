@@ -14,3 +14,4 @@
 5. Input that isn't a family tree is refused: nobody has two parents at one position, or is their own ancestor.
 
 ## Other rules
+- A mutation on a root is inherited by all below it, and one on a node with no animal at or below it has no carriers. Neither is refused.

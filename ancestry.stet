@@ -8,16 +8,19 @@ pub module
 import ./builder
 import ./cursor
 import ./link_table { LinkTable }
+import ./mutation_table { MutationTable }
 import ./packed { Packed }
 
 pub type Builder = builder.Builder
 pub type Cursor = cursor.Cursor
 pub type Link = link_table.Link
+pub type Mutation = mutation_table.Mutation
 pub type Node = link_table.Node
 pub type OffChromosome = cursor.OffChromosome
+pub type Place = mutation_table.Place
 pub type Refusal = builder.Refusal
 
-// The trees of one chromosome. Its methods require nodes that came from its own Builder.
+// The trees of one chromosome. Its methods require nodes and mutations from its own Builder.
 pub type Ancestry {
   // Positions run from 0 up to but not including this.
   pub readonly length: Int,
@@ -25,7 +28,9 @@ pub type Ancestry {
   // The nodes that were added as animals, in rising order.
   pub readonly animals: List<Node>,
   ages: Packed,
+  animal_flags: Packed,
   internal readonly table: LinkTable,
+  internal readonly mutations: MutationTable,
 }
 
 internal fn Ancestry.of(
@@ -33,13 +38,25 @@ internal fn Ancestry.of(
   take animals: List<Node>,
   ages: [Int],
   links: [Link],
+  places: [Place],
 ) -> Ancestry {
-  Ancestry { length, animals, ages: Packed.of(ages), table: LinkTable.of(links, length, ages.size) }
+  var flags = List.filled(ages.size, false)
+  for animal in animals { flags[Int(animal)] = true }
+  Ancestry {
+    length,
+    animals,
+    ages: Packed.of(ages),
+    animal_flags: Packed.filled_by(flags.size, 1, node => Int(flags[node])),
+    table: LinkTable.of(links, length, ages.size),
+    mutations: MutationTable.of(places, ages.size),
+  }
 }
 
 pub fn Ancestry.node_count(self) -> Size { @ages.size }
 
 pub fn Ancestry.link_count(self) -> Size { @table.size() }
+
+pub fn Ancestry.mutation_count(self) -> Size { @mutations.size() }
 
 // Neighboring stretches that have the same links count as one tree.
 pub fn Ancestry.tree_count(self) -> Size { @table.tree_count() }
@@ -48,6 +65,24 @@ pub fn Ancestry.age(self, node: Node) -> Int {
   require Int(node) < @node_count()
 
   @ages.at(Int(node))
+}
+
+pub fn Ancestry.is_animal(self, node: Node) -> Bool {
+  require Int(node) < @node_count()
+
+  @animal_flags.at(Int(node)) == 1
+}
+
+pub fn Ancestry.place(self, mutation: Mutation) -> Place {
+  require 0 <= Int(mutation) < @mutation_count()
+
+  @mutations.place(mutation)
+}
+
+// Returns the animals that carry a mutation. To ask about many, `Cursor.carriers` is much faster.
+pub fn Ancestry.carriers(self, mutation: Mutation) -> List<Node> {
+  var cursor = Cursor.at_tree(self, @table.tree_at(@place(mutation).position))
+  cursor.carriers(mutation)
 }
 
 // Returns a cursor on the leftmost tree. Moving a cursor is much cheaper than making another.
@@ -69,5 +104,9 @@ pub fn Ancestry.links(self) -> List<Link> { @table.list() }
 
 // Returns about how much memory it takes.
 pub fn Ancestry.byte_size(self) -> Size {
-  4 * @animals.size + @ages.byte_size() + @table.byte_size()
+  4 * @animals.size
+    + @ages.byte_size()
+    + @animal_flags.byte_size()
+    + @table.byte_size()
+    + @mutations.byte_size()
 }

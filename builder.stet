@@ -1,9 +1,10 @@
-// Collects nodes and links, and refuses any that can't be part of a family tree.
+// Collects nodes, links and mutations, and refuses any that can't be part of a family tree.
 
 import ./ancestry { Ancestry }
 import ./link_table { Link, Node }
+import ./mutation_table { Mutation, Place }
 
-// Nodes are numbered in 32 bits, and the last number is kept to mean "nobody".
+// Nodes are numbered in 32 bits, and one number is kept to mean "nobody".
 const max_nodes = 0xffff_ffff
 
 pub type Refusal =
@@ -11,6 +12,7 @@ pub type Refusal =
   | negative_age(Int)
   | too_many_nodes
   | unknown_node(Node)
+  | bad_position(Int)
   | bad_span(Int, Int)
   | parent_not_older(Link)
   // Holds the child, and a position at which it has both.
@@ -23,6 +25,7 @@ Refusal is Shown {
       :negative_age(age) => "the age {age} is negative"
       :too_many_nodes => "there can be at most {max_nodes} nodes"
       :unknown_node(node) => "node {node} hasn't been added"
+      :bad_position(position) => "position {position} isn't on the chromosome"
       :bad_span(left, right) => "the span {left}..{right} is empty or leaves the chromosome"
       :parent_not_older(link) => "node {link.parent} isn't older than its child, node {link.child}"
       :two_parents(child, position) => "node {child} has two parents at position {position}"
@@ -35,6 +38,7 @@ pub type Builder {
   ages: List<Int> = [],
   animals: List<Node> = [],
   links: List<Link> = [],
+  places: List<Place> = [],
 
   // For each node, where `links` has the last link that it was the child of. Lengthening that link
   // keeps a long series of whole trees from taking the memory of all their copies.
@@ -88,10 +92,22 @@ pub fn Builder.add_tree(edit self, left: Int, right: Int, pairs: [(Node, Node)])
   for (child, parent) in pairs { @store(Link { child, parent, left, right }) }
 }
 
+// Adds a mutation on the branch that leads down to a node. If one branch has several at the same
+// position, add them oldest first. Otherwise their order doesn't matter.
+pub fn Builder.add_mutation(edit self, position: Int, node: Node) -> Mutation fails Refusal {
+  claim succeeds == (0 <= position < old @length and Int(node) < old @ages.size)
+  claim if fails { identical(self, old self) }
+
+  @check_node(node)
+  if not 0 <= position < @length { fail :bad_position(position) }
+  @places.push(Place { position, node })
+  Mutation(@places.size - 1)
+}
+
 // Packs all that was added. It fails if a child was given two parents at one position.
 pub fn Builder.finish(take self) -> Ancestry fails Refusal {
-  Builder { length, ages, animals, links, .. } = take self
-  Ancestry.of(length, animals, ages, joined(links, ages.size))
+  Builder { length, ages, animals, links, places, .. } = take self
+  Ancestry.of(length, animals, ages, joined(links, ages.size), places)
 }
 
 fn Builder.check_node(self, node: Node) fails Refusal {

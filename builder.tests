@@ -42,8 +42,13 @@ test "impossible input is refused, and leaves nothing behind" {
   expect builder.add_tree(0, 9, [(2, 2)]) fails :parent_not_older(_)
   expect builder.add_tree(0, 9, [(0, 1)]) fails :parent_not_older(_)
   expect builder.add_tree(0, 9, [(2, 3), (3, 2)]) fails :parent_not_older(_)
+  expect builder.add_mutation(0, 4) fails :unknown_node(4)
+  for position in [-1, 100] {
+    expect builder.add_mutation(position, 0) fails :bad_position(_)
+  }
 
   ancestry = builder.finish()
+  expect ancestry.mutation_count() == 0
   expect ancestry.link_count() == 0 and ancestry.node_count() == 4 and ancestry.animals.size == 2
 }
 

@@ -3,6 +3,7 @@
 import ./ancestry { Ancestry }
 import ./forest { Forest }
 import ./link_table { Node }
+import ./mutation_table { Mutation }
 
 pub data OffChromosome { position: Int }
 
@@ -42,8 +43,10 @@ pub fn Cursor.previous(edit self) -> Bool {
 
 // Jumps to the tree at a position, without passing through the trees in between.
 pub fn Cursor.seek(edit self, position: Int) fails OffChromosome {
-  if not @left() <= position < @right() { @move_to(@ancestry.tree_index(position)) }
+  if not @covers(position) { @move_to(@ancestry.tree_index(position)) }
 }
+
+fn Cursor.covers(self, position: Int) -> Bool { @left() <= position < @right() }
 
 fn Cursor.move_to(edit self, target: Size) {
   table = @ancestry.table
@@ -111,4 +114,26 @@ pub fn Cursor.common_ancestor(self, a: Node, b: Node) -> Node? {
   }
 
   one
+}
+
+// Returns the mutations on this tree's stretch, sorted by position, then node, then number.
+pub fn Cursor.mutations(self) -> List<Mutation> { @ancestry.mutations.between(@left(), @right()) }
+
+// Moves to a mutation's tree, and returns the animals that carry it. Those are the ones at or below
+// its node that didn't inherit a later mutation at the same position.
+pub fn Cursor.carriers(edit self, mutation: Mutation) -> List<Node> {
+  ancestry = @ancestry
+  place = ancestry.place(mutation)
+  if not @covers(place.position) { @move_to(ancestry.table.tree_at(place.position)) }
+
+  is_alone = ancestry.mutations.is_alone(mutation)
+  var carriers = List<Node>()
+  @forest.descend(place.node, node => {
+    if not is_alone and ancestry.mutations.is_replaced_at(mutation, node) { return false }
+    if ancestry.is_animal(node) { carriers.push(node) }
+    true
+  })
+
+  carriers.sort_by_int(node => Int(node))
+  carriers
 }

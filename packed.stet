@@ -47,7 +47,17 @@ internal inline fn Packed.at(self, index: Int) -> Natural {
 
 // Returns how many numbers pass the test. All that do have to come before all that don't.
 internal fn Packed.partition_point(self, passes: fn(Int) -> Bool) -> Size {
-  var low: Size = 0, high = @size
+  @partition_point_in(0, @size, passes)
+}
+
+// Returns the first index in `start..end` whose number doesn't pass, or else `end`.
+internal fn Packed.partition_point_in(
+  self,
+  start: Size,
+  end: Size,
+  passes: fn(Int) -> Bool,
+) -> Size {
+  var low = start, high = end
   while low < high {
     middle = low + (high - low) / 2
     if passes(@at(middle)) { low = middle + 1 } else { high = middle }

@@ -2,7 +2,7 @@
 // position, and uses the package only to build the Ancestry that's being tested.
 
 import random
-import ./ancestry { Ancestry, Builder, Link, Node }
+import ./ancestry { Ancestry, Builder, Link, Mutation, Node, Place }
 
 pub data Plain {
   ages: List<Int>,
@@ -10,6 +10,7 @@ pub data Plain {
 
   // The parent of each node, at each position.
   trees: List<List<Node?>>,
+  places: List<Place> = [],
 }
 
 // The trees are untidy on purpose. They have tied ages, animals that are ancestors, ancestors of
@@ -54,6 +55,19 @@ pub fn Plain.common_ancestor(self, position: Int, a: Node, b: Node) -> Node? {
   @lineage(position, a).filter(node => of_b.has(node)).first()
 }
 
+// Follows an animal's inheritance down from its oldest ancestor. Each mutation on the way replaces
+// the one before it.
+pub fn Plain.inherited(self, position: Int, animal: Node) -> Mutation? {
+  var carried: Mutation? = none
+  for node in reverse @lineage(position, animal) {
+    for number, place in @places {
+      if place.position == position and place.node == node { carried = Mutation(number) }
+    }
+  }
+
+  carried
+}
+
 // Gives the trees to a Builder, either whole and in order, or as shuffled links.
 pub fn Plain.build(self, edit rng: random.Rng) -> Ancestry {
   var builder = Builder(@trees.size), links = List<Link>()
@@ -74,5 +88,6 @@ pub fn Plain.build(self, edit rng: random.Rng) -> Ancestry {
 
   rng.shuffle(edit links)
   for link in links { builder.add_link(link) }
+  for place in @places { _ = builder.add_mutation(place.position, place.node) }
   builder.finish()
 }

@@ -1,0 +1,89 @@
+import random
+import ./ancestry { Builder }
+import ./plain { Plain }
+
+// Animals 0 and 1 are under node 4, which is under node 5 with animal 2. Animal 3 has no parent.
+// From position 50 on, animal 1 is directly under node 5.
+fn small_family() -> Builder {
+  var builder = Builder(100)
+  for _ in 0..4 { _ = builder.add_animal() }
+  for age in [10, 20] { _ = builder.add_ancestor(age) }
+  builder.add_tree(0, 50, [(0, 4), (1, 4), (2, 5), (4, 5)])
+  builder.add_tree(50, 100, [(0, 4), (1, 5), (2, 5), (4, 5)])
+  builder
+}
+
+test "the same branch has different carriers on either side of a boundary" {
+  var builder = small_family()
+  before = builder.add_mutation(49, 4)
+  after = builder.add_mutation(50, 4)
+  ancestry = builder.finish()
+  expect ancestry.carriers(before) == [0, 1] and ancestry.carriers(after) == [0]
+}
+
+test "a mutation is replaced by a lower one, but only at its own position" {
+  var builder = small_family()
+  lower = builder.add_mutation(7, 1)
+  upper = builder.add_mutation(7, 5)
+  beside = builder.add_mutation(8, 4)
+  ancestry = builder.finish()
+  expect ancestry.carriers(upper) == [0, 2] and ancestry.carriers(lower) == [1]
+  expect ancestry.carriers(beside) == [0, 1]
+}
+
+test "on one branch, the mutation that was added last replaces the others" {
+  var builder = small_family()
+  mutations = List.filled_by(3, _ => builder.add_mutation(7, 4))
+  ancestry = builder.finish()
+  expect mutations.map(mutation => ancestry.carriers(mutation)) == [[], [], [0, 1]]
+}
+
+// There are few positions, so that mutations often share a site or a branch.
+fn mutated(edit rng: random.Rng) -> Plain {
+  var plain = Plain.random(edit rng, 1 + rng.below(12), 1 + rng.below(5))
+  plain.places = List.filled_by(rng.below(25), _ => {
+    Place { position: rng.below(plain.trees.size), node: Node(rng.below(plain.ages.size)) }
+  })
+
+  plain
+}
+
+test "the carriers are the animals that inherit the mutation" (seed: Int) {
+  var rng = random.new(seed)
+  plain = mutated(edit rng)
+  ancestry = plain.build(edit rng)
+  var cursor = ancestry.first_tree()
+  for number, place in plain.places {
+    mutation = Mutation(number)
+    expected = plain.animals.filter(animal => plain.inherited(place.position, animal) == mutation)
+    expect ancestry.place(mutation) == place
+    expect ancestry.carriers(mutation) == expected
+    expect cursor.carriers(mutation) == expected
+  }
+}
+
+test "no animal carries two mutations at one position" (seed: Int) {
+  var rng = random.new(seed)
+  plain = mutated(edit rng)
+  ancestry = plain.build(edit rng)
+  var carried = Set<(Node, Int)>()
+  for number, place in plain.places {
+    for animal in ancestry.carriers(Mutation(number)) {
+      expect carried.add((animal, place.position))
+    }
+  }
+}
+
+test "each tree lists the mutations of its own stretch" (seed: Int) {
+  var rng = random.new(seed)
+  plain = mutated(edit rng)
+  ancestry = plain.build(edit rng)
+  in_order = List
+    .filled_by(plain.places.size, number => (plain.places[number], number))
+    .sorted_by(((place, number)) => (place.position, place.node, number))
+  for position in 0..ancestry.length {
+    cursor = ancestry.tree_at(position)
+    here = in_order.filter(((place, _)) => cursor.left() <= place.position < cursor.right())
+    expect cursor.mutations() == here.map(((_, number)) => Mutation(number))
+  }
+}
