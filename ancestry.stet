@@ -7,12 +7,14 @@ pub module
 
 import ./builder
 import ./cursor
+import ./distances
 import ./link_table { LinkTable }
 import ./mutation_table { MutationTable }
 import ./packed { Packed }
 
 pub type Builder = builder.Builder
 pub type Cursor = cursor.Cursor
+pub type Distances = distances.Distances
 pub type Link = link_table.Link
 pub type Mutation = mutation_table.Mutation
 pub type Node = link_table.Node
@@ -83,6 +85,16 @@ pub fn Ancestry.place(self, mutation: Mutation) -> Place {
 pub fn Ancestry.carriers(self, mutation: Mutation) -> List<Node> {
   var cursor = Cursor.at_tree(self, @table.tree_at(@place(mutation).position))
   cursor.carriers(mutation)
+}
+
+// Works out the distance for every pair of animals. That takes 48 bytes a pair.
+pub fn Ancestry.distances(self) -> Distances { Distances.of(self, @animals) }
+
+// Works it out just for the pairs of these nodes, which needn't be animals.
+pub fn Ancestry.distances_among(self, nodes: [Node]) -> Distances {
+  require nodes.all(node => Int(node) < @node_count())
+
+  Distances.of(self, nodes)
 }
 
 // Returns a cursor on the leftmost tree. Moving a cursor is much cheaper than making another.

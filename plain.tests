@@ -55,6 +55,15 @@ pub fn Plain.common_ancestor(self, position: Int, a: Node, b: Node) -> Node? {
   @lineage(position, a).filter(node => of_b.has(node)).first()
 }
 
+// Returns the two nodes' times back to their common ancestor, added, for each position that has
+// one.
+pub fn Plain.path_lengths(self, a: Node, b: Node) -> List<Int> {
+  List.filled_by(@trees.size, position => position).filter_map(position => {
+    age = @ages[Int(try @common_ancestor(position, a, b))]
+    (age - @ages[Int(a)]) + (age - @ages[Int(b)])
+  })
+}
+
 // Follows an animal's inheritance down from its oldest ancestor. Each mutation on the way replaces
 // the one before it.
 pub fn Plain.inherited(self, position: Int, animal: Node) -> Mutation? {

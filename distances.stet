@@ -1,0 +1,48 @@
+// Each pair's average distance to their most recent common ancestor.
+
+import ./ancestry { Ancestry }
+import ./link_table { Node }
+import ./pair_sums { PairSums }
+
+// Its methods require two of the nodes that it was made for.
+pub type Distances { length: Int, rows: Map<Node, Size>, ages: List<Int>, sums: PairSums }
+
+internal fn Distances.of(ancestry: Ancestry, nodes: [Node]) -> Distances {
+  var rows = Map<Node, Size>()
+  for node in nodes {
+    if not rows.has(node) { rows[node] = rows.size }
+  }
+
+  chosen = rows.keys()
+  Distances {
+    length: ancestry.length,
+    rows,
+    ages: chosen.map(node => ancestry.age(node)),
+    sums: PairSums.of(ancestry, chosen),
+  }
+}
+
+// Returns the time back to the pair's most recent common ancestor, averaged over the positions at
+// which they have one. If their own ages differ, it's the mean of their two times. It's none if
+// they have no common ancestor anywhere.
+pub fn Distances.mean(self, a: Node, b: Node) -> F64? {
+  require @has(a), @has(b)
+
+  if a == b { return 0.0 }
+  (row, column) = (@rows[a], @rows[b])
+  length = @sums.joined_length(row, column)
+  if length == 0 { return none }
+
+  // Everything is exact until the division, so a small distance between old nodes isn't lost.
+  both_times = 2 * @sums.age_sum(row, column) - (i128(@ages[row]) + @ages[column]) * length
+  F64(both_times) / (2.0 * F64(length))
+}
+
+// Returns the number of positions at which the pair has a common ancestor.
+pub fn Distances.joined_length(self, a: Node, b: Node) -> Int {
+  require @has(a), @has(b)
+
+  if a == b { @length } else { @sums.joined_length(@rows[a], @rows[b]) }
+}
+
+pub fn Distances.has(self, node: Node) -> Bool { @rows.has(node) }

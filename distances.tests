@@ -1,0 +1,70 @@
+import random
+import ./ancestry { Builder }
+import ./plain { Plain }
+
+test "each tree counts by its length, and a stretch with no common ancestor is left out" {
+  var builder = Builder(100)
+  for age in [0, 0, 4, 0] { _ = builder.add_animal(age) }
+  for age in [10, 50] { _ = builder.add_ancestor(age) }
+  builder.add_tree(0, 75, [(0, 4), (1, 4)])
+  builder.add_tree(75, 100, [(0, 5), (1, 5), (2, 5)])
+  distances = builder.finish().distances()
+
+  expect distances.mean(0, 1) == 20.0 and distances.joined_length(0, 1) == 100
+  expect distances.mean(2, 0) == 48.0 and distances.joined_length(2, 0) == 25
+  expect distances.mean(0, 3) is none and distances.joined_length(0, 3) == 0
+  expect distances.mean(3, 3) == 0.0 and not distances.has(4)
+}
+
+fn expect_plain(distances: Distances, plain: Plain, nodes: [Node]) {
+  for a in nodes {
+    for b in nodes {
+      paths = plain.path_lengths(a, b)
+      expect distances.joined_length(a, b) == paths.size
+      if paths.is_empty() {
+        expect distances.mean(a, b) is none
+      } else {
+        expect distances.mean(a, b) == F64(paths.sum()) / F64(2 * paths.size)
+      }
+    }
+  }
+}
+
+test "every pair of animals has the plain average" (seed: Int) {
+  var rng = random.new(seed)
+  plain = Plain.random(edit rng, rng.below(14), 1 + rng.below(20))
+  expect_plain(plain.build(edit rng).distances(), plain, plain.animals)
+}
+
+test "so do a few chosen nodes, in any order and with repeats" (seed: Int) {
+  var rng = random.new(seed)
+  plain = Plain.random(edit rng, 1 + rng.below(25), 1 + rng.below(20))
+  chosen = List.filled_by(rng.below(6), _ => Node(rng.below(plain.ages.size)))
+  expect_plain(plain.build(edit rng).distances_among(chosen), plain, chosen)
+}
+
+test "the largest ages and positions don't overflow, or swamp a small distance" {
+  most = Int.max_value()
+  var builder = Builder(most)
+  for age in [0, 0, most - 2, most - 2] { _ = builder.add_animal(age) }
+  for age in [1, most] { _ = builder.add_ancestor(age) }
+
+  // Animals 0 and 1 are parted and joined many times, with nearly all of the length still to come.
+  for left in 0..40 by 2 {
+    builder.add_tree(left, left + 1, [(0, 5), (1, 5), (2, 5), (3, 5)])
+    builder.add_tree(left + 1, left + 2, [(1, 4), (2, 5), (3, 5)])
+  }
+
+  builder.add_tree(most - 1, most, [(0, 5), (1, 5), (2, 5), (3, 5)])
+  distances = builder.finish().distances()
+  expect distances.mean(0, 1) == F64(most) and distances.joined_length(0, 1) == 21
+  expect distances.mean(2, 3) == 2.0
+}
+
+test "the oldest ancestor can last for the longest chromosome" {
+  most = Int.max_value()
+  var builder = Builder(most)
+  for age in [0, 0, most] { _ = builder.add_animal(age) }
+  builder.add_tree(0, most, [(0, 2), (1, 2)])
+  expect builder.finish().distances().mean(0, 1) == F64(most)
+}
