@@ -1,0 +1,109 @@
+// Makes up realistic trees, by the sequentially Markov coalescent: each recombination cuts a branch
+// at a random point, and joins what was below it to the tree again further up.
+
+import ancestry { Builder, Link, Node }
+import random
+
+// The average number of generations that two lineages take to meet.
+const pair_time = 200_000.0
+
+// A node of the current tree, and the branch above it, which began at the position `since`.
+data Branch { node: Node, age: Int, parent: Size? = none, since: Int = 0 }
+
+pub type Genealogy { branches: List<Branch>, root: Size, rng: random.Rng }
+
+pub fn Genealogy.new(edit builder: Builder, animal_count: Size, seed: Int) -> Genealogy {
+  require animal_count >= 2
+
+  var rng = random.new(seed), age = 0
+  var branches = List.filled_by(animal_count, _ => Branch { node: builder.add_animal(), age: 0 })
+  var lineages = List.filled_by(animal_count, index => index)
+  while lineages.size > 1 {
+    age += 1 + whole(wait(edit rng, lineages.size * (lineages.size - 1) / 2))
+    for _ in 0..2 {
+      branches[lineages.swap_remove(rng.below(lineages.size))].parent = branches.size
+    }
+
+    lineages.push(branches.size)
+    branches.push(Branch { node: builder.add_ancestor(age), age })
+  }
+
+  Genealogy { root: branches.size - 1, branches, rng }
+}
+
+// Returns the time until the first of several pairs meets.
+fn wait(edit rng: random.Rng, pair_count: Int) -> F64 {
+  -(1.0 - rng.float()).ln() * pair_time / F64(pair_count)
+}
+
+fn whole(generations: F64) -> Int { generations.to_int() else panic("a wait is finite") }
+
+fn Genealogy.crosses(self, branch: Size, age: Int) -> Bool {
+  @branches[branch].age < age and age < @branches[@branches[branch].parent else return true].age
+}
+
+// Returns a branch and an age on it, with every point of the tree equally likely.
+fn Genealogy.random_point(edit self) -> (Size, Int) {
+  loop {
+    (branch, age) = (@rng.below(@branches.size), @rng.below(@branches[@root].age))
+    if @crosses(branch, age + 1) or @branches[branch].age == age { return (branch, age) }
+  }
+}
+
+pub fn Genealogy.random_node(edit self) -> Node { @branches[@random_point().0].node }
+
+// Makes a different tree start at this position.
+pub fn Genealogy.recombine(edit self, edit builder: Builder, position: Int) {
+  (cut, cut_age) = @random_point()
+  joint = @branches[cut].parent else panic("no point is above the root")
+  sibling = @branches.find_where(
+    branch => branch.parent == joint and branch.node != @branches[cut].node
+  ) else panic("an ancestor has two children")
+
+  // The ancestor above the cut leaves the tree, and its place in the list goes to the new one.
+  @relink(edit builder, sibling, @branches[joint].parent, position)
+  @relink(edit builder, cut, none, position)
+  @relink(edit builder, joint, none, position)
+
+  var time = F64(cut_age + 1), target = cut
+  while target == cut or target == joint or not @crosses(target, whole(time)) {
+    time += wait(edit @rng, @branches.size)
+    target = @rng.below(@branches.size)
+  }
+
+  age = whole(time)
+  @branches[joint] = Branch {
+    node: builder.add_ancestor(age),
+    age,
+    parent: @branches[target].parent,
+    since: position,
+  }
+
+  for child in [target, cut] { @relink(edit builder, child, joint, position) }
+  @root = joint
+  while @branches[@root].parent is some(parent) { @root = parent }
+}
+
+// Ends a branch's link at this position, and starts another.
+fn Genealogy.relink(edit self, edit builder: Builder, at: Size, parent: Size?, position: Int) {
+  branch = @branches[at]
+  if branch.parent is some(above) and branch.since < position {
+    builder.add_link(Link {
+      child: branch.node,
+      parent: @branches[above].node,
+      left: branch.since,
+      right: position,
+    })
+  }
+
+  @branches[at] = Branch { ..branch, parent, since: position }
+}
+
+pub fn Genealogy.end(edit self, edit builder: Builder, length: Int) {
+  for at in 0..@branches.size { @relink(edit builder, at, none, length) }
+}
+
+// Returns the current tree's (child, parent) pairs, sorted.
+pub fn Genealogy.pairs(self) -> List<(Node, Node)> {
+  @branches.filter_map(branch => (branch.node, @branches[try branch.parent].node)).sorted()
+}
