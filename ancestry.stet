@@ -30,6 +30,7 @@ pub type Ancestry {
   // The nodes that were added as animals, in rising order.
   pub readonly animals: List<Node>,
   ages: Packed,
+  internal readonly oldest_age: Int,
   animal_flags: Packed,
   internal readonly table: LinkTable,
   internal readonly mutations: MutationTable,
@@ -48,6 +49,7 @@ internal fn Ancestry.of(
     length,
     animals,
     ages: Packed.of(ages),
+    oldest_age: ages.max() else 0,
     animal_flags: Packed.filled_by(flags.size, 1, node => Int(flags[node])),
     table: LinkTable.of(links, length, ages.size),
     mutations: MutationTable.of(places, ages.size),
@@ -87,7 +89,7 @@ pub fn Ancestry.carriers(self, mutation: Mutation) -> List<Node> {
   cursor.carriers(mutation)
 }
 
-// Works out the distance for every pair of animals. That takes 48 bytes a pair.
+// Works out the distance for every pair of animals. The result takes about 32 bytes a pair.
 pub fn Ancestry.distances(self) -> Distances { Distances.of(self, @animals) }
 
 // Works it out just for the pairs of these nodes, which needn't be animals.

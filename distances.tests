@@ -1,5 +1,5 @@
 import random
-import ./ancestry { Builder }
+import ./ancestry { Builder, Link }
 import ./plain { Plain }
 
 test "each tree counts by its length, and a stretch with no common ancestor is left out" {
@@ -67,4 +67,30 @@ test "the oldest ancestor can last for the longest chromosome" {
   for age in [0, 0, most] { _ = builder.add_animal(age) }
   builder.add_tree(0, most, [(0, 2), (1, 2)])
   expect builder.finish().distances().mean(0, 1) == F64(most)
+}
+
+// Ages and lengths this large are summed in several planes. Powers of two keep the floats exact.
+test "stretching time and the chromosome changes the averages in proportion" (seed: Int) {
+  var rng = random.new(seed)
+  plain = Plain.random(edit rng, rng.below(14), 1 + rng.below(15))
+  small = plain.build(edit rng)
+  (age_scale, length_scale) = (1 << rng.below(60), 1 << rng.below(60))
+
+  var builder = Builder(small.length * length_scale)
+  for age in plain.ages { _ = builder.add_animal(age * age_scale) }
+  for link in small.links() {
+    builder.add_link(Link {
+      ..link,
+      left: link.left * length_scale,
+      right: link.right * length_scale,
+    })
+  }
+
+  (expected, found) = (small.distances(), builder.finish().distances())
+  for a in plain.animals {
+    for b in plain.animals {
+      expect found.joined_length(a, b) == expected.joined_length(a, b) * length_scale
+      expect found.mean(a, b) == expected.mean(a, b).map(mean => mean * F64(age_scale))
+    }
+  }
 }

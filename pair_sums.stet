@@ -4,67 +4,121 @@
 // only where the pair's ancestor changes, by the change in age times the length that's left. One
 // tree becomes the next by moving subtrees, and a move affects only the pairs that have one member
 // in the subtree, and the other on the way between its old place and its new one.
+//
+// Every member of the subtree needs the same corrections, so they're written once, in a row that
+// belongs to the subtree's top. A chosen node's sums are then its own row plus its ancestors' rows.
+// A move costs one addition of rows for each node on its way, however large the subtree is.
 
 import ./ancestry { Ancestry }
 import ./forest { Forest }
 import ./link_table { Node }
+import ./row_pool { RowPool }
 
-// Two square tables, with a row and a column for each chosen node. A correction goes to either of a
-// pair's two cells. So one cell may wrap around, though the two always add up to a number that
-// fits.
-internal type PairSums { size: Size, age_sums: List<i128>, joined_lengths: List<Int> }
+// A row is made of planes, each with a cell for every chosen node. Plane 0 sums the length over
+// which a pair is joined. The others each sum a few bits of the age, so few that the true sum fits
+// in 64 bits. One of those is enough unless the oldest age times the length is near 2^64.
+data Layout { column_count: Size, plane_count: Size, plane_bits: Size }
 
-fn PairSums.new(size: Size) -> PairSums {
-  PairSums {
-    size,
-    age_sums: List.filled(size * size, i128(0)),
-    joined_lengths: List.filled(size * size, 0),
+fn Layout.new(ancestry: Ancestry, column_count: Size) -> Layout {
+  plane_bits = 64 - u64(ancestry.length).bit_width()
+  age_planes = u64(ancestry.oldest_age).bit_width().ceil_div(plane_bits)
+  Layout { column_count, plane_count: 1 + age_planes, plane_bits }
+}
+
+// Returns what one position adds to a plane, for a pair whose ancestor has this age.
+fn Layout.weight(self, plane: Size, age: Int?) -> u64 {
+  bits = u64(age else return 0)
+  if plane == 0 {
+    1
+  } else {
+    (bits >> ((plane - 1) * @plane_bits)) & ((u64(1) << @plane_bits) - 1)
   }
 }
 
+// A correction goes to the row of either member of a pair. So the pair's two cells mean nothing by
+// themselves, and may wrap around, but they add up to its true sum.
+internal type PairSums { layout: Layout, rows: List<List<u64>> }
+
 // The chosen nodes have to differ from one another.
 internal fn PairSums.of(ancestry: Ancestry, chosen: [Node]) -> PairSums {
-  var sweep = Sweep(ancestry, chosen)
-  table = ancestry.table
-  table.each_in(0, link => sweep.move(table.child(link), table.parent(link), ancestry.length))
-  for tree in 1..table.tree_count() { sweep.enter(tree, ancestry.length - table.boundary(tree)) }
-  take sweep.sums
+  layout = Layout(ancestry, chosen.size)
+  PairSums { layout, rows: sum_trees(ancestry, chosen, layout, 0, ancestry.tree_count()) }
 }
 
-// The ancestor's age, summed over the positions at which two different rows have one.
+// The number of positions at which two different chosen nodes have a common ancestor.
+internal fn PairSums.joined_length(self, a: Size, b: Size) -> Int { Int(@plane_sum(0, a, b)) }
+
+// That ancestor's age, summed over those positions.
 internal fn PairSums.age_sum(self, a: Size, b: Size) -> i128 {
-  @age_sums[a * @size + b] +% @age_sums[b * @size + a]
+  var sum = i128(0)
+  for plane in 1..@layout.plane_count {
+    sum += i128(@plane_sum(plane, a, b)) << ((plane - 1) * @layout.plane_bits)
+  }
+
+  sum
 }
 
-// How many such positions there are.
-internal fn PairSums.joined_length(self, a: Size, b: Size) -> Int {
-  @joined_lengths[a * @size + b] +% @joined_lengths[b * @size + a]
+fn PairSums.plane_sum(self, plane: Size, a: Size, b: Size) -> u64 {
+  start = plane * @layout.column_count
+  @rows[a][start + b] +% @rows[b][start + a]
 }
 
-// `count` is how many chosen nodes are at or below a node. `row` is 1 more than its own row, or 0
-// if it wasn't chosen.
+// Returns each chosen node's row, for the trees `first..end`.
+fn sum_trees(
+  ancestry: Ancestry,
+  chosen: [Node],
+  layout: Layout,
+  first: Size,
+  end: Size,
+) -> List<List<u64>> {
+  table = ancestry.table
+  right = table.boundary(end)
+  var sweep = Sweep(ancestry, chosen, layout)
+
+  // Building upward and taking apart downward keep each move's way short. Taking the last tree
+  // apart hands every ancestor's row down to the chosen nodes.
+  for link in youngest_first(ancestry, first) {
+    sweep.move(table.child(link), table.parent(link), right - table.boundary(first))
+  }
+
+  for tree in first + 1..end { sweep.enter(tree, right - table.boundary(tree)) }
+  for link in reverse youngest_first(ancestry, end - 1) { sweep.move(table.child(link), none, 0) }
+  (take sweep.pool).into_first_rows(chosen.size)
+}
+
+// Returns a tree's links, by the ages of their parents.
+fn youngest_first(ancestry: Ancestry, tree: Size) -> List<Size> {
+  var links = List<Size>()
+  ancestry.table.each_in(tree, link => links.push(link))
+  links.sort_by_int(link => ancestry.age(ancestry.table.parent(link)))
+  links
+}
+
+// `count` is how many chosen nodes are at or below a node. `row` is 1 more than the number of its
+// row, or 0 if it has none. The chosen nodes have the first rows, in the order of their columns.
 data Tally { count: u32, row: u32 }
 
-// The rows `others[start..end]` meet the moving subtree at a node of this age. That's before the
-// move if `sign` is -1, and after it if `sign` is 1.
-data Group { start: Size, end: Size, age: Int, sign: Int }
+// The columns `others[start..end]` meet the moving subtree at a node of this age, which is either
+// on the way up from its old parent or on the way up from its new one.
+data Group { start: Size, end: Size, age: Int, is_on_old_way: Bool }
 
 type Sweep {
   ancestry: read Ancestry,
+  layout: Layout,
   forest: Forest,
   tallies: List<Tally>,
-  sums: PairSums,
+  pool: RowPool,
 
   // These describe one move, and are kept only to reuse their memory.
-  moving: List<u32> = [],
   others: List<u32> = [],
   groups: List<Group> = [],
 }
 
-fn Sweep.new(ancestry: Ancestry, chosen: [Node]) -> Sweep {
+fn Sweep.new(ancestry: Ancestry, chosen: [Node], layout: Layout) -> Sweep {
   var tallies = List.filled(ancestry.node_count(), Tally { count: 0, row: 0 })
   for row, node in chosen { tallies[Int(node)] = Tally { count: 1, row: u32(row + 1) } }
-  Sweep { ancestry, forest: Forest(ancestry.node_count()), tallies, sums: PairSums(chosen.size) }
+  pool = RowPool(chosen.size, layout.plane_count * layout.column_count)
+  Sweep { ancestry, layout, forest: Forest(ancestry.node_count()), tallies, pool }
 }
 
 // Changes the previous tree into this one. Parents are older than their children, so the forest has
@@ -92,30 +146,29 @@ fn Sweep.move(edit self, child: Node, new_parent: Node?, length_left: Int) {
   old_parent = @forest.parent(child)
   if old_parent is not none { @forest.detach(child) }
 
-  count = @tallies[Int(child)].count
-  if count > 0 {
-    meeting = @climb(old_parent, new_parent, count)
+  if @tallies[Int(child)].count > 0 {
+    meeting = @climb(child, old_parent, new_parent)
     if not @groups.is_empty() { @correct(child, meeting, length_left) }
   }
 
   if new_parent is some(parent) { @forest.attach(child, parent) }
 }
 
-// Climbs from a subtree's old and new parents until the two paths meet, and returns where they do.
-// On the way it moves the subtree's count from one path to the other, and gathers the groups.
-fn Sweep.climb(edit self, old_parent: Node?, new_parent: Node?, count: u32) -> Node? {
+// Climbs from a detached child's old and new parents until the two ways meet, and returns where
+// they do. It gathers the groups as it goes.
+fn Sweep.climb(edit self, child: Node, old_parent: Node?, new_parent: Node?) -> Node? {
   @others.clear()
   @groups.clear()
   var on_old = old_parent, below_old: Node? = none
   var on_new = new_parent, below_new: Node? = none
   while on_old != on_new {
     if on_old is some(node) and @is_no_older(node, on_new) {
-      @tallies[Int(node)].count -= count
-      @gather_group(node, below_old, -1)
+      @lose_ancestor(child, node)
+      @gather_group(node, below_old, true)
       (below_old, on_old) = (node, @forest.parent(node))
     } else if on_new is some(node) {
-      @gather_group(node, below_new, 1)
-      @tallies[Int(node)].count += count
+      @gather_group(node, below_new, false)
+      @gain_ancestor(child, node)
       (below_new, on_new) = (node, @forest.parent(node))
     }
   }
@@ -127,50 +180,63 @@ fn Sweep.is_no_older(self, node: Node, other: Node?) -> Bool {
   @ancestry.age(node) <= @ancestry.age(other else return true)
 }
 
-fn Sweep.gather_group(edit self, node: Node, skipped: Node?, sign: Int) {
-  start = @others.size
-  gather_rows(@forest, @tallies, node, skipped, edit @others)
-  if @others.size > start {
-    @groups.push(Group { start, end: @others.size, age: @ancestry.age(node), sign })
+// The child takes with it what the ancestor's row held for it.
+fn Sweep.lose_ancestor(edit self, child: Node, ancestor: Node) {
+  @tallies[Int(ancestor)].count -= @tallies[Int(child)].count
+  tally = @tallies[Int(ancestor)]
+  if tally.row == 0 { return }
+  target = @row_of(child)
+  @pool.add(target, tally.row - 1)
+  if tally.count == 0 {
+    @pool.release(tally.row - 1)
+    @tallies[Int(ancestor)].row = 0
   }
 }
 
-// Adds the row of each chosen node at or below `top`, apart from those at or below `skipped`.
-fn gather_rows(forest: Forest, tallies: [Tally], top: Node, skipped: Node?, edit rows: List<u32>) {
-  forest.descend(top, node => {
-    tally = tallies[Int(node)]
+// What's already in the ancestor's row isn't meant for the child.
+fn Sweep.gain_ancestor(edit self, child: Node, ancestor: Node) {
+  @tallies[Int(ancestor)].count += @tallies[Int(child)].count
+  tally = @tallies[Int(ancestor)]
+  if tally.row == 0 { return }
+  target = @row_of(child)
+  @pool.subtract(target, tally.row - 1)
+}
+
+// Returns a node's row, and gives it one if it has none.
+fn Sweep.row_of(edit self, node: Node) -> Size {
+  if @tallies[Int(node)].row == 0 { @tallies[Int(node)].row = u32(@pool.acquire() + 1) }
+  @tallies[Int(node)].row - 1
+}
+
+// Makes a group of the chosen nodes at or below `top`, apart from those at or below `skipped`.
+fn Sweep.gather_group(edit self, top: Node, skipped: Node?, is_on_old_way: Bool) {
+  start = @others.size
+  @forest.descend(top, node => {
+    tally = @tallies[Int(node)]
     if node == skipped or tally.count == 0 { return false }
-    if tally.row > 0 { rows.push(tally.row - 1) }
+    if 0 < tally.row <= @layout.column_count { @others.push(tally.row - 1) }
     true
   })
+
+  if @others.size > start {
+    @groups.push(Group { start, end: @others.size, age: @ancestry.age(top), is_on_old_way })
+  }
 }
 
-// On one side of a move, a group's ancestor with the subtree is the group's own node. On the other
-// it's where the paths meet, and if they don't, the move joins or parts those pairs.
+// On one side of a move, a group's ancestor with the child is the group's own node. On the other
+// it's where the ways meet, and if they don't, the move joins or parts those pairs.
 fn Sweep.correct(edit self, child: Node, meeting: Node?, length_left: Int) {
-  @moving.clear()
-  gather_rows(@forest, @tallies, child, none, edit @moving)
-  meeting_age = if meeting is some(node) { @ancestry.age(node) } else { 0 }
-  for group in @groups {
-    others = @others[group.start..group.end]
-    change = i128(group.sign * (group.age - meeting_age)) * length_left
-    each_cell(@moving, others, @sums.size, cell => { @sums.age_sums[cell] +%= change })
-    if meeting is none {
-      joined = group.sign * length_left
-      each_cell(@moving, others, @sums.size, cell => { @sums.joined_lengths[cell] +%= joined })
+  meeting_age = meeting.map(node => @ancestry.age(node))
+  row = @row_of(child)
+  for plane in 0..@layout.plane_count {
+    edit cells = @pool.cells(row).chunk(plane, @layout.column_count)
+    at_meeting = @layout.weight(plane, meeting_age)
+    for group in @groups {
+      at_group = @layout.weight(plane, group.age)
+      if at_group == at_meeting { continue }
+      change = if group.is_on_old_way { at_meeting -% at_group } else { at_group -% at_meeting }
+      correction = change *% u64(length_left)
+      for column in @others[group.start..group.end] { cells[column] +%= correction }
     }
-  }
-}
-
-// Visits one cell of each pair. The longer list gives the columns, to stay within few rows.
-inline fn each_cell(some_rows: [u32], other_rows: [u32], size: Size, visit: fn(Int)) {
-  (rows, columns) = if some_rows.size < other_rows.size {
-    (some_rows, other_rows)
-  } else {
-    (other_rows, some_rows)
-  }
-
-  for row in rows {
-    for column in columns { visit(Int(row) * size + column) }
   }
 }
