@@ -9,10 +9,11 @@
 // belongs to the subtree's top. A chosen node's sums are then its own row plus its ancestors' rows.
 // A move costs one addition of rows for each node on its way, however large the subtree is.
 
+import parallel
 import ./ancestry { Ancestry }
 import ./forest { Forest }
 import ./link_table { Node }
-import ./row_pool { RowPool }
+import ./row_pool { RowPool, add_cells }
 
 // A row is made of planes, each with a cell for every chosen node. Plane 0 sums the length over
 // which a pair is joined. The others each sum a few bits of the age, so few that the true sum fits
@@ -41,8 +42,32 @@ internal type PairSums { layout: Layout, rows: List<List<u64>> }
 
 // The chosen nodes have to differ from one another.
 internal fn PairSums.of(ancestry: Ancestry, chosen: [Node]) -> PairSums {
+  PairSums.in_parts(ancestry, chosen, part_count(ancestry.tree_count(), chosen.size))
+}
+
+// Each part of the chromosome can have a thread, but needs rows of its own. So there are fewer
+// parts if there are too few trees to repay that, or so many nodes that the rows would be large.
+fn part_count(tree_count: Size, chosen_count: Size) -> Size {
+  most_cells = 1 << 24
+  min(tree_count / 1000, most_cells / max(1, chosen_count * chosen_count)).clamp(1, 8)
+}
+
+// The sums are exact, so they don't depend on the number of parts.
+fn PairSums.in_parts(ancestry: Ancestry, chosen: [Node], count: Size) -> PairSums {
+  require 1 <= count <= ancestry.tree_count()
+
   layout = Layout(ancestry, chosen.size)
-  PairSums { layout, rows: sum_trees(ancestry, chosen, layout, 0, ancestry.tree_count()) }
+  trees = ancestry.tree_count()
+  var parts = parallel.filled_by(count, part => {
+    sum_trees(ancestry, chosen, layout, trees * part / count, trees * (part + 1) / count)
+  })
+
+  var rows = parts.swap_remove(0)
+  for part in parts {
+    for at, row in part { add_cells(edit rows[at], row) }
+  }
+
+  PairSums { layout, rows }
 }
 
 // The number of positions at which two different chosen nodes have a common ancestor.
