@@ -45,6 +45,9 @@ pub type Builder {
   latest_links: List<Size?> = [],
 }
   claim every link in @links { is_sound(link, @ages, @length) }
+  claim every node, latest in @latest_links {
+    if latest is some(at) { at < @links.size and Int(@links[at].child) == node }
+  }
 
 // Starts a chromosome whose positions are `0..length`.
 pub fn Builder.new(length: Int) -> Builder fails Refusal {
@@ -72,7 +75,7 @@ pub fn Builder.add_ancestor(edit self, age: Int) -> Node fails Refusal {
 // Adds a link. Links may come in any order, and may repeat or overlap if they agree.
 pub fn Builder.add_link(edit self, link: Link) fails Refusal {
   claim succeeds == is_sound(link, old @ages, old @length)
-  claim if fails { identical(self, old self) }
+  claim if fails { identical(self, old self) } else { adds_just(link, old @links, @links) }
 
   @check_link(link)
   @store(link)
@@ -127,6 +130,8 @@ fn Builder.check_link(self, link: Link) fails Refusal {
 
 fn Builder.store(edit self, link: Link) {
   proved require is_sound(link, @ages, @length)
+  claim adds_just(link, old @links, @links)
+  claim @ages == old @ages and @length == old @length
 
   edit latest = @latest_links[Int(link.child)]
   if latest is some(at) and @links[at].parent == link.parent and @links[at].right == link.left {
@@ -171,4 +176,21 @@ spec fn is_sound(link: Link, ages: [Int], length: Int) -> Bool {
     and Int(link.parent) < ages.size
     and ages[Int(link.child)] < ages[Int(link.parent)]
     and 0 <= link.left < link.right <= length
+}
+
+spec fn says(link: Link, child: Node, parent: Node, position: Int) -> Bool {
+  link.child == child and link.parent == parent and link.left <= position < link.right
+}
+
+// The links say all that they did before, and what the added one does, and nothing else.
+spec fn adds_just(added: Link, before: [Link], after: [Link]) -> Bool {
+  every child: Node {
+    every parent: Node {
+      every position: Int {
+        (any link in after { says(link, child, parent, position) })
+          == (says(added, child, parent, position)
+            or any link in before { says(link, child, parent, position) })
+      }
+    }
+  }
 }

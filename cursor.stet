@@ -43,6 +43,10 @@ pub fn Cursor.previous(edit self) -> Bool {
 
 // Jumps to the tree at a position, without passing through the trees in between.
 pub fn Cursor.seek(edit self, position: Int) fails OffChromosome {
+  claim if fails {
+    identical(self, old self) and not 0 <= position < @ancestry.length
+  }
+
   if not @covers(position) { @move_to(@ancestry.tree_index(position)) }
 }
 
