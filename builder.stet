@@ -144,11 +144,40 @@ fn Builder.store(edit self, link: Link) {
 
 // Sorts links by their left ends, and makes one of any that touch and have the same two nodes.
 fn joined(take links: List<Link>, node_count: Size) -> List<Link> fails Refusal {
+  proved require every link in links { link.left < link.right }
+  claim if succeeds { is_tidy(result) and say_the_same(result, old links) }
+  claim if fails { gives_two_parents(old links) }
+
   if not links.is_sorted_by(link => link.left) { links.sort_by_int(link => link.left) }
 
   // The links that are kept move to the front of the list.
   var latest_links = List<Size?>.filled(node_count, none), kept: Size = 0
+  spec sorted = links
+  prove every link in sorted { link.left < link.right }
+  prove every j in 0..sorted.size {
+    every i in 0..j { sorted[i].left <= sorted[j].left }
+  }
+
   for index in 0..links.size {
+    invariant kept <= index and links.size == sorted.size
+    invariant say_the_same(links[..kept], sorted[..index])
+    invariant every i in index..links.size { links[i] == sorted[i] }
+    invariant every i in 0..kept { links[i].left < links[i].right }
+    invariant every i in 0..kept { index == links.size or links[i].left <= sorted[index].left }
+    invariant every node, latest in latest_links {
+      if latest is some(at) { at < kept and Int(links[at].child) == node }
+    }
+
+    invariant every i in 0..kept {
+      Int(links[i].child) < latest_links.size
+        and latest_links[Int(links[i].child)] is some(at)
+        and i <= at
+    }
+
+    invariant every j in 0..kept {
+      every i in 0..j { may_precede(links[i], links[j]) }
+    }
+
     link = links[index]
     edit latest = latest_links[Int(link.child)]
     if latest is some(at) and link.left <= links[at].right {
@@ -157,7 +186,15 @@ fn joined(take links: List<Link>, node_count: Size) -> List<Link> fails Refusal 
         continue
       }
 
-      if link.left < links[at].right { fail :two_parents(link.child, link.left) }
+      if link.left < links[at].right {
+        // The kept link may have been joined from several, and one of those covers this position.
+        prove says(links[..kept][at], link.child, links[at].parent, link.left)
+        prove any_says(links[..kept], link.child, links[at].parent, link.left)
+        prove any_says(sorted, link.child, links[at].parent, link.left)
+        prove any_says(old links, link.child, links[at].parent, link.left)
+        prove any_says(old links, link.child, link.parent, link.left)
+        fail :two_parents(link.child, link.left)
+      }
     }
 
     latest = kept
@@ -182,15 +219,50 @@ spec fn says(link: Link, child: Node, parent: Node, position: Int) -> Bool {
   link.child == child and link.parent == parent and link.left <= position < link.right
 }
 
+spec fn any_says(links: [Link], child: Node, parent: Node, position: Int) -> Bool {
+  any link in links { says(link, child, parent, position) }
+}
+
 // The links say all that they did before, and what the added one does, and nothing else.
 spec fn adds_just(added: Link, before: [Link], after: [Link]) -> Bool {
   every child: Node {
     every parent: Node {
       every position: Int {
-        (any link in after { says(link, child, parent, position) })
-          == (says(added, child, parent, position)
-            or any link in before { says(link, child, parent, position) })
+        any_says(after, child, parent, position)
+          == (says(added, child, parent, position) or any_says(before, child, parent, position))
       }
+    }
+  }
+}
+
+// Both lists give the same tree at every position.
+spec fn say_the_same(one: [Link], other: [Link]) -> Bool {
+  every child: Node {
+    every parent: Node {
+      every position: Int {
+        any_says(one, child, parent, position) == any_says(other, child, parent, position)
+      }
+    }
+  }
+}
+
+// No child has two links at one position, and no link is stored in two pieces.
+spec fn is_tidy(links: [Link]) -> Bool {
+  every j in 0..links.size {
+    every i in 0..j { may_precede(links[i], links[j]) }
+  }
+}
+
+spec fn may_precede(earlier: Link, later: Link) -> Bool {
+  earlier.child != later.child
+    or earlier.right < later.left
+    or (earlier.right == later.left and earlier.parent != later.parent)
+}
+
+spec fn gives_two_parents(links: [Link]) -> Bool {
+  any a in links {
+    any b in links {
+      a.child == b.child and a.parent != b.parent and a.left < b.right and b.left < a.right
     }
   }
 }
