@@ -153,13 +153,8 @@ fn joined(take links: List<Link>, node_count: Size) -> List<Link> fails Refusal 
   // The links that are kept move to the front of the list.
   var latest_links = List<Size?>.filled(node_count, none), kept: Size = 0
   spec sorted = links
-  prove every link in sorted { link.left < link.right }
-  prove every j in 0..sorted.size {
-    every i in 0..j { sorted[i].left <= sorted[j].left }
-  }
 
   for index in 0..links.size {
-    invariant kept <= index and links.size == sorted.size
     invariant say_the_same(links[..kept], sorted[..index])
     invariant every i in index..links.size { links[i] == sorted[i] }
     invariant every i in 0..kept { links[i].left < links[i].right }
@@ -189,10 +184,7 @@ fn joined(take links: List<Link>, node_count: Size) -> List<Link> fails Refusal 
       if link.left < links[at].right {
         // The kept link may have been joined from several, and one of those covers this position.
         prove says(links[..kept][at], link.child, links[at].parent, link.left)
-        prove any_says(links[..kept], link.child, links[at].parent, link.left)
         prove any_says(sorted, link.child, links[at].parent, link.left)
-        prove any_says(old links, link.child, links[at].parent, link.left)
-        prove any_says(old links, link.child, link.parent, link.left)
         fail :two_parents(link.child, link.left)
       }
     }
