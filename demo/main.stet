@@ -42,6 +42,7 @@ fn build() -> Ancestry {
 }
 
 // Writes an ancestor as its children in parentheses, and then its age.
+// allow(may-not-terminate): a child is younger than its parent, and these trees are small.
 fn drawing(trees: Ancestry, cursor: Cursor, node: Node) -> Text {
   if trees.is_animal(node) { return names[Int(node)] }
   children = cursor.children(node).map(child => drawing(trees, cursor, child))
