@@ -15,3 +15,7 @@
 
 ## Other rules
 - A mutation on a root is inherited by all below it, and one on a node with no animal at or below it has no carriers. Neither is refused.
+- Trees and links whose spans overlap are combined. They're refused only if a child would have two parents, and that's found by `finish`.
+- Neighboring stretches with the same links are one tree, and a stretch with no links is a tree too.
+- Every list of nodes, and a tree's list of pairs, is in rising order, so no answer shows which way a cursor came.
+- A node counts as its own ancestor. So an animal carries a mutation on its own branch, and its distance to itself is 0.

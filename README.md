@@ -1,2 +1,83 @@
 # ancestry
-The family trees along a chromosome, stored as a succinct tree sequence. NOTES.md has its rules.
+The family tree of a group of animals changes a little from one stretch of chromosome to the next. This package stores millions of such trees as a succinct tree sequence: each parent link once, with its span and packed orders of arrival and departure. It gives the tree at any position, the carriers of a mutation, and each pair's average distance to a common ancestor.
+
+Add it to a program with `stet add DIR lemurs/ancestry`, where DIR is this folder.
+
+```stet
+import lemurs/ancestry { Builder }
+
+fn main() {
+  var builder = Builder(1000)  // The positions are 0..1000.
+  aina = builder.add_animal()
+  bako = builder.add_animal()
+  recent = builder.add_ancestor(20)  // This one was born 20 generations ago.
+  ancient = builder.add_ancestor(200)
+  builder.add_tree(0, 750, [(aina, recent), (bako, recent)])  // Each pair is (child, parent).
+  builder.add_tree(750, 1000, [(aina, recent), (recent, ancient), (bako, ancient)])
+  mutation = builder.add_mutation(800, recent)
+  trees = builder.finish()
+
+  var cursor = trees.tree_at(900)
+  Console.print("{cursor.common_ancestor(aina, bako) == ancient}")  // true
+  Console.print("{cursor.carriers(mutation) == [aina]}")  // true
+  if trees.distances().mean(aina, bako) is some(mean) { Console.print("{mean}") }  // 65
+}
+```
+
+demo/main.stet is a longer example. Build and run it with `stet build demo/main.stet -o tmp/demo && tmp/demo`.
+
+## Calls
+| On | Call | What it does |
+|-|-|-|
+| `Builder` | `add_animal(age = 0)`, `add_ancestor(age)` | Adds a node, and returns it. |
+| | `add_tree(left, right, pairs)`, `add_link(link)` | Adds a whole tree or one link, in any order. |
+| | `add_mutation(position, node)` | Adds a mutation on the branch above a node, and returns it. |
+| | `finish()` | Packs it all into an `Ancestry`. |
+| `Ancestry` | `first_tree()`, `last_tree()`, `tree_at(position)` | Makes a `Cursor`. |
+| | `carriers(mutation)` | Returns the animals that carry it. For many mutations, use a cursor. |
+| | `distances()`, `distances_among(nodes)` | Makes the `Distances` of all pairs of animals, or of some nodes. |
+| | `length`, `animals`, `links()`, `age(node)`, `is_animal(node)`, `place(mutation)` | Read back what was added. |
+| | `tree_count()`, `link_count()`, `node_count()`, `mutation_count()`, `byte_size()` | Say how large it is. |
+| `Cursor` | `next()`, `previous()`, `seek(position)` | Moves, by changing only the links that differ. |
+| | `index`, `left()`, `right()`, `pairs()`, `roots()`, `mutations()` | Describe the tree that it's on. |
+| | `parent(node)`, `children(node)`, `common_ancestor(a, b)` | Follow that tree's links. |
+| | `carriers(mutation)` | Moves to the mutation's tree, and returns its carriers. |
+| `Distances` | `mean(a, b)` | The time back to the pair's most recent common ancestor, averaged over the positions where they have one. |
+| | `joined_length(a, b)` | How many such positions there are. |
+
+- Positions and ages are whole numbers from 0, and a span includes `left` but not `right`. Scale fractional ages to a finer unit first. There can be 2^32 - 1 nodes.
+- A node stands for one copy of the chromosome, so add an animal twice to follow both of its copies.
+- A parent has to be older than its child. A tree may have several roots, or no links at all, and an animal may be another's ancestor.
+- If one branch has several mutations at one position, add them oldest first.
+- Bad input fails with a `Refusal`, and a bad position to look at with `OffChromosome`. Asking about a node or a mutation that doesn't exist is a caller's bug, and panics.
+
+## Speed
+These are for 2 million simulated trees, with 7 million links and 2 million mutations, on a machine with four cores. To repeat them, run `stet build bench/main.stet -o tmp/bench && tmp/bench 100 2000000`.
+
+| | 100 animals | 1,000 animals |
+|-|-:|-:|
+| Size of the `Ancestry` | 128 MB | 132 MB |
+| Peak memory, with building | 480 MB | 520 MB |
+| `finish()` | 0.6 s | 0.6 s |
+| A step to the next tree | 60 ns | 70 ns |
+| A jump to a random position | 30 µs | 310 µs |
+| The carriers of every mutation | 1.3 s | 5.2 s |
+| The distances of all pairs | 0.7 s | 6.3 s |
+
+Only the distances use several threads. Their memory grows with the square of the number of nodes, so for tens of thousands of animals, use `distances_among`.
+
+## What's proved
+The proofs cover the Builder, for calls that return.
+- A link or a tree is accepted exactly when its nodes exist, its span is a stretch of the chromosome, and each parent is older than its child, which rules out being one's own ancestor. A mutation is accepted exactly when its node exists and its position is on the chromosome. If one is refused, the Builder is unchanged.
+- `add_link` records just what its link says, and loses nothing that was added before.
+- The step of `finish` that joins links keeps the tree at every position as it was, and leaves no link in two pieces. It fails exactly when some child has two parents at one position.
+
+It's also proved that a `seek` fails only for a position off the chromosome, and then leaves the cursor as it was.
+
+## What's only tested
+Packing the links and every answer that's read from them are tested, and not proved. So is that `add_tree` records all of its pairs. The tests compare these with a plain version, plain.tests, that keeps a whole tree for every position:
+- The tree at a position is the one that was given, from the left, from the right and after a jump. A move touches only the links that differ.
+- An animal carries a mutation exactly when it descends from that branch and no later mutation there replaced it.
+- Each pair's average is the plain one. Its sums are exact, and only the last division is done in floats.
+
+test/scale.sh checks a sample of the answers on 2 million trees. Indexes and arithmetic that aren't proved safe are checked at run time.
