@@ -1,22 +1,47 @@
 // Makes up realistic trees, by the sequentially Markov coalescent: each recombination cuts a branch
 // at a random point, and joins what was below it to the tree again further up.
 
-import ancestry { Builder, Link, Node }
+import ancestry { Link, Node, Place }
 import random
+import ./study { Study }
 
 // The average number of generations that two lineages take to meet.
 const pair_time = 200_000.0
 
+// There are this many positions for each tree.
+const tree_length = 50
+
+// The trees start at random positions, and there are as many mutations, also at random positions.
+pub fn simulate_study(animal_count: Size, tree_count: Size) -> Study {
+  var study = Study { length: tree_count * tree_length, animal_count, tree_count }
+  var genealogy = Genealogy(edit study, animal_count, 1), rng = random.new(2)
+  var starts = Set.of([0])
+  while starts.size < tree_count { _ = starts.add(rng.below(study.length)) }
+  boundaries = starts.keys().sorted() + [study.length]
+  positions = List.filled_by(tree_count, _ => rng.below(study.length)).sorted()
+
+  for tree in 0..tree_count {
+    if tree > 0 { genealogy.recombine(edit study, boundaries[tree]) }
+    while positions.get(study.places.size) is some(position) and position < boundaries[tree + 1] {
+      study.places.push(Place { position, node: genealogy.random_node() })
+    }
+  }
+
+  genealogy.end(edit study, study.length)
+  study.sort_by_age()
+  study
+}
+
 // A node of the current tree, and the branch above it, which began at the position `since`.
 data Branch { node: Node, age: Int, parent: Size? = none, since: Int = 0 }
 
-pub type Genealogy { branches: List<Branch>, root: Size, rng: random.Rng }
+type Genealogy { branches: List<Branch>, root: Size, rng: random.Rng }
 
-pub fn Genealogy.new(edit builder: Builder, animal_count: Size, seed: Int) -> Genealogy {
+fn Genealogy.new(edit study: Study, animal_count: Size, seed: Int) -> Genealogy {
   require animal_count >= 2
 
   var rng = random.new(seed), age = 0
-  var branches = List.filled_by(animal_count, _ => Branch { node: builder.add_animal(), age: 0 })
+  var branches = List.filled_by(animal_count, _ => Branch { node: study.add_node(0), age: 0 })
   var lineages = List.filled_by(animal_count, index => index)
   while lineages.size > 1 {
     age += 1 + whole(wait(edit rng, lineages.size * (lineages.size - 1) / 2))
@@ -25,7 +50,7 @@ pub fn Genealogy.new(edit builder: Builder, animal_count: Size, seed: Int) -> Ge
     }
 
     lineages.push(branches.size)
-    branches.push(Branch { node: builder.add_ancestor(age), age })
+    branches.push(Branch { node: study.add_node(age), age })
   }
 
   Genealogy { root: branches.size - 1, branches, rng }
@@ -50,10 +75,10 @@ fn Genealogy.random_point(edit self) -> (Size, Int) {
   }
 }
 
-pub fn Genealogy.random_node(edit self) -> Node { @branches[@random_point().0].node }
+fn Genealogy.random_node(edit self) -> Node { @branches[@random_point().0].node }
 
 // Makes a different tree start at this position.
-pub fn Genealogy.recombine(edit self, edit builder: Builder, position: Int) {
+fn Genealogy.recombine(edit self, edit study: Study, position: Int) {
   (cut, cut_age) = @random_point()
   joint = @branches[cut].parent else panic("no point is above the root")
   sibling = @branches.find_where(
@@ -61,9 +86,9 @@ pub fn Genealogy.recombine(edit self, edit builder: Builder, position: Int) {
   ) else panic("an ancestor has two children")
 
   // The ancestor above the cut leaves the tree, and its place in the list goes to the new one.
-  @relink(edit builder, sibling, @branches[joint].parent, position)
-  @relink(edit builder, cut, none, position)
-  @relink(edit builder, joint, none, position)
+  @relink(edit study, sibling, @branches[joint].parent, position)
+  @relink(edit study, cut, none, position)
+  @relink(edit study, joint, none, position)
 
   var time = F64(cut_age + 1), target = cut
   while target == cut or target == joint or not @crosses(target, whole(time)) {
@@ -73,22 +98,22 @@ pub fn Genealogy.recombine(edit self, edit builder: Builder, position: Int) {
 
   age = whole(time)
   @branches[joint] = Branch {
-    node: builder.add_ancestor(age),
+    node: study.add_node(age),
     age,
     parent: @branches[target].parent,
     since: position,
   }
 
-  for child in [target, cut] { @relink(edit builder, child, joint, position) }
+  for child in [target, cut] { @relink(edit study, child, joint, position) }
   @root = joint
   while @branches[@root].parent is some(parent) { @root = parent }
 }
 
 // Ends a branch's link at this position, and starts another.
-fn Genealogy.relink(edit self, edit builder: Builder, at: Size, parent: Size?, position: Int) {
+fn Genealogy.relink(edit self, edit study: Study, at: Size, parent: Size?, position: Int) {
   branch = @branches[at]
   if branch.parent is some(above) and branch.since < position {
-    builder.add_link(Link {
+    study.links.push(Link {
       child: branch.node,
       parent: @branches[above].node,
       left: branch.since,
@@ -99,11 +124,6 @@ fn Genealogy.relink(edit self, edit builder: Builder, at: Size, parent: Size?, p
   @branches[at] = Branch { ..branch, parent, since: position }
 }
 
-pub fn Genealogy.end(edit self, edit builder: Builder, length: Int) {
-  for at in 0..@branches.size { @relink(edit builder, at, none, length) }
-}
-
-// Returns the current tree's (child, parent) pairs, sorted.
-pub fn Genealogy.pairs(self) -> List<(Node, Node)> {
-  @branches.filter_map(branch => (branch.node, @branches[try branch.parent].node)).sorted()
+fn Genealogy.end(edit self, edit study: Study, length: Int) {
+  for at in 0..@branches.size { @relink(edit study, at, none, length) }
 }

@@ -1,127 +1,147 @@
-// Times each question on a made-up chromosome, and checks a sample of the answers.
-// Its arguments are the number of animals and the number of trees.
+// Makes up a study, times each question on it, or checks a sample of the answers.
 
-import ancestry { Ancestry, Builder, Cursor, Node }
+import ancestry { Ancestry, Builder, Cursor, Mutation, Node }
+import io
 import random
-import ./genealogy { Genealogy }
+import ./checks
+import ./genealogy
+import ./study { StudyFile }
 
-const tree_length = 100
+fn main() -> u8 {
+  match Env.args() {
+    ["simulate", path, animals, trees] => {
+      (some(animal_count), some(tree_count)) =
+        (animals.to_int(), trees.to_int()) else return usage()
+      if animal_count < 2 or tree_count < 1 { return usage() }
+      genealogy.simulate_study(animal_count, tree_count).save("{path}")
+    }
+    ["time", path] => time_study(StudyFile.open("{path}"))
+    ["check", path] => {
+      file = StudyFile.open("{path}")
+      checks.check_study(file, filled_builder(file).finish())
+    }
+    else => return usage()
+  }
 
-// A tree that was noted down as it was made.
-data Snapshot { position: Int, pairs: List<(Node, Node)> }
+  0
+}
 
-data WrongAnswer { question: Text }
+fn usage() -> u8 {
+  Log.line("usage: bench simulate FILE ANIMALS TREES | bench time FILE | bench check FILE")
+  2
+}
 
-fn check(is_right: Bool, question: Str) {
-  if not is_right { fail WrongAnswer { question } }
+fn filled_builder(file: StudyFile) -> Builder {
+  var builder = Builder(file.length), added = 0
+  file.each_age(age => {
+    _ = if added < file.animal_count { builder.add_animal(age) } else { builder.add_ancestor(age) }
+    added += 1
+  })
+
+  file.each_link(link => builder.add_link(link))
+  file.each_place(place => _ = builder.add_mutation(place.position, place.node))
+  builder
 }
 
 fn timed<T, E>(label: Str, work: fn() -> T fails E) -> T fails E {
   start = Clock.monotonic()
   answer = work()
-  Console.print("{label.pad_end(40)}{(Clock.monotonic() - start).ms()} ms")
+  milliseconds = (Clock.monotonic() - start).float_seconds() * 1000.0
+  io.print_error("{label.pad_end(32)}{milliseconds.to_fixed(1).pad_start(9)} ms")
   answer
 }
 
-// Each tree gets one mutation.
-fn simulate_trees(edit builder: Builder, animal_count: Size, tree_count: Size) -> List<Snapshot> {
-  var genealogy = Genealogy(edit builder, animal_count, 1), snapshots = List<Snapshot>()
-  for tree in 0..tree_count {
-    position = tree * tree_length
-    if tree > 0 { genealogy.recombine(edit builder, position) }
-    _ = builder.add_mutation(position, genealogy.random_node())
-    if tree % tree_count.ceil_div(50) == 0 or tree == tree_count - 1 {
-      snapshots.push(Snapshot { position, pairs: genealogy.pairs() })
-    }
-  }
-
-  genealogy.end(edit builder, tree_count * tree_length)
-  snapshots
-}
-
-fn check_tree(cursor: Cursor, snapshot: Snapshot) {
-  check(cursor.pairs() == snapshot.pairs and cursor.roots().size == 1, "the tree")
-  check(snapshot.pairs.all(((child, parent)) => cursor.parent(child) == parent), "a parent")
-}
-
-fn time_cursors(trees: Ancestry, snapshots: [Snapshot]) {
-  var cursor = trees.first_tree(), rng = random.new(2)
-  timed(
-    "slide right through all",
-    () => for snapshot in snapshots {
-      while cursor.left() < snapshot.position { _ = cursor.next() }
-      check_tree(cursor, snapshot)
-    },
-  )
-
-  cursor = trees.last_tree()
-  timed(
-    "slide left through all",
-    () => for snapshot in reverse snapshots {
-      while cursor.left() > snapshot.position { _ = cursor.previous() }
-      check_tree(cursor, snapshot)
-    },
-  )
-
-  timed("jump 10,000 times", () => for _ in 0..10_000 { cursor.seek(rng.below(trees.length)) })
-  for snapshot in snapshots { check_tree(trees.tree_at(snapshot.position), snapshot) }
-  for snapshot in snapshots {
-    cursor.seek(snapshot.position)
-    check_tree(cursor, snapshot)
-  }
-}
-
-fn time_carriers(trees: Ancestry) {
-  total = timed("carriers of every mutation", () => {
-    var cursor = trees.first_tree(), total = 0
-    loop {
-      for mutation in cursor.mutations() { total += cursor.carriers(mutation).size }
-      if not cursor.next() { return total }
-    }
-  })
-
-  // A mutation that's alone at its site has a carrier, and one below the root misses somebody.
-  count = trees.mutation_count()
-  check(count <= total <= count * (trees.animals.size - 1), "the carriers")
-}
-
-fn time_distances(trees: Ancestry) {
-  chosen = trees.animals.first_items(1000)
-  distances = timed("distances among {chosen.size} animals", () => trees.distances_among(chosen))
-
-  (a, b) = (chosen[0], chosen[chosen.size - 1])
-  total = timed("one pair's distance, tree by tree", () => {
-    var cursor = trees.first_tree(), total = 0
-    loop {
-      ancestor = cursor.common_ancestor(a, b) else fail WrongAnswer { question: "an ancestor" }
-      total += trees.age(ancestor) * (cursor.right() - cursor.left())
-      if not cursor.next() { return total }
-    }
-  })
-
-  check(distances.mean(a, b) == F64(total) / F64(trees.length), "a distance")
-}
-
-fn main() -> u8 {
-  [some(animal_count), some(tree_count)] = Env.args().map(arg => arg.to_int()) else return usage()
-  if animal_count < 2 or tree_count < 1 { return usage() }
-  run(animal_count, tree_count)
-  0
-}
-
-fn usage() -> u8 {
-  Log.line("usage: bench ANIMALS TREES, with at least two animals and one tree")
-  2
-}
-
-fn run(animal_count: Size, tree_count: Size) {
-  var builder = Builder(tree_count * tree_length)
-  snapshots = timed("simulate", () => simulate_trees(edit builder, animal_count, tree_count))
+// The times go to the log. A digest of each kind of answer is printed, for comparing two builds.
+fn time_study(file: StudyFile) {
+  var builder = timed("add", () => filled_builder(file))
   trees = timed("finish", () => replace(edit builder, Builder(1)).finish())
-  check(trees.tree_count() == tree_count, "the number of trees")
-  Console.print("{tree_count} trees and {trees.link_count()} links in {trees.byte_size()} bytes")
+  Log.line("{trees.tree_count()} trees and {trees.link_count()} links in {trees.byte_size()} bytes")
 
-  time_cursors(trees, snapshots)
-  time_carriers(trees)
-  time_distances(trees)
+  var rng = random.new(3)
+  digests = [
+    timed("slide each way", () => slide(trees)),
+    timed("10,000 jumps", () => jump(trees, edit rng)),
+    timed("1,000 whole trees", () => whole_trees(trees, edit rng)),
+    timed("carriers of 1,000 mutations", () => some_carriers(trees, edit rng)),
+    timed("carriers of every mutation", () => all_carriers(trees)),
+    timed("every pair's distance", () => all_distances(trees)),
+  ]
+
+  for digest in digests { Console.print(digest.hex(16)) }
+}
+
+fn mix(edit digest: u64, number: u64) { digest = digest *% 1_000_003 +% number }
+
+fn mix_ancestor(edit digest: u64, cursor: Cursor) {
+  if cursor.common_ancestor(0, 1) is some(node) { mix(edit digest, u32(node)) }
+}
+
+// It reads only a few of the nodes, so that the time is the package's.
+fn mix_carriers(edit digest: u64, nodes: [Node]) {
+  mix(edit digest, u64(nodes.size))
+  if nodes.is_empty() { return }
+  for at in [0, nodes.size / 2, nodes.size - 1] { mix(edit digest, u32(nodes[at])) }
+}
+
+fn slide(trees: Ancestry) -> u64 {
+  var cursor = trees.first_tree(), digest = u64(0)
+  loop {
+    mix_ancestor(edit digest, cursor)
+    if not cursor.next() { break }
+  }
+
+  loop {
+    mix_ancestor(edit digest, cursor)
+    if not cursor.previous() { return digest }
+  }
+}
+
+fn jump(trees: Ancestry, edit rng: random.Rng) -> u64 {
+  var cursor = trees.first_tree(), digest = u64(0)
+  for _ in 0..10_000 {
+    cursor.seek(rng.below(trees.length))
+    mix_ancestor(edit digest, cursor)
+  }
+
+  digest
+}
+
+fn whole_trees(trees: Ancestry, edit rng: random.Rng) -> u64 {
+  var digest = u64(0)
+  for _ in 0..1000 {
+    for (child, parent) in trees.tree_at(rng.below(trees.length)).pairs() {
+      mix(edit digest, (u64(u32(child)) << 32) | u32(parent))
+    }
+  }
+
+  digest
+}
+
+fn some_carriers(trees: Ancestry, edit rng: random.Rng) -> u64 {
+  var digest = u64(0)
+  for _ in 0..1000 {
+    mix_carriers(edit digest, trees.carriers(Mutation(rng.below(trees.mutation_count()))))
+  }
+
+  digest
+}
+
+fn all_carriers(trees: Ancestry) -> u64 {
+  var cursor = trees.first_tree(), digest = u64(0)
+  loop {
+    for mutation in cursor.mutations() { mix_carriers(edit digest, cursor.carriers(mutation)) }
+    if not cursor.next() { return digest }
+  }
+}
+
+fn all_distances(trees: Ancestry) -> u64 {
+  distances = trees.distances()
+  var digest = u64(0)
+  for at, a in trees.animals {
+    for b in trees.animals[at + 1..] {
+      if distances.mean(a, b) is some(mean) { mix(edit digest, mean.bits()) }
+    }
+  }
+
+  digest
 }

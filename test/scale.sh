@@ -1,7 +1,10 @@
 #!/bin/sh
-# Asks every question of two million trees, in optimized code. The program checks its own answers.
+# Checks a sample of the answers on many trees and on many animals, in optimized code.
 set -e
 folder=$(mktemp -d)
 trap 'rm -r "$folder"' EXIT
 stet build bench/main.stet -o "$folder/bench"
-"$folder/bench" 100 2000000
+for size in "100 2000000" "1000 100000"; do
+  "$folder/bench" simulate "$folder/study" $size
+  "$folder/bench" check "$folder/study"
+done
