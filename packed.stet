@@ -1,41 +1,60 @@
-// A fixed list of numbers that gives each one only as many bits as the largest needs.
+// A list of numbers that gives each one only as many bits as the largest needs.
 
-// Any number is read with one load of eight bytes, which may start up to seven bits early.
-const widest_unaligned = 57
+import hint
+
+// Any number is read with one load of eight bytes, which may start up to seven bits early. Wider
+// numbers than this take the whole eight.
+const widest_unaligned = 56
 
 internal type Natural = Int where it >= 0
 
-// The numbers lie end to end, lowest bit first. Eight spare bytes follow, for the last one's load.
+type Width = Int where 0 <= it <= 64
+
+// The numbers lie end to end, lowest bit first. Spare bytes follow, for the last one's load.
 internal type Packed {
   bytes: List<u8>,
-  width: Int where 0 <= it <= 64,
-  mask: u64,
-  internal readonly size: Size,
+  width: Width,
+  mask: u64 where it <= 0x7fff_ffff_ffff_ffff,
+  internal readonly size: Size = 0,
+
+  // The bits of the last, unfinished byte, so that a push needn't read back what was just stored.
+  pending: u64 = 0,
 }
 
-// Packs `number(0)` up to `number(size - 1)`, none of which may be above `largest`.
-internal fn Packed.filled_by(size: Size, largest: Natural, number: fn(Int) -> Int) -> Packed {
+// Returns an empty list with room for `count` numbers up to `largest`. It can grow past both.
+internal fn Packed.new(largest: Natural = 0, count: Size = 0) -> Packed {
   bits = u64(largest).bit_width()
   width = if bits <= widest_unaligned { bits } else { 64 }
-  var bytes = List.filled(size * width / 8 + 8, u8(0))
+  mask = if width == 64 { u64(Int.max_value()) } else { (u64(1) << width) - 1 }
+  Packed { bytes: List.filled(count * width / 8 + 8, u8(0)), width, mask }
+}
 
-  // The bits of the last, unfinished byte stay in `pending`, so that no store is read back.
-  var pending = u64(0)
-  for index in 0..size {
-    value = number(index)
-    if not 0 <= value <= largest { panic("a number is outside the range that it's packed for") }
-    first_bit = index * width
-    pending |= u64(value) << (first_bit % 8)
-    bytes.store_le64(first_bit / 8, pending)
-    finished_bits = (first_bit % 8 + width) / 8 * 8
-    pending = if finished_bits == 64 { 0 } else { pending >> finished_bits }
-  }
-
-  Packed { bytes, width, mask: (u64(1) << bits) - 1, size }
+// Packs `number(0)` up to `number(size - 1)`. It's fastest if none is above `largest`.
+internal fn Packed.filled_by(size: Size, largest: Natural, number: fn(Int) -> Int) -> Packed {
+  var packed = Packed(largest, size)
+  for index in 0..size { packed.push(number(index)) }
+  packed
 }
 
 internal fn Packed.of(numbers: [Int]) -> Packed {
   Packed.filled_by(numbers.size, numbers.max() else 0, index => numbers[index])
+}
+
+// Puts lists end to end. They must all have been made for this `largest`, and have kept to it.
+internal fn Packed.joined(largest: Natural, take parts: List<Packed>) -> Packed {
+  var whole = Packed(largest, parts.sum(part => part.size))
+  for part in take parts {
+    if part.width != whole.width { panic("a part is packed for another range") }
+    (start, bits) = (whole.size * whole.width, part.size * part.width)
+    for at in 0..bits by widest_unaligned {
+      count = min(widest_unaligned, bits - at)
+      whole.write(start + at, part.bytes.load_le64(at / 8) & ((u64(1) << count) - 1), count)
+    }
+
+    whole.size += part.size
+  }
+
+  whole
 }
 
 internal inline fn Packed.at(self, index: Int) -> Natural {
@@ -43,6 +62,34 @@ internal inline fn Packed.at(self, index: Int) -> Natural {
 
   first_bit = index * @width
   Int((@bytes.load_le64(first_bit / 8) >> (first_bit % 8)) & @mask)
+}
+
+internal inline fn Packed.push(edit self, number: Natural) {
+  if u64(number) > @mask or @size * @width / 8 + 8 > @bytes.size { @make_room(number) }
+  @write(@size * @width, u64(number), @width)
+  @size += 1
+}
+
+inline fn Packed.write(edit self, first_bit: Natural, bits: u64, count: Width) {
+  word = @pending | (bits << (first_bit % 8))
+  @bytes.store_le64(first_bit / 8, word)
+  finished_bits = (first_bit % 8 + count) / 8 * 8
+  @pending = if finished_bits == 64 { 0 } else { word >> finished_bits }
+}
+
+fn Packed.make_room(edit self, number: Natural) {
+  hint.no_inline()
+  if u64(number) > @mask {
+    var wider = Packed(number, @size)
+    for index in 0..@size {
+      wider.write(index * wider.width, u64(@at(index)), wider.width)
+    }
+
+    self = Packed { ..wider, size: @size }
+  }
+
+  // A list's own spare capacity takes no memory until it's written, so only a little is claimed.
+  @bytes.grow_to(@size * @width / 8 + 16 + min(@size, 4096), 0)
 }
 
 // Returns how many numbers pass the test. All that do have to come before all that don't.
@@ -66,4 +113,4 @@ internal fn Packed.partition_point_in(
   low
 }
 
-internal fn Packed.byte_size(self) -> Size { @bytes.size }
+internal fn Packed.byte_size(self) -> Size { @size * @width / 8 + 8 }

@@ -31,3 +31,19 @@ test "a search counts the numbers that pass" (numbers: List<u8>, limit: u8) {
   packed = Packed.of(numbers.sorted().map(number => Int(number)))
   expect packed.partition_point(number => number < limit) == numbers.count(number => number < limit)
 }
+
+test "a list widens as larger numbers are pushed" (numbers: List<Natural>) {
+  var packed = Packed()
+  for number in numbers { packed.push(number) }
+  expect packed.list() == numbers.map(number => Int(number))
+}
+
+test "lists of any width are joined, and can then be pushed to" (sizes: List<u8>, bits: u8) {
+  largest = Int((u64(1) << (bits % 64)) - 1)
+  parts =
+    sizes.map(size => List.filled_by(size % 20, index => [largest, 0, largest / 3][index % 3]))
+  var whole =
+    Packed.joined(largest, parts.map(part => Packed.filled_by(part.size, largest, at => part[at])))
+  whole.push(largest)
+  expect whole.list() == parts.flatten() + [largest]
+}
