@@ -63,3 +63,27 @@ test "trees that are thousands of links apart differ by just the right ones" {
     expect_difference(table, links, rng.below(2000), rng.below(2000))
   }
 }
+
+// Of the two lengths, one has many positions where links only depart, and the other has none.
+test "every step is right, on either side of each checkpoint" (seed: Int) {
+  var rng = random.new(seed)
+  length = each(40, 3000)
+  links = random_links(edit rng, 1000, length)
+  table = LinkTable.of(links, length, 9)
+  expect table.checkpoints.list.size > 1 and table.list() == links
+
+  var departed = List<Int>()
+  for tree in 0..table.tree_count() {
+    table.each_departure(tree, link => {
+      expect links[link].right == table.boundary(tree + 1)
+      departed.push(link)
+    })
+  }
+
+  expect departed.sorted() == numbers_where(links, _ => true)
+  for checkpoint in table.checkpoints.list[1..] {
+    for here in checkpoint.position - 1..min(checkpoint.position + 2, length) {
+      for there in [0, here, length - 1] { expect_difference(table, links, here, there) }
+    }
+  }
+}
