@@ -51,7 +51,7 @@ internal fn Ancestry.of(
     ages: Packed.of(ages),
     oldest_age: ages.max() else 0,
     animal_flags: Packed.filled_by(flags.size, 1, node => Int(flags[node])),
-    table: LinkTable.of(links, length, ages.size),
+    table: LinkTable.of(links, length, ages.size, []),
     mutations: MutationTable.of(places, ages.size),
   }
 }

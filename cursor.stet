@@ -4,6 +4,7 @@ import ./ancestry { Ancestry }
 import ./forest { Forest }
 import ./link_table { Node }
 import ./mutation_table { Mutation }
+import ./tenancy { Slot, nobody }
 
 pub data OffChromosome { position: Int }
 
@@ -15,6 +16,7 @@ OffChromosome is Shown {
 pub type Cursor {
   ancestry: read Ancestry,
   forest: Forest,
+  tenants: List<u32>,
 
   // The tree's number, counting from 0 at the left.
   pub readonly index: Size,
@@ -22,10 +24,17 @@ pub type Cursor {
 
 internal fn Cursor.at_tree(ancestry: Ancestry, index: Size) -> Cursor {
   table = ancestry.table
-  var forest = Forest(ancestry.node_count())
-  table.each_in(index, link => forest.attach(table.child(link), table.parent(link)))
-  Cursor { ancestry, forest, index }
+  var forest = Forest(table.tenancy.slot_count)
+  table.each_in(index, link => forest.attach(table.slots(link).0, table.slots(link).1))
+  Cursor { ancestry, forest, tenants: table.tenants(index), index }
 }
+
+// A node that isn't in this tree may have nobody's slot, which has no parent and no children.
+inline fn Cursor.slot_of(self, node: Node) -> Slot {
+  @ancestry.table.tenancy.slot_among(@tenants, node)
+}
+
+inline fn Cursor.node_in(self, slot: Slot) -> Node { Node(@tenants[slot]) }
 
 // Moves one tree to the right. At the last tree it stays, and returns false.
 pub fn Cursor.next(edit self) -> Bool {
@@ -54,8 +63,13 @@ fn Cursor.covers(self, position: Int) -> Bool { @left() <= position < @right() }
 
 fn Cursor.move_to(edit self, target: Size) {
   table = @ancestry.table
-  table.each_only_in(@index, target, link => @forest.detach(table.child(link)))
-  table.each_only_in(target, @index, link => @forest.attach(table.child(link), table.parent(link)))
+  table.each_only_in(@index, target, link => @forest.detach(table.slots(link).0))
+  table.each_only_in(
+    target,
+    @index,
+    link => @forest.attach(table.slots(link).0, table.slots(link).1),
+  )
+  table.move_tenants(edit @tenants, @index, target)
   @index = target
 }
 
@@ -67,16 +81,18 @@ pub fn Cursor.right(self) -> Int { @ancestry.table.boundary(@index + 1) }
 pub fn Cursor.parent(self, node: Node) -> Node? {
   require Int(node) < @ancestry.node_count()
 
-  @forest.parent(node)
+  parent = @forest.parent(@slot_of(node))
+  if parent == nobody { none } else { @node_in(parent) }
 }
 
 pub fn Cursor.children(self, node: Node) -> List<Node> {
   require Int(node) < @ancestry.node_count()
 
   var children = List<Node>()
-  @forest.descend(node, below => {
-    if below != node { children.push(below) }
-    below == node
+  top = @slot_of(node)
+  @forest.descend(top, below => {
+    if below != top { children.push(@node_in(below)) }
+    below == top
   })
 
   children.sorted()
@@ -86,7 +102,11 @@ pub fn Cursor.children(self, node: Node) -> List<Node> {
 pub fn Cursor.pairs(self) -> List<(Node, Node)> {
   table = @ancestry.table
   var pairs = List<(Node, Node)>()
-  table.each_in(@index, link => pairs.push((table.child(link), table.parent(link))))
+  table.each_in(@index, link => {
+    (child, parent) = table.slots(link)
+    pairs.push((@node_in(child), @node_in(parent)))
+  })
+
   pairs.sorted()
 }
 
@@ -96,7 +116,7 @@ pub fn Cursor.roots(self) -> List<Node> {
   for animal in @ancestry.animals {
     var node = animal
     while seen.add(node) {
-      if @forest.parent(node) is some(parent) { node = parent } else { roots.push(node) }
+      if @parent(node) is some(parent) { node = parent } else { roots.push(node) }
     }
   }
 
@@ -111,9 +131,9 @@ pub fn Cursor.common_ancestor(self, a: Node, b: Node) -> Node? {
   var one = a, other = b
   while one != other {
     if @ancestry.age(one) <= @ancestry.age(other) {
-      one = try @forest.parent(one)
+      one = try @parent(one)
     } else {
-      other = try @forest.parent(other)
+      other = try @parent(other)
     }
   }
 
@@ -132,7 +152,9 @@ pub fn Cursor.carriers(edit self, mutation: Mutation) -> List<Node> {
 
   is_alone = ancestry.mutations.is_alone(mutation)
   var carriers = List<Node>()
-  @forest.descend(place.node, node => {
+  top = @slot_of(place.node)
+  @forest.descend(top, slot => {
+    node = if slot == top { place.node } else { @node_in(slot) }
     if not is_alone and ancestry.mutations.is_replaced_at(mutation, node) { return false }
     if ancestry.is_animal(node) { carriers.push(node) }
     true

@@ -13,7 +13,7 @@ fn expect_tree(cursor: Cursor, plain: Plain, position: Int) {
 
 test "the tree is the one that was given, from the left, the right or anywhere" (seed: Int) {
   var rng = random.new(seed)
-  plain = Plain.random(edit rng, 1 + rng.below(9), 1 + rng.below(10))
+  plain = Plain.any(edit rng, 1 + rng.below(9), 1 + rng.below(10))
   ancestry = plain.build(edit rng)
 
   var rightward = ancestry.first_tree(), leftward = ancestry.last_tree()

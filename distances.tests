@@ -32,13 +32,13 @@ fn expect_plain(distances: Distances, plain: Plain, nodes: [Node]) {
 
 test "every pair of animals has the plain average" (seed: Int) {
   var rng = random.new(seed)
-  plain = Plain.random(edit rng, rng.below(14), 1 + rng.below(20))
+  plain = Plain.any(edit rng, rng.below(14), 1 + rng.below(20))
   expect_plain(plain.build(edit rng).distances(), plain, plain.animals)
 }
 
 test "so do a few chosen nodes, in any order and with repeats" (seed: Int) {
   var rng = random.new(seed)
-  plain = Plain.random(edit rng, 1 + rng.below(25), 1 + rng.below(20))
+  plain = Plain.any(edit rng, 1 + rng.below(25), 1 + rng.below(20))
   chosen = List.filled_by(rng.below(6), _ => Node(rng.below(plain.ages.size)))
   expect_plain(plain.build(edit rng).distances_among(chosen), plain, chosen)
 }

@@ -1,75 +1,65 @@
 // The links of one position, in a form where any of them can be changed in constant time.
 
-import ./link_table { Node }
+import ./tenancy { Slot, nobody }
 
-// A node's children are a doubly linked list. Each field is the index of a slot.
-data Slot { parent: u32, first_child: u32, next_sibling: u32, previous_sibling: u32 }
-
-// Node n has slot n + 1, and slot 0 stands for nobody. So a new forest is all zeros, which the
-// system only gives memory to as it's used, and a write to a missing sibling needs no test.
-const nobody: u32 = 0
+// A node's children are a doubly linked list.
+data Kin { parent: Slot, first_child: Slot, next_sibling: Slot, previous_sibling: Slot }
 
 // The order of siblings depends on the order of past changes, so callers mustn't let it show. They
-// also have to keep the links free of cycles.
-internal type Forest { slots: List<Slot> }
+// also have to keep the links free of cycles. Nobody has an entry too, so that a write to a missing
+// sibling needs no test.
+internal type Forest { kin: List<Kin> }
 
-inline fn slot_of(node: Node) -> u32 { u32(node) + 1 }
-
-inline fn node_in(slot: u32) -> Node { Node(slot - 1) }
-
-internal fn Forest.new(node_count: Size) -> Forest {
-  empty = Slot {
+internal fn Forest.new(slot_count: Size) -> Forest {
+  empty = Kin {
     parent: nobody,
     first_child: nobody,
     next_sibling: nobody,
     previous_sibling: nobody,
   }
 
-  Forest { slots: List.filled(node_count + 1, empty) }
+  Forest { kin: List.filled(slot_count, empty) }
 }
 
-internal inline fn Forest.parent(self, child: Node) -> Node? {
-  parent = @slots[slot_of(child)].parent
-  if parent == nobody { none } else { node_in(parent) }
+internal inline fn Forest.parent(self, child: Slot) -> Slot { @kin[child].parent }
+
+internal inline fn Forest.attach(edit self, child: Slot, parent: Slot) {
+  require @parent(child) == nobody
+
+  next = replace(edit @kin[parent].first_child, child)
+  @kin[next].previous_sibling = child
+  edit kin = @kin[child]
+  kin.parent = parent
+  kin.next_sibling = next
+  kin.previous_sibling = nobody
 }
 
-internal inline fn Forest.attach(edit self, child: Node, parent: Node) {
-  require @parent(child) is none
+internal inline fn Forest.detach(edit self, child: Slot) {
+  require @parent(child) != nobody
 
-  next = replace(edit @slots[slot_of(parent)].first_child, slot_of(child))
-  @slots[next].previous_sibling = slot_of(child)
-  edit slot = @slots[slot_of(child)]
-  slot.parent = slot_of(parent)
-  slot.next_sibling = next
-  slot.previous_sibling = nobody
-}
-
-internal inline fn Forest.detach(edit self, child: Node) {
-  require @parent(child) is not none
-
-  slot = @slots[slot_of(child)]
-  @slots[slot.next_sibling].previous_sibling = slot.previous_sibling
-  if slot.previous_sibling == nobody {
-    @slots[slot.parent].first_child = slot.next_sibling
+  kin = @kin[child]
+  @kin[kin.next_sibling].previous_sibling = kin.previous_sibling
+  if kin.previous_sibling == nobody {
+    @kin[kin.parent].first_child = kin.next_sibling
   } else {
-    @slots[slot.previous_sibling].next_sibling = slot.next_sibling
+    @kin[kin.previous_sibling].next_sibling = kin.next_sibling
   }
 
-  @slots[slot_of(child)].parent = nobody
+  @kin[child].parent = nobody
 }
 
 // Visits `top` and its descendants, apart from those below a node for which `enter` returns false.
 // It needs no stack, so a tree may be of any depth.
-internal inline fn Forest.descend(self, top: Node, enter: fn(Node) -> Bool) {
-  var at = slot_of(top)
+internal inline fn Forest.descend(self, top: Slot, enter: fn(Slot) -> Bool) {
+  var at = top
   loop {
-    if enter(node_in(at)) and @slots[at].first_child != nobody {
-      at = @slots[at].first_child
+    if enter(at) and @kin[at].first_child != nobody {
+      at = @kin[at].first_child
       continue
     }
 
-    while at != slot_of(top) and @slots[at].next_sibling == nobody { at = @slots[at].parent }
-    if at == slot_of(top) { break }
-    at = @slots[at].next_sibling
+    while at != top and @kin[at].next_sibling == nobody { at = @kin[at].parent }
+    if at == top { break }
+    at = @kin[at].next_sibling
   }
 }

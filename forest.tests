@@ -1,44 +1,43 @@
-fn Forest.reached(self, top: Node, stop: Node?) -> List<Node> {
-  var nodes = List<Node>()
-  @descend(top, node => {
-    nodes.push(node)
-    node != stop
+fn Forest.reached(self, top: Slot, stop: Slot) -> List<Slot> {
+  var slots = List<Slot>()
+  @descend(top, slot => {
+    slots.push(slot)
+    slot != stop
   })
 
-  nodes.sorted()
+  slots.sorted()
 }
 
 // A step detaches a node if it has a parent, and otherwise hangs it from a node of a higher number.
 test "it agrees with a plain list of parents" (steps: List<(u8, u8)>) {
-  var forest = Forest(6), parents = List<Node?>.filled(6, none)
-  nodes = List.filled_by(6, index => Node(index))
+  var forest = Forest(7), parents = List.filled(7, nobody)
+  slots = List.filled_by(6, index => Slot(index + 1))
   for (a, b) in steps {
-    child = Int(a) % 5
-    if parents[child] is none {
-      parent = Node(child + 1 + Int(b) % (5 - child))
-      forest.attach(Node(child), parent)
-      parents[child] = parent
+    child = 1 + Slot(a) % 5
+    if parents[child] == nobody {
+      parents[child] = child + 1 + Slot(b) % (6 - child)
+      forest.attach(child, parents[child])
     } else {
-      forest.detach(Node(child))
-      parents[child] = none
+      forest.detach(child)
+      parents[child] = nobody
     }
 
-    expect nodes.map(node => forest.parent(node)) == parents
-    for top in nodes {
-      expect forest.reached(top, none) == nodes.filter(node => is_under(parents, node, top))
+    expect slots.map(slot => forest.parent(slot)) == parents[1..]
+    for top in slots {
+      expect forest.reached(top, nobody) == slots.filter(slot => is_under(parents, slot, top))
     }
   }
 }
 
-fn is_under(parents: [Node?], node: Node, top: Node) -> Bool {
-  node == top or (parents[Int(node)] is some(parent) and is_under(parents, parent, top))
+fn is_under(parents: [Slot], slot: Slot, top: Slot) -> Bool {
+  slot == top or (slot != nobody and is_under(parents, parents[slot], top))
 }
 
 test "a descent leaves out what's below a node that it doesn't enter" {
-  var forest = Forest(5)
-  for (child, parent) in [(0, 3), (1, 3), (2, 4), (3, 4)] {
-    forest.attach(Node(child), Node(parent))
+  var forest = Forest(6)
+  for (child, parent) in [(1, 4), (2, 4), (3, 5), (4, 5)] {
+    forest.attach(Slot(child), Slot(parent))
   }
 
-  expect forest.reached(4, 3) == [2, 3, 4] and forest.reached(4, 4) == [4]
+  expect forest.reached(5, 4) == [3, 4, 5] and forest.reached(5, 5) == [5]
 }

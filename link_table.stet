@@ -2,11 +2,11 @@
 //
 // The trees are numbered from the left, and so are the links, by the tree at which they arrive.
 
-import ./arrivals { Arrivals }
+import ./arrivals { ArrivalWriter, Arrivals }
 import ./checkpoints { Checkpoints }
 import ./departures { Departures, with_lone_entries }
 import ./packed { Packed }
-import ./packed_pairs { PackedPairs }
+import ./tenancy { Slot, Tenancy }
 
 // An animal or an ancestor. Nodes are numbered from 0, in the order that they were added.
 pub type Node = distinct u32
@@ -22,46 +22,51 @@ internal type LinkTable {
   departures: Packed,
   departure_starts: Packed,
   checkpoints: Checkpoints,
+  internal readonly tenancy: Tenancy,
 }
 
 // The links have to be sorted by their left ends, and each has to cover part of `0..length`.
-internal fn LinkTable.of(links: [Link], length: Int, node_count: Size) -> LinkTable {
-  var pairs = PackedPairs(u32(node_count), links.size), rights = Packed(length, links.size)
-  var positions = Packed(length), starts = Packed(links.size), position = 0
-  positions.push(0)
-  starts.push(0)
+internal fn LinkTable.of(
+  links: [Link],
+  length: Int,
+  node_count: Size,
+  pinned: [Node],
+) -> LinkTable {
+  var reaches = List.filled(node_count, 0)
   for link in links {
-    if link.left != position {
-      position = link.left
-      positions.push(position)
-      starts.push(rights.size)
+    for node in [link.child, link.parent] {
+      reaches[Int(node)] = max(reaches[Int(node)], link.right)
     }
-
-    pairs.push(u32(link.child), u32(link.parent))
-    rights.push(link.right)
   }
 
-  positions.push(length)
-  starts.push(rights.size)
-  LinkTable.indexing(Arrivals { pairs, rights, positions, starts })
+  var writer = ArrivalWriter(length, links.size, reaches, pinned)
+  for link in links { writer.add(link) }
+  (arrivals, tenancy) = writer.finish(length)
+  LinkTable.indexing(arrivals, tenancy)
 }
 
-fn LinkTable.indexing(take arrivals: Arrivals) -> LinkTable {
+fn LinkTable.indexing(take arrivals: Arrivals, take tenancy: Tenancy) -> LinkTable {
   checkpoints = Checkpoints.of(arrivals)
   Departures { order, counts, lone } = Departures.of(arrivals, checkpoints)
 
   // A tree also starts wherever links only depart.
-  Arrivals { pairs, rights, positions, starts } = take arrivals
+  Arrivals { pairs, rights, positions, starts, change_starts } = take arrivals
   LinkTable {
     arrivals: Arrivals {
       pairs,
       rights,
       positions: with_lone_entries(positions, lone, (each, _) => each.position),
       starts: with_lone_entries(starts, lone, (each, column) => column.at(each.next_row)),
+      change_starts: with_lone_entries(
+        change_starts,
+        lone,
+        (each, column) => column.at(each.next_row),
+      ),
     },
     departures: order,
     departure_starts: with_lone_entries(counts, lone, (each, _) => each.count),
     checkpoints,
+    tenancy,
   }
 }
 
@@ -77,20 +82,47 @@ internal fn LinkTable.tree_at(self, position: Int) -> Size {
   @arrivals.positions.partition_point(boundary => boundary <= position) - 1
 }
 
-internal inline fn LinkTable.child(self, link: Size) -> Node { Node(@arrivals.pairs.at(link).0) }
+// Returns the slots of a link's child and parent.
+internal inline fn LinkTable.slots(self, link: Size) -> (Slot, Slot) { @arrivals.pairs.at(link) }
 
-internal inline fn LinkTable.parent(self, link: Size) -> Node { Node(@arrivals.pairs.at(link).1) }
+// Returns how many changes of tenant come before a tree's own.
+inline fn LinkTable.changes_before(self, tree: Size) -> Size { @arrivals.change_starts.at(tree) }
+
+// Returns the node in each slot of a tree.
+internal fn LinkTable.tenants(self, tree: Size) -> List<u32> {
+  @tenancy.tenants_after(@changes_before(tree + 1))
+}
+
+// Turns the tenants of one tree into those of another.
+internal fn LinkTable.move_tenants(self, edit tenants: List<u32>, from: Size, to: Size) {
+  @tenancy.jump(edit tenants, @changes_before(from + 1), @changes_before(to + 1))
+}
+
+// Turns the previous tree's tenants into this one's, or back, and visits each slot that changes.
+internal inline fn LinkTable.step_tenants(
+  self,
+  edit tenants: [u32],
+  tree: Size,
+  visit: fn(Slot, Node),
+) {
+  for change in @changes_before(tree)..@changes_before(tree + 1) {
+    slot = @tenancy.apply(edit tenants, change)
+    visit(slot, Node(tenants[slot]))
+  }
+}
 
 // Returns how many links arrive before a tree.
 inline fn LinkTable.arrived_before(self, tree: Size) -> Size { @arrivals.starts.at(tree) }
 
 // Unpacks every link, in order of arrival.
 internal fn LinkTable.list(self) -> List<Link> {
-  var links = List<Link>()
+  var links = List<Link>(), tenants = @tenancy.tenants_after(0)
   for tree in 0..@tree_count() {
+    @step_tenants(edit tenants, tree, (_, _) => {})
     @each_arrival(tree, link => {
+      (child, parent) = @slots(link)
       (left, right) = (@boundary(tree), @arrivals.rights.at(link))
-      links.push(Link { child: @child(link), parent: @parent(link), left, right })
+      links.push(Link { child: Node(tenants[child]), parent: Node(tenants[parent]), left, right })
     })
   }
 
@@ -149,4 +181,5 @@ internal fn LinkTable.byte_size(self) -> Size {
     + @departures.byte_size()
     + @departure_starts.byte_size()
     + @checkpoints.byte_size()
+    + @tenancy.byte_size()
 }

@@ -31,7 +31,7 @@ test "a tree starts wherever a link arrives or departs" {
     Link { child: 1, parent: 2, left: 10, right: 20 },
   ]
 
-  table = LinkTable.of(links, 40, 3)
+  table = LinkTable.of(links, 40, 3, [])
   expect List.filled_by(table.tree_count() + 1, tree => table.boundary(tree))
     == [0, 5, 10, 20, 30, 40]
   expect [0, 4, 5, 19, 20, 39].map(position => table.tree_at(position)) == [0, 0, 1, 2, 3, 4]
@@ -40,13 +40,13 @@ test "a tree starts wherever a link arrives or departs" {
 test "the links are read back as they were given" (seed: Int, count: u8) {
   var rng = random.new(seed)
   links = random_links(edit rng, count, 50)
-  expect LinkTable.of(links, 50, 9).list() == links
+  expect LinkTable.of(links, 50, 9, []).list() == links
 }
 
 test "it visits just the links of a tree, or those that another lacks" (seed: Int, count: u8) {
   var rng = random.new(seed)
   links = random_links(edit rng, count % 40, 12)
-  table = LinkTable.of(links, 12, 9)
+  table = LinkTable.of(links, 12, 9, [])
   for here in 0..12 {
     var found = List<Int>()
     table.each_in(table.tree_at(here), link => found.push(link))
@@ -58,7 +58,7 @@ test "it visits just the links of a tree, or those that another lacks" (seed: In
 test "trees that are thousands of links apart differ by just the right ones" {
   var rng = random.new(1)
   links = random_links(edit rng, 5000, 2000)
-  table = LinkTable.of(links, 2000, 9)
+  table = LinkTable.of(links, 2000, 9, [])
   for _ in 0..60 {
     expect_difference(table, links, rng.below(2000), rng.below(2000))
   }
@@ -69,7 +69,7 @@ test "every step is right, on either side of each checkpoint" (seed: Int) {
   var rng = random.new(seed)
   length = each(40, 3000)
   links = random_links(edit rng, 1000, length)
-  table = LinkTable.of(links, length, 9)
+  table = LinkTable.of(links, length, 9, [])
   expect table.checkpoints.list.size > 1 and table.list() == links
 
   var departed = List<Int>()

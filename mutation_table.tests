@@ -40,7 +40,7 @@ test "on one branch, the mutation that was added last replaces the others" {
 
 // There are few positions, so that mutations often share a site or a branch.
 fn mutated(edit rng: random.Rng) -> Plain {
-  var plain = Plain.random(edit rng, 1 + rng.below(12), 1 + rng.below(5))
+  var plain = Plain.any(edit rng, 1 + rng.below(12), 1 + rng.below(5))
   plain.places = List.filled_by(rng.below(25), _ => {
     Place { position: rng.below(plain.trees.size), node: Node(rng.below(plain.ages.size)) }
   })

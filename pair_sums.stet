@@ -10,7 +10,7 @@
 // A move costs one addition of rows for each node on its way, however large the subtree is.
 
 import parallel
-import ./ancestry { Ancestry }
+import ./ancestry { Ancestry, Cursor }
 import ./forest { Forest }
 import ./link_table { Node }
 import ./row_pool { RowPool, add_cells }
@@ -98,25 +98,22 @@ fn sum_trees(
 ) -> List<List<u64>> {
   table = ancestry.table
   right = table.boundary(end)
-  var sweep = Sweep(ancestry, chosen, layout)
+  var sweep = Sweep(ancestry, chosen, layout, first)
 
   // Building upward and taking apart downward keep each move's way short. Taking the last tree
   // apart hands every ancestor's row down to the chosen nodes.
-  for link in youngest_first(ancestry, first) {
-    sweep.move(table.child(link), table.parent(link), right - table.boundary(first))
+  for (child, parent) in youngest_first(ancestry, first) {
+    sweep.move(child, parent, right - table.boundary(first))
   }
 
   for tree in first + 1..end { sweep.enter(tree, right - table.boundary(tree)) }
-  for link in reverse youngest_first(ancestry, end - 1) { sweep.move(table.child(link), none, 0) }
+  for (child, _) in reverse youngest_first(ancestry, end - 1) { sweep.move(child, none, 0) }
   (take sweep.pool).into_first_rows(chosen.size)
 }
 
 // Returns a tree's links, by the ages of their parents.
-fn youngest_first(ancestry: Ancestry, tree: Size) -> List<Size> {
-  var links = List<Size>()
-  ancestry.table.each_in(tree, link => links.push(link))
-  links.sort_by_int(link => ancestry.age(ancestry.table.parent(link)))
-  links
+fn youngest_first(ancestry: Ancestry, tree: Size) -> List<(Node, Node)> {
+  Cursor.at_tree(ancestry, tree).pairs().sorted_by(((_, parent)) => ancestry.age(parent))
 }
 
 // `count` is how many chosen nodes are at or below a node. `row` is 1 more than the number of its
@@ -130,7 +127,10 @@ data Group { start: Size, end: Size, age: Int, is_on_old_way: Bool }
 type Sweep {
   ancestry: read Ancestry,
   layout: Layout,
+
+  // The forest's slots are the nodes' numbers plus 1, and not the table's.
   forest: Forest,
+  tenants: List<u32>,
   tallies: List<Tally>,
   pool: RowPool,
 
@@ -139,11 +139,28 @@ type Sweep {
   groups: List<Group> = [],
 }
 
-fn Sweep.new(ancestry: Ancestry, chosen: [Node], layout: Layout) -> Sweep {
+fn Sweep.new(ancestry: Ancestry, chosen: [Node], layout: Layout, tree: Size) -> Sweep {
   var tallies = List.filled(ancestry.node_count(), Tally { count: 0, row: 0 })
   for row, node in chosen { tallies[Int(node)] = Tally { count: 1, row: u32(row + 1) } }
   pool = RowPool(chosen.size, layout.plane_count * layout.column_count)
-  Sweep { ancestry, layout, forest: Forest(ancestry.node_count()), tallies, pool }
+  Sweep {
+    ancestry,
+    layout,
+    forest: Forest(ancestry.node_count() + 1),
+    tenants: ancestry.table.tenants(tree),
+    tallies,
+    pool,
+  }
+}
+
+fn Sweep.parent(self, node: Node) -> Node? {
+  slot = @forest.parent(u32(node) + 1)
+  if slot == 0 { none } else { Node(slot - 1) }
+}
+
+fn Sweep.nodes(self, link: Size) -> (Node, Node) {
+  (child, parent) = @ancestry.table.slots(link)
+  (Node(@tenants[child]), Node(@tenants[parent]))
 }
 
 // Changes the previous tree into this one. Parents are older than their children, so the forest has
@@ -151,10 +168,11 @@ fn Sweep.new(ancestry: Ancestry, chosen: [Node], layout: Layout) -> Sweep {
 // them, and removes old ones last, so that few pairs are parted only to be joined again.
 fn Sweep.enter(edit self, tree: Size, length_left: Int) {
   table = @ancestry.table
+  table.step_tenants(edit @tenants, tree, (_, _) => {})
   for has_parent in [false, true] {
     table.each_only_in(tree, tree - 1, link => {
-      (child, parent) = (table.child(link), table.parent(link))
-      current = @forest.parent(child)
+      (child, parent) = @nodes(link)
+      current = @parent(child)
       if (current is not none) == has_parent and current != parent {
         @move(child, parent, length_left)
       }
@@ -162,21 +180,21 @@ fn Sweep.enter(edit self, tree: Size, length_left: Int) {
   }
 
   table.each_only_in(tree - 1, tree, link => {
-    child = table.child(link)
-    if @forest.parent(child) == table.parent(link) { @move(child, none, length_left) }
+    (child, parent) = @nodes(link)
+    if @parent(child) == parent { @move(child, none, length_left) }
   })
 }
 
 fn Sweep.move(edit self, child: Node, new_parent: Node?, length_left: Int) {
-  old_parent = @forest.parent(child)
-  if old_parent is not none { @forest.detach(child) }
+  old_parent = @parent(child)
+  if old_parent is not none { @forest.detach(u32(child) + 1) }
 
   if @tallies[Int(child)].count > 0 {
     meeting = @climb(child, old_parent, new_parent)
     if not @groups.is_empty() { @correct(child, meeting, length_left) }
   }
 
-  if new_parent is some(parent) { @forest.attach(child, parent) }
+  if new_parent is some(parent) { @forest.attach(u32(child) + 1, u32(parent) + 1) }
 }
 
 // Climbs from a detached child's old and new parents until the two ways meet, and returns where
@@ -190,11 +208,11 @@ fn Sweep.climb(edit self, child: Node, old_parent: Node?, new_parent: Node?) -> 
     if on_old is some(node) and @is_no_older(node, on_new) {
       @lose_ancestor(child, node)
       @gather_group(node, below_old, true)
-      (below_old, on_old) = (node, @forest.parent(node))
+      (below_old, on_old) = (node, @parent(node))
     } else if on_new is some(node) {
       @gather_group(node, below_new, false)
       @gain_ancestor(child, node)
-      (below_new, on_new) = (node, @forest.parent(node))
+      (below_new, on_new) = (node, @parent(node))
     }
   }
 
@@ -236,7 +254,8 @@ fn Sweep.row_of(edit self, node: Node) -> Size {
 // Makes a group of the chosen nodes at or below `top`, apart from those at or below `skipped`.
 fn Sweep.gather_group(edit self, top: Node, skipped: Node?, is_on_old_way: Bool) {
   start = @others.size
-  @forest.descend(top, node => {
+  @forest.descend(u32(top) + 1, slot => {
+    node = Node(slot - 1)
     tally = @tallies[Int(node)]
     if node == skipped or tally.count == 0 { return false }
     if 0 < tally.row <= @layout.column_count { @others.push(tally.row - 1) }

@@ -3,7 +3,7 @@ import ./plain { Plain }
 
 test "the sums are the same in any number of parts" (seed: Int) {
   var rng = random.new(seed)
-  plain = Plain.random(edit rng, rng.below(14), 1 + rng.below(12))
+  plain = Plain.any(edit rng, rng.below(14), 1 + rng.below(12))
   ancestry = plain.build(edit rng)
   whole = PairSums.in_parts(ancestry, plain.animals, 1)
   for count in 2..=ancestry.tree_count() {

@@ -37,6 +37,40 @@ pub fn Plain.random(edit rng: random.Rng, node_count: Size, length: Size) -> Pla
   Plain { ages, animals, trees }
 }
 
+// Recombines as a real chromosome does, so that ancestors come and go. Each position moves a
+// subtree to a new ancestor, and drops its old one if that has just one child left.
+pub fn Plain.recombining(edit rng: random.Rng, animal_count: Size, length: Size) -> Plain {
+  node_count = animal_count + length
+  var ages = List.filled(node_count, 0), parents = List<Node?>.filled(node_count, none)
+  var present = List.filled_by(animal_count, index => Node(index)), trees = List<List<Node?>>()
+  for joint in animal_count..node_count {
+    (moved, target) = (present[rng.below(present.size)], present[rng.below(present.size)])
+    youngest = 1 + max(ages[Int(moved)], ages[Int(target)])
+    oldest = parents[Int(target)].map(parent => ages[Int(parent)] - 1) else youngest + 1000
+    if moved != target and youngest <= oldest {
+      old_joint = parents[Int(moved)]
+      ages[joint] = rng.between(youngest, oldest)
+      parents[joint] = parents[Int(target)]
+      (parents[Int(moved)], parents[Int(target)]) = (Node(joint), Node(joint))
+      present.push(Node(joint))
+      if old_joint is some(gone) and present.filter(node => parents[Int(node)] == gone) is [only] {
+        parents[Int(only)] = parents[Int(gone)].take()
+        present.retain(node => node != gone)
+      }
+    }
+
+    trees.push(parents)
+  }
+
+  Plain { ages, animals: List.filled_by(animal_count, index => Node(index)), trees }
+}
+
+// Either kind of trees, with about this many nodes in each.
+pub fn Plain.any(edit rng: random.Rng, node_count: Size, length: Size) -> Plain {
+  if node_count < 2 or rng.chance(0.5) { return Plain.random(edit rng, node_count, length) }
+  Plain.recombining(edit rng, node_count / 2, length)
+}
+
 pub fn Plain.nodes(self) -> List<Node> { List.filled_by(@ages.size, index => Node(index)) }
 
 pub fn Plain.pairs(self, position: Int) -> List<(Node, Node)> {

@@ -1,0 +1,34 @@
+import random
+import ./link_table { Link, LinkTable }
+
+// Each link has a parent of its own, and a child that's one of the first three nodes.
+fn short_lives(edit rng: random.Rng, count: Size) -> List<Link> {
+  List.filled_by(count, left => {
+    Link { child: Node(rng.below(3)), parent: Node(3 + left), left, right: left + 1 + rng.below(9) }
+  })
+}
+
+test "slots are used again, and each tree's tenants are its own from anywhere" (seed: Int) {
+  var rng = random.new(seed)
+  links = short_lives(edit rng, 700)
+  table = LinkTable.of(links, 710, 703, each(List<Node>(), [2, 0]))
+  expect table.tenancy.slot_count < 20 and table.tenancy.snapshots.size > 1
+
+  var tree = 0, tenants = table.tenants(0)
+  for _ in 0..100 {
+    target = (tree + rng.below(if rng.chance(0.5) { 5 } else { 700 })) % table.tree_count()
+    table.move_tenants(edit tenants, replace(edit tree, target), target)
+    expect tenants == table.tenants(tree)
+    table.each_in(tree, link => {
+      (child, parent) = table.slots(link)
+      expect table.tenancy.slot_among(tenants, links[link].child) == child
+      expect table.tenancy.slot_among(tenants, links[link].parent) == parent
+    })
+  }
+}
+
+test "a slot isn't given to a new node at the position where its tenant leaves" {
+  var planner = SlotPlanner([5, 9, 9], [])
+  first = planner.slot_for(0, 0)
+  expect planner.slot_for(1, 5) != first and planner.slot_for(2, 6) == first
+}
