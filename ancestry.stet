@@ -22,6 +22,9 @@ pub type OffChromosome = cursor.OffChromosome
 pub type Place = mutation_table.Place
 pub type Refusal = builder.Refusal
 
+// A cursor on small trees keeps no lists of children, since it can read all the slots quickly.
+const most_small_slots = 16_384
+
 // The trees of one chromosome. Its methods require nodes and mutations from its own Builder.
 pub type Ancestry {
   // Positions run from 0 up to but not including this.
@@ -34,6 +37,9 @@ pub type Ancestry {
   animal_flags: Packed,
   internal readonly table: LinkTable,
   internal readonly mutations: MutationTable,
+
+  // No answer depends on this, so the tests clear it to try the code for large trees.
+  internal has_small_trees: Bool,
 }
 
 internal fn Ancestry.of(
@@ -45,13 +51,15 @@ internal fn Ancestry.of(
 ) -> Ancestry {
   var flags = List.filled(ages.size, false)
   for animal in animals { flags[Int(animal)] = true }
+  table = LinkTable.of(links, length, ages.size, [])
   Ancestry {
     length,
     animals,
     ages: Packed.of(ages),
     oldest_age: ages.max() else 0,
     animal_flags: Packed.filled_by(flags.size, 1, node => Int(flags[node])),
-    table: LinkTable.of(links, length, ages.size, []),
+    has_small_trees: table.tenancy.slot_count <= most_small_slots,
+    table,
     mutations: MutationTable.of(places, ages.size),
   }
 }

@@ -4,7 +4,8 @@ import ./ancestry { Ancestry }
 import ./forest { Forest }
 import ./link_table { Node }
 import ./mutation_table { Mutation }
-import ./tenancy { Slot, nobody }
+import ./tenancy { nobody }
+import ./tree { Tree }
 
 pub data OffChromosome { position: Int }
 
@@ -15,26 +16,20 @@ OffChromosome is Shown {
 // No answer depends on how the cursor got to its tree. Lists of nodes are in rising order.
 pub type Cursor {
   ancestry: read Ancestry,
-  forest: Forest,
-  tenants: List<u32>,
+  tree: Tree,
+
+  // The same links with lists of children, which are only kept for large trees and for carriers.
+  forest: Forest?,
 
   // The tree's number, counting from 0 at the left.
   pub readonly index: Size,
 }
 
 internal fn Cursor.at_tree(ancestry: Ancestry, index: Size) -> Cursor {
-  table = ancestry.table
-  var forest = Forest(table.tenancy.slot_count)
-  table.each_in(index, link => forest.attach(table.slots(link).0, table.slots(link).1))
-  Cursor { ancestry, forest, tenants: table.tenants(index), index }
+  tree = Tree(ancestry.table, index)
+  forest = if ancestry.has_small_trees { none } else { Forest.of(tree.parents) }
+  Cursor { ancestry, tree, forest, index }
 }
-
-// A node that isn't in this tree may have nobody's slot, which has no parent and no children.
-inline fn Cursor.slot_of(self, node: Node) -> Slot {
-  @ancestry.table.tenancy.slot_among(@tenants, node)
-}
-
-inline fn Cursor.node_in(self, slot: Slot) -> Node { Node(@tenants[slot]) }
 
 // Moves one tree to the right. At the last tree it stays, and returns false.
 pub fn Cursor.next(edit self) -> Bool {
@@ -61,15 +56,13 @@ pub fn Cursor.seek(edit self, position: Int) fails OffChromosome {
 
 fn Cursor.covers(self, position: Int) -> Bool { @left() <= position < @right() }
 
-fn Cursor.move_to(edit self, target: Size) {
-  table = @ancestry.table
-  table.each_only_in(@index, target, link => @forest.detach(table.slots(link).0))
-  table.each_only_in(
-    target,
-    @index,
-    link => @forest.attach(table.slots(link).0, table.slots(link).1),
-  )
-  table.move_tenants(edit @tenants, @index, target)
+inline fn Cursor.move_to(edit self, target: Size) {
+  if edit @forest is some(forest) {
+    @tree.move_with(edit forest, target)
+  } else {
+    @tree.move_to(target)
+  }
+
   @index = target
 }
 
@@ -81,17 +74,18 @@ pub fn Cursor.right(self) -> Int { @ancestry.table.boundary(@index + 1) }
 pub fn Cursor.parent(self, node: Node) -> Node? {
   require Int(node) < @ancestry.node_count()
 
-  parent = @forest.parent(@slot_of(node))
-  if parent == nobody { none } else { @node_in(parent) }
+  parent = @tree.parents[@tree.slot_of(node)]
+  if parent == nobody { none } else { @tree.node_in(parent) }
 }
 
 pub fn Cursor.children(self, node: Node) -> List<Node> {
   require Int(node) < @ancestry.node_count()
 
+  top = @tree.slot_of(node)
+  forest = @forest else return @tree.search_children(top).sorted()
   var children = List<Node>()
-  top = @slot_of(node)
-  @forest.descend(top, below => {
-    if below != top { children.push(@node_in(below)) }
+  forest.descend(top, below => {
+    if below != top { children.push(@tree.node_in(below)) }
     below == top
   })
 
@@ -99,16 +93,7 @@ pub fn Cursor.children(self, node: Node) -> List<Node> {
 }
 
 // Returns the whole tree as `Builder.add_tree` takes it: a (child, parent) pair for each link.
-pub fn Cursor.pairs(self) -> List<(Node, Node)> {
-  table = @ancestry.table
-  var pairs = List<(Node, Node)>()
-  table.each_in(@index, link => {
-    (child, parent) = table.slots(link)
-    pairs.push((@node_in(child), @node_in(parent)))
-  })
-
-  pairs.sorted()
-}
+pub fn Cursor.pairs(self) -> List<(Node, Node)> { @tree.pairs() }
 
 // Returns the oldest ancestor of each animal, once. An animal with no parent here is its own.
 pub fn Cursor.roots(self) -> List<Node> {
@@ -127,17 +112,9 @@ pub fn Cursor.roots(self) -> List<Node> {
 pub fn Cursor.common_ancestor(self, a: Node, b: Node) -> Node? {
   require Int(a) < @ancestry.node_count(), Int(b) < @ancestry.node_count()
 
-  // The younger of the two can't be the other's ancestor, so it's the one that has to climb.
-  var one = a, other = b
-  while one != other {
-    if @ancestry.age(one) <= @ancestry.age(other) {
-      one = try @parent(one)
-    } else {
-      other = try @parent(other)
-    }
-  }
-
-  one
+  if a == b { return a }
+  slot = @tree.common_ancestor(@tree.slot_of(a), @tree.slot_of(b), node => @ancestry.age(node))
+  if slot == nobody { none } else { @tree.node_in(slot) }
 }
 
 // Returns the mutations on this tree's stretch, sorted by position, then node, then number.
@@ -150,11 +127,18 @@ pub fn Cursor.carriers(edit self, mutation: Mutation) -> List<Node> {
   place = ancestry.place(mutation)
   if not @covers(place.position) { @move_to(ancestry.table.tree_at(place.position)) }
 
+  if @forest is none { @forest = Forest.of(@tree.parents) }
+  @carriers_in(@forest else panic("it was just made"), mutation)
+}
+
+fn Cursor.carriers_in(self, forest: Forest, mutation: Mutation) -> List<Node> {
+  ancestry = @ancestry
+  place = ancestry.place(mutation)
   is_alone = ancestry.mutations.is_alone(mutation)
   var carriers = List<Node>()
-  top = @slot_of(place.node)
-  @forest.descend(top, slot => {
-    node = if slot == top { place.node } else { @node_in(slot) }
+  top = @tree.slot_of(place.node)
+  forest.descend(top, slot => {
+    node = if slot == top { place.node } else { @tree.node_in(slot) }
     if not is_alone and ancestry.mutations.is_replaced_at(mutation, node) { return false }
     if ancestry.is_animal(node) { carriers.push(node) }
     true

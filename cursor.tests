@@ -1,4 +1,5 @@
 import random
+import ./ancestry { Builder }
 import ./plain { Plain }
 
 fn expect_tree(cursor: Cursor, plain: Plain, position: Int) {
@@ -43,7 +44,8 @@ test "the tree is the one that was given, from the left, the right or anywhere" 
 test "a long walk of steps and jumps stays on the trees that were given" {
   var rng = random.new(1)
   plain = Plain.random(edit rng, 20, 3000)
-  ancestry = plain.build(edit rng)
+  var ancestry = plain.build(edit rng)
+  ancestry.has_small_trees = each(true, false)
   var cursor = ancestry.first_tree()
   for _ in 0..1000 {
     match rng.below(3) {
@@ -95,4 +97,20 @@ test "a position off the chromosome is refused, and the cursor stays" {
     expect cursor.seek(position) fails OffChromosome { position }
     expect_tree(cursor, plain, 5)
   }
+}
+
+test "two lines of descent meet, however long they are" {
+  (depth, fork) = (each(3, 30, 31, 32, 33, 70), each(0, 1, 2))
+  var builder = Builder(1)
+  lines = List.filled_by(2, _ => List.filled_by(depth, age => builder.add_ancestor(age)))
+  for line in lines {
+    for at in 1..depth - fork { builder.add_tree(0, 1, [(line[at - 1], line[at])]) }
+  }
+
+  for at in depth - fork..depth { builder.add_tree(0, 1, [(lines[0][at - 1], lines[0][at])]) }
+  meeting = lines[0].get(depth - fork)
+  if meeting is some(node) { builder.add_tree(0, 1, [(lines[1][depth - fork - 1], node)]) }
+  ancestry = builder.finish()
+  expect ancestry.first_tree().common_ancestor(lines[0][0], lines[1][0]) == meeting
+  expect ancestry.first_tree().common_ancestor(lines[0][2], lines[0][0]) == lines[0][2]
 }

@@ -21,6 +21,15 @@ internal fn Forest.new(slot_count: Size) -> Forest {
   Forest { kin: List.filled(slot_count, empty) }
 }
 
+internal fn Forest.of(parents: [Slot]) -> Forest {
+  var forest = Forest(parents.size)
+  for child, parent in parents {
+    if parent != nobody { forest.attach(Slot(child), parent) }
+  }
+
+  forest
+}
+
 internal inline fn Forest.parent(self, child: Slot) -> Slot { @kin[child].parent }
 
 internal inline fn Forest.attach(edit self, child: Slot, parent: Slot) {

@@ -6,7 +6,7 @@ import ./arrivals { ArrivalWriter, Arrivals }
 import ./checkpoints { Checkpoints }
 import ./departures { Departures, with_lone_entries }
 import ./packed { Packed }
-import ./tenancy { Slot, Tenancy }
+import ./tenancy { Slot, Tenancy, nobody }
 
 // An animal or an ancestor. Nodes are numbered from 0, in the order that they were added.
 pub type Node = distinct u32
@@ -114,6 +114,11 @@ internal inline fn LinkTable.step_tenants(
 // Returns how many links arrive before a tree.
 inline fn LinkTable.arrived_before(self, tree: Size) -> Size { @arrivals.starts.at(tree) }
 
+// Returns how many links arrive on the way from one tree to another.
+internal fn LinkTable.arrivals_between(self, one: Size, other: Size) -> Size {
+  (@arrived_before(one + 1) - @arrived_before(other + 1)).abs()
+}
+
 // Unpacks every link, in order of arrival.
 internal fn LinkTable.list(self) -> List<Link> {
   var links = List<Link>(), tenants = @tenancy.tenants_after(0)
@@ -144,6 +149,16 @@ internal inline fn LinkTable.each_in(self, tree: Size, visit: fn(Size)) {
   position = @boundary(tree)
   @checkpoints.each_since(@checkpoints.before(position), @arrived_before(tree + 1), link => {
     if @arrivals.rights.at(link) > position { visit(link) }
+  })
+}
+
+// Writes a tree's links into a list that has no parents yet. A child's last link to arrive decides
+// its parent, so each one is written in turn, and no branch has to guess which are still there.
+internal simd fn LinkTable.write_parents(self, edit parents: [Slot], tree: Size) {
+  position = @boundary(tree)
+  @checkpoints.each_since(@checkpoints.before(position), @arrived_before(tree + 1), link => {
+    (child, parent) = @slots(link)
+    parents[child] = parent * Slot(@arrivals.rights.at(link) > position)
   })
 }
 

@@ -132,5 +132,7 @@ pub fn Plain.build(self, edit rng: random.Rng) -> Ancestry {
   rng.shuffle(edit links)
   for link in links { builder.add_link(link) }
   for place in @places { _ = builder.add_mutation(place.position, place.node) }
-  builder.finish()
+  var ancestry = builder.finish()
+  if rng.chance(0.3) { ancestry.has_small_trees = false }
+  ancestry
 }
