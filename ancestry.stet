@@ -79,6 +79,8 @@ pub fn Ancestry.age(self, node: Node) -> Int {
   @ages.at(Int(node))
 }
 
+internal inline fn Ancestry.prefetch_age(self, node: Node) { @ages.prefetch(Int(node)) }
+
 pub fn Ancestry.is_animal(self, node: Node) -> Bool {
   require Int(node) < @node_count()
 
@@ -97,7 +99,7 @@ pub fn Ancestry.carriers(self, mutation: Mutation) -> List<Node> {
   cursor.carriers(mutation)
 }
 
-// Works out the distance for every pair of animals. The result takes about 32 bytes a pair.
+// Works out the distance for every pair of animals. The result takes 16 to 32 bytes a pair.
 pub fn Ancestry.distances(self) -> Distances { Distances.of(self, @animals) }
 
 // Works it out just for the pairs of these nodes, which needn't be animals.

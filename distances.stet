@@ -13,12 +13,11 @@ internal fn Distances.of(ancestry: Ancestry, nodes: [Node]) -> Distances {
     if not rows.has(node) { rows[node] = rows.size }
   }
 
-  chosen = rows.keys()
   Distances {
     length: ancestry.length,
+    ages: rows.map((node, _) => ancestry.age(node)),
+    sums: PairSums.of(ancestry, rows),
     rows,
-    ages: chosen.map(node => ancestry.age(node)),
-    sums: PairSums.of(ancestry, chosen),
   }
 }
 

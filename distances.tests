@@ -94,3 +94,11 @@ test "stretching time and the chromosome changes the averages in proportion" (se
     }
   }
 }
+
+// The first makes several batches, and the second more troops than one vector of bits can hold.
+test "many animals on a long chromosome have the plain averages" {
+  var rng = random.new(each(0..3))
+  (animal_count, length) = each((70, 1500), (520, 2000))
+  plain = Plain.recombining(edit rng, animal_count, length)
+  expect_plain(plain.build(edit rng).distances(), plain, rng.sample(plain.animals, 6))
+}

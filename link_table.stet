@@ -98,17 +98,13 @@ internal fn LinkTable.move_tenants(self, edit tenants: List<u32>, from: Size, to
   @tenancy.jump(edit tenants, @changes_before(from + 1), @changes_before(to + 1))
 }
 
-// Turns the previous tree's tenants into this one's, or back, and visits each slot that changes.
-internal inline fn LinkTable.step_tenants(
-  self,
-  edit tenants: [u32],
-  tree: Size,
-  visit: fn(Slot, Node),
-) {
-  for change in @changes_before(tree)..@changes_before(tree + 1) {
-    slot = @tenancy.apply(edit tenants, change)
-    visit(slot, Node(tenants[slot]))
-  }
+// Visits each change that turns the previous tree's tenants into this one's, or back.
+internal inline fn LinkTable.each_change(self, tree: Size, visit: fn(Size)) {
+  for change in @changes_before(tree)..@changes_before(tree + 1) { visit(change) }
+}
+
+internal inline fn LinkTable.step_tenants(self, edit tenants: [u32], tree: Size) {
+  @each_change(tree, change => _ = @tenancy.apply(edit tenants, change))
 }
 
 // Returns how many links arrive before a tree.
@@ -123,7 +119,7 @@ internal fn LinkTable.arrivals_between(self, one: Size, other: Size) -> Size {
 internal fn LinkTable.list(self) -> List<Link> {
   var links = List<Link>(), tenants = @tenancy.tenants_after(0)
   for tree in 0..@tree_count() {
-    @step_tenants(edit tenants, tree, (_, _) => {})
+    @step_tenants(edit tenants, tree)
     @each_arrival(tree, link => {
       (child, parent) = @slots(link)
       (left, right) = (@boundary(tree), @arrivals.rights.at(link))

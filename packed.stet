@@ -64,6 +64,8 @@ internal inline fn Packed.at(self, index: Int) -> Natural {
   Int((@bytes.load_le64(first_bit / 8) >> (first_bit % 8)) & @mask)
 }
 
+internal inline fn Packed.prefetch(self, index: Size) { @bytes.prefetch(index * @width / 8) }
+
 internal inline fn Packed.push(edit self, number: Natural) {
   if u64(number) > @mask or @size * @width / 8 + 8 > @bytes.size { @make_room(number) }
   @write(@size * @width, u64(number), @width)

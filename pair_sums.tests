@@ -5,9 +5,10 @@ test "the sums are the same in any number of parts" (seed: Int) {
   var rng = random.new(seed)
   plain = Plain.any(edit rng, rng.below(14), 1 + rng.below(12))
   ancestry = plain.build(edit rng)
-  whole = PairSums.in_parts(ancestry, plain.animals, 1)
+  chosen = Map.of_pairs(List.filled_by(plain.animals.size, at => (plain.animals[at], Size(at))))
+  whole = PairSums.in_parts(ancestry, chosen, 1)
   for count in 2..=ancestry.tree_count() {
-    split = PairSums.in_parts(ancestry, plain.animals, count)
+    split = PairSums.in_parts(ancestry, chosen, count)
     for a in 0..plain.animals.size {
       for b in 0..a {
         expect split.age_sum(a, b) == whole.age_sum(a, b)

@@ -70,6 +70,13 @@ internal inline fn Tenancy.apply(self, edit tenants: [u32], change: Size) -> Slo
   slot
 }
 
+// Returns the tenant that a change will bring, unless its slot has another first. It's for
+// prefetching.
+internal inline fn Tenancy.likely_tenant(self, tenants: [u32], change: Size) -> Node {
+  (slot, difference) = @changes.at(min(change, @changes.size - 1))
+  Node(tenants[slot] ^ difference)
+}
+
 internal fn Tenancy.byte_size(self) -> Size {
   @slots.byte_size() + @changes.byte_size() + 4 * @slot_count * @snapshots.size
 }

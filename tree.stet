@@ -37,7 +37,7 @@ internal simd fn Tree.step_right(edit self) {
     parents[child] = parent
   })
 
-  table.step_tenants(edit @tenants, index + 1, (_, _) => {})
+  table.step_tenants(edit @tenants, index + 1)
   @index = index + 1
 }
 
@@ -50,7 +50,7 @@ internal simd fn Tree.step_left(edit self) {
     parents[child] = parent
   })
 
-  table.step_tenants(edit @tenants, index, (_, _) => {})
+  table.step_tenants(edit @tenants, index)
   @index = index - 1
 }
 
