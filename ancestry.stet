@@ -38,6 +38,9 @@ pub type Ancestry {
   internal readonly table: LinkTable,
   internal readonly mutations: MutationTable,
 
+  // Tree t has the mutations of the ranks `mutation_starts[t]..mutation_starts[t + 1]`.
+  internal readonly mutation_starts: Packed,
+
   // No answer depends on this, so the tests clear it to try the code for large trees.
   internal has_small_trees: Bool,
 }
@@ -47,7 +50,7 @@ internal fn Ancestry.of(
   take animals: List<Node>,
   ages: [Int],
   links: [Link],
-  places: [Place],
+  take mutations: MutationTable,
 ) -> Ancestry {
   var flags = List.filled(ages.size, false)
   for animal in animals { flags[Int(animal)] = true }
@@ -59,8 +62,9 @@ internal fn Ancestry.of(
     oldest_age: ages.max() else 0,
     animal_flags: Packed.filled_by(flags.size, 1, node => Int(flags[node])),
     has_small_trees: table.tenancy.slot_count <= most_small_slots,
+    mutation_starts: mutations.tree_starts(table),
     table,
-    mutations: MutationTable.of(places, ages.size),
+    mutations,
   }
 }
 
@@ -133,4 +137,5 @@ pub fn Ancestry.byte_size(self) -> Size {
     + @animal_flags.byte_size()
     + @table.byte_size()
     + @mutations.byte_size()
+    + @mutation_starts.byte_size()
 }

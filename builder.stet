@@ -2,7 +2,8 @@
 
 import ./ancestry { Ancestry }
 import ./link_table { Link, Node }
-import ./mutation_table { Mutation, Place }
+import ./mutation_table { Mutation, MutationTable }
+import ./packed { Packed }
 
 // Nodes are numbered in 32 bits, and one number is kept to mean "nobody".
 const max_nodes = 0xffff_ffff
@@ -38,7 +39,8 @@ pub type Builder {
   ages: List<Int> = [],
   animals: List<Node> = [],
   links: List<Link> = [],
-  places: List<Place> = [],
+  mutation_positions: Packed,
+  mutation_nodes: Packed = Packed(),
 
   // For each node, where `links` has the last link that it was the child of. Lengthening that link
   // keeps a long series of whole trees from taking the memory of all their copies.
@@ -52,7 +54,7 @@ pub type Builder {
 // Starts a chromosome whose positions are `0..length`.
 pub fn Builder.new(length: Int) -> Builder fails Refusal {
   if length < 1 { fail :empty_chromosome }
-  Builder { length }
+  Builder { length, mutation_positions: Packed(length) }
 }
 
 // Adds one of the animals under study. Its age is how long ago it was born, in a unit of your
@@ -103,14 +105,16 @@ pub fn Builder.add_mutation(edit self, position: Int, node: Node) -> Mutation fa
 
   @check_node(node)
   if not 0 <= position < @length { fail :bad_position(position) }
-  @places.push(Place { position, node })
-  Mutation(@places.size - 1)
+  @mutation_positions.push(position)
+  @mutation_nodes.push(Int(node))
+  Mutation(@mutation_nodes.size - 1)
 }
 
 // Packs all that was added. It fails if a child was given two parents at one position.
 pub fn Builder.finish(take self) -> Ancestry fails Refusal {
-  Builder { length, ages, animals, links, places, .. } = take self
-  Ancestry.of(length, animals, ages, joined(links, ages.size), places)
+  Builder { length, ages, animals, links, mutation_positions, mutation_nodes, .. } = take self
+  mutations = MutationTable.of(mutation_positions, mutation_nodes)
+  Ancestry.of(length, animals, ages, joined(links, ages.size), mutations)
 }
 
 fn Builder.check_node(self, node: Node) fails Refusal {

@@ -118,7 +118,10 @@ pub fn Cursor.common_ancestor(self, a: Node, b: Node) -> Node? {
 }
 
 // Returns the mutations on this tree's stretch, sorted by position, then node, then number.
-pub fn Cursor.mutations(self) -> List<Mutation> { @ancestry.mutations.between(@left(), @right()) }
+pub fn Cursor.mutations(self) -> List<Mutation> {
+  (start, end) = (@ancestry.mutation_starts.at(@index), @ancestry.mutation_starts.at(@index + 1))
+  List.filled_by(end - start, offset => @ancestry.mutations.ranked(start + offset))
+}
 
 // Moves to a mutation's tree, and returns the animals that carry it. Those are the ones at or below
 // its node that didn't inherit a later mutation at the same position.
@@ -134,12 +137,12 @@ pub fn Cursor.carriers(edit self, mutation: Mutation) -> List<Node> {
 fn Cursor.carriers_in(self, forest: Forest, mutation: Mutation) -> List<Node> {
   ancestry = @ancestry
   place = ancestry.place(mutation)
-  is_alone = ancestry.mutations.is_alone(mutation)
+  site = ancestry.mutations.site(mutation)
   var carriers = List<Node>()
   top = @tree.slot_of(place.node)
   forest.descend(top, slot => {
     node = if slot == top { place.node } else { @tree.node_in(slot) }
-    if not is_alone and ancestry.mutations.is_replaced_at(mutation, node) { return false }
+    if site.size > 1 and ancestry.mutations.is_replaced_at(site, mutation, node) { return false }
     if ancestry.is_animal(node) { carriers.push(node) }
     true
   })

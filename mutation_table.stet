@@ -1,6 +1,8 @@
-// The mutations, grouped into sites. A site is a position that has at least one.
+// The mutations, and their order along the chromosome: by position, then node, then number. A
+// mutation's rank is its place in that order.
 
-import ./link_table { Node }
+import parallel
+import ./link_table { LinkTable, Node }
 import ./packed { Packed }
 
 // Mutations are numbered from 0, in the order that they were added.
@@ -9,81 +11,166 @@ pub type Mutation = distinct Int
 // A mutation happened at one position, on the branch that leads down to a node.
 pub data Place { position: Int, node: Node }
 
-internal type MutationTable {
-  // These have an entry for each mutation.
-  sites: Packed,
-  nodes: Packed,
+// The ranks of the mutations at one position.
+internal data Site { start: Size, size: Size }
 
-  // Site s is at `positions[s]`, and has the mutations `order[starts[s]..starts[s + 1]]`. Those are
-  // sorted by node, and then by number.
+internal type MutationTable {
+  // These have an entry for each mutation. A flag is 1 if another has the same position.
   positions: Packed,
-  starts: Packed,
-  order: Packed,
+  nodes: Packed,
+  shared_flags: Packed,
+
+  // These turn a number into a rank and back. Each holds the difference plus `bias`, which takes
+  // only a few bits if the mutations were added in order of position.
+  to_rank: Packed,
+  to_number: Packed,
+  bias: Int,
 }
 
-internal fn MutationTable.of(places: [Place], node_count: Size) -> MutationTable {
-  // The sorts are stable, so the last one decides first.
-  var order = List.filled_by(places.size, number => (places[number], number))
-  order.sort_by_int(((place, _)) => Int(place.node))
-  order.sort_by_int(((place, _)) => place.position)
+data Entry { key: Int, number: Size }
 
-  var sites = List.filled(places.size, 0), positions = List<Int>(), starts = List<Int>()
-  for at, (place, number) in order {
-    if positions.last() != place.position {
-      positions.push(place.position)
-      starts.push(at)
+internal simd fn MutationTable.of(take positions: Packed, take nodes: Packed) -> MutationTable {
+  count = positions.size
+  var by_position = List<Entry>()
+  if positions.any_falls() {
+    by_position = parallel.filled_by(count, number => Entry { key: positions.at(number), number })
+    parallel.sort_by_int(edit by_position, entry => entry.key)
+  }
+
+  // Only a mutation whose rank isn't its number has to be noted, with that rank as its key.
+  var shared_flags = Packed.zeros(1, count), displaced = List<Entry>(), site = List<Entry>()
+  var start = 0
+  while start < count {
+    first = by_position.get(start)?.number else start
+    position = positions.at(first)
+    var end = start + 1
+    while end < count and (by_position.get(end)?.key else positions.at(end)) == position {
+      end += 1
     }
 
-    sites[number] = positions.size - 1
+    if end - start > 1 {
+      site.clear()
+      for rank in start..end {
+        number = by_position.get(rank)?.number else rank
+        site.push(Entry { key: nodes.at(number), number })
+        shared_flags.set(number, 1)
+      }
+
+      site.sort_by_int(entry => entry.key)
+      for at, entry in site { displaced.push(Entry { ..entry, key: start + at }) }
+    } else if first != start {
+      displaced.push(Entry { key: start, number: first })
+    }
+
+    start = end
   }
 
-  starts.push(places.size)
-  MutationTable {
-    sites: Packed.of(sites),
-    nodes: Packed.filled_by(places.size, node_count, number => Int(places[number].node)),
-    positions: Packed.of(positions),
-    starts: Packed.of(starts),
-    order: Packed.filled_by(places.size, places.size, at => order[at].1),
+  var bias = 0
+  for entry in displaced { bias = max(bias, (entry.key - entry.number).abs()) }
+  var to_rank = Packed.filled_by(count, 2 * bias, _ => bias), to_number = to_rank
+  for entry in displaced {
+    to_rank.set(entry.number, bias + entry.key - entry.number)
+    to_number.set(entry.key, bias + entry.number - entry.key)
   }
+
+  MutationTable { positions, nodes, shared_flags, to_rank, to_number, bias }
 }
 
-internal fn MutationTable.size(self) -> Size { @order.size }
+internal inline fn MutationTable.size(self) -> Size { @positions.size }
+
+internal inline fn MutationTable.position(self, mutation: Mutation) -> Int {
+  @positions.at(Int(mutation))
+}
+
+internal inline fn MutationTable.node(self, mutation: Mutation) -> Node {
+  Node(@nodes.at(Int(mutation)))
+}
 
 internal fn MutationTable.place(self, mutation: Mutation) -> Place {
-  Place { position: @positions.at(@sites.at(Int(mutation))), node: Node(@nodes.at(Int(mutation))) }
+  Place { position: @position(mutation), node: @node(mutation) }
 }
 
-// Returns the mutations at the positions `left..right`, by position, then node, then number.
-internal fn MutationTable.between(self, left: Int, right: Int) -> List<Mutation> {
-  start = @starts.at(@positions.partition_point(position => position < left))
-  end = @starts.at(@positions.partition_point(position => position < right))
-  List.filled_by(end - start, offset => Mutation(@order.at(start + offset)))
+internal inline fn MutationTable.rank(self, mutation: Mutation) -> Size {
+  Int(mutation) + @to_rank.at(Int(mutation)) - @bias
+}
+
+internal inline fn MutationTable.ranked(self, rank: Size) -> Mutation {
+  Mutation(rank + @to_number.at(rank) - @bias)
 }
 
 // Whether no other mutation has this one's position.
-internal fn MutationTable.is_alone(self, mutation: Mutation) -> Bool {
-  site = @sites.at(Int(mutation))
-  @starts.at(site + 1) - @starts.at(site) == 1
+internal inline fn MutationTable.is_alone(self, mutation: Mutation) -> Bool {
+  @shared_flags.at(Int(mutation)) == 0
 }
 
-// Whether the last mutation on a node's branch, at this one's position, is some other mutation.
-internal fn MutationTable.is_replaced_at(self, mutation: Mutation, node: Node) -> Bool {
-  site = @sites.at(Int(mutation))
-  start = @starts.at(site)
-  end = @order.partition_point_in(
-    start,
-    @starts.at(site + 1),
-    other => @nodes.at(other) <= Int(node),
-  )
-  if end == start { return false }
-  last = @order.at(end - 1)
-  @nodes.at(last) == Int(node) and last != Int(mutation)
+internal fn MutationTable.site(self, mutation: Mutation) -> Site {
+  (rank, position) = (@rank(mutation), @position(mutation))
+  var reach = 1
+  while [rank - reach, rank + reach].any(
+    other => 0 <= other < @size() and @position(@ranked(other)) == position
+  ) {
+    reach *= 2
+  }
+
+  start = @first_rank(max(0, rank - reach), rank, other => @position(other) == position)
+  end = @first_rank(rank + 1, min(@size(), rank + reach), other => @position(other) != position)
+  Site { start, size: end - start }
+}
+
+// Returns the first rank in `start..end` whose mutation passes, or else `end`. All later ones have
+// to pass too.
+fn MutationTable.first_rank(self, start: Size, end: Size, passes: fn(Mutation) -> Bool) -> Size {
+  var low = start, high = end
+  while low < high {
+    middle = low + (high - low) / 2
+    if passes(@ranked(middle)) { high = middle } else { low = middle + 1 }
+  }
+
+  low
+}
+
+// Whether the last mutation on a node's branch, at this one's site, is some other mutation.
+internal fn MutationTable.is_replaced_at(self, site: Site, mutation: Mutation, node: Node) -> Bool {
+  end = @first_rank(site.start, site.start + site.size, other => @node(other) > node)
+  if end == site.start { return false }
+  last = @ranked(end - 1)
+  @node(last) == node and last != mutation
+}
+
+// Returns how many mutations come before each tree, and before the chromosome's end.
+internal fn MutationTable.tree_starts(self, table: LinkTable) -> Packed {
+  (count, part_size) = (table.tree_count() + 1, 1 << 16)
+  parts = parallel.filled_by(count.ceil_div(part_size), part => {
+    @starts_of_trees(table, part * part_size, min(count, (part + 1) * part_size))
+  })
+
+  Packed.joined(@size(), parts)
+}
+
+// It merges the two lists of positions, with no branch on which comes next.
+simd fn MutationTable.starts_of_trees(self, table: LinkTable, first: Size, end: Size) -> Packed {
+  (left, right) = (table.boundary(first), table.boundary(end - 1))
+  start = @first_rank(0, @size(), mutation => @position(mutation) >= left)
+  count = @first_rank(start, @size(), mutation => @position(mutation) >= right) - start
+  positions = List.filled_by(count, at => @position(@ranked(start + at)))
+  boundaries = List.filled_by(end - first, at => table.boundary(first + at))
+
+  var starts = List.filled(end - first, count), passed = 0, tree = 0
+  while passed < count {
+    starts[tree] = passed
+    is_before = positions[passed] < boundaries[tree]
+    passed += Int(is_before)
+    tree += Int(not is_before)
+  }
+
+  starts[tree] = count
+  Packed.filled_by(end - first, @size(), at => start + starts[at])
 }
 
 internal fn MutationTable.byte_size(self) -> Size {
-  @sites.byte_size()
+  @positions.byte_size()
     + @nodes.byte_size()
-    + @positions.byte_size()
-    + @starts.byte_size()
-    + @order.byte_size()
+    + @shared_flags.byte_size()
+    + @to_rank.byte_size()
+    + @to_number.byte_size()
 }

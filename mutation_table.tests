@@ -38,13 +38,15 @@ test "on one branch, the mutation that was added last replaces the others" {
   expect mutations.map(mutation => ancestry.carriers(mutation)) == [[], [], [0, 1]]
 }
 
-// There are few positions, so that mutations often share a site or a branch.
+// There are few positions, so that mutations often share a site or a branch. Half of the time
+// they're added in order of position.
 fn mutated(edit rng: random.Rng) -> Plain {
   var plain = Plain.any(edit rng, 1 + rng.below(12), 1 + rng.below(5))
   plain.places = List.filled_by(rng.below(25), _ => {
     Place { position: rng.below(plain.trees.size), node: Node(rng.below(plain.ages.size)) }
   })
 
+  if rng.chance(0.5) { plain.places.sort_by(place => place.position) }
   plain
 }
 
@@ -85,5 +87,17 @@ test "each tree lists the mutations of its own stretch" (seed: Int) {
     cursor = ancestry.tree_at(position)
     here = in_order.filter(((place, _)) => cursor.left() <= place.position < cursor.right())
     expect cursor.mutations() == here.map(((_, number)) => Mutation(number))
+  }
+}
+
+test "the trees' mutations are found on either side of where the work is divided" {
+  length = 70_000
+  var builder = Builder(2 * length)
+  (animal, parent) = (builder.add_animal(), builder.add_ancestor(1))
+  for left in 0..2 * length by 4 { builder.add_tree(left, left + 2, [(animal, parent)]) }
+  for position in 0..2 * length by 3 { _ = builder.add_mutation(position, animal) }
+  ancestry = builder.finish()
+  for tree in 0..=length {
+    expect ancestry.mutation_starts.at(tree) == (2 * tree).ceil_div(3)
   }
 }

@@ -29,6 +29,10 @@ internal fn Packed.new(largest: Natural = 0, count: Size = 0) -> Packed {
   Packed { bytes: List.filled(count * width / 8 + 8, u8(0)), width, mask }
 }
 
+internal fn Packed.zeros(largest: Natural, size: Size) -> Packed {
+  Packed { ..Packed(largest, size), size }
+}
+
 // Packs `number(0)` up to `number(size - 1)`. It's fastest if none is above `largest`.
 internal fn Packed.filled_by(size: Size, largest: Natural, number: fn(Int) -> Int) -> Packed {
   var packed = Packed(largest, size)
@@ -66,6 +70,15 @@ internal inline fn Packed.at(self, index: Int) -> Natural {
 
 internal inline fn Packed.prefetch(self, index: Size) { @bytes.prefetch(index * @width / 8) }
 
+// The number has to fit the list's width.
+internal fn Packed.set(edit self, index: Size, number: Natural) {
+  require index < @size, u64(number) <= @mask
+
+  (byte, shift) = (index * @width / 8, index * @width % 8)
+  @bytes.store_le64(byte, (@bytes.load_le64(byte) & ~(@mask << shift)) | (u64(number) << shift))
+  @pending = @bytes[@size * @width / 8]
+}
+
 internal inline fn Packed.push(edit self, number: Natural) {
   if u64(number) > @mask or @size * @width / 8 + 8 > @bytes.size { @make_room(number) }
   @write(@size * @width, u64(number), @width)
@@ -94,19 +107,18 @@ fn Packed.make_room(edit self, number: Natural) {
   @bytes.grow_to(@size * @width / 8 + 16 + min(@size, 4096), 0)
 }
 
-// Returns how many numbers pass the test. All that do have to come before all that don't.
-internal fn Packed.partition_point(self, passes: fn(Int) -> Bool) -> Size {
-  @partition_point_in(0, @size, passes)
+// Whether any number is less than the one before it.
+internal inline fn Packed.any_falls(self) -> Bool {
+  for index in 1..@size {
+    if @at(index) < @at(index - 1) { return true }
+  }
+
+  false
 }
 
-// Returns the first index in `start..end` whose number doesn't pass, or else `end`.
-internal fn Packed.partition_point_in(
-  self,
-  start: Size,
-  end: Size,
-  passes: fn(Int) -> Bool,
-) -> Size {
-  var low = start, high = end
+// Returns how many numbers pass the test. All that do have to come before all that don't.
+internal fn Packed.partition_point(self, passes: fn(Int) -> Bool) -> Size {
+  var low = 0, high = @size
   while low < high {
     middle = low + (high - low) / 2
     if passes(@at(middle)) { low = middle + 1 } else { high = middle }

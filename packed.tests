@@ -47,3 +47,13 @@ test "lists of any width are joined, and can then be pushed to" (sizes: List<u8>
   whole.push(largest)
   expect whole.list() == parts.flatten() + [largest]
 }
+
+test "setting a number changes no other, and leaves the list ready for a push" (bits: u8, at: u8) {
+  largest = Int((u64(1) << (bits % 64)) - 1)
+  (before, after) = each((0, largest), (largest, 0))
+  var packed = Packed.filled_by(11, largest, _ => before), expected = List.filled(12, before)
+  packed.set(at % 11, after)
+  expected[at % 11] = after
+  packed.push(before)
+  expect packed.list() == expected
+}
