@@ -6,11 +6,14 @@
 pub module
 
 import ./builder
+import ./carriers
 import ./cursor
 import ./distances
+import ./forest { Forest }
 import ./link_table { LinkTable }
 import ./mutation_table { MutationTable }
 import ./packed { Packed }
+import ./tree { Tree }
 
 pub type Builder = builder.Builder
 pub type Cursor = cursor.Cursor
@@ -22,8 +25,10 @@ pub type OffChromosome = cursor.OffChromosome
 pub type Place = mutation_table.Place
 pub type Refusal = builder.Refusal
 
-// A cursor on small trees keeps no lists of children, since it can read all the slots quickly.
+// Trees within both of these sizes are small. A cursor on those keeps no lists of children, since
+// it can read all the slots quickly, and finds carriers by a bit for each animal and slot.
 const most_small_slots = 16_384
+const most_small_animals = 4096
 
 // The trees of one chromosome. Its methods require nodes and mutations from its own Builder.
 pub type Ancestry {
@@ -54,14 +59,15 @@ internal fn Ancestry.of(
 ) -> Ancestry {
   var flags = List.filled(ages.size, false)
   for animal in animals { flags[Int(animal)] = true }
-  table = LinkTable.of(links, length, ages.size, [])
+  has_few_animals = animals.size <= most_small_animals
+  table = LinkTable.of(links, length, ages.size, if has_few_animals { animals[..] } else { [] })
   Ancestry {
     length,
     animals,
     ages: Packed.of(ages),
     oldest_age: ages.max() else 0,
     animal_flags: Packed.filled_by(flags.size, 1, node => Int(flags[node])),
-    has_small_trees: table.tenancy.slot_count <= most_small_slots,
+    has_small_trees: has_few_animals and table.tenancy.slot_count <= most_small_slots,
     mutation_starts: mutations.tree_starts(table),
     table,
     mutations,
@@ -99,8 +105,8 @@ pub fn Ancestry.place(self, mutation: Mutation) -> Place {
 
 // Returns the animals that carry a mutation. To ask about many, `Cursor.carriers` is much faster.
 pub fn Ancestry.carriers(self, mutation: Mutation) -> List<Node> {
-  var cursor = Cursor.at_tree(self, @table.tree_at(@place(mutation).position))
-  cursor.carriers(mutation)
+  tree = Tree(@table, @table.tree_at(@place(mutation).position))
+  carriers.by_descent(self, tree, Forest.of(tree.parents), mutation)
 }
 
 // Works out the distance for every pair of animals. The result takes 16 to 32 bytes a pair.

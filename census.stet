@@ -23,6 +23,35 @@ internal fn Census.new(slot_count: Size, chosen_count: Size) -> Census {
   Census { branches }
 }
 
+// Counts a whole forest. It visits each (child, parent) after all the links below it.
+internal inline fn Census.of(parents: [Slot], chosen_count: Size, visit: fn(Slot, Slot)) -> Census {
+  var census = Census(parents.size, chosen_count), uncounted = List.filled(parents.size, 0)
+  for slot, parent in parents {
+    census.branches[slot].parent = parent
+    uncounted[parent] += 1
+  }
+
+  // A slot is ready once all its children have been counted. Nobody is its own child, so never is.
+  var ready = List.filled(parents.size + 1, nobody), ready_count = 0, at = 0
+  for slot, children in uncounted {
+    ready[ready_count] = Slot(slot)
+    ready_count += Int(children == 0)
+  }
+
+  while at < ready_count {
+    (child, parent) = (ready[at], parents[ready[at]])
+    at += 1
+    if parent == nobody { continue }
+    census.branches[parent].count += census.count(child)
+    visit(child, parent)
+    uncounted[parent] -= 1
+    ready[ready_count] = parent
+    ready_count += Int(uncounted[parent] == 0)
+  }
+
+  census
+}
+
 internal inline fn Census.parent(self, slot: Slot) -> Slot { @branches[slot].parent }
 
 internal inline fn Census.count(self, slot: Slot) -> u32 { @branches[slot].count }

@@ -1,6 +1,8 @@
 // A view of one tree, which moves along the chromosome by changing only the links that differ.
 
 import ./ancestry { Ancestry }
+import ./carriers
+import ./clades { Clades }
 import ./forest { Forest }
 import ./link_table { Node }
 import ./mutation_table { Mutation }
@@ -18,8 +20,11 @@ pub type Cursor {
   ancestry: read Ancestry,
   tree: Tree,
 
-  // The same links with lists of children, which are only kept for large trees and for carriers.
+  // The same links with lists of children, which are only kept for large trees.
   forest: Forest?,
+
+  // For small trees, once carriers have been asked for.
+  clades: Clades? = none,
 
   // The tree's number, counting from 0 at the left.
   pub readonly index: Size,
@@ -126,27 +131,17 @@ pub fn Cursor.mutations(self) -> List<Mutation> {
 // Moves to a mutation's tree, and returns the animals that carry it. Those are the ones at or below
 // its node that didn't inherit a later mutation at the same position.
 pub fn Cursor.carriers(edit self, mutation: Mutation) -> List<Node> {
+  require 0 <= Int(mutation) < @ancestry.mutation_count()
+
   ancestry = @ancestry
-  place = ancestry.place(mutation)
-  if not @covers(place.position) { @move_to(ancestry.table.tree_at(place.position)) }
+  target = ancestry.table.tree_near(@index, ancestry.mutations.position(mutation))
+  if target != @index { @move_to(target) }
 
-  if @forest is none { @forest = Forest.of(@tree.parents) }
-  @carriers_in(@forest else panic("it was just made"), mutation)
-}
+  if @forest is some(forest) {
+    return carriers.by_descent(ancestry, @tree, forest, mutation)
+  }
 
-fn Cursor.carriers_in(self, forest: Forest, mutation: Mutation) -> List<Node> {
-  ancestry = @ancestry
-  place = ancestry.place(mutation)
-  site = ancestry.mutations.site(mutation)
-  var carriers = List<Node>()
-  top = @tree.slot_of(place.node)
-  forest.descend(top, slot => {
-    node = if slot == top { place.node } else { @tree.node_in(slot) }
-    if site.size > 1 and ancestry.mutations.is_replaced_at(site, mutation, node) { return false }
-    if ancestry.is_animal(node) { carriers.push(node) }
-    true
-  })
-
-  carriers.sort_by_int(node => Int(node))
-  carriers
+  if @clades is none { @clades = Clades(@tree) }
+  edit clades = @clades else panic("they were just made")
+  carriers.by_clades(ancestry, @tree, edit clades, mutation)
 }

@@ -82,6 +82,17 @@ internal fn LinkTable.tree_at(self, position: Int) -> Size {
   @arrivals.positions.partition_point(boundary => boundary <= position) - 1
 }
 
+// The same, but quicker if it's one of the few trees after `near`.
+internal inline fn LinkTable.tree_near(self, near: Size, position: Int) -> Size {
+  if @boundary(near) <= position < @boundary(min(near + 8, @tree_count())) {
+    var tree = near
+    while @boundary(tree + 1) <= position { tree += 1 }
+    return tree
+  }
+
+  @tree_at(position)
+}
+
 // Returns the slots of a link's child and parent.
 internal inline fn LinkTable.slots(self, link: Size) -> (Slot, Slot) { @arrivals.pairs.at(link) }
 

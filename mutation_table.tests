@@ -1,5 +1,5 @@
 import random
-import ./ancestry { Builder }
+import ./ancestry { Builder, Cursor }
 import ./plain { Plain }
 
 // Animals 0 and 1 are under node 4, which is under node 5 with animal 2. Animal 3 has no parent.
@@ -100,4 +100,34 @@ test "the trees' mutations are found on either side of where the work is divided
   for tree in 0..=length {
     expect ancestry.mutation_starts.at(tree) == (2 * tree).ceil_div(3)
   }
+}
+
+fn expect_carriers(edit cursor: Cursor, plain: Plain, mutation: Mutation) {
+  position = plain.places[Int(mutation)].position
+  expect cursor.carriers(mutation)
+    == plain.animals.filter(animal => plain.inherited(position, animal) == mutation)
+  expect cursor.left() <= position < cursor.right()
+}
+
+test "a cursor finds the carriers among many animals, whichever way it goes" {
+  var rng = random.new(each(0..3))
+  var plain = Plain.recombining(edit rng, 520, 1500)
+  for position in [1499, 1497, 1480, 1481, 1481, 1481, 1490, 300, 1499] {
+    lineage = plain.lineage(position, plain.animals[rng.below(520)])
+    for node in rng.sample(lineage, 2) { plain.places.push(Place { position, node }) }
+  }
+
+  var ancestry = plain.build(edit rng)
+  ancestry.has_small_trees = true
+  var cursor = ancestry.first_tree()
+  for number in 0..plain.places.size { expect_carriers(edit cursor, plain, Mutation(number)) }
+}
+
+test "a crowded site has the plain carriers" {
+  var rng = random.new(each(0..8))
+  var plain = Plain.random(edit rng, 60, 1)
+  plain.places = List.filled_by(each(64, 65), _ => Place { position: 0, node: Node(rng.below(40)) })
+  ancestry = plain.build(edit rng)
+  var cursor = ancestry.first_tree()
+  for number in 0..plain.places.size { expect_carriers(edit cursor, plain, Mutation(number)) }
 }

@@ -9,7 +9,7 @@ import ./tenancy { Slot, nobody }
 const short_line = 32
 
 internal type Tree {
-  table: read LinkTable,
+  internal readonly table: read LinkTable,
   internal readonly index: Size,
   internal readonly parents: List<Slot>,
   tenants: List<u32>,
@@ -94,6 +94,12 @@ internal fn Tree.move_with(edit self, edit forest: Forest, target: Size) {
 
   table.move_tenants(edit @tenants, @index, target)
   @index = target
+}
+
+internal fn Tree.is_below(self, slot: Slot, top: Slot) -> Bool {
+  var at = @parents[slot]
+  while at != top and at != nobody { at = @parents[at] }
+  at != nobody
 }
 
 // Returns the most recent ancestor of both slots, or nobody.
