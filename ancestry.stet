@@ -10,6 +10,7 @@ import ./carriers
 import ./cursor
 import ./distances
 import ./forest { Forest }
+import ./link_pile { LinkPile }
 import ./link_table { LinkTable }
 import ./mutation_table { MutationTable }
 import ./packed { Packed }
@@ -53,20 +54,21 @@ pub type Ancestry {
 internal fn Ancestry.of(
   length: Int,
   take animals: List<Node>,
-  ages: [Int],
-  links: [Link],
+  take ages: Packed,
+  oldest_age: Int,
+  take links: LinkPile,
   take mutations: MutationTable,
-) -> Ancestry {
-  var flags = List.filled(ages.size, false)
-  for animal in animals { flags[Int(animal)] = true }
+) -> Ancestry fails Refusal {
+  var animal_flags = Packed.zeros(1, ages.size)
+  for animal in animals { animal_flags.set(Int(animal), 1) }
   has_few_animals = animals.size <= most_small_animals
   table = LinkTable.of(links, length, ages.size, if has_few_animals { animals[..] } else { [] })
   Ancestry {
     length,
     animals,
-    ages: Packed.of(ages),
-    oldest_age: ages.max() else 0,
-    animal_flags: Packed.filled_by(flags.size, 1, node => Int(flags[node])),
+    ages,
+    oldest_age,
+    animal_flags,
     has_small_trees: has_few_animals and table.tenancy.slot_count <= most_small_slots,
     mutation_starts: mutations.tree_starts(table),
     table,

@@ -1,9 +1,11 @@
 // The links, numbered in their order of arrival from the left.
 
+import hint
+import ./builder { Refusal }
 import ./link_table { Link, Node }
 import ./packed { Packed }
 import ./packed_pairs { PackedPairs }
-import ./tenancy { SlotPlanner, Tenancy }
+import ./tenancy { Slot, SlotPlanner, Tenancy, nobody }
 
 internal data Arrivals {
   // These have an entry for each link: its child's and parent's slots, and where its span ends.
@@ -26,8 +28,16 @@ internal fn Arrivals.byte_size(self) -> Size {
     + @change_starts.byte_size()
 }
 
-// Takes links in order of their left ends.
-internal type ArrivalWriter { arrivals: Arrivals, planner: SlotPlanner, position: Int = 0 }
+// The last link to have had a slot as its child.
+data Latest { parent: Slot, right: Int, link: Size }
+
+// Takes links in order of their left ends, and makes one of any that touch and have the same nodes.
+internal type ArrivalWriter {
+  arrivals: Arrivals,
+  planner: SlotPlanner,
+  latest: List<Latest> = [],
+  position: Int = 0,
+}
 
 // `reaches` and `pinned` are as for a SlotPlanner.
 internal fn ArrivalWriter.new(
@@ -45,25 +55,48 @@ internal fn ArrivalWriter.new(
   }
 
   var writer = ArrivalWriter { arrivals, planner: SlotPlanner(reaches, pinned) }
-  writer.start_row(0)
+  writer.start_row(0, 0)
   writer
 }
 
-inline fn ArrivalWriter.start_row(edit self, position: Int) {
+inline fn ArrivalWriter.start_row(edit self, position: Int, changes_before: Size) {
   @position = position
   @arrivals.positions.push(position)
   @arrivals.starts.push(@arrivals.rights.size)
-  @arrivals.change_starts.push(@planner.change_count())
+  @arrivals.change_starts.push(changes_before)
 }
 
-internal inline fn ArrivalWriter.add(edit self, link: Link) {
-  if link.left != @position { @start_row(link.left) }
-  child = @planner.slot_for(link.child, link.left)
-  @arrivals.pairs.push(child, @planner.slot_for(link.parent, link.left))
-  @arrivals.rights.push(link.right)
+// It fails if a child has two parents at one position.
+internal simd fn ArrivalWriter.add(edit self, links: [Link]) fails Refusal {
+  for link in links { @planner.prefetch(link.parent) }
+
+  for link in links {
+    changes_before = @planner.change_count()
+    child = @planner.slot_for(link.child, link.left)
+    parent = @planner.slot_for(link.parent, link.left)
+    if child >= @latest.size {
+      @latest.grow_to(Int(child) + 1, Latest { parent: nobody, right: 0, link: 0 })
+    }
+
+    // A slot's earlier tenant left before this position, so its link can't be taken for the
+    // child's.
+    edit latest = @latest[child]
+    if (link.left < latest.right) | ((link.left == latest.right) & (parent == latest.parent)) {
+      hint.cold_path()
+      if parent != latest.parent { fail :two_parents(link.child, link.left) }
+      latest.right = max(latest.right, link.right)
+      @arrivals.rights.set(latest.link, latest.right)
+      continue
+    }
+
+    latest = Latest { parent, right: link.right, link: @arrivals.rights.size }
+    if link.left != @position { @start_row(link.left, changes_before) }
+    @arrivals.pairs.push(child, parent)
+    @arrivals.rights.push(link.right)
+  }
 }
 
 internal fn ArrivalWriter.finish(take self, length: Int) -> (Arrivals, Tenancy) {
-  @start_row(length)
+  @start_row(length, @planner.change_count())
   (take @arrivals, (take @planner).finish())
 }

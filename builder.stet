@@ -1,12 +1,16 @@
 // Collects nodes, links and mutations, and refuses any that can't be part of a family tree.
 
 import ./ancestry { Ancestry }
+import ./link_pile { LinkPile, Spot }
 import ./link_table { Link, Node }
 import ./mutation_table { Mutation, MutationTable }
 import ./packed { Packed }
 
 // Nodes are numbered in 32 bits, and one number is kept to mean "nobody".
 const max_nodes = 0xffff_ffff
+
+// This many links in a row with one span show that they're being given a whole tree at a time.
+const tree_like_run = 8
 
 pub type Refusal =
   | empty_chromosome
@@ -36,25 +40,27 @@ Refusal is Shown {
 
 pub type Builder {
   length: Int,
-  ages: List<Int> = [],
+  ages: Packed = Packed(),
+  oldest_age: Int = 0,
   animals: List<Node> = [],
-  links: List<Link> = [],
+  links: LinkPile,
   mutation_positions: Packed,
   mutation_nodes: Packed = Packed(),
 
-  // For each node, where `links` has the last link that it was the child of. Lengthening that link
-  // keeps a long series of whole trees from taking the memory of all their copies.
-  latest_links: List<Size?> = [],
+  // For each node, where the pile has the last link that it was the child of. Lengthening that link
+  // keeps a long series of whole trees from taking the memory of all their copies. It's slow to
+  // keep up, and `finish` joins links anyway, so it's empty until whole trees are seen.
+  latest_links: List<Spot?> = [],
+
+  // The span of the last link that was added by itself, and how many in a row have had it.
+  last_span: (Int, Int) = (0, 0),
+  span_run: Size = 0,
 }
-  claim every link in @links { is_sound(link, @ages, @length) }
-  claim every node, latest in @latest_links {
-    if latest is some(at) { at < @links.size and Int(@links[at].child) == node }
-  }
 
 // Starts a chromosome whose positions are `0..length`.
 pub fn Builder.new(length: Int) -> Builder fails Refusal {
   if length < 1 { fail :empty_chromosome }
-  Builder { length, mutation_positions: Packed(length) }
+  Builder { length, links: LinkPile(length), mutation_positions: Packed(length) }
 }
 
 // Adds one of the animals under study. Its age is how long ago it was born, in a unit of your
@@ -70,17 +76,25 @@ pub fn Builder.add_ancestor(edit self, age: Int) -> Node fails Refusal {
   if age < 0 { fail :negative_age(age) }
   if @ages.size >= max_nodes { fail :too_many_nodes }
   @ages.push(age)
-  @latest_links.push(none)
-  Node(@ages.size - 1)
+  @oldest_age = max(@oldest_age, age)
+  node = Node(@ages.size - 1)
+  @links.admit(node)
+  node
 }
 
 // Adds a link. Links may come in any order, and may repeat or overlap if they agree.
 pub fn Builder.add_link(edit self, link: Link) fails Refusal {
   claim succeeds == is_sound(link, old @ages, old @length)
-  claim if fails { identical(self, old self) } else { adds_just(link, old @links, @links) }
+  claim if fails { identical(self, old self) }
 
   @check_link(link)
-  @store(link)
+  is_same_span = (link.left == @last_span.0) & (link.right == @last_span.1)
+  (@last_span, @span_run) = ((link.left, link.right), 1 + @span_run * Int(is_same_span))
+  if @span_run < tree_like_run and @latest_links.is_empty() {
+    @links.push(link)
+  } else {
+    @store_or_lengthen(link)
+  }
 }
 
 // Adds the tree for the positions `left..right`, as a (child, parent) pair for each of its links.
@@ -94,7 +108,7 @@ pub fn Builder.add_tree(edit self, left: Int, right: Int, pairs: [(Node, Node)])
 
   @check_span(left, right)
   for (child, parent) in pairs { @check_link(Link { child, parent, left, right }) }
-  for (child, parent) in pairs { @store(Link { child, parent, left, right }) }
+  for (child, parent) in pairs { @store_or_lengthen(Link { child, parent, left, right }) }
 }
 
 // Adds a mutation on the branch that leads down to a node. If one branch has several at the same
@@ -112,9 +126,10 @@ pub fn Builder.add_mutation(edit self, position: Int, node: Node) -> Mutation fa
 
 // Packs all that was added. It fails if a child was given two parents at one position.
 pub fn Builder.finish(take self) -> Ancestry fails Refusal {
-  Builder { length, ages, animals, links, mutation_positions, mutation_nodes, .. } = take self
+  Builder { length, ages, oldest_age, animals, links, mutation_positions, mutation_nodes, .. } =
+    take self
   mutations = MutationTable.of(mutation_positions, mutation_nodes)
-  Ancestry.of(length, animals, ages, joined(links, ages.size), mutations)
+  Ancestry.of(length, animals, ages, oldest_age, links, mutations)
 }
 
 fn Builder.check_node(self, node: Node) fails Refusal {
@@ -129,136 +144,22 @@ fn Builder.check_link(self, link: Link) fails Refusal {
   @check_node(link.child)
   @check_node(link.parent)
   @check_span(link.left, link.right)
-  if @ages[Int(link.parent)] <= @ages[Int(link.child)] { fail :parent_not_older(link) }
+  if @ages.at(Int(link.parent)) <= @ages.at(Int(link.child)) { fail :parent_not_older(link) }
 }
 
-fn Builder.store(edit self, link: Link) {
-  proved require is_sound(link, @ages, @length)
-  claim adds_just(link, old @links, @links)
-  claim @ages == old @ages and @length == old @length
-
+fn Builder.store_or_lengthen(edit self, link: Link) {
+  @latest_links.grow_to(@ages.size, none)
   edit latest = @latest_links[Int(link.child)]
-  if latest is some(at) and @links[at].parent == link.parent and @links[at].right == link.left {
-    @links[at].right = link.right
-  } else {
-    latest = @links.size
-    @links.push(link)
-  }
-}
-
-// Sorts links by their left ends, and makes one of any that touch and have the same two nodes.
-fn joined(take links: List<Link>, node_count: Size) -> List<Link> fails Refusal {
-  proved require every link in links { link.left < link.right }
-  claim if succeeds { is_tidy(result) and say_the_same(result, old links) }
-  claim if fails { gives_two_parents(old links) }
-
-  if not links.is_sorted_by(link => link.left) { links.sort_by_int(link => link.left) }
-
-  // The links that are kept move to the front of the list.
-  var latest_links = List<Size?>.filled(node_count, none), kept: Size = 0
-  spec sorted = links
-
-  for index in 0..links.size {
-    invariant say_the_same(links[..kept], sorted[..index])
-    invariant every i in index..links.size { links[i] == sorted[i] }
-    invariant every i in 0..kept { links[i].left < links[i].right }
-    invariant every i in 0..kept { index == links.size or links[i].left <= sorted[index].left }
-    invariant every node, latest in latest_links {
-      if latest is some(at) { at < kept and Int(links[at].child) == node }
-    }
-
-    invariant every i in 0..kept {
-      Int(links[i].child) < latest_links.size
-        and latest_links[Int(links[i].child)] is some(at)
-        and i <= at
-    }
-
-    invariant every j in 0..kept {
-      every i in 0..j { may_precede(links[i], links[j]) }
-    }
-
-    link = links[index]
-    edit latest = latest_links[Int(link.child)]
-    if latest is some(at) and link.left <= links[at].right {
-      if links[at].parent == link.parent {
-        links[at].right = max(links[at].right, link.right)
-        continue
-      }
-
-      if link.left < links[at].right {
-        // The kept link may have been joined from several, and one of those covers this position.
-        prove says(links[..kept][at], link.child, links[at].parent, link.left)
-        prove any_says(sorted, link.child, links[at].parent, link.left)
-        fail :two_parents(link.child, link.left)
-      }
-    }
-
-    latest = kept
-    links[kept] = link
-    kept += 1
-  }
-
-  links.truncate(kept)
-  links
+  if latest is some(spot) and @links.lengthen(spot, link) { return }
+  latest = @links.next_spot(link.left)
+  @links.push(link)
 }
 
 // A link joins two known nodes on a real stretch of the chromosome. Its parent is older than its
 // child, which is why no chain of links can lead back to where it began.
-spec fn is_sound(link: Link, ages: [Int], length: Int) -> Bool {
+spec fn is_sound(link: Link, ages: Packed, length: Int) -> Bool {
   Int(link.child) < ages.size
     and Int(link.parent) < ages.size
-    and ages[Int(link.child)] < ages[Int(link.parent)]
+    and ages.at(Int(link.child)) < ages.at(Int(link.parent))
     and 0 <= link.left < link.right <= length
-}
-
-spec fn says(link: Link, child: Node, parent: Node, position: Int) -> Bool {
-  link.child == child and link.parent == parent and link.left <= position < link.right
-}
-
-spec fn any_says(links: [Link], child: Node, parent: Node, position: Int) -> Bool {
-  any link in links { says(link, child, parent, position) }
-}
-
-// The links say all that they did before, and what the added one does, and nothing else.
-spec fn adds_just(added: Link, before: [Link], after: [Link]) -> Bool {
-  every child: Node {
-    every parent: Node {
-      every position: Int {
-        any_says(after, child, parent, position)
-          == (says(added, child, parent, position) or any_says(before, child, parent, position))
-      }
-    }
-  }
-}
-
-// Both lists give the same tree at every position.
-spec fn say_the_same(one: [Link], other: [Link]) -> Bool {
-  every child: Node {
-    every parent: Node {
-      every position: Int {
-        any_says(one, child, parent, position) == any_says(other, child, parent, position)
-      }
-    }
-  }
-}
-
-// No child has two links at one position, and no link is stored in two pieces.
-spec fn is_tidy(links: [Link]) -> Bool {
-  every j in 0..links.size {
-    every i in 0..j { may_precede(links[i], links[j]) }
-  }
-}
-
-spec fn may_precede(earlier: Link, later: Link) -> Bool {
-  earlier.child != later.child
-    or earlier.right < later.left
-    or (earlier.right == later.left and earlier.parent != later.parent)
-}
-
-spec fn gives_two_parents(links: [Link]) -> Bool {
-  any a in links {
-    any b in links {
-      a.child == b.child and a.parent != b.parent and a.left < b.right and b.left < a.right
-    }
-  }
 }

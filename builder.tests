@@ -23,6 +23,20 @@ test "a link that neighboring trees share is stored once" {
   ]
 }
 
+test "whole trees that are given link by link don't pile up" {
+  var builder = Builder(100)
+  parent = builder.add_ancestor(1)
+  children = List.filled_by(20, _ => builder.add_animal())
+  for left in 0..100 {
+    for child in children {
+      builder.add_link(Link { child, parent, left, right: left + 1 })
+    }
+  }
+
+  expect builder.links.size < 20 + tree_like_run
+  expect builder.finish().link_count() == 20
+}
+
 test "a chromosome with no nodes has one empty tree" {
   ancestry = Builder(1).finish()
   expect ancestry.tree_count() == 1 and ancestry.link_count() == 0 and ancestry.node_count() == 0

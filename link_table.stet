@@ -3,8 +3,10 @@
 // The trees are numbered from the left, and so are the links, by the tree at which they arrive.
 
 import ./arrivals { ArrivalWriter, Arrivals }
+import ./builder { Refusal }
 import ./checkpoints { Checkpoints }
 import ./departures { Departures, with_lone_entries }
+import ./link_pile { LinkPile }
 import ./packed { Packed }
 import ./tenancy { Slot, Tenancy, nobody }
 
@@ -25,22 +27,15 @@ internal type LinkTable {
   internal readonly tenancy: Tenancy,
 }
 
-// The links have to be sorted by their left ends, and each has to cover part of `0..length`.
+// Each link has to cover part of `0..length`. It fails if a child has two parents at one position.
 internal fn LinkTable.of(
-  links: [Link],
+  take links: LinkPile,
   length: Int,
   node_count: Size,
   pinned: [Node],
-) -> LinkTable {
-  var reaches = List.filled(node_count, 0)
-  for link in links {
-    for node in [link.child, link.parent] {
-      reaches[Int(node)] = max(reaches[Int(node)], link.right)
-    }
-  }
-
-  var writer = ArrivalWriter(length, links.size, reaches, pinned)
-  for link in links { writer.add(link) }
+) -> LinkTable fails Refusal {
+  var writer = ArrivalWriter(length, links.size, links.reaches(node_count), pinned)
+  links.drain(sorted => writer.add(sorted))
   (arrivals, tenancy) = writer.finish(length)
   LinkTable.indexing(arrivals, tenancy)
 }

@@ -1,12 +1,14 @@
 import random
+import ./plain { table_of }
 
-// The table doesn't care whether its links make trees. Most are short, and a few are long.
+// The table doesn't care about ages. Most links are short, and a few are long. Each has a child of
+// its own, so that none is joined to another.
 fn random_links(edit rng: random.Rng, count: Size, length: Int) -> List<Link> {
-  links = List.filled_by(count, _ => {
+  links = List.filled_by(count, child => {
     left = rng.below(length)
     longest = if rng.chance(0.05) { length - left } else { min(3, length - left) }
     right = left + 1 + rng.below(longest)
-    Link { child: Node(rng.below(9)), parent: Node(rng.below(9)), left, right }
+    Link { child: Node(child), parent: Node(rng.below(9)), left, right }
   })
 
   links.sorted_by(link => link.left)
@@ -31,7 +33,7 @@ test "a tree starts wherever a link arrives or departs" {
     Link { child: 1, parent: 2, left: 10, right: 20 },
   ]
 
-  table = LinkTable.of(links, 40, 3, [])
+  table = table_of(links, 40, [])
   expect List.filled_by(table.tree_count() + 1, tree => table.boundary(tree))
     == [0, 5, 10, 20, 30, 40]
   expect [0, 4, 5, 19, 20, 39].map(position => table.tree_at(position)) == [0, 0, 1, 2, 3, 4]
@@ -40,13 +42,13 @@ test "a tree starts wherever a link arrives or departs" {
 test "the links are read back as they were given" (seed: Int, count: u8) {
   var rng = random.new(seed)
   links = random_links(edit rng, count, 50)
-  expect LinkTable.of(links, 50, 9, []).list() == links
+  expect table_of(links, 50, []).list() == links
 }
 
 test "it visits just the links of a tree, or those that another lacks" (seed: Int, count: u8) {
   var rng = random.new(seed)
   links = random_links(edit rng, count % 40, 12)
-  table = LinkTable.of(links, 12, 9, [])
+  table = table_of(links, 12, [])
   for here in 0..12 {
     var found = List<Int>()
     table.each_in(table.tree_at(here), link => found.push(link))
@@ -58,7 +60,7 @@ test "it visits just the links of a tree, or those that another lacks" (seed: In
 test "trees that are thousands of links apart differ by just the right ones" {
   var rng = random.new(1)
   links = random_links(edit rng, 5000, 2000)
-  table = LinkTable.of(links, 2000, 9, [])
+  table = table_of(links, 2000, [])
   for _ in 0..60 {
     expect_difference(table, links, rng.below(2000), rng.below(2000))
   }
@@ -69,7 +71,7 @@ test "every step is right, on either side of each checkpoint" (seed: Int) {
   var rng = random.new(seed)
   length = each(40, 3000)
   links = random_links(edit rng, 1000, length)
-  table = LinkTable.of(links, length, 9, [])
+  table = table_of(links, length, [])
   expect table.checkpoints.list.size > 1 and table.list() == links
 
   var departed = List<Int>()

@@ -3,6 +3,8 @@
 
 import random
 import ./ancestry { Ancestry, Builder, Link, Mutation, Node, Place }
+import ./link_pile { LinkPile }
+import ./link_table { LinkTable }
 
 pub data Plain {
   ages: List<Int>,
@@ -135,4 +137,13 @@ pub fn Plain.build(self, edit rng: random.Rng) -> Ancestry {
   var ancestry = builder.finish()
   if rng.chance(0.3) { ancestry.has_small_trees = false }
   ancestry
+}
+
+// Makes a table straight from links, whose nodes need no ages.
+internal fn table_of(links: [Link], length: Int, pinned: [Node]) -> LinkTable {
+  node_count = 1 + (links.map(link => max(Int(link.child), Int(link.parent))).max() else 0)
+  var pile = LinkPile(length)
+  for node in 0..node_count { pile.admit(Node(node)) }
+  for link in links { pile.push(link) }
+  LinkTable.of(pile, length, node_count, pinned)
 }

@@ -110,6 +110,8 @@ internal fn SlotPlanner.new(take reaches: List<Int>, pinned: [Node]) -> SlotPlan
 
 internal inline fn SlotPlanner.change_count(self) -> Size { @changes.size }
 
+internal inline fn SlotPlanner.prefetch(self, node: Node) { @states.prefetch(Int(node)) }
+
 // Returns the slot of a node that has a link starting at this position.
 internal inline fn SlotPlanner.slot_for(edit self, node: Node, position: Int) -> Slot {
   state = @states[Int(node)]

@@ -1,18 +1,19 @@
 import random
-import ./link_table { Link, LinkTable }
+import ./link_table { Link }
+import ./plain { table_of }
 
-// Each link has a parent of its own, and a child that's one of the first three nodes.
+// Each link has a parent of its own, and a child that's one of the first nine nodes.
 fn short_lives(edit rng: random.Rng, count: Size) -> List<Link> {
   List.filled_by(count, left => {
-    Link { child: Node(rng.below(3)), parent: Node(3 + left), left, right: left + 1 + rng.below(9) }
+    Link { child: Node(left % 9), parent: Node(9 + left), left, right: left + 1 + rng.below(9) }
   })
 }
 
 test "slots are used again, and each tree's tenants are its own from anywhere" (seed: Int) {
   var rng = random.new(seed)
   links = short_lives(edit rng, 700)
-  table = LinkTable.of(links, 710, 703, each(List<Node>(), [2, 0]))
-  expect table.tenancy.slot_count < 20 and table.tenancy.snapshots.size > 1
+  table = table_of(links, 710, each(List<Node>(), [2, 0]))
+  expect table.tenancy.slot_count < 26 and table.tenancy.snapshots.size > 1
 
   var tree = 0, tenants = table.tenants(0)
   for _ in 0..100 {
