@@ -48,12 +48,7 @@ internal fn Checkpoints.before(self, position: Int) -> Checkpoint {
 }
 
 // Visits, in order, the links that reach a checkpoint and then those after it, up to link `end`.
-internal inline fn Checkpoints.each_since(
-  self,
-  checkpoint: Checkpoint,
-  end: Size,
-  visit: fn(Size),
-) {
+internal inline fn Checkpoints.each_since(self, checkpoint: Checkpoint, end: Size, visit: fn(Int)) {
   for at in checkpoint.start..checkpoint.end { visit(@reaching.at(at)) }
   for link in checkpoint.arrived..end { visit(link) }
 }

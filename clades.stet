@@ -69,7 +69,7 @@ simd fn Clades.step_to(edit self, table: LinkTable, target: Size) {
   }
 }
 
-inline fn Clades.arrive(edit self, table: LinkTable, link: Size) {
+inline fn Clades.arrive(edit self, table: LinkTable, link: Int) {
   (child, parent) = table.slots(link)
   @census.arrive(child, parent)
 }
@@ -78,7 +78,7 @@ inline fn Clades.move_waiting(edit self) {
   for at in 0..@census.take_waiting() { @move(@census.waiting_move(at)) }
 }
 
-inline fn Clades.depart(edit self, table: LinkTable, link: Size) {
+inline fn Clades.depart(edit self, table: LinkTable, link: Int) {
   (child, parent) = table.slots(link)
   if @census.depart(child, parent) { @move(Move { child, parent: nobody }) }
 }

@@ -89,10 +89,10 @@ internal inline fn LinkTable.tree_near(self, near: Size, position: Int) -> Size 
 }
 
 // Returns the slots of a link's child and parent.
-internal inline fn LinkTable.slots(self, link: Size) -> (Slot, Slot) { @arrivals.pairs.at(link) }
+internal inline fn LinkTable.slots(self, link: Int) -> (Slot, Slot) { @arrivals.pairs.at(link) }
 
 // Returns how many changes of tenant come before a tree's own.
-inline fn LinkTable.changes_before(self, tree: Size) -> Size { @arrivals.change_starts.at(tree) }
+inline fn LinkTable.changes_before(self, tree: Size) -> Int { @arrivals.change_starts.at(tree) }
 
 // Returns the node in each slot of a tree.
 internal fn LinkTable.tenants(self, tree: Size) -> List<u32> {
@@ -105,7 +105,7 @@ internal fn LinkTable.move_tenants(self, edit tenants: List<u32>, from: Size, to
 }
 
 // Visits each change that turns the previous tree's tenants into this one's, or back.
-internal inline fn LinkTable.each_change(self, tree: Size, visit: fn(Size)) {
+internal inline fn LinkTable.each_change(self, tree: Size, visit: fn(Int)) {
   for change in @changes_before(tree)..@changes_before(tree + 1) { visit(change) }
 }
 
@@ -114,7 +114,7 @@ internal inline fn LinkTable.step_tenants(self, edit tenants: [u32], tree: Size)
 }
 
 // Returns how many links arrive before a tree.
-inline fn LinkTable.arrived_before(self, tree: Size) -> Size { @arrivals.starts.at(tree) }
+inline fn LinkTable.arrived_before(self, tree: Size) -> Int { @arrivals.starts.at(tree) }
 
 // Returns how many links arrive on the way from one tree to another.
 internal fn LinkTable.arrivals_between(self, one: Size, other: Size) -> Size {
@@ -137,17 +137,17 @@ internal fn LinkTable.list(self) -> List<Link> {
 }
 
 // Visits each link whose first tree is this one.
-internal inline fn LinkTable.each_arrival(self, tree: Size, visit: fn(Size)) {
+internal inline fn LinkTable.each_arrival(self, tree: Size, visit: fn(Int)) {
   for link in @arrived_before(tree)..@arrived_before(tree + 1) { visit(link) }
 }
 
 // Visits each link whose last tree is this one.
-internal inline fn LinkTable.each_departure(self, tree: Size, visit: fn(Size)) {
+internal inline fn LinkTable.each_departure(self, tree: Size, visit: fn(Int)) {
   for at in @departure_starts.at(tree)..@departure_starts.at(tree + 1) { visit(@departures.at(at)) }
 }
 
 // Visits each link of a tree, in order of arrival.
-internal inline fn LinkTable.each_in(self, tree: Size, visit: fn(Size)) {
+internal inline fn LinkTable.each_in(self, tree: Size, visit: fn(Int)) {
   position = @boundary(tree)
   @checkpoints.each_since(@checkpoints.before(position), @arrived_before(tree + 1), link => {
     if @arrivals.rights.at(link) > position { visit(link) }
@@ -166,7 +166,7 @@ internal simd fn LinkTable.write_parents(self, edit parents: [Slot], tree: Size)
 
 // Visits each link that's in `tree` and isn't in `other`. It reads either the links that come or go
 // between the two, or those of `tree`, whichever are fewer.
-internal inline fn LinkTable.each_only_in(self, tree: Size, other: Size, visit: fn(Size)) {
+internal inline fn LinkTable.each_only_in(self, tree: Size, other: Size, visit: fn(Int)) {
   arrived = @arrived_before(tree + 1)
   tree_size = arrived - @departure_starts.at(tree)
   if other < tree {

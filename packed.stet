@@ -19,7 +19,7 @@ internal type Packed {
 
   // The bits of the last, unfinished byte, so that a push needn't read back what was just stored.
   pending: u64 = 0,
-}
+} where ((size * width) >> 3) + 8 <= bytes.size
 
 // Returns an empty list with room for `count` numbers up to `largest`. It can grow past both.
 internal fn Packed.new(largest: Natural = 0, count: Size = 0) -> Packed {
@@ -65,10 +65,10 @@ internal inline fn Packed.at(self, index: Int) -> Natural {
   require 0 <= index < @size
 
   first_bit = index * @width
-  Int((@bytes.load_le64(first_bit / 8) >> (first_bit % 8)) & @mask)
+  Int((@bytes.load_le64(first_bit >> 3) >> (first_bit & 7)) & @mask)
 }
 
-internal inline fn Packed.prefetch(self, index: Size) { @bytes.prefetch(index * @width / 8) }
+internal inline fn Packed.prefetch(self, index: Size) { @bytes.prefetch((index * @width) >> 3) }
 
 // The number has to fit the list's width.
 internal fn Packed.set(edit self, index: Size, number: Natural) {
@@ -80,22 +80,23 @@ internal fn Packed.set(edit self, index: Size, number: Natural) {
 }
 
 internal inline fn Packed.push(edit self, number: Natural) {
-  if u64(number) > @mask or @size * @width / 8 + 8 > @bytes.size { @make_room(number) }
+  if u64(number) > @mask or (((@size + 1) * @width) >> 3) + 8 > @bytes.size { @make_room(number) }
   @write(@size * @width, u64(number), @width)
   @size += 1
 }
 
 inline fn Packed.write(edit self, first_bit: Natural, bits: u64, count: Width) {
-  word = @pending | (bits << (first_bit % 8))
-  @bytes.store_le64(first_bit / 8, word)
-  finished_bits = (first_bit % 8 + count) / 8 * 8
+  word = @pending | (bits << (first_bit & 7))
+  @bytes.store_le64(first_bit >> 3, word)
+  finished_bits = ((first_bit & 7) + count) & ~7
   @pending = if finished_bits == 64 { 0 } else { word >> finished_bits }
 }
 
 fn Packed.make_room(edit self, number: Natural) {
   hint.no_inline()
   if u64(number) > @mask {
-    var wider = Packed(number, @size)
+    // Widening to whole bytes means that a rising list is repacked only a few times.
+    var wider = Packed(Int.max_value() >> max(0, 63 - u64(number).bit_width().round_up(8)), @size)
     for index in 0..@size {
       wider.write(index * wider.width, u64(@at(index)), wider.width)
     }

@@ -9,7 +9,7 @@ internal type PackedPairs {
   bytes_each: Int where 1 <= it <= 8,
   mask: u32,
   internal readonly size: Size = 0,
-}
+} where size * bytes_each + 8 <= bytes.size
 
 // Returns an empty list with room for `count` pairs of numbers up to `largest`. It can grow past
 // both.
@@ -27,7 +27,10 @@ internal inline fn PackedPairs.at(self, index: Int) -> (u32, u32) {
 }
 
 internal inline fn PackedPairs.push(edit self, first: u32, second: u32) {
-  if first | second > @mask or @size * @bytes_each + 8 > @bytes.size { @make_room(first | second) }
+  if first | second > @mask or (@size + 1) * @bytes_each + 8 > @bytes.size {
+    @make_room(first | second)
+  }
+
   @store(@size, first, second)
   @size += 1
 }

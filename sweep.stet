@@ -89,7 +89,7 @@ inline fn Sweep.welcome(edit self, slot: Slot) {
   @weights[own] = @plane.weight(@ancestry.age(node))
 }
 
-inline fn Sweep.link(self, link: Size) -> Move {
+inline fn Sweep.link(self, link: Int) -> Move {
   (child, parent) = @ancestry.table.slots(link)
   Move { child: @own_slots[child], parent: @own_slots[parent] }
 }
@@ -97,7 +97,7 @@ inline fn Sweep.link(self, link: Size) -> Move {
 // Makes the first tree. Building upward keeps each move's way short.
 fn Sweep.build(edit self, tree: Size, length_left: u64) {
   table = @ancestry.table
-  var links = List<Size>()
+  var links = List<Int>()
   table.each_in(tree, link => links.push(link))
   links.sort_by_int(link => @ancestry.age(Node(@tenants[table.slots(link).1])))
   for link in links {

@@ -64,7 +64,7 @@ simd fn Tenancy.replay(self, edit tenants: [u32], from: Size, to: Size) {
 }
 
 // Makes a change, or undoes it, and returns its slot.
-internal inline fn Tenancy.apply(self, edit tenants: [u32], change: Size) -> Slot {
+internal inline fn Tenancy.apply(self, edit tenants: [u32], change: Int) -> Slot {
   (slot, difference) = @changes.at(change)
   tenants[slot] ^= difference
   slot
@@ -72,7 +72,7 @@ internal inline fn Tenancy.apply(self, edit tenants: [u32], change: Size) -> Slo
 
 // Returns the tenant that a change will bring, unless its slot has another first. It's for
 // prefetching.
-internal inline fn Tenancy.likely_tenant(self, tenants: [u32], change: Size) -> Node {
+internal inline fn Tenancy.likely_tenant(self, tenants: [u32], change: Int) -> Node {
   (slot, difference) = @changes.at(min(change, @changes.size - 1))
   Node(tenants[slot] ^ difference)
 }
