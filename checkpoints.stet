@@ -1,5 +1,5 @@
 // An index for jumping. Every so often, it lists the numbers of the links that reach a position
-// from its left. Any tree's links are among those of one list and the arrivals since.
+// from its left. A tree's links either are in the next list, or depart before it.
 
 import ./arrivals { Arrivals }
 import ./packed { Packed }
@@ -42,15 +42,28 @@ internal simd fn Checkpoints.of(arrivals: Arrivals) -> Checkpoints {
   }
 }
 
-// Returns the last checkpoint at or before a position on the chromosome.
-internal fn Checkpoints.before(self, position: Int) -> Checkpoint {
-  @list[@list.partition_point(checkpoint => checkpoint.position <= position) - 1]
+// Returns the first checkpoint after a position, if there is one.
+internal fn Checkpoints.after(self, position: Int) -> Checkpoint? {
+  @list.get(@list.partition_point(checkpoint => checkpoint.position <= position))
 }
 
-// Visits, in order, the links that reach a checkpoint and then those after it, up to link `end`.
-internal inline fn Checkpoints.each_since(self, checkpoint: Checkpoint, end: Size, visit: fn(Int)) {
-  for at in checkpoint.start..checkpoint.end { visit(@reaching.at(at)) }
-  for link in checkpoint.arrived..end { visit(link) }
+internal inline fn Checkpoint.reaching_count(self) -> Size { @end - @start }
+
+// Returns how many links have a right end before it.
+internal inline fn Checkpoint.departed(self) -> Size { @arrived - @reaching_count() }
+
+// Visits, in order, the links that reach a checkpoint and have a number below `end`.
+internal inline fn Checkpoints.each_reaching(
+  self,
+  checkpoint: Checkpoint,
+  end: Int,
+  visit: fn(Int),
+) {
+  for at in checkpoint.start..checkpoint.end {
+    link = @reaching.at(at)
+    if link >= end { break }
+    visit(link)
+  }
 }
 
 internal fn Checkpoints.byte_size(self) -> Size { 32 * @list.size + @reaching.byte_size() }

@@ -17,7 +17,7 @@ internal data Departures {
 // A position that has departures and no row. It comes just before the row `next_row`.
 internal data LoneDeparture { position: Int, count: Size, next_row: Size }
 
-data Departure { position: Int, link: Size }
+data Departure { position: Int, link: Int }
 
 internal fn Departures.of(arrivals: Arrivals, checkpoints: Checkpoints) -> Departures {
   var orders = List<Packed>(), counts = List<Packed>(), lone = List<LoneDeparture>()
@@ -42,16 +42,18 @@ simd fn in_stretch(arrivals: Arrivals, checkpoints: Checkpoints, number: Size) -
   (checkpoint, next) = (checkpoints.list[number], checkpoints.list.get(number + 1))
   last_position = if next is some(after) { after.position - 1 } else { Int.max_value() }
   end = next?.arrived else link_count
-  reaching_count = checkpoint.end - checkpoint.start
 
-  var leaving =
-    List.filled(reaching_count + end - checkpoint.arrived, Departure { position: 0, link: 0 })
-  var count = 0
-  checkpoints.each_since(checkpoint, end, link => {
+  var links = List<Int>()
+  links.reserve(checkpoint.reaching_count() + end - checkpoint.arrived)
+  checkpoints.each_reaching(checkpoint, end, link => links.push(link))
+  for link in checkpoint.arrived..end { links.push(link) }
+
+  var leaving = List.filled(links.size, Departure { position: 0, link: 0 }), count = 0
+  for link in links {
     position = arrivals.rights.at(link)
     leaving[count] = Departure { position, link }
     count += Int(position <= last_position)
-  })
+  }
 
   leaving.truncate(count)
   leaving.sort_by_int(departure => departure.position - checkpoint.position)
@@ -60,7 +62,7 @@ simd fn in_stretch(arrivals: Arrivals, checkpoints: Checkpoints, number: Size) -
   end_row = positions.partition_point(position => position <= last_position)
   var counts = Packed(link_count, end_row - first_row), lone = List<LoneDeparture>()
   var row = first_row, at = 0
-  departed_before = checkpoint.arrived - reaching_count
+  departed_before = checkpoint.departed()
   while at < leaving.size or row < end_row {
     row_position = positions.at(row)
     position = min(row_position, leaving.get(at)?.position else row_position)

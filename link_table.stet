@@ -8,7 +8,7 @@ import ./checkpoints { Checkpoints }
 import ./departures { Departures, with_lone_entries }
 import ./link_pile { LinkPile }
 import ./packed { Packed }
-import ./tenancy { Slot, Tenancy, nobody }
+import ./tenancy { Slot, Tenancy }
 
 // An animal or an ancestor. Nodes are numbered from 0, in the order that they were added.
 pub type Node = distinct u32
@@ -146,22 +146,38 @@ internal inline fn LinkTable.each_departure(self, tree: Size, visit: fn(Int)) {
   for at in @departure_starts.at(tree)..@departure_starts.at(tree + 1) { visit(@departures.at(at)) }
 }
 
-// Visits each link of a tree, in order of arrival.
-internal inline fn LinkTable.each_in(self, tree: Size, visit: fn(Int)) {
-  position = @boundary(tree)
-  @checkpoints.each_since(@checkpoints.before(position), @arrived_before(tree + 1), link => {
-    if @arrivals.rights.at(link) > position { visit(link) }
-  })
+// Returns a tree's links, in no particular order. They are those that have arrived by then, and
+// either reach the next checkpoint or depart on the way to it. Their slots are fetched meanwhile.
+internal simd fn LinkTable.links_in(self, tree: Size) -> List<Int> {
+  (arrived, departed) = (@arrived_before(tree + 1), @departure_starts.at(tree))
+  var links = List.filled(arrived - departed + 1, 0), count = 0
+  next = @checkpoints.after(@boundary(tree))
+  if next is some(checkpoint) {
+    @checkpoints.each_reaching(checkpoint, arrived, link => {
+      @arrivals.pairs.prefetch(link)
+      links[count] = link
+      count += 1
+    })
+  }
+
+  fetched = count
+  for at in departed..(next?.departed() else @size()) {
+    link = @departures.at(at)
+    links[count] = link
+    count += Int(link < arrived)
+  }
+
+  links.truncate(count)
+  for link in links[fetched..] { @arrivals.pairs.prefetch(link) }
+  links
 }
 
-// Writes a tree's links into a list that has no parents yet. A child's last link to arrive decides
-// its parent, so each one is written in turn, and no branch has to guess which are still there.
+// Writes a tree's links into a list that has no parents yet.
 internal simd fn LinkTable.write_parents(self, edit parents: [Slot], tree: Size) {
-  position = @boundary(tree)
-  @checkpoints.each_since(@checkpoints.before(position), @arrived_before(tree + 1), link => {
+  for link in @links_in(tree) {
     (child, parent) = @slots(link)
-    parents[child] = parent * Slot(@arrivals.rights.at(link) > position)
-  })
+    parents[child] = parent
+  }
 }
 
 // Visits each link that's in `tree` and isn't in `other`. It reads either the links that come or go
@@ -177,7 +193,9 @@ internal inline fn LinkTable.each_only_in(self, tree: Size, other: Size, visit: 
         if @arrivals.rights.at(link) > position { visit(link) }
       }
     } else {
-      @each_in(tree, link => if link >= start { visit(link) })
+      for link in @links_in(tree) {
+        if link >= start { visit(link) }
+      }
     }
   } else {
     // It departs before `other`, and had arrived by `tree`.
@@ -188,7 +206,9 @@ internal inline fn LinkTable.each_only_in(self, tree: Size, other: Size, visit: 
       }
     } else {
       position = @boundary(other)
-      @each_in(tree, link => if @arrivals.rights.at(link) <= position { visit(link) })
+      for link in @links_in(tree) {
+        if @arrivals.rights.at(link) <= position { visit(link) }
+      }
     }
   }
 }

@@ -50,8 +50,7 @@ test "it visits just the links of a tree, or those that another lacks" (seed: In
   links = random_links(edit rng, count % 40, 12)
   table = table_of(links, 12, [])
   for here in 0..12 {
-    var found = List<Int>()
-    table.each_in(table.tree_at(here), link => found.push(link))
+    found = table.links_in(table.tree_at(here)).sorted()
     expect found == numbers_where(links, link => covers(link, here))
     for there in 0..12 { expect_difference(table, links, here, there) }
   }

@@ -26,6 +26,12 @@ internal inline fn PackedPairs.at(self, index: Int) -> (u32, u32) {
   (u32(word & @mask), u32((word >> (4 * @bytes_each)) & @mask))
 }
 
+internal inline fn PackedPairs.prefetch(self, index: Int) {
+  require 0 <= index < @size
+
+  @bytes.prefetch(index * @bytes_each)
+}
+
 internal inline fn PackedPairs.push(edit self, first: u32, second: u32) {
   if first | second > @mask or (@size + 1) * @bytes_each + 8 > @bytes.size {
     @make_room(first | second)

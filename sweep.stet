@@ -97,8 +97,7 @@ inline fn Sweep.link(self, link: Int) -> Move {
 // Makes the first tree. Building upward keeps each move's way short.
 fn Sweep.build(edit self, tree: Size, length_left: u64) {
   table = @ancestry.table
-  var links = List<Int>()
-  table.each_in(tree, link => links.push(link))
+  var links = table.links_in(tree)
   links.sort_by_int(link => @ancestry.age(Node(@tenants[table.slots(link).1])))
   for link in links {
     move = @link(link)

@@ -20,11 +20,11 @@ test "slots are used again, and each tree's tenants are its own from anywhere" (
     target = (tree + rng.below(if rng.chance(0.5) { 5 } else { 700 })) % table.tree_count()
     table.move_tenants(edit tenants, replace(edit tree, target), target)
     expect tenants == table.tenants(tree)
-    table.each_in(tree, link => {
+    for link in table.links_in(tree) {
       (child, parent) = table.slots(link)
       expect table.tenancy.slot_among(tenants, links[link].child) == child
       expect table.tenancy.slot_among(tenants, links[link].parent) == parent
-    })
+    }
   }
 }
 

@@ -158,10 +158,9 @@ internal simd fn Tree.search_children(self, parent: Slot) -> List<Node> {
 
 // Returns a (child, parent) pair for each link, sorted.
 internal simd fn Tree.pairs(self) -> List<(Node, Node)> {
-  var keys = List<u64>()
-  @table.each_in(@index, link => {
+  var keys = @table.links_in(@index).map(link => {
     (child, parent) = @table.slots(link)
-    keys.push((u64(@tenants[child]) << 32) | @tenants[parent])
+    (u64(@tenants[child]) << 32) | @tenants[parent]
   })
 
   numbers.sort_u64s(edit keys)
