@@ -43,9 +43,11 @@ internal inline fn by_clades(
   mutation: Mutation,
 ) -> List<Node> {
   mutations = ancestry.mutations
-  top = tree.slot_of(mutations.node(mutation))
-  if top == nobody { return [] }
+  node = mutations.node(mutation)
+  ancestry.table.tenancy.prefetch_slot(node)
   clades.catch_up(tree)
+  top = tree.slot_of(node)
+  if top == nobody { return [] }
   if mutations.is_alone(mutation) { return clades.list(top, [], ancestry.animals) }
   with_rivals(ancestry, tree, edit clades, mutation, top)
 }

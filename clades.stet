@@ -7,8 +7,11 @@ import ./link_table { LinkTable, Node }
 import ./tenancy { Slot, nobody }
 import ./tree { Tree }
 
-// It has a bit for each of 512 animals.
-type Block = [u8; 64]
+// It has a bit for each of 1,024 animals, in two vectors.
+type Block = [[u8; 64]; 2]
+
+const block_bits = 1024
+const empty_block: Block = [[0; 64]; 2]
 
 internal type Clades {
   // The tree that it describes, which may lag behind a cursor's.
@@ -17,29 +20,38 @@ internal type Clades {
 
   // Each slot has `width` blocks. Nobody's are free for working out an answer.
   blocks: List<Block>,
-  width: Size,
+  width: Int where 1 <= it < 1 << 24,
 }
 
 internal simd fn Clades.new(tree: Tree) -> Clades {
   (parents, animal_count) = (tree.parents, tree.table.tenancy.pinned_count)
-  width = animal_count.ceil_div(512)
-  var blocks = List.filled(parents.size * width, [u8(0); 64])
+  width = max(1, animal_count.ceil_div(block_bits))
+  var blocks = List.filled(parents.size * width, empty_block)
   for bit in 0..animal_count {
-    blocks[(bit + 1) * width + bit / 512][bit / 8 % 64] = u8(1) << (bit % 8)
+    blocks[(bit + 1) * width + bit / block_bits][bit / 512 % 2][bit / 8 % 64] = u8(1) << (bit % 8)
   }
 
-  census =
-    Census.of(parents, animal_count, (child, parent) => flip(edit blocks, width, parent, child))
+  census = Census.of(parents, animal_count, (child, parent) => {
+    for at in 0..width {
+      flip(edit blocks[parent * width + at], loaded(blocks[child * width + at]))
+    }
+  })
+
   Clades { index: tree.index, census, blocks, width }
 }
 
-// Adds one slot's animals to another's, or takes them away if it has them.
-inline fn flip(edit blocks: [Block], width: Size, target: Slot, source: Slot) {
-  for at in 0..width {
-    bits = copy blocks[Int(source) * width + at]
-    edit block = blocks[Int(target) * width + at]
-    for k in 0..64 { block[k] ^= bits[k] }
+// Adds animals to a set, or takes them away if it has them.
+inline fn flip(edit target: Block, bits: Block) {
+  for j in 0..2 {
+    for k in 0..64 { target[j][k] ^= bits[j][k] }
   }
+}
+
+// Returns a copy that stays in registers.
+inline fn loaded(block: Block) -> Block {
+  var bits = [[u8(0); 64]; 2]
+  flip(edit bits, block)
+  bits
 }
 
 // Steps to a tree that's near, and starts afresh for any other.
@@ -86,7 +98,16 @@ inline fn Clades.depart(edit self, table: LinkTable, link: Int) {
 inline fn Clades.move(edit self, move: Move) {
   edit blocks = @blocks[..]
   width = @width
-  _ = @census.move(move, (slot, _, _) => flip(edit blocks, width, slot, move.child))
+  first = loaded(blocks[move.child * width])
+  if width == 1 {
+    _ = @census.move(move, (slot, _, _) => flip(edit blocks[slot], first))
+  } else {
+    _ = @census.move(move, (slot, _, _) => {
+      for at in 0..width {
+        flip(edit blocks[slot * width + at], loaded(blocks[move.child * width + at]))
+      }
+    })
+  }
 }
 
 // Returns the animals at or below `top`, apart from those at or below any of the excluded slots.
@@ -106,7 +127,9 @@ internal simd fn Clades.list(
     var bits = copy @blocks[Int(top) * width + at]
     for slot in excluded {
       other = @blocks[Int(slot) * width + at]
-      for k in 0..64 { bits[k] &= ~other[k] }
+      for j in 0..2 {
+        for k in 0..64 { bits[j][k] &= ~other[j][k] }
+      }
     }
 
     @blocks[at] = bits
@@ -136,13 +159,13 @@ fn places_of_set_bits() -> [[u8; 8]; 256] {
 // ones.
 inline fn listed(blocks: [Block], most: u32, animals: [Node]) -> List<Node> {
   var found = List.filled(Int(most) + 8, Node(0)), count: Size = 0
-  for number, block in blocks {
-    first = u16(512 * number)
-    var filled = masks.bitmask_x64(k => block[k] != 0)
+  for number in 0..2 * blocks.size {
+    (vector, first) = (blocks[number / 2][number % 2], u16(512 * number))
+    var filled = masks.bitmask_x64(k => vector[k] != 0)
     while filled != 0 {
       at = masks.first_set_bit(filled)
       filled = masks.clear_first_set_bit(filled)
-      (byte, base) = (block[at], u32(first) + u32(8 * at))
+      (byte, base) = (vector[at], u32(first) + u32(8 * at))
       edit eight = found[count..count + 8]
       for k in 0..8 { eight[k] = Node(base + set_bits[byte][k]) }
       count += byte.count_ones()

@@ -123,14 +123,14 @@ pub fn Cursor.common_ancestor(self, a: Node, b: Node) -> Node? {
 }
 
 // Returns the mutations on this tree's stretch, sorted by position, then node, then number.
-pub fn Cursor.mutations(self) -> List<Mutation> {
+pub simd fn Cursor.mutations(self) -> List<Mutation> {
   (start, end) = (@ancestry.mutation_starts.at(@index), @ancestry.mutation_starts.at(@index + 1))
   List.filled_by(end - start, offset => @ancestry.mutations.ranked(start + offset))
 }
 
 // Moves to a mutation's tree, and returns the animals that carry it. Those are the ones at or below
 // its node that didn't inherit a later mutation at the same position.
-pub fn Cursor.carriers(edit self, mutation: Mutation) -> List<Node> {
+pub simd fn Cursor.carriers(edit self, mutation: Mutation) -> List<Node> {
   require 0 <= Int(mutation) < @ancestry.mutation_count()
 
   ancestry = @ancestry

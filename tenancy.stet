@@ -38,6 +38,8 @@ internal inline fn Tenancy.slot_among(self, tenants: [u32], node: Node) -> Slot 
   if tenants[slot] == u32(node) { slot } else { nobody }
 }
 
+internal inline fn Tenancy.prefetch_slot(self, node: Node) { @slots.prefetch(Int(node)) }
+
 // Returns each slot's tenant after a number of changes.
 internal fn Tenancy.tenants_after(self, count: Size) -> List<u32> {
   nearest = @nearest_snapshot(count)
