@@ -6,6 +6,7 @@ import ./clades { Clades }
 import ./forest { Forest }
 import ./link_table { Node }
 import ./mutation_table { Mutation }
+import ./read_ahead { ReadAhead }
 import ./tenancy { nobody }
 import ./tree { Tree }
 
@@ -25,6 +26,7 @@ pub type Cursor {
 
   // For small trees, once carriers have been asked for.
   clades: Clades? = none,
+  read_ahead: ReadAhead = ReadAhead.new(),
 
   // The tree's number, counting from 0 at the left.
   pub readonly index: Size,
@@ -141,6 +143,7 @@ pub simd fn Cursor.carriers(edit self, mutation: Mutation) -> List<Node> {
     return carriers.by_descent(ancestry, @tree, forest, mutation)
   }
 
+  if @read_ahead.carriers(ancestry, mutation) is some(list) { return list }
   if @clades is none { @clades = Clades(@tree) }
   edit clades = @clades else panic("they were just made")
   carriers.by_clades(ancestry, @tree, edit clades, mutation)

@@ -56,6 +56,7 @@ internal simd fn Tree.step_left(edit self) {
 
 // Steps to a tree that's near. A far one is read afresh, which is less work than all the steps.
 internal inline fn Tree.move_to(edit self, target: Size) {
+  if target == @index { return }
   if target == @index + 1 {
     @step_right()
   } else if target + 1 == @index {
