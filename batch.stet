@@ -8,90 +8,121 @@
 //   The rows are only handed down to the chosen nodes when the batch ends.
 
 import ./census { Census }
-import ./strips { Hop, Hike, Matrix, Plan, Strips }
+import ./strips { Hike, Hop, Matrix, Plan, Strips }
 import ./tenancy { Slot, nobody }
 
-// A forest's nodes that have chosen ones at or below them.
-data Survey {
-  // Each (slot, parent), with parents before their children.
-  top_down: List<(Slot, Slot)> = [],
-
-  // The chosen slots, with those of each subtree together.
-  chosen: List<Slot> = [],
-}
-
-// What a batch notes about a slot. All but `origin` are zero between batches.
-data Note { row: u32, origin: Slot, is_cut: Bool, is_seen: Bool, scratch: u32 }
+// What a batch notes about a slot. Row 0 means that it has none yet.
+data Note { row: u32, origin: Slot }
 
 internal type Batch {
   chosen_count: Size,
+  most_cuts: Size,
 
-  // The forest that the batch began with. A slot's `origin` is the node of that forest whose
-  // subtree it has, give or take whole troops. Cutting the forest there makes its own a troop.
-  survey: Survey,
+  // The forest that the batch began with, as `surveyed` lists it. A slot's `origin` is the node of
+  // that forest whose subtree it has, give or take whole troops. Cutting that node off makes its
+  // subtree whole troops too.
+  survey: List<(Slot, Slot)> = [],
   notes: List<Note>,
+  cuts: List<Slot> = [],
+
+  // The slots that have been given rows, and the rows that have been handed back as zeros.
+  touched: List<Slot> = [],
+  row_count: u32 = 1,
+  spare_rows: List<u32> = [],
   hops: List<Hop> = [],
   hikes: List<Hike> = [],
-  cut_count: Size = 0,
+  hops_before: Size = 0,
+
+  // This has an entry for each slot, which is zero between uses.
+  marks: List<u32>,
   strips: Strips,
 }
 
-internal fn Batch.new(census: Census, chosen_count: Size) -> Batch {
-  notes = List.filled_by(census.branches.size, slot => {
-    Note { row: 0, origin: Slot(slot), is_cut: false, is_seen: false, scratch: 0 }
-  })
+internal fn Batch.new(census: Census, chosen_count: Size, most_cuts: Size) -> Batch {
+  slot_count = census.branches.size
+  var batch = Batch {
+    chosen_count,
+    most_cuts,
+    notes: List.filled_by(slot_count, slot => Note { row: 0, origin: Slot(slot) }),
+    marks: List.filled(slot_count, u32(0)),
+    strips: Strips {},
+  }
 
-  var batch = Batch { chosen_count, survey: Survey {}, notes, strips: Strips {} }
   batch.survey = batch.surveyed(census)
   batch
 }
 
-// A longer batch has more troops, and a shorter one adds to every pair's sum more often.
-internal fn Batch.is_full(self) -> Bool {
-  most_cuts = (3 * @chosen_count).clamp(256, 16_384)
-  @cut_count >= most_cuts or @hops.size >= 32 * most_cuts
+internal inline fn Batch.is_full(self) -> Bool {
+  @cuts.size >= @most_cuts or @hops.size >= 32 * @most_cuts
 }
 
-// Notes that a child left the nodes of one way and joined those of another. If no other chosen node
-// is below any of them, no pair is changed, and it isn't a cut.
-internal inline fn Batch.add(edit self, child: Slot, old_way: [Hop], new_way: [Hop], is_cut: Bool) {
-  origin = @notes[child].origin
-  if is_cut {
-    @notes[origin].is_cut = true
-    @cut_count += 1
-  } else {
-    for hop in old_way { @notes[hop.row].origin = nobody }
-    for hop in new_way { @notes[hop.row].origin = origin }
+inline fn Batch.row_of(edit self, slot: Slot) -> u32 {
+  if @notes[slot].row == 0 { @give_row(slot) }
+  @notes[slot].row
+}
+
+inline fn Batch.give_row(edit self, slot: Slot) {
+  @notes[slot].row = @spare_rows.pop() else {
+    @row_count += 1
+    @row_count - 1
   }
 
-  @hops.extend(old_way)
-  old_end = u32(@hops.size)
-  @hops.extend(new_way)
-  @hikes.push(Hike { row: child, old_end, new_end: u32(@hops.size), is_cut })
+  @touched.push(slot)
+}
+
+// Notes that a node with no chosen ones was put above a child. With a row of zeros, it changes
+// nothing.
+internal inline fn Batch.insert(edit self, slot: Slot, child: Slot) {
+  @give_row(slot)
+  @notes[slot].origin = @notes[child].origin
+}
+
+// Notes that a child was moved up past a parent that had no other chosen nodes.
+internal inline fn Batch.bypass(edit self, slot: Slot, child: Slot) {
+  row = @row_of(slot)
+  @hikes.push(Hike { row: @row_of(child), is_cut: false, other: row })
+  @notes[slot] = Note { row: 0, origin: nobody }
+  @spare_rows.push(row)
+}
+
+// Notes a node on the way of a subtree that's being moved. On the old way, the correction is added
+// to the pairs that the subtree makes with those below the node, and on the new way it's taken off.
+internal inline fn Batch.pass(edit self, slot: Slot, is_old: Bool, correction: u64) {
+  sign = i32(Int(is_old) - 1)
+  @hops.push(Hop {
+    row: @row_of(slot),
+    sign,
+    correction: if is_old { correction } else { 0 -% correction },
+  })
+}
+
+// Notes the subtree that has passed those nodes.
+internal inline fn Batch.cut(edit self, child: Slot) {
+  @cuts.push(@notes[child].origin)
+  @hikes.push(Hike { row: @row_of(child), is_cut: true, other: u32(@hops.size - @hops_before) })
+  @hops_before = @hops.size
 }
 
 // Adds the batch's corrections to the sums, and starts another from the census as it is now.
 internal fn Batch.settle(edit self, census: Census, edit sums: Matrix) {
   (members, troop_starts) = @troops()
-  touched = @number_rows()
   @survey = @surveyed(census)
 
-  // A node that wasn't touched shares the row of its nearest ancestor that was.
+  // A node that has no row shares that of its nearest ancestor that has.
   var inheritances = List<(u32, u32)>()
-  @notes[nobody].scratch = 0
-  for (slot, parent) in @survey.top_down {
-    (own, above) = (@notes[slot].row, @notes[parent].scratch)
-    @notes[slot].scratch = if own == 0 { above } else { own }
+  for (slot, parent) in @survey {
+    (own, above) = (@notes[slot].row, @marks[parent])
+    @marks[slot] = if own == 0 { above } else { own }
     if own != 0 and above != 0 { inheritances.push((own, above)) }
   }
 
   chosen_rows = List.filled_by(8 * sums.width, column => {
-    if column < @chosen_count { @notes[column + 1].scratch } else { 0 }
+    if column < @chosen_count { @marks[column + 1] } else { 0 }
   })
 
-  row_count = touched.size
+  @clear_marks()
   plan = Plan {
-    row_count,
+    row_count: @row_count,
     hops: @hops,
     hikes: @hikes,
     inheritances,
@@ -101,78 +132,50 @@ internal fn Batch.settle(edit self, census: Census, edit sums: Matrix) {
   }
 
   @strips.add_to(edit sums, plan)
-
-  for slot in touched { (@notes[slot].row, @notes[slot].origin) = (0, slot) }
+  for slot in @touched { @notes[slot] = Note { row: 0, origin: slot } }
+  @touched.clear()
+  @spare_rows.clear()
+  @cuts.clear()
   @hops.clear()
   @hikes.clear()
-  @cut_count = 0
+  (@row_count, @hops_before) = (1, 0)
 }
 
-// Returns the columns of the chosen nodes troop by troop, and where each troop starts. Those that
-// never moved are in none.
+// Returns the columns of the chosen nodes troop by troop, and where each troop starts. A node's
+// troop is that of the nearest cut at or above it, and those that never moved are in none.
 fn Batch.troops(edit self) -> (List<u32>, List<Int>) {
-  @notes[nobody].scratch = nobody
-  for (slot, parent) in @survey.top_down {
-    above = @notes[parent].scratch
-    edit note = @notes[slot]
-    note.scratch = if note.is_cut { slot } else { above }
-    note.is_cut = false
+  for at, slot in @cuts { @marks[slot] = u32(at + 1) }
+  @marks[nobody] = 0
+  for (slot, parent) in @survey {
+    @marks[slot] = if @marks[slot] == 0 { @marks[parent] } else { @marks[slot] }
   }
 
-  // Relatives get neighboring troops, so that most moves leave most strips of lanes alone.
-  var numbered = List<(u32, u32)>(), troop_count: u32 = 0
-  for slot in @survey.chosen {
-    top = @notes[slot].scratch
-    if top == nobody { continue }
-    troop_count += u32(@notes[top].row == 0)
-    @notes[top].row = if @notes[top].row == 0 { troop_count } else { @notes[top].row }
-    numbered.push((@notes[top].row, slot - 1))
+  var ends = List.filled(@cuts.size + 1, 0), starts: List<Int> = [0]
+  for mark in @marks[1..=@chosen_count] { ends[mark] += 1 }
+  for edit end in ends[1..] {
+    start = starts[starts.size - 1]
+    if end > 0 { starts.push(start + end) }
+    end = start
   }
 
-  for slot in @survey.chosen { @notes[@notes[slot].scratch].row = 0 }
-  var starts = List.filled(Int(troop_count) + 2, 0), members = List.filled(numbered.size, u32(0))
-  for (troop, _) in numbered { starts[troop + 1] += 1 }
-  for troop in 1..starts.size { starts[troop] += starts[troop - 1] }
-  for (troop, column) in numbered {
-    members[starts[troop]] = column
-    starts[troop] += 1
+  var members = List.filled(starts[starts.size - 1], u32(0))
+  for column, mark in @marks[1..=@chosen_count] {
+    if mark == 0 { continue }
+    members[ends[mark]] = u32(column)
+    ends[mark] += 1
   }
 
-  starts.truncate(Int(troop_count) + 1)
+  for slot in @cuts { @marks[slot] = 0 }
+  @clear_marks()
   (members, starts)
 }
 
-// Gives a row to each slot that a move names, and has the moves name those. Returns each row's
-// slot.
-fn Batch.number_rows(edit self) -> List<Slot> {
-  var touched = List.filled(2 + min(@notes.size, @hops.size + @hikes.size), nobody), count: u32 = 1
-  edit notes = @notes[..]
-  for edit hop in @hops {
-    hop.row = row_for(edit notes, edit touched, edit count, hop.row)
-  }
-
-  for edit hike in @hikes {
-    hike.row = row_for(edit notes, edit touched, edit count, hike.row)
-  }
-
-  touched.truncate(Int(count))
-  touched
-}
-
-inline fn row_for(edit notes: [Note], edit touched: [Slot], edit count: u32, slot: Slot) -> u32 {
-  is_new = notes[slot].row == 0
-  row = if is_new { count } else { notes[slot].row }
-  (notes[slot].row, touched[count]) = (row, slot)
-  count += u32(is_new)
-  row
-}
-
-fn Batch.surveyed(edit self, census: Census) -> Survey {
+// Returns (slot, parent) for each node with chosen ones at or below it, parents before children.
+fn Batch.surveyed(edit self, census: Census) -> List<(Slot, Slot)> {
   var top_down = List<(Slot, Slot)>()
-  @notes[nobody].is_seen = true
   for chosen in 1..=@chosen_count {
     var slot = Slot(chosen), start = top_down.size
-    while not replace(edit @notes[slot].is_seen, true) {
+    while slot != nobody and replace(edit @marks[slot], 1) == 0 {
       top_down.push((slot, census.parent(slot)))
       slot = census.parent(slot)
     }
@@ -180,17 +183,10 @@ fn Batch.surveyed(edit self, census: Census) -> Survey {
     top_down[start..].reverse()
   }
 
-  // A node's scratch is the next free place in its subtree's part of the list.
-  var chosen = List.filled(@chosen_count + 1, nobody)
-  @notes[nobody].scratch = 0
-  for (slot, parent) in top_down {
-    place = @notes[parent].scratch
-    @notes[parent].scratch += census.count(slot)
-    is_chosen = Int(slot) <= @chosen_count
-    chosen[if is_chosen { Int(place) } else { @chosen_count }] = slot
-    (@notes[slot].scratch, @notes[slot].is_seen) = (place + u32(is_chosen), false)
-  }
+  for (slot, _) in top_down { @marks[slot] = 0 }
+  top_down
+}
 
-  chosen.truncate(@chosen_count)
-  Survey { top_down, chosen }
+fn Batch.clear_marks(edit self) {
+  for (slot, _) in @survey { @marks[slot] = 0 }
 }

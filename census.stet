@@ -82,6 +82,18 @@ internal inline fn Census.depart(edit self, child: Slot, parent: Slot) -> Bool {
   is_there & (not is_empty)
 }
 
+// Puts a node that has no chosen ones between a child and its parent.
+internal inline fn Census.insert(edit self, slot: Slot, child: Slot) {
+  @branches[slot] = @branches[child]
+  @branches[child].parent = slot
+}
+
+// Moves a child up past a parent that has no other chosen nodes.
+internal inline fn Census.bypass(edit self, slot: Slot, child: Slot) {
+  @branches[child].parent = @branches[slot].parent
+  @branches[slot].count = 0
+}
+
 // Moves a child that has chosen nodes. It climbs from the old and new parents until the two ways
 // meet, and returns where they do. It visits each node below that with its branch as it was, and
 // whether it's on the old way.

@@ -19,9 +19,17 @@ internal type PairSums {
   length: Int,
 }
 
+// How many parts the chromosome is summed in, and how many cuts a batch may have.
+data Division { parts: Size, most_cuts: Size }
+
 // The map numbers the chosen nodes from 0.
 internal fn PairSums.of(ancestry: Ancestry, chosen: Map<Node, Size>) -> PairSums {
-  PairSums.in_parts(ancestry, chosen, part_count(ancestry.tree_count(), chosen.size))
+  // A longer batch has more troops, and a shorter one adds to every pair's sum more often.
+  most_cuts = (2 * chosen.size).clamp(256, 16_384)
+  PairSums.divided(ancestry, chosen, Division {
+    parts: part_count(ancestry.tree_count(), chosen.size),
+    most_cuts,
+  })
 }
 
 // Each part of the chromosome can have a thread, but needs a matrix of its own. So there are fewer
@@ -32,19 +40,19 @@ fn part_count(tree_count: Size, chosen_count: Size) -> Size {
   min(tree_count / 1000, most_cells / max(1, chosen_count * chosen_count)).clamp(1, 8)
 }
 
-// The sums are exact, so they don't depend on the number of parts.
-fn PairSums.in_parts(ancestry: Ancestry, chosen: Map<Node, Size>, count: Size) -> PairSums {
-  require 1 <= count <= ancestry.tree_count()
+// The sums are exact, so they don't depend on how the work is divided.
+fn PairSums.divided(ancestry: Ancestry, chosen: Map<Node, Size>, division: Division) -> PairSums {
+  require 1 <= division.parts <= ancestry.tree_count()
 
   bits_each = 64 - u64(ancestry.length).bit_width()
   var ages = List<Matrix>(), is_always_joined = false
   for shift in 0..u64(ancestry.oldest_age).bit_width() by bits_each {
-    (sums, is_joined) = sum_plane(ancestry, chosen, :age_bits(shift, bits_each), count)
+    (sums, is_joined) = sum_plane(ancestry, chosen, :age_bits(shift, bits_each), division)
     ages.push(sums)
     is_always_joined = is_joined
   }
 
-  joined = if is_always_joined { none } else { sum_plane(ancestry, chosen, :joined, count).0 }
+  joined = if is_always_joined { none } else { sum_plane(ancestry, chosen, :joined, division).0 }
   PairSums { ages, bits_each, joined, length: ancestry.length }
 }
 
@@ -53,11 +61,18 @@ fn sum_plane(
   ancestry: Ancestry,
   chosen: Map<Node, Size>,
   plane: Plane,
-  count: Size,
+  division: Division,
 ) -> (Matrix, Bool) {
-  trees = ancestry.tree_count()
+  (trees, count) = (ancestry.tree_count(), division.parts)
   var parts = parallel.filled_by(count, part => {
-    sum_trees(ancestry, chosen, plane, trees * part / count, trees * (part + 1) / count)
+    sum_trees(
+      ancestry,
+      chosen,
+      plane,
+      division.most_cuts,
+      trees * part / count,
+      trees * (part + 1) / count,
+    )
   })
 
   var whole = parts.swap_remove(0)

@@ -6,13 +6,31 @@ test "the sums are the same in any number of parts" (seed: Int) {
   plain = Plain.any(edit rng, rng.below(14), 1 + rng.below(12))
   ancestry = plain.build(edit rng)
   chosen = Map.of_pairs(List.filled_by(plain.animals.size, at => (plain.animals[at], Size(at))))
-  whole = PairSums.in_parts(ancestry, chosen, 1)
+  whole = PairSums.divided(ancestry, chosen, Division { parts: 1, most_cuts: 1000 })
   for count in 2..=ancestry.tree_count() {
-    split = PairSums.in_parts(ancestry, chosen, count)
+    split = PairSums.divided(ancestry, chosen, Division { parts: count, most_cuts: 1000 })
     for a in 0..plain.animals.size {
       for b in 0..a {
         expect split.age_sum(a, b) == whole.age_sum(a, b)
         expect split.joined_length(a, b) == whole.joined_length(a, b)
+      }
+    }
+  }
+}
+
+test "the sums are the same in batches of any size" (seed: Int) {
+  var rng = random.new(seed)
+  plain = Plain.any(edit rng, rng.below(24), 1 + rng.below(40))
+  ancestry = plain.build(edit rng)
+  nodes = rng.sample(plain.nodes(), min(plain.ages.size, 2 + rng.below(12)))
+  chosen = Map.of_pairs(List.filled_by(nodes.size, at => (nodes[at], Size(at))))
+  expected = PairSums.divided(ancestry, chosen, Division { parts: 1, most_cuts: 1 })
+  for most_cuts in [2, 3, 5, 9, 20, 1000] {
+    found = PairSums.divided(ancestry, chosen, Division { parts: 1, most_cuts })
+    for a in 0..nodes.size {
+      for b in 0..a {
+        expect found.age_sum(a, b) == expected.age_sum(a, b)
+        expect found.joined_length(a, b) == expected.joined_length(a, b)
       }
     }
   }

@@ -21,12 +21,13 @@ internal fn Matrix.at(self, row: Size, column: Size) -> u64 {
 
 internal fn Matrix.add(edit self, other: Matrix) { add_vectors(edit @vectors, other.vectors) }
 
-// A node on a move's way, and the correction for those below it.
-internal data Hop { row: u32, correction: u64 }
+// A node on a cut's way, and the correction for those below it. The sign is 0 on the old way,
+// and -1 on the new one.
+internal data Hop { row: u32, sign: i32, correction: u64 }
 
-// A move of the node with this row. Its hops follow those of the move before: first the old way's,
-// and then the new way's.
-internal data Hike { row: u32, old_end: u32, new_end: u32, is_cut: Bool }
+// A move of the node with this row. For a cut, `other` is how many of the hops are its own. Any
+// other move bypasses a parent, and `other` is that one's row, which may then go to another node.
+internal data Hike { row: u32, is_cut: Bool, other: u32 }
 
 internal data Plan {
   // Row 0 is nobody's, and stays zero.
@@ -81,12 +82,17 @@ simd fn find_movers(plan: Plan, first_troop: Size, edit movers: [Vector]) {
   }
 
   for (row, above) in reverse plan.inheritances { flip(edit below[above], copy below[row]) }
+  var hop_count = plan.hops.size
   for at, hike in reverse plan.hikes {
     moved = copy below[hike.row]
-    start = if at == 0 { 0 } else { plan.hikes[at - 1].new_end }
-    for hop in plan.hops[start..hike.new_end] { flip(edit below[hop.row], moved) }
-    kept = if hike.is_cut { u64.max_value() } else { 0 }
-    for k in 0..8 { movers[at][k] = moved[k] & kept }
+    if not hike.is_cut {
+      below[hike.other] = moved
+      continue
+    }
+
+    for hop in plan.hops[hop_count - hike.other..hop_count] { flip(edit below[hop.row], moved) }
+    hop_count -= hike.other
+    movers[at] = moved
   }
 }
 
@@ -103,13 +109,32 @@ simd fn play(plan: Plan, movers: [Vector], strip: Size, edit rows: [Row]) {
   rows.fill([[0; 8]; 8])
   var start = 0
   for at, hike in plan.hikes {
-    (old_way, new_way) = (plan.hops[start..hike.old_end], plan.hops[hike.old_end..hike.new_end])
-    start = hike.new_end
-    bits = movers[at][strip]
     var carried = [[u64(0); 8]; 8]
+    if not hike.is_cut {
+      add_row(edit carried, rows[hike.other])
+      rows[hike.other] = [[0; 8]; 8]
+      add_row(edit rows[hike.row], carried)
+      continue
+    }
+
+    hops = plan.hops[start..start + hike.other]
+    start += hike.other
+    bits = movers[at][strip]
+
+    // A row that's to be taken off has its bits flipped instead, which takes off 1 too many.
+    var flips = u64(0), taken = u64(0)
     if bits == 0 {
-      for hop in old_way { add_row(edit carried, rows[hop.row]) }
-      for hop in new_way { subtract_row(edit carried, rows[hop.row]) }
+      for hop in hops {
+        sign = u64.wrap(Int(hop.sign))
+        add_flipped(edit carried, rows[hop.row], sign)
+        flips -%= sign
+      }
+
+      for j in 0..8 {
+        for k in 0..8 { carried[j][k] +%= flips }
+      }
+
+      add_row(edit rows[hike.row], carried)
     } else {
       var lanes = [[u64(0); 8]; 8]
       for j in 0..8 {
@@ -118,20 +143,21 @@ simd fn play(plan: Plan, movers: [Vector], strip: Size, edit rows: [Row]) {
         }
       }
 
-      for hop in old_way {
+      for hop in hops {
+        sign = u64.wrap(Int(hop.sign))
         edit row = rows[hop.row]
-        add_row(edit carried, row)
+        add_flipped(edit carried, row, sign)
         correct(edit row, lanes, hop.correction)
+        flips -%= sign
+        taken -%= hop.correction & sign
       }
 
-      for hop in new_way {
-        edit row = rows[hop.row]
-        correct(edit row, lanes, hop.correction)
-        subtract_row(edit carried, row)
+      for j in 0..8 {
+        for k in 0..8 { carried[j][k] +%= flips +% (lanes[j][k] & taken) }
       }
+
+      add_row(edit rows[hike.row], carried)
     }
-
-    add_row(edit rows[hike.row], carried)
   }
 
   for (row, above) in plan.inheritances {
@@ -147,9 +173,9 @@ inline fn add_row(edit target: Row, source: Row) {
   }
 }
 
-inline fn subtract_row(edit target: Row, source: Row) {
+inline fn add_flipped(edit target: Row, source: Row, sign: u64) {
   for j in 0..8 {
-    for k in 0..8 { target[j][k] -%= source[j][k] }
+    for k in 0..8 { target[j][k] +%= source[j][k] ^ sign }
   }
 }
 

@@ -8,7 +8,7 @@ import ./ancestry { Ancestry }
 import ./batch { Batch }
 import ./census { Census, Move }
 import ./link_table { Node }
-import ./strips { Hop, Matrix }
+import ./strips { Matrix }
 import ./tenancy { Slot, nobody }
 
 // What an ancestor weighs: 1, or some bits of its age, given as a shift and a count.
@@ -25,6 +25,9 @@ fn Plane.weight(self, age: Int) -> u64 {
 type Sweep {
   ancestry: read Ancestry,
   chosen: read Map<Node, Size>,
+
+  // No chosen node is above this one, which saves looking most nodes up.
+  last_chosen: Node,
   plane: Plane,
   census: Census,
   weights: List<u64>,
@@ -37,10 +40,8 @@ type Sweep {
   is_always_joined: Bool = true,
   has_new_root: Bool = true,
 
-  // These are kept only to reuse their memory.
-  moves: List<Move> = [],
-  old_way: List<Hop> = [],
-  new_way: List<Hop> = [],
+  // This is kept only to reuse its memory.
+  staged: List<[Move; 3]> = [],
 }
 
 // Returns the sums for the trees `first..end`, and whether each of them joins all the chosen nodes.
@@ -48,11 +49,12 @@ internal simd fn sum_trees(
   ancestry: Ancestry,
   chosen: Map<Node, Size>,
   plane: Plane,
+  most_cuts: Size,
   first: Size,
   end: Size,
 ) -> (Matrix, Bool) {
   table = ancestry.table
-  var sweep = Sweep(ancestry, chosen, plane, first)
+  var sweep = Sweep(ancestry, chosen, plane, most_cuts, first)
   sweep.build(first, u64(table.boundary(end) - table.boundary(first)))
   for tree in first + 1..end {
     sweep.enter(tree, u64(table.boundary(end) - table.boundary(tree)))
@@ -62,17 +64,24 @@ internal simd fn sum_trees(
   (take sweep.sums, sweep.is_always_joined)
 }
 
-fn Sweep.new(ancestry: Ancestry, chosen: Map<Node, Size>, plane: Plane, tree: Size) -> Sweep {
+fn Sweep.new(
+  ancestry: Ancestry,
+  chosen: Map<Node, Size>,
+  plane: Plane,
+  most_cuts: Size,
+  tree: Size,
+) -> Sweep {
   tenants = ancestry.table.tenants(tree)
   census = Census(chosen.size + tenants.size, chosen.size)
   var sweep = Sweep {
     ancestry,
     chosen,
+    last_chosen: chosen.keys().max() else 0,
     plane,
     weights: List.filled(census.branches.size, u64(0)),
     own_slots: List.filled(tenants.size, nobody),
     tenants,
-    batch: Batch(census, chosen.size),
+    batch: Batch(census, chosen.size, most_cuts),
     census,
     sums: Matrix(chosen.size),
   }
@@ -84,7 +93,13 @@ fn Sweep.new(ancestry: Ancestry, chosen: Map<Node, Size>, plane: Plane, tree: Si
 // Takes note of a slot's tenant.
 inline fn Sweep.welcome(edit self, slot: Slot) {
   node = Node(@tenants[slot])
-  own = Slot(if @chosen.get(node) is some(column) { column + 1 } else { @chosen.size + slot })
+  own = Slot(
+    if node <= @last_chosen and @chosen.get(node) is some(column) {
+      column + 1
+    } else {
+      @chosen.size + slot
+    }
+  )
   @own_slots[slot] = own
   @weights[own] = @plane.weight(@ancestry.age(node))
 }
@@ -122,7 +137,7 @@ inline fn Sweep.enter(edit self, tree: Size, length_left: u64) {
     @census.arrive(move.child, move.parent)
   })
 
-  for at in 0..@order_moves() { @move(@moves[at], length_left) }
+  @make_moves(length_left)
   table.each_departure(tree - 1, link => {
     move = @link(link)
     if @census.depart(move.child, move.parent) {
@@ -131,50 +146,77 @@ inline fn Sweep.enter(edit self, tree: Size, length_left: u64) {
   })
 
   if @has_new_root { @check_joined() }
+  if @batch.is_full() { @settle() }
 }
 
 // A recombination puts a new ancestor on one branch, moves a subtree to it, and takes the old one
-// off another branch. In that order, only the second of the three changes any pair. This lists the
-// waiting moves in that order, and returns how many there are.
-inline fn Sweep.order_moves(edit self) -> Size {
+// off another branch. In that order, only the second of the three changes any pair.
+inline fn Sweep.make_moves(edit self, length_left: u64) {
   count = @census.take_waiting()
-  @moves.grow_to(count + 1, Move { child: nobody, parent: nobody })
-  var ordered = 0
-  for stage in 0..3 {
-    for at in 0..count {
-      move = @census.waiting_move(at)
-      old_parent = @census.parent(move.child)
-      adds_ancestor = @census.parent(move.parent) == old_parent
-      skips_ancestor = (@census.parent(old_parent) == move.parent) & (not adds_ancestor)
-      @moves[ordered] = move
-      ordered += Int(1 - Int(adds_ancestor) + Int(skips_ancestor) == stage)
-    }
+  if count == 2 and @changes_age_only(@census.waiting_move(0), @census.waiting_move(1)) {
+    (one, other) = (@census.waiting_move(0), @census.waiting_move(1))
+    above = @census.parent(one.parent)
+    @insert(one)
+    @cut(other, length_left)
+    @move(Move { child: one.parent, parent: above }, length_left)
+    return
   }
 
-  count
+  @staged.grow_to(count, [Move { child: nobody, parent: nobody }; 3])
+  var sizes = [0; 3]
+  for at in 0..count {
+    move = @census.waiting_move(at)
+    old_parent = @census.parent(move.child)
+    adds_ancestor = @census.parent(move.parent) == old_parent
+    skips_ancestor = (@census.parent(old_parent) == move.parent) & (not adds_ancestor)
+    stage = 1 - Int(adds_ancestor) + Int(skips_ancestor)
+    @staged[sizes[stage]][stage] = move
+    sizes[stage] += 1
+  }
+
+  for at in 0..sizes[0] { @move(@staged[at][0], length_left) }
+  for at in 0..sizes[1] { @cut(@staged[at][1], length_left) }
+  for at in 0..sizes[2] { @move(@staged[at][2], length_left) }
+}
+
+// Whether two siblings go to a new ancestor in their old one's place. The new one can then be put
+// below the old one first, whatever their ages, and only one of the two has to be cut.
+inline fn Sweep.changes_age_only(self, one: Move, other: Move) -> Bool {
+  old_parent = @census.parent(one.child)
+  one.parent == other.parent
+    and old_parent != nobody
+    and @census.parent(other.child) == old_parent
+    and @census.count(one.parent) == 0
+    and @census.parent(one.parent) == @census.parent(old_parent)
+}
+
+inline fn Sweep.move(edit self, move: Move, length_left: u64) {
+  old_parent = @census.parent(move.child)
+  if @census.count(move.parent) == 0 and @census.parent(move.parent) == old_parent {
+    @insert(move)
+  } else if @census.count(old_parent) == @census.count(move.child)
+      and @census.parent(old_parent) == move.parent {
+    @census.bypass(old_parent, move.child)
+    @batch.bypass(old_parent, move.child)
+  } else {
+    @cut(move, length_left)
+  }
+}
+
+inline fn Sweep.insert(edit self, move: Move) {
+  @census.insert(move.parent, move.child)
+  @batch.insert(move.parent, move.child)
 }
 
 // On the old way, a pair that met at or below a node now meets above it. On the new way it's the
 // other way around. So each node's correction is for the step from its weight to its parent's.
-simd fn Sweep.move(edit self, move: Move, length_left: u64) {
-  moved = @census.count(move.child)
-  var old_count = 0, new_count = 0, is_cut = false
+simd fn Sweep.cut(edit self, move: Move, length_left: u64) {
   meeting = @census.move(move, (slot, branch, is_old) => {
-    if old_count + new_count == @old_way.size {
-      @old_way.push(Hop { row: 0, correction: 0 })
-      @new_way.push(Hop { row: 0, correction: 0 })
-    }
-
-    correction = (@weights[branch.parent] -% @weights[slot]) *% length_left
-    @old_way[old_count] = Hop { row: slot, correction }
-    @new_way[new_count] = Hop { row: slot, correction: 0 -% correction }
-    old_count += Int(is_old)
-    new_count += Int(not is_old)
-    is_cut |= branch.count != moved * u32(is_old)
+    @batch.pass(slot, is_old, (@weights[branch.parent] -% @weights[slot]) *% length_left)
   })
 
   @has_new_root |= meeting == nobody
-  @batch.add(move.child, @old_way[..old_count], @new_way[..new_count], is_cut)
+  @batch.cut(move.child)
   if @batch.is_full() { @settle() }
 }
 
