@@ -36,8 +36,8 @@ internal fn PairSums.of(ancestry: Ancestry, chosen: Map<Node, Size>) -> PairSums
 // parts if there are too few trees to repay that, or so many nodes that the matrices would be
 // large.
 fn part_count(tree_count: Size, chosen_count: Size) -> Size {
-  most_cells = 1 << 24
-  min(tree_count / 1000, most_cells / max(1, chosen_count * chosen_count)).clamp(1, 8)
+  cells = max(1, chosen_count * chosen_count)
+  min(tree_count / 1000, (1 << 24) / cells).clamp(1, if cells <= 1 << 19 { 8 } else { 4 })
 }
 
 // The sums are exact, so they don't depend on how the work is divided.

@@ -39,6 +39,7 @@ test "the sums are the same in batches of any size" (seed: Int) {
 test part_count {
   1, 0              => 1
   2_000_000, 100    => 8
+  2_000_000, 1_000  => 4
   2_000_000, 2_000  => 4
   2_000_000, 10_000 => 1
 }

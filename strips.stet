@@ -21,6 +21,19 @@ internal fn Matrix.at(self, row: Size, column: Size) -> u64 {
 
 internal fn Matrix.add(edit self, other: Matrix) { add_vectors(edit @vectors, other.vectors) }
 
+// Adds to the first `count` of these rows. Each fetches the next, since the matrix outgrows the
+// cache.
+simd fn Matrix.add_to_rows(edit self, rows: [u32], count: Size, source: [Vector]) {
+  for at in 0..count {
+    (start, next) = (rows[at] * source.size, rows[min(at + 1, rows.size - 1)] * source.size)
+    for column, vector in source {
+      @vectors.prefetch(next + column)
+      edit target = @vectors[start + column]
+      for k in 0..8 { target[k] +%= vector[k] }
+    }
+  }
+}
+
 // A node on a cut's way, and the correction for those below it. The sign is 0 on the old way,
 // and -1 on the new one.
 internal data Hop { row: u32, sign: i32, correction: u64 }
@@ -61,12 +74,9 @@ internal fn Strips.add_to(edit self, edit sums: Matrix, plan: Plan) {
     for start in first..min(first + strip_size, troop_count) by 8 {
       turn(@rows, plan.chosen_rows, start / 8 % 8, edit @turned)
       for troop in start..min(start + 8, troop_count) {
-        for member in plan.members[plan.troop_starts[troop]..plan.troop_starts[troop + 1]] {
-          add_vectors(
-            edit sums.vectors.chunk(member, sums.width),
-            @turned.chunk(troop % 8, sums.width),
-          )
-        }
+        members = plan.members[plan.troop_starts[troop]..]
+        size = plan.troop_starts[troop + 1] - plan.troop_starts[troop]
+        sums.add_to_rows(members, size, @turned.chunk(troop % 8, sums.width))
       }
     }
   }
