@@ -1,11 +1,8 @@
 // The links, numbered in their order of arrival from the left.
 
-import hint
-import ./builder { Refusal }
-import ./link_table { Link, Node }
 import ./packed { Packed }
 import ./packed_pairs { PackedPairs }
-import ./tenancy { Slot, SlotPlanner, Tenancy, nobody }
+import ./placer { Run }
 
 internal data Arrivals {
   // These have an entry for each link: its child's and parent's slots, and where its span ends.
@@ -28,75 +25,60 @@ internal fn Arrivals.byte_size(self) -> Size {
     + @change_starts.byte_size()
 }
 
-// The last link to have had a slot as its child.
-data Latest { parent: Slot, right: Int, link: Size }
-
-// Takes links in order of their left ends, and makes one of any that touch and have the same nodes.
+// Packs runs of links, from left to right.
 internal type ArrivalWriter {
   arrivals: Arrivals,
-  planner: SlotPlanner,
-  latest: List<Latest> = [],
+  changes: PackedPairs,
+  node_count: Size,
   position: Int = 0,
 }
 
-// `reaches` and `pinned` are as for a SlotPlanner.
-internal fn ArrivalWriter.new(
-  length: Int,
-  link_count: Size,
-  take reaches: List<Int>,
-  pinned: [Node],
-) -> ArrivalWriter {
+// There are at most `link_count` links.
+internal fn ArrivalWriter.new(length: Int, link_count: Size, node_count: Size) -> ArrivalWriter {
   arrivals = Arrivals {
-    pairs: PackedPairs(u32(pinned.size), link_count),
-    rights: Packed(length, link_count),
-    positions: Packed(length, link_count + 2),
-    starts: Packed(link_count, link_count + 2),
-    change_starts: Packed(reaches.size, link_count + 2),
+    pairs: PackedPairs(0),
+    rights: Packed(length),
+    positions: Packed.zeros(length, 1),
+    starts: Packed.zeros(link_count, 1),
+    change_starts: Packed.zeros(node_count, 1),
   }
 
-  var writer = ArrivalWriter { arrivals, planner: SlotPlanner(reaches, pinned) }
-  writer.start_row(0, 0)
-  writer
+  ArrivalWriter { arrivals, changes: PackedPairs(u32(node_count)), node_count }
 }
 
-inline fn ArrivalWriter.start_row(edit self, position: Int, changes_before: Size) {
+internal simd fn ArrivalWriter.add(edit self, run: Run) {
+  links = run.links
+  (links_before, changes_before) = (@arrivals.rights.size, @changes.size)
+
+  // These are the links that start a row.
+  var firsts = List.filled(links.size, 0), count = 0, position = @position
+  for at, link in links {
+    firsts[count] = at
+    count += Int(link.left != position)
+    position = link.left
+  }
+
   @position = position
-  @arrivals.positions.push(position)
+  @arrivals.positions.extend_by(count, row => links[firsts[row]].left)
+  @arrivals.starts.extend_by(count, row => links_before + firsts[row])
+  @arrivals.change_starts.extend_by(
+    count,
+    row => changes_before + links[firsts[row]].changes_before,
+  )
+  @arrivals.pairs.extend_by(
+    links.size,
+    u32(run.slot_count - 1),
+    at => (links[at].child, links[at].parent),
+  )
+  @arrivals.rights.extend_by(links.size, at => links[at].right)
+  for (link, right) in run.lengthened { @arrivals.rights.set(link, right) }
+  @changes.extend_by(run.changes.size, u32(@node_count), at => run.changes[at])
+}
+
+// Also returns all the changes of tenant.
+internal fn ArrivalWriter.finish(take self, length: Int) -> (Arrivals, PackedPairs) {
+  @arrivals.positions.push(length)
   @arrivals.starts.push(@arrivals.rights.size)
-  @arrivals.change_starts.push(changes_before)
-}
-
-// It fails if a child has two parents at one position.
-internal simd fn ArrivalWriter.add(edit self, links: [Link]) fails Refusal {
-  for link in links { @planner.prefetch(link.parent) }
-
-  for link in links {
-    changes_before = @planner.change_count()
-    child = @planner.slot_for(link.child, link.left)
-    parent = @planner.slot_for(link.parent, link.left)
-    if child >= @latest.size {
-      @latest.grow_to(Int(child) + 1, Latest { parent: nobody, right: 0, link: 0 })
-    }
-
-    // A slot's earlier tenant left before this position, so its link can't be taken for the
-    // child's.
-    edit latest = @latest[child]
-    if (link.left < latest.right) | ((link.left == latest.right) & (parent == latest.parent)) {
-      hint.cold_path()
-      if parent != latest.parent { fail :two_parents(link.child, link.left) }
-      latest.right = max(latest.right, link.right)
-      @arrivals.rights.set(latest.link, latest.right)
-      continue
-    }
-
-    latest = Latest { parent, right: link.right, link: @arrivals.rights.size }
-    if link.left != @position { @start_row(link.left, changes_before) }
-    @arrivals.pairs.push(child, parent)
-    @arrivals.rights.push(link.right)
-  }
-}
-
-internal fn ArrivalWriter.finish(take self, length: Int) -> (Arrivals, Tenancy) {
-  @start_row(length, @planner.change_count())
-  (take @arrivals, (take @planner).finish())
+  @arrivals.change_starts.push(@changes.size)
+  (take @arrivals, take @changes)
 }

@@ -20,7 +20,7 @@ internal simd fn Checkpoints.of(arrivals: Arrivals) -> Checkpoints {
   link_count = arrivals.rights.size
   var last = Checkpoint { position: 0, arrived: 0, start: 0, end: 0 }
   var list: List<Checkpoint> = [last]
-  var reaching = Packed(link_count, link_count / gap_per_link), links = List<Int>()
+  var reaching = Packed(link_count), links = List<Int>()
   loop {
     wanted = last.arrived + max(least_gap, gap_per_link * links.size)
     row = arrivals.starts.partition_point(start => start < wanted)
@@ -36,7 +36,7 @@ internal simd fn Checkpoints.of(arrivals: Arrivals) -> Checkpoints {
     }
 
     links.truncate(kept)
-    for link in links { reaching.push(link) }
+    reaching.extend_by(kept, at => links[at])
     last = Checkpoint { position, arrived, start: last.end, end: reaching.size }
     list.push(last)
   }

@@ -5,49 +5,52 @@ import hint
 import parallel
 import ./link_table { Link, Node }
 
-const bin_bits = 11
+const bin_bits = 8
 
-// A bin's links are in pages of this many bytes, so it never has to be copied as it grows.
-const page_bytes = 4096
+// A bin's links are in pages of this many bytes, so it never has to be copied as it grows. The
+// memory of smaller pages couldn't be used again until nearly all the bins had been freed.
+const page_bytes = 1 << 16
 
-// Bins are sorted in batches of about this many links. Fewer in all than this get no threads.
-const batch_links = 1 << 16
-
-type ByteCount = Int where 0 <= it <= 8
-
-// A link is three numbers, each in as few bytes as it may need: its two nodes, how far its left end
-// is into the bin, and its right end.
+// A link is its two nodes and then its span, each in as few bytes as it may need. The span is how
+// far its left end is into the bin, and then its right end. If one word can't hold both, each has
+// its own.
 internal data Layout {
-  pair_bytes: ByteCount,
-  offset_bits: Int where 0 <= it < 64,
-  right_bytes: ByteCount,
+  pair_bytes: Int where 1 <= it <= 8,
+  offset_bits: Int where 0 <= it <= 55,
+  span_bytes: Int where 1 <= it <= 16,
 }
 
-inline fn Layout.offset_bytes(self) -> ByteCount { (@offset_bits + 7) / 8 }
+inline fn Layout.stride(self) -> Size { @pair_bytes + @span_bytes }
 
-inline fn Layout.stride(self) -> Size { @pair_bytes + @offset_bytes() + @right_bytes }
-
-// Eight bytes are left over, since every number is read or written as that many.
+// Eight bytes are left over, since every word is read or written as that many.
 fn Layout.page_size(self) -> Size { (page_bytes - 8) / @stride() }
 
-inline fn low_bits(word: u64, count: Int) -> u64 {
-  if count == 64 { word } else { word & ((u64(1) << count) - 1) }
-}
+inline fn low_bits(word: u64, count: Int) -> u64 { word & (u64.max_value() >> (64 - count)) }
 
 inline fn Layout.write(self, edit page: [u8], at: Size, link: Link) {
+  (offset, right) = (u64(link.left & ((1 << @offset_bits) - 1)), u64(link.right))
   page.store_le64(at, u64(u32(link.child)) | (u64(u32(link.parent)) << (4 * @pair_bytes)))
-  page.store_le64(at + @pair_bytes, low_bits(u64(link.left), @offset_bits))
-  page.store_le64(at + @pair_bytes + @offset_bytes(), u64(link.right))
+  if @span_bytes <= 8 {
+    page.store_le64(at + @pair_bytes, offset | (right << @offset_bits))
+  } else {
+    page.store_le64(at + @pair_bytes, offset)
+    page.store_le64(at + @pair_bytes + 8, right)
+  }
 }
 
 inline fn Layout.read(self, page: [u8], at: Size, bin: Size) -> Link {
-  pair = page.load_le64(at)
-  offset = low_bits(page.load_le64(at + @pair_bytes), @offset_bits)
+  (pair, span) = (page.load_le64(at), page.load_le64(at + @pair_bytes))
+  right = if @span_bytes <= 8 {
+    low_bits(span, 8 * @span_bytes) >> @offset_bits
+  } else {
+    page.load_le64(at + @pair_bytes + 8)
+  }
+
   Link {
     child: Node(u32(low_bits(pair, 4 * @pair_bytes))),
     parent: Node(u32(low_bits(pair >> (4 * @pair_bytes), 4 * @pair_bytes))),
-    left: (bin << @offset_bits) + Int(offset),
-    right: Int(low_bits(page.load_le64(at + @pair_bytes + @offset_bytes()), 8 * @right_bytes)),
+    left: (bin << @offset_bits) | Int(span & ((u64(1) << @offset_bits) - 1)),
+    right: Int(right),
   }
 }
 
@@ -69,7 +72,7 @@ inline fn Bin.push(edit self, layout: Layout, link: Link) {
 fn Bin.make_room(edit self) {
   hint.no_inline()
   if @open.size < page_bytes {
-    @open.grow_to(max(64, 8 * @open.size), 0)
+    @open.grow_to(max(64, 4 * @open.size), 0)
   } else {
     @full.push(replace(edit @open, List.filled(page_bytes, u8(0))))
     @used = 0
@@ -85,16 +88,28 @@ inline fn Bin.each(self, layout: Layout, number: Size, visit: fn(Link)) {
 }
 
 // Where a link is in the pile.
-internal data Spot { bin: u16, index: Size }
+internal data Spot { bin: u8, index: Size }
 
-internal type LinkPile { layout: Layout, bins: List<Bin>, internal readonly size: Size = 0 }
+internal type LinkPile {
+  layout: Layout,
+  bins: List<Bin>,
+  internal readonly size: Size = 0,
+
+  // How many of the bins have been taken out.
+  taken: Size = 0,
+}
 
 internal fn LinkPile.new(length: Int) -> LinkPile {
   require length >= 1
 
   offset_bits = max(0, u64(length - 1).bit_width() - bin_bits)
+  span_bits = offset_bits + u64(length).bit_width()
   LinkPile {
-    layout: Layout { pair_bytes: 1, offset_bits, right_bytes: u64(length).bit_width().ceil_div(8) },
+    layout: Layout {
+      pair_bytes: 1,
+      offset_bits,
+      span_bytes: if span_bits <= 64 { span_bits.ceil_div(8) } else { 16 },
+    },
     bins: List.filled(((length - 1) >> offset_bits) + 1, Bin {}),
   }
 }
@@ -121,7 +136,7 @@ internal inline fn LinkPile.push(edit self, link: Link) {
 // Returns where the next link with this left end will go.
 internal fn LinkPile.next_spot(self, left: Int) -> Spot {
   bin = left >> @layout.offset_bits
-  Spot { bin: u16(bin), index: @bins[bin].size(@layout) }
+  Spot { bin: u8(bin), index: @bins[bin].size(@layout) }
 }
 
 // If this link carries on from the one at the spot, lengthens that one and returns true.
@@ -143,47 +158,69 @@ internal fn LinkPile.lengthen(edit self, spot: Spot, link: Link) -> Bool {
   true
 }
 
-// Returns the right end of each node's last link, as a child or a parent, or else 0.
-internal simd fn LinkPile.reaches(self, node_count: Size) -> List<Int> {
+// Returns, for each node, a position at or a little after the right end of its last link, as a
+// child or a parent. Each part of the chromosome can have a thread, which keeps 32 bits of each
+// position.
+internal fn LinkPile.reaches(self, node_count: Size, part_count: Size) -> List<Int> {
+  shift = max(0, @layout.offset_bits + bin_bits - 31)
+  parts = parallel.filled_by(part_count, part => {
+    @reaches_in(
+      @bins.size * part / part_count,
+      @bins.size * (part + 1) / part_count,
+      node_count,
+      shift,
+    )
+  })
+
   var reaches = List.filled(node_count, 0)
-  for number, bin in @bins {
-    bin.each(@layout, number, link => {
-      reaches[Int(link.child)] = max(reaches[Int(link.child)], link.right)
-      reaches[Int(link.parent)] = max(reaches[Int(link.parent)], link.right)
+  reaches.parallel_chunks(1 << 16, (start, edit chunk) => {
+    for part in parts {
+      for at, reach in part[start..start + chunk.size] { chunk[at] = max(chunk[at], reach) }
+    }
+
+    for edit reach in chunk { reach = (reach << shift) | ((1 << shift) - 1) }
+  })
+
+  reaches
+}
+
+simd fn LinkPile.reaches_in(
+  self,
+  start: Size,
+  end: Size,
+  node_count: Size,
+  shift: Size,
+) -> List<u32> {
+  var reaches = List.filled(node_count, u32(0))
+  for number in start..end {
+    @bins[number].each(@layout, number, link => {
+      reach = u32(link.right >> shift)
+      reaches[Int(link.child)] = max(reaches[Int(link.child)], reach)
+      reaches[Int(link.parent)] = max(reaches[Int(link.parent)], reach)
     })
   }
 
   reaches
 }
 
-// Hands over all the links, a list at a time, by their left ends and then in the order that they
-// were added. The next few bins are sorted on other threads meanwhile.
-internal fn LinkPile.drain<E>(take self, consume: nonblocking fn([Link]) fails E) fails E {
-  layout = @layout
-  var bins = take @bins, ready = List<List<Link>>(), next = 0
-  while next < bins.size or not ready.is_empty() {
-    var batch = List<(Size, Bin)>(), link_count = 0
-    while next < bins.size and link_count < batch_links {
-      link_count += bins[next].size(layout)
-      if bins[next].used > 0 { batch.push((next, replace(edit bins[next], Bin {}))) }
-      next += 1
-    }
-
-    if @size < batch_links {
-      for (number, bin) in batch { consume(bin.sorted(layout, number)) }
-    } else {
-      ready = parallel.both_complete(
-        () => for links in ready { consume(links) },
-        () => parallel.map(batch, ((number, bin)) => bin.sorted(layout, number)),
-      ).1
-    }
+// Takes out the leftmost bin that has links, if any has.
+internal fn LinkPile.take_bin(edit self) -> LooseBin? {
+  while @taken < @bins.size {
+    @taken += 1
+    bin = replace(edit @bins[@taken - 1], Bin {})
+    if bin.used > 0 { return LooseBin { layout: @layout, number: @taken - 1, bin } }
   }
+
+  none
 }
 
-simd fn Bin.sorted(self, layout: Layout, number: Size) -> List<Link> {
+internal type LooseBin { layout: Layout, number: Size, bin: Bin }
+
+// Returns its links by their left ends, and then in the order that they were added.
+internal simd fn LooseBin.sorted(self) -> List<Link> {
   var links = List<Link>()
-  links.reserve(@size(layout))
-  @each(layout, number, link => links.push(link))
+  links.reserve_exact(@bin.size(@layout))
+  @bin.each(@layout, @number, link => links.push(link))
   links.sort_by_int(link => link.left)
   links
 }

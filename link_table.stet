@@ -2,13 +2,18 @@
 //
 // The trees are numbered from the left, and so are the links, by the tree at which they arrive.
 
+import parallel
 import ./arrivals { ArrivalWriter, Arrivals }
 import ./builder { Refusal }
 import ./checkpoints { Checkpoints }
 import ./departures { Departures, with_lone_entries }
-import ./link_pile { LinkPile }
+import ./link_pile { LinkPile, LooseBin }
 import ./packed { Packed }
-import ./tenancy { Slot, Tenancy }
+import ./placer { Placer, Run }
+import ./tenancy { Slot, SlotPlanner, Tenancy }
+
+// Fewer links than this aren't worth any threads.
+const many_links = 1 << 16
 
 // An animal or an ancestor. Nodes are numbered from 0, in the order that they were added.
 pub type Node = distinct u32
@@ -34,10 +39,35 @@ internal fn LinkTable.of(
   node_count: Size,
   pinned: [Node],
 ) -> LinkTable fails Refusal {
-  var writer = ArrivalWriter(length, links.size, links.reaches(node_count), pinned)
-  links.drain(sorted => writer.add(sorted))
-  (arrivals, tenancy) = writer.finish(length)
+  is_large = links.size >= many_links
+  var placer = Placer(SlotPlanner(links.reaches(node_count, if is_large { 4 } else { 1 }), pinned))
+  var writer = ArrivalWriter(length, links.size, node_count)
+  if is_large { write_side_by_side(edit links, edit placer, edit writer) }
+  while links.take_bin() is some(bin) { writer.add(placer.place(bin.sorted())) }
+
+  (arrivals, changes) = writer.finish(length)
+  tenancy = (take placer.planner).finish(changes)
   LinkTable.indexing(arrivals, tenancy)
+}
+
+// Each round sorts two bins, places the two before those, and packs the two before that.
+fn write_side_by_side(edit links: LinkPile, edit placer: Placer, edit writer: ArrivalWriter)
+    fails Refusal {
+  var sorted = List<List<Link>>(), placed = List<Run>()
+  loop {
+    var bins = List<LooseBin>()
+    while bins.size < 2 and links.take_bin() is some(bin) { bins.push(bin) }
+    if bins.is_empty() and sorted.is_empty() and placed.is_empty() { return }
+    (newly_placed, (_, newly_sorted)) = parallel.both_complete(
+      () => sorted.map(each => placer.place(each)),
+      () => parallel.both_complete(
+        () => for run in placed { writer.add(run) },
+        () => parallel.map(bins, bin => bin.sorted()),
+      ),
+    )
+
+    (sorted, placed) = (newly_sorted, newly_placed)
+  }
 }
 
 fn LinkTable.indexing(take arrivals: Arrivals, take tenancy: Tenancy) -> LinkTable {

@@ -33,10 +33,14 @@ internal fn Packed.zeros(largest: Natural, size: Size) -> Packed {
   Packed { ..Packed(largest, size), size }
 }
 
-// Packs `number(0)` up to `number(size - 1)`. It's fastest if none is above `largest`.
-internal fn Packed.filled_by(size: Size, largest: Natural, number: fn(Int) -> Int) -> Packed {
+// Packs `number(0)` up to `number(size - 1)`, none of which may be above `largest`.
+internal inline fn Packed.filled_by(
+  size: Size,
+  largest: Natural,
+  number: fn(Int) -> Int,
+) -> Packed {
   var packed = Packed(largest, size)
-  for index in 0..size { packed.push(number(index)) }
+  packed.extend_by(size, number)
   packed
 }
 
@@ -45,14 +49,15 @@ internal fn Packed.of(numbers: [Int]) -> Packed {
 }
 
 // Puts lists end to end. They must all have been made for this `largest`, and have kept to it.
-internal fn Packed.joined(largest: Natural, take parts: List<Packed>) -> Packed {
+internal simd fn Packed.joined(largest: Natural, take parts: List<Packed>) -> Packed {
   var whole = Packed(largest, parts.sum(part => part.size))
   for part in take parts {
     if part.width != whole.width { panic("a part is packed for another range") }
     (start, bits) = (whole.size * whole.width, part.size * part.width)
     for at in 0..bits by widest_unaligned {
       count = min(widest_unaligned, bits - at)
-      whole.write(start + at, part.bytes.load_le64(at / 8) & ((u64(1) << count) - 1), count)
+      piece = part.bytes.load_le64(at >> 3) & ((u64(1) << count) - 1)
+      write(edit whole.bytes, edit whole.pending, start + at, piece, count)
     }
 
     whole.size += part.size
@@ -79,29 +84,48 @@ internal fn Packed.set(edit self, index: Size, number: Natural) {
   @pending = @bytes[@size * @width / 8]
 }
 
+// Adds `number(0)` up to `number(count - 1)`, which have to fit the list's width.
+internal inline fn Packed.extend_by(edit self, count: Size, number: fn(Int) -> Int) {
+  (width, mask) = (@width, @mask)
+  grow_gently(edit @bytes, (((@size + count) * width) >> 3) + 8)
+  edit bytes = @bytes[..]
+  var pending = @pending
+  for index in 0..count {
+    value = u64(number(index))
+    if value > mask { panic("a number is outside the range that it's packed for") }
+    write(edit bytes, edit pending, (@size + index) * width, value, width)
+  }
+
+  (@size, @pending) = (@size + count, pending)
+}
+
+// Lengthens a list a few megabytes at a time. Memory that's been freed is only used again when more
+// is asked for, so asking late keeps the peak down.
+internal fn grow_gently(edit bytes: List<u8>, size: Size) {
+  step = 4 << 20
+  if size > step { bytes.reserve_exact(size.round_up(step) - bytes.size) }
+  bytes.grow_to(size, 0)
+}
+
 internal inline fn Packed.push(edit self, number: Natural) {
   if u64(number) > @mask or (((@size + 1) * @width) >> 3) + 8 > @bytes.size { @make_room(number) }
-  @write(@size * @width, u64(number), @width)
+  write(edit @bytes, edit @pending, @size * @width, u64(number), @width)
   @size += 1
 }
 
-inline fn Packed.write(edit self, first_bit: Natural, bits: u64, count: Width) {
-  word = @pending | (bits << (first_bit & 7))
-  @bytes.store_le64(first_bit >> 3, word)
+inline fn write(edit bytes: [u8], edit pending: u64, first_bit: Natural, bits: u64, count: Width) {
+  word = pending | (bits << (first_bit & 7))
+  bytes.store_le64(first_bit >> 3, word)
   finished_bits = ((first_bit & 7) + count) & ~7
-  @pending = if finished_bits == 64 { 0 } else { word >> finished_bits }
+  pending = if finished_bits == 64 { 0 } else { word >> finished_bits }
 }
 
-fn Packed.make_room(edit self, number: Natural) {
+simd fn Packed.make_room(edit self, number: Natural) {
   hint.no_inline()
   if u64(number) > @mask {
     // Widening to whole bytes means that a rising list is repacked only a few times.
-    var wider = Packed(Int.max_value() >> max(0, 63 - u64(number).bit_width().round_up(8)), @size)
-    for index in 0..@size {
-      wider.write(index * wider.width, u64(@at(index)), wider.width)
-    }
-
-    self = Packed { ..wider, size: @size }
+    largest = Int.max_value() >> max(0, 63 - u64(number).bit_width().round_up(8))
+    self = Packed.filled_by(@size, largest, index => @at(index))
   }
 
   // A list's own spare capacity takes no memory until it's written, so only a little is claimed.

@@ -85,24 +85,25 @@ internal fn Tenancy.byte_size(self) -> Size {
 
 // Hands out the slots, as it's shown the links from left to right.
 internal type SlotPlanner {
-  // For a node that has a slot, that slot negated. For any other, the right end of its last link.
+  // For a node that has a slot, that slot negated. For any other, its reach.
   states: List<Int>,
   pinned: List<u32>,
 
-  // These have an entry for each slot: its tenant, and where the tenant's last link ends.
+  // These have an entry for each slot: its tenant, and the tenant's reach.
   tenants: List<u32>,
   reaches: List<Int>,
   free: List<Slot> = [],
-  changes: PackedPairs,
+
+  // The changes of tenant that haven't been taken yet.
+  changes: List<(Slot, u32)> = [],
 }
 
-// `reaches` has the right end of each node's last link, as a child or a parent, or else 0. The
+// `reaches` has a position for each node, at or after the right end of its last link. The
 // pinned nodes get the first slots, in order.
 internal fn SlotPlanner.new(take reaches: List<Int>, pinned: [Node]) -> SlotPlanner {
   for at, node in pinned { reaches[Int(node)] = -(at + 1) }
   tenants = List.filled(1, u32(0)) + pinned.map(node => u32(node))
   SlotPlanner {
-    changes: PackedPairs(u32(reaches.size), reaches.size),
     states: reaches,
     pinned: tenants,
     reaches: List.filled(tenants.size, Int.max_value()),
@@ -111,6 +112,10 @@ internal fn SlotPlanner.new(take reaches: List<Int>, pinned: [Node]) -> SlotPlan
 }
 
 internal inline fn SlotPlanner.change_count(self) -> Size { @changes.size }
+
+internal fn SlotPlanner.slot_count(self) -> Size { @tenants.size }
+
+internal fn SlotPlanner.take_changes(edit self) -> List<(Slot, u32)> { @changes.take() }
 
 internal inline fn SlotPlanner.prefetch(self, node: Node) { @states.prefetch(Int(node)) }
 
@@ -121,7 +126,7 @@ internal inline fn SlotPlanner.slot_for(edit self, node: Node, position: Int) ->
 
   if @free.is_empty() { @free_slots(position) }
   slot = @free.pop() else panic("there's a slot for every node")
-  @changes.push(slot, @tenants[slot] ^ u32(node))
+  @changes.push((slot, @tenants[slot] ^ u32(node)))
   (@tenants[slot], @reaches[slot], @states[Int(node)]) = (u32(node), state, -Int(slot))
   slot
 }
@@ -146,15 +151,16 @@ fn SlotPlanner.free_slots(edit self, position: Int) {
   }
 }
 
-internal fn SlotPlanner.finish(take self) -> Tenancy {
+// `changes` are all those that were taken from it.
+internal simd fn SlotPlanner.finish(take self, take changes: PackedPairs) -> Tenancy {
   (slot_count, pinned_count) = (@tenants.size, @pinned.size - 1)
   var tenants = take @pinned
   tenants.grow_to(slot_count, 0)
   var tenancy = Tenancy {
-    slots: Packed.filled_by(@states.size, slot_count, node => -@states[node]),
+    slots: Packed.filled_by(@states.size, slot_count, node => max(0, -@states[node])),
     slot_count,
     pinned_count,
-    changes: take @changes,
+    changes,
     snapshots: [tenants],
     snapshot_gap: max(256, 2 * slot_count),
   }
