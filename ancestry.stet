@@ -5,6 +5,7 @@
 
 pub module
 
+import ./ages { Ages }
 import ./builder
 import ./carriers
 import ./cursor
@@ -38,8 +39,7 @@ pub type Ancestry {
 
   // The nodes that were added as animals, in rising order.
   pub readonly animals: List<Node>,
-  ages: Packed,
-  internal readonly oldest_age: Int,
+  internal readonly ages: Ages,
   animal_flags: Packed,
   internal readonly table: LinkTable,
   internal readonly mutations: MutationTable,
@@ -54,20 +54,18 @@ pub type Ancestry {
 internal fn Ancestry.of(
   length: Int,
   take animals: List<Node>,
-  take ages: Packed,
-  oldest_age: Int,
+  take ages: Ages,
   take links: LinkPile,
   take mutations: MutationTable,
 ) -> Ancestry fails Refusal {
-  var animal_flags = Packed.zeros(1, ages.size)
+  var animal_flags = Packed.zeros(1, ages.size())
   for animal in animals { animal_flags.set(Int(animal), 1) }
   has_few_animals = animals.size <= most_small_animals
-  table = LinkTable.of(links, length, ages.size, if has_few_animals { animals[..] } else { [] })
+  table = LinkTable.of(links, length, ages.size(), if has_few_animals { animals[..] } else { [] })
   Ancestry {
     length,
     animals,
     ages,
-    oldest_age,
     animal_flags,
     has_small_trees: has_few_animals and table.tenancy.slot_count <= most_small_slots,
     mutation_starts: mutations.tree_starts(table),
@@ -76,7 +74,7 @@ internal fn Ancestry.of(
   }
 }
 
-pub fn Ancestry.node_count(self) -> Size { @ages.size }
+pub fn Ancestry.node_count(self) -> Size { @ages.size() }
 
 pub fn Ancestry.link_count(self) -> Size { @table.size() }
 
@@ -88,10 +86,8 @@ pub fn Ancestry.tree_count(self) -> Size { @table.tree_count() }
 pub fn Ancestry.age(self, node: Node) -> Int {
   require Int(node) < @node_count()
 
-  @ages.at(Int(node))
+  @ages.of(node)
 }
-
-internal inline fn Ancestry.prefetch_age(self, node: Node) { @ages.prefetch(Int(node)) }
 
 pub fn Ancestry.is_animal(self, node: Node) -> Bool {
   require Int(node) < @node_count()

@@ -1,5 +1,6 @@
 // Collects nodes, links and mutations, and refuses any that can't be part of a family tree.
 
+import ./ages { Ages }
 import ./ancestry { Ancestry }
 import ./link_pile { LinkPile, Spot }
 import ./link_table { Link, Node }
@@ -40,8 +41,7 @@ Refusal is Shown {
 
 pub type Builder {
   length: Int,
-  ages: Packed = Packed(),
-  oldest_age: Int = 0,
+  ages: Ages = Ages(),
   animals: List<Node> = [],
   links: LinkPile,
   mutation_positions: Packed,
@@ -74,10 +74,9 @@ pub fn Builder.add_animal(edit self, age: Int = 0) -> Node fails Refusal {
 // Adds a node that's only there to join others.
 pub fn Builder.add_ancestor(edit self, age: Int) -> Node fails Refusal {
   if age < 0 { fail :negative_age(age) }
-  if @ages.size >= max_nodes { fail :too_many_nodes }
+  if @ages.size() >= max_nodes { fail :too_many_nodes }
   @ages.push(age)
-  @oldest_age = max(@oldest_age, age)
-  node = Node(@ages.size - 1)
+  node = Node(@ages.size() - 1)
   @links.admit(node)
   node
 }
@@ -114,7 +113,7 @@ pub fn Builder.add_tree(edit self, left: Int, right: Int, pairs: [(Node, Node)])
 // Adds a mutation on the branch that leads down to a node. If one branch has several at the same
 // position, add them oldest first. Otherwise their order doesn't matter.
 pub fn Builder.add_mutation(edit self, position: Int, node: Node) -> Mutation fails Refusal {
-  claim succeeds == (0 <= position < old @length and Int(node) < old @ages.size)
+  claim succeeds == (0 <= position < old @length and Int(node) < old @ages.size())
   claim if fails { identical(self, old self) }
 
   @check_node(node)
@@ -126,14 +125,13 @@ pub fn Builder.add_mutation(edit self, position: Int, node: Node) -> Mutation fa
 
 // Packs all that was added. It fails if a child was given two parents at one position.
 pub fn Builder.finish(take self) -> Ancestry fails Refusal {
-  Builder { length, ages, oldest_age, animals, links, mutation_positions, mutation_nodes, .. } =
-    take self
+  Builder { length, ages, animals, links, mutation_positions, mutation_nodes, .. } = take self
   mutations = MutationTable.of(mutation_positions, mutation_nodes)
-  Ancestry.of(length, animals, ages, oldest_age, links, mutations)
+  Ancestry.of(length, animals, ages, links, mutations)
 }
 
 fn Builder.check_node(self, node: Node) fails Refusal {
-  if Int(node) >= @ages.size { fail :unknown_node(node) }
+  if Int(node) >= @ages.size() { fail :unknown_node(node) }
 }
 
 fn Builder.check_span(self, left: Int, right: Int) fails Refusal {
@@ -144,11 +142,11 @@ fn Builder.check_link(self, link: Link) fails Refusal {
   @check_node(link.child)
   @check_node(link.parent)
   @check_span(link.left, link.right)
-  if @ages.at(Int(link.parent)) <= @ages.at(Int(link.child)) { fail :parent_not_older(link) }
+  if not @ages.is_older(link.parent, link.child) { fail :parent_not_older(link) }
 }
 
 fn Builder.store_or_lengthen(edit self, link: Link) {
-  @latest_links.grow_to(@ages.size, none)
+  @latest_links.grow_to(@ages.size(), none)
   edit latest = @latest_links[Int(link.child)]
   if latest is some(spot) and @links.lengthen(spot, link) { return }
   latest = @links.next_spot(link.left)
@@ -157,9 +155,9 @@ fn Builder.store_or_lengthen(edit self, link: Link) {
 
 // A link joins two known nodes on a real stretch of the chromosome. Its parent is older than its
 // child, which is why no chain of links can lead back to where it began.
-spec fn is_sound(link: Link, ages: Packed, length: Int) -> Bool {
-  Int(link.child) < ages.size
-    and Int(link.parent) < ages.size
-    and ages.at(Int(link.child)) < ages.at(Int(link.parent))
+spec fn is_sound(link: Link, ages: Ages, length: Int) -> Bool {
+  Int(link.child) < ages.size()
+    and Int(link.parent) < ages.size()
+    and ages.is_older(link.parent, link.child)
     and 0 <= link.left < link.right <= length
 }

@@ -46,7 +46,7 @@ fn PairSums.divided(ancestry: Ancestry, chosen: Map<Node, Size>, division: Divis
 
   bits_each = 64 - u64(ancestry.length).bit_width()
   var ages = List<Matrix>(), is_always_joined = false
-  for shift in 0..u64(ancestry.oldest_age).bit_width() by bits_each {
+  for shift in 0..u64(ancestry.ages.oldest()).bit_width() by bits_each {
     (sums, is_joined) = sum_plane(ancestry, chosen, :age_bits(shift, bits_each), division)
     ages.push(sums)
     is_always_joined = is_joined

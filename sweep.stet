@@ -129,7 +129,7 @@ inline fn Sweep.enter(edit self, tree: Size, length_left: u64) {
   table = @ancestry.table
   table.each_change(tree, change => {
     @welcome(table.tenancy.apply(edit @tenants, change))
-    @ancestry.prefetch_age(table.tenancy.likely_tenant(@tenants, change + 4))
+    @ancestry.ages.prefetch(table.tenancy.likely_tenant(@tenants, change + 4))
   })
 
   table.each_arrival(tree, link => {

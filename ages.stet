@@ -1,0 +1,39 @@
+// The nodes' ages.
+
+import ./link_table { Node }
+import ./packed { Natural, Packed }
+
+const block_bits = 8
+
+internal type Ages {
+  packed: Packed,
+
+  // The greatest age in each block of nodes. If nodes are added roughly by age, as simulators do,
+  // it settles most comparisons without a trip to memory for the younger node.
+  ceilings: List<Int>,
+}
+
+internal fn Ages.new() -> Ages { Ages { packed: Packed(), ceilings: [] } }
+
+internal inline fn Ages.size(self) -> Size { @packed.size }
+
+internal inline fn Ages.push(edit self, age: Natural) {
+  block = @size() >> block_bits
+  if block == @ceilings.size { @ceilings.push(age) }
+  @ceilings[block] = max(@ceilings[block], age)
+  @packed.push(age)
+}
+
+internal inline fn Ages.of(self, node: Node) -> Int { @packed.at(Int(node)) }
+
+internal inline fn Ages.prefetch(self, node: Node) { @packed.prefetch(Int(node)) }
+
+internal inline fn Ages.is_older(self, one: Node, other: Node) -> Bool {
+  require Int(one) < @size(), Int(other) < @size()
+
+  @of(one) > @ceilings[Int(other) >> block_bits] or @of(one) > @of(other)
+}
+
+internal fn Ages.oldest(self) -> Int { @ceilings.max() else 0 }
+
+internal fn Ages.byte_size(self) -> Size { @packed.byte_size() + 8 * @ceilings.size }
