@@ -5,7 +5,15 @@ import ./link_table { Node }
 import ./pair_sums { PairSums }
 
 // Its methods require two of the nodes that it was made for.
-pub type Distances { length: Int, rows: Map<Node, Size>, ages: List<Int>, sums: PairSums }
+pub type Distances {
+  length: Int,
+  rows: Map<Node, Size>,
+
+  // The nodes below this number have that number as their row, and needn't be looked up.
+  own_rows: Size,
+  ages: List<Int>,
+  sums: PairSums,
+}
 
 internal fn Distances.of(ancestry: Ancestry, nodes: [Node]) -> Distances {
   var rows = Map<Node, Size>()
@@ -15,6 +23,7 @@ internal fn Distances.of(ancestry: Ancestry, nodes: [Node]) -> Distances {
 
   Distances {
     length: ancestry.length,
+    own_rows: Size(rows.keys().find_where(node => rows[node] != Int(node)) else rows.size),
     ages: rows.map((node, _) => ancestry.age(node)),
     sums: PairSums.of(ancestry, rows),
     rows,
@@ -27,8 +36,8 @@ internal fn Distances.of(ancestry: Ancestry, nodes: [Node]) -> Distances {
 pub fn Distances.mean(self, a: Node, b: Node) -> F64? {
   require @has(a), @has(b)
 
+  (row, column) = (@row_of(a), @row_of(b))
   if a == b { return 0.0 }
-  (row, column) = (@rows[a], @rows[b])
   length = @sums.joined_length(row, column)
   if length == 0 { return none }
 
@@ -41,7 +50,11 @@ pub fn Distances.mean(self, a: Node, b: Node) -> F64? {
 pub fn Distances.joined_length(self, a: Node, b: Node) -> Int {
   require @has(a), @has(b)
 
-  if a == b { @length } else { @sums.joined_length(@rows[a], @rows[b]) }
+  if a == b { @length } else { @sums.joined_length(@row_of(a), @row_of(b)) }
 }
 
-pub fn Distances.has(self, node: Node) -> Bool { @rows.has(node) }
+pub fn Distances.has(self, node: Node) -> Bool { Int(node) < @own_rows or @rows.has(node) }
+
+inline fn Distances.row_of(self, node: Node) -> Size {
+  if Int(node) < @own_rows { Int(node) } else { @rows[node] }
+}
