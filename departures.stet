@@ -5,6 +5,8 @@ import ./arrivals { Arrivals }
 import ./checkpoints { Checkpoints }
 import ./packed { Packed }
 
+const stretches_per_round = 128
+
 internal data Departures {
   // Link numbers, by their right ends.
   order: Packed,
@@ -20,19 +22,29 @@ internal data LoneDeparture { position: Int, count: Size, next_row: Size }
 data Departure { position: Int, link: Int }
 
 internal fn Departures.of(arrivals: Arrivals, checkpoints: Checkpoints) -> Departures {
-  var orders = List<Packed>(), counts = List<Packed>(), lone = List<LoneDeparture>()
-  stretches = parallel.filled_by(checkpoints.list.size, at => in_stretch(arrivals, checkpoints, at))
-  for stretch in take stretches {
-    orders.push(take stretch.order)
-    counts.push(take stretch.counts)
-    lone.extend(stretch.lone)
+  (link_count, stretch_count) = (arrivals.rights.size, checkpoints.list.size)
+  if stretch_count == 1 { return in_stretch(arrivals, checkpoints, 0) }
+  var all = Departures { order: Packed(link_count), counts: Packed(link_count), lone: [] }
+
+  // Each round adds the last one's stretches to the whole, and meanwhile sorts the next few.
+  var sorted = List<Departures>()
+  for start in 0..stretch_count by stretches_per_round {
+    count = min(stretches_per_round, stretch_count - start)
+    sorted = parallel.both_complete(
+      () => parallel.filled_by(count, at => in_stretch(arrivals, checkpoints, start + at)),
+      () => all.extend(sorted),
+    ).0
   }
 
-  link_count = arrivals.rights.size
-  Departures {
-    order: Packed.joined(link_count, orders),
-    counts: Packed.joined(link_count, counts),
-    lone,
+  all.extend(sorted)
+  all
+}
+
+fn Departures.extend(edit self, stretches: [Departures]) {
+  for stretch in stretches {
+    @order.append(stretch.order)
+    @counts.append(stretch.counts)
+    @lone.extend(stretch.lone)
   }
 }
 

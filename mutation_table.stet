@@ -144,7 +144,9 @@ internal fn MutationTable.tree_starts(self, table: LinkTable) -> Packed {
     @starts_of_trees(table, part * part_size, min(count, (part + 1) * part_size))
   })
 
-  Packed.joined(@size(), parts)
+  var starts = Packed(@size(), count)
+  for part in parts { starts.append(part) }
+  starts
 }
 
 // It merges the two lists of positions, with no branch on which comes next.

@@ -48,22 +48,20 @@ internal fn Packed.of(numbers: [Int]) -> Packed {
   Packed.filled_by(numbers.size, numbers.max() else 0, index => numbers[index])
 }
 
-// Puts lists end to end. They must all have been made for this `largest`, and have kept to it.
-internal simd fn Packed.joined(largest: Natural, take parts: List<Packed>) -> Packed {
-  var whole = Packed(largest, parts.sum(part => part.size))
-  for part in take parts {
-    if part.width != whole.width { panic("a part is packed for another range") }
-    (start, bits) = (whole.size * whole.width, part.size * part.width)
-    for at in 0..bits by widest_unaligned {
-      count = min(widest_unaligned, bits - at)
-      piece = part.bytes.load_le64(at >> 3) & ((u64(1) << count) - 1)
-      write(edit whole.bytes, edit whole.pending, start + at, piece, count)
-    }
+// Adds the numbers of a list that has the same width.
+internal simd fn Packed.append(edit self, other: Packed) {
+  require other.width == @width
 
-    whole.size += part.size
+  (start, bits) = (@size * @width, other.size * @width)
+  grow_gently(edit @bytes, ((start + bits) >> 3) + 8)
+  var pending = @pending
+  for at in 0..bits by widest_unaligned {
+    count = min(widest_unaligned, bits - at)
+    piece = other.bytes.load_le64(at >> 3) & ((u64(1) << count) - 1)
+    write(edit @bytes, edit pending, start + at, piece, count)
   }
 
-  whole
+  (@size, @pending) = (@size + other.size, pending)
 }
 
 internal inline fn Packed.at(self, index: Int) -> Natural {

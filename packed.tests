@@ -42,8 +42,11 @@ test "lists of any width are joined, and can then be pushed to" (sizes: List<u8>
   largest = Int((u64(1) << (bits % 64)) - 1)
   parts =
     sizes.map(size => List.filled_by(size % 20, index => [largest, 0, largest / 3][index % 3]))
-  var whole =
-    Packed.joined(largest, parts.map(part => Packed.filled_by(part.size, largest, at => part[at])))
+  var whole = Packed(largest)
+  for part in parts {
+    whole.append(Packed.filled_by(part.size, largest, at => part[at]))
+  }
+
   whole.push(largest)
   expect whole.list() == parts.flatten() + [largest]
 }
