@@ -39,6 +39,10 @@ Refusal is Shown {
   }
 }
 
+// A link in the pile that may still be lengthened. The pile only learns its right end once it
+// can't.
+data OpenLink { parent: Node, right: Int, spot: Spot, is_lengthened: Bool = false }
+
 pub type Builder {
   length: Int,
   ages: Ages = Ages(),
@@ -47,10 +51,10 @@ pub type Builder {
   mutation_positions: Packed,
   mutation_nodes: Packed = Packed(),
 
-  // For each node, where the pile has the last link that it was the child of. Lengthening that link
+  // For each node, the last link that it was the child of. Lengthening that link
   // keeps a long series of whole trees from taking the memory of all their copies. It's slow to
   // keep up, and `finish` joins links anyway, so it's empty until whole trees are seen.
-  latest_links: List<Spot?> = [],
+  latest_links: List<OpenLink?> = [],
 
   // The span of the last link that was added by itself, and how many in a row have had it.
   last_span: (Int, Int) = (0, 0),
@@ -92,12 +96,14 @@ pub fn Builder.add_link(edit self, link: Link) fails Refusal {
   if @span_run < tree_like_run and @latest_links.is_empty() {
     @links.push(link)
   } else {
+    @latest_links.grow_to(@ages.size(), none)
     @store_or_lengthen(link)
   }
 }
 
 // Adds the tree for the positions `left..right`, as a (child, parent) pair for each of its links.
-pub fn Builder.add_tree(edit self, left: Int, right: Int, pairs: [(Node, Node)]) fails Refusal {
+pub simd fn Builder.add_tree(edit self, left: Int, right: Int, pairs: [(Node, Node)])
+    fails Refusal {
   claim succeeds
     == (0 <= left < right <= old @length and every pair in pairs {
       is_sound(Link { child: pair.0, parent: pair.1, left, right }, old @ages, old @length)
@@ -107,6 +113,7 @@ pub fn Builder.add_tree(edit self, left: Int, right: Int, pairs: [(Node, Node)])
 
   @check_span(left, right)
   for (child, parent) in pairs { @check_link(Link { child, parent, left, right }) }
+  @latest_links.grow_to(@ages.size(), none)
   for (child, parent) in pairs { @store_or_lengthen(Link { child, parent, left, right }) }
 }
 
@@ -125,32 +132,40 @@ pub fn Builder.add_mutation(edit self, position: Int, node: Node) -> Mutation fa
 
 // Packs all that was added. It fails if a child was given two parents at one position.
 pub fn Builder.finish(take self) -> Ancestry fails Refusal {
+  for latest in @latest_links { close(edit @links, latest) }
   Builder { length, ages, animals, links, mutation_positions, mutation_nodes, .. } = take self
   mutations = MutationTable.of(mutation_positions, mutation_nodes)
   Ancestry.of(length, animals, ages, links, mutations)
 }
 
-fn Builder.check_node(self, node: Node) fails Refusal {
+inline fn Builder.check_node(self, node: Node) fails Refusal {
   if Int(node) >= @ages.size() { fail :unknown_node(node) }
 }
 
-fn Builder.check_span(self, left: Int, right: Int) fails Refusal {
+inline fn Builder.check_span(self, left: Int, right: Int) fails Refusal {
   if not 0 <= left < right <= @length { fail :bad_span(left, right) }
 }
 
-fn Builder.check_link(self, link: Link) fails Refusal {
+inline fn Builder.check_link(self, link: Link) fails Refusal {
   @check_node(link.child)
   @check_node(link.parent)
   @check_span(link.left, link.right)
   if not @ages.is_older(link.parent, link.child) { fail :parent_not_older(link) }
 }
 
-fn Builder.store_or_lengthen(edit self, link: Link) {
-  @latest_links.grow_to(@ages.size(), none)
+inline fn Builder.store_or_lengthen(edit self, link: Link) {
   edit latest = @latest_links[Int(link.child)]
-  if latest is some(spot) and @links.lengthen(spot, link) { return }
-  latest = @links.next_spot(link.left)
-  @links.push(link)
+  if edit latest is some(open) and open.parent == link.parent and open.right == link.left {
+    (open.right, open.is_lengthened) = (link.right, true)
+  } else {
+    close(edit @links, latest)
+    latest = OpenLink { parent: link.parent, right: link.right, spot: @links.next_spot(link.left) }
+    @links.push(link)
+  }
+}
+
+fn close(edit links: LinkPile, latest: OpenLink?) {
+  if latest is some(open) and open.is_lengthened { links.set_right(open.spot, open.right) }
 }
 
 // A link joins two known nodes on a real stretch of the chromosome. Its parent is older than its

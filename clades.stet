@@ -57,8 +57,7 @@ inline fn loaded(block: Block) -> Block {
 // Steps to a tree that's near, and starts afresh for any other.
 internal inline fn Clades.catch_up(edit self, tree: Tree) {
   if tree.index == @index { return }
-  if (tree.index - @index).abs() <= 8
-      or tree.table.arrivals_between(@index, tree.index) <= tree.parents.size / 8 {
+  if tree.table.links_between(@index, tree.index) <= 16 + tree.parents.size / 4 {
     @step_to(tree.table, tree.index)
   } else {
     self = Clades(tree)

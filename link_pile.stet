@@ -80,6 +80,7 @@ fn Bin.make_room(edit self) {
 }
 
 inline fn Bin.each(self, layout: Layout, number: Size, visit: fn(Link)) {
+  if @used == 0 { return }
   for index in 0..=@full.size {
     page = if index < @full.size { @full[index][..] } else { @open[..] }
     count = if index < @full.size { layout.page_size() } else { @used / layout.stride() }
@@ -123,7 +124,6 @@ fn LinkPile.widen(edit self) {
   narrow = @layout
   @layout.pair_bytes += 1
   for number, edit bin in @bins {
-    if bin.used == 0 { continue }
     replace(edit bin, Bin {}).each(narrow, number, link => bin.push(@layout, link))
   }
 }
@@ -139,23 +139,19 @@ internal fn LinkPile.next_spot(self, left: Int) -> Spot {
   Spot { bin: u8(bin), index: @bins[bin].size(@layout) }
 }
 
-// If this link carries on from the one at the spot, lengthens that one and returns true.
-internal fn LinkPile.lengthen(edit self, spot: Spot, link: Link) -> Bool {
+// Gives the link at a spot another right end.
+internal fn LinkPile.set_right(edit self, spot: Spot, right: Int) {
   layout = @layout
   edit bin = @bins[spot.bin]
   (number, at) =
     (spot.index / layout.page_size(), spot.index % layout.page_size() * layout.stride())
   edit page = if number < bin.full.size { bin.full[number] } else { bin.open }
   earlier = layout.read(page, at, spot.bin)
-  if (earlier.child, earlier.parent, earlier.right) != (link.child, link.parent, link.left) {
-    return false
-  }
 
   // A write spills into the next link's bytes.
   following = page.load_le64(at + layout.stride())
-  layout.write(edit page, at, Link { ..earlier, right: link.right })
+  layout.write(edit page, at, Link { ..earlier, right })
   page.store_le64(at + layout.stride(), following)
-  true
 }
 
 // Returns, for each node, a position at or a little after the right end of its last link, as a
@@ -207,8 +203,9 @@ simd fn LinkPile.reaches_in(
 internal fn LinkPile.take_bin(edit self) -> LooseBin? {
   while @taken < @bins.size {
     @taken += 1
-    bin = replace(edit @bins[@taken - 1], Bin {})
-    if bin.used > 0 { return LooseBin { layout: @layout, number: @taken - 1, bin } }
+    edit bin = @bins[@taken - 1]
+    if bin.used == 0 { continue }
+    return LooseBin { layout: @layout, number: @taken - 1, bin: replace(edit bin, Bin {}) }
   }
 
   none

@@ -48,12 +48,7 @@ test "a link is lengthened wherever it is, and no other changes" {
     pile.push(link)
   }
 
-  for at, link in links {
-    expect not pile.lengthen(spots[at], Link { ..link, left: 6, right: length })
-    expect not pile.lengthen(spots[at], Link { ..link, parent: 1, left: 5, right: length })
-    expect pile.lengthen(spots[at], Link { ..link, left: 5, right: length })
-  }
-
+  for spot in spots { pile.set_right(spot, length) }
   expect pile.list() == links.map(link => Link { ..link, right: length })
 }
 

@@ -146,9 +146,10 @@ internal inline fn LinkTable.step_tenants(self, edit tenants: [u32], tree: Size)
 // Returns how many links arrive before a tree.
 inline fn LinkTable.arrived_before(self, tree: Size) -> Int { @arrivals.starts.at(tree) }
 
-// Returns how many links arrive on the way from one tree to another.
-internal fn LinkTable.arrivals_between(self, one: Size, other: Size) -> Size {
+// Returns how many links arrive or depart on the way from one tree to another.
+internal inline fn LinkTable.links_between(self, one: Size, other: Size) -> Int {
   (@arrived_before(one + 1) - @arrived_before(other + 1)).abs()
+    + (@departure_starts.at(one) - @departure_starts.at(other)).abs()
 }
 
 // Unpacks every link, in order of arrival.

@@ -67,7 +67,7 @@ internal inline fn Tree.move_to(edit self, target: Size) {
 }
 
 fn Tree.jump(edit self, target: Size) {
-  if @table.arrivals_between(@index, target) <= @parents.size / 4 {
+  if @table.links_between(@index, target) <= @parents.size / 2 {
     while @index < target { @step_right() }
     while @index > target { @step_left() }
   } else {
@@ -108,16 +108,21 @@ internal inline fn Tree.common_ancestor(self, a: Slot, b: Slot, age: fn(Node) ->
   if meeting_of_short_lines(@parents, a, b) is some(meeting) { return meeting }
 
   // The younger of the two can't be the other's ancestor, so it's the one that has to climb.
-  var one = a, other = b
-  while one != other and one != nobody and other != nobody {
-    if age(@node_in(one)) <= age(@node_in(other)) {
+  if a == nobody or b == nobody { return nobody }
+  var one = a, other = b, one_age = age(@node_in(a)), other_age = age(@node_in(b))
+  while one != other {
+    if one_age <= other_age {
       one = @parents[one]
+      if one == nobody { return nobody }
+      one_age = age(@node_in(one))
     } else {
       other = @parents[other]
+      if other == nobody { return nobody }
+      other_age = age(@node_in(other))
     }
   }
 
-  if one == other { one } else { nobody }
+  one
 }
 
 // Climbs from both slots to their roots at once, since neither climb has to wait for the other, and
