@@ -126,3 +126,42 @@ test "links in any order are joined, or are refused if they disagree" (pieces: L
     expect not stored.any(b => a.child == b.child and a.parent == b.parent and a.right == b.left)
   }
 }
+
+// Every child's link is in many pieces, which cross all the bins.
+fn many_pieces(child_count: Size, piece_count: Size) -> Builder {
+  var builder = Builder(3 * piece_count + 1)
+  for age in [10, 20] { _ = builder.add_ancestor(age) }
+  for _ in 0..child_count {
+    child = builder.add_animal()
+    for at in reverse 0..piece_count {
+      parent = Node(at / 1000 % 2)
+      builder.add_link(Link { child, parent, left: 3 * at, right: 3 * at + 3 })
+    }
+  }
+
+  builder
+}
+
+test "enough links for several threads are joined, or refused, just as a few are" {
+  var builder = many_pieces(20, 4000)
+  expect (copy builder).finish().links() == List.filled_by(80, at => {
+    left = at / 20 * 3000
+    Link { child: Node(2 + at % 20), parent: Node(at / 20 % 2), left, right: left + 3000 }
+  })
+
+  builder.add_link(Link { child: 9, parent: 1, left: 7001, right: 7002 })
+  expect builder.finish() fails :two_parents(9, 7001)
+}
+
+test "a whole tree doesn't lengthen a link that has another parent, or that ends too soon" {
+  var builder = four_nodes(100)
+  for (left, parent) in [(0, 2), (10, 2), (20, 3), (40, 3), (50, 3)] {
+    builder.add_tree(left, left + 10, [(0, Node(parent))])
+  }
+
+  expect builder.finish().links() == [
+    Link { child: 0, parent: 2, left: 0, right: 20 },
+    Link { child: 0, parent: 3, left: 20, right: 30 },
+    Link { child: 0, parent: 3, left: 40, right: 60 },
+  ]
+}

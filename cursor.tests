@@ -99,6 +99,16 @@ test "a position off the chromosome is refused, and the cursor stays" {
   }
 }
 
+test "a long line and a short one that don't meet have no common ancestor, either way around" {
+  var builder = Builder(1)
+  (long, short) = (List.filled_by(50, age => builder.add_ancestor(age)), builder.add_ancestor(0))
+  for at in 1..long.size { builder.add_tree(0, 1, [(long[at - 1], long[at])]) }
+  builder.add_tree(0, 1, [(short, builder.add_ancestor(1))])
+  ancestry = builder.finish()
+  expect ancestry.first_tree().common_ancestor(long[0], short) is none
+  expect ancestry.first_tree().common_ancestor(short, long[0]) is none
+}
+
 test "two lines of descent meet, however long they are" {
   (depth, fork) = (each(3, 30, 31, 32, 33, 70), each(0, 1, 2))
   var builder = Builder(1)
@@ -110,7 +120,9 @@ test "two lines of descent meet, however long they are" {
   for at in depth - fork..depth { builder.add_tree(0, 1, [(lines[0][at - 1], lines[0][at])]) }
   meeting = lines[0].get(depth - fork)
   if meeting is some(node) { builder.add_tree(0, 1, [(lines[1][depth - fork - 1], node)]) }
+  loner = builder.add_ancestor(5)
   ancestry = builder.finish()
   expect ancestry.first_tree().common_ancestor(lines[0][0], lines[1][0]) == meeting
+  expect ancestry.first_tree().common_ancestor(lines[0][0], loner) is none
   expect ancestry.first_tree().common_ancestor(lines[0][2], lines[0][0]) == lines[0][2]
 }

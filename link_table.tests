@@ -88,3 +88,20 @@ test "every step is right, on either side of each checkpoint" (seed: Int) {
     }
   }
 }
+
+test "departures are in order across several rounds of sorting" {
+  var rng = random.new(1)
+  links = random_links(edit rng, 50_000, 60_000).filter(link => link.right - link.left <= 3)
+  table = table_of(links, 60_000, [])
+  expect table.checkpoints.list.size > 128
+
+  var departed = List<Int>()
+  for tree in 0..table.tree_count() {
+    table.each_departure(tree, link => {
+      expect links[link].right == table.boundary(tree + 1)
+      departed.push(link)
+    })
+  }
+
+  expect departed.sorted() == numbers_where(links, _ => true)
+}

@@ -111,9 +111,9 @@ fn expect_carriers(edit cursor: Cursor, plain: Plain, mutation: Mutation) {
 
 test "a cursor finds the carriers among many animals, whichever way it goes" {
   var rng = random.new(each(0..3))
-  var plain = Plain.recombining(edit rng, 520, 1500)
+  var plain = Plain.recombining(edit rng, each(520, 1100), 1500)
   for position in [1499, 1497, 1480, 1481, 1481, 1481, 1490, 300, 1499] {
-    lineage = plain.lineage(position, plain.animals[rng.below(520)])
+    lineage = plain.lineage(position, plain.animals[rng.below(plain.animals.size)])
     for node in rng.sample(lineage, 2) { plain.places.push(Place { position, node }) }
   }
 
