@@ -3,7 +3,7 @@
 import ./link_table { Node }
 import ./packed { Natural, Packed }
 
-const block_bits = 8
+const block_size = 256
 
 internal type Ages {
   packed: Packed,
@@ -11,14 +11,14 @@ internal type Ages {
   // The greatest age in each block of nodes. If nodes are added roughly by age, as simulators do,
   // it settles most comparisons without a trip to memory for the younger node.
   ceilings: List<Int>,
-}
+} where packed.size <= ceilings.size * block_size
 
 internal fn Ages.new() -> Ages { Ages { packed: Packed(), ceilings: [] } }
 
 internal inline fn Ages.size(self) -> Size { @packed.size }
 
 internal inline fn Ages.push(edit self, age: Natural) {
-  block = @size() >> block_bits
+  block = @size() / block_size
   if block == @ceilings.size { @ceilings.push(age) }
   @ceilings[block] = max(@ceilings[block], age)
   @packed.push(age)
@@ -31,7 +31,7 @@ internal inline fn Ages.prefetch(self, node: Node) { @packed.prefetch(Int(node))
 internal inline fn Ages.is_older(self, one: Node, other: Node) -> Bool {
   require Int(one) < @size(), Int(other) < @size()
 
-  @of(one) > @ceilings[Int(other) >> block_bits] or @of(one) > @of(other)
+  @of(one) > @ceilings[Int(other) / block_size] or @of(one) > @of(other)
 }
 
 internal fn Ages.oldest(self) -> Int { @ceilings.max() else 0 }

@@ -52,8 +52,9 @@ internal fn Batch.new(census: Census, chosen_count: Size, most_cuts: Size) -> Ba
   batch
 }
 
+// Moves that aren't cuts take memory too, so they're also bounded.
 internal inline fn Batch.is_full(self) -> Bool {
-  @cuts.size >= @most_cuts or @hops.size >= 32 * @most_cuts
+  @cuts.size >= @most_cuts or @hops.size + @touched.size >= 32 * @most_cuts
 }
 
 inline fn Batch.row_of(edit self, slot: Slot) -> u32 {
