@@ -51,9 +51,9 @@ pub type Builder {
   mutation_positions: Packed,
   mutation_nodes: Packed = Packed(),
 
-  // For each node, the last link that it was the child of. Lengthening that link
-  // keeps a long series of whole trees from taking the memory of all their copies. It's slow to
-  // keep up, and `finish` joins links anyway, so it's empty until whole trees are seen.
+  // For each node, the last link that it was the child of. Lengthening that link keeps a long
+  // series of whole trees from taking the memory of all their copies. It's slow to keep up, and
+  // `finish` joins links anyway, so it's empty until whole trees are seen.
   latest_links: List<OpenLink?> = [],
 
   // The span of the last link that was added by itself, and how many in a row have had it.

@@ -1,7 +1,6 @@
 // The links that a Builder has been given. They're dealt into bins by their left ends as they come,
 // so that each bin can later be sorted in the cache, on a thread of its own, and then be freed.
 
-import hint
 import parallel
 import ./link_table { Link, Node }
 
@@ -70,7 +69,6 @@ inline fn Bin.push(edit self, layout: Layout, link: Link) {
 
 // The first page starts small, so that a few links take little memory.
 fn Bin.make_room(edit self) {
-  hint.no_inline()
   if @open.size < page_bytes {
     @open.grow_to(max(64, 4 * @open.size), 0)
   } else {

@@ -211,8 +211,8 @@ internal simd fn LinkTable.write_parents(self, edit parents: [Slot], tree: Size)
   }
 }
 
-// Visits each link that's in `tree` and isn't in `other`. It reads either the links that come or go
-// between the two, or those of `tree`, whichever are fewer.
+// Visits each link that's in `tree` and isn't in `other`. It reads the links that come or go
+// between the two, unless those are far more than the links of `tree`.
 internal inline fn LinkTable.each_only_in(self, tree: Size, other: Size, visit: fn(Int)) {
   arrived = @arrived_before(tree + 1)
   tree_size = arrived - @departure_starts.at(tree)

@@ -1,7 +1,5 @@
 // A list of numbers that gives each one only as many bits as the largest needs.
 
-import hint
-
 // Any number is read with one load of eight bytes, which may start up to seven bits early. Wider
 // numbers than this take the whole eight.
 const widest_unaligned = 56
@@ -42,10 +40,6 @@ internal inline fn Packed.filled_by(
   var packed = Packed(largest, size)
   packed.extend_by(size, number)
   packed
-}
-
-internal fn Packed.of(numbers: [Int]) -> Packed {
-  Packed.filled_by(numbers.size, numbers.max() else 0, index => numbers[index])
 }
 
 // Adds the numbers of a list that has the same width.
@@ -101,7 +95,7 @@ internal inline fn Packed.extend_by(edit self, count: Size, number: fn(Int) -> I
 // is asked for, so asking late keeps the peak down.
 internal fn grow_gently(edit bytes: List<u8>, size: Size) {
   step = 4 << 20
-  if size > step { bytes.reserve_exact(size.round_up(step) - bytes.size) }
+  if size > max(step, bytes.size) { bytes.reserve_exact(size.round_up(step) - bytes.size) }
   bytes.grow_to(size, 0)
 }
 
@@ -119,7 +113,6 @@ inline fn write(edit bytes: [u8], edit pending: u64, first_bit: Natural, bits: u
 }
 
 simd fn Packed.make_room(edit self, number: Natural) {
-  hint.no_inline()
   if u64(number) > @mask {
     // Widening to whole bytes means that a rising list is repacked only a few times.
     largest = Int.max_value() >> max(0, 63 - u64(number).bit_width().round_up(8))

@@ -1,3 +1,7 @@
+fn Packed.of(numbers: [Int]) -> Packed {
+  Packed.filled_by(numbers.size, numbers.max() else 0, index => numbers[index])
+}
+
 fn Packed.list(self) -> List<Int> { List.filled_by(@size, index => @at(index)) }
 
 test "the layout, worked by hand" {

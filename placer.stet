@@ -1,6 +1,5 @@
 // Gives links their slots, and makes one of any that touch and have the same two nodes.
 
-import hint
 import ./builder { Refusal }
 import ./link_table { Link }
 import ./tenancy { Slot, SlotPlanner, nobody }
@@ -39,7 +38,6 @@ internal simd fn Placer.place(edit self, links: [Link]) -> Run fails Refusal {
     child = @planner.slot_for(link.child, link.left)
     parent = @planner.slot_for(link.parent, link.left)
     if child >= @latest.size {
-      hint.cold_path()
       @latest.grow_to(@planner.slot_count(), Latest { parent: nobody, right: 0, link: 0 })
     }
 
@@ -47,7 +45,6 @@ internal simd fn Placer.place(edit self, links: [Link]) -> Run fails Refusal {
     // child's.
     edit latest = @latest[child]
     if link.left - latest.right < Int(parent == latest.parent) {
-      hint.cold_path()
       if parent != latest.parent { fail :two_parents(link.child, link.left) }
       latest.right = max(latest.right, link.right)
       lengthened.push((latest.link, latest.right))

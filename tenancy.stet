@@ -5,7 +5,6 @@
 // its tenant. A node keeps one slot from its first link to its last, and a slot stands empty for at
 // least one tree between two tenants, so the links that change at one position never confuse them.
 
-import hint
 import ./link_table { Node }
 import ./packed { Packed }
 import ./packed_pairs { PackedPairs }
@@ -134,7 +133,6 @@ internal inline fn SlotPlanner.slot_for(edit self, node: Node, position: Int) ->
 // Finds the slots whose tenants are gone. It adds new ones if those are too few to repay the
 // search.
 fn SlotPlanner.free_slots(edit self, position: Int) {
-  hint.no_inline()
   var count = 0
   @free.grow_to(@reaches.size, nobody)
   for slot in @pinned.size..@reaches.size {
