@@ -38,7 +38,7 @@ demo/main.stet is a longer example. Build and run it with `stet build demo/main.
 | | `distances()`, `distances_among(nodes)` | Makes the `Distances` of all pairs of animals, or of some nodes. |
 | | `length`, `animals`, `links()`, `age(node)`, `is_animal(node)`, `place(mutation)` | Read back what was added. |
 | | `tree_count()`, `link_count()`, `node_count()`, `mutation_count()`, `byte_size()` | Say how large it is. |
-| `Cursor` | `next()`, `previous()`, `seek(position)` | Moves, by changing only the links that differ. |
+| `Cursor` | `next()`, `previous()`, `seek(position)` | Moves. A step changes only the links that differ, and a far jump takes about as long as reading one tree. |
 | | `index`, `left()`, `right()`, `pairs()`, `roots()`, `mutations()` | Describe the tree that it's on. |
 | | `parent(node)`, `children(node)`, `common_ancestor(a, b)` | Follow that tree's links. |
 | | `carriers(mutation)` | Moves to the mutation's tree, and returns its carriers. |
@@ -52,32 +52,52 @@ demo/main.stet is a longer example. Build and run it with `stet build demo/main.
 - Bad input fails with a `Refusal`, and a bad position to look at with `OffChromosome`. Asking about a node or a mutation that doesn't exist is a caller's bug, and panics.
 
 ## Speed
-These are for 2 million simulated trees, with 7 million links and 2 million mutations, on a machine with four cores. To repeat them, run `stet build bench/main.stet -o tmp/bench && tmp/bench 100 2000000`.
+These are for 2 million simulated trees, with 7 million links and 2 million mutations, on a shared machine with four cores. To repeat them:
+
+```sh
+stet build bench/main.stet -o tmp/bench
+tmp/bench simulate tmp/study 1000 2000000
+tmp/bench time tmp/study
+```
 
 | | 100 animals | 1,000 animals |
 |-|-:|-:|
-| Size of the `Ancestry` | 128 MB | 132 MB |
-| Peak memory, with building | 480 MB | 520 MB |
-| `finish()` | 0.6 s | 0.6 s |
-| A step to the next tree | 60 ns | 70 ns |
-| A jump to a random position | 30 µs | 310 µs |
-| The carriers of every mutation | 1.3 s | 5.2 s |
-| The distances of all pairs | 0.7 s | 6.3 s |
+| Size of the `Ancestry` | 134 MB | 145 MB |
+| Peak memory, over all of these | 190 MB | 215 MB |
+| Adding everything, and `finish()` | 0.55 s | 0.55 s |
+| A step, and a pair's common ancestor | 70 ns | 75 ns |
+| A jump to a random position | 4 µs | 19 µs |
+| A new cursor's whole tree | 7 µs | 43 µs |
+| `Ancestry.carriers` of one mutation | 7 µs | 31 µs |
+| The carriers of every mutation, in order | 0.33 s | 0.53 s |
+| The distances of all pairs | 0.17 s | 0.69 s |
 
-Only the distances use several threads. Their memory grows with the square of the number of nodes, so for tens of thousands of animals, use `distances_among`.
+- `finish` and the distances use several threads. So does a cursor that's asked for the carriers of thousands of mutations in order, since it then works ahead. On one core, the 1,000 animals take 5.3 s in all instead of 2.3.
+- A cursor is fastest with up to 4,096 animals, and up to about 14,000 nodes in use at a time. A node is in use from its first link to its last. Past either size, it finds carriers by walking down the tree.
+- Adding links is quicker if the ancestors were added roughly in order of age.
+- The distances' memory grows with the square of the number of nodes, so for tens of thousands of animals, use `distances_among`.
+
+## How it works
+- **Building.** Links are dealt into bins by position (link_pile.stet), and then sorted, joined (placer.stet) and packed (arrivals.stet, departures.stet).
+- **Slots.** Links name small slots that nodes hold in turn (tenancy.stet), so a cursor's tree (tree.stet) fits in the cache. A jump finds its links from a checkpoint (checkpoints.stet).
+- **Carriers.** A cursor keeps each slot's animals as bits (clades.stet).
+- **Distances.** One sweep turns each tree into the next by moving subtrees (sweep.stet), and the moves' corrections are summed in batches (batch.stet, strips.stet).
 
 ## What's proved
-The proofs cover the Builder, for calls that return.
-- A link or a tree is accepted exactly when its nodes exist, its span is a stretch of the chromosome, and each parent is older than its child, which rules out being one's own ancestor. A mutation is accepted exactly when its node exists and its position is on the chromosome. If one is refused, the Builder is unchanged.
-- `add_link` records just what its link says, and loses nothing that was added before.
-- The step of `finish` that joins links keeps the tree at every position as it was, and leaves no link in two pieces. It fails exactly when some child has two parents at one position.
+The proofs cover what the Builder accepts, for calls that return.
+- A link or a tree is accepted exactly when its nodes exist, its span is a stretch of the chromosome, and `Ages.is_older` says that each parent is older than its child. That `is_older` agrees with the ages that were given is only tested.
+- A mutation is accepted exactly when its node exists and its position is on the chromosome.
+- If any of those is refused, the Builder is unchanged.
 
 It's also proved that a `seek` fails only for a position off the chromosome, and then leaves the cursor as it was.
 
 ## What's only tested
-Packing the links and every answer that's read from them are tested, and not proved. So is that `add_tree` records all of its pairs. The tests compare these with a plain version, plain.tests, that keeps a whole tree for every position:
-- The tree at a position is the one that was given, from the left, from the right and after a jump. A move touches only the links that differ.
+Storing the links that were accepted, joining them, and every answer that's read from them are tested, and not proved.
+- Nothing that was added is lost or invented, and no link is left in two pieces. `finish` fails exactly when some child has two parents at one position.
+
+The tests compare the answers with a plain version, plain.tests, that keeps a whole tree for every position:
+- The tree at a position is the one that was given, from the left, from the right and after a jump. A step touches only the links that differ.
 - An animal carries a mutation exactly when it descends from that branch and no later mutation there replaced it.
 - Each pair's average is the plain one. Its sums are exact, and only the last division is done in floats.
 
-test/scale.sh checks a sample of the answers on 2 million trees. Indexes and arithmetic that aren't proved safe are checked at run time.
+test/scale.sh checks a sample of the answers on 2 million trees, and on 1,000 animals. Indexes and arithmetic that aren't proved safe are checked at run time.

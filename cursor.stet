@@ -1,4 +1,4 @@
-// A view of one tree, which moves along the chromosome by changing only the links that differ.
+// A view of one tree, which slides along the chromosome by changing only the links that differ.
 
 import ./ancestry { Ancestry }
 import ./carriers
@@ -52,7 +52,7 @@ pub fn Cursor.previous(edit self) -> Bool {
   true
 }
 
-// Jumps to the tree at a position, without passing through the trees in between.
+// Jumps to the tree at a position. However far that is, it takes about as long as reading one tree.
 pub fn Cursor.seek(edit self, position: Int) fails OffChromosome {
   claim if fails {
     identical(self, old self) and not 0 <= position < @ancestry.length
