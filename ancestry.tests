@@ -50,3 +50,50 @@ test "a link that lasts costs nothing for each further tree" {
   expect ancestry.tree_count() == 2000 and ancestry.link_count() == 99 + 2000
   expect ancestry.byte_size() < 12 * ancestry.link_count()
 }
+
+// Three ancestors come first, so no animal's number is its place among the animals. Each third
+// animal is a child of node 0, and the others of node 1. At position 5 they change places.
+fn flock(animal_count: Size) -> Builder {
+  var builder = Builder(10)
+  for age in [1, 1, 2] { _ = builder.add_ancestor(age) }
+  animals = List.filled_by(animal_count, _ => builder.add_animal())
+  builder.add_tree(0, 10, [(0, 2), (1, 2)])
+  builder.add_tree(0, 5, animals.map(animal => (animal, Node(Int(Int(animal) % 3 != 0)))))
+  builder.add_tree(5, 10, animals.map(animal => (animal, Node(Int(Int(animal) % 3 == 0)))))
+  builder
+}
+
+test "the carriers are right on both sides of each limit on the number of animals" {
+  var builder = flock(each(511, 513, 1024, 1025, 2049, 4095, 4096, 4097, 9000))
+  (before, after) = (builder.add_mutation(4, 0), builder.add_mutation(5, 0))
+  (upper, lower) = (builder.add_mutation(7, 2), builder.add_mutation(7, 1))
+  ancestry = builder.finish()
+  thirds = ancestry.animals.filter(animal => Int(animal) % 3 == 0)
+  others = ancestry.animals.filter(animal => Int(animal) % 3 != 0)
+
+  var cursor = ancestry.first_tree()
+  for (mutation, expected) in [
+    (before, thirds),
+    (after, others),
+    (upper, others),
+    (lower, thirds),
+  ] {
+    expect cursor.carriers(mutation) == expected and ancestry.carriers(mutation) == expected
+  }
+}
+
+test "the carriers are right on both sides of the limit on slots" {
+  (depth, is_small) = each((most_small_slots - 3000, true), (most_small_slots, false))
+  var builder = Builder(2)
+  (low, high) = (builder.add_animal(), builder.add_animal())
+  line = List.filled_by(depth, at => builder.add_ancestor(at + 1))
+  builder.add_tree(0, 2, List.filled_by(depth - 1, at => (line[at], line[at + 1])))
+  builder.add_tree(0, 1, [(low, line[0]), (high, line[depth - 1])])
+  builder.add_tree(1, 2, [(low, line[0]), (high, line[9])])
+  (before, after) = (builder.add_mutation(0, line[9]), builder.add_mutation(1, line[9]))
+  ancestry = builder.finish()
+  expect ancestry.has_small_trees == is_small
+
+  var cursor = ancestry.first_tree()
+  expect cursor.carriers(before) == [low] and cursor.carriers(after) == [low, high]
+}

@@ -165,3 +165,38 @@ test "a whole tree doesn't lengthen a link that has another parent, or that ends
     Link { child: 0, parent: 3, left: 40, right: 60 },
   ]
 }
+
+test "whole trees keep their links' full spans, however many nodes they have" {
+  var builder = Builder(30)
+  parent = builder.add_ancestor(1)
+  children = List.filled_by(each(4097, 70_000), _ => builder.add_animal())
+  for left in 0..30 by 10 {
+    builder.add_tree(left, left + 10, children.map(child => (child, parent)))
+  }
+
+  expect builder.finish().links()
+    == children.map(child => Link { child, parent, left: 0, right: 30 })
+}
+
+fn message(refusal: Refusal) -> Text { "{refusal}" }
+
+test "each refusal says what was wrong, and where" {
+  expect message(:empty_chromosome) == "a chromosome needs a length of at least 1"
+  expect message(:negative_age(-3)) == "the age -3 is negative"
+  expect message(:too_many_nodes) == "there can be at most 4294967295 nodes"
+  expect message(:unknown_node(7)) == "node 7 hasn't been added"
+  expect message(:bad_position(100)) == "position 100 isn't on the chromosome"
+  expect message(:bad_span(9, 8)) == "the span 9..8 is empty or leaves the chromosome"
+  expect message(:parent_not_older(Link { child: 3, parent: 2, left: 0, right: 9 }))
+    == "node 2 isn't older than its child, node 3"
+  expect message(:two_parents(1, 49)) == "node 1 has two parents at position 49"
+}
+
+test "a refusal holds the values that were wrong" {
+  var builder = four_nodes(100)
+  backward = Link { child: 3, parent: 2, left: 1, right: 9 }
+  expect builder.add_link(backward) fails :parent_not_older(link) and link == backward
+  expect builder.add_link(Link { child: 0, parent: 2, left: 9, right: 8 }) fails :bad_span(9, 8)
+  expect builder.add_tree(5, 101, []) fails :bad_span(5, 101)
+  expect builder.add_mutation(100, 1) fails :bad_position(100)
+}

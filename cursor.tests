@@ -1,6 +1,7 @@
 import random
 import ./ancestry { Builder }
 import ./plain { Plain }
+import ./tree
 
 fn expect_tree(cursor: Cursor, plain: Plain, position: Int) {
   tree = plain.trees[position]
@@ -125,4 +126,31 @@ test "two lines of descent meet, however long they are" {
   expect ancestry.first_tree().common_ancestor(lines[0][0], lines[1][0]) == meeting
   expect ancestry.first_tree().common_ancestor(lines[0][0], loner) is none
   expect ancestry.first_tree().common_ancestor(lines[0][2], lines[0][0]) == lines[0][2]
+}
+
+test "a position off the chromosome is named in the message" {
+  expect "{OffChromosome { position: -4 }}" == "position -4 isn't on the chromosome"
+}
+
+// A wrong parent is planted on a link that lasts. Writing the tree afresh would mend it.
+test "a step leaves alone each link that both trees have, however many others differ" {
+  var builder = Builder(4)
+  (one, other) = (builder.add_ancestor(1), builder.add_ancestor(2))
+  steady = builder.add_animal()
+  movers = List.filled_by(each(1, 50), _ => builder.add_animal())
+  builder.add_tree(0, 4, [(steady, one), (one, other)])
+  for left in 0..4 {
+    builder.add_tree(left, left + 1, movers.map(mover => (mover, [one, other][left % 2])))
+  }
+
+  var ancestry = builder.finish()
+  ancestry.has_small_trees = each(true, false)
+  var cursor = ancestry.first_tree()
+  tree.plant(edit cursor.tree, steady, other)
+  for _ in 0..3 { expect cursor.next() and cursor.parent(steady) == other }
+  for _ in 0..3 { expect cursor.previous() and cursor.parent(steady) == other }
+  for position in [1, 0] {
+    cursor.seek(position)
+    expect cursor.parent(steady) == other and cursor.parent(movers[0]) == [one, other][position]
+  }
 }
