@@ -173,6 +173,6 @@ fn close(edit links: LinkPile, latest: OpenLink?) {
 spec fn is_sound(link: Link, ages: Ages, length: Int) -> Bool {
   Int(link.child) < ages.size()
     and Int(link.parent) < ages.size()
-    and ages.is_older(link.parent, link.child)
+    and ages.list()[Int(link.parent)] > ages.list()[Int(link.child)]
     and 0 <= link.left < link.right <= length
 }

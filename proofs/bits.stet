@@ -95,6 +95,63 @@ pub proof fn reads_back(bytes: [u8], at: Int, shift: Int, width: Int, number: In
   same_bits(field, u64(number))
 }
 
+// Two fields that were stored as one word.
+pub proof fn stored_fields(
+  before: [u8],
+  after: [u8],
+  at: Int,
+  low: u64,
+  low_width: Int,
+  high: u64,
+  high_width: Int,
+) {
+  require 0 <= low_width < 64, 0 <= high_width <= 64 - low_width
+  require low <= largest_of(low_width), high <= largest_of(high_width)
+  require is_stored(before, after, at, low | (high <<% low_width))
+  claim holds(after, 8 * at, low_width, low), holds(after, 8 * at + low_width, high_width, high)
+
+  prove every p in 8 * at..8 * at + 64 {
+    bit(after, p)
+      == if p < 8 * at + low_width {
+        has_bit(low, p - 8 * at)
+      } else {
+        has_bit(high, p - 8 * at - low_width)
+      }
+  } by {
+    stored_bit(before, after, at, low | (high <<% low_width), p)
+    bit_of_joined(low, high, low_width, p - 8 * at)
+    no_high_bit(low, low_width, p - 8 * at)
+  }
+
+  unfold holds(after, 8 * at, low_width, low)
+  unfold holds(after, 8 * at + low_width, high_width, high)
+}
+
+// A field stays if the bytes that it's in do.
+pub proof fn bytes_keep_field(
+  before: [u8],
+  after: [u8],
+  first: Int,
+  end: Int,
+  start: Int,
+  width: Int,
+  number: Int,
+) {
+  require 0 <= first,
+    end <= before.size,
+    end <= after.size,
+    every i in first..end { after[i] == before[i] }
+  require 8 * first <= start, start + width <= 8 * end, holds(before, start, width, number)
+  claim holds(after, start, width, number)
+
+  prove every at in start..start + width { bit(after, at) == bit(before, at) } by {
+    unfold bit(after, at)
+    unfold bit(before, at)
+  }
+
+  still_holds(before, start, after, start, width, number)
+}
+
 // A field can be copied to another place, or stay where it is.
 pub proof fn still_holds(before: [u8], from: Int, after: [u8], to: Int, width: Int, number: Int) {
   require holds(before, from, width, number)
@@ -116,4 +173,18 @@ pub proof fn padding_keeps_bits(before: [u8], after: [u8], at: Int) {
 
   unfold bit(after, at)
   unfold bit(before, at)
+}
+
+pub proof fn field_of_rest(bytes: [u8], first: Int, start: Int, width: Int, number: Int) {
+  require 0 <= first <= bytes.size, 0 <= start, holds(bytes[first..], start, width, number)
+  claim holds(bytes, 8 * first + start, width, number)
+
+  prove every at in 8 * first + start..8 * first + start + width {
+    bit(bytes, at) == bit(bytes[first..], at - 8 * first)
+  } by {
+    unfold bit(bytes, at)
+    unfold bit(bytes[first..], at - 8 * first)
+  }
+
+  still_holds(bytes[first..], start, bytes, 8 * first + start, width, number)
 }
