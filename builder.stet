@@ -1,11 +1,14 @@
 // Collects nodes, links and mutations, and refuses any that can't be part of a family tree.
 
+part proofs/builder
+
 import ./ages { Ages }
 import ./ancestry { Ancestry }
 import ./link_pile { LinkPile, Spot }
 import ./link_table { Link, Node }
 import ./mutation_table { Mutation, MutationTable }
 import ./packed { Packed }
+import ./rules { Fact, gives, is_sound, says }
 
 // Nodes are numbered in 32 bits, and one number is kept to mean "nobody".
 const max_nodes = 0xffff_ffff
@@ -59,10 +62,28 @@ pub type Builder {
   // The span of the last link that was added by itself, and how many in a row have had it.
   last_span: (Int, Int) = (0, 0),
   span_run: Size = 0,
+
+  // Every link that was accepted, just as it was given.
+  pub readonly given: ProofOnly<List<Link>> = proof_only([]),
 }
+  // Every link that it holds is sound.
+  claim every link in @given { is_sound(link, @ages.list(), @length) }
+  claim every link in @links.links() { is_sound(link, @ages.list(), @length) }
+
+  // What it stores says all that it was given, and nothing else.
+  claim stores(@links, @latest_links, @given)
+  claim are_open(@links, @latest_links, 0)
+  claim @links.length == @length, @links.node_count == @ages.size(), @links.frontier() == 0
+
+  // Only the calls that add links change the trees.
+  claim every method except [add_link, add_tree, store_or_lengthen] { @given == old @given }
+  claim every method { @length == old @length }
+  claim every method except [add_animal, add_ancestor] { @ages.list() == (old @ages).list() }
 
 // Starts a chromosome whose positions are `0..length`.
 pub fn Builder.new(length: Int) -> Builder fails Refusal {
+  claim if length < 1 { fails } else { succeeds and result.length == length and result.given == [] }
+
   if length < 1 { fail :empty_chromosome }
   Builder { length, links: LinkPile(length), mutation_positions: Packed(length) }
 }
@@ -70,6 +91,15 @@ pub fn Builder.new(length: Int) -> Builder fails Refusal {
 // Adds one of the animals under study. Its age is how long ago it was born, in a unit of your
 // choice such as generations, so 0 suits a living one. An animal may be another's ancestor.
 pub fn Builder.add_animal(edit self, age: Int = 0) -> Node fails Refusal {
+  claim succeeds == (age >= 0 and old @ages.size() < max_nodes)
+  claim if fails {
+    identical(self, old self)
+  } else {
+    Int(result) == old @ages.size()
+      and @ages.list() == (old @ages).list() + [age]
+      and @animals == old @animals + [result]
+  }
+
   node = @add_ancestor(age)
   @animals.push(node)
   node
@@ -77,6 +107,15 @@ pub fn Builder.add_animal(edit self, age: Int = 0) -> Node fails Refusal {
 
 // Adds a node that's only there to join others.
 pub fn Builder.add_ancestor(edit self, age: Int) -> Node fails Refusal {
+  claim succeeds == (age >= 0 and old @ages.size() < max_nodes)
+  claim if fails {
+    identical(self, old self)
+  } else {
+    Int(result) == old @ages.size()
+      and @ages.list() == (old @ages).list() + [age]
+      and @animals == old @animals
+  }
+
   if age < 0 { fail :negative_age(age) }
   if @ages.size() >= max_nodes { fail :too_many_nodes }
   @ages.push(age)
@@ -87,14 +126,15 @@ pub fn Builder.add_ancestor(edit self, age: Int) -> Node fails Refusal {
 
 // Adds a link. Links may come in any order, and may repeat or overlap if they agree.
 pub fn Builder.add_link(edit self, link: Link) fails Refusal {
-  claim succeeds == is_sound(link, old @ages, old @length)
-  claim if fails { identical(self, old self) }
+  claim succeeds == is_sound(link, (old @ages).list(), old @length)
+  claim if fails { identical(self, old self) } else { @given == old @given + [link] }
 
   @check_link(link)
   is_same_span = (link.left == @last_span.0) & (link.right == @last_span.1)
   (@last_span, @span_run) = ((link.left, link.right), 1 + @span_run * Int(is_same_span))
   if @span_run < tree_like_run and @latest_links.is_empty() {
     @links.push(link)
+    @given = proof_only(@given + [link])
   } else {
     @latest_links.grow_to(@ages.size(), none)
     @store_or_lengthen(link)
@@ -106,15 +146,25 @@ pub simd fn Builder.add_tree(edit self, left: Int, right: Int, pairs: [(Node, No
     fails Refusal {
   claim succeeds
     == (0 <= left < right <= old @length and every pair in pairs {
-      is_sound(Link { child: pair.0, parent: pair.1, left, right }, old @ages, old @length)
+      is_sound(Link { child: pair.0, parent: pair.1, left, right }, (old @ages).list(), old @length)
     })
 
-  claim if fails { identical(self, old self) }
+  claim if fails {
+    identical(self, old self)
+  } else {
+    @given == old @given + pairs.map(((child, parent)) => Link { child, parent, left, right })
+  }
 
   @check_span(left, right)
   for (child, parent) in pairs { @check_link(Link { child, parent, left, right }) }
   @latest_links.grow_to(@ages.size(), none)
-  for (child, parent) in pairs { @store_or_lengthen(Link { child, parent, left, right }) }
+  for at, (child, parent) in pairs {
+    invariant @ages.list() == (old @ages).list(), @length == old @length
+    invariant @given
+      == old @given + pairs[..at].map(pair => Link { child: pair.0, parent: pair.1, left, right })
+
+    @store_or_lengthen(Link { child, parent, left, right })
+  }
 }
 
 // Adds a mutation on the branch that leads down to a node. If one branch has several at the same
@@ -132,7 +182,7 @@ pub fn Builder.add_mutation(edit self, position: Int, node: Node) -> Mutation fa
 
 // Packs all that was added. It fails if a child was given two parents at one position.
 pub fn Builder.finish(take self) -> Ancestry fails Refusal {
-  for latest in @latest_links { close(edit @links, latest) }
+  close_all(edit @links, @latest_links, @given)
   Builder { length, ages, animals, links, mutation_positions, mutation_nodes, .. } = take self
   mutations = MutationTable.of(mutation_positions, mutation_nodes)
   Ancestry.of(length, animals, ages, links, mutations)
@@ -154,6 +204,9 @@ inline fn Builder.check_link(self, link: Link) fails Refusal {
 }
 
 inline fn Builder.store_or_lengthen(edit self, link: Link) {
+  proved require is_sound(link, @ages.list(), @length)
+  claim @given == old @given + [link]
+
   edit latest = @latest_links[Int(link.child)]
   if edit latest is some(open) and open.parent == link.parent and open.right == link.left {
     (open.right, open.is_lengthened) = (link.right, true)
@@ -162,17 +215,40 @@ inline fn Builder.store_or_lengthen(edit self, link: Link) {
     latest = OpenLink { parent: link.parent, right: link.right, spot: @links.next_spot(link.left) }
     @links.push(link)
   }
+
+  @given = proof_only(@given + [link])
 }
 
 fn close(edit links: LinkPile, latest: OpenLink?) {
+  proved require if latest is some(open) { open.is_in(links) }
+  claim every fact: Fact {
+    gives(links.links(), fact)
+      == (gives((old links).links(), fact) or is_pending(old links, latest, fact))
+  }
+
+  claim every spot: Spot {
+    latest?.spot == spot or links.at(spot) == (old links).at(spot)
+  }
+
+  claim only_lengthens(old links, links)
+
   if latest is some(open) and open.is_lengthened { links.set_right(open.spot, open.right) }
 }
 
-// A link joins two known nodes on a real stretch of the chromosome. Its parent is older than its
-// child, which is why no chain of links can lead back to where it began.
-spec fn is_sound(link: Link, ages: Ages, length: Int) -> Bool {
-  Int(link.child) < ages.size()
-    and Int(link.parent) < ages.size()
-    and ages.list()[Int(link.parent)] > ages.list()[Int(link.child)]
-    and 0 <= link.left < link.right <= length
+fn close_all(edit links: LinkPile, latest_links: [OpenLink?], given: ProofOnly<List<Link>>) {
+  proved require stores(links, latest_links, given), are_open(links, latest_links, 0)
+  claim every fact: Fact { gives(links.links(), fact) == gives(given, fact) }
+  claim only_lengthens(old links, links)
+
+  for child, latest in latest_links {
+    invariant are_open(links, latest_links, child), only_lengthens(old links, links)
+    invariant every fact: Fact {
+      gives(given, fact)
+        == (gives(links.links(), fact)
+          or Int(fact.child) >= child
+            and is_pending(links, latest_of(latest_links, fact.child), fact))
+    }
+
+    close(edit links, latest)
+  }
 }
