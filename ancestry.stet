@@ -15,6 +15,8 @@ import ./link_pile { LinkPile }
 import ./link_table { LinkTable }
 import ./mutation_table { MutationTable }
 import ./packed { Packed }
+import ./placer { is_first_conflict }
+import ./rules { is_sound, is_tidy, say_the_same }
 import ./tree { Tree }
 
 pub type Builder = builder.Builder
@@ -49,7 +51,13 @@ pub type Ancestry {
 
   // No answer depends on this, so the tests clear it to try the code for large trees.
   internal has_small_trees: Bool,
+
+  // Every link that its Builder accepted.
+  pub readonly given: ProofOnly<List<Link>>,
 }
+  // The stored links give just the trees that were given, and each is stored once.
+  claim say_the_same(@table.plan.links, @given), is_tidy(@table.plan.links)
+  claim every link in @given { is_sound(link, @ages.list(), @length) }
 
 internal fn Ancestry.of(
   length: Int,
@@ -57,7 +65,19 @@ internal fn Ancestry.of(
   take ages: Ages,
   take links: LinkPile,
   take mutations: MutationTable,
+  given: ProofOnly<List<Link>>,
 ) -> Ancestry fails Refusal {
+  proved require length > 0, links.frontier() == 0, say_the_same(links.links(), given)
+  proved require every link in links.links() { 0 <= link.left < link.right <= length }
+  proved require every link in given { is_sound(link, ages.list(), length) }
+  claim if fails refusal { is_first_conflict(links.links(), refusal) }
+  claim if succeeds {
+    result.given == given
+      and result.length == length
+      and result.animals == animals
+      and result.ages.list() == ages.list()
+  }
+
   var animal_flags = Packed.zeros(1, ages.size())
   for animal in animals { animal_flags.set(Int(animal), 1) }
   has_few_animals = animals.size <= most_small_animals
@@ -71,6 +91,7 @@ internal fn Ancestry.of(
     mutation_starts: mutations.tree_starts(table),
     table,
     mutations,
+    given,
   }
 }
 

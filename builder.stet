@@ -8,7 +8,10 @@ import ./link_pile { LinkPile, Spot }
 import ./link_table { Link, Node }
 import ./mutation_table { Mutation, MutationTable }
 import ./packed { Packed }
-import ./rules { Fact, gives, is_sound, says }
+import ./placer { is_first_conflict }
+import ./rules {
+  Fact, agree_until, conflicts_are_the_same, gives, is_sound, says, tidy_links_agree,
+}
 
 // Nodes are numbered in 32 bits, and one number is kept to mean "nobody".
 const max_nodes = 0xffff_ffff
@@ -182,10 +185,24 @@ pub fn Builder.add_mutation(edit self, position: Int, node: Node) -> Mutation fa
 
 // Packs all that was added. It fails if a child was given two parents at one position.
 pub fn Builder.finish(take self) -> Ancestry fails Refusal {
+  // It fails exactly when a child has two parents somewhere, and names the leftmost such position.
+  claim succeeds == agree_until(@given, @length)
+  claim if fails refusal { is_first_conflict(@given, refusal) }
+  claim if succeeds {
+    result.given == @given
+      and result.length == @length
+      and result.animals == @animals
+      and result.ages.list() == @ages.list()
+  }
+
   close_all(edit @links, @latest_links, @given)
-  Builder { length, ages, animals, links, mutation_positions, mutation_nodes, .. } = take self
+  Builder { length, ages, animals, links, mutation_positions, mutation_nodes, given, .. } =
+    take self
+  proof conflicts_are_the_same(links.links(), given)
   mutations = MutationTable.of(mutation_positions, mutation_nodes)
-  Ancestry.of(length, animals, ages, links, mutations)
+  ancestry = Ancestry.of(length, animals, ages, links, mutations, given)
+  proof tidy_links_agree(ancestry.table.plan.links, given, length)
+  ancestry
 }
 
 inline fn Builder.check_node(self, node: Node) fails Refusal {

@@ -161,7 +161,11 @@ internal type LinkPile {
   internal readonly length: ProofOnly<Int>,
   internal readonly node_count: ProofOnly<Int> = proof_only(0),
 }
-  claim @length <= largest_of(@layout.right_bits()), @bins.size <= 256
+  claim 0 < @length <= largest_of(@layout.right_bits()), @bins.size <= 256
+  claim every bin in @bins {
+    every link in bin.links { link.left < @length }
+  }
+
   claim 0 <= @node_count <= largest_of(4 * @layout.pair_bytes) + 1
   claim every number, bin in @bins { bin.is_bin(@layout, number) }
 
@@ -177,7 +181,7 @@ internal spec fn LinkPile.at(self, spot: Spot) -> Link? {
 }
 
 // The links whose left ends are before this position have been taken out.
-internal spec fn LinkPile.frontier(self) -> Int { @taken << @layout.offset_bits }
+internal spec fn LinkPile.frontier(self) -> Int { min(@taken << @layout.offset_bits, @length) }
 
 internal spec fn LinkPile.has_room_for(self, link: Link) -> Bool {
   Int(link.child) < @node_count
@@ -457,26 +461,33 @@ internal fn LinkPile.take_bin(edit self) -> LooseBin? {
   }
 
   claim if result is some(bin) {
-    is_stretch(before, from, @frontier(), bin.links())
+    bin.start == from
+      and bin.end == @frontier()
+      and is_stretch(before, from, @frontier(), bin.links())
   } else {
-    every link in before { link.left < from }
+    @frontier() == from and every link in before { link.left < from }
   }
 
   proof links_are_in_bins(self)
-  while @taken < @bins.size {
-    invariant @taken >= old @taken, identical(@bins, old @bins)
-    invariant every number in old @taken..min(@taken, @bins.size) { @bins[number].links.size == 0 }
+  for number in @taken..@bins.size {
+    invariant @taken == old @taken, identical(@bins, old @bins)
+    invariant every passed in @taken..min(number, @bins.size) { @bins[passed].links.size == 0 }
 
-    @taken += 1
-    edit bin = @bins[@taken - 1]
+    edit bin = @bins[number]
     if bin.used == 0 { continue }
-    loose = LooseBin { layout: @layout, number: @taken - 1, bin: replace(edit bin, Bin {}) }
+    @taken = number + 1
+    loose = LooseBin {
+      layout: @layout,
+      number,
+      bin: replace(edit bin, Bin {}),
+      start: proof_only(from),
+      end: proof_only(min(@taken << @layout.offset_bits, @length)),
+    }
 
     proof links_are_in_bins(self)
     return loose
   }
 
-  proof links_are_in_bins(self)
   none
 }
 
@@ -493,14 +504,30 @@ internal spec fn is_by_left(links: [Link]) -> Bool {
   }
 }
 
-internal type LooseBin { layout: Layout, number: Size, bin: Bin }
+internal type LooseBin {
+  layout: Layout,
+  number: Size,
+  bin: Bin,
+
+  // It has the pile's links whose left ends are in `start..end`.
+  internal readonly start: ProofOnly<Int>,
+  internal readonly end: ProofOnly<Int>,
+}
   claim @bin.is_bin(@layout, @number)
 
 internal spec fn LooseBin.links(self) -> [Link] { @bin.links }
 
-// Returns its links by their left ends, and then in the order that they were added.
-internal simd fn LooseBin.sorted(self) -> List<Link> {
-  claim is_permutation(result, @links()), is_by_left(result)
+// The links whose left ends are in `start..end`, in that order.
+internal data SortedBin { links: List<Link>, start: ProofOnly<Int>, end: ProofOnly<Int> }
+
+internal spec fn SortedBin.is_part_of(self, all: [Link]) -> Bool {
+  @start <= @end and is_stretch(all, @start, @end, @links) and is_by_left(@links)
+}
+
+// Sorts its links by their left ends, and then by the order that they were added.
+internal simd fn LooseBin.sorted(self) -> SortedBin {
+  claim is_permutation(result.links, @links()), is_by_left(result.links)
+  claim result.start == @start, result.end == @end
 
   var links = List<Link>()
   links.reserve_exact(@bin.size(@layout))
@@ -516,5 +543,5 @@ internal simd fn LooseBin.sorted(self) -> List<Link> {
   }
 
   links.sort_by_int(link => link.left)
-  links
+  SortedBin { links, start: @start, end: @end }
 }

@@ -2,7 +2,7 @@ import random
 
 fn LinkPile.list(take self) -> List<Link> {
   var links = List<Link>()
-  while @take_bin() is some(bin) { links.append(bin.sorted()) }
+  while @take_bin() is some(bin) { links.append(bin.sorted().links) }
   links
 }
 

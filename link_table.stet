@@ -2,14 +2,18 @@
 //
 // The trees are numbered from the left, and so are the links, by the tree at which they arrive.
 
+part proofs/link_table
+
 import parallel
 import ./arrivals { ArrivalWriter, Arrivals }
 import ./builder { Refusal }
 import ./checkpoints { Checkpoints }
 import ./departures { Departures, with_lone_entries }
-import ./link_pile { LinkPile, LooseBin }
+import ./link_pile { LinkPile, LooseBin, SortedBin, is_by_left, is_stretch }
 import ./packed { Packed }
-import ./placer { Placer, Run }
+import ./placer { Placer, Run, all_is_placed, is_first_conflict, keeps_slots }
+import ./proofs/plan { Plan }
+import ./rules { ends_are_given, say_the_same }
 import ./tenancy { Slot, SlotPlanner, Tenancy }
 
 // Fewer links than this aren't worth any threads.
@@ -30,6 +34,9 @@ internal type LinkTable {
   departure_starts: Packed,
   checkpoints: Checkpoints,
   internal readonly tenancy: Tenancy,
+
+  // What all of those stand for.
+  internal readonly plan: ProofOnly<Plan>,
 }
 
 // Each link has to cover part of `0..length`. It fails if a child has two parents at one position.
@@ -39,38 +46,168 @@ internal fn LinkTable.of(
   node_count: Size,
   pinned: [Node],
 ) -> LinkTable fails Refusal {
+  proved require length > 0,
+    links.frontier() == 0,
+    every link in links.links() { 0 <= link.left < link.right <= length }
+  claim if fails refusal { is_first_conflict(links.links(), refusal) }
+  claim if succeeds {
+    result.plan.is_valid() and say_the_same(result.plan.links, links.links())
+  }
+
+  spec all = links.links()
   is_large = links.size >= many_links
-  var placer = Placer(SlotPlanner(links.reaches(node_count, if is_large { 4 } else { 1 }), pinned))
-  var writer = ArrivalWriter(length, links.size, node_count)
+  planner = SlotPlanner(links.reaches(node_count, if is_large { 4 } else { 1 }), pinned)
+  spec first = planner
+  var placer = Placer(planner, proof_only(all))
+  var writer = ArrivalWriter(length, links.size, node_count, proof_only(placer.plan()))
   if is_large { write_side_by_side(edit links, edit placer, edit writer) }
-  while links.take_bin() is some(bin) { writer.add(placer.place(bin.sorted())) }
+  spec var placed_until = links.frontier()
+  while links.take_bin() is some(bin) {
+    invariant placer.all == all,
+      has_rest(links, all),
+      placer.has_placed(placed_until),
+      placed_until == links.frontier()
+    invariant writer.plan == placer.plan()
+    invariant placer.planner.first_tenants() == first.first_tenants(),
+      keeps_slots(first.node_slots(), placer.planner.node_slots())
+
+    writer.add(placer.place(bin.sorted()))
+    spec placed_until = links.frontier()
+  }
+
+  proof all_is_placed(placer, placed_until)
+  spec plan = placer.plan()
+  prove every link in plan.links { link.right <= length } by {
+    ends_are_given(plan.links, all, length)
+  }
 
   (arrivals, changes) = writer.finish(length)
   tenancy = (take placer.planner).finish(changes)
-  LinkTable.indexing(arrivals, tenancy)
+  LinkTable.indexing(arrivals, tenancy, proof_only(plan))
 }
 
 // Each round sorts two bins, places the two before those, and packs the two before that.
 fn write_side_by_side(edit links: LinkPile, edit placer: Placer, edit writer: ArrivalWriter)
     fails Refusal {
-  var sorted = List<List<Link>>(), placed = List<Run>()
+  spec all = (old placer).all
+
+  proved require has_rest(links, all),
+    placer.has_placed(links.frontier()),
+    writer.plan == placer.plan()
+  claim if succeeds { writer.plan == placer.plan() }
+  claim if fails refusal { is_first_conflict(all, refusal) }
+  claim if succeeds {
+    placer.all == all and has_rest(links, all) and placer.has_placed(links.frontier())
+  }
+
+  claim placer.planner.first_tenants() == (old placer).planner.first_tenants()
+  claim keeps_slots((old placer).planner.node_slots(), placer.planner.node_slots())
+
+  var sorted = List<SortedBin>(), placed = List<Run>()
+  spec var placed_until = links.frontier()
   loop {
-    var bins = List<LooseBin>()
-    while bins.size < 2 and links.take_bin() is some(bin) { bins.push(bin) }
+    invariant placer.all == all, has_rest(links, all), placer.has_placed(placed_until)
+    invariant are_in_turn(sorted, all, placed_until, links.frontier())
+    invariant are_steps(placed, writer.plan, placer.plan())
+    invariant placer.planner.first_tenants() == (old placer).planner.first_tenants()
+    invariant keeps_slots((old placer).planner.node_slots(), placer.planner.node_slots())
+
+    spec sorted_until = links.frontier()
+    bins = take_two(edit links, proof_only(all))
     if bins.is_empty() and sorted.is_empty() and placed.is_empty() { return }
+    written: ProofOnly<Plan> = proof_only(placer.plan())
+    from: ProofOnly<Int> = proof_only(placed_until)
+    to: ProofOnly<Int> = proof_only(sorted_until)
     (newly_placed, (_, newly_sorted)) = parallel.both_complete(
-      () => sorted.map(each => placer.place(each)),
+      () => place_each(edit placer, sorted, from, to),
       () => parallel.both_complete(
-        () => for run in placed { writer.add(run) },
-        () => parallel.map(bins, bin => bin.sorted()),
+        () => write_each(edit writer, placed, written),
+        () => sort_each(bins),
       ),
     )
 
     (sorted, placed) = (newly_sorted, newly_placed)
+    spec placed_until = sorted_until
   }
 }
 
-fn LinkTable.indexing(take arrivals: Arrivals, take tenancy: Tenancy) -> LinkTable {
+fn take_two(edit links: LinkPile, all: ProofOnly<List<Link>>) -> List<LooseBin> {
+  proved require has_rest(links, all)
+  claim has_rest(links, all),
+    are_loose_in_turn(result, all, (old links).frontier(), links.frontier())
+
+  var bins = List<LooseBin>()
+  while bins.size < 2 and links.take_bin() is some(bin) {
+    invariant has_rest(links, all),
+      are_loose_in_turn(bins, all, (old links).frontier(), links.frontier())
+
+    bins.push(bin)
+  }
+
+  bins
+}
+
+fn sort_each(bins: [LooseBin]) -> List<SortedBin> {
+  claim result.size == bins.size
+  claim every at, bin in bins {
+    result[at].start == bin.start
+      and result[at].end == bin.end
+      and is_permutation(result[at].links, bin.links())
+      and is_by_left(result[at].links)
+  }
+
+  parallel.map(bins, bin => bin.sorted())
+}
+
+fn write_each(edit writer: ArrivalWriter, runs: [Run], after: ProofOnly<Plan>) {
+  proved require are_steps(runs, writer.plan, after)
+  claim writer.plan == after
+
+  for at, run in runs {
+    invariant writer.plan == if at == 0 { (old writer).plan } else { runs[at - 1].after }
+
+    writer.add(run)
+  }
+}
+
+fn place_each(
+  edit placer: Placer,
+  bins: [SortedBin],
+  start: ProofOnly<Int>,
+  end: ProofOnly<Int>,
+) -> List<Run> fails Refusal {
+  spec all = (old placer).all
+
+  proved require placer.has_placed(start), are_in_turn(bins, all, start, end)
+  claim if fails refusal { is_first_conflict(all, refusal) }
+  claim if succeeds {
+    placer.has_placed(end) and are_steps(result, (old placer).plan(), placer.plan())
+  }
+
+  claim placer.all == all, placer.planner.first_tenants() == (old placer).planner.first_tenants()
+  claim keeps_slots((old placer).planner.node_slots(), placer.planner.node_slots())
+
+  var runs = List<Run>()
+  for at, bin in bins {
+    invariant placer.has_placed(if at == 0 { start } else { bins[at - 1].end })
+    invariant are_steps(runs, (old placer).plan(), placer.plan())
+    invariant placer.all == all,
+      placer.planner.first_tenants() == (old placer).planner.first_tenants()
+    invariant keeps_slots((old placer).planner.node_slots(), placer.planner.node_slots())
+
+    runs.push(placer.place(bin))
+  }
+
+  runs
+}
+
+fn LinkTable.indexing(
+  take arrivals: Arrivals,
+  take tenancy: Tenancy,
+  plan: ProofOnly<Plan>,
+) -> LinkTable {
+  claim result.plan == plan
+
   checkpoints = Checkpoints.of(arrivals)
   Departures { order, counts, lone } = Departures.of(arrivals, checkpoints)
 
@@ -92,6 +229,7 @@ fn LinkTable.indexing(take arrivals: Arrivals, take tenancy: Tenancy) -> LinkTab
     departure_starts: with_lone_entries(counts, lone, (each, _) => each.count),
     checkpoints,
     tenancy,
+    plan,
   }
 }
 
