@@ -5,10 +5,13 @@
 part proofs/link_table
 
 import parallel
-import ./arrivals { ArrivalWriter, Arrivals }
+import ./arrivals { ArrivalWriter, Arrivals, are_rows, is_rising }
 import ./builder { Refusal }
 import ./checkpoints { Checkpoints }
-import ./departures { Departures, with_lone_entries }
+import ./departures {
+  Departures, LoneDeparture, all_have_departed, are_lone, are_lone_in_turn, ends_of, is_boundary,
+  is_count, is_lone, is_order, lone_before, merging_is_in_range, with_lone_entries,
+}
 import ./link_pile { LinkPile, LooseBin, SortedBin, is_by_left, is_stretch }
 import ./packed { Packed }
 import ./placer { Placer, Run, all_is_placed, is_first_conflict, keeps_slots }
@@ -37,7 +40,9 @@ internal type LinkTable {
 
   // What all of those stand for.
   internal readonly plan: ProofOnly<Plan>,
+  internal readonly length: ProofOnly<Int>,
 }
+  claim @has_arrivals(), @has_departures(), houses(@tenancy, @plan)
 
 // Each link has to cover part of `0..length`. It fails if a child has two parents at one position.
 internal fn LinkTable.of(
@@ -83,7 +88,7 @@ internal fn LinkTable.of(
 
   (arrivals, changes) = writer.finish(length)
   tenancy = (take placer.planner).finish(changes)
-  LinkTable.indexing(arrivals, tenancy, proof_only(plan))
+  LinkTable.indexing(arrivals, tenancy, proof_only(plan), proof_only(length))
 }
 
 // Each round sorts two bins, places the two before those, and packs the two before that.
@@ -205,31 +210,70 @@ fn LinkTable.indexing(
   take arrivals: Arrivals,
   take tenancy: Tenancy,
   plan: ProofOnly<Plan>,
+  length: ProofOnly<Int>,
 ) -> LinkTable {
-  claim result.plan == plan
+  proved require plan.is_valid(), arrivals.is_of(plan, length), houses(tenancy, plan)
+  claim result.plan == plan, result.length == length, identical(result.tenancy, tenancy)
 
-  checkpoints = Checkpoints.of(arrivals)
-  Departures { order, counts, lone } = Departures.of(arrivals, checkpoints)
+  checkpoints = Checkpoints.of(arrivals, plan, length)
+  departures = Departures.of(arrivals, checkpoints)
+  proof all_have_departed(departures, arrivals, checkpoints)
+  Departures { order, counts, lone } = take departures
+  spec (rows, ends) = (arrivals, ends_of(order.numbers, arrivals.rights.numbers))
+  spec row_counts = counts.numbers
 
   // A tree also starts wherever links only depart.
   Arrivals { pairs, rights, positions, starts, change_starts } = take arrivals
+  trees = Arrivals {
+    pairs,
+    rights,
+    positions: with_lone_entries(positions, lone, (each, _) => each.position),
+    starts: with_lone_entries(starts, lone, (each, column) => column.at(each.next_row)),
+    change_starts: with_lone_entries(
+      change_starts,
+      lone,
+      (each, column) => column.at(each.next_row),
+    ),
+  }
+
+  departure_starts = with_lone_entries(counts, lone, (each, _) => each.count)
+  prove every i, position in trees.positions.numbers {
+    position == merged_position(rows.positions.numbers, lone, i)
+  } by {
+    merging_is_in_range(lone, rows.positions.size, i)
+  }
+
+  prove every i, start in trees.starts.numbers {
+    rows.starts.numbers.get(i - lone_before(lone, i)) == start
+  } by {
+    merging_is_in_range(lone, rows.positions.size, i)
+  }
+
+  prove every i, start in trees.change_starts.numbers {
+    rows.change_starts.numbers.get(i - lone_before(lone, i)) == start
+  } by {
+    merging_is_in_range(lone, rows.positions.size, i)
+  }
+
+  prove every i, count in departure_starts.numbers {
+    if is_lone(lone, i) {
+      count == lone[lone_before(lone, i)].count
+    } else {
+      row_counts.get(i - lone_before(lone, i)) == count
+    }
+  } by {
+    merging_is_in_range(lone, rows.positions.size, i)
+  }
+
+  proof rows_are_merged(rows, trees, lone, ends, row_counts, departure_starts.numbers, plan, length)
   LinkTable {
-    arrivals: Arrivals {
-      pairs,
-      rights,
-      positions: with_lone_entries(positions, lone, (each, _) => each.position),
-      starts: with_lone_entries(starts, lone, (each, column) => column.at(each.next_row)),
-      change_starts: with_lone_entries(
-        change_starts,
-        lone,
-        (each, column) => column.at(each.next_row),
-      ),
-    },
+    arrivals: trees,
     departures: order,
-    departure_starts: with_lone_entries(counts, lone, (each, _) => each.count),
+    departure_starts,
     checkpoints,
     tenancy,
     plan,
+    length,
   }
 }
 
@@ -319,17 +363,15 @@ internal inline fn LinkTable.each_departure(self, tree: Size, visit: fn(Int)) {
 // either reach the next checkpoint or depart on the way to it. Their slots are fetched meanwhile.
 internal simd fn LinkTable.links_in(self, tree: Size) -> List<Int> {
   (arrived, departed) = (@arrived_before(tree + 1), @departure_starts.at(tree))
-  var links = List.filled(arrived - departed + 1, 0), count = 0
+  var links = List<Int>()
+  links.reserve_exact(arrived - departed + 1)
   next = @checkpoints.after(@boundary(tree))
-  if next is some(checkpoint) {
-    @checkpoints.each_reaching(checkpoint, arrived, link => {
-      @arrivals.pairs.prefetch(link)
-      links[count] = link
-      count += 1
-    })
-  }
+  if next is some(checkpoint) { @checkpoints.push_reaching(edit links, checkpoint, arrived) }
+  for link in links { @arrivals.pairs.prefetch(link) }
 
-  fetched = count
+  fetched = links.size
+  var count = fetched
+  links.grow_to(arrived - departed + 1, 0)
   for at in departed..(next?.departed() else @size()) {
     link = @departures.at(at)
     links[count] = link
