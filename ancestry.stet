@@ -12,11 +12,11 @@ import ./cursor
 import ./distances
 import ./forest { Forest }
 import ./link_pile { LinkPile }
-import ./link_table { LinkTable }
+import ./link_table { LinkTable, boundaries_rise }
 import ./mutation_table { MutationTable }
 import ./packed { Packed }
 import ./placer { is_first_conflict }
-import ./rules { is_sound, is_tidy, say_the_same }
+import ./rules { are_rising, is_sound, is_tidy, say_the_same }
 import ./tree { Tree }
 
 pub type Builder = builder.Builder
@@ -57,7 +57,15 @@ pub type Ancestry {
 }
   // The stored links give just the trees that were given, and each is stored once.
   claim say_the_same(@table.plan.links, @given), is_tidy(@table.plan.links)
+  claim every place in @mutations.places {
+    0 <= place.position < @length and Int(place.node) < @ages.size()
+  }
+  claim are_rising(@animals), every animal in @animals { Int(animal) < @ages.size() }
+  claim @table.length == @length, @table.plan.slots.size == @ages.size()
   claim every link in @given { is_sound(link, @ages.list(), @length) }
+
+// Every mutation that its Builder accepted, by number.
+pub spec fn Ancestry.places(self) -> [Place] { @mutations.places }
 
 internal fn Ancestry.of(
   length: Int,
@@ -70,9 +78,15 @@ internal fn Ancestry.of(
   proved require length > 0, links.frontier() == 0, say_the_same(links.links(), given)
   proved require every link in links.links() { 0 <= link.left < link.right <= length }
   proved require every link in given { is_sound(link, ages.list(), length) }
+  proved require every place in mutations.places {
+    0 <= place.position < length and Int(place.node) < ages.size()
+  }
+
+  proved require are_rising(animals), every animal in animals { Int(animal) < ages.size() }
   claim if fails refusal { is_first_conflict(links.links(), refusal) }
   claim if succeeds {
     result.given == given
+      and result.places() == mutations.places
       and result.length == length
       and result.animals == animals
       and result.ages.list() == ages.list()
@@ -106,6 +120,7 @@ pub fn Ancestry.tree_count(self) -> Size { @table.tree_count() }
 
 pub fn Ancestry.age(self, node: Node) -> Int {
   require Int(node) < @node_count()
+  claim result == @ages.list()[Int(node)]
 
   @ages.of(node)
 }
@@ -118,6 +133,7 @@ pub fn Ancestry.is_animal(self, node: Node) -> Bool {
 
 pub fn Ancestry.place(self, mutation: Mutation) -> Place {
   require 0 <= Int(mutation) < @mutation_count()
+  claim result == @places()[Int(mutation)]
 
   @mutations.place(mutation)
 }
@@ -139,11 +155,24 @@ pub fn Ancestry.distances_among(self, nodes: [Node]) -> Distances {
 }
 
 // Returns a cursor on the leftmost tree. Moving a cursor is much cheaper than making another.
-pub fn Ancestry.first_tree(self) -> Cursor { Cursor.at_tree(self, 0) }
+pub fn Ancestry.first_tree(self) -> Cursor {
+  claim identical(result.source(), self), result.is_at(0)
 
-pub fn Ancestry.last_tree(self) -> Cursor { Cursor.at_tree(self, @tree_count() - 1) }
+  proof boundaries_rise(@table)
+  Cursor.at_tree(self, 0)
+}
+
+pub fn Ancestry.last_tree(self) -> Cursor {
+  claim identical(result.source(), self), result.is_at(@length - 1)
+
+  proof boundaries_rise(@table)
+  Cursor.at_tree(self, @tree_count() - 1)
+}
 
 pub fn Ancestry.tree_at(self, position: Int) -> Cursor fails OffChromosome {
+  claim succeeds == (0 <= position < @length)
+  claim if succeeds { identical(result.source(), self) and result.is_at(position) }
+
   Cursor.at_tree(self, @tree_index(position))
 }
 

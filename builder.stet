@@ -6,11 +6,11 @@ import ./ages { Ages }
 import ./ancestry { Ancestry }
 import ./link_pile { LinkPile, Spot }
 import ./link_table { Link, Node }
-import ./mutation_table { Mutation, MutationTable }
+import ./mutation_table { Mutation, MutationTable, Place, are_columns_of }
 import ./packed { Packed }
 import ./placer { is_first_conflict }
 import ./rules {
-  Fact, agree_until, conflicts_are_the_same, gives, is_sound, says, tidy_links_agree,
+  Fact, agree_until, are_rising, conflicts_are_the_same, gives, is_sound, says, tidy_links_agree,
 }
 
 // Nodes are numbered in 32 bits, and one number is kept to mean "nobody".
@@ -68,7 +68,16 @@ pub type Builder {
 
   // Every link that was accepted, just as it was given.
   pub readonly given: ProofOnly<List<Link>> = proof_only([]),
+
+  // The same for the mutations.
+  pub readonly places: ProofOnly<List<Place>> = proof_only([]),
 }
+  claim are_columns_of(@mutation_positions, @mutation_nodes, @places)
+  claim every place in @places {
+    0 <= place.position < @length and Int(place.node) < @ages.size()
+  }
+  claim are_rising(@animals), every animal in @animals { Int(animal) < @ages.size() }
+
   // Every link that it holds is sound.
   claim every link in @given { is_sound(link, @ages.list(), @length) }
   claim every link in @links.links() { is_sound(link, @ages.list(), @length) }
@@ -80,6 +89,8 @@ pub type Builder {
 
   // Only the calls that add links change the trees.
   claim every method except [add_link, add_tree, store_or_lengthen] { @given == old @given }
+  claim every method except [add_mutation] { @places == old @places }
+  claim every method except [add_animal] { @animals == old @animals }
   claim every method { @length == old @length }
   claim every method except [add_animal, add_ancestor] { @ages.list() == (old @ages).list() }
 
@@ -163,6 +174,7 @@ pub simd fn Builder.add_tree(edit self, left: Int, right: Int, pairs: [(Node, No
   @latest_links.grow_to(@ages.size(), none)
   for at, (child, parent) in pairs {
     invariant @ages.list() == (old @ages).list(), @length == old @length
+    invariant @places == old @places, @animals == old @animals
     invariant @given
       == old @given + pairs[..at].map(pair => Link { child: pair.0, parent: pair.1, left, right })
 
@@ -174,12 +186,17 @@ pub simd fn Builder.add_tree(edit self, left: Int, right: Int, pairs: [(Node, No
 // position, add them oldest first. Otherwise their order doesn't matter.
 pub fn Builder.add_mutation(edit self, position: Int, node: Node) -> Mutation fails Refusal {
   claim succeeds == (0 <= position < old @length and Int(node) < old @ages.size())
-  claim if fails { identical(self, old self) }
+  claim if fails {
+    identical(self, old self)
+  } else {
+    Int(result) == old @places.size and @places == old @places + [Place { position, node }]
+  }
 
   @check_node(node)
   if not 0 <= position < @length { fail :bad_position(position) }
   @mutation_positions.push(position)
   @mutation_nodes.push(Int(node))
+  @places = proof_only(@places + [Place { position, node }])
   Mutation(@mutation_nodes.size - 1)
 }
 
@@ -190,16 +207,17 @@ pub fn Builder.finish(take self) -> Ancestry fails Refusal {
   claim if fails refusal { is_first_conflict(@given, refusal) }
   claim if succeeds {
     result.given == @given
+      and result.places() == @places
       and result.length == @length
       and result.animals == @animals
       and result.ages.list() == @ages.list()
   }
 
   close_all(edit @links, @latest_links, @given)
-  Builder { length, ages, animals, links, mutation_positions, mutation_nodes, given, .. } =
+  Builder { length, ages, animals, links, mutation_positions, mutation_nodes, given, places, .. } =
     take self
   proof conflicts_are_the_same(links.links(), given)
-  mutations = MutationTable.of(mutation_positions, mutation_nodes)
+  mutations = MutationTable.of(mutation_positions, mutation_nodes, places)
   ancestry = Ancestry.of(length, animals, ages, links, mutations, given)
   proof tidy_links_agree(ancestry.table.plan.links, given, length)
   ancestry

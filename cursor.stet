@@ -4,9 +4,10 @@ import ./ancestry { Ancestry }
 import ./carriers
 import ./clades { Clades }
 import ./forest { Forest }
-import ./link_table { Node }
+import ./link_table { Node, boundaries_rise, pairs_are_given, parent_is_given }
 import ./mutation_table { Mutation }
 import ./read_ahead { ReadAhead }
+import ./rules { Fact, gives }
 import ./tenancy { nobody }
 import ./tree { Tree }
 
@@ -31,8 +32,18 @@ pub type Cursor {
   // The tree's number, counting from 0 at the left.
   pub readonly index: Size,
 }
+  claim identical(@tree.table, @ancestry.table), @tree.index == @index
+  claim every method { identical(@ancestry, old @ancestry) }
+
+// The Ancestry that it looks at.
+pub spec fn Cursor.source(self) -> Ancestry { @ancestry }
+
+// Whether its tree is the one at a position.
+pub spec fn Cursor.is_at(self, position: Int) -> Bool { @ancestry.table.covers(@index, position) }
 
 internal fn Cursor.at_tree(ancestry: Ancestry, index: Size) -> Cursor {
+  claim identical(result.source(), ancestry), result.index == index
+
   tree = Tree(ancestry.table, index)
   forest = if ancestry.has_small_trees { none } else { Forest.of(tree.parents) }
   Cursor { ancestry, tree, forest, index }
@@ -40,6 +51,10 @@ internal fn Cursor.at_tree(ancestry: Ancestry, index: Size) -> Cursor {
 
 // Moves one tree to the right. At the last tree it stays, and returns false.
 pub fn Cursor.next(edit self) -> Bool {
+  claim result == ((old self).right() < @ancestry.length)
+  claim if result { @left() == (old self).right() } else { identical(self, old self) }
+
+  proof boundaries_rise(@ancestry.table)
   if @index + 1 == @ancestry.tree_count() { return false }
   @move_to(@index + 1)
   true
@@ -47,6 +62,10 @@ pub fn Cursor.next(edit self) -> Bool {
 
 // Moves one tree to the left. At the first tree it stays, and returns false.
 pub fn Cursor.previous(edit self) -> Bool {
+  claim result == ((old self).left() > 0)
+  claim if result { @right() == (old self).left() } else { identical(self, old self) }
+
+  proof boundaries_rise(@ancestry.table)
   if @index == 0 { return false }
   @move_to(@index - 1)
   true
@@ -54,16 +73,23 @@ pub fn Cursor.previous(edit self) -> Bool {
 
 // Jumps to the tree at a position. However far that is, it takes about as long as reading one tree.
 pub fn Cursor.seek(edit self, position: Int) fails OffChromosome {
-  claim if fails {
-    identical(self, old self) and not 0 <= position < @ancestry.length
+  claim succeeds == (0 <= position < @ancestry.length)
+  claim if fails refusal {
+    identical(self, old self) and refusal.position == position
+  } else {
+    @is_at(position)
   }
 
+  proof boundaries_rise(@ancestry.table)
   if not @covers(position) { @move_to(@ancestry.tree_index(position)) }
 }
 
 fn Cursor.covers(self, position: Int) -> Bool { @left() <= position < @right() }
 
 inline fn Cursor.move_to(edit self, target: Size) {
+  proved require target < @ancestry.tree_count()
+  claim @index == target
+
   if edit @forest is some(forest) {
     @tree.move_with(edit forest, target)
   } else {
@@ -74,12 +100,32 @@ inline fn Cursor.move_to(edit self, target: Size) {
 }
 
 // The tree holds from `left()` up to but not including `right()`.
-pub fn Cursor.left(self) -> Int { @ancestry.table.boundary(@index) }
+pub fn Cursor.left(self) -> Int {
+  claim @is_at(result), not @is_at(result - 1), 0 <= result < @ancestry.length
 
-pub fn Cursor.right(self) -> Int { @ancestry.table.boundary(@index + 1) }
+  proof boundaries_rise(@ancestry.table)
+  @ancestry.table.boundary(@index)
+}
+
+pub fn Cursor.right(self) -> Int {
+  claim every position: Int { @is_at(position) == (@left() <= position < result) }
+  claim @left() < result <= @ancestry.length
+
+  proof boundaries_rise(@ancestry.table)
+  @ancestry.table.boundary(@index + 1)
+}
 
 pub fn Cursor.parent(self, node: Node) -> Node? {
   require Int(node) < @ancestry.node_count()
+
+  // It's the parent that was given, at every position of this tree.
+  claim every fact: Fact {
+    if fact.child == node and @is_at(fact.position) {
+      gives(@ancestry.given, fact) == (result == fact.parent)
+    }
+  } by {
+    parent_is_given(@ancestry.table, @index, fact)
+  }
 
   parent = @tree.parents[@tree.slot_of(node)]
   if parent == nobody { none } else { @tree.node_in(parent) }
@@ -100,7 +146,21 @@ pub fn Cursor.children(self, node: Node) -> List<Node> {
 }
 
 // Returns the whole tree as `Builder.add_tree` takes it: a (child, parent) pair for each link.
-pub fn Cursor.pairs(self) -> List<(Node, Node)> { @tree.pairs() }
+pub fn Cursor.pairs(self) -> List<(Node, Node)> {
+  claim every fact: Fact {
+    if @is_at(fact.position) {
+      gives(@ancestry.given, fact) == result.has((fact.child, fact.parent))
+    }
+  } by {
+    pairs_are_given(@ancestry.table, @index, fact)
+  }
+
+  claim every j in 0..result.size {
+    every i in 0..j { result[i].0 < result[j].0 }
+  }
+
+  @tree.pairs()
+}
 
 // Returns the oldest ancestor of each animal, once. An animal with no parent here is its own.
 pub fn Cursor.roots(self) -> List<Node> {

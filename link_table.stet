@@ -2,12 +2,12 @@
 //
 // The trees are numbered from the left, and so are the links, by the tree at which they arrive.
 
-part proofs/link_table
+part proofs/link_table, proofs/trees
 
 import parallel
 import ./arrivals { ArrivalWriter, Arrivals, are_rows, is_rising }
 import ./builder { Refusal }
-import ./checkpoints { Checkpoints }
+import ./checkpoints { Checkpoint, Checkpoints, checkpoint_is_right, reaches }
 import ./departures {
   Departures, LoneDeparture, all_have_departed, are_lone, are_lone_in_turn, ends_of, is_boundary,
   is_count, is_lone, is_order, lone_before, merging_is_in_range, with_lone_entries,
@@ -16,8 +16,8 @@ import ./link_pile { LinkPile, LooseBin, SortedBin, is_by_left, is_stretch }
 import ./packed { Packed }
 import ./placer { Placer, Run, all_is_placed, is_first_conflict, keeps_slots }
 import ./proofs/plan { Plan }
-import ./rules { ends_are_given, say_the_same }
-import ./tenancy { Slot, SlotPlanner, Tenancy }
+import ./rules { Fact, ends_are_given, gives, say_the_same, says }
+import ./tenancy { Slot, SlotPlanner, Tenancy, nobody }
 
 // Fewer links than this aren't worth any threads.
 const many_links = 1 << 16
@@ -56,7 +56,10 @@ internal fn LinkTable.of(
     every link in links.links() { 0 <= link.left < link.right <= length }
   claim if fails refusal { is_first_conflict(links.links(), refusal) }
   claim if succeeds {
-    result.plan.is_valid() and say_the_same(result.plan.links, links.links())
+    result.length == length
+      and result.plan.is_valid()
+      and say_the_same(result.plan.links, links.links())
+      and result.plan.slots.size == node_count
   }
 
   spec all = links.links()
@@ -281,19 +284,36 @@ internal fn LinkTable.size(self) -> Size { @arrivals.rights.size }
 
 internal fn LinkTable.tree_count(self) -> Size { @arrivals.positions.size - 1 }
 
+// Where each tree starts, and last the chromosome's end.
+internal spec fn LinkTable.boundaries(self) -> [Int] { @arrivals.positions.numbers }
+
 // Returns where a tree starts. For the number after the last tree's, that's the chromosome's end.
-internal inline fn LinkTable.boundary(self, tree: Size) -> Int { @arrivals.positions.at(tree) }
+internal inline fn LinkTable.boundary(self, tree: Size) -> Int {
+  claim @boundaries().get(tree) == result
+
+  @arrivals.positions.at(tree)
+}
 
 // The position has to be on the chromosome.
 internal fn LinkTable.tree_at(self, position: Int) -> Size {
+  claim if 0 <= position < @length { @covers(result, position) }
+
+  proof boundaries_rise(self)
   @arrivals.positions.partition_point(boundary => boundary <= position) - 1
 }
 
 // The same, but quicker if it's one of the few trees after `near`.
 internal inline fn LinkTable.tree_near(self, near: Size, position: Int) -> Size {
+  claim if 0 <= position < @length { @covers(result, position) }
+
   if @boundary(near) <= position < @boundary(min(near + 8, @tree_count())) {
     var tree = near
-    while @boundary(tree + 1) <= position { tree += 1 }
+    while @boundary(tree + 1) <= position {
+      invariant @boundaries().get(tree) is some(left) and left <= position
+
+      tree += 1
+    }
+
     return tree
   }
 
@@ -301,18 +321,27 @@ internal inline fn LinkTable.tree_near(self, near: Size, position: Int) -> Size 
 }
 
 // Returns the slots of a link's child and parent.
-internal inline fn LinkTable.slots(self, link: Int) -> (Slot, Slot) { @arrivals.pairs.at(link) }
+internal inline fn LinkTable.slots(self, link: Int) -> (Slot, Slot) {
+  claim result.0 == @child_slot(link), result.1 == @parent_slot(link)
+
+  proof unfold @has_arrivals()
+  @arrivals.pairs.at(link)
+}
 
 // Returns how many changes of tenant come before a tree's own.
 inline fn LinkTable.changes_before(self, tree: Size) -> Int { @arrivals.change_starts.at(tree) }
 
 // Returns the node in each slot of a tree.
 internal fn LinkTable.tenants(self, tree: Size) -> List<u32> {
+  claim @has_tenants(result, tree)
+
   @tenancy.tenants_after(@changes_before(tree + 1))
 }
 
 // Turns the tenants of one tree into those of another.
 internal fn LinkTable.move_tenants(self, edit tenants: List<u32>, from: Size, to: Size) {
+  claim if @has_tenants(old tenants, from) { @has_tenants(tenants, to) }
+
   @tenancy.jump(edit tenants, @changes_before(from + 1), @changes_before(to + 1))
 }
 
@@ -322,7 +351,11 @@ internal inline fn LinkTable.each_change(self, tree: Size, visit: fn(Int)) {
 }
 
 internal inline fn LinkTable.step_tenants(self, edit tenants: [u32], tree: Size) {
-  @each_change(tree, change => _ = @tenancy.apply(edit tenants, change))
+  claim if tree > 0 and @has_tenants(old tenants, tree - 1) { @has_tenants(tenants, tree) }
+  claim if tree > 0 and @has_tenants(old tenants, tree) { @has_tenants(tenants, tree - 1) }
+
+  proof changes_are_in_turn(self, tree)
+  @tenancy.replay_few(edit tenants, @changes_before(tree), @changes_before(tree + 1))
 }
 
 // Returns how many links arrive before a tree.
@@ -359,9 +392,86 @@ internal inline fn LinkTable.each_departure(self, tree: Size, visit: fn(Int)) {
   for at in @departure_starts.at(tree)..@departure_starts.at(tree + 1) { visit(@departures.at(at)) }
 }
 
+// These four make a step, in which the links of one tree that the other lacks go first.
+
+internal inline fn LinkTable.unlink_departing(self, edit parents: [Slot], tree: Size) {
+  proved require @has_parents(parents, tree)
+  claim @has_shared(parents, tree, tree + 1)
+
+  proof neighbors_differ(self, tree)
+  proof tree_is_right(self, tree)
+  proof tree_is_right(self, tree + 1)
+  start = @departure_starts.at(tree)
+  for at in start..@departure_starts.at(tree + 1) {
+    invariant @is_unlinking(parents, tree, tree + 1)
+    invariant every done in start..at {
+      parents.get(@child_slot(@departures.numbers[done])) == nobody
+    }
+
+    parents[@slots(@departures.at(at)).0] = nobody
+  }
+}
+
+internal inline fn LinkTable.link_arriving(self, edit parents: [Slot], tree: Size) {
+  proved require tree > 0, @has_shared(parents, tree - 1, tree)
+  claim tree < @tree_count(), @has_parents(parents, tree)
+
+  proof neighbors_differ(self, tree - 1)
+  proof tree_is_right(self, tree - 1)
+  proof tree_is_right(self, tree)
+  start = @arrived_before(tree)
+  for link in start..@arrived_before(tree + 1) {
+    invariant @is_linking(parents, tree - 1, tree)
+    invariant every done in start..link { parents.get(@child_slot(done)) == @parent_slot(done) }
+
+    (child, parent) = @slots(link)
+    parents[child] = parent
+  }
+}
+
+internal inline fn LinkTable.unlink_arriving(self, edit parents: [Slot], tree: Size) {
+  proved require @has_parents(parents, tree)
+  claim if tree > 0 { @has_shared(parents, tree, tree - 1) }
+
+  proof neighbors_differ(self, tree - 1)
+  proof tree_is_right(self, tree - 1)
+  proof tree_is_right(self, tree)
+  start = @arrived_before(tree)
+  for link in start..@arrived_before(tree + 1) {
+    invariant tree == 0 or @is_unlinking(parents, tree, tree - 1)
+    invariant every done in start..link { parents.get(@child_slot(done)) == nobody }
+
+    parents[@slots(link).0] = nobody
+  }
+}
+
+internal inline fn LinkTable.link_departing(self, edit parents: [Slot], tree: Size) {
+  proved require @has_shared(parents, tree + 1, tree)
+  claim @has_parents(parents, tree)
+
+  proof neighbors_differ(self, tree)
+  proof tree_is_right(self, tree)
+  proof tree_is_right(self, tree + 1)
+  start = @departure_starts.at(tree)
+  for at in start..@departure_starts.at(tree + 1) {
+    invariant @is_linking(parents, tree + 1, tree)
+    invariant every done in start..at {
+      parents.get(@child_slot(@departures.numbers[done])) == @parent_slot(@departures.numbers[done])
+    }
+
+    (child, parent) = @slots(@departures.at(at))
+    parents[child] = parent
+  }
+}
+
 // Returns a tree's links, in no particular order. They are those that have arrived by then, and
 // either reach the next checkpoint or depart on the way to it. Their slots are fetched meanwhile.
 internal simd fn LinkTable.links_in(self, tree: Size) -> List<Int> {
+  claim are_distinct(result), every link in result { @is_in(link, tree) }
+  claim every link in 0..@size() {
+    if @is_in(link, tree) { result.has(link) }
+  }
+
   (arrived, departed) = (@arrived_before(tree + 1), @departure_starts.at(tree))
   var links = List<Int>()
   links.reserve_exact(arrived - departed + 1)
@@ -372,7 +482,21 @@ internal simd fn LinkTable.links_in(self, tree: Size) -> List<Int> {
   fetched = links.size
   var count = fetched
   links.grow_to(arrived - departed + 1, 0)
-  for at in departed..(next?.departed() else @size()) {
+  end = next?.departed() else @size()
+  spec reaching = links[..fetched]
+  proof boundaries_rise(self)
+  proof links_reach_or_depart(self, tree, next, reaching)
+  for at in departed..end {
+    invariant fetched <= count <= links.size, are_distinct(links[..count])
+    invariant every link in links[..count] {
+      reaching.has(link) or link < arrived and @departs_in(link, departed, at)
+    }
+
+    invariant every link in reaching { links[..count].has(link) }
+    invariant every done in departed..at {
+      @departures.numbers[done] >= arrived or links[..count].has(@departures.numbers[done])
+    }
+
     link = @departures.at(at)
     links[count] = link
     count += Int(link < arrived)
@@ -385,15 +509,35 @@ internal simd fn LinkTable.links_in(self, tree: Size) -> List<Int> {
 
 // Writes a tree's links into a list that has no parents yet.
 internal simd fn LinkTable.write_parents(self, edit parents: [Slot], tree: Size) {
-  for link in @links_in(tree) {
+  claim if every parent in old parents { parent == nobody } { @has_parents(parents, tree) }
+
+  links = @links_in(tree)
+  proof tree_is_right(self, tree)
+  for at, link in links {
+    invariant every slot, parent in parents {
+      parent == (old parents)[slot] or parent == @parent_at(tree, slot)
+    }
+
+    invariant every done in links[..at] { parents.get(@child_slot(done)) == @parent_slot(done) }
+
     (child, parent) = @slots(link)
     parents[child] = parent
   }
 }
 
-// Visits each link that's in `tree` and isn't in `other`. It reads the links that come or go
+// Lists the links that are in `tree` and aren't in `other`. It reads the links that come or go
 // between the two, unless those are far more than the links of `tree`.
-internal inline fn LinkTable.each_only_in(self, tree: Size, other: Size, visit: fn(Int)) {
+internal inline fn LinkTable.list_only_in(self, tree: Size, other: Size, edit links: List<Int>) {
+  proved require tree < @tree_count(), other < @tree_count()
+  claim every link in links { @is_in(link, tree) and not @is_in(link, other) }
+  claim every link in 0..@size() {
+    if @is_in(link, tree) and not @is_in(link, other) { links.has(link) }
+  }
+
+  proof links_are_in_turn(self, tree)
+  proof links_are_in_turn(self, other)
+  proof boundaries_rise(self)
+  links.clear()
   arrived = @arrived_before(tree + 1)
   tree_size = arrived - @departure_starts.at(tree)
   if other < tree {
@@ -401,25 +545,31 @@ internal inline fn LinkTable.each_only_in(self, tree: Size, other: Size, visit: 
     (start, position) = (@arrived_before(other + 1), @boundary(tree))
     if arrived - start <= 3 * tree_size {
       for link in start..arrived {
-        if @arrivals.rights.at(link) > position { visit(link) }
+        invariant every found in links { start <= found and @is_in(found, tree) }
+        invariant every done in start..link {
+          if @is_in(done, tree) { links.has(done) }
+        }
+
+        if @arrivals.rights.at(link) > position { links.push(link) }
       }
     } else {
-      for link in @links_in(tree) {
-        if link >= start { visit(link) }
-      }
+      links = @links_in(tree).filter(link => link >= start)
     }
   } else {
     // It departs before `other`, and had arrived by `tree`.
     (start, end) = (@departure_starts.at(tree), @departure_starts.at(other))
     if end - start <= 3 * tree_size {
       for at in start..end {
-        if @departures.at(at) < arrived { visit(@departures.at(at)) }
+        invariant every found in links { @is_in(found, tree) and not @is_in(found, other) }
+        invariant every done in start..at {
+          @departures.numbers[done] >= arrived or links.has(@departures.numbers[done])
+        }
+
+        if @departures.at(at) < arrived { links.push(@departures.at(at)) }
       }
     } else {
       position = @boundary(other)
-      for link in @links_in(tree) {
-        if @arrivals.rights.at(link) <= position { visit(link) }
-      }
+      links = @links_in(tree).filter(link => @arrivals.rights.at(link) <= position)
     }
   }
 }

@@ -22,7 +22,7 @@ fn numbers_where(links: [Link], passes: fn(Link) -> Bool) -> List<Int> {
 
 fn expect_difference(table: LinkTable, links: [Link], here: Int, there: Int) {
   var found = List<Int>()
-  table.each_only_in(table.tree_at(here), table.tree_at(there), link => found.push(link))
+  table.list_only_in(table.tree_at(here), table.tree_at(there), edit found)
   expect found.sorted()
     == numbers_where(links, link => covers(link, here) and not covers(link, there))
 }

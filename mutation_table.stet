@@ -25,11 +25,28 @@ internal type MutationTable {
   to_rank: Packed,
   to_number: Packed,
   bias: Int,
+
+  // What the first two columns stand for.
+  internal readonly places: ProofOnly<List<Place>>,
+}
+  claim are_columns_of(@positions, @nodes, @places)
+
+internal spec fn are_columns_of(positions: Packed, nodes: Packed, places: [Place]) -> Bool {
+  positions.size == places.size and nodes.size == places.size and every i, place in places {
+    positions.numbers[i] == place.position and nodes.numbers[i] == Int(place.node)
+  }
 }
 
 data Entry { key: Int, number: Size }
 
-internal simd fn MutationTable.of(take positions: Packed, take nodes: Packed) -> MutationTable {
+internal simd fn MutationTable.of(
+  take positions: Packed,
+  take nodes: Packed,
+  places: ProofOnly<List<Place>>,
+) -> MutationTable {
+  proved require are_columns_of(positions, nodes, places)
+  claim result.places == places
+
   count = positions.size
   var by_position = List<Entry>()
   if positions.any_falls() {
@@ -73,16 +90,20 @@ internal simd fn MutationTable.of(take positions: Packed, take nodes: Packed) ->
     to_number.set(entry.key, bias + entry.number - entry.key)
   }
 
-  MutationTable { positions, nodes, shared_flags, to_rank, to_number, bias }
+  MutationTable { positions, nodes, shared_flags, to_rank, to_number, bias, places }
 }
 
 internal inline fn MutationTable.size(self) -> Size { @positions.size }
 
 internal inline fn MutationTable.position(self, mutation: Mutation) -> Int {
+  claim @places.get(Int(mutation))?.position == result
+
   @positions.at(Int(mutation))
 }
 
 internal inline fn MutationTable.node(self, mutation: Mutation) -> Node {
+  claim @places.get(Int(mutation))?.node == result
+
   Node(@nodes.at(Int(mutation)))
 }
 

@@ -104,3 +104,9 @@ pub proof fn ends_are_given(joined: [Link], given: [Link], length: Int) {
     prove if link.left < link.right { gives(joined, fact) }
   }
 }
+
+pub spec fn are_rising(nodes: [Node]) -> Bool {
+  every j in 0..nodes.size {
+    every i in 0..j { nodes[i] < nodes[j] }
+  }
+}

@@ -104,8 +104,15 @@ internal fn Tenancy.jump(self, edit tenants: List<u32>, from: Size, to: Size) {
 simd fn Tenancy.replay(self, edit tenants: [u32], from: Size, to: Size) {
   claim if @has_tenants(old tenants, from) { @has_tenants(tenants, to) }
 
-  spec start = min(from, to)
-  for change in min(from, to)..max(from, to) {
+  @replay_few(edit tenants, min(from, to), max(from, to))
+}
+
+// Makes the changes `start..end`, or undoes them.
+internal inline fn Tenancy.replay_few(self, edit tenants: [u32], start: Int, end: Int) {
+  claim if start <= end and @has_tenants(old tenants, start) { @has_tenants(tenants, end) }
+  claim if start <= end and @has_tenants(old tenants, end) { @has_tenants(tenants, start) }
+
+  for change in start..end {
     invariant every slot, tenant in tenants {
       tenant == flipped((old tenants)[slot], @tenant(start, slot), @tenant(change, slot))
     }

@@ -2,7 +2,11 @@
 
 import sorted/numbers
 import ./forest { Forest }
-import ./link_table { LinkTable, Node }
+import ./link_table {
+  LinkTable, Node, links_are_in_turn, neighbors_differ, parent_is_given, pairs_are_given,
+  tree_is_right,
+}
+import ./rules { Fact, gives }
 import ./tenancy { Slot, nobody }
 
 // Lines of descent up to this long are compared without looking at ages.
@@ -13,9 +17,18 @@ internal type Tree {
   internal readonly index: Size,
   internal readonly parents: List<Slot>,
   tenants: List<u32>,
+
+  // Room for the links that a move with a forest changes.
+  changing: List<Int> = [],
 }
+  // However it got there, it has the parents and the tenants of its own tree.
+  claim @index < @table.tree_count(), @parents.size == @table.tenancy.slot_count
+  claim @table.has_parents(@parents, @index), @table.has_tenants(@tenants, @index)
+  claim every method { identical(@table, old @table) }
 
 internal fn Tree.new(table: LinkTable, index: Size) -> Tree {
+  claim identical(result.table, table), result.index == index
+
   var parents = List.filled(table.tenancy.slot_count, nobody)
   table.write_parents(edit parents, index)
   Tree { table, index, parents, tenants: table.tenants(index) }
@@ -23,39 +36,43 @@ internal fn Tree.new(table: LinkTable, index: Size) -> Tree {
 
 // A node that isn't in this tree may have nobody's slot, which has no parent and no children.
 internal inline fn Tree.slot_of(self, node: Node) -> Slot {
+  claim result == @table.slot_at(@index, node)
+
   @table.tenancy.slot_among(@tenants, node)
 }
 
-internal inline fn Tree.node_in(self, slot: Slot) -> Node { Node(@tenants[slot]) }
+internal inline fn Tree.node_in(self, slot: Slot) -> Node {
+  claim result == @table.node_at(@index, slot)
+
+  Node(@tenants[slot])
+}
 
 internal simd fn Tree.step_right(edit self) {
+  claim @index == old @index + 1
+
   (table, index) = (@table, @index)
   edit parents = @parents[..]
-  table.each_departure(index, link => parents[table.slots(link).0] = nobody)
-  table.each_arrival(index + 1, link => {
-    (child, parent) = table.slots(link)
-    parents[child] = parent
-  })
-
+  table.unlink_departing(edit parents, index)
+  table.link_arriving(edit parents, index + 1)
   table.step_tenants(edit @tenants, index + 1)
   @index = index + 1
 }
 
 internal simd fn Tree.step_left(edit self) {
+  claim @index == old @index - 1
+
   (table, index) = (@table, @index)
   edit parents = @parents[..]
-  table.each_arrival(index, link => parents[table.slots(link).0] = nobody)
-  table.each_departure(index - 1, link => {
-    (child, parent) = table.slots(link)
-    parents[child] = parent
-  })
-
+  table.unlink_arriving(edit parents, index)
+  table.link_departing(edit parents, index - 1)
   table.step_tenants(edit @tenants, index)
   @index = index - 1
 }
 
 // Steps to a tree that's near. A far one is read afresh, which is less work than all the steps.
 internal inline fn Tree.move_to(edit self, target: Size) {
+  claim @index == target
+
   if target == @index { return }
   if target == @index + 1 {
     @step_right()
@@ -67,6 +84,8 @@ internal inline fn Tree.move_to(edit self, target: Size) {
 }
 
 fn Tree.jump(edit self, target: Size) {
+  claim @index == target
+
   if @table.links_between(@index, target) <= @parents.size / 2 {
     while @index < target { @step_right() }
     while @index > target { @step_left() }
@@ -80,18 +99,34 @@ fn Tree.jump(edit self, target: Size) {
 
 // Moves together with a forest that has the same links, and changes only those that differ.
 internal fn Tree.move_with(edit self, edit forest: Forest, target: Size) {
+  proved require target < @table.tree_count()
+  claim @index == target
+
   table = @table
-  table.each_only_in(@index, target, link => {
+  proof tree_is_right(table, @index)
+  proof tree_is_right(table, target)
+  table.list_only_in(@index, target, edit @changing)
+  for at, link in @changing {
+    invariant @parents.size == old @parents.size, table.is_unlinking(@parents, @index, target)
+    invariant every done in @changing[..at] { @parents.get(table.child_slot(done)) == nobody }
+
     (child, _) = table.slots(link)
     forest.detach(child)
     @parents[child] = nobody
-  })
+  }
 
-  table.each_only_in(target, @index, link => {
+  prove table.has_shared(@parents, @index, target)
+  table.list_only_in(target, @index, edit @changing)
+  for at, link in @changing {
+    invariant @parents.size == old @parents.size, table.is_linking(@parents, @index, target)
+    invariant every done in @changing[..at] {
+      @parents.get(table.child_slot(done)) == table.parent_slot(done)
+    }
+
     (child, parent) = table.slots(link)
     forest.attach(child, parent)
     @parents[child] = parent
-  })
+  }
 
   table.move_tenants(edit @tenants, @index, target)
   @index = target
@@ -164,11 +199,41 @@ internal simd fn Tree.search_children(self, parent: Slot) -> List<Node> {
 
 // Returns a (child, parent) pair for each link, sorted.
 internal simd fn Tree.pairs(self) -> List<(Node, Node)> {
-  var keys = @table.links_in(@index).map(link => {
+  claim every j in 0..result.size {
+    every i in 0..j { result[i].0 < result[j].0 }
+  }
+
+  claim every pair in result { @table.has_pair(@index, pair.0, pair.1) }
+  claim every link in 0..@table.size() {
+    if @table.is_in(link, @index) {
+      result.has((@table.plan.links[link].child, @table.plan.links[link].parent))
+    }
+  }
+
+  proof tree_is_right(@table, @index)
+  links = @table.links_in(@index)
+  var keys = links.map(link => {
     (child, parent) = @table.slots(link)
-    (u64(@tenants[child]) << 32) | @tenants[parent]
+    joined(Node(@tenants[child]), Node(@tenants[parent]))
   })
 
+  prove every at, key in keys {
+    split(key) == (@table.plan.links[links[at]].child, @table.plan.links[links[at]].parent)
+  }
+
+  prove every j in 0..keys.size {
+    every i in 0..j { keys[i] >> 32 != keys[j] >> 32 }
+  }
+
   numbers.sort_u64s(edit keys)
-  keys.map(key => (Node(u32(key >> 32)), Node(u32(key & 0xffff_ffff))))
+  keys.map(key => split(key))
 }
+
+// A pair of nodes as one number, which sorts as the pair does.
+inline fn joined(child: Node, parent: Node) -> u64 {
+  claim split(result) == (child, parent)
+
+  (u64(u32(child)) << 32) | u32(parent)
+}
+
+inline fn split(key: u64) -> (Node, Node) { (Node(u32(key >> 32)), Node(u32(key & 0xffff_ffff))) }

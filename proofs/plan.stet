@@ -48,5 +48,6 @@ pub spec fn Plan.is_valid(self) -> Bool {
     and @marks[0] == 0
     and @marks[@links.size] == @changes.size
     and (every mark in @marks { 0 <= mark <= @changes.size })
+    and (every i in 1..@marks.size { @marks[i - 1] <= @marks[i] })
     and @keeps_tenants()
 }

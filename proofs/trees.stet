@@ -1,0 +1,367 @@
+part of link_table
+
+// What each tree is, in terms of the plan.
+
+internal spec fn LinkTable.covers(self, tree: Int, position: Int) -> Bool {
+  0 <= tree < @boundaries().size - 1 and @boundaries()[tree] <= position < @boundaries()[tree + 1]
+}
+
+internal spec fn LinkTable.is_in(self, link: Int, tree: Int) -> Bool {
+  0 <= link < @plan.links.size
+    and 0 <= tree < @boundaries().size
+    and @plan.links[link].left <= @boundaries()[tree] < @plan.links[link].right
+}
+
+internal spec fn LinkTable.child_slot(self, link: Int) -> Int {
+  if 0 <= link < @plan.links.size { @plan.slot(@plan.links[link].child) } else { 0 }
+}
+
+internal spec fn LinkTable.parent_slot(self, link: Int) -> Int {
+  if 0 <= link < @plan.links.size { @plan.slot(@plan.links[link].parent) } else { 0 }
+}
+
+// The link whose child has a slot, or -1 if there's none.
+internal spec fn LinkTable.link_above(self, tree: Int, slot: Int) -> Int {
+  opaque
+  range_list(0, @plan.links.size)
+      .find_where(link => @is_in(link, tree) and @child_slot(link) == slot)
+    else -1
+}
+
+internal spec fn LinkTable.parent_at(self, tree: Int, slot: Int) -> Int {
+  @parent_slot(@link_above(tree, slot))
+}
+
+spec fn LinkTable.changes_by(self, tree: Int) -> Int {
+  @arrivals.change_starts.numbers.get(tree + 1) else 0
+}
+
+internal spec fn LinkTable.node_at(self, tree: Int, slot: Int) -> Node {
+  Node(@tenancy.tenant(@changes_by(tree), slot))
+}
+
+internal spec fn LinkTable.slot_at(self, tree: Int, node: Node) -> Int {
+  if @node_at(tree, @plan.slot(node)) == node { @plan.slot(node) } else { 0 }
+}
+
+internal spec fn LinkTable.has_parents(self, parents: [Slot], tree: Int) -> Bool {
+  every slot, parent in parents { parent == @parent_at(tree, slot) }
+}
+
+internal spec fn LinkTable.has_tenants(self, tenants: [u32], tree: Int) -> Bool {
+  0 <= tree < @arrivals.change_starts.size - 1 and @tenancy.has_tenants(tenants, @changes_by(tree))
+}
+
+internal spec fn LinkTable.has_pair(self, tree: Int, child: Node, parent: Node) -> Bool {
+  any link, each in @plan.links {
+    @is_in(link, tree) and each.child == child and each.parent == parent
+  }
+}
+
+// A slot's parent, if the same link gives it in both trees.
+internal spec fn LinkTable.shared_parent(self, one: Int, other: Int, slot: Int) -> Int {
+  if @is_in(@link_above(one, slot), other) { @parent_at(one, slot) } else { 0 }
+}
+
+// The three stages of a move: links go, only the shared ones are left, and links come.
+
+internal spec fn LinkTable.is_unlinking(self, parents: [Slot], from: Int, to: Int) -> Bool {
+  every slot, parent in parents {
+    parent == @parent_at(from, slot) or parent == @shared_parent(from, to, slot)
+  }
+}
+
+internal spec fn LinkTable.has_shared(self, parents: [Slot], from: Int, to: Int) -> Bool {
+  every slot, parent in parents { parent == @shared_parent(from, to, slot) }
+}
+
+internal spec fn LinkTable.is_linking(self, parents: [Slot], from: Int, to: Int) -> Bool {
+  every slot, parent in parents {
+    parent == @parent_at(to, slot) or parent == @shared_parent(from, to, slot)
+  }
+}
+
+internal spec fn are_distinct(links: [Int]) -> Bool {
+  every j in 0..links.size {
+    every i in 0..j { links[i] != links[j] }
+  }
+}
+
+spec fn LinkTable.departs_in(self, link: Int, start: Int, end: Int) -> Bool {
+  any at in max(0, start)..min(end, @departures.size) { @departures.numbers[at] == link }
+}
+
+internal proof fn boundaries_rise(table: LinkTable) {
+  claim is_rising(table.boundaries()), table.boundaries().size >= 2
+  claim table.boundaries().first() == 0, table.boundaries().last() == table.length
+  claim table.arrivals.starts.size == table.boundaries().size
+  claim table.arrivals.change_starts.size == table.boundaries().size
+  claim table.departure_starts.size == table.boundaries().size
+  claim table.arrivals.rights.size == table.plan.links.size,
+    table.departures.size == table.plan.links.size
+
+  unfold table.has_arrivals()
+  unfold table.has_departures()
+}
+
+// A tree's links are those that have arrived by then, and haven't departed.
+internal proof fn links_are_in_turn(table: LinkTable, tree: Int) {
+  spec (links, order) = (table.plan.links, table.departures.numbers)
+  spec position = table.boundaries()[tree]
+
+  require 0 <= tree < table.boundaries().size
+
+  claim table.arrivals.rights.size == links.size, order.size == links.size
+  claim table.arrivals.starts.size == table.boundaries().size,
+    table.departure_starts.size == table.boundaries().size
+  claim 0 <= table.departure_starts.numbers[tree] <= links.size,
+    0 <= table.arrivals.starts.numbers[tree] <= links.size
+  claim every i, link in links {
+    table.arrivals.rights.numbers[i] == link.right and link.left < link.right
+  }
+
+  claim every i, link in links {
+    (i < table.arrivals.starts.numbers[tree]) == (link.left < position)
+  }
+
+  claim if tree + 1 < table.boundaries().size {
+    0 <= table.arrivals.starts.numbers[tree + 1] <= links.size and every i, link in links {
+      (i < table.arrivals.starts.numbers[tree + 1]) == (link.left <= position)
+    }
+  }
+
+  claim every at, link in order {
+    0 <= link < links.size
+      and (at < table.departure_starts.numbers[tree]) == (links[link].right <= position)
+  }
+
+  claim are_distinct(order), every link in 0..links.size { order.has(link) }
+
+  unfold table.has_arrivals()
+  unfold table.has_departures()
+  prove is_count(
+    ends_of(order, table.arrivals.rights.numbers),
+    table.departure_starts.numbers[tree],
+    position,
+  )
+  prove every at, link in order {
+    ends_of(order, table.arrivals.rights.numbers)[at] == links[link].right
+  }
+
+  prove every link in 0..links.size { 0 < table.arrivals.rights.numbers[link] <= Int.max_value() }
+}
+
+// No link starts or ends inside a tree's stretch.
+proof fn tree_lasts(table: LinkTable, tree: Int, position: Int) {
+  require table.covers(tree, position)
+  claim every i, link in table.plan.links {
+    table.is_in(i, tree) == (link.left <= position < link.right)
+  }
+
+  unfold table.has_arrivals()
+  unfold table.has_departures()
+  prove every i, link in table.plan.links { table.arrivals.rights.numbers[i] == link.right }
+}
+
+proof fn link_is_housed(table: LinkTable, tree: Int, link: Int) {
+  require table.is_in(link, tree)
+  claim tree + 1 < table.boundaries().size
+  claim table.node_at(tree, table.child_slot(link)) == table.plan.links[link].child
+  claim table.node_at(tree, table.parent_slot(link)) == table.plan.links[link].parent
+  claim 0 < table.child_slot(link) < table.tenancy.slot_count,
+    0 < table.parent_slot(link) < table.tenancy.slot_count
+
+  unfold table.has_arrivals()
+  unfold table.plan.keeps_tenants()
+  links_are_in_turn(table, tree)
+  last = table.arrivals.starts.numbers[tree + 1] - 1
+  prove link <= last and table.plan.links[last].left <= table.plan.links[link].right
+  prove table.plan.is_housed(table.plan.links[link], table.plan.marks[last + 1])
+}
+
+// Each link of a tree has a child's slot to itself, and its nodes are its slots' tenants.
+internal proof fn tree_is_right(table: LinkTable, tree: Int) {
+  claim every link, each in table.plan.links {
+    if table.is_in(link, tree) {
+      table.link_above(tree, table.child_slot(link)) == link
+        and table.node_at(tree, table.child_slot(link)) == each.child
+        and table.node_at(tree, table.parent_slot(link)) == each.parent
+        and 0 < table.child_slot(link) < table.tenancy.slot_count
+        and 0 < table.parent_slot(link) < table.tenancy.slot_count
+    }
+  }
+
+  claim every slot: Size {
+    table.link_above(tree, slot) == -1
+      or (table.is_in(table.link_above(tree, slot), tree)
+        and table.child_slot(table.link_above(tree, slot)) == slot)
+  } by {
+    link_above_is_found(table, tree, slot)
+  }
+
+  claim table.size() == table.plan.links.size
+
+  boundaries_rise(table)
+  prove every link in 0..table.plan.links.size {
+    if table.is_in(link, tree) { table.link_above(tree, table.child_slot(link)) == link }
+  } by {
+    link_above_is_found(table, tree, table.child_slot(link))
+    other = table.link_above(tree, table.child_slot(link))
+    link_is_housed(table, tree, link)
+    link_is_housed(table, tree, other)
+    unfold table.has_arrivals()
+  }
+
+  prove every link, each in table.plan.links {
+    if table.is_in(link, tree) {
+      table.node_at(tree, table.child_slot(link)) == each.child
+        and table.node_at(tree, table.parent_slot(link)) == each.parent
+        and 0 < table.child_slot(link) < table.tenancy.slot_count
+        and 0 < table.parent_slot(link) < table.tenancy.slot_count
+    }
+  } by {
+    link_is_housed(table, tree, link)
+  }
+}
+
+proof fn link_above_is_found(table: LinkTable, tree: Int, slot: Int) {
+  spec found = table.link_above(tree, slot)
+
+  claim if found == -1 {
+    every link in 0..table.plan.links.size {
+      not (table.is_in(link, tree) and table.child_slot(link) == slot)
+    }
+  } else {
+    table.is_in(found, tree) and table.child_slot(found) == slot
+  }
+
+  unfold table.link_above(tree, slot)
+  prove every link in 0..table.plan.links.size {
+    range_list(0, table.plan.links.size)[link] == link
+  }
+}
+
+// Two neighbors differ by just the links that depart from the one and arrive at the other.
+internal proof fn neighbors_differ(table: LinkTable, tree: Int) {
+  spec (starts, counts) = (table.arrivals.starts.numbers, table.departure_starts.numbers)
+
+  claim starts.size == table.boundaries().size, counts.size == starts.size
+  claim if 0 <= tree < starts.size - 2 {
+    0 <= starts[tree + 1]
+      and starts[tree + 2] <= table.plan.links.size
+      and every link in 0..table.plan.links.size {
+        (starts[tree + 1] <= link < starts[tree + 2])
+          == (table.is_in(link, tree + 1) and not table.is_in(link, tree))
+      }
+  }
+
+  claim if 0 <= tree < starts.size - 1 {
+    0 <= counts[tree]
+      and counts[tree + 1] <= table.departures.size
+      and every at, link in table.departures.numbers {
+        (counts[tree] <= at < counts[tree + 1])
+          == (table.is_in(link, tree) and not table.is_in(link, tree + 1))
+      }
+  }
+
+  claim every link in 0..table.plan.links.size { table.departures.numbers.has(link) }
+
+  boundaries_rise(table)
+  links_are_in_turn(table, 0)
+  if 0 <= tree < starts.size - 1 {
+    links_are_in_turn(table, tree)
+    links_are_in_turn(table, tree + 1)
+    tree_lasts(table, tree, table.boundaries()[tree + 1] - 1)
+  }
+}
+
+internal proof fn changes_are_in_turn(table: LinkTable, tree: Int) {
+  spec marks = table.arrivals.change_starts.numbers
+
+  claim if 0 <= tree < marks.size - 1 { marks[tree] <= marks[tree + 1] }
+
+  unfold table.has_arrivals()
+  if 0 <= tree < marks.size - 1 {
+    (start, end) = (table.arrivals.starts.numbers[tree], table.arrivals.starts.numbers[tree + 1])
+    prove start <= end by {
+      if start > end { prove table.plan.links[end].left < table.boundaries()[tree] }
+    }
+
+    prove every i in start..table.plan.marks.size { table.plan.marks[start] <= table.plan.marks[i] }
+  }
+}
+
+proof fn links_reach_or_depart(table: LinkTable, tree: Int, next: Checkpoint?, reaching: [Int]) {
+  spec arrived = table.arrivals.starts.numbers[tree + 1]
+  spec departed = table.departure_starts.numbers[tree]
+  spec end = if next is some(each) {
+    each.arrived - (each.end - each.start)
+  } else {
+    table.plan.links.size
+  }
+
+  require 0 <= tree < table.boundaries().size - 1
+  require table.arrivals.starts.size == table.boundaries().size,
+    table.departure_starts.size == table.boundaries().size
+  require if next is some(checkpoint) {
+    table.checkpoints.list.has(checkpoint)
+      and checkpoint.position > table.boundaries()[tree]
+      and (every link in reaching {
+        link < arrived and reaches(table.checkpoints.links, link, checkpoint)
+      })
+      and every link in 0..arrived {
+        if reaches(table.checkpoints.links, link, checkpoint) { reaching.has(link) }
+      }
+  } else {
+    reaching == []
+  }
+
+  claim 0 <= departed, end <= table.departures.size, are_distinct(table.departures.numbers)
+  claim every link in reaching { table.is_in(link, tree) }
+  claim every at in departed..end {
+    link = table.departures.numbers[at]
+    not reaching.has(link) and (link < arrived) == table.is_in(link, tree)
+  }
+
+  claim every link in 0..table.plan.links.size {
+    if table.is_in(link, tree) { reaching.has(link) or table.departs_in(link, departed, end) }
+  }
+
+  links_are_in_turn(table, tree)
+  unfold table.has_departures()
+  if next is some(checkpoint) {
+    checkpoint_is_right(table.checkpoints, table.checkpoints.list.find(checkpoint) else 0)
+    ends = ends_of(table.departures.numbers, table.arrivals.rights.numbers)
+    prove is_count(ends, end, checkpoint.position - 1)
+    prove every at, link in table.departures.numbers {
+      (at < end) == (table.plan.links[link].right < checkpoint.position)
+    } by {
+      prove ends[at] == table.plan.links[link].right
+    }
+  }
+}
+
+internal proof fn pairs_are_given(table: LinkTable, tree: Int, fact: Fact) {
+  claim if table.covers(tree, fact.position) {
+    gives(table.plan.links, fact) == table.has_pair(tree, fact.child, fact.parent)
+  }
+
+  claim table.size() == table.plan.links.size
+
+  boundaries_rise(table)
+  if table.covers(tree, fact.position) { tree_lasts(table, tree, fact.position) }
+}
+
+// Following a node's slot to its parent's gives just what the links say.
+internal proof fn parent_is_given(table: LinkTable, tree: Int, fact: Fact) {
+  spec parent = table.parent_at(tree, table.slot_at(tree, fact.child))
+
+  claim if table.covers(tree, fact.position) {
+    gives(table.plan.links, fact)
+      == (parent != nobody and table.node_at(tree, parent) == fact.parent)
+  }
+
+  pairs_are_given(table, tree, fact)
+  tree_is_right(table, tree)
+  link_above_is_found(table, tree, table.slot_at(tree, fact.child))
+}
