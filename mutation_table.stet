@@ -1,6 +1,8 @@
 // The mutations, and their order along the chromosome: by position, then node, then number. A
 // mutation's rank is its place in that order.
 
+part proofs/mutation_table
+
 import parallel
 import ./link_table { LinkTable, Node }
 import ./packed { Packed }
@@ -28,7 +30,13 @@ internal type MutationTable {
 
   // What the first two columns stand for.
   internal readonly places: ProofOnly<List<Place>>,
+
+  // The mutations' numbers, by rank.
+  internal readonly order: ProofOnly<List<Int>>,
 }
+  claim is_ranking(@order, @places),
+    are_offsets(@to_rank.numbers, @to_number.numbers, @bias, @order)
+  claim flags_all_shared(@shared_flags.numbers, @places, Int.max_value() + 1)
   claim are_columns_of(@positions, @nodes, @places)
 
 internal spec fn are_columns_of(positions: Packed, nodes: Packed, places: [Place]) -> Bool {
@@ -48,49 +56,185 @@ internal simd fn MutationTable.of(
   claim result.places == places
 
   count = positions.size
-  var by_position = List<Entry>()
-  if positions.any_falls() {
-    by_position = parallel.filled_by(count, number => Entry { key: positions.at(number), number })
-    parallel.sort_by_int(edit by_position, entry => entry.key)
-  }
+  by_position = sorted_by_position(positions)
+  spec rough = rough_order(by_position, count)
 
   // Only a mutation whose rank isn't its number has to be noted, with that rank as its key.
   var shared_flags = Packed.zeros(1, count), displaced = List<Entry>(), site = List<Entry>()
   var start = 0
+  spec var order = List<Int>()
   while start < count {
+    invariant 0 <= start <= count, order.size == start, notes_displaced(displaced, order)
+    invariant is_ranked_until(order, places, position_at(rough, places, start)),
+      starts_site(rough, places, start)
+    invariant flags_all_shared(shared_flags.numbers, places, position_at(rough, places, start))
+
     first = by_position.get(start)?.number else start
-    position = positions.at(first)
-    var end = start + 1
-    while end < count and (by_position.get(end)?.key else positions.at(end)) == position {
-      end += 1
-    }
-
+    end = end_of_site(by_position, positions, start)
+    spec (flags, noted) = (shared_flags.numbers, displaced)
+    spec var numbers: List<Int> = [first]
     if end - start > 1 {
-      site.clear()
-      for rank in start..end {
-        number = by_position.get(rank)?.number else rank
-        site.push(Entry { key: nodes.at(number), number })
-        shared_flags.set(number, 1)
-      }
-
-      site.sort_by_int(entry => entry.key)
-      for at, entry in site { displaced.push(Entry { ..entry, key: start + at }) }
+      sort_site(by_position, nodes, start, end, edit site)
+      spec numbers = site.map(entry => Int(entry.number))
+      note_site(site, start, edit displaced, edit shared_flags)
     } else if first != start {
       displaced.push(Entry { key: start, number: first })
     }
 
+    prove is_site(numbers, rough[start..end], places)
+    proof site_is_ranked(order, numbers, rough, places, start, end)
+    proof site_is_flagged(flags, shared_flags.numbers, numbers, rough, places, start, end)
+    proof site_is_noted(noted, displaced, order, numbers)
+    spec order = order + numbers
     start = end
   }
+
+  prove is_ranking(order, places)
+  (to_rank, to_number, bias) = offsets(displaced, count, proof_only(order))
+  MutationTable {
+    positions,
+    nodes,
+    shared_flags,
+    to_rank,
+    to_number,
+    bias,
+    places,
+    order: proof_only(order),
+  }
+}
+
+// Returns each mutation with its position as the key, or nothing if they're already in order.
+inline fn sorted_by_position(positions: Packed) -> List<Entry> {
+  claim is_rough_order(result, positions.numbers)
+
+  if not positions.any_falls() { return [] }
+  var entries =
+    parallel.filled_by(positions.size, number => Entry { key: positions.at(number), number })
+  spec unsorted = entries
+  parallel.sort_by_int(edit entries, entry => entry.key)
+  proof sorting_gives_rough_order(unsorted, entries, positions.numbers)
+  entries
+}
+
+// Returns the rank after the last that has the same position as `start`.
+inline fn end_of_site(by_position: [Entry], positions: Packed, start: Size) -> Size {
+  spec rough = rough_order(by_position, positions.size)
+
+  proved require is_rough_order(by_position, positions.numbers), start < positions.size
+  claim start < result <= positions.size
+  claim every rank in start..result {
+    positions.numbers[rough[rank]] == positions.numbers[rough[start]]
+  }
+
+  claim result == positions.size
+    or positions.numbers[rough[result]] != positions.numbers[rough[start]]
+
+  position = positions.at(by_position.get(start)?.number else start)
+  var end = start + 1
+  while end < positions.size and (by_position.get(end)?.key else positions.at(end)) == position {
+    invariant start < end <= positions.size,
+      every rank in start..end { positions.numbers[rough[rank]] == position }
+
+    end += 1
+  }
+
+  end
+}
+
+// Lists the mutations of the ranks `start..end` by their nodes, and then their numbers.
+inline fn sort_site(
+  by_position: [Entry],
+  nodes: Packed,
+  start: Size,
+  end: Size,
+  edit site: List<Entry>,
+) {
+  spec rough = rough_order(by_position, nodes.size)
+
+  proved require start <= end <= nodes.size
+  claim is_permutation(site.map(entry => Int(entry.number)), rough[start..end])
+  claim every entry in site { nodes.numbers.get(entry.number) == entry.key }
+  claim every j in 0..site.size {
+    every i in 0..j {
+      site[i].key < site[j].key or site[i].key == site[j].key and site[i].number <= site[j].number
+    }
+  }
+
+  site.clear()
+  for rank in start..end {
+    invariant site.map(entry => Int(entry.number)) == rough[start..rank]
+    invariant every entry in site { nodes.numbers.get(entry.number) == entry.key }
+
+    number = by_position.get(rank)?.number else rank
+    site.push(Entry { key: nodes.at(number), number })
+  }
+
+  site.sort_by(entry => (entry.key, entry.number))
+}
+
+inline fn note_site(
+  site: [Entry],
+  start: Size,
+  edit displaced: List<Entry>,
+  edit shared_flags: Packed,
+) {
+  claim displaced.size == old displaced.size + site.size, (old displaced).is_prefix_of(displaced)
+  claim every i in old displaced.size..displaced.size {
+    displaced[i].key == start + i - old displaced.size
+      and displaced[i].number == site[i - old displaced.size].number
+  }
+
+  claim shared_flags.size == old shared_flags.size
+  claim every number, flag in shared_flags.numbers {
+    flag == 1 or flag == (old shared_flags).numbers[number]
+  }
+
+  claim every entry in site { shared_flags.numbers.get(entry.number) == 1 }
+
+  for at, entry in site {
+    invariant displaced.size == old displaced.size + at, (old displaced).is_prefix_of(displaced)
+    invariant every i in old displaced.size..displaced.size {
+      displaced[i].key == start + i - old displaced.size
+        and displaced[i].number == site[i - old displaced.size].number
+    }
+
+    invariant shared_flags.size == old shared_flags.size
+    invariant every number, flag in shared_flags.numbers {
+      flag == 1 or flag == (old shared_flags).numbers[number]
+    }
+
+    invariant every done in site[..at] { shared_flags.numbers.get(done.number) == 1 }
+
+    shared_flags.set(entry.number, 1)
+    displaced.push(Entry { ..entry, key: start + at })
+  }
+}
+
+// Returns `to_rank`, `to_number` and `bias`.
+inline fn offsets(
+  displaced: [Entry],
+  count: Size,
+  order: ProofOnly<List<Int>>,
+) -> (Packed, Packed, Int) {
+  proved require order.size == count, notes_displaced(displaced, order), is_shuffle(order)
+  claim are_offsets(result.0.numbers, result.1.numbers, result.2, order)
 
   var bias = 0
   for entry in displaced { bias = max(bias, (entry.key - entry.number).abs()) }
   var to_rank = Packed.filled_by(count, 2 * bias, _ => bias), to_number = to_rank
-  for entry in displaced {
+  for at, entry in displaced {
+    invariant to_rank.size == count, to_number.size == count
+    invariant every rank, number in order {
+      (to_rank.numbers[number] == bias + rank - number
+          and to_number.numbers[rank] == bias + number - rank)
+        or (rank != number and not displaced[..at].any(done => done.key == rank))
+    }
+
     to_rank.set(entry.number, bias + entry.key - entry.number)
     to_number.set(entry.key, bias + entry.number - entry.key)
   }
 
-  MutationTable { positions, nodes, shared_flags, to_rank, to_number, bias, places }
+  (to_rank, to_number, bias)
 }
 
 internal inline fn MutationTable.size(self) -> Size { @positions.size }
@@ -112,24 +256,39 @@ internal fn MutationTable.place(self, mutation: Mutation) -> Place {
 }
 
 internal inline fn MutationTable.rank(self, mutation: Mutation) -> Size {
+  claim @order.get(result) == Int(mutation)
+
+  proof ranks_are_sorted(self)
   Int(mutation) + @to_rank.at(Int(mutation)) - @bias
 }
 
 internal inline fn MutationTable.ranked(self, rank: Size) -> Mutation {
+  claim @order.get(rank) == Int(result), 0 <= Int(result) < @places.size
+
+  proof ranks_are_sorted(self)
   Mutation(rank + @to_number.at(rank) - @bias)
 }
 
 // Whether no other mutation has this one's position.
 internal inline fn MutationTable.is_alone(self, mutation: Mutation) -> Bool {
+  claim if result {
+    every other, place in @places {
+      other == Int(mutation) or place.position != @places[Int(mutation)].position
+    }
+  }
+
   @shared_flags.at(Int(mutation)) == 0
 }
 
 internal fn MutationTable.site(self, mutation: Mutation) -> Site {
+  claim 0 <= Int(mutation) < @places.size and @is_site_at(result, @places[Int(mutation)].position)
+
+  proof ranks_are_sorted(self)
   (rank, position) = (@rank(mutation), @position(mutation))
   var reach = 1
-  while [rank - reach, rank + reach].any(
-    other => 0 <= other < @size() and @position(@ranked(other)) == position
-  ) {
+  while @has_position(rank - reach, position) or @has_position(rank + reach, position) {
+    invariant reach > 0
+
     reach *= 2
   }
 
@@ -138,11 +297,26 @@ internal fn MutationTable.site(self, mutation: Mutation) -> Site {
   Site { start, size: end - start }
 }
 
+inline fn MutationTable.has_position(self, rank: Int, position: Int) -> Bool {
+  0 <= rank < @size() and @position(@ranked(rank)) == position
+}
+
 // Returns the first rank in `start..end` whose mutation passes, or else `end`. All later ones have
 // to pass too.
 fn MutationTable.first_rank(self, start: Size, end: Size, passes: fn(Mutation) -> Bool) -> Size {
+  claim if start <= end { start <= result <= end }
+  claim if start < result {
+    result <= @order.size and not passes(Mutation(@order[result - 1]))
+  }
+
+  claim if result < end { result < @order.size and passes(Mutation(@order[result])) }
+
   var low = start, high = end
   while low < high {
+    invariant start <= low, high <= end, low <= high or low == start and high == end
+    invariant if start < low { low <= @order.size and not passes(Mutation(@order[low - 1])) }
+    invariant if high < end { 0 <= high < @order.size and passes(Mutation(@order[high])) }
+
     middle = low + (high - low) / 2
     if passes(@ranked(middle)) { high = middle } else { low = middle + 1 }
   }
@@ -152,6 +326,15 @@ fn MutationTable.first_rank(self, start: Size, end: Size, passes: fn(Mutation) -
 
 // Whether the last mutation on a node's branch, at this one's site, is some other mutation.
 internal fn MutationTable.is_replaced_at(self, site: Site, mutation: Mutation, node: Node) -> Bool {
+  claim if @places.get(Int(mutation)) is some(own) and @is_site_at(site, own.position) {
+    result == any other, place in @places {
+      place.position == own.position
+        and place.node == node
+        and (own.node != node or other > Int(mutation))
+    }
+  }
+
+  proof ranks_are_sorted(self)
   end = @first_rank(site.start, site.start + site.size, other => @node(other) > node)
   if end == site.start { return false }
   last = @ranked(end - 1)
