@@ -16,7 +16,8 @@ import ./link_table { LinkTable, boundaries_rise }
 import ./mutation_table { MutationTable }
 import ./packed { Packed }
 import ./placer { is_first_conflict }
-import ./rules { are_rising, is_sound, is_tidy, say_the_same }
+import ./proofs/descent { nobody_has_no_parent }
+import ./rules { are_rising, inherits, is_sound, is_tidy, say_the_same }
 import ./tree { Tree }
 
 pub type Builder = builder.Builder
@@ -61,11 +62,23 @@ pub type Ancestry {
     0 <= place.position < @length and Int(place.node) < @ages.size()
   }
   claim are_rising(@animals), every animal in @animals { Int(animal) < @ages.size() }
+  claim flags_animals(@animal_flags.numbers, @animals)
   claim @table.length == @length, @table.plan.slots.size == @ages.size()
   claim every link in @given { is_sound(link, @ages.list(), @length) }
 
 // Every mutation that its Builder accepted, by number.
 pub spec fn Ancestry.places(self) -> [Place] { @mutations.places }
+
+spec fn flags_animals(flags: [Int], animals: [Node]) -> Bool {
+  every node, flag in flags { (flag == 1) == animals.any(animal => Int(animal) == node) }
+}
+
+// Whether this list has just the animals that carry a mutation, in rising order.
+pub spec fn Ancestry.are_carriers(self, nodes: [Node], mutation: Mutation) -> Bool {
+  are_rising(nodes) and every node: Node {
+    nodes.has(node) == (@animals.has(node) and inherits(@given, @places(), node, Int(mutation)))
+  }
+}
 
 internal fn Ancestry.of(
   length: Int,
@@ -93,7 +106,12 @@ internal fn Ancestry.of(
   }
 
   var animal_flags = Packed.zeros(1, ages.size())
-  for animal in animals { animal_flags.set(Int(animal), 1) }
+  for at, animal in animals {
+    invariant animal_flags.size == ages.size(), flags_animals(animal_flags.numbers, animals[..at])
+
+    animal_flags.set(Int(animal), 1)
+  }
+
   has_few_animals = animals.size <= most_small_animals
   table = LinkTable.of(links, length, ages.size(), if has_few_animals { animals[..] } else { [] })
   Ancestry {
@@ -127,6 +145,7 @@ pub fn Ancestry.age(self, node: Node) -> Int {
 
 pub fn Ancestry.is_animal(self, node: Node) -> Bool {
   require Int(node) < @node_count()
+  claim result == @animals.has(node)
 
   @animal_flags.at(Int(node)) == 1
 }
@@ -140,7 +159,10 @@ pub fn Ancestry.place(self, mutation: Mutation) -> Place {
 
 // Returns the animals that carry a mutation. To ask about many, `Cursor.carriers` is much faster.
 pub fn Ancestry.carriers(self, mutation: Mutation) -> List<Node> {
+  claim @are_carriers(result, mutation)
+
   tree = Tree(@table, @table.tree_at(@place(mutation).position))
+  proof nobody_has_no_parent(self, tree)
   carriers.by_descent(self, tree, Forest.of(tree.parents), mutation)
 }
 

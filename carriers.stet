@@ -1,12 +1,19 @@
 // Finds the animals at or below a mutation's node that didn't inherit a later mutation at the same
 // position. Each way of doing so needs the tree at that position.
 
+part proofs/carriers
+
 import sorted/numbers
 import ./ancestry { Ancestry }
 import ./clades { Clades }
-import ./forest { Forest }
+import ./forest { Forest, Walk, walk_reaches_all, walk_starts, walk_stays_open }
 import ./link_table { Node }
-import ./mutation_table { Mutation }
+import ./mutation_table { Mutation, MutationTable, Site, ranks_are_sorted }
+import ./proofs/descent {
+  ages_in, descent_is_by_slots, is_view, nobody_has_no_parent, slot_is_its_node, slots_are_aged,
+}
+import ./proofs/lineage { higher_is_older, is_under, under_goes_by_parent }
+import ./rules { are_rising, descends, inherits, is_later }
 import ./tenancy { Slot, nobody }
 import ./tree { Tree }
 
@@ -20,17 +27,38 @@ internal fn by_descent(
   forest: Forest,
   mutation: Mutation,
 ) -> List<Node> {
+  proved require is_at_mutation(ancestry, tree, mutation), forest.parents == tree.parents
+  claim ancestry.are_carriers(result, mutation)
+
   mutations = ancestry.mutations
   (origin, site) = (mutations.place(mutation).node, mutations.site(mutation))
   top = tree.slot_of(origin)
-  var carriers = List<u32>()
-  forest.descend(top, slot => {
-    node = if slot == top { origin } else { tree.node_in(slot) }
-    if site.size > 1 and mutations.is_replaced_at(site, mutation, node) { return false }
-    if ancestry.is_animal(node) { carriers.push(u32(node)) }
-    true
-  })
+  var carriers = List<u32>(), slot = top
+  var walk: ProofOnly<Walk> = proof_only(first_walk(ancestry, tree, mutation))
+  spec start = walk
+  spec var passed = List<Slot>()
+  proof slots_are_aged(ancestry, tree)
+  proof walk_starts(forest, walk, top)
+  loop {
+    invariant walk.ages == start.ages,
+      walk.blocked == start.blocked,
+      walk.visited == passed + [slot]
+    invariant forest.is_walk(walk, top, slot), not passed.has(slot)
+    invariant are_found(ancestry, tree, mutation, carriers, passed)
 
+    proof walk_stays_open(forest, walk, top, slot)
+    proof carrier_is_found(ancestry, tree, mutation, carriers, passed, slot)
+    node = if slot == top { origin } else { tree.node_in(slot) }
+    is_replaced = site.size > 1 and mutations.is_replaced_at(site, mutation, node)
+    proof lone_mutation_stays(mutations, site, mutation)
+    prove is_replaced == is_blocked(ancestry, mutation, node)
+    if not is_replaced and ancestry.is_animal(node) { carriers.push(u32(node)) }
+    spec passed = passed + [slot]
+    slot = forest.after(top, slot, not is_replaced, walk) else break
+    walk = proof_only(walk.and_then(slot))
+  }
+
+  proof walk_finds_carriers(ancestry, tree, forest, mutation, walk, carriers)
   numbers.sort_u32s(edit carriers)
   carriers.map(number => Node(number))
 }
@@ -42,6 +70,8 @@ internal inline fn by_clades(
   edit clades: Clades,
   mutation: Mutation,
 ) -> List<Node> {
+  proved require is_at_mutation(ancestry, tree, mutation)
+
   mutations = ancestry.mutations
   node = mutations.node(mutation)
   ancestry.table.tenancy.prefetch_slot(node)
@@ -59,9 +89,12 @@ fn with_rivals(
   mutation: Mutation,
   top: Slot,
 ) -> List<Node> {
+  proved require is_at_mutation(ancestry, tree, mutation)
+
   mutations = ancestry.mutations
   site = mutations.site(mutation)
   if site.size > most_rivals {
+    proof nobody_has_no_parent(ancestry, tree)
     return by_descent(ancestry, tree, Forest.of(tree.parents), mutation)
   }
 

@@ -6,8 +6,9 @@ import ./clades { Clades }
 import ./forest { Forest }
 import ./link_table { Node, boundaries_rise, pairs_are_given, parent_is_given }
 import ./mutation_table { Mutation }
+import ./proofs/descent { children_are_given, nobody_has_no_parent }
 import ./read_ahead { ReadAhead }
-import ./rules { Fact, gives }
+import ./rules { Fact, are_rising, gives }
 import ./tenancy { nobody }
 import ./tree { Tree }
 
@@ -33,6 +34,7 @@ pub type Cursor {
   pub readonly index: Size,
 }
   claim identical(@tree.table, @ancestry.table), @tree.index == @index
+  claim if @forest is some(forest) { forest.parents == @tree.parents }
   claim every method { identical(@ancestry, old @ancestry) }
 
 // The Ancestry that it looks at.
@@ -45,6 +47,7 @@ internal fn Cursor.at_tree(ancestry: Ancestry, index: Size) -> Cursor {
   claim identical(result.source(), ancestry), result.index == index
 
   tree = Tree(ancestry.table, index)
+  proof nobody_has_no_parent(ancestry, tree)
   forest = if ancestry.has_small_trees { none } else { Forest.of(tree.parents) }
   Cursor { ancestry, tree, forest, index }
 }
@@ -134,14 +137,18 @@ pub fn Cursor.parent(self, node: Node) -> Node? {
 pub fn Cursor.children(self, node: Node) -> List<Node> {
   require Int(node) < @ancestry.node_count()
 
-  top = @tree.slot_of(node)
-  forest = @forest else return @tree.search_children(top).sorted()
-  var children = List<Node>()
-  forest.descend(top, below => {
-    if below != top { children.push(@tree.node_in(below)) }
-    below == top
-  })
+  claim every fact: Fact {
+    if fact.parent == node and @is_at(fact.position) {
+      gives(@ancestry.given, fact) == result.has(fact.child)
+    }
+  }
 
+  claim are_rising(result)
+
+  top = @tree.slot_of(node)
+  slots = if @forest is some(forest) { forest.children(top) } else { @tree.search_children(top) }
+  children = slots.map(slot => @tree.node_in(slot))
+  proof children_are_given(@ancestry, @tree, node, slots, children)
   children.sorted()
 }
 

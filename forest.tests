@@ -1,9 +1,9 @@
 fn Forest.reached(self, top: Slot, stop: Slot) -> List<Slot> {
-  var slots = List<Slot>()
-  @descend(top, slot => {
-    slots.push(slot)
-    slot != stop
-  })
+  var slots: List<Slot> = [top], at = top
+  while @after(top, at, at != stop, proof_only(Walk { ages: [], blocked: [] })) is some(next) {
+    slots.push(next)
+    at = next
+  }
 
   slots.sorted()
 }
@@ -24,13 +24,14 @@ test "it agrees with a plain list of parents" (steps: List<(u8, u8)>) {
 
     expect slots.map(slot => forest.parent(slot)) == parents[1..]
     for top in slots {
-      expect forest.reached(top, nobody) == slots.filter(slot => is_under(parents, slot, top))
+      expect forest.reached(top, nobody) == slots.filter(slot => is_below(parents, slot, top))
+      expect forest.children(top).sorted() == slots.filter(slot => parents[slot] == top)
     }
   }
 }
 
-fn is_under(parents: [Slot], slot: Slot, top: Slot) -> Bool {
-  slot == top or (slot != nobody and is_under(parents, parents[slot], top))
+fn is_below(parents: [Slot], slot: Slot, top: Slot) -> Bool {
+  slot == top or (slot != nobody and is_below(parents, parents[slot], top))
 }
 
 test "a descent leaves out what's below a node that it doesn't enter" {

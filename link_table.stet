@@ -51,6 +51,7 @@ internal fn LinkTable.of(
   node_count: Size,
   pinned: [Node],
 ) -> LinkTable fails Refusal {
+  proved require pinned.size <= u32.max_value()
   proved require length > 0,
     links.frontier() == 0,
     every link in links.links() { 0 <= link.left < link.right <= length }

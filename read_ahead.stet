@@ -65,6 +65,8 @@ simd fn read_part(ancestry: Ancestry, first: Size, edit lists: [List<Node>?]) {
   var tree = Tree(table, table.tree_at(mutations.position(mutations.ranked(first))))
   var clades = Clades(tree)
   for at, edit list in lists {
+    invariant identical(tree.table, table)
+
     mutation = mutations.ranked(first + at)
     tree.move_to(table.tree_near(tree.index, mutations.position(mutation)))
     list = carriers.by_clades(ancestry, tree, edit clades, mutation)

@@ -2,6 +2,7 @@
 // calls the code that it describes.
 
 import ./link_table { Link, Node }
+import ./mutation_table { Place }
 
 // A child has this parent at this position. The trees are just a set of these.
 pub spec data Fact { child: Node, parent: Node, position: Int }
@@ -108,5 +109,83 @@ pub proof fn ends_are_given(joined: [Link], given: [Link], length: Int) {
 pub spec fn are_rising(nodes: [Node]) -> Bool {
   every j in 0..nodes.size {
     every i in 0..j { nodes[i] < nodes[j] }
+  }
+}
+
+// Descent.
+
+pub spec data Generations { count: Int }
+
+pub spec fn parent_in(links: [Link], position: Int, child: Node) -> Node? {
+  opaque
+  links.first_where(link => link.child == child and link.left <= position < link.right)?.parent
+}
+
+// Whether going up just this many generations from a node leads to `top`.
+pub spec fn leads_up(links: [Link], position: Int, node: Node, top: Node, count: Int) -> Bool {
+  decreases max(count, 0)
+
+  if count <= 0 { return node == top }
+  parent_in(links, position, node) is some(parent)
+    and leads_up(links, position, parent, top, count - 1)
+}
+
+// A node counts as descending from itself.
+pub spec fn descends(links: [Link], position: Int, node: Node, top: Node) -> Bool {
+  opaque
+  any steps: Generations { leads_up(links, position, node, top, steps.count) }
+}
+
+// The mutation `other` is later than `number` at its position: it's on a lower branch, or it's on
+// the same one and was added after it.
+pub spec fn is_later(links: [Link], places: [Place], other: Int, number: Int) -> Bool {
+  (some(rival), some(own)) = (places.get(other), places.get(number)) else return false
+  rival.position == own.position
+    and if rival.node == own.node {
+      other > number
+    } else {
+      descends(links, own.position, rival.node, own.node)
+    }
+}
+
+// The spec's rule: it descends from that branch, and no later mutation there replaced it.
+pub spec fn inherits(links: [Link], places: [Place], node: Node, number: Int) -> Bool {
+  own = places.get(number) else return false
+  descends(links, own.position, node, own.node) and every other, rival in places {
+    not (is_later(links, places, other, number) and descends(links, own.position, node, rival.node))
+  }
+}
+
+pub proof fn descent_goes_by_parent(links: [Link], position: Int, node: Node, top: Node) {
+  claim descends(links, position, node, top)
+    == (node == top
+      or parent_in(links, position, node) is some(parent)
+        and descends(links, position, parent, top))
+
+  unfold descends(links, position, node, top)
+  prove leads_up(links, position, node, top, Generations { count: 0 }.count) == (node == top)
+  if parent_in(links, position, node) is some(parent) {
+    unfold descends(links, position, parent, top)
+    prove every steps: Generations {
+      if leads_up(links, position, parent, top, steps.count) {
+        descends(links, position, node, top)
+      }
+    } by {
+      prove leads_up(
+        links,
+        position,
+        node,
+        top,
+        Generations { count: max(steps.count, 0) + 1 }.count,
+      )
+    }
+
+    prove every steps: Generations {
+      if steps.count > 0 and leads_up(links, position, node, top, steps.count) {
+        descends(links, position, parent, top)
+      }
+    } by {
+      prove leads_up(links, position, parent, top, Generations { count: steps.count - 1 }.count)
+    }
   }
 }

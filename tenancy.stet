@@ -34,7 +34,7 @@ internal type Tenancy {
   // The tenants before any change.
   internal readonly first_tenants: ProofOnly<List<u32>>,
 }
-  claim @snapshots.size > 0
+  claim @snapshots.size > 0, @slot_count > 0
   claim every at, snapshot in @snapshots {
     snapshot.size == @slot_count
       and are_tenants(snapshot, @first_tenants, @changes.pairs, at * @snapshot_gap)
@@ -166,7 +166,7 @@ internal type SlotPlanner {
     @tenants.size == @reaches.size,
     1 <= @pinned.size <= @tenants.size
   claim every node, state in @states {
-    -@tenants.size < state and (state < 0 or state == @ends[node])
+    -@tenants.size < state and -state <= u32.max_value() and (state < 0 or state == @ends[node])
   }
   claim every change in @taken + @changes { @pinned.size <= change.0 < @tenants.size }
   claim are_tenants(@tenants, @pinned, @taken + @changes, @taken.size + @changes.size)
@@ -194,7 +194,7 @@ internal spec fn SlotPlanner.history(self) -> [(Slot, u32)] { @taken + @changes 
 // `reaches` has a position for each node, at or after the right end of its last link. The
 // pinned nodes get the first slots, in order.
 internal fn SlotPlanner.new(take reaches: List<Int>, pinned: [Node]) -> SlotPlanner {
-  proved require every reach in reaches { 0 <= reach }
+  proved require pinned.size <= u32.max_value(), every reach in reaches { 0 <= reach }
   claim result.ends == reaches, result.now == 0, result.history() == []
   claim result.first_tenants() == [u32(0)] + pinned.map(node => u32(node))
   claim every node in pinned {
@@ -308,7 +308,7 @@ internal simd fn SlotPlanner.finish(take self, take changes: PackedPairs) -> Ten
   proved require changes.pairs == @history()
   claim result.node_slots() == @node_slots(), result.history() == @history()
   claim result.first_tenants == @first_tenants(), result.pinned_count == @first_tenants().size - 1
-  claim every slot in result.node_slots() { slot < result.slot_count }
+  claim every slot in result.node_slots() { slot < result.slot_count and slot <= u32.max_value() }
 
   (slot_count, pinned_count) = (@tenants.size, @pinned.size - 1)
   spec first_tenants = @pinned

@@ -6,7 +6,7 @@ import ./link_table {
   LinkTable, Node, links_are_in_turn, neighbors_differ, parent_is_given, pairs_are_given,
   tree_is_right,
 }
-import ./rules { Fact, gives }
+import ./proofs/lineage { is_under, under_goes_by_parent }
 import ./tenancy { Slot, nobody }
 
 // Lines of descent up to this long are compared without looking at ages.
@@ -99,8 +99,8 @@ fn Tree.jump(edit self, target: Size) {
 
 // Moves together with a forest that has the same links, and changes only those that differ.
 internal fn Tree.move_with(edit self, edit forest: Forest, target: Size) {
-  proved require target < @table.tree_count()
-  claim @index == target
+  proved require target < @table.tree_count(), forest.parents == @parents
+  claim @index == target, forest.parents == @parents
 
   table = @table
   proof tree_is_right(table, @index)
@@ -108,6 +108,7 @@ internal fn Tree.move_with(edit self, edit forest: Forest, target: Size) {
   table.list_only_in(@index, target, edit @changing)
   for at, link in @changing {
     invariant @parents.size == old @parents.size, table.is_unlinking(@parents, @index, target)
+    invariant forest.parents == @parents
     invariant every done in @changing[..at] { @parents.get(table.child_slot(done)) == nobody }
 
     (child, _) = table.slots(link)
@@ -119,6 +120,7 @@ internal fn Tree.move_with(edit self, edit forest: Forest, target: Size) {
   table.list_only_in(target, @index, edit @changing)
   for at, link in @changing {
     invariant @parents.size == old @parents.size, table.is_linking(@parents, @index, target)
+    invariant forest.parents == @parents
     invariant every done in @changing[..at] {
       @parents.get(table.child_slot(done)) == table.parent_slot(done)
     }
@@ -133,8 +135,19 @@ internal fn Tree.move_with(edit self, edit forest: Forest, target: Size) {
 }
 
 internal fn Tree.is_below(self, slot: Slot, top: Slot) -> Bool {
+  claim if slot != top { result == is_under(@parents, slot, top) }
+
+  proof under_goes_by_parent(@parents, slot, top)
   var at = @parents[slot]
-  while at != top and at != nobody { at = @parents[at] }
+  while at != top and at != nobody {
+    invariant slot == top
+      or is_under(@parents, slot, top) == (at != nobody and is_under(@parents, at, top))
+
+    proof under_goes_by_parent(@parents, at, top)
+    at = @parents[at]
+  }
+
+  proof under_goes_by_parent(@parents, at, top)
   at != nobody
 }
 
@@ -187,11 +200,28 @@ fn meeting_of_short_lines(parents: [Slot], a: Slot, b: Slot) -> Slot? {
 }
 
 // Finds a slot's children by reading every slot's parent, which suits a small tree.
-internal simd fn Tree.search_children(self, parent: Slot) -> List<Node> {
-  var children = List<Node>()
+internal simd fn Tree.search_children(self, parent: Slot) -> List<Slot> {
+  claim every child in result { parent != nobody and @parents.get(child) == parent }
+  claim every child, each in @parents {
+    if each == parent and parent != nobody { result.has(Slot(child)) }
+  }
+
+  claim every j in 0..result.size {
+    every i in 0..j { result[i] != result[j] }
+  }
+
+  var children = List<Slot>()
   if parent == nobody { return children }
   for slot, each in @parents {
-    if each == parent { children.push(Node(@tenants[slot])) }
+    invariant every j, child in children {
+      child < slot and @parents[child] == parent and every i in 0..j { children[i] < child }
+    }
+
+    invariant every done in 0..slot {
+      if @parents[done] == parent { done <= u32.max_value() and children.has(Slot(done)) }
+    }
+
+    if each == parent { children.push(Slot(slot)) }
   }
 
   children

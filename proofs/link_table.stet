@@ -35,7 +35,7 @@ spec fn houses(tenancy: Tenancy, plan: Plan) -> Bool {
   tenancy.node_slots() == plan.slots
     and tenancy.history() == plan.changes
     and tenancy.first_tenants == plan.first_tenants
-    and every slot in plan.slots { 0 <= slot < tenancy.slot_count }
+    and every slot in plan.slots { 0 <= slot < tenancy.slot_count and slot <= u32.max_value() }
 }
 
 spec fn LinkTable.has_arrivals(self) -> Bool {

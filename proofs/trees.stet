@@ -41,6 +41,8 @@ internal spec fn LinkTable.node_at(self, tree: Int, slot: Int) -> Node {
 }
 
 internal spec fn LinkTable.slot_at(self, tree: Int, node: Node) -> Int {
+  claim 0 <= result < @tenancy.slot_count, result <= u32.max_value()
+
   if @node_at(tree, @plan.slot(node)) == node { @plan.slot(node) } else { 0 }
 }
 
@@ -92,6 +94,7 @@ spec fn LinkTable.departs_in(self, link: Int, start: Int, end: Int) -> Bool {
 }
 
 internal proof fn boundaries_rise(table: LinkTable) {
+  claim every link in table.plan.links { link.left < link.right }
   claim is_rising(table.boundaries()), table.boundaries().size >= 2
   claim table.boundaries().first() == 0, table.boundaries().last() == table.length
   claim table.arrivals.starts.size == table.boundaries().size

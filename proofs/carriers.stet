@@ -1,0 +1,246 @@
+part of carriers
+
+internal spec fn is_at_mutation(ancestry: Ancestry, tree: Tree, mutation: Mutation) -> Bool {
+  is_view(ancestry, tree)
+    and ancestry.places().get(Int(mutation)) is some(place)
+    and tree.table.covers(tree.index, place.position)
+}
+
+spec fn origin_of(ancestry: Ancestry, mutation: Mutation) -> Node {
+  ancestry.places().get(Int(mutation))?.node else Node(0)
+}
+
+spec fn top_of(ancestry: Ancestry, tree: Tree, mutation: Mutation) -> Int {
+  tree.table.slot_at(tree.index, origin_of(ancestry, mutation))
+}
+
+// The node that a slot at or below the mutation's stands for.
+spec fn node_of(ancestry: Ancestry, tree: Tree, mutation: Mutation, slot: Int) -> Node {
+  if slot == top_of(ancestry, tree, mutation) {
+    origin_of(ancestry, mutation)
+  } else {
+    tree.table.node_at(tree.index, slot)
+  }
+}
+
+// A node's branch has a mutation that would replace this one.
+spec fn is_blocked(ancestry: Ancestry, mutation: Mutation, node: Node) -> Bool {
+  own = ancestry.places().get(Int(mutation)) else return false
+  any other, place in ancestry.places() {
+    place.position == own.position
+      and place.node == node
+      and (own.node != node or other > Int(mutation))
+  }
+}
+
+spec fn first_walk(ancestry: Ancestry, tree: Tree, mutation: Mutation) -> Walk {
+  opaque
+
+  claim result.ages == ages_in(ancestry, tree.index), result.blocked.size == tree.parents.size
+  claim result.visited.size == 1, result.visited[0] == top_of(ancestry, tree, mutation)
+  claim every slot, blocked in result.blocked {
+    blocked == is_blocked(ancestry, mutation, node_of(ancestry, tree, mutation, slot))
+  }
+
+  Walk {
+    ages: ages_in(ancestry, tree.index),
+    blocked: range_list(0, tree.parents.size)
+      .map(slot => is_blocked(ancestry, mutation, node_of(ancestry, tree, mutation, slot))),
+    visited: [Slot(top_of(ancestry, tree, mutation))],
+  }
+}
+
+// It has the animals of these slots that aren't blocked, once each.
+spec fn are_found(
+  ancestry: Ancestry,
+  tree: Tree,
+  mutation: Mutation,
+  found: [u32],
+  slots: [Slot],
+) -> Bool {
+  opaque
+  (every number: u32 {
+    found.has(number)
+      == (ancestry.animals.has(Node(number))
+        and not is_blocked(ancestry, mutation, Node(number))
+        and any slot in slots { node_of(ancestry, tree, mutation, slot) == Node(number) })
+  })
+    and every j in 0..found.size {
+      every i in 0..j { found[i] != found[j] }
+    }
+}
+
+proof fn slot_has_own_node(ancestry: Ancestry, tree: Tree, mutation: Mutation, slot: Int) {
+  require is_under(tree.parents, slot, top_of(ancestry, tree, mutation))
+  claim tree.table.slot_at(tree.index, node_of(ancestry, tree, mutation, slot)) == slot
+
+  under_goes_by_parent(tree.parents, slot, top_of(ancestry, tree, mutation))
+  slot_is_its_node(tree, slot)
+}
+
+proof fn carrier_is_found(
+  ancestry: Ancestry,
+  tree: Tree,
+  mutation: Mutation,
+  found: [u32],
+  passed: [Slot],
+  slot: Slot,
+) {
+  spec node = node_of(ancestry, tree, mutation, slot)
+  spec more = if ancestry.animals.has(node) and not is_blocked(ancestry, mutation, node) {
+    found + [u32(node)]
+  } else {
+    found
+  }
+
+  require are_found(ancestry, tree, mutation, found, passed), not passed.has(slot)
+  require every each in passed + [slot] {
+    is_under(tree.parents, each, top_of(ancestry, tree, mutation))
+  }
+
+  claim are_found(ancestry, tree, mutation, more, passed + [slot])
+
+  prove every each in passed + [slot] {
+    tree.table.slot_at(tree.index, node_of(ancestry, tree, mutation, each)) == each
+  } by {
+    slot_has_own_node(ancestry, tree, mutation, each)
+  }
+
+  unfold are_found(ancestry, tree, mutation, found, passed)
+  prove (passed + [slot])[passed.size] == slot
+  prove every each in passed { node_of(ancestry, tree, mutation, each) != node }
+  unfold are_found(ancestry, tree, mutation, more, passed + [slot])
+}
+
+proof fn lone_mutation_stays(mutations: MutationTable, site: Site, mutation: Mutation) {
+  require mutations.places.get(Int(mutation)) is some(own)
+    and mutations.is_site_at(site, own.position)
+  claim site.size > 1 or every other, place in mutations.places {
+    other == Int(mutation) or place.position != mutations.places[Int(mutation)].position
+  }
+
+  ranks_are_sorted(mutations)
+  prove every other in 0..mutations.places.size { mutations.order.has(other) }
+}
+
+// Descent from the mutation's node, in terms of slots.
+proof fn descent_from_origin(ancestry: Ancestry, tree: Tree, mutation: Mutation, node: Node) {
+  spec (slot, top) = (tree.table.slot_at(tree.index, node), top_of(ancestry, tree, mutation))
+  spec place = ancestry.places()[Int(mutation)]
+
+  require is_at_mutation(ancestry, tree, mutation)
+
+  claim descends(ancestry.given, place.position, node, place.node)
+    == (is_under(tree.parents, slot, top) and node_of(ancestry, tree, mutation, slot) == node)
+
+  descent_is_by_slots(ancestry, tree, place.position, node, place.node)
+  under_goes_by_parent(tree.parents, slot, top)
+  nobody_has_no_parent(ancestry, tree)
+}
+
+// The same, between two nodes that both descend from it.
+proof fn descent_below_origin(
+  ancestry: Ancestry,
+  tree: Tree,
+  mutation: Mutation,
+  node: Node,
+  above: Node,
+) {
+  spec (slot, high) = (tree.table.slot_at(tree.index, node), tree.table.slot_at(tree.index, above))
+  spec position = ancestry.places()[Int(mutation)].position
+
+  require is_at_mutation(ancestry, tree, mutation)
+  require node_of(ancestry, tree, mutation, slot) == node,
+    node_of(ancestry, tree, mutation, high) == above
+
+  claim descends(ancestry.given, position, node, above) == is_under(tree.parents, slot, high)
+
+  descent_is_by_slots(ancestry, tree, position, node, above)
+  under_goes_by_parent(tree.parents, slot, high)
+  nobody_has_no_parent(ancestry, tree)
+}
+
+proof fn clear_way_inherits(
+  ancestry: Ancestry,
+  tree: Tree,
+  mutation: Mutation,
+  walk: Walk,
+  node: Node,
+) {
+  spec (slot, top) = (tree.table.slot_at(tree.index, node), top_of(ancestry, tree, mutation))
+
+  require is_at_mutation(ancestry, tree, mutation),
+    walk.blocked == first_walk(ancestry, tree, mutation).blocked
+
+  claim inherits(ancestry.given, ancestry.places(), node, Int(mutation))
+    == (node_of(ancestry, tree, mutation, slot) == node
+      and walk.is_clear(tree.parents, slot, Slot(top)))
+
+  (links, places, number) = (ancestry.given, ancestry.places(), Int(mutation))
+  own = places[number]
+  descent_from_origin(ancestry, tree, mutation, node)
+  if not descends(links, own.position, node, own.node) { return }
+  if inherits(links, places, node, number) {
+    prove every each in 0..tree.parents.size {
+      if is_under(tree.parents, slot, each) and is_under(tree.parents, each, top) {
+        walk.is_open(each)
+      }
+    } by {
+      above = node_of(ancestry, tree, mutation, each)
+      slot_has_own_node(ancestry, tree, mutation, each)
+      descent_from_origin(ancestry, tree, mutation, above)
+      descent_below_origin(ancestry, tree, mutation, node, above)
+      prove not is_blocked(ancestry, mutation, above)
+    }
+  } else if walk.is_clear(tree.parents, slot, Slot(top)) {
+    prove every other, rival in places {
+      not (is_later(links, places, other, number)
+        and descends(links, own.position, node, rival.node))
+    } by {
+      each = tree.table.slot_at(tree.index, rival.node)
+      descent_from_origin(ancestry, tree, mutation, rival.node)
+      under_goes_by_parent(tree.parents, top, top)
+      descent_below_origin(ancestry, tree, mutation, node, rival.node)
+      prove is_blocked(ancestry, mutation, rival.node), not walk.is_open(each)
+    }
+  }
+}
+
+proof fn walk_finds_carriers(
+  ancestry: Ancestry,
+  tree: Tree,
+  forest: Forest,
+  mutation: Mutation,
+  walk: Walk,
+  found: [u32],
+) {
+  spec top = top_of(ancestry, tree, mutation)
+
+  require is_at_mutation(ancestry, tree, mutation), forest.parents == tree.parents
+  require walk.blocked == first_walk(ancestry, tree, mutation).blocked,
+    walk.ages == ages_in(ancestry, tree.index)
+  require forest.is_finished(walk, Slot(top)),
+    are_found(ancestry, tree, mutation, found, walk.visited)
+  require every slot in walk.visited { is_under(tree.parents, slot, top) }
+
+  claim every j in 0..found.size {
+    every i in 0..j { found[i] != found[j] }
+  }
+
+  claim every node: Node {
+    found.has(u32(node))
+      == (ancestry.animals.has(node)
+        and inherits(ancestry.given, ancestry.places(), node, Int(mutation)))
+  } by {
+    clear_way_inherits(ancestry, tree, mutation, walk, node)
+    walk_reaches_all(forest, walk, Slot(top), Slot(tree.table.slot_at(tree.index, node)))
+  }
+
+  slots_are_aged(ancestry, tree)
+  unfold are_found(ancestry, tree, mutation, found, walk.visited)
+  prove every each in walk.visited {
+    tree.table.slot_at(tree.index, node_of(ancestry, tree, mutation, each)) == each
+  } by {
+    slot_has_own_node(ancestry, tree, mutation, each)
+  }
+}

@@ -1,0 +1,87 @@
+// Descent among slots, in a list of their parents. Slot 0 is nobody.
+
+import /rules { Generations }
+
+pub spec fn up(parents: [u32], slot: Int) -> Int { parents.get(slot) else 0 }
+
+spec fn climbs_to(parents: [u32], slot: Int, top: Int, count: Int) -> Bool {
+  decreases max(count, 0)
+
+  if count <= 0 { return slot == top }
+  up(parents, slot) != 0 and climbs_to(parents, up(parents, slot), top, count - 1)
+}
+
+// A slot counts as under itself.
+pub spec fn is_under(parents: [u32], slot: Int, top: Int) -> Bool {
+  opaque
+  any steps: Generations { climbs_to(parents, slot, top, steps.count) }
+}
+
+// Each parent is older than its child, so there are no cycles.
+pub spec fn is_aged(parents: [u32], ages: [Int]) -> Bool {
+  parents.first() == 0
+    and ages.size == parents.size
+    and (every age in ages { 0 <= age <= Int.max_value() })
+    and every slot, parent in parents {
+      parent == 0 or parent < ages.size and ages[slot] < ages[parent]
+    }
+}
+
+// It gets smaller on the way up.
+pub spec fn height_left(ages: [Int], slot: Int) -> Int {
+  max(0, Int.max_value() - (ages.get(slot) else 0))
+}
+
+pub proof fn under_goes_by_parent(parents: [u32], slot: Int, top: Int) {
+  spec parent = up(parents, slot)
+
+  claim is_under(parents, slot, top)
+    == (slot == top or parent != 0 and is_under(parents, parent, top))
+
+  unfold is_under(parents, slot, top)
+  unfold is_under(parents, parent, top)
+  prove climbs_to(parents, slot, top, Generations { count: 0 }.count) == (slot == top)
+  prove every steps: Generations {
+    if parent != 0 and climbs_to(parents, parent, top, steps.count) { is_under(parents, slot, top) }
+  } by {
+    prove climbs_to(parents, slot, top, Generations { count: max(steps.count, 0) + 1 }.count)
+  }
+
+  prove every steps: Generations {
+    if steps.count > 0 and climbs_to(parents, slot, top, steps.count) {
+      is_under(parents, parent, top)
+    }
+  } by {
+    prove climbs_to(parents, parent, top, Generations { count: steps.count - 1 }.count)
+  }
+}
+
+pub proof fn higher_is_older(parents: [u32], ages: [Int], slot: Int, top: Int) {
+  require is_aged(parents, ages)
+  decreases height_left(ages, slot)
+  claim if is_under(parents, slot, top) and slot != top {
+    0 < slot < ages.size and 0 < top < ages.size and ages[slot] < ages[top]
+  }
+
+  under_goes_by_parent(parents, slot, top)
+  if up(parents, slot) != 0 { higher_is_older(parents, ages, up(parents, slot), top) }
+}
+
+// The slots above one form a line.
+pub proof fn ancestors_line_up(parents: [u32], ages: [Int], slot: Int, one: Int, other: Int) {
+  require is_aged(parents, ages)
+  decreases height_left(ages, slot)
+  claim if is_under(parents, slot, one) {
+    if is_under(parents, one, other) {
+      is_under(parents, slot, other)
+    } else {
+      not is_under(parents, slot, other) or is_under(parents, other, one)
+    }
+  }
+
+  under_goes_by_parent(parents, slot, one)
+  under_goes_by_parent(parents, slot, other)
+  if up(parents, slot) != 0 {
+    ancestors_line_up(parents, ages, up(parents, slot), one, other)
+  }
+}
