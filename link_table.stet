@@ -28,6 +28,9 @@ pub type Node = distinct u32
 // Says who a child's parent is, from the position `left` up to but not including `right`.
 pub data Link { child: Node, parent: Node, left: Int, right: Int }
 
+// A side of a tree. Links arrive at its left, and depart at its right.
+internal type Side = left | right
+
 internal type LinkTable {
   // It has a row for each tree, and then one for the chromosome's end.
   arrivals: Arrivals,
@@ -393,74 +396,62 @@ internal inline fn LinkTable.each_departure(self, tree: Size, visit: fn(Int)) {
   for at in @departure_starts.at(tree)..@departure_starts.at(tree + 1) { visit(@departures.at(at)) }
 }
 
-// These four make a step, in which the links of one tree that the other lacks go first.
+// The links of a tree that its neighbor lacks are `end_link(at, side)`, for `at` in this range.
+internal inline fn LinkTable.end_range(self, tree: Size, side: Side) -> (Int, Int) {
+  claim tree < @tree_count(), @are_ends(tree, side, result.0, result.1)
 
-internal inline fn LinkTable.unlink_departing(self, edit parents: [Slot], tree: Size) {
-  proved require @has_parents(parents, tree)
-  claim @has_shared(parents, tree, tree + 1)
-
-  proof neighbors_differ(self, tree)
-  proof tree_is_right(self, tree)
-  proof tree_is_right(self, tree + 1)
-  start = @departure_starts.at(tree)
-  for at in start..@departure_starts.at(tree + 1) {
-    invariant @is_unlinking(parents, tree, tree + 1)
-    invariant every done in start..at {
-      parents.get(@child_slot(@departures.numbers[done])) == nobody
-    }
-
-    parents[@slots(@departures.at(at)).0] = nobody
+  proof ends_are_listed(self, tree, side)
+  match side {
+    :left => (@arrived_before(tree), @arrived_before(tree + 1))
+    :right => (@departure_starts.at(tree), @departure_starts.at(tree + 1))
   }
 }
 
-internal inline fn LinkTable.link_arriving(self, edit parents: [Slot], tree: Size) {
-  proved require tree > 0, @has_shared(parents, tree - 1, tree)
+internal inline fn LinkTable.end_link(self, at: Int, side: Side) -> Int {
+  claim result == @listed_end(at, side)
+
+  match side {
+    :left => at
+    :right => @departures.at(at)
+  }
+}
+
+// Starts a step to one side, by removing the links that the neighbor there lacks.
+internal inline fn LinkTable.unlink(self, edit parents: [Slot], tree: Size, side: Side) {
+  spec neighbor = side.of(tree)
+
+  proved require @has_parents(parents, tree)
+  claim @has_shared(parents, tree, neighbor)
+
+  proof tree_is_right(self, tree)
+  (start, end) = @end_range(tree, side)
+  for at in start..end {
+    invariant @is_unlinking(parents, tree, neighbor)
+    invariant every done in start..at {
+      parents.get(@child_slot(@listed_end(done, side))) == nobody
+    }
+
+    parents[@slots(@end_link(at, side)).0] = nobody
+  }
+}
+
+// Ends a step from one side, by adding the links that the neighbor there lacks.
+internal inline fn LinkTable.link(self, edit parents: [Slot], tree: Size, side: Side) {
+  spec neighbor = side.of(tree)
+
+  proved require @has_shared(parents, neighbor, tree)
   claim tree < @tree_count(), @has_parents(parents, tree)
 
-  proof neighbors_differ(self, tree - 1)
-  proof tree_is_right(self, tree - 1)
   proof tree_is_right(self, tree)
-  start = @arrived_before(tree)
-  for link in start..@arrived_before(tree + 1) {
-    invariant @is_linking(parents, tree - 1, tree)
-    invariant every done in start..link { parents.get(@child_slot(done)) == @parent_slot(done) }
-
-    (child, parent) = @slots(link)
-    parents[child] = parent
-  }
-}
-
-internal inline fn LinkTable.unlink_arriving(self, edit parents: [Slot], tree: Size) {
-  proved require @has_parents(parents, tree)
-  claim if tree > 0 { @has_shared(parents, tree, tree - 1) }
-
-  proof neighbors_differ(self, tree - 1)
-  proof tree_is_right(self, tree - 1)
-  proof tree_is_right(self, tree)
-  start = @arrived_before(tree)
-  for link in start..@arrived_before(tree + 1) {
-    invariant tree == 0 or @is_unlinking(parents, tree, tree - 1)
-    invariant every done in start..link { parents.get(@child_slot(done)) == nobody }
-
-    parents[@slots(link).0] = nobody
-  }
-}
-
-internal inline fn LinkTable.link_departing(self, edit parents: [Slot], tree: Size) {
-  proved require @has_shared(parents, tree + 1, tree)
-  claim @has_parents(parents, tree)
-
-  proof neighbors_differ(self, tree)
-  proof tree_is_right(self, tree)
-  proof tree_is_right(self, tree + 1)
-  start = @departure_starts.at(tree)
-  for at in start..@departure_starts.at(tree + 1) {
-    invariant @is_linking(parents, tree + 1, tree)
+  proof tree_is_right(self, neighbor)
+  (start, end) = @end_range(tree, side)
+  for at in start..end {
+    invariant @is_linking(parents, neighbor, tree)
     invariant every done in start..at {
-      parents.get(@child_slot(@departures.numbers[done])) == @parent_slot(@departures.numbers[done])
+      parents.get(@child_slot(@listed_end(done, side))) == @parent_slot(@listed_end(done, side))
     }
 
-    (child, parent) = @slots(@departures.at(at))
+    (child, parent) = @slots(@end_link(at, side))
     parents[child] = parent
   }
 }

@@ -3,8 +3,7 @@
 import sorted/numbers
 import ./forest { Forest }
 import ./link_table {
-  LinkTable, Node, links_are_in_turn, neighbors_differ, parent_is_given, pairs_are_given,
-  tree_is_right,
+  LinkTable, Node, links_are_in_turn, parent_is_given, pairs_are_given, tree_is_right,
 }
 import ./proofs/lineage { is_under, under_goes_by_parent }
 import ./tenancy { Slot, nobody }
@@ -52,8 +51,8 @@ internal simd fn Tree.step_right(edit self) {
 
   (table, index) = (@table, @index)
   edit parents = @parents[..]
-  table.unlink_departing(edit parents, index)
-  table.link_arriving(edit parents, index + 1)
+  table.unlink(edit parents, index, :right)
+  table.link(edit parents, index + 1, :left)
   table.step_tenants(edit @tenants, index + 1)
   @index = index + 1
 }
@@ -63,8 +62,8 @@ internal simd fn Tree.step_left(edit self) {
 
   (table, index) = (@table, @index)
   edit parents = @parents[..]
-  table.unlink_arriving(edit parents, index)
-  table.link_departing(edit parents, index - 1)
+  table.unlink(edit parents, index, :left)
+  table.link(edit parents, index - 1, :right)
   table.step_tenants(edit @tenants, index)
   @index = index - 1
 }

@@ -94,7 +94,7 @@ spec fn LinkTable.departs_in(self, link: Int, start: Int, end: Int) -> Bool {
 }
 
 internal proof fn boundaries_rise(table: LinkTable) {
-  claim every link in table.plan.links { link.left < link.right }
+  claim every link in table.plan.links { 0 <= link.left < link.right }
   claim is_rising(table.boundaries()), table.boundaries().size >= 2
   claim table.boundaries().first() == 0, table.boundaries().last() == table.length
   claim table.arrivals.starts.size == table.boundaries().size
@@ -244,37 +244,49 @@ proof fn link_above_is_found(table: LinkTable, tree: Int, slot: Int) {
   }
 }
 
-// Two neighbors differ by just the links that depart from the one and arrive at the other.
-internal proof fn neighbors_differ(table: LinkTable, tree: Int) {
-  spec (starts, counts) = (table.arrivals.starts.numbers, table.departure_starts.numbers)
+// The neighbor on this side of a tree.
+internal spec fn Side.of(self, tree: Int) -> Int {
+  if self == :left { tree - 1 } else { tree + 1 }
+}
 
-  claim starts.size == table.boundaries().size, counts.size == starts.size
-  claim if 0 <= tree < starts.size - 2 {
-    0 <= starts[tree + 1]
-      and starts[tree + 2] <= table.plan.links.size
-      and every link in 0..table.plan.links.size {
-        (starts[tree + 1] <= link < starts[tree + 2])
-          == (table.is_in(link, tree + 1) and not table.is_in(link, tree))
+internal spec fn LinkTable.listed_end(self, at: Int, side: Side) -> Int {
+  if side == :left { at } else { @departures.numbers.get(at) else -1 }
+}
+
+// The range has just the links of a tree that its neighbor lacks.
+internal spec fn LinkTable.are_ends(self, tree: Int, side: Side, start: Int, end: Int) -> Bool {
+  (every at in start..end {
+    @is_in(@listed_end(at, side), tree) and not @is_in(@listed_end(at, side), side.of(tree))
+  })
+    and every link in 0..@plan.links.size {
+      if @is_in(link, tree) and not @is_in(link, side.of(tree)) {
+        any at in start..end { @listed_end(at, side) == link }
       }
+    }
+}
+
+proof fn ends_are_listed(table: LinkTable, tree: Int, side: Side) {
+  spec column = if side == :left {
+    table.arrivals.starts.numbers
+  } else {
+    table.departure_starts.numbers
   }
 
-  claim if 0 <= tree < starts.size - 1 {
-    0 <= counts[tree]
-      and counts[tree + 1] <= table.departures.size
-      and every at, link in table.departures.numbers {
-        (counts[tree] <= at < counts[tree + 1])
-          == (table.is_in(link, tree) and not table.is_in(link, tree + 1))
-      }
+  claim column.size == table.boundaries().size
+  claim if 0 <= tree < column.size - 1 {
+    table.are_ends(tree, side, column[tree], column[tree + 1])
   }
-
-  claim every link in 0..table.plan.links.size { table.departures.numbers.has(link) }
 
   boundaries_rise(table)
-  links_are_in_turn(table, 0)
-  if 0 <= tree < starts.size - 1 {
-    links_are_in_turn(table, tree)
+  if not 0 <= tree < column.size - 1 { return }
+  links_are_in_turn(table, tree)
+  if side == :right {
     links_are_in_turn(table, tree + 1)
     tree_lasts(table, tree, table.boundaries()[tree + 1] - 1)
+    prove every at, link in table.departures.numbers { table.listed_end(at, side) == link }
+  } else {
+    if tree > 0 { tree_lasts(table, tree - 1, table.boundaries()[tree] - 1) }
+    prove every link in 0..table.plan.links.size { table.listed_end(link, side) == link }
   }
 }
 
