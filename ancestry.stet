@@ -12,7 +12,7 @@ import ./cursor
 import ./distances
 import ./forest { Forest }
 import ./link_pile { LinkPile }
-import ./link_table { LinkTable, boundaries_rise }
+import ./link_table { LinkTable, boundaries_rise, pinned_nodes_stay }
 import ./mutation_table { MutationTable }
 import ./packed { Packed }
 import ./placer { is_first_conflict }
@@ -51,7 +51,7 @@ pub type Ancestry {
   internal readonly mutation_starts: Packed,
 
   // No answer depends on this, so the tests clear it to try the code for large trees.
-  internal has_small_trees: Bool,
+  internal readonly has_small_trees: Bool,
 
   // Every link that its Builder accepted.
   pub readonly given: ProofOnly<List<Link>>,
@@ -63,11 +63,21 @@ pub type Ancestry {
   }
   claim are_rising(@animals), every animal in @animals { Int(animal) < @ages.size() }
   claim flags_animals(@animal_flags.numbers, @animals)
+  claim if @has_small_trees { @table.pins(@animals) }
   claim @table.length == @length, @table.plan.slots.size == @ages.size()
   claim every link in @given { is_sound(link, @ages.list(), @length) }
 
 // Every mutation that its Builder accepted, by number.
 pub spec fn Ancestry.places(self) -> [Place] { @mutations.places }
+
+// In small trees, the animals have the slots from 1 all along the chromosome.
+internal proof fn animals_keep_slots(ancestry: Ancestry, tree: Int) {
+  require ancestry.has_small_trees
+  claim ancestry.animals.size < ancestry.table.tenancy.slot_count
+  claim every at, animal in ancestry.animals { ancestry.table.slot_at(tree, animal) == at + 1 }
+
+  pinned_nodes_stay(ancestry.table, ancestry.animals, tree)
+}
 
 spec fn flags_animals(flags: [Int], animals: [Node]) -> Bool {
   every node, flag in flags { (flag == 1) == animals.any(animal => Int(animal) == node) }

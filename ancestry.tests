@@ -1,6 +1,11 @@
 // Shapes that are too large for the plain version, and that would show a recursion or a slow
 // search.
 
+// Chooses which code a cursor uses. Small trees need few animals.
+internal fn set_small_trees(edit ancestry: Ancestry, is_small: Bool) {
+  ancestry.has_small_trees = is_small
+}
+
 test "a line of descent can be very deep" {
   depth = 50_000
   var builder = Builder(10)

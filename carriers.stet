@@ -4,8 +4,8 @@
 part proofs/carriers
 
 import sorted/numbers
-import ./ancestry { Ancestry }
-import ./clades { Clades }
+import ./ancestry { Ancestry, animals_keep_slots }
+import ./clades { Clades, clades_have_parents }
 import ./forest { Forest, Walk, walk_reaches_all, walk_starts, walk_stays_open }
 import ./link_table { Node }
 import ./mutation_table { Mutation, MutationTable, Site, ranks_are_sorted }
@@ -70,15 +70,29 @@ internal inline fn by_clades(
   edit clades: Clades,
   mutation: Mutation,
 ) -> List<Node> {
-  proved require is_at_mutation(ancestry, tree, mutation)
+  proved require is_at_mutation(ancestry, tree, mutation),
+    ancestry.has_small_trees,
+    clades.is_of(ancestry)
+  claim ancestry.are_carriers(result, mutation), clades.is_of(ancestry)
 
   mutations = ancestry.mutations
   node = mutations.node(mutation)
   ancestry.table.tenancy.prefetch_slot(node)
-  clades.catch_up(tree)
+  proof animals_keep_slots(ancestry, tree.index)
+  clades.catch_up(ancestry, tree)
+  proof clades_have_parents(clades, ancestry, tree)
   top = tree.slot_of(node)
-  if top == nobody { return [] }
-  if mutations.is_alone(mutation) { return clades.list(top, [], ancestry.animals) }
+  if top == nobody {
+    proof slotless_node_has_no_carriers(ancestry, tree, mutation)
+    return []
+  }
+
+  if mutations.is_alone(mutation) {
+    carriers = clades.list(top, [], ancestry)
+    proof sets_give_carriers(ancestry, tree, mutation, [], carriers)
+    return carriers
+  }
+
   with_rivals(ancestry, tree, edit clades, mutation, top)
 }
 
@@ -89,7 +103,11 @@ fn with_rivals(
   mutation: Mutation,
   top: Slot,
 ) -> List<Node> {
-  proved require is_at_mutation(ancestry, tree, mutation)
+  proved require is_at_mutation(ancestry, tree, mutation),
+    ancestry.has_small_trees,
+    clades.is_of(ancestry)
+  proved require clades.index == tree.index, top == top_of(ancestry, tree, mutation), top != nobody
+  claim ancestry.are_carriers(result, mutation), clades.is_of(ancestry)
 
   mutations = ancestry.mutations
   site = mutations.site(mutation)
@@ -100,10 +118,21 @@ fn with_rivals(
 
   var later = List<Slot>()
   for rank in site.start..site.start + site.size {
+    invariant every slot in later { is_later_slot(ancestry, tree, mutation, slot) }
+    invariant every done in site.start..rank {
+      is_noted(ancestry, tree, mutation, later, mutations.order[done])
+    }
+
     rival = mutations.ranked(rank)
     slot = tree.slot_of(mutations.node(rival))
+    proof later_is_by_slots(ancestry, tree, mutation, Int(rival))
     if if slot == top { rival > mutation } else { tree.is_below(slot, top) } { later.push(slot) }
   }
 
-  clades.list(top, later, ancestry.animals)
+  proof ranks_are_sorted(mutations)
+  prove every other in 0..mutations.places.size { is_noted(ancestry, tree, mutation, later, other) }
+  proof clades_have_parents(clades, ancestry, tree)
+  carriers = clades.list(top, later, ancestry)
+  proof sets_give_carriers(ancestry, tree, mutation, later, carriers)
+  carriers
 }

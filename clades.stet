@@ -1,11 +1,16 @@
 // The animals at or below each slot of one tree, as a set of bits. It suits small trees, whose
 // animals have the slots from 1 all along the chromosome.
 
-part proofs/clade_lists
+part proofs/clade_lists, proofs/clades
 
 import masks
-import ./census { Census, Move }
-import ./link_table { LinkTable, Node }
+import ./ancestry { Ancestry }
+import ./census { Census, Climb, Move, bottom_up, is_bottom_up, is_step_up, keeps_counts }
+import ./link_table { LinkTable, Node, Side, tree_is_right }
+import ./proofs/descent { ages_in, is_view, neighbors_are_aged, slots_are_aged }
+import ./proofs/lineage {
+  higher_is_older, is_aged, is_under, moving_changes_descent, under_goes_by_parent, up,
+}
 import ./rules { are_rising }
 import ./tenancy { Slot, nobody }
 import ./tree { Tree }
@@ -18,7 +23,7 @@ const empty_block: Block = [[0; 64]; 2]
 
 internal type Clades {
   // The tree that it describes, which may lag behind a cursor's.
-  index: Size,
+  internal readonly index: Size,
   census: Census,
 
   // Each slot has `width` blocks. Nobody's are free for working out an answer.
@@ -26,25 +31,82 @@ internal type Clades {
   width: Int where 1 <= it < 1 << 24,
 }
 
-internal simd fn Clades.new(tree: Tree) -> Clades {
-  (parents, animal_count) = (tree.parents, tree.table.tenancy.pinned_count)
-  width = max(1, animal_count.ceil_div(block_bits))
-  var blocks = List.filled(parents.size * width, empty_block)
-  for bit in 0..animal_count {
-    blocks[(bit + 1) * width + bit / block_bits][bit / 512 % 2][bit / 8 % 64] = u8(1) << (bit % 8)
+// Each slot has just the animals that are at or below it in one of these trees.
+internal spec fn Clades.is_of(self, ancestry: Ancestry) -> Bool {
+  @is_right(ancestry.animals.size)
+    and @index < ancestry.tree_count()
+    and @census.branches.size == ancestry.table.tenancy.slot_count
+    and ancestry.table.has_parents(@census.parents(), @index)
+    and @census.pending() == []
+}
+
+internal simd fn Clades.new(ancestry: Ancestry, tree: Tree) -> Clades {
+  proved require is_view(ancestry, tree), ancestry.animals.size < tree.parents.size
+  claim result.is_of(ancestry), result.index == tree.index
+
+  parents = tree.parents
+  var clades = Clades.of_roots(parents.size, ancestry.animals.size, tree.index)
+  spec ages = ages_in(ancestry, tree.index)
+  proof slots_are_aged(ancestry, tree)
+  order = bottom_up(parents, proof_only(ages))
+  for at, child in order {
+    invariant clades.is_right(ancestry.animals.size),
+      clades.index == tree.index,
+      clades.census.pending() == []
+    invariant clades.census.branches.size == parents.size
+    invariant every slot, parent in clades.census.parents() {
+      parent == if order[..at].any(done => done == slot) { parents[slot] } else { nobody }
+    }
+
+    parent = parents[child]
+    if parent == nobody { continue }
+    spec before = clades
+    clades.census.adopt(child, parent)
+    flip_set(edit clades.blocks, clades.width, parent, child)
+    proof adoption_is_right(before, clades, ancestry.animals.size, ages, child, parent)
   }
 
-  census = Census.of(parents, animal_count, (child, parent) => {
-    for at in 0..width {
-      flip(edit blocks[parent * width + at], loaded(blocks[child * width + at]))
-    }
-  })
+  clades
+}
 
-  Clades { index: tree.index, census, blocks, width }
+// Returns the sets of a forest that has no links.
+inline fn Clades.of_roots(slot_count: Size, animal_count: Size, index: Size) -> Clades {
+  proved require animal_count < slot_count
+  claim result.is_right(animal_count), result.index == index, result.census.pending() == []
+  claim result.census.branches.size == slot_count,
+    every parent in result.census.parents() { parent == nobody }
+
+  width = max(1, animal_count.ceil_div(block_bits))
+  var blocks = List.filled(slot_count * width, empty_block)
+  proof empty_sets_have_none(blocks, width, slot_count)
+  for bit in 0..animal_count {
+    invariant blocks.size == slot_count * width, are_own_bits(blocks, width, slot_count, bit)
+
+    spec before = blocks
+    blocks[(bit + 1) * width + bit / block_bits] = block_with(bit % block_bits)
+    proof own_bit_is_added(before, blocks, width, slot_count, bit)
+  }
+
+  clades = Clades { index, census: Census(slot_count, animal_count), blocks, width }
+  proof roots_are_right(clades, animal_count)
+  clades
+}
+
+inline fn block_with(bit: Size) -> Block {
+  require bit < block_bits
+  claim every other in 0..block_bits { block_has(result, other) == (other == bit) } by {
+    one_bit_is_set(result, bit, other)
+  }
+
+  var block = empty_block
+  block[bit / 512][bit / 8 % 64] = u8(1) << (bit % 8)
+  block
 }
 
 // Adds animals to a set, or takes them away if it has them.
 inline fn flip(edit target: Block, bits: Block) {
+  claim is_flipped(old target, bits, target) by { bytes_are_flipped(old target, bits, target) }
+
   for j in 0..2 {
     for k in 0..64 { target[j][k] ^= bits[j][k] }
   }
@@ -52,91 +114,252 @@ inline fn flip(edit target: Block, bits: Block) {
 
 // Returns a copy that stays in registers.
 inline fn loaded(block: Block) -> Block {
-  var bits = [[u8(0); 64]; 2]
+  claim every bit in 0..block_bits { block_has(result, bit) == block_has(block, bit) }
+
+  var bits = empty_block
+  proof empty_block_has_none()
   flip(edit bits, block)
   bits
 }
 
+// Flips the animals of `child` in the set of another slot.
+inline fn flip_set(edit blocks: [Block], width: Size, slot: Slot, child: Slot) {
+  proved require width >= 1, slot != child
+  claim is_set_flipped(old blocks, blocks, width, slot, child)
+
+  proof sets_are_apart(width, slot, child)
+  for at in 0..width {
+    invariant every i in 0..blocks.size {
+      if slot * width <= i < slot * width + at {
+        is_flipped((old blocks)[i], block_of(old blocks, width, child, i - slot * width), blocks[i])
+      } else {
+        blocks[i] == (old blocks)[i]
+      }
+    }
+
+    invariant at == 0 or slot * width + at <= blocks.size
+
+    flip(edit blocks[slot * width + at], loaded(blocks[child * width + at]))
+  }
+
+  proof blocks_are_flipped(old blocks, blocks, width, slot, child)
+}
+
 // Steps to a tree that's near, and starts afresh for any other.
-internal inline fn Clades.catch_up(edit self, tree: Tree) {
+internal inline fn Clades.catch_up(edit self, ancestry: Ancestry, tree: Tree) {
+  proved require @is_of(ancestry),
+    is_view(ancestry, tree),
+    ancestry.animals.size < tree.parents.size
+  claim @is_of(ancestry), @index == tree.index
+
   if tree.index == @index { return }
   if tree.table.links_between(@index, tree.index) <= 16 + tree.parents.size / 4 {
-    @step_to(tree.table, tree.index)
+    @step_to(ancestry, tree.index)
   } else {
-    self = Clades(tree)
+    self = Clades(ancestry, tree)
   }
 }
 
-simd fn Clades.step_to(edit self, table: LinkTable, target: Size) {
+simd fn Clades.step_to(edit self, ancestry: Ancestry, target: Size) {
+  proved require @is_of(ancestry)
+  claim @is_of(ancestry), @index == target
+
   while @index < target {
-    table.each_arrival(@index + 1, link => @arrive(table, link))
-    @move_waiting()
-    table.each_departure(@index, link => @depart(table, link))
-    @index += 1
+    invariant @is_of(ancestry)
+
+    @step(ancestry, @index + 1, :right, :left)
   }
 
   while @index > target {
-    table.each_departure(@index - 1, link => @arrive(table, link))
-    @move_waiting()
-    table.each_arrival(@index, link => @depart(table, link))
-    @index -= 1
+    invariant @is_of(ancestry), @index >= target
+
+    @step(ancestry, @index - 1, :left, :right)
   }
 }
 
-inline fn Clades.arrive(edit self, table: LinkTable, link: Int) {
-  (child, parent) = table.slots(link)
-  @census.arrive(child, parent)
+// Goes to the neighbor that's `ahead`. The links that come are placed before any go.
+inline fn Clades.step(edit self, ancestry: Ancestry, neighbor: Size, ahead: Side, behind: Side) {
+  proved require @is_of(ancestry), neighbor == ahead.of(@index), @index == behind.of(neighbor)
+  claim @is_of(ancestry), @index == neighbor
+
+  @arrive(ancestry, neighbor, behind)
+  @move_waiting(ancestry, proof_only(neighbor))
+  @depart(ancestry, ahead)
+  @index = neighbor
 }
 
-inline fn Clades.move_waiting(edit self) {
-  for at in 0..@census.take_waiting() { @move(@census.waiting_move(at)) }
+inline fn Clades.arrive(edit self, ancestry: Ancestry, neighbor: Size, side: Side) {
+  spec from = old @index
+
+  proved require @is_of(ancestry), @index == side.of(neighbor)
+  claim @index == from, neighbor < ancestry.tree_count(), @is_between(ancestry, neighbor)
+  claim are_due(@census.pending(), ancestry.table, neighbor)
+  claim every slot in 0..@census.branches.size {
+    @has_arrived(ancestry.table, neighbor, slot, @census.pending())
+  }
+
+  table = ancestry.table
+  proof tree_is_right(table, from)
+  proof tree_is_right(table, neighbor)
+  (start, end) = table.end_range(neighbor, side)
+  for at in start..end {
+    invariant @index == from,
+      @is_between(ancestry, neighbor),
+      are_due(@census.pending(), table, neighbor)
+    invariant every done in start..at {
+      @has_arrived(
+        table,
+        neighbor,
+        table.child_slot(table.listed_end(done, side)),
+        @census.pending(),
+      )
+    }
+
+    invariant every slot, parent in @census.parents() {
+      parent == table.parent_at(from, slot) or parent == table.parent_at(neighbor, slot)
+    }
+
+    (child, parent) = table.slots(table.end_link(at, side))
+    spec before = self
+    @census.arrive(child, parent)
+    proof empty_move_is_right(before, self, ancestry, neighbor, child)
+  }
 }
 
-inline fn Clades.depart(edit self, table: LinkTable, link: Int) {
-  (child, parent) = table.slots(link)
-  if @census.depart(child, parent) { @move(Move { child, parent: nobody }) }
+inline fn Clades.move_waiting(edit self, ancestry: Ancestry, neighbor: ProofOnly<Int>) {
+  spec moves = (old @census).pending()
+
+  proved require @is_between(ancestry, neighbor), are_due(moves, ancestry.table, neighbor)
+  proved require every slot in 0..@census.branches.size {
+    @has_arrived(ancestry.table, neighbor, slot, moves)
+  }
+
+  claim @index == old @index, @is_between(ancestry, neighbor), @census.pending() == []
+  claim every slot in 0..@census.branches.size { @has_arrived(ancestry.table, neighbor, slot, []) }
+
+  count = @census.take_waiting()
+  proof empty_move_is_right(old self, self, ancestry, neighbor, nobody)
+  for at in 0..count {
+    invariant @index == old @index, @is_between(ancestry, neighbor), @census.pending() == []
+    invariant @census.moves() == (old @census).moves(), at <= moves.size
+    invariant every slot in 0..@census.branches.size {
+      @has_arrived(ancestry.table, neighbor, slot, moves[at..])
+    }
+
+    move = @census.waiting_move(at)
+    prove move == moves[at]
+    @move_toward(move, ancestry, neighbor)
+  }
 }
 
-inline fn Clades.move(edit self, move: Move) {
+inline fn Clades.depart(edit self, ancestry: Ancestry, side: Side) {
+  spec from = old @index
+  spec neighbor = side.of(old @index)
+
+  proved require @is_between(ancestry, neighbor), @census.pending() == []
+  proved require every slot in 0..@census.branches.size {
+    @has_arrived(ancestry.table, neighbor, slot, [])
+  }
+
+  claim @index == from, @is_between(ancestry, neighbor), @census.pending() == []
+  claim ancestry.table.has_parents(@census.parents(), neighbor)
+
+  table = ancestry.table
+  toward: ProofOnly<Int> = proof_only(neighbor)
+  proof tree_is_right(table, from)
+  proof tree_is_right(table, neighbor)
+  proof neighbors_are_aged(ancestry, from, neighbor)
+  (start, end) = table.end_range(@index, side)
+  for at in start..end {
+    invariant @index == from, @is_between(ancestry, neighbor), @census.pending() == []
+    invariant every slot in 0..@census.branches.size { @has_arrived(table, neighbor, slot, []) }
+    invariant every done in start..at {
+      slot = table.child_slot(table.listed_end(done, side))
+      up(@census.parents(), slot) == table.parent_at(neighbor, slot)
+    }
+
+    (child, parent) = table.slots(table.end_link(at, side))
+    prove parent == table.parent_at(from, child), parent != table.parent_at(neighbor, child)
+    spec before = self
+    is_left = @census.depart(child, parent)
+    proof empty_move_is_right(before, self, ancestry, neighbor, child)
+    if is_left {
+      @move_toward(Move { child, parent: nobody }, ancestry, toward)
+    }
+  }
+}
+
+// Gives a child the parent that it has in a neighboring tree.
+inline fn Clades.move_toward(edit self, move: Move, ancestry: Ancestry, neighbor: ProofOnly<Int>) {
+  proved require @is_between(ancestry, neighbor), are_due([move], ancestry.table, neighbor)
+  claim @index == old @index, @is_between(ancestry, neighbor)
+  claim @census.moves() == (old @census).moves(), @census.pending() == (old @census).pending()
+  claim @census.parents() == (old @census).parents().with_item_at(move.child, move.parent)
+
+  spec (before, animal_count) = (self, ancestry.animals.size)
+  spec ages = ages_in(ancestry, max(@index, neighbor))
+  var climb = @census.start_move(move)
+  proof mixtures_are_aged(ancestry, @index, neighbor, before.census.parents())
+  proof mixtures_are_aged(ancestry, @index, neighbor, @census.parents())
+  proof climb_starts(before, @census, animal_count, ages, move, climb)
   edit blocks = @blocks[..]
   width = @width
   first = loaded(blocks[move.child * width])
   if width == 1 {
-    _ = @census.move(move, (slot, _, _) => flip(edit blocks[slot], first))
+    while climb.on_old != climb.on_new {
+      invariant is_climbing(before, @census, blocks, ages, move, climb),
+        keeps_moves(before.census, @census)
+
+      spec (census, sets, last) = (@census, blocks, climb)
+      (slot, _, _is_old) = @census.step_up(edit climb)
+      flip(edit blocks[slot], first)
+      proof first_block_is_flipped(before, census, sets, blocks, ages, move, last, slot, first)
+      proof climb_goes_on(
+        before, census, sets, last, @census, blocks, climb, ages, move, slot, _is_old,
+      )
+    }
   } else {
-    _ = @census.move(move, (slot, _, _) => {
-      for at in 0..width {
-        flip(edit blocks[slot * width + at], loaded(blocks[move.child * width + at]))
-      }
-    })
+    while climb.on_old != climb.on_new {
+      invariant is_climbing(before, @census, blocks, ages, move, climb),
+        keeps_moves(before.census, @census)
+
+      spec (census, sets, last) = (@census, blocks, climb)
+      proof climb_is_above(before, census, sets, ages, move, last)
+      (slot, _, _is_old) = @census.step_up(edit climb)
+      flip_set(edit blocks, width, slot, move.child)
+      proof climb_goes_on(
+        before, census, sets, last, @census, blocks, climb, ages, move, slot, _is_old,
+      )
+    }
   }
+
+  proof climb_ends(before, self, animal_count, ages, move, climb)
 }
 
 // Returns the animals at or below `top`, apart from those at or below any of the excluded slots.
-// `animals` lists all of them, in the order of their slots.
 internal simd fn Clades.list(
   edit self,
   top: Slot,
   excluded: [Slot],
-  animals: [Node],
+  ancestry: Ancestry,
 ) -> List<Node> {
-  spec before = old @blocks
-  spec width = old @width
+  spec parents = (old @census).parents()
 
-  proved require top != nobody, not excluded.has(nobody), are_rising(animals)
-  proved require every bit in 0..width * block_bits {
-    if has_animal(@blocks, width, top, bit) { bit < animals.size }
-  }
-
-  claim @index == old @index, @width == width, identical(@census, old @census)
-  claim keeps_sets(before, @blocks, width), are_rising(result)
-  claim every node in result { animals.has(node) }
-  claim every bit, animal in animals {
+  proved require @is_of(ancestry), top < @census.branches.size, top != nobody
+  proved require every slot in excluded { slot != nobody and slot < @census.branches.size }
+  claim @is_of(ancestry),
+    @index == old @index,
+    are_rising(result),
+    every node in result { ancestry.animals.has(node) }
+  claim every bit, animal in ancestry.animals {
     result.has(animal)
-      == (has_animal(before, width, top, bit)
-        and not any slot in excluded { has_animal(before, width, slot, bit) })
+      == (is_under(parents, bit + 1, top)
+        and not any slot in excluded { is_under(parents, bit + 1, slot) })
   }
 
+  animals = ancestry.animals
+  spec (before, width) = (@blocks, @width)
+  proof unfold @is_right(animals.size)
   if excluded.is_empty() {
     proof chunk_is_set(@blocks, @width, top)
     return listed(@blocks.chunk(top, @width), @census.count(top), animals)
@@ -152,6 +375,7 @@ internal simd fn Clades.list(
     prove is_left_over(@blocks[at], before, width, top, excluded, at)
   }
 
+  proof scratch_is_ignored(old self, self, animals.size)
   proof rest_is_set(before, @blocks, width, top, excluded)
   listed(@blocks[..@width], @census.count(top), animals)
 }

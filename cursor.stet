@@ -1,6 +1,6 @@
 // A view of one tree, which slides along the chromosome by changing only the links that differ.
 
-import ./ancestry { Ancestry }
+import ./ancestry { Ancestry, animals_keep_slots }
 import ./carriers
 import ./clades { Clades }
 import ./forest { Forest }
@@ -35,6 +35,8 @@ pub type Cursor {
 }
   claim identical(@tree.table, @ancestry.table), @tree.index == @index
   claim if @forest is some(forest) { forest.parents == @tree.parents }
+  claim (@forest is none) == @ancestry.has_small_trees, @read_ahead.is_of(@ancestry)
+  claim if @clades is some(clades) { clades.is_of(@ancestry) }
   claim every method { identical(@ancestry, old @ancestry) }
 
 // The Ancestry that it looks at.
@@ -201,6 +203,7 @@ pub simd fn Cursor.mutations(self) -> List<Mutation> {
 // its node that didn't inherit a later mutation at the same position.
 pub simd fn Cursor.carriers(edit self, mutation: Mutation) -> List<Node> {
   require 0 <= Int(mutation) < @ancestry.mutation_count()
+  claim @ancestry.are_carriers(result, mutation), @is_at(@ancestry.places()[Int(mutation)].position)
 
   ancestry = @ancestry
   target = ancestry.table.tree_near(@index, ancestry.mutations.position(mutation))
@@ -211,7 +214,8 @@ pub simd fn Cursor.carriers(edit self, mutation: Mutation) -> List<Node> {
   }
 
   if @read_ahead.carriers(ancestry, mutation) is some(list) { return list }
-  if @clades is none { @clades = Clades(@tree) }
+  proof animals_keep_slots(ancestry, @index)
+  if @clades is none { @clades = Clades(ancestry, @tree) }
   edit clades = @clades else panic("they were just made")
   carriers.by_clades(ancestry, @tree, edit clades, mutation)
 }

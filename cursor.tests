@@ -1,5 +1,5 @@
 import random
-import ./ancestry { Builder }
+import ./ancestry { Builder, set_small_trees }
 import ./plain { Plain }
 import ./tree
 
@@ -46,7 +46,7 @@ test "a long walk of steps and jumps stays on the trees that were given" {
   var rng = random.new(1)
   plain = Plain.random(edit rng, 20, 3000)
   var ancestry = plain.build(edit rng)
-  ancestry.has_small_trees = each(true, false)
+  set_small_trees(edit ancestry, each(true, false))
   var cursor = ancestry.first_tree()
   for _ in 0..1000 {
     match rng.below(3) {
@@ -144,7 +144,7 @@ test "a step leaves alone each link that both trees have, however many others di
   }
 
   var ancestry = builder.finish()
-  ancestry.has_small_trees = each(true, false)
+  set_small_trees(edit ancestry, each(true, false))
   var cursor = ancestry.first_tree()
   tree.plant(edit cursor.tree, steady, other)
   for _ in 0..3 { expect cursor.next() and cursor.parent(steady) == other }

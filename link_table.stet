@@ -16,8 +16,8 @@ import ./link_pile { LinkPile, LooseBin, SortedBin, is_by_left, is_stretch }
 import ./packed { Packed }
 import ./placer { Placer, Run, all_is_placed, is_first_conflict, keeps_slots }
 import ./proofs/plan { Plan }
-import ./rules { Fact, ends_are_given, gives, say_the_same, says }
-import ./tenancy { Slot, SlotPlanner, Tenancy, nobody }
+import ./rules { Fact, are_rising, ends_are_given, gives, say_the_same, says }
+import ./tenancy { Slot, SlotPlanner, Tenancy, nobody, pinned_slots_stay }
 
 // Fewer links than this aren't worth any threads.
 const many_links = 1 << 16
@@ -65,6 +65,8 @@ internal fn LinkTable.of(
       and say_the_same(result.plan.links, links.links())
       and result.plan.slots.size == node_count
   }
+
+  claim if succeeds { result.pins(pinned) }
 
   spec all = links.links()
   is_large = links.size >= many_links

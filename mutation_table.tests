@@ -1,5 +1,5 @@
 import random
-import ./ancestry { Builder, Cursor }
+import ./ancestry { Builder, Cursor, set_small_trees }
 import ./plain { Plain }
 
 // Animals 0 and 1 are under node 4, which is under node 5 with animal 2. Animal 3 has no parent.
@@ -118,7 +118,7 @@ test "a cursor finds the carriers among many animals, whichever way it goes" {
   }
 
   var ancestry = plain.build(edit rng)
-  ancestry.has_small_trees = true
+  set_small_trees(edit ancestry, true)
   var cursor = ancestry.first_tree()
   for number in 0..plain.places.size { expect_carriers(edit cursor, plain, Mutation(number)) }
 }

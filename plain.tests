@@ -2,7 +2,7 @@
 // position, and uses the package only to build the Ancestry that's being tested.
 
 import random
-import ./ancestry { Ancestry, Builder, Link, Mutation, Node, Place }
+import ./ancestry { Ancestry, Builder, Link, Mutation, Node, Place, set_small_trees }
 import ./link_pile { LinkPile }
 import ./link_table { LinkTable }
 
@@ -135,7 +135,7 @@ pub fn Plain.build(self, edit rng: random.Rng) -> Ancestry {
   for link in links { builder.add_link(link) }
   for place in @places { _ = builder.add_mutation(place.position, place.node) }
   var ancestry = builder.finish()
-  if rng.chance(0.3) { ancestry.has_small_trees = false }
+  if rng.chance(0.3) { set_small_trees(edit ancestry, false) }
   ancestry
 }
 

@@ -1,7 +1,7 @@
 // Notices a cursor that's asked for the carriers of one mutation after another, and works out the
 // next few thousand lists on several threads. It's only for small trees.
 
-import ./ancestry { Ancestry }
+import ./ancestry { Ancestry, animals_keep_slots }
 import ./carriers
 import ./clades { Clades }
 import ./link_table { Node }
@@ -29,6 +29,17 @@ internal type ReadAhead {
   ready: List<List<Node>?> = [],
 }
 
+internal spec fn ReadAhead.is_of(self, ancestry: Ancestry) -> Bool {
+  every at, list in @ready { is_for_rank(list, ancestry, @first_rank + at) }
+}
+
+spec fn is_for_rank(list: List<Node>?, ancestry: Ancestry, rank: Int) -> Bool {
+  nodes = list else return true
+  ancestry.mutations.order.get(rank) is some(number)
+    and 0 <= number < ancestry.mutation_count()
+    and ancestry.are_carriers(nodes, Mutation(number))
+}
+
 internal fn ReadAhead.new() -> ReadAhead { ReadAhead {} }
 
 // Returns a mutation's carriers if they've been worked out, or if it's now worth doing so.
@@ -37,6 +48,9 @@ internal inline fn ReadAhead.carriers(
   ancestry: Ancestry,
   mutation: Mutation,
 ) -> List<Node>? {
+  proved require @is_of(ancestry), ancestry.has_small_trees
+  claim @is_of(ancestry), if result is some(nodes) { ancestry.are_carriers(nodes, mutation) }
+
   rank = ancestry.mutations.rank(mutation)
   if (rank - @run_start - @run_size).abs() > leeway { (@run_start, @run_size) = (rank, 0) }
   @run_size += 1
@@ -50,22 +64,32 @@ internal inline fn ReadAhead.carriers(
 }
 
 fn ReadAhead.read(edit self, ancestry: Ancestry, first: Size) {
+  proved require ancestry.has_small_trees
+  claim @is_of(ancestry)
+
   room = min(most_lists, most_nodes / max(1, ancestry.animals.size))
   count = min(min(room, @run_size), ancestry.mutation_count() - first)
   @first_rank = first
   @ready.clear()
   @ready.grow_to(count, none)
   @ready.parallel_chunks(count.ceil_div(part_count), (start, edit lists) => {
+    invariant every at, list in @ready { is_for_rank(list, ancestry, first + at) }
+
     read_part(ancestry, first + start, edit lists)
   })
 }
 
 simd fn read_part(ancestry: Ancestry, first: Size, edit lists: [List<Node>?]) {
+  proved require ancestry.has_small_trees
+  claim every at, list in lists { is_for_rank(list, ancestry, first + at) }
+
   (table, mutations) = (ancestry.table, ancestry.mutations)
   var tree = Tree(table, table.tree_at(mutations.position(mutations.ranked(first))))
-  var clades = Clades(tree)
+  proof animals_keep_slots(ancestry, tree.index)
+  var clades = Clades(ancestry, tree)
   for at, edit list in lists {
-    invariant identical(tree.table, table)
+    invariant identical(tree.table, table), clades.is_of(ancestry)
+    invariant every done in 0..at { is_for_rank(lists[done], ancestry, first + done) }
 
     mutation = mutations.ranked(first + at)
     tree.move_to(table.tree_near(tree.index, mutations.position(mutation)))

@@ -1,5 +1,5 @@
 import random
-import ./ancestry { Place }
+import ./ancestry { Place, set_small_trees }
 import ./plain { Plain }
 
 // The ranks run on, but now and then one is repeated or skipped, or two are swapped.
@@ -26,7 +26,7 @@ test "a long run of questions gets the same carriers as single ones" {
   })
 
   var ancestry = plain.build(edit rng)
-  ancestry.has_small_trees = true
+  set_small_trees(edit ancestry, true)
   var cursor = ancestry.first_tree(), read_ahead = ReadAhead(), found = 0
   for rank in untidy_run(edit rng, plain.places.size) + [5, 3 * shortest_run - 1] {
     mutation = ancestry.mutations.ranked(rank)

@@ -34,7 +34,8 @@ internal type Tenancy {
   // The tenants before any change.
   internal readonly first_tenants: ProofOnly<List<u32>>,
 }
-  claim @snapshots.size > 0, @slot_count > 0
+  claim @snapshots.size > 0, @first_tenants.size == @pinned_count + 1, @pinned_count < @slot_count
+  claim every change in @changes.pairs { change.0 > @pinned_count }
   claim every at, snapshot in @snapshots {
     snapshot.size == @slot_count
       and are_tenants(snapshot, @first_tenants, @changes.pairs, at * @snapshot_gap)

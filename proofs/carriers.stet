@@ -244,3 +244,126 @@ proof fn walk_finds_carriers(
     slot_has_own_node(ancestry, tree, mutation, each)
   }
 }
+
+// Finding them by sets.
+
+spec fn slot_of_mutation(ancestry: Ancestry, tree: Tree, number: Int) -> Int {
+  tree.table.slot_at(tree.index, ancestry.places().get(number)?.node else Node(0))
+}
+
+spec fn is_later_slot(ancestry: Ancestry, tree: Tree, mutation: Mutation, slot: Slot) -> Bool {
+  slot != nobody and slot < tree.parents.size and any other in 0..ancestry.places().size {
+    is_later(ancestry.given, ancestry.places(), other, Int(mutation))
+      and slot_of_mutation(ancestry, tree, other) == slot
+  }
+}
+
+spec fn is_noted(
+  ancestry: Ancestry,
+  tree: Tree,
+  mutation: Mutation,
+  later: [Slot],
+  other: Int,
+) -> Bool {
+  not is_later(ancestry.given, ancestry.places(), other, Int(mutation))
+    or later.any(slot => slot == slot_of_mutation(ancestry, tree, other))
+}
+
+proof fn later_is_by_slots(ancestry: Ancestry, tree: Tree, mutation: Mutation, other: Int) {
+  spec (slot, top) = (slot_of_mutation(ancestry, tree, other), top_of(ancestry, tree, mutation))
+
+  require is_at_mutation(ancestry, tree, mutation), top != nobody
+  require ancestry.places().get(other)?.position == ancestry.places()[Int(mutation)].position
+
+  claim is_later(ancestry.given, ancestry.places(), other, Int(mutation))
+    == if slot == top {
+      other > Int(mutation)
+    } else {
+      slot != nobody and is_under(tree.parents, slot, top)
+    }
+
+  claim not is_under(tree.parents, nobody, top)
+
+  own = ancestry.places()[Int(mutation)]
+  descent_is_by_slots(ancestry, tree, own.position, ancestry.places()[other].node, own.node)
+  under_goes_by_parent(tree.parents, nobody, top)
+  nobody_has_no_parent(ancestry, tree)
+}
+
+// An animal descends from a node just if its slot is under that node's.
+proof fn animals_descend_by_slots(
+  ancestry: Ancestry,
+  tree: Tree,
+  position: Int,
+  bit: Int,
+  node: Node,
+) {
+  spec slot = tree.table.slot_at(tree.index, node)
+
+  require is_view(ancestry, tree),
+    tree.table.covers(tree.index, position),
+    ancestry.has_small_trees,
+    0 <= bit < ancestry.animals.size
+
+  claim descends(ancestry.given, position, ancestry.animals[bit], node)
+    == (slot != nobody and is_under(tree.parents, bit + 1, slot))
+
+  animals_keep_slots(ancestry, tree.index)
+  slots_are_aged(ancestry, tree)
+  descent_is_by_slots(ancestry, tree, position, ancestry.animals[bit], node)
+  under_goes_by_parent(tree.parents, bit + 1, slot)
+  higher_is_older(tree.parents, ages_in(ancestry, tree.index), bit + 1, slot)
+}
+
+proof fn slotless_node_has_no_carriers(ancestry: Ancestry, tree: Tree, mutation: Mutation) {
+  require is_at_mutation(ancestry, tree, mutation),
+    ancestry.has_small_trees,
+    top_of(ancestry, tree, mutation) == nobody
+  claim ancestry.are_carriers([], mutation)
+
+  own = ancestry.places()[Int(mutation)]
+  prove every bit, animal in ancestry.animals {
+    not descends(ancestry.given, own.position, animal, own.node)
+  } by {
+    animals_descend_by_slots(ancestry, tree, own.position, bit, own.node)
+  }
+}
+
+proof fn sets_give_carriers(
+  ancestry: Ancestry,
+  tree: Tree,
+  mutation: Mutation,
+  later: [Slot],
+  carriers: [Node],
+) {
+  spec top = top_of(ancestry, tree, mutation)
+
+  require is_at_mutation(ancestry, tree, mutation), ancestry.has_small_trees, top != nobody
+  require every slot in later { is_later_slot(ancestry, tree, mutation, slot) }
+  require every other in 0..ancestry.places().size {
+    is_noted(ancestry, tree, mutation, later, other)
+  }
+
+  require are_rising(carriers), every node in carriers { ancestry.animals.has(node) }
+  require every bit, animal in ancestry.animals {
+    carriers.has(animal)
+      == (is_under(tree.parents, bit + 1, top)
+        and not any slot in later { is_under(tree.parents, bit + 1, slot) })
+  }
+
+  claim ancestry.are_carriers(carriers, mutation)
+
+  (places, own) = (ancestry.places(), ancestry.places()[Int(mutation)])
+  prove every bit, animal in ancestry.animals {
+    carriers.has(animal) == inherits(ancestry.given, places, animal, Int(mutation))
+  } by {
+    animals_descend_by_slots(ancestry, tree, own.position, bit, own.node)
+    prove every other, rival in places {
+      slot = slot_of_mutation(ancestry, tree, other)
+      descends(ancestry.given, own.position, animal, rival.node)
+        == (slot != nobody and is_under(tree.parents, bit + 1, slot))
+    } by {
+      animals_descend_by_slots(ancestry, tree, own.position, bit, rival.node)
+    }
+  }
+}

@@ -1,7 +1,10 @@
 // Descent among a Tree's slots is descent among the nodes in the trees that were given.
 
 import /ancestry { Ancestry }
-import /link_table { Node, boundaries_rise, pairs_are_given, parent_is_given, tree_is_right }
+import /link_table {
+  Node, boundaries_rise, departed_link_is_housed, same_slots_are_one_link, pairs_are_given,
+  parent_is_given, tree_is_right,
+}
 import /rules { Fact, descends, descent_goes_by_parent, gives, parent_in }
 import /tenancy { Slot }
 import /tree { Tree }
@@ -160,4 +163,40 @@ pub proof fn children_are_given(
   } by {
     slot_is_its_node(tree, slot)
   }
+}
+
+// The tenants of the later of two neighbors are those of both trees' links.
+pub proof fn neighbors_are_aged(ancestry: Ancestry, one: Int, other: Int) {
+  spec (table, ages) = (ancestry.table, ages_in(ancestry, max(one, other)))
+
+  require (one - other).abs() == 1, 0 <= min(one, other), max(one, other) < ancestry.tree_count()
+
+  claim every link in 0..table.plan.links.size {
+    if table.is_in(link, one) or table.is_in(link, other) {
+      0 < table.child_slot(link) < ages.size
+        and 0 < table.parent_slot(link) < ages.size
+        and ages[table.child_slot(link)] < ages[table.parent_slot(link)]
+    }
+  } by {
+    if table.is_in(link, min(one, other)) { departed_link_is_housed(table, max(one, other), link) }
+  }
+
+  claim every link in 0..table.plan.links.size {
+    if table.is_in(link, one) and not table.is_in(link, other) {
+      table.parent_at(other, table.child_slot(link)) != table.parent_slot(link)
+    }
+  } by {
+    rival = table.link_above(other, table.child_slot(link))
+    if table.is_in(link, one) and table.is_in(rival, other) {
+      if one < other {
+        same_slots_are_one_link(table, other, link, rival)
+      } else {
+        same_slots_are_one_link(table, one, rival, link)
+      }
+    }
+  }
+
+  tree_is_right(table, one)
+  tree_is_right(table, other)
+  stored_links_are_aged(ancestry)
 }

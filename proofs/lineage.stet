@@ -85,3 +85,38 @@ pub proof fn ancestors_line_up(parents: [u32], ages: [Int], slot: Int, one: Int,
     ancestors_line_up(parents, ages, up(parents, slot), one, other)
   }
 }
+
+// Giving a child another parent takes what's under it from the old one's line to the new one's.
+pub proof fn moving_changes_descent(
+  before: [u32],
+  after: [u32],
+  ages: [Int],
+  child: Int,
+  slot: Int,
+  top: Int,
+) {
+  require is_aged(before, ages), is_aged(after, ages), 0 < child < before.size, top != 0
+  require every each, parent in after { each == child or parent == before[each] }
+  decreases height_left(ages, slot)
+  claim Int(is_under(after, slot, top))
+    == Int(is_under(before, slot, top))
+      + if is_under(before, slot, child) {
+        Int(is_under(before, after[child], top)) - Int(is_under(before, before[child], top))
+      } else {
+        0
+      }
+
+  under_goes_by_parent(before, slot, top)
+  under_goes_by_parent(after, slot, top)
+  under_goes_by_parent(before, slot, child)
+  under_goes_by_parent(before, 0, top)
+  if up(after, slot) != 0 {
+    moving_changes_descent(before, after, ages, child, up(after, slot), top)
+  }
+
+  higher_is_older(before, ages, after[child], child)
+  higher_is_older(before, ages, before[child], child)
+  higher_is_older(before, ages, up(before, slot), child)
+  higher_is_older(before, ages, after[child], slot)
+  higher_is_older(before, ages, before[child], slot)
+}

@@ -65,3 +65,11 @@ internal proof fn present_nodes_hold_slots(planner: SlotPlanner) {
     }
   }
 }
+
+internal proof fn pinned_slots_stay(tenancy: Tenancy, count: Int, slot: Int) {
+  require 0 <= slot <= tenancy.pinned_count
+  decreases max(count, 0)
+  claim tenancy.tenant(count, slot) == tenancy.first_tenants[slot]
+
+  if count > 0 { pinned_slots_stay(tenancy, count - 1, slot) }
+}

@@ -380,3 +380,47 @@ internal proof fn parent_is_given(table: LinkTable, tree: Int, fact: Fact) {
   tree_is_right(table, tree)
   link_above_is_found(table, tree, table.slot_at(tree, fact.child))
 }
+
+// These nodes are the first tenants of the slots from 1.
+internal spec fn LinkTable.pins(self, nodes: [Node]) -> Bool {
+  @tenancy.first_tenants == [u32(0)] + nodes.map(node => u32(node)) and every node in nodes {
+    0 < @plan.slot(node) <= nodes.size and nodes[@plan.slot(node) - 1] == node
+  }
+}
+
+internal proof fn pinned_nodes_stay(table: LinkTable, nodes: [Node], tree: Int) {
+  require table.pins(nodes), are_rising(nodes)
+  claim nodes.size < table.tenancy.slot_count
+  claim every at, node in nodes { table.slot_at(tree, node) == at + 1 } by {
+    pinned_slots_stay(table.tenancy, table.changes_by(tree), at + 1)
+  }
+}
+
+// The links that depart before a tree still have their slots in it.
+internal proof fn departed_link_is_housed(table: LinkTable, tree: Int, link: Int) {
+  require table.is_in(link, tree - 1), tree < table.boundaries().size - 1
+  claim table.node_at(tree, table.child_slot(link)) == table.plan.links[link].child
+  claim table.node_at(tree, table.parent_slot(link)) == table.plan.links[link].parent
+
+  unfold table.has_arrivals()
+  unfold table.plan.keeps_tenants()
+  links_are_in_turn(table, tree)
+  tree_lasts(table, tree - 1, table.boundaries()[tree] - 1)
+  last = table.arrivals.starts.numbers[tree + 1] - 1
+  prove link <= last and table.plan.links[last].left <= table.plan.links[link].right
+  prove table.plan.is_housed(table.plan.links[link], table.plan.marks[last + 1])
+}
+
+// No link is in two pieces, so neighbors that give a slot the same parent do it by one link.
+internal proof fn same_slots_are_one_link(table: LinkTable, tree: Int, one: Int, other: Int) {
+  require table.is_in(one, tree - 1), table.is_in(other, tree)
+  claim if table.child_slot(one) == table.child_slot(other)
+      and table.parent_slot(one) == table.parent_slot(other) {
+    one == other
+  }
+
+  link_is_housed(table, tree, other)
+  departed_link_is_housed(table, tree, one)
+  tree_lasts(table, tree - 1, table.boundaries()[tree] - 1)
+  unfold table.has_arrivals()
+}
