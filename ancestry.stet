@@ -11,7 +11,7 @@ import ./carriers
 import ./cursor
 import ./distances
 import ./forest { Forest }
-import ./link_pile { LinkPile }
+import ./link_pile { LinkPile, is_by_left }
 import ./link_table { LinkTable, boundaries_rise, pinned_nodes_stay }
 import ./mutation_table { MutationTable }
 import ./packed { Packed }
@@ -214,7 +214,15 @@ internal fn Ancestry.tree_index(self, position: Int) -> Size fails OffChromosome
 }
 
 // Returns every link with its whole span, in order of their left ends.
-pub fn Ancestry.links(self) -> List<Link> { @table.list() }
+pub fn Ancestry.links(self) -> List<Link> {
+  claim say_the_same(result, @given),
+    is_tidy(result),
+    is_by_left(result),
+    result.size == @link_count()
+
+  proof boundaries_rise(@table)
+  @table.list()
+}
 
 // Returns about how much memory it takes.
 pub fn Ancestry.byte_size(self) -> Size {

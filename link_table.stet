@@ -375,14 +375,26 @@ internal inline fn LinkTable.links_between(self, one: Size, other: Size) -> Int 
 
 // Unpacks every link, in order of arrival.
 internal fn LinkTable.list(self) -> List<Link> {
-  var links = List<Link>(), tenants = @tenancy.tenants_after(0)
+  claim result == @plan.links
+
+  var links = List<Link>(), tenants = @tenants(0)
+  proof boundaries_rise(self)
   for tree in 0..@tree_count() {
-    @step_tenants(edit tenants, tree)
-    @each_arrival(tree, link => {
+    invariant @has_tenants(tenants, max(0, tree - 1))
+    invariant 0 <= @arrivals.starts.numbers[tree] <= @size()
+      and links == @plan.links[..@arrivals.starts.numbers[tree]]
+
+    if tree > 0 { @step_tenants(edit tenants, tree) }
+    proof tree_is_right(self, tree)
+    proof links_are_in_turn(self, tree)
+    for link in @arrived_before(tree)..@arrived_before(tree + 1) {
+      invariant 0 <= link <= @size() and links == @plan.links[..link]
+
+      prove @is_in(link, tree)
       (child, parent) = @slots(link)
       (left, right) = (@boundary(tree), @arrivals.rights.at(link))
       links.push(Link { child: Node(tenants[child]), parent: Node(tenants[parent]), left, right })
-    })
+    }
   }
 
   links
@@ -547,7 +559,8 @@ internal inline fn LinkTable.list_only_in(self, tree: Size, other: Size, edit li
         if @arrivals.rights.at(link) > position { links.push(link) }
       }
     } else {
-      links = @links_in(tree).filter(link => link >= start)
+      links = @links_in(tree)
+      links.retain(link => link >= start)
     }
   } else {
     // It departs before `other`, and had arrived by `tree`.
@@ -563,7 +576,8 @@ internal inline fn LinkTable.list_only_in(self, tree: Size, other: Size, edit li
       }
     } else {
       position = @boundary(other)
-      links = @links_in(tree).filter(link => @arrivals.rights.at(link) <= position)
+      links = @links_in(tree)
+      links.retain(link => @arrivals.rights.at(link) <= position)
     }
   }
 }

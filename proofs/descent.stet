@@ -200,3 +200,49 @@ pub proof fn neighbors_are_aged(ancestry: Ancestry, one: Int, other: Int) {
   tree_is_right(table, other)
   stored_links_are_aged(ancestry)
 }
+
+// Descent among nodes.
+
+pub proof fn parent_is_older(ancestry: Ancestry, position: Int, node: Node) {
+  claim if parent_in(ancestry.given, position, node) is some(parent) {
+    age_of(ancestry, node) < age_of(ancestry, parent)
+  }
+
+  unfold parent_in(ancestry.given, position, node)
+}
+
+pub proof fn ancestor_is_older(ancestry: Ancestry, position: Int, node: Node, top: Node) {
+  decreases Int.max_value() - age_of(ancestry, node)
+  claim if descends(ancestry.given, position, node, top) {
+    age_of(ancestry, node) <= age_of(ancestry, top)
+  }
+
+  descent_goes_by_parent(ancestry.given, position, node, top)
+  parent_is_older(ancestry, position, node)
+  if parent_in(ancestry.given, position, node) is some(parent) {
+    ancestor_is_older(ancestry, position, parent, top)
+  }
+}
+
+pub proof fn ancestors_form_a_line(
+  ancestry: Ancestry,
+  position: Int,
+  node: Node,
+  one: Node,
+  other: Node,
+) {
+  spec links = ancestry.given
+
+  decreases Int.max_value() - age_of(ancestry, node)
+
+  claim if descends(links, position, node, one) and descends(links, position, node, other) {
+    descends(links, position, one, other) or descends(links, position, other, one)
+  }
+
+  descent_goes_by_parent(links, position, node, one)
+  descent_goes_by_parent(links, position, node, other)
+  parent_is_older(ancestry, position, node)
+  if parent_in(links, position, node) is some(parent) {
+    ancestors_form_a_line(ancestry, position, parent, one, other)
+  }
+}

@@ -94,7 +94,7 @@ spec fn LinkTable.departs_in(self, link: Int, start: Int, end: Int) -> Bool {
 }
 
 internal proof fn boundaries_rise(table: LinkTable) {
-  claim every link in table.plan.links { 0 <= link.left < link.right }
+  claim is_by_left(table.plan.links), every link in table.plan.links { 0 <= link.left < link.right }
   claim is_rising(table.boundaries()), table.boundaries().size >= 2
   claim table.boundaries().first() == 0, table.boundaries().last() == table.length
   claim table.arrivals.starts.size == table.boundaries().size
