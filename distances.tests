@@ -102,3 +102,34 @@ test "many animals on a long chromosome have the plain averages" {
   plain = Plain.recombining(edit rng, animal_count, length)
   expect_plain(plain.build(edit rng).distances(), plain, rng.sample(plain.animals, 6))
 }
+
+// Each tree deals the animals into families afresh, so nearly every animal is a troop by itself.
+fn family_of(animal: Size, tree: Size) -> Size {
+  animal / [1, 7, 1, 64][tree] % [7, 11, 97, 5][tree]
+}
+
+test "pairs among very many animals have their own averages, when those aren't the first nodes" {
+  count = 1100
+  var builder = Builder(15)
+  root = builder.add_ancestor(1000)
+  families = List.filled_by(97, at => builder.add_ancestor(at + 1))
+  animals = List.filled_by(count, _ => builder.add_animal())
+  builder.add_tree(0, 15, families.map(family => (family, root)))
+  for tree in 0..4 {
+    pairs = List.filled_by(count, at => (animals[at], families[family_of(at, tree)]))
+    builder.add_tree((1 << tree) - 1, (2 << tree) - 1, pairs)
+  }
+
+  distances = builder.finish().distances()
+  for a in 0..count {
+    for b in a % 13..a by 13 {
+      var total = 0
+      for tree in 0..4 {
+        family = family_of(a, tree)
+        total += (if family == family_of(b, tree) { family + 1 } else { 1000 }) << tree
+      }
+
+      expect distances.mean(animals[a], animals[b]) == F64(total) / 15.0
+    }
+  }
+}

@@ -1,4 +1,5 @@
 import random
+import ./ancestry { Builder }
 import ./plain { Plain }
 
 test "the sums are the same in any number of parts" (seed: Int) {
@@ -34,6 +35,26 @@ test "the sums are the same in batches of any size" (seed: Int) {
       }
     }
   }
+}
+
+// An ancestor with one child comes and goes, which fills a batch without a cut. Then the pair
+// parts.
+test "a batch that fills up between two cuts loses nothing" {
+  var builder = Builder(500)
+  (a, b) = (builder.add_animal(), builder.add_animal())
+  (middle, near, far) = (builder.add_ancestor(1), builder.add_ancestor(5), builder.add_ancestor(9))
+  builder.add_tree(0, 500, [(near, far)])
+  builder.add_tree(0, 400, [(b, near)])
+  builder.add_tree(400, 500, [(b, far)])
+  for left in 0..500 by 2 {
+    builder.add_tree(left, left + 1, [(a, near)])
+    builder.add_tree(left + 1, left + 2, [(a, middle), (middle, near)])
+  }
+
+  chosen = Map.of_pairs([(a, Size(0)), (b, Size(1))])
+  sums =
+    PairSums.divided(builder.finish(), chosen, Division { parts: 1, most_cuts: each(2, 3, 1000) })
+  expect sums.age_sum(0, 1) == 400 * 5 + 100 * 9 and sums.joined_length(0, 1) == 500
 }
 
 test part_count {
