@@ -11,13 +11,14 @@ import ./carriers
 import ./cursor
 import ./distances
 import ./forest { Forest }
-import ./link_pile { LinkPile, is_by_left }
+import ./link_pile { LinkPile }
 import ./link_table { LinkTable, boundaries_rise, pinned_nodes_stay }
 import ./mutation_table { MutationTable }
 import ./packed { Packed }
-import ./placer { is_first_conflict }
 import ./proofs/descent { nobody_has_no_parent }
-import ./rules { are_rising, inherits, is_sound, is_tidy, say_the_same }
+import ./rules {
+  are_rising, inherits, is_by_left, is_first_conflict, is_sound, is_tidy, say_the_same,
+}
 import ./tree { Tree }
 
 pub type Builder = builder.Builder

@@ -2,12 +2,12 @@
 
 part proofs/arrivals
 
-import ./link_pile { is_by_left }
 import ./link_table { Link }
 import ./packed { Packed }
 import ./packed_pairs { PackedPairs }
 import ./placer { Run, leads_to, right_after }
 import ./proofs/plan { Plan }
+import ./rules { is_by_left }
 
 internal data Arrivals {
   // These have an entry for each link: its child's and parent's slots, and where its span ends.

@@ -8,9 +8,9 @@ import ./link_pile { LinkPile, Spot }
 import ./link_table { Link, Node }
 import ./mutation_table { Mutation, MutationTable, Place, are_columns_of }
 import ./packed { Packed }
-import ./placer { is_first_conflict }
 import ./rules {
-  Fact, agree_until, are_rising, conflicts_are_the_same, gives, is_sound, says, tidy_links_agree,
+  Fact, agree_until, are_rising, conflicts_are_the_same, gives, is_first_conflict, is_sound, says,
+  tidy_links_agree,
 }
 
 // Nodes are numbered in 32 bits, and one number is kept to mean "nobody".
@@ -97,6 +97,10 @@ pub type Builder {
 // Starts a chromosome whose positions are `0..length`.
 pub fn Builder.new(length: Int) -> Builder fails Refusal {
   claim if length < 1 { fails } else { succeeds and result.length == length and result.given == [] }
+
+  claim if succeeds {
+    result.ages.list() == [] and result.animals == [] and result.places == []
+  }
 
   if length < 1 { fail :empty_chromosome }
   Builder { length, links: LinkPile(length), mutation_positions: Packed(length) }

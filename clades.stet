@@ -5,7 +5,7 @@ part proofs/clade_lists, proofs/clades
 
 import masks
 import ./ancestry { Ancestry }
-import ./census { Census, Climb, Move, bottom_up, is_bottom_up, is_step_up, keeps_counts }
+import ./census { Census, Climb, Move, bottom_up, is_step_up, keeps_counts }
 import ./link_table { LinkTable, Node, Side, tree_is_right }
 import ./proofs/descent { ages_in, is_view, neighbors_are_aged, slots_are_aged }
 import ./proofs/lineage {

@@ -41,13 +41,14 @@ internal fn Departures.of(arrivals: Arrivals, checkpoints: Checkpoints) -> Depar
     invariant all.is_followed_by(sorted, arrivals, checkpoints, min(start, stretch_count))
 
     count = min(stretches_per_round, stretch_count - start)
+    goal: ProofOnly<Goal> = proof_only(Goal { arrivals, checkpoints, end: start })
     sorted = parallel.both_complete(
       () => in_stretches(arrivals, checkpoints, start, count),
-      () => all.extend(sorted, arrivals, checkpoints, start),
+      () => all.extend(sorted, goal),
     ).0
   }
 
-  all.extend(sorted, arrivals, checkpoints, stretch_count)
+  all.extend(sorted, proof_only(Goal { arrivals, checkpoints, end: stretch_count }))
   all
 }
 
@@ -64,20 +65,13 @@ fn in_stretches(
   parallel.filled_by(count, at => in_stretch(arrivals, checkpoints, start + at))
 }
 
-// Adds the stretches that come before the checkpoint `end`. Only the proof reads the last three.
-fn Departures.extend(
-  edit self,
-  stretches: [Departures],
-  _arrivals: Arrivals,
-  _checkpoints: Checkpoints,
-  _end: Size,
-) {
-  proved require belong_together(_arrivals, _checkpoints),
-    @is_followed_by(stretches, _arrivals, _checkpoints, _end)
-  claim @is_through(_arrivals, _checkpoints, _end)
+fn Departures.extend(edit self, stretches: [Departures], goal: ProofOnly<Goal>) {
+  proved require belong_together(goal.arrivals, goal.checkpoints),
+    @is_followed_by(stretches, goal.arrivals, goal.checkpoints, goal.end)
+  claim @is_through(goal.arrivals, goal.checkpoints, goal.end)
 
   for at, stretch in stretches {
-    invariant @is_through(_arrivals, _checkpoints, _end - stretches.size + at)
+    invariant @is_through(goal.arrivals, goal.checkpoints, goal.end - stretches.size + at)
 
     spec before = self
     @order.append(stretch.order)
@@ -87,9 +81,9 @@ fn Departures.extend(
       before,
       stretch,
       self,
-      _arrivals,
-      _checkpoints,
-      _end - stretches.size + at,
+      goal.arrivals,
+      goal.checkpoints,
+      goal.end - stretches.size + at,
     )
   }
 }

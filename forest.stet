@@ -3,7 +3,7 @@
 part proofs/forest
 
 import ./proofs/lineage {
-  ancestors_line_up, height_left, higher_is_older, is_aged, is_under, under_goes_by_parent, up,
+  height_left, higher_is_older, is_aged, is_under, under_goes_by_parent, up,
 }
 import ./tenancy { Slot, nobody }
 

@@ -6,6 +6,7 @@ part proofs/link_pile
 import parallel
 import ./link_table { Link, Node }
 import ./proofs/bits { bytes_keep_field, holds, is_stored, largest_of, reads_back, stored_fields }
+import ./rules { is_by_left }
 
 const bin_bits = 8
 
@@ -495,12 +496,6 @@ internal fn LinkPile.take_bin(edit self) -> LooseBin? {
 internal spec fn is_stretch(all: [Link], start: Int, end: Int, links: [Link]) -> Bool {
   every link: Link {
     links.has(link) == (all.has(link) and start <= link.left < end)
-  }
-}
-
-internal spec fn is_by_left(links: [Link]) -> Bool {
-  every j in 0..links.size {
-    every i in 0..j { links[i].left <= links[j].left }
   }
 }
 

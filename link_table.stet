@@ -12,11 +12,13 @@ import ./departures {
   Departures, LoneDeparture, all_have_departed, are_lone, are_lone_in_turn, ends_of, is_boundary,
   is_count, is_lone, is_order, lone_before, merging_is_in_range, with_lone_entries,
 }
-import ./link_pile { LinkPile, LooseBin, SortedBin, is_by_left, is_stretch }
+import ./link_pile { LinkPile, LooseBin, SortedBin, is_stretch }
 import ./packed { Packed }
-import ./placer { Placer, Run, all_is_placed, is_first_conflict, keeps_slots }
+import ./placer { Placer, Run, all_is_placed, keeps_slots }
 import ./proofs/plan { Plan }
-import ./rules { Fact, are_rising, ends_are_given, gives, say_the_same, says }
+import ./rules {
+  Fact, are_rising, ends_are_given, gives, is_by_left, is_first_conflict, say_the_same,
+}
 import ./tenancy { Slot, SlotPlanner, Tenancy, nobody, pinned_slots_stay }
 
 // Fewer links than this aren't worth any threads.

@@ -3,11 +3,12 @@
 part proofs/placer
 
 import ./builder { Refusal }
-import ./link_pile { SortedBin, is_by_left, is_reached, is_stretch }
-import ./link_table { Link, Node }
+import ./link_pile { SortedBin, is_reached, is_stretch }
+import ./link_table { Link }
 import ./proofs/plan { Plan }
 import ./rules {
-  Fact, agree_until, gives, has_two_parents, is_tidy, may_precede, say_the_same, says,
+  Fact, agree_until, gives, has_two_parents, is_by_left, is_first_conflict, is_tidy, may_precede,
+  say_the_same, says,
 }
 import ./tenancy { Slot, SlotPlanner, later_changes_are_ignored, nobody, present_nodes_hold_slots }
 

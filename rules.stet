@@ -1,6 +1,9 @@
 // The spec's rules, in the words that the claims use. Nothing here is compiled, and none of it
 // calls the code that it describes.
 
+part proofs/rules
+
+import ./builder { Refusal }
 import ./link_table { Link, Node }
 import ./mutation_table { Place }
 
@@ -51,6 +54,13 @@ pub spec fn agree_until(links: [Link], end: Int) -> Bool {
   }
 }
 
+// The refusal names the leftmost position at which a child has two parents, and such a child.
+pub spec fn is_first_conflict(links: [Link], refusal: Refusal) -> Bool {
+  refusal is :two_parents(child, position)
+    and has_two_parents(links, child, position)
+    and agree_until(links, position)
+}
+
 // No child has two links at one position, and no link is in two pieces.
 pub spec fn is_tidy(links: [Link]) -> Bool {
   every j in 0..links.size {
@@ -64,45 +74,9 @@ pub spec fn may_precede(earlier: Link, later: Link) -> Bool {
     or (earlier.right == later.left and earlier.parent != later.parent)
 }
 
-pub proof fn conflicts_are_the_same(one: [Link], other: [Link]) {
-  require say_the_same(one, other)
-  claim every child: Node {
-    every position: Int {
-      has_two_parents(one, child, position) == has_two_parents(other, child, position)
-    }
-  } by {
-    conflict_is_kept(one, other, child, position)
-    conflict_is_kept(other, one, child, position)
-  }
-}
-
-proof fn conflict_is_kept(one: [Link], other: [Link], child: Node, position: Int) {
-  require say_the_same(one, other)
-  claim if has_two_parents(one, child, position) { has_two_parents(other, child, position) }
-
-  prove every link in one {
-    if link.left <= position < link.right {
-      gives(other, Fact { child: link.child, parent: link.parent, position })
-    }
-  } by {
-    prove if link.left <= position < link.right {
-      gives(one, Fact { child: link.child, parent: link.parent, position })
-    }
-  }
-}
-
-pub proof fn tidy_links_agree(joined: [Link], given: [Link], end: Int) {
-  require is_tidy(joined), say_the_same(joined, given)
-  claim agree_until(given, end)
-
-  conflicts_are_the_same(joined, given)
-}
-
-pub proof fn ends_are_given(joined: [Link], given: [Link], length: Int) {
-  require say_the_same(joined, given), every link in given { link.right <= length }
-  claim every link in joined { link.left >= link.right or link.right <= length } by {
-    fact = Fact { child: link.child, parent: link.parent, position: link.right - 1 }
-    prove if link.left < link.right { gives(joined, fact) }
+pub spec fn is_by_left(links: [Link]) -> Bool {
+  every j in 0..links.size {
+    every i in 0..j { links[i].left <= links[j].left }
   }
 }
 
@@ -153,39 +127,5 @@ pub spec fn inherits(links: [Link], places: [Place], node: Node, number: Int) ->
   own = places.get(number) else return false
   descends(links, own.position, node, own.node) and every other, rival in places {
     not (is_later(links, places, other, number) and descends(links, own.position, node, rival.node))
-  }
-}
-
-pub proof fn descent_goes_by_parent(links: [Link], position: Int, node: Node, top: Node) {
-  claim descends(links, position, node, top)
-    == (node == top
-      or parent_in(links, position, node) is some(parent)
-        and descends(links, position, parent, top))
-
-  unfold descends(links, position, node, top)
-  prove leads_up(links, position, node, top, Generations { count: 0 }.count) == (node == top)
-  if parent_in(links, position, node) is some(parent) {
-    unfold descends(links, position, parent, top)
-    prove every steps: Generations {
-      if leads_up(links, position, parent, top, steps.count) {
-        descends(links, position, node, top)
-      }
-    } by {
-      prove leads_up(
-        links,
-        position,
-        node,
-        top,
-        Generations { count: max(steps.count, 0) + 1 }.count,
-      )
-    }
-
-    prove every steps: Generations {
-      if steps.count > 0 and leads_up(links, position, node, top, steps.count) {
-        descends(links, position, parent, top)
-      }
-    } by {
-      prove leads_up(links, position, parent, top, Generations { count: steps.count - 1 }.count)
-    }
   }
 }

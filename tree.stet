@@ -2,9 +2,7 @@
 
 import sorted/numbers
 import ./forest { Forest }
-import ./link_table {
-  LinkTable, Node, links_are_in_turn, parent_is_given, pairs_are_given, tree_is_right,
-}
+import ./link_table { LinkTable, Node, tree_is_right }
 import ./proofs/lineage { is_under, under_goes_by_parent }
 import ./tenancy { Slot, nobody }
 

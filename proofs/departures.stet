@@ -164,6 +164,9 @@ internal spec fn Departures.is_through(
     }
 }
 
+// The departures of these arrivals, up to the checkpoint `end`.
+spec data Goal { arrivals: Arrivals, checkpoints: Checkpoints, end: Int }
+
 spec fn Departures.is_followed_by(
   self,
   stretches: [Departures],

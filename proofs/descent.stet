@@ -2,8 +2,8 @@
 
 import /ancestry { Ancestry }
 import /link_table {
-  Node, boundaries_rise, departed_link_is_housed, same_slots_are_one_link, pairs_are_given,
-  parent_is_given, tree_is_right,
+  Node, boundaries_rise, departed_link_is_housed, same_slots_are_one_link, parent_is_given,
+  tree_is_right,
 }
 import /rules { Fact, descends, descent_goes_by_parent, gives, parent_in }
 import /tenancy { Slot }

@@ -67,25 +67,6 @@ pub proof fn higher_is_older(parents: [u32], ages: [Int], slot: Int, top: Int) {
   if up(parents, slot) != 0 { higher_is_older(parents, ages, up(parents, slot), top) }
 }
 
-// The slots above one form a line.
-pub proof fn ancestors_line_up(parents: [u32], ages: [Int], slot: Int, one: Int, other: Int) {
-  require is_aged(parents, ages)
-  decreases height_left(ages, slot)
-  claim if is_under(parents, slot, one) {
-    if is_under(parents, one, other) {
-      is_under(parents, slot, other)
-    } else {
-      not is_under(parents, slot, other) or is_under(parents, other, one)
-    }
-  }
-
-  under_goes_by_parent(parents, slot, one)
-  under_goes_by_parent(parents, slot, other)
-  if up(parents, slot) != 0 {
-    ancestors_line_up(parents, ages, up(parents, slot), one, other)
-  }
-}
-
 // Giving a child another parent takes what's under it from the old one's line to the new one's.
 pub proof fn moving_changes_descent(
   before: [u32],

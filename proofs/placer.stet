@@ -30,13 +30,6 @@ internal spec fn keeps_slots(before: [Int], after: [Int]) -> Bool {
   after.size == before.size and every node, slot in before { slot == 0 or after[node] == slot }
 }
 
-// The refusal names the leftmost position at which a child has two parents, and such a child.
-internal spec fn is_first_conflict(links: [Link], refusal: Refusal) -> Bool {
-  refusal is :two_parents(child, position)
-    and has_two_parents(links, child, position)
-    and agree_until(links, position)
-}
-
 // Joining keeps every tree.
 
 spec fn is_within(joined: [Link], all: [Link]) -> Bool {
