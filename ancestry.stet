@@ -221,7 +221,6 @@ pub fn Ancestry.links(self) -> List<Link> {
     is_by_left(result),
     result.size == @link_count()
 
-  proof boundaries_rise(@table)
   @table.list()
 }
 

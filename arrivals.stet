@@ -110,7 +110,6 @@ inline fn Arrivals.add_rows(edit self, run: Run, edit last_position: Int, change
 
     firsts[count] = at
     count += Int(link.left != position)
-    proof link_joins_rows(positions, starts, plan.links, links_before + at)
     spec starts = if link.left != position { starts + [links_before + at] } else { starts }
     spec positions = if link.left != position { positions + [link.left] } else { positions }
     position = link.left
@@ -133,7 +132,6 @@ inline fn Arrivals.add_links(edit self, run: Run) {
   @rights.extend_by(links.size, at => links[at].right)
   spec placed = @rights.numbers
   for at, (link, right) in run.lengthened {
-    invariant @rights.size == placed.size
     invariant every i, each in @rights.numbers {
       each == right_after(run.lengthened, at, i, placed[i])
     }

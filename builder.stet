@@ -177,8 +177,6 @@ pub simd fn Builder.add_tree(edit self, left: Int, right: Int, pairs: [(Node, No
   for (child, parent) in pairs { @check_link(Link { child, parent, left, right }) }
   @latest_links.grow_to(@ages.size(), none)
   for at, (child, parent) in pairs {
-    invariant @ages.list() == (old @ages).list(), @length == old @length
-    invariant @places == old @places, @animals == old @animals
     invariant @given
       == old @given + pairs[..at].map(pair => Link { child: pair.0, parent: pair.1, left, right })
 

@@ -89,7 +89,6 @@ internal inline fn by_clades(
 
   if mutations.is_alone(mutation) {
     carriers = clades.list(top, [], ancestry)
-    proof sets_give_carriers(ancestry, tree, mutation, [], carriers)
     return carriers
   }
 
@@ -118,6 +117,7 @@ fn with_rivals(
 
   var later = List<Slot>()
   for rank in site.start..site.start + site.size {
+    // The list has only slots of later mutations, and lacks none of those that were passed.
     invariant every slot in later { is_later_slot(ancestry, tree, mutation, slot) }
     invariant every done in site.start..rank {
       is_noted(ancestry, tree, mutation, later, mutations.order[done])

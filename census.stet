@@ -52,7 +52,6 @@ internal inline fn bottom_up(parents: [Slot], ages: ProofOnly<List<Int>>) -> Lis
 
   var uncounted = List.filled(parents.size, 0)
   for slot, parent in parents {
-    invariant uncounted.size == parents.size
     invariant every each, count in uncounted {
       count == parents[..slot].count(other => other == each)
     }
@@ -76,16 +75,13 @@ internal inline fn bottom_up(parents: [Slot], ages: ProofOnly<List<Int>>) -> Lis
     invariant 0 <= at <= ready_count <= ready.size,
       is_sorting(parents, unlisted, uncounted, ready[..ready_count], at)
 
-    spec (counts, listed) = (uncounted, ready[..ready_count])
     parent = parents[ready[at]]
-    proof slot_is_listed(parents, ages, unlisted, counts, listed, at)
     spec unlisted = unlisted.with_item_at(ready[at], nobody)
     at += 1
     if parent == nobody { continue }
     uncounted[parent] -= 1
     ready[ready_count] = parent
     ready_count += Int(uncounted[parent] == 0)
-    prove ready[..ready_count] == if uncounted[parent] == 0 { listed + [parent] } else { listed }
   }
 
   proof all_are_listed(parents, ages, unlisted, uncounted, ready[..ready_count])

@@ -78,7 +78,6 @@ inline fn keep_reaching(edit links: List<Int>, rights: Packed, position: Int) {
 
   var kept = 0
   for at in 0..links.size {
-    invariant 0 <= kept <= at, links.size == (old links).size
     invariant every i in at..links.size { links[i] == (old links)[i] }
     invariant links[..kept]
       == (old links)[..at].filter(link => (rights.numbers.get(link) else 0) >= position)

@@ -78,13 +78,8 @@ inline fn Clades.of_roots(slot_count: Size, animal_count: Size, index: Size) -> 
 
   width = max(1, animal_count.ceil_div(block_bits))
   var blocks = List.filled(slot_count * width, empty_block)
-  proof empty_sets_have_none(blocks, width, slot_count)
   for bit in 0..animal_count {
-    invariant blocks.size == slot_count * width, are_own_bits(blocks, width, slot_count, bit)
-
-    spec before = blocks
     blocks[(bit + 1) * width + bit / block_bits] = block_with(bit % block_bits)
-    proof own_bit_is_added(before, blocks, width, slot_count, bit)
   }
 
   clades = Clades { index, census: Census(slot_count, animal_count), blocks, width }
@@ -117,7 +112,6 @@ inline fn loaded(block: Block) -> Block {
   claim every bit in 0..block_bits { block_has(result, bit) == block_has(block, bit) }
 
   var bits = empty_block
-  proof empty_block_has_none()
   flip(edit bits, block)
   bits
 }
@@ -127,7 +121,6 @@ inline fn flip_set(edit blocks: [Block], width: Size, slot: Slot, child: Slot) {
   proved require width >= 1, slot != child
   claim is_set_flipped(old blocks, blocks, width, slot, child)
 
-  proof sets_are_apart(width, slot, child)
   for at in 0..width {
     invariant every i in 0..blocks.size {
       if slot * width <= i < slot * width + at {
@@ -141,8 +134,6 @@ inline fn flip_set(edit blocks: [Block], width: Size, slot: Slot, child: Slot) {
 
     flip(edit blocks[slot * width + at], loaded(blocks[child * width + at]))
   }
-
-  proof blocks_are_flipped(old blocks, blocks, width, slot, child)
 }
 
 // Steps to a tree that's near, and starts afresh for any other.
@@ -164,17 +155,8 @@ simd fn Clades.step_to(edit self, ancestry: Ancestry, target: Size) {
   proved require @is_of(ancestry)
   claim @is_of(ancestry), @index == target
 
-  while @index < target {
-    invariant @is_of(ancestry)
-
-    @step(ancestry, @index + 1, :right, :left)
-  }
-
-  while @index > target {
-    invariant @is_of(ancestry), @index >= target
-
-    @step(ancestry, @index - 1, :left, :right)
-  }
+  while @index < target { @step(ancestry, @index + 1, :right, :left) }
+  while @index > target { @step(ancestry, @index - 1, :left, :right) }
 }
 
 // Goes to the neighbor that's `ahead`. The links that come are placed before any go.
@@ -203,9 +185,6 @@ inline fn Clades.arrive(edit self, ancestry: Ancestry, neighbor: Size, side: Sid
   proof tree_is_right(table, neighbor)
   (start, end) = table.end_range(neighbor, side)
   for at in start..end {
-    invariant @index == from,
-      @is_between(ancestry, neighbor),
-      are_due(@census.pending(), table, neighbor)
     invariant every done in start..at {
       @has_arrived(
         table,
@@ -238,16 +217,12 @@ inline fn Clades.move_waiting(edit self, ancestry: Ancestry, neighbor: ProofOnly
   claim every slot in 0..@census.branches.size { @has_arrived(ancestry.table, neighbor, slot, []) }
 
   count = @census.take_waiting()
-  proof empty_move_is_right(old self, self, ancestry, neighbor, nobody)
   for at in 0..count {
-    invariant @index == old @index, @is_between(ancestry, neighbor), @census.pending() == []
-    invariant @census.moves() == (old @census).moves(), at <= moves.size
     invariant every slot in 0..@census.branches.size {
       @has_arrived(ancestry.table, neighbor, slot, moves[at..])
     }
 
     move = @census.waiting_move(at)
-    prove move == moves[at]
     @move_toward(move, ancestry, neighbor)
   }
 }
@@ -299,7 +274,6 @@ inline fn Clades.move_toward(edit self, move: Move, ancestry: Ancestry, neighbor
   spec (before, animal_count) = (self, ancestry.animals.size)
   spec ages = ages_in(ancestry, max(@index, neighbor))
   var climb = @census.start_move(move)
-  proof mixtures_are_aged(ancestry, @index, neighbor, before.census.parents())
   proof mixtures_are_aged(ancestry, @index, neighbor, @census.parents())
   proof climb_starts(before, @census, animal_count, ages, move, climb)
   edit blocks = @blocks[..]
@@ -307,6 +281,7 @@ inline fn Clades.move_toward(edit self, move: Move, ancestry: Ancestry, neighbor
   first = loaded(blocks[move.child * width])
   if width == 1 {
     while climb.on_old != climb.on_new {
+      // This is the general loop below, for sets of one block, and it keeps the same rule.
       invariant is_climbing(before, @census, blocks, ages, move, climb),
         keeps_moves(before.census, @census)
 
@@ -324,7 +299,6 @@ inline fn Clades.move_toward(edit self, move: Move, ancestry: Ancestry, neighbor
         keeps_moves(before.census, @census)
 
       spec (census, sets, last) = (@census, blocks, climb)
-      proof climb_is_above(before, census, sets, ages, move, last)
       (slot, _, _is_old) = @census.step_up(edit climb)
       flip_set(edit blocks, width, slot, move.child)
       proof climb_goes_on(
@@ -359,7 +333,6 @@ internal simd fn Clades.list(
 
   animals = ancestry.animals
   spec (before, width) = (@blocks, @width)
-  proof unfold @is_right(animals.size)
   if excluded.is_empty() {
     proof chunk_is_set(@blocks, @width, top)
     return listed(@blocks.chunk(top, @width), @census.count(top), animals)
@@ -370,9 +343,7 @@ internal simd fn Clades.list(
     invariant at <= before.size,
       every i in 0..at { is_left_over(@blocks[i], before, width, top, excluded, i) }
 
-    proof blocks_are_apart(width, top, excluded)
     @blocks[at] = left_over(@blocks, @width, top, excluded, at)
-    prove is_left_over(@blocks[at], before, width, top, excluded, at)
   }
 
   proof scratch_is_ignored(old self, self, animals.size)
@@ -397,8 +368,6 @@ inline fn left_over(blocks: [Block], width: Size, top: Slot, excluded: [Slot], a
 inline fn clear(edit target: Block, bits: Block) {
   claim every bit in 0..block_bits {
     block_has(target, bit) == (block_has(old target, bit) and not block_has(bits, bit))
-  } by {
-    byte_is_cleared(old target, bits, target, bit)
   }
 
   for j in 0..2 {
@@ -457,10 +426,8 @@ inline fn listed(blocks: [Block], most: u32, animals: [Node]) -> List<Node> {
     }
 
     proof zero_has_no_bits()
-    proof empty_bytes_are_listed(found, count, blocks, number, passed, 64)
   }
 
-  proof unfold lists_bits(found, count, blocks, blocks.size * block_bits)
   found.truncate(count)
   spec bits = found
 

@@ -59,7 +59,6 @@ pub fn Cursor.next(edit self) -> Bool {
   claim result == ((old self).right() < @ancestry.length)
   claim if result { @left() == (old self).right() } else { identical(self, old self) }
 
-  proof boundaries_rise(@ancestry.table)
   if @index + 1 == @ancestry.tree_count() { return false }
   @move_to(@index + 1)
   true
@@ -85,7 +84,6 @@ pub fn Cursor.seek(edit self, position: Int) fails OffChromosome {
     @is_at(position)
   }
 
-  proof boundaries_rise(@ancestry.table)
   if not @covers(position) { @move_to(@ancestry.tree_index(position)) }
 }
 
@@ -108,7 +106,6 @@ inline fn Cursor.move_to(edit self, target: Size) {
 pub fn Cursor.left(self) -> Int {
   claim @is_at(result), not @is_at(result - 1), 0 <= result < @ancestry.length
 
-  proof boundaries_rise(@ancestry.table)
   @ancestry.table.boundary(@index)
 }
 
@@ -116,7 +113,6 @@ pub fn Cursor.right(self) -> Int {
   claim every position: Int { @is_at(position) == (@left() <= position < result) }
   claim @left() < result <= @ancestry.length
 
-  proof boundaries_rise(@ancestry.table)
   @ancestry.table.boundary(@index + 1)
 }
 
@@ -214,7 +210,6 @@ pub simd fn Cursor.carriers(edit self, mutation: Mutation) -> List<Node> {
   }
 
   if @read_ahead.carriers(ancestry, mutation) is some(list) { return list }
-  proof animals_keep_slots(ancestry, @index)
   if @clades is none { @clades = Clades(ancestry, @tree) }
   edit clades = @clades else panic("they were just made")
   carriers.by_clades(ancestry, @tree, edit clades, mutation)

@@ -38,8 +38,6 @@ internal fn Departures.of(arrivals: Arrivals, checkpoints: Checkpoints) -> Depar
   // Each round adds the last one's stretches to the whole, and meanwhile sorts the next few.
   var sorted = List<Departures>()
   for start in 0..stretch_count by stretches_per_round {
-    invariant all.is_followed_by(sorted, arrivals, checkpoints, min(start, stretch_count))
-
     count = min(stretches_per_round, stretch_count - start)
     goal: ProofOnly<Goal> = proof_only(Goal { arrivals, checkpoints, end: start })
     sorted = parallel.both_complete(
@@ -71,8 +69,6 @@ fn Departures.extend(edit self, stretches: [Departures], goal: ProofOnly<Goal>) 
   claim @is_through(goal.arrivals, goal.checkpoints, goal.end)
 
   for at, stretch in stretches {
-    invariant @is_through(goal.arrivals, goal.checkpoints, goal.end - stretches.size + at)
-
     spec before = self
     @order.append(stretch.order)
     @counts.append(stretch.counts)
@@ -133,7 +129,6 @@ inline fn leaving_by(
 
   var leaving = List.filled(links.size, Departure { position: 0, link: 0 }), count = 0
   for at, link in links {
-    invariant 0 <= count <= at, leaving.size == links.size
     invariant count == leaving_count(rights.numbers, links[..at], last_position)
     invariant are_leaving(leaving[..count], links[..at], rights.numbers, last_position)
 
@@ -145,7 +140,6 @@ inline fn leaving_by(
   leaving.truncate(count)
   prove every each in leaving { each.position >= 0 }
   leaving.sort_by_int(departure => departure.position - first_position)
-  prove every each in leaving { each.position >= 0 }
   leaving
 }
 
@@ -181,9 +175,6 @@ inline fn count_at_rows(
   first_row = positions.partition_point(position => position < first_position)
   end_row = positions.partition_point(position => position <= last_position)
   proof rows_before_are_first(positions.numbers, first_position)
-  proof rows_before_are_first(positions.numbers, last_position + 1)
-  prove first_row == rows_before(positions.numbers, first_position),
-    end_row == rows_before(positions.numbers, last_position + 1)
 
   var counts = Packed(link_count, end_row - first_row), lone = List<LoneDeparture>()
   var row = first_row, at = 0
@@ -209,7 +200,6 @@ inline fn count_at_rows(
       at += 1
     }
 
-    prove is_count(ends, at, position)
     if position == row_position {
       counts.push(departed_before + at)
       row += 1
@@ -238,8 +228,6 @@ internal fn with_lone_entries(
       } else {
         column.numbers[i - lone_before(lone, i)]
       }
-  } by {
-    merging_is_in_range(lone, column.size, i)
   }
 
   if lone.is_empty() { return column }
@@ -247,18 +235,9 @@ internal fn with_lone_entries(
   for row in 0..column.size {
     invariant 0 <= at <= lone.size, longer.size == row + at, at == lone_before(lone, longer.size)
     invariant at == lone.size or lone[at].next_row >= row
-    invariant every i, number in longer.numbers {
-      j = lone_before(lone, i)
-      if is_lone(lone, i) {
-        0 <= j < lone.size and number == entry(lone[j], column)
-      } else {
-        column.numbers.get(i - j) == number
-      }
-    }
 
     while at < lone.size and lone[at].next_row == row {
       invariant 0 <= at <= lone.size, longer.size == row + at, at == lone_before(lone, longer.size)
-      invariant at == lone.size or lone[at].next_row >= row
       invariant every i, number in longer.numbers {
         j = lone_before(lone, i)
         if is_lone(lone, i) {

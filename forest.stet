@@ -46,7 +46,6 @@ internal fn Forest.of(parents: [Slot]) -> Forest {
 
   var forest = Forest(parents.size)
   for child, parent in parents {
-    invariant forest.parents.size == parents.size
     invariant every slot, each in forest.parents {
       each == if slot < child { parents[slot] } else { nobody }
     }
@@ -103,19 +102,13 @@ internal fn Forest.children(self, parent: Slot) -> List<Slot> {
     every i in 0..j { result[i] != result[j] }
   }
 
-  proof unfold are_listed(@kin, @turns)
   var children = List<Slot>(), child = @kin[parent].first_child
   while child != nobody {
     invariant child == nobody or parent != nobody and @parents.get(child) == parent
-    invariant every found in children { parent != nobody and @parents.get(found) == parent }
     invariant every slot, each in @parents {
       if each == parent and parent != nobody {
         children.has(Slot(slot)) == (child == nobody or @turns.is_before(slot, child))
       }
-    }
-
-    invariant every j in 0..children.size {
-      every i in 0..j { children[i] != children[j] }
     }
 
     children.push(child)
@@ -145,8 +138,6 @@ internal inline fn Forest.after(
   if is_entered and @kin[at].first_child != nobody { return @kin[at].first_child }
   var done = at
   while done != top and @kin[done].next_sibling == nobody {
-    invariant @is_done_with(walk, top, done)
-
     proof walk_goes_on(self, walk, top, done)
     done = @kin[done].parent
   }

@@ -129,7 +129,6 @@ fn Bin.make_room(edit self, layout: ProofOnly<Layout>) {
   } else {
     @full.push(replace(edit @open, List.filled(page_bytes, u8(0))))
     @used = 0
-    proof page_is_turned(layout, old self, self)
   }
 }
 
@@ -218,7 +217,6 @@ internal inline fn LinkPile.admit(edit self, node: Node) {
 
   if Int(node) >> (4 * @layout.pair_bytes) != 0 { @widen() }
   @node_count = proof_only(Int(node) + 1)
-  proof same_bins_have_same_links(old self, self)
 }
 
 fn LinkPile.widen(edit self) {
@@ -229,15 +227,7 @@ fn LinkPile.widen(edit self) {
 
   narrow = @layout
   wide = Layout { ..narrow, pair_bytes: narrow.pair_bytes + 1 }
-  for number, edit bin in @bins {
-    invariant every i in 0..number {
-      @bins[i].is_bin(wide, i) and @bins[i].links == (old @bins)[i].links
-    }
-
-    invariant every i in number..@bins.size { identical(@bins[i], (old @bins)[i]) }
-
-    bin = bin.widened(narrow, wide, number)
-  }
+  for number, edit bin in @bins { bin = bin.widened(narrow, wide, number) }
 
   @layout = wide
 }
@@ -250,11 +240,9 @@ fn Bin.widened(self, narrow: Layout, wide: Layout, number: Size) -> Bin {
   var bin = Bin {}
   for page in 0..@page_count() {
     invariant bin.is_laid_out(wide), bin.used > 0 or bin.links.size == 0
-    invariant bin.links == @links[..@page_start(narrow, page)]
 
     proof page_holds_links(self, narrow, page)
     @each_in_page(narrow, number, page, (at, link) => {
-      invariant bin.is_laid_out(wide), bin.used > 0 or bin.links.size == 0
       invariant 0 <= at <= @links.size and bin.links == @links[..at]
 
       bin.push(wide, link)
@@ -348,7 +336,6 @@ inline fn Layout.overwrite(self, edit page: [u8], at: Size, link: Link) {
   @write(edit page, at, link)
   spec written = page
   page.store_le64(at + @stride(), following)
-  proof loads_same(page, at + @stride(), old page, at + @stride())
   proof link_is_kept(self, written, page, at, link)
 }
 
@@ -372,10 +359,6 @@ internal fn LinkPile.reaches(self, node_count: Size, part_count: Size) -> List<I
 
   var reaches = List.filled(node_count, 0)
   reaches.parallel_chunks(1 << 16, (start, edit chunk) => {
-    invariant every node in 0..min(start, node_count) {
-      is_furthest(parts, node, shift, reaches[node])
-    }
-
     combine_reaches(parts, start, shift, edit chunk)
   })
 
@@ -392,14 +375,7 @@ inline fn combine_reaches(parts: [List<u32>], start: Size, shift: Size, edit chu
       is_furthest(parts[..number], start + at, 0, reach) or number == 0
     }
 
-    spec before = chunk
-    for at, reach in part[start..start + chunk.size] {
-      invariant every i in 0..chunk.size {
-        chunk[i] == if i < at { max(before[i], part[start + i]) } else { before[i] }
-      }
-
-      chunk[at] = max(chunk[at], reach)
-    }
+    for at, reach in part[start..start + chunk.size] { chunk[at] = max(chunk[at], reach) }
   }
 
   for edit reach in chunk { reach = (reach << shift) | ((1 << shift) - 1) }
@@ -471,9 +447,6 @@ internal fn LinkPile.take_bin(edit self) -> LooseBin? {
 
   proof links_are_in_bins(self)
   for number in @taken..@bins.size {
-    invariant @taken == old @taken, identical(@bins, old @bins)
-    invariant every passed in @taken..min(number, @bins.size) { @bins[passed].links.size == 0 }
-
     edit bin = @bins[number]
     if bin.used == 0 { continue }
     @taken = number + 1

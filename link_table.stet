@@ -153,12 +153,7 @@ fn take_two(edit links: LinkPile, all: ProofOnly<List<Link>>) -> List<LooseBin> 
     are_loose_in_turn(result, all, (old links).frontier(), links.frontier())
 
   var bins = List<LooseBin>()
-  while bins.size < 2 and links.take_bin() is some(bin) {
-    invariant has_rest(links, all),
-      are_loose_in_turn(bins, all, (old links).frontier(), links.frontier())
-
-    bins.push(bin)
-  }
+  while bins.size < 2 and links.take_bin() is some(bin) { bins.push(bin) }
 
   bins
 }
@@ -206,10 +201,9 @@ fn place_each(
   var runs = List<Run>()
   for at, bin in bins {
     invariant placer.has_placed(if at == 0 { start } else { bins[at - 1].end })
+
+    // The runs so far lead from the old plan to the present one.
     invariant are_steps(runs, (old placer).plan(), placer.plan())
-    invariant placer.all == all,
-      placer.planner.first_tenants() == (old placer).planner.first_tenants()
-    invariant keeps_slots((old placer).planner.node_slots(), placer.planner.node_slots())
 
     runs.push(placer.place(bin))
   }
@@ -306,7 +300,6 @@ internal inline fn LinkTable.boundary(self, tree: Size) -> Int {
 internal fn LinkTable.tree_at(self, position: Int) -> Size {
   claim if 0 <= position < @length { @covers(result, position) }
 
-  proof boundaries_rise(self)
   @arrivals.positions.partition_point(boundary => boundary <= position) - 1
 }
 
@@ -316,11 +309,7 @@ internal inline fn LinkTable.tree_near(self, near: Size, position: Int) -> Size 
 
   if @boundary(near) <= position < @boundary(min(near + 8, @tree_count())) {
     var tree = near
-    while @boundary(tree + 1) <= position {
-      invariant @boundaries().get(tree) is some(left) and left <= position
-
-      tree += 1
-    }
+    while @boundary(tree + 1) <= position { tree += 1 }
 
     return tree
   }
@@ -332,7 +321,6 @@ internal inline fn LinkTable.tree_near(self, near: Size, position: Int) -> Size 
 internal inline fn LinkTable.slots(self, link: Int) -> (Slot, Slot) {
   claim result.0 == @child_slot(link), result.1 == @parent_slot(link)
 
-  proof unfold @has_arrivals()
   @arrivals.pairs.at(link)
 }
 

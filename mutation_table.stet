@@ -67,7 +67,6 @@ internal simd fn MutationTable.of(
     invariant 0 <= start <= count, order.size == start, notes_displaced(displaced, order)
     invariant is_ranked_until(order, places, position_at(rough, places, start)),
       starts_site(rough, places, start)
-    invariant flags_all_shared(shared_flags.numbers, places, position_at(rough, places, start))
 
     first = by_position.get(start)?.number else start
     end = end_of_site(by_position, positions, start)
@@ -132,9 +131,6 @@ inline fn end_of_site(by_position: [Entry], positions: Packed, start: Size) -> S
   position = positions.at(by_position.get(start)?.number else start)
   var end = start + 1
   while end < positions.size and (by_position.get(end)?.key else positions.at(end)) == position {
-    invariant start < end <= positions.size,
-      every rank in start..end { positions.numbers[rough[rank]] == position }
-
     end += 1
   }
 
@@ -162,9 +158,6 @@ inline fn sort_site(
 
   site.clear()
   for rank in start..end {
-    invariant site.map(entry => Int(entry.number)) == rough[start..rank]
-    invariant every entry in site { nodes.numbers.get(entry.number) == entry.key }
-
     number = by_position.get(rank)?.number else rank
     site.push(Entry { key: nodes.at(number), number })
   }
@@ -193,17 +186,6 @@ inline fn note_site(
 
   for at, entry in site {
     invariant displaced.size == old displaced.size + at, (old displaced).is_prefix_of(displaced)
-    invariant every i in old displaced.size..displaced.size {
-      displaced[i].key == start + i - old displaced.size
-        and displaced[i].number == site[i - old displaced.size].number
-    }
-
-    invariant shared_flags.size == old shared_flags.size
-    invariant every number, flag in shared_flags.numbers {
-      flag == 1 or flag == (old shared_flags).numbers[number]
-    }
-
-    invariant every done in site[..at] { shared_flags.numbers.get(done.number) == 1 }
 
     shared_flags.set(entry.number, 1)
     displaced.push(Entry { ..entry, key: start + at })
@@ -223,7 +205,6 @@ inline fn offsets(
   for entry in displaced { bias = max(bias, (entry.key - entry.number).abs()) }
   var to_rank = Packed.filled_by(count, 2 * bias, _ => bias), to_number = to_rank
   for at, entry in displaced {
-    invariant to_rank.size == count, to_number.size == count
     invariant every rank, number in order {
       (to_rank.numbers[number] == bias + rank - number
           and to_number.numbers[rank] == bias + number - rank)
@@ -265,7 +246,6 @@ internal inline fn MutationTable.rank(self, mutation: Mutation) -> Size {
 internal inline fn MutationTable.ranked(self, rank: Size) -> Mutation {
   claim @order.get(rank) == Int(result), 0 <= Int(result) < @places.size
 
-  proof ranks_are_sorted(self)
   Mutation(rank + @to_number.at(rank) - @bias)
 }
 

@@ -49,7 +49,6 @@ internal fn Packed.zeros(largest: Natural, size: Size) -> Packed {
 
   empty = Packed(largest, size)
   spec numbers = range_list(0, size).map(_ => 0)
-  proof zeros_are_packed(empty.bytes, empty.width, numbers)
   Packed { ..empty, size, numbers: proof_only(numbers) }
 }
 
@@ -77,7 +76,6 @@ internal simd fn Packed.append(edit self, other: Packed) {
   spec padded = @bytes
   var pending = @pending
   for at in 0..bits by widest_unaligned {
-    invariant @bytes.size == padded.size, agree_before(padded, @bytes, start)
     invariant ends_at(@bytes, start + min(at, bits), pending)
     invariant every p in start..start + min(at, bits) {
       bit(@bytes, p) == bit(other.bytes, p - start)
@@ -131,7 +129,6 @@ internal inline fn Packed.extend_by(edit self, count: Size, number: fn(Int) -> I
   var pending = @pending
   for index in 0..count {
     invariant numbers.size == @size + index
-    invariant every i in 0..@size { numbers[i] == @numbers[i] }
     invariant every i in @size..numbers.size { numbers[i] == number(i - @size) }
     invariant has_fields(bytes, width, numbers), ends_at(bytes, numbers.size * width, pending)
 
@@ -193,9 +190,7 @@ simd fn Packed.make_room(edit self, number: Natural) {
   }
 
   // A list's own spare capacity takes no memory until it's written, so only a little is claimed.
-  spec before = @bytes
   @bytes.grow_to(@size * @width / 8 + 16 + min(@size, 4096), 0)
-  proof padding_keeps_all(before, @bytes, @width, @numbers, @pending)
 }
 
 // Whether any number is less than the one before it.
@@ -217,10 +212,6 @@ internal fn Packed.partition_point(self, passes: fn(Int) -> Bool) -> Size {
 
   var low = 0, high = @size
   while low < high {
-    invariant 0 <= low <= high <= @size
-    invariant low == 0 or passes(@numbers[low - 1])
-    invariant high == @size or not passes(@numbers[high])
-
     middle = low + (high - low) / 2
     if passes(@at(middle)) { low = middle + 1 } else { high = middle }
   }

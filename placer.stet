@@ -78,7 +78,6 @@ internal simd fn Placer.place(edit self, bin: SortedBin) -> Run fails Refusal {
   spec before = @plan()
   for at, link in links {
     invariant @is_valid(@link_count + placed.size), @link_count == before.links.size
-    invariant @planner.ends == old @planner.ends, @planner.taken == before.changes, @all == all
     invariant @planner.first_tenants() == before.first_tenants,
       keeps_slots(before.slots, @planner.node_slots())
     invariant @planner.now <= if at < links.size { links[at].left } else { end }

@@ -73,8 +73,6 @@ fn ReadAhead.read(edit self, ancestry: Ancestry, first: Size) {
   @ready.clear()
   @ready.grow_to(count, none)
   @ready.parallel_chunks(count.ceil_div(part_count), (start, edit lists) => {
-    invariant every at, list in @ready { is_for_rank(list, ancestry, first + at) }
-
     read_part(ancestry, first + start, edit lists)
   })
 }
@@ -85,10 +83,9 @@ simd fn read_part(ancestry: Ancestry, first: Size, edit lists: [List<Node>?]) {
 
   (table, mutations) = (ancestry.table, ancestry.mutations)
   var tree = Tree(table, table.tree_at(mutations.position(mutations.ranked(first))))
-  proof animals_keep_slots(ancestry, tree.index)
   var clades = Clades(ancestry, tree)
   for at, edit list in lists {
-    invariant identical(tree.table, table), clades.is_of(ancestry)
+    // Each list so far has the carriers of the mutation of its rank.
     invariant every done in 0..at { is_for_rank(lists[done], ancestry, first + done) }
 
     mutation = mutations.ranked(first + at)

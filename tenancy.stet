@@ -208,11 +208,12 @@ internal fn SlotPlanner.new(take reaches: List<Int>, pinned: [Node]) -> SlotPlan
 
   spec ends = reaches
   for at, node in pinned {
-    invariant reaches.size == ends.size
-    invariant every done in pinned[..at] { Int(done) < reaches.size and reaches[Int(done)] < 0 }
+    // A pinned node's entry becomes its slot, negated. The others keep their reach.
     invariant every each, state in reaches {
       if state < 0 { -state <= at and Int(pinned[-state - 1]) == each } else { state == ends[each] }
     }
+
+    invariant every done in pinned[..at] { Int(done) < reaches.size and reaches[Int(done)] < 0 }
 
     reaches[Int(node)] = -(at + 1)
   }
@@ -286,9 +287,6 @@ fn SlotPlanner.free_slots(edit self, position: Int) {
   @free.truncate(count)
   wanted = 1 + (@reaches.size - @pinned.size) / 8
   while @free.size < wanted and @reaches.size <= @states.size {
-    invariant @tenants.size == @reaches.size,
-      (old @tenants).is_prefix_of(@tenants),
-      (old @reaches).is_prefix_of(@reaches)
     invariant every slot in (old @tenants).size..@tenants.size { @tenants[slot] == 0 }
     invariant every j, slot in @free {
       @pinned.size <= slot < @reaches.size
@@ -300,8 +298,6 @@ fn SlotPlanner.free_slots(edit self, position: Int) {
     @reaches.push(0)
     @tenants.push(0)
   }
-
-  proof unchanged_slots_stay(@pinned, @taken + @changes)
 }
 
 // `changes` are all those that were taken from it.
@@ -325,14 +321,8 @@ internal simd fn SlotPlanner.finish(take self, take changes: PackedPairs) -> Ten
     first_tenants: proof_only(first_tenants),
   }
 
-  spec start = tenancy
-  prove tenancy.has_tenants(tenants, 0)
   for end in tenancy.snapshot_gap..=tenancy.changes.size by tenancy.snapshot_gap {
-    invariant identical(tenancy, Tenancy { ..start, snapshots: tenancy.snapshots })
     invariant end == tenancy.snapshots.size * tenancy.snapshot_gap, tenancy.snapshots.size > 0
-    invariant every at, snapshot in tenancy.snapshots {
-      start.has_tenants(snapshot, at * start.snapshot_gap)
-    }
 
     invariant tenancy.has_tenants(tenants, end - tenancy.snapshot_gap)
 

@@ -113,11 +113,9 @@ internal fn Tree.move_with(edit self, edit forest: Forest, target: Size) {
     @parents[child] = nobody
   }
 
-  prove table.has_shared(@parents, @index, target)
   table.list_only_in(target, @index, edit @changing)
   for at, link in @changing {
     invariant @parents.size == old @parents.size, table.is_linking(@parents, @index, target)
-    invariant forest.parents == @parents
     invariant every done in @changing[..at] {
       @parents.get(table.child_slot(done)) == table.parent_slot(done)
     }
@@ -140,11 +138,9 @@ internal fn Tree.is_below(self, slot: Slot, top: Slot) -> Bool {
     invariant slot == top
       or is_under(@parents, slot, top) == (at != nobody and is_under(@parents, at, top))
 
-    proof under_goes_by_parent(@parents, at, top)
     at = @parents[at]
   }
 
-  proof under_goes_by_parent(@parents, at, top)
   at != nobody
 }
 

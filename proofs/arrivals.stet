@@ -60,22 +60,4 @@ proof fn rows_are_kept(arrivals: Arrivals, run: Run) {
   }
 
   claim are_rows(arrivals.positions.numbers, arrivals.starts.numbers, run.after.links, count)
-
-  unfold leads_to(run.before, run.links, run.changes, run.lengthened, run.after)
-}
-
-proof fn link_joins_rows(positions: [Int], starts: [Int], links: [Link], count: Int) {
-  spec left = links[count].left
-
-  require 0 <= count < links.size,
-    are_rows(positions, starts, links, count),
-    is_by_left(links),
-    left >= 0
-  require positions.last() == if count == 0 { 0 } else { links[count - 1].left }
-
-  claim if positions.last() == left {
-    are_rows(positions, starts, links, count + 1)
-  } else {
-    are_rows(positions + [left], starts + [count], links, count + 1)
-  }
 }

@@ -43,10 +43,6 @@ pub proof fn bit_of_field(word: u64, shift: Int, width: Int, k: Int) {
 pub proof fn no_high_bit(number: u64, width: Int, k: Int) {
   require 0 <= width <= 64, number <= largest_of(width)
   claim if k >= width or k >= 63 { not has_bit(number, k) }
-
-  if 0 <= k < 64 {
-    prove if k >= width or k >= 63 { not has_bit(number, k) } by bits
-  }
 }
 
 // Two words side by side.
@@ -59,23 +55,13 @@ pub proof fn loaded_bit(bytes: [u8], at: Int, k: Int) {
   require 0 <= at <= bytes.size - 8, 0 <= k < 64
   claim has_bit(bytes.load_le64(at), k) == bit(bytes, 8 * at + k)
 
-  loaded_word_has_bytes(bytes, at)
   bit_of_byte(bytes.load_le64(at), k)
-  unfold bit(bytes, 8 * at + k)
 }
 
 pub proof fn stored_bit(before: [u8], after: [u8], at: Int, word: u64, p: Int) {
   require is_stored(before, after, at, word)
   claim bit(after, p)
     == if 8 * at <= p < 8 * at + 64 { has_bit(word, p - 8 * at) } else { bit(before, p) }
-
-  if 8 * at <= p < 8 * at + 64 {
-    prove after.load_le64(at) == word
-    loaded_bit(after, at, p - 8 * at)
-  } else {
-    unfold bit(after, p)
-    unfold bit(before, p)
-  }
 }
 
 // A load, a shift and a mask read a field.
@@ -84,15 +70,11 @@ pub proof fn reads_back(bytes: [u8], at: Int, shift: Int, width: Int, number: In
   require holds(bytes, 8 * at + shift, width, number)
   claim (bytes.load_le64(at) >> shift) & largest_of(width) == number
 
-  unfold holds(bytes, 8 * at + shift, width, number)
   field = (bytes.load_le64(at) >> shift) & largest_of(width)
   prove every k in 0..64 { has_bit(field, k) == has_bit(u64(number), k) } by {
     bit_of_field(bytes.load_le64(at), shift, width, k)
-    no_high_bit(u64(number), width, k)
     if k < width { loaded_bit(bytes, at, shift + k) }
   }
-
-  same_bits(field, u64(number))
 }
 
 // Two fields that were stored as one word.
@@ -120,11 +102,7 @@ pub proof fn stored_fields(
   } by {
     stored_bit(before, after, at, low | (high <<% low_width), p)
     bit_of_joined(low, high, low_width, p - 8 * at)
-    no_high_bit(low, low_width, p - 8 * at)
   }
-
-  unfold holds(after, 8 * at, low_width, low)
-  unfold holds(after, 8 * at + low_width, high_width, high)
 }
 
 // A field stays if the bytes that it's in do.
@@ -143,13 +121,6 @@ pub proof fn bytes_keep_field(
     every i in first..end { after[i] == before[i] }
   require 8 * first <= start, start + width <= 8 * end, holds(before, start, width, number)
   claim holds(after, start, width, number)
-
-  prove every at in start..start + width { bit(after, at) == bit(before, at) } by {
-    unfold bit(after, at)
-    unfold bit(before, at)
-  }
-
-  still_holds(before, start, after, start, width, number)
 }
 
 // A field can be copied to another place, or stay where it is.
@@ -157,9 +128,6 @@ pub proof fn still_holds(before: [u8], from: Int, after: [u8], to: Int, width: I
   require holds(before, from, width, number)
   require every at in to..to + width { bit(after, at) == bit(before, at - to + from) }
   claim holds(after, to, width, number)
-
-  unfold holds(before, from, width, number)
-  unfold holds(after, to, width, number)
 }
 
 // Adding bytes that are zero changes no bit.
@@ -170,21 +138,9 @@ pub proof fn padding_keeps_bits(before: [u8], after: [u8], at: Int) {
   }
 
   claim bit(after, at) == bit(before, at)
-
-  unfold bit(after, at)
-  unfold bit(before, at)
 }
 
 pub proof fn field_of_rest(bytes: [u8], first: Int, start: Int, width: Int, number: Int) {
   require 0 <= first <= bytes.size, 0 <= start, holds(bytes[first..], start, width, number)
   claim holds(bytes, 8 * first + start, width, number)
-
-  prove every at in 8 * first + start..8 * first + start + width {
-    bit(bytes, at) == bit(bytes[first..], at - 8 * first)
-  } by {
-    unfold bit(bytes, at)
-    unfold bit(bytes[first..], at - 8 * first)
-  }
-
-  still_holds(bytes[first..], start, bytes, 8 * first + start, width, number)
 }

@@ -74,7 +74,6 @@ proof fn slot_has_own_node(ancestry: Ancestry, tree: Tree, mutation: Mutation, s
   require is_under(tree.parents, slot, top_of(ancestry, tree, mutation))
   claim tree.table.slot_at(tree.index, node_of(ancestry, tree, mutation, slot)) == slot
 
-  under_goes_by_parent(tree.parents, slot, top_of(ancestry, tree, mutation))
   slot_is_its_node(tree, slot)
 }
 
@@ -105,11 +104,6 @@ proof fn carrier_is_found(
   } by {
     slot_has_own_node(ancestry, tree, mutation, each)
   }
-
-  unfold are_found(ancestry, tree, mutation, found, passed)
-  prove (passed + [slot])[passed.size] == slot
-  prove every each in passed { node_of(ancestry, tree, mutation, each) != node }
-  unfold are_found(ancestry, tree, mutation, more, passed + [slot])
 }
 
 proof fn lone_mutation_stays(mutations: MutationTable, site: Site, mutation: Mutation) {
@@ -119,7 +113,6 @@ proof fn lone_mutation_stays(mutations: MutationTable, site: Site, mutation: Mut
     other == Int(mutation) or place.position != mutations.places[Int(mutation)].position
   }
 
-  ranks_are_sorted(mutations)
   prove every other in 0..mutations.places.size { mutations.order.has(other) }
 }
 
@@ -190,18 +183,14 @@ proof fn clear_way_inherits(
       slot_has_own_node(ancestry, tree, mutation, each)
       descent_from_origin(ancestry, tree, mutation, above)
       descent_below_origin(ancestry, tree, mutation, node, above)
-      prove not is_blocked(ancestry, mutation, above)
     }
   } else if walk.is_clear(tree.parents, slot, Slot(top)) {
     prove every other, rival in places {
       not (is_later(links, places, other, number)
         and descends(links, own.position, node, rival.node))
     } by {
-      each = tree.table.slot_at(tree.index, rival.node)
       descent_from_origin(ancestry, tree, mutation, rival.node)
-      under_goes_by_parent(tree.parents, top, top)
       descent_below_origin(ancestry, tree, mutation, node, rival.node)
-      prove is_blocked(ancestry, mutation, rival.node), not walk.is_open(each)
     }
   }
 }
@@ -236,8 +225,6 @@ proof fn walk_finds_carriers(
     walk_reaches_all(forest, walk, Slot(top), Slot(tree.table.slot_at(tree.index, node)))
   }
 
-  slots_are_aged(ancestry, tree)
-  unfold are_found(ancestry, tree, mutation, found, walk.visited)
   prove every each in walk.visited {
     tree.table.slot_at(tree.index, node_of(ancestry, tree, mutation, each)) == each
   } by {
@@ -286,7 +273,6 @@ proof fn later_is_by_slots(ancestry: Ancestry, tree: Tree, mutation: Mutation, o
 
   own = ancestry.places()[Int(mutation)]
   descent_is_by_slots(ancestry, tree, own.position, ancestry.places()[other].node, own.node)
-  under_goes_by_parent(tree.parents, nobody, top)
   nobody_has_no_parent(ancestry, tree)
 }
 
@@ -358,12 +344,5 @@ proof fn sets_give_carriers(
     carriers.has(animal) == inherits(ancestry.given, places, animal, Int(mutation))
   } by {
     animals_descend_by_slots(ancestry, tree, own.position, bit, own.node)
-    prove every other, rival in places {
-      slot = slot_of_mutation(ancestry, tree, other)
-      descends(ancestry.given, own.position, animal, rival.node)
-        == (slot != nobody and is_under(tree.parents, bit + 1, slot))
-    } by {
-      animals_descend_by_slots(ancestry, tree, own.position, bit, rival.node)
-    }
   }
 }

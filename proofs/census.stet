@@ -73,54 +73,6 @@ spec fn is_sorting(
     }
 }
 
-proof fn slot_is_listed(
-  parents: [Slot],
-  ages: [Int],
-  unlisted: [Slot],
-  uncounted: [Int],
-  ready: [Slot],
-  at: Int,
-) {
-  spec parent = parents[ready[at]]
-  spec rest = unlisted.with_item_at(ready[at], nobody)
-
-  require is_aged(parents, ages),
-    0 <= at < ready.size,
-    is_sorting(parents, unlisted, uncounted, ready, at)
-
-  claim ready[at] < parents.size
-    and unlisted.size == parents.size
-    and uncounted.size == parents.size
-    and if parent == nobody {
-      is_sorting(parents, rest, uncounted, ready, at + 1)
-    } else {
-      is_sorting(
-        parents,
-        rest,
-        uncounted.with_item_at(parent, uncounted[parent] - 1),
-        if uncounted[parent] == 1 { ready + [parent] } else { ready },
-        at + 1,
-      )
-    }
-
-  unfold is_sorting(parents, unlisted, uncounted, ready, at)
-  prove unlisted[ready[at]] == parent
-  prove every slot in 1..uncounted.size {
-    rest.count(other => other == slot) == uncounted[slot] - Int(slot == parent)
-  }
-
-  prove every slot, each in rest {
-    each == if ready[..at + 1].any(done => done == slot) { nobody } else { parents[slot] }
-  }
-
-  if parent != nobody {
-    prove uncounted[parent] > 0, not ready.has(parent)
-    longer = if uncounted[parent] == 1 { ready + [parent] } else { ready }
-    prove longer[..at + 1] == ready[..at + 1]
-    prove are_ready(longer, uncounted.with_item_at(parent, uncounted[parent] - 1), parents.size)
-  }
-}
-
 // If a slot were left, so would one of its children be, and those get younger.
 proof fn slot_is_ready(
   parents: [Slot],
@@ -136,7 +88,6 @@ proof fn slot_is_ready(
   decreases ages[slot]
   claim ready.any(each => each == slot)
 
-  unfold is_sorting(parents, unlisted, uncounted, ready, ready.size)
   if unlisted.find_where(other => other == slot) is some(child) {
     slot_is_ready(parents, ages, unlisted, uncounted, ready, child)
   } else {
@@ -157,6 +108,4 @@ proof fn all_are_listed(
   prove every slot in 1..parents.size { ready.any(each => each == slot) } by {
     slot_is_ready(parents, ages, unlisted, uncounted, ready, slot)
   }
-
-  unfold is_sorting(parents, unlisted, uncounted, ready, ready.size)
 }

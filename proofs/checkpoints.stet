@@ -57,9 +57,7 @@ spec fn has_parts(reaching: [Int], list: [Checkpoint], parts: [List<Int>]) -> Bo
 }
 
 proof fn range_has_all(part: [Int], start: Int, end: Int) {
-  claim every link in start..end { (part + range_list(start, end)).has(link) } by {
-    prove (part + range_list(start, end))[part.size + link - start] == link
-  }
+  claim every link in start..end { (part + range_list(start, end)).has(link) }
 
   claim every link in part { (part + range_list(start, end)).has(link) }
 }
@@ -115,8 +113,6 @@ internal proof fn checkpoint_is_right(checkpoints: Checkpoints, number: Int) {
   claim is_checkpoint(list[number], checkpoints.parts[number], checkpoints.links)
   claim every at, other in list { (at < number) == (other.position < list[number].position) }
   claim every at, other in list { (at > number) == (other.position > list[number].position) }
-
-  unfold are_checkpoints(list, checkpoints.parts, checkpoints.links)
 }
 
 // A link that ends in a stretch either reaches its checkpoint, or arrives in it.
@@ -146,14 +142,5 @@ internal proof fn candidates_are_right(checkpoints: Checkpoints, number: Int, ri
   }
 
   unfold are_checkpoints(checkpoints.list, checkpoints.parts, checkpoints.links)
-  prove is_checkpoint(checkpoint, checkpoints.parts[number], checkpoints.links)
   range_has_all(checkpoints.parts[number], checkpoint.arrived, end)
-  prove every link, right in rights {
-    right == checkpoints.links[link].right and checkpoints.links[link].left < right
-  }
-
-  if next is some(after) {
-    prove is_checkpoint(after, checkpoints.parts[number + 1], checkpoints.links)
-    prove precedes(checkpoint, checkpoints.parts[number], after, checkpoints.links)
-  }
 }

@@ -53,21 +53,6 @@ spec fn is_left_over(
   }
 }
 
-proof fn byte_is_cleared(before: Block, bits: Block, after: Block, bit: Int) {
-  require 0 <= bit < block_bits
-  require after[bit / 512][bit / 8 % 64]
-    == before[bit / 512][bit / 8 % 64] & ~bits[bit / 512][bit / 8 % 64]
-  claim block_has(after, bit) == (block_has(before, bit) and not block_has(bits, bit))
-
-  (one, other, k) = (before[bit / 512][bit / 8 % 64], bits[bit / 512][bit / 8 % 64], bit % 8)
-  prove has_bit(one & ~other, k) == (has_bit(one, k) and not has_bit(other, k)) by bits
-}
-
-proof fn blocks_are_apart(width: Int, top: Slot, excluded: [Slot]) {
-  require width >= 1, top != nobody, not excluded.has(nobody)
-  claim Int(top) * width >= width, every slot in excluded { Int(slot) * width >= width }
-}
-
 proof fn rest_is_set(before: [Block], after: [Block], width: Int, top: Slot, excluded: [Slot]) {
   require 1 <= width <= after.size,
     every i in 0..width { is_left_over(after[i], before, width, top, excluded, i) }
@@ -75,10 +60,6 @@ proof fn rest_is_set(before: [Block], after: [Block], width: Int, top: Slot, exc
     set_has(after[..width], bit)
       == (has_animal(before, width, top, bit)
         and not any slot in excluded { has_animal(before, width, slot, bit) })
-  } by {
-    if bit < width * block_bits {
-      prove is_left_over(after[bit / block_bits], before, width, top, excluded, bit / block_bits)
-    }
   }
 }
 
@@ -145,17 +126,6 @@ spec fn are_places_right(byte: u8) -> Bool {
     }
 }
 
-proof fn bit_is_in_byte(blocks: [Block], number: Int, bit: Int) {
-  require 0 <= number < 2 * blocks.size, 512 * number <= bit < 512 * number + 512
-  claim set_has(blocks, bit)
-    == has_bit(blocks[number / 2][number % 2][(bit - 512 * number) / 8], bit % 8)
-
-  prove bit / block_bits == number / 2, bit % block_bits / 512 == number % 2
-  prove bit % block_bits / 8 % 64 == (bit - 512 * number) / 8, bit % block_bits % 8 == bit % 8
-
-  unfold block_has(blocks[bit / block_bits], bit % block_bits)
-}
-
 proof fn empty_bytes_are_listed(
   found: [Node],
   count: Int,
@@ -169,16 +139,6 @@ proof fn empty_bytes_are_listed(
     lists_bits(found, count, blocks, 512 * number + 8 * start)
   require every k in start..end { blocks[number / 2][number % 2][k] == 0 }
   claim lists_bits(found, count, blocks, 512 * number + 8 * end)
-
-  zero_has_no_bits()
-  prove every bit in 512 * number + 8 * start..512 * number + 8 * end {
-    not set_has(blocks, bit)
-  } by {
-    bit_is_in_byte(blocks, number, bit)
-  }
-
-  unfold lists_bits(found, count, blocks, 512 * number + 8 * start)
-  unfold lists_bits(found, count, blocks, 512 * number + 8 * end)
 }
 
 proof fn byte_is_listed(
@@ -201,9 +161,6 @@ proof fn byte_is_listed(
 
   end = count + byte.count_ones()
   places_are_right(byte)
-  prove every bit in base..base + 8 { set_has(blocks, bit) == has_bit(byte, bit - base) } by {
-    bit_is_in_byte(blocks, number, bit)
-  }
 
   prove every j in 0..byte.count_ones() {
     if place_of(byte, j) >= 0 {
@@ -212,9 +169,6 @@ proof fn byte_is_listed(
   } by {
     prove Int(after[count + j]) == base + place_of(byte, j)
   }
-
-  unfold lists_bits(before, count, blocks, base)
-  unfold lists_bits(after, end, blocks, base + 8)
 }
 
 proof fn first_nodes_are_their_places(animals: [Node]) {
@@ -223,11 +177,4 @@ proof fn first_nodes_are_their_places(animals: [Node]) {
   claim every i, animal in animals { Int(animal) == i }
 
   prove every i in 0..animals.size { Int(animals[i]) >= i }
-  prove every gap in 0..animals.size {
-    Int(animals[animals.size - 1 - gap]) <= animals.size - 1 - gap
-  }
-
-  prove every i in 0..animals.size { Int(animals[i]) <= i } by {
-    prove Int(animals[animals.size - 1 - (animals.size - 1 - i)]) <= i
-  }
 }

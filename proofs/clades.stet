@@ -45,18 +45,6 @@ proof fn scratch_is_ignored(before: Clades, after: Clades, animal_count: Int) {
     identical(after.census, before.census)
   require keeps_sets(before.blocks, after.blocks, before.width)
   claim after.is_right(animal_count)
-
-  unfold before.is_right(animal_count)
-  prove every slot in 1..before.census.branches.size {
-    every bit: Size {
-      has_animal(after.blocks, after.width, slot, bit)
-        == has_animal(before.blocks, before.width, slot, bit)
-    }
-  } by {
-    mul_monotonic(1, slot, before.width)
-  }
-
-  unfold after.is_right(animal_count)
 }
 
 // Flipping bits.
@@ -89,28 +77,6 @@ proof fn bytes_are_flipped(before: Block, bits: Block, after: Block) {
   }
 
   claim is_flipped(before, bits, after)
-
-  prove every bit in 0..block_bits {
-    block_has(after, bit) == (block_has(before, bit) != block_has(bits, bit))
-  } by {
-    bit_is_flipped(before[bit / 512][bit / 8 % 64], bits[bit / 512][bit / 8 % 64], bit % 8)
-    unfold block_has(after, bit)
-    unfold block_has(before, bit)
-    unfold block_has(bits, bit)
-  }
-}
-
-proof fn bit_is_flipped(one: u8, other: u8, k: Int) {
-  require 0 <= k < 8
-  claim has_bit(one ^ other, k) == (has_bit(one, k) != has_bit(other, k)) by bits
-}
-
-proof fn empty_block_has_none() {
-  claim every bit in 0..block_bits { not block_has(empty_block, bit) } by {
-    unfold block_has(empty_block, bit)
-  }
-
-  zero_has_no_bits()
 }
 
 proof fn one_bit_is_set(block: Block, bit: Int, other: Int) {
@@ -118,46 +84,6 @@ proof fn one_bit_is_set(block: Block, bit: Int, other: Int) {
   require block[other / 512][other / 8 % 64]
     == if other / 8 == bit / 8 { u8(1) << (bit % 8) } else { 0 }
   claim block_has(block, other) == (other == bit)
-
-  zero_has_no_bits()
-  (j, k) = (bit % 8, other % 8)
-  prove has_bit(u8(1) << j, k) == (j == k) by bits
-  unfold block_has(block, other)
-}
-
-proof fn sets_are_apart(width: Int, one: Int, other: Int) {
-  require width >= 1, one >= 0, other >= 0
-  claim one * width >= 0, other * width >= 0
-  claim one == other or one * width + width <= other * width or other * width + width <= one * width
-
-  if one < other {
-    mul_monotonic(one + 1, other, width)
-  } else if other < one {
-    mul_monotonic(other + 1, one, width)
-  }
-}
-
-proof fn blocks_are_flipped(before: [Block], after: [Block], width: Int, slot: Slot, child: Slot) {
-  require width >= 1, after.size == before.size, slot * width + width <= after.size
-  require every i in 0..after.size {
-    if slot * width <= i < slot * width + width {
-      is_flipped(before[i], block_of(before, width, child, i - slot * width), after[i])
-    } else {
-      after[i] == before[i]
-    }
-  }
-
-  claim is_set_flipped(before, after, width, slot, child)
-
-  prove every each: Size {
-    every bit: Size {
-      has_animal(after, width, each, bit)
-        == (has_animal(before, width, each, bit)
-          != (each == slot and has_animal(before, width, child, bit)))
-    }
-  } by {
-    sets_are_apart(width, each, slot)
-  }
 }
 
 // A forest with no links.
@@ -172,54 +98,11 @@ spec fn are_own_bits(blocks: [Block], width: Int, slot_count: Int, count: Int) -
   }
 }
 
-proof fn empty_sets_have_none(blocks: [Block], width: Int, slot_count: Int) {
-  require every block in blocks { block == empty_block }
-  claim are_own_bits(blocks, width, slot_count, 0)
-
-  empty_block_has_none()
-  unfold are_own_bits(blocks, width, slot_count, 0)
-}
-
-proof fn own_bit_is_added(
-  before: [Block],
-  after: [Block],
-  width: Int,
-  slot_count: Int,
-  added: Int,
-) {
-  spec at = (added + 1) * width + added / block_bits
-
-  require width >= 1,
-    0 <= added < width * block_bits,
-    are_own_bits(before, width, slot_count, added)
-  require after.size == before.size,
-    0 <= at < after.size,
-    every i, block in after { i == at or block == before[i] }
-  require every other in 0..block_bits {
-    block_has(after[at], other) == (other == added % block_bits)
-  }
-
-  claim are_own_bits(after, width, slot_count, added + 1)
-
-  unfold are_own_bits(before, width, slot_count, added)
-  prove every slot in 1..slot_count {
-    every bit: Size {
-      has_animal(after, width, slot, bit) == (bit < added + 1 and slot == bit + 1)
-    }
-  } by {
-    sets_are_apart(width, slot, added + 1)
-    prove has_animal(before, width, slot, bit) == (bit < added and slot == bit + 1)
-  }
-
-  unfold are_own_bits(after, width, slot_count, added + 1)
-}
-
 proof fn root_has_itself(parents: [Slot], count: Int, top: Int) {
   require top > 0, every parent in parents { parent == nobody }
   decreases max(count, 0)
   claim animals_under(parents, count, top) == Int(top <= count)
 
-  under_goes_by_parent(parents, count, top)
   if count > 0 { root_has_itself(parents, count - 1, top) }
 }
 
@@ -239,15 +122,6 @@ proof fn roots_are_right(clades: Clades, animal_count: Int) {
   } by {
     root_has_itself(parents, animal_count, slot)
   }
-
-  prove every slot in 1..parents.size {
-    every bit: Size { is_under(parents, bit + 1, slot) == (slot == bit + 1) }
-  } by {
-    under_goes_by_parent(parents, bit + 1, slot)
-  }
-
-  unfold are_own_bits(clades.blocks, clades.width, parents.size, animal_count)
-  unfold clades.is_right(animal_count)
 }
 
 // Giving a child another parent.
@@ -314,7 +188,6 @@ proof fn move_is_right(before: Clades, after: Clades, animal_count: Int, ages: [
 
   claim after.is_right(animal_count)
 
-  unfold before.is_right(animal_count)
   prove every slot in 1..now.size {
     after.census.branches[slot].count == animals_under(now, animal_count, slot)
   } by {
@@ -329,8 +202,6 @@ proof fn move_is_right(before: Clades, after: Clades, animal_count: Int, ages: [
   } by {
     moving_changes_descent(was, now, ages, child, bit + 1, slot)
   }
-
-  unfold after.is_right(animal_count)
 }
 
 proof fn adoption_is_right(
@@ -358,7 +229,6 @@ proof fn adoption_is_right(
 
   prove every slot in 1..was.size { gain(was, nobody, parent, slot) == Int(slot == parent) } by {
     under_goes_by_parent(was, parent, slot)
-    under_goes_by_parent(was, nobody, slot)
   }
 
   move_is_right(before, after, animal_count, ages, child)
@@ -385,8 +255,6 @@ proof fn mixtures_are_aged(ancestry: Ancestry, one: Int, other: Int, parents: [S
   claim is_aged(parents, ages_in(ancestry, max(one, other)))
 
   neighbors_are_aged(ancestry, one, other)
-  tree_is_right(ancestry.table, one)
-  tree_is_right(ancestry.table, other)
 }
 
 spec fn are_due(moves: [Move], table: LinkTable, neighbor: Int) -> Bool {
@@ -430,14 +298,8 @@ proof fn empty_move_is_right(
 
   claim after.is_right(animal_count)
 
-  unfold before.is_right(animal_count)
-  if now == was {
-    unfold after.is_right(animal_count)
-  } else {
+  if now != was {
     mixtures_are_aged(ancestry, before.index, neighbor, was)
-    mixtures_are_aged(ancestry, before.index, neighbor, now)
-    prove animals_under(was, animal_count, child) == 0
-    prove every bit: Size { not has_animal(before.blocks, before.width, child, bit) }
     move_is_right(
       before,
       after,
@@ -518,20 +380,6 @@ proof fn climb_starts(
   }
 
   claim is_climbing(before, census, before.blocks, ages, move, climb)
-
-  unfold is_climbing(before, census, before.blocks, ages, move, climb)
-}
-
-proof fn climb_is_above(
-  before: Clades,
-  census: Census,
-  blocks: [Block],
-  ages: [Int],
-  move: Move,
-  climb: Climb,
-) {
-  require is_climbing(before, census, blocks, ages, move, climb)
-  claim climb.on_old != move.child, climb.on_new != move.child
 }
 
 proof fn first_block_is_flipped(
@@ -553,16 +401,6 @@ proof fn first_block_is_flipped(
   require blocks.size == sets.size, slot < sets.size, is_flipped(sets[slot], first, blocks[slot])
   require every i, block in blocks { i == slot or block == sets[i] }
   claim is_set_flipped(sets, blocks, 1, slot, move.child)
-
-  unfold is_climbing(before, census, sets, ages, move, climb)
-  prove every bit in 0..block_bits {
-    block_has(first, bit) == block_has(block_of(sets, 1, move.child, 0), bit)
-  } by {
-    prove has_animal(sets, before.width, move.child, bit)
-      == has_animal(before.blocks, before.width, move.child, bit)
-  }
-
-  blocks_are_flipped(sets, blocks, 1, slot, move.child)
 }
 
 proof fn climb_goes_on(
@@ -583,14 +421,12 @@ proof fn climb_goes_on(
   require is_set_flipped(sets, blocks, before.width, passed, move.child)
   claim is_climbing(before, next_census, blocks, ages, move, climb)
 
-  unfold is_climbing(before, census, sets, ages, move, last)
   was = before.census.parents()
   prove passed != move.child, census.branches[passed].parent == was[passed]
   prove every slot in 1..was.size {
     Int(is_under(was, passed, slot)) == Int(slot == passed) + Int(is_under(was, was[passed], slot))
   } by {
     under_goes_by_parent(was, passed, slot)
-    under_goes_by_parent(was, nobody, slot)
     higher_is_older(was, ages, was[passed], slot)
   }
 
@@ -600,8 +436,6 @@ proof fn climb_goes_on(
       and -1 <= gained(was, move, climb, slot) <= 1
       and -1 <= gained(was, move, last, slot) <= 1
   }
-
-  unfold is_climbing(before, next_census, blocks, ages, move, climb)
 }
 
 proof fn climb_ends(
@@ -618,6 +452,5 @@ proof fn climb_ends(
   claim move.child < before.census.branches.size
     and after.census.parents() == before.census.parents().with_item_at(move.child, move.parent)
 
-  unfold is_climbing(before, after.census, after.blocks, ages, move, climb)
   move_is_right(before, after, animal_count, ages, move.child)
 }

@@ -190,18 +190,6 @@ proof fn orders_are_joined(one: [Int], other: [Int], rights: [Int], middle: Int,
   claim every position in ends_of(other, rights) { position >= middle }
 }
 
-proof fn count_is_joined(one: [Int], other: [Int], middle: Int, count: Int, last: Int) {
-  require (every position in one { position < middle }),
-    every position in other { position >= middle }
-  require if last < middle {
-    is_count(one, count, last)
-  } else {
-    is_count(other, count - one.size, last)
-  }
-
-  claim is_count(one + other, count, last)
-}
-
 proof fn counts_are_joined(
   counts: [Int],
   lone: [LoneDeparture],
@@ -221,20 +209,6 @@ proof fn counts_are_joined(
   claim are_counts(counts + more_counts, lone + more_lone, ends + more_ends, rows, 0, end, 0)
 
   rows_before_are_first(rows, 0)
-  rows_before_are_first(rows, middle)
-  prove rows_before(rows, 0) == 0
-  prove every i, count in counts + more_counts { is_count(ends + more_ends, count, rows[i]) } by {
-    count_is_joined(ends, more_ends, middle, count, rows[i])
-  }
-
-  prove every each in lone + more_lone {
-    is_count(ends + more_ends, each.count, each.position)
-  } by {
-    count_is_joined(ends, more_ends, middle, each.count, each.position)
-  }
-
-  prove are_lone(lone + more_lone, ends + more_ends, rows, 0, end, 0)
-  prove every position in ends + more_ends { is_boundary(position, rows, lone + more_lone) }
 }
 
 proof fn stretch_is_added(
@@ -253,9 +227,6 @@ proof fn stretch_is_added(
   require after.lone == before.lone + stretch.lone
   claim after.is_through(arrivals, checkpoints, number + 1)
 
-  unfold before.is_through(arrivals, checkpoints, number)
-  unfold stretch.is_stretch(arrivals, checkpoints, number)
-  checkpoint_is_right(checkpoints, number)
   rights = arrivals.rights.numbers
   (middle, end) = (stretch_start(checkpoints, number), stretch_start(checkpoints, number + 1))
   (ends, more_ends) =
@@ -265,19 +236,6 @@ proof fn stretch_is_added(
     before.counts.numbers, before.lone, ends, stretch.counts.numbers, stretch.lone, more_ends,
     arrivals.positions.numbers, middle, end,
   )
-  prove every at in 0..number + 1 {
-    is_count(ends + more_ends, departed_before(checkpoints, at), stretch_start(checkpoints, at) - 1)
-  } by {
-    count_is_joined(
-      ends,
-      more_ends,
-      middle,
-      departed_before(checkpoints, at),
-      stretch_start(checkpoints, at) - 1,
-    )
-  }
-
-  unfold after.is_through(arrivals, checkpoints, number + 1)
 }
 
 internal proof fn all_have_departed(all: Departures, arrivals: Arrivals, checkpoints: Checkpoints) {
@@ -299,15 +257,6 @@ internal proof fn all_have_departed(all: Departures, arrivals: Arrivals, checkpo
   }
 
   unfold all.is_through(arrivals, checkpoints, checkpoints.list.size)
-  rows_before_are_first(rows, 0)
-  rows_before_are_first(rows, Int.max_value() + 1)
-  prove rows_before(rows, 0) == 0, rows_before(rows, Int.max_value() + 1) == rows.size
-  prove every right in rights { ends.has(right) }
-  prove every number, each in checkpoints.list {
-    is_count(ends, each.arrived - (each.end - each.start), each.position - 1)
-  } by {
-    prove departed_before(checkpoints, number) == each.arrived - (each.end - each.start)
-  }
 }
 
 // How the lone departures are put in among the rows.

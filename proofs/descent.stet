@@ -44,15 +44,12 @@ pub proof fn stored_links_are_aged(ancestry: Ancestry) {
 pub proof fn nobody_has_no_parent(ancestry: Ancestry, tree: Tree) {
   require is_view(ancestry, tree)
   claim tree.parents.first() == 0
-
-  tree_is_right(tree.table, tree.index)
 }
 
 pub proof fn slots_are_aged(ancestry: Ancestry, tree: Tree) {
   require is_view(ancestry, tree)
   claim is_aged(tree.parents, ages_in(ancestry, tree.index))
 
-  nobody_has_no_parent(ancestry, tree)
   tree_is_right(tree.table, tree.index)
   stored_links_are_aged(ancestry)
 }
@@ -83,7 +80,6 @@ proof fn parent_is_by_slots(ancestry: Ancestry, tree: Tree, position: Int, node:
 
   slots_are_aged(ancestry, tree)
   prove parent == table.parent_at(tree.index, table.slot_at(tree.index, node))
-  unfold parent_in(ancestry.given, position, node)
   parent_is_given(table, tree.index, Fact {
     child: node,
     parent: table.node_at(tree.index, parent),
@@ -91,7 +87,6 @@ proof fn parent_is_by_slots(ancestry: Ancestry, tree: Tree, position: Int, node:
   })
 
   if parent_in(ancestry.given, position, node) is some(found) {
-    prove gives(ancestry.given, Fact { child: node, parent: found, position })
     parent_is_given(table, tree.index, Fact { child: node, parent: found, position })
   }
 }
@@ -112,7 +107,6 @@ pub proof fn descent_is_by_slots(
     == (node == top or low != 0 and is_under(tree.parents, low, high))
 
   descent_goes_by_parent(ancestry.given, position, node, top)
-  under_goes_by_parent(tree.parents, low, high)
   parent_is_by_slots(ancestry, tree, position, node)
   nobody_has_no_parent(ancestry, tree)
   slot_is_its_node(tree, low)
@@ -154,8 +148,6 @@ pub proof fn children_are_given(
   } by {
     parent_is_given(table, tree.index, fact)
     slot_is_its_node(tree, table.slot_at(tree.index, fact.child))
-    prove up(tree.parents, table.slot_at(tree.index, fact.child))
-      == table.parent_at(tree.index, table.slot_at(tree.index, fact.child))
   }
 
   prove every slot in slots {
@@ -188,11 +180,7 @@ pub proof fn neighbors_are_aged(ancestry: Ancestry, one: Int, other: Int) {
   } by {
     rival = table.link_above(other, table.child_slot(link))
     if table.is_in(link, one) and table.is_in(rival, other) {
-      if one < other {
-        same_slots_are_one_link(table, other, link, rival)
-      } else {
-        same_slots_are_one_link(table, one, rival, link)
-      }
+      if one < other { same_slots_are_one_link(table, other, link, rival) }
     }
   }
 
@@ -207,8 +195,6 @@ pub proof fn parent_is_older(ancestry: Ancestry, position: Int, node: Node) {
   claim if parent_in(ancestry.given, position, node) is some(parent) {
     age_of(ancestry, node) < age_of(ancestry, parent)
   }
-
-  unfold parent_in(ancestry.given, position, node)
 }
 
 pub proof fn ancestor_is_older(ancestry: Ancestry, position: Int, node: Node, top: Node) {
@@ -217,8 +203,6 @@ pub proof fn ancestor_is_older(ancestry: Ancestry, position: Int, node: Node, to
     age_of(ancestry, node) <= age_of(ancestry, top)
   }
 
-  descent_goes_by_parent(ancestry.given, position, node, top)
-  parent_is_older(ancestry, position, node)
   if parent_in(ancestry.given, position, node) is some(parent) {
     ancestor_is_older(ancestry, position, parent, top)
   }
@@ -239,9 +223,6 @@ pub proof fn ancestors_form_a_line(
     descends(links, position, one, other) or descends(links, position, other, one)
   }
 
-  descent_goes_by_parent(links, position, node, one)
-  descent_goes_by_parent(links, position, node, other)
-  parent_is_older(ancestry, position, node)
   if parent_in(links, position, node) is some(parent) {
     ancestors_form_a_line(ancestry, position, parent, one, other)
   }

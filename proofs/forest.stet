@@ -146,9 +146,6 @@ proof fn line_of(parents: [Slot], ages: [Int], slot: Int) {
 internal proof fn walk_starts(forest: Forest, walk: Walk, top: Slot) {
   require is_aged(forest.parents, walk.ages), walk.visited == [top], top < forest.parents.size
   claim forest.is_walk(walk, top, top)
-
-  line_of(forest.parents, walk.ages, top)
-  unfold forest.is_walk(walk, top, top)
 }
 
 internal proof fn walk_stays_open(forest: Forest, walk: Walk, top: Slot, at: Slot) {
@@ -172,26 +169,11 @@ proof fn walk_goes_down(forest: Forest, walk: Walk, top: Slot, at: Slot) {
       forest.is_done_with(walk, top, at)
     }
 
-  unfold forest.is_walk(walk, top, at)
-  unfold are_listed(forest.kin, forest.turns)
   first = forest.kin[at].first_child
   if walk.is_open(at) and first != nobody {
     prove at != nobody, forest.parents[first] == at, not walk.has(first)
-    prove every other, parent in forest.parents {
-      not (parent == at and forest.turns.is_before(other, first))
-    }
 
     line_of(forest.parents, walk.ages, first)
-    prove forest.has_come(walk.and_then(first), top, first)
-    line_of(forest.parents, walk.ages, at)
-    prove every slot in walk.visited { forest.parents[slot] != first }
-    unfold forest.is_walk(walk.and_then(first), top, first)
-  } else {
-    prove every slot, parent in forest.parents {
-      not (forest.is_missed(walk, slot) and parent == at)
-    }
-
-    unfold forest.is_done_with(walk, top, at)
   }
 }
 
@@ -219,25 +201,14 @@ proof fn walk_goes_on(forest: Forest, walk: Walk, top: Slot, at: Slot) {
       higher_is_older(forest.parents, walk.ages, up(forest.parents, slot), top)
     }
 
-    unfold forest.is_finished(walk, top)
     return
   }
 
   siblings_are_in_turn(forest, at)
-  if next == nobody {
-    prove forest.has_come(walk, top, parent)
-    prove every slot, each in forest.parents {
-      not (forest.is_missed(walk, slot) and each == parent)
-    }
-
-    unfold forest.is_done_with(walk, top, parent)
-  } else {
-    prove not walk.has(next)
+  if next != nobody {
     line_of(forest.parents, walk.ages, next)
     line_of(forest.parents, walk.ages, parent)
     prove forest.has_come(walk.and_then(next), top, next)
-    prove every slot in walk.visited { forest.parents[slot] != next }
-    unfold forest.is_walk(walk.and_then(next), top, next)
   }
 }
 
@@ -253,8 +224,6 @@ proof fn siblings_are_in_turn(forest: Forest, at: Slot) {
       if next == nobody or forest.turns.is_before(other, next) { forest.turns.is_before(other, at) }
     }
   }
-
-  unfold are_listed(forest.kin, forest.turns)
 }
 
 // No slot from this one up to `top` is blocked.
@@ -270,7 +239,6 @@ internal proof fn walk_reaches_all(forest: Forest, walk: Walk, top: Slot, slot: 
   decreases height_left(walk.ages, slot)
   claim (walk.visited.has(slot) and walk.is_open(slot)) == walk.is_clear(forest.parents, slot, top)
 
-  unfold forest.is_finished(walk, top)
   line_of(forest.parents, walk.ages, slot)
   parent = up(forest.parents, slot)
   if slot == top {
@@ -281,6 +249,5 @@ internal proof fn walk_reaches_all(forest: Forest, walk: Walk, top: Slot, slot: 
     }
   } else if parent != nobody {
     walk_reaches_all(forest, walk, top, Slot(parent))
-    prove not forest.is_missed(walk, slot)
   }
 }

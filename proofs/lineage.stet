@@ -38,21 +38,10 @@ pub proof fn under_goes_by_parent(parents: [u32], slot: Int, top: Int) {
   claim is_under(parents, slot, top)
     == (slot == top or parent != 0 and is_under(parents, parent, top))
 
-  unfold is_under(parents, slot, top)
-  unfold is_under(parents, parent, top)
-  prove climbs_to(parents, slot, top, Generations { count: 0 }.count) == (slot == top)
   prove every steps: Generations {
     if parent != 0 and climbs_to(parents, parent, top, steps.count) { is_under(parents, slot, top) }
   } by {
     prove climbs_to(parents, slot, top, Generations { count: max(steps.count, 0) + 1 }.count)
-  }
-
-  prove every steps: Generations {
-    if steps.count > 0 and climbs_to(parents, slot, top, steps.count) {
-      is_under(parents, parent, top)
-    }
-  } by {
-    prove climbs_to(parents, parent, top, Generations { count: steps.count - 1 }.count)
   }
 }
 
@@ -63,7 +52,6 @@ pub proof fn higher_is_older(parents: [u32], ages: [Int], slot: Int, top: Int) {
     0 < slot < ages.size and 0 < top < ages.size and ages[slot] < ages[top]
   }
 
-  under_goes_by_parent(parents, slot, top)
   if up(parents, slot) != 0 { higher_is_older(parents, ages, up(parents, slot), top) }
 }
 
@@ -88,16 +76,9 @@ pub proof fn moving_changes_descent(
       }
 
   under_goes_by_parent(before, slot, top)
-  under_goes_by_parent(after, slot, top)
-  under_goes_by_parent(before, slot, child)
-  under_goes_by_parent(before, 0, top)
   if up(after, slot) != 0 {
     moving_changes_descent(before, after, ages, child, up(after, slot), top)
   }
 
   higher_is_older(before, ages, after[child], child)
-  higher_is_older(before, ages, before[child], child)
-  higher_is_older(before, ages, up(before, slot), child)
-  higher_is_older(before, ages, after[child], slot)
-  higher_is_older(before, ages, before[child], slot)
 }

@@ -45,8 +45,6 @@ proof fn span_has_two_words(
   claim holds(after, 8 * at, bits, offset), holds(after, 8 * at + 64, 64, right)
 
   stored_fields(before, between, at, 0, 0, offset, bits)
-  bytes_keep_field(between, after, at, at + 8, 8 * at, bits, offset)
-  stored_fields(between, after, at + 8, 0, 0, right, 64)
 }
 
 proof fn link_is_written(
@@ -69,14 +67,6 @@ proof fn link_is_written(
   claim layout.has_link(page, at, link)
 
   stored_fields(before, with_pair, at, u32(link.child), bits, u32(link.parent), bits)
-  bytes_keep_field(with_pair, page, at, span, 8 * at, bits, Int(link.child))
-  bytes_keep_field(with_pair, page, at, span, 8 * at + bits, bits, Int(link.parent))
-  unfold layout.has_link(page, at, link)
-}
-
-proof fn mask_is_low_bits(word: u64, count: Int) {
-  require 1 <= count < 64
-  claim word & (u64.max_value() >> (64 - count)) == word & largest_of(count) by bits
 }
 
 proof fn link_reads_back(layout: Layout, page: [u8], at: Int, link: Link) {
@@ -100,16 +90,12 @@ proof fn link_reads_back(layout: Layout, page: [u8], at: Int, link: Link) {
         page.load_le64(span + 8)
       }
 
-  unfold layout.has_link(page, at, link)
   reads_back(page, at, 0, bits, Int(link.child))
   reads_back(page, at, bits, bits, Int(link.parent))
-  mask_is_low_bits(page.load_le64(at), bits)
-  mask_is_low_bits(page.load_le64(at) >> bits, bits)
   reads_back(page, span, 0, layout.offset_bits, layout.offset_of(link))
   left_is_rejoined(link.left, layout.offset_bits)
   if layout.span_bytes <= 8 {
     reads_back(page, span, layout.offset_bits, layout.right_bits(), link.right)
-    high_field(page.load_le64(span), 8 * layout.span_bytes, layout.offset_bits)
   } else {
     reads_back(page, span + 8, 0, 64, link.right)
   }
@@ -120,12 +106,6 @@ proof fn left_is_rejoined(left: Int, bits: Int) {
   claim ((left >> bits) << bits) | (left & ((1 << bits) - 1)) == left by bits
 }
 
-proof fn high_field(word: u64, end: Int, start: Int) {
-  require 0 <= start < end <= 64
-  claim largest_of(64) & ((word & (u64.max_value() >> (64 - end))) >> start)
-    == (word >> start) & largest_of(end - start) by bits
-}
-
 proof fn link_is_kept(layout: Layout, before: [u8], after: [u8], at: Int, link: Link) {
   spec end = at + layout.stride()
 
@@ -133,23 +113,6 @@ proof fn link_is_kept(layout: Layout, before: [u8], after: [u8], at: Int, link: 
   require every i in at..end { after[i] == before[i] }
 
   claim layout.has_link(after, at, link)
-
-  bits = 4 * layout.pair_bytes
-  span = 8 * (at + layout.pair_bytes)
-  unfold layout.has_link(before, at, link)
-  bytes_keep_field(before, after, at, end, 8 * at, bits, Int(link.child))
-  bytes_keep_field(before, after, at, end, 8 * at + bits, bits, Int(link.parent))
-  bytes_keep_field(before, after, at, end, span, layout.offset_bits, layout.offset_of(link))
-  bytes_keep_field(
-    before,
-    after,
-    at,
-    end,
-    span + layout.right_start(),
-    layout.right_bits(),
-    link.right,
-  )
-  unfold layout.has_link(after, at, link)
 }
 
 // How a bin's links are laid out in its pages.
@@ -187,19 +150,6 @@ spec fn Bin.page_start(self, layout: Layout, number: Int) -> Int {
   max(0, min(number * layout.page_size(), @links.size))
 }
 
-proof fn page_bounds(bin: Bin, layout: Layout, number: Int) {
-  require bin.is_laid_out(layout), 0 <= number <= bin.full.size
-  claim bin.used / layout.stride() <= layout.page_size()
-  claim bin.page_start(layout, number) == number * layout.page_size()
-  claim bin.page_start(layout, number + 1)
-    == number * layout.page_size()
-      + if number < bin.full.size { layout.page_size() } else { bin.used / layout.stride() }
-
-  prove bin.used / layout.stride() <= layout.page_size() by { cases layout.stride() }
-
-  if number < bin.full.size { mul_monotonic(number + 1, bin.full.size, layout.page_size()) }
-}
-
 proof fn link_is_in_page(bin: Bin, layout: Layout, number: Int, at: Int) {
   spec index = number * layout.page_size() + at
 
@@ -211,9 +161,7 @@ proof fn link_is_in_page(bin: Bin, layout: Layout, number: Int, at: Int) {
   claim 0 <= index < bin.links.size
     and layout.has_link(bin.page(number), at * layout.stride(), bin.links[index])
 
-  page_bounds(bin, layout, number)
   index_splits(number, at, layout.page_size())
-  unfold bin.has_in_pages(layout)
 }
 
 proof fn page_holds_links(bin: Bin, layout: Layout, number: Int) {
@@ -228,8 +176,6 @@ proof fn page_holds_links(bin: Bin, layout: Layout, number: Int) {
   } by {
     link_is_in_page(bin, layout, number, i - first)
   }
-
-  page_bounds(bin, layout, number)
 }
 
 proof fn link_is_at_index(bin: Bin, layout: Layout, index: Int) {
@@ -241,14 +187,6 @@ proof fn link_is_at_index(bin: Bin, layout: Layout, index: Int) {
   claim layout.has_link(bin.page(index / size), at, bin.links[index])
   claim 0 <= index / size <= bin.full.size, 0 <= at <= bin.page(index / size).size - layout.stride()
   claim index / size < bin.full.size or at + layout.stride() <= bin.used
-
-  page_bounds(bin, layout, bin.full.size)
-  unfold bin.has_in_pages(layout)
-  unfold layout.has_link(bin.page(index / size), at, bin.links[index])
-  quotient_bound(index, size, bin.full.size + 1)
-  if index / size == bin.full.size {
-    mul_monotonic(index % size + 1, bin.used / layout.stride(), layout.stride())
-  }
 }
 
 proof fn page_has_grown(layout: Layout, before: Bin, after: Bin) {
@@ -268,28 +206,6 @@ proof fn page_has_grown(layout: Layout, before: Bin, after: Bin) {
       link_is_kept(layout, before.open, after.open, i % size * layout.stride(), link)
     }
   }
-
-  unfold after.has_in_pages(layout)
-}
-
-proof fn page_is_turned(layout: Layout, before: Bin, after: Bin) {
-  spec size = layout.page_size()
-
-  require before.is_laid_out(layout),
-    after.full == before.full + [before.open],
-    after.links == before.links
-  require before.used + layout.stride() + 8 > page_bytes
-
-  claim after.has_in_pages(layout), after.links.size == after.full.size * size
-
-  prove before.used / layout.stride() == size by { cases layout.stride() }
-  prove every i, link in after.links {
-    layout.has_link(after.page(i / size), i % size * layout.stride(), link)
-  } by {
-    link_is_at_index(before, layout, i)
-  }
-
-  unfold after.has_in_pages(layout)
 }
 
 proof fn link_is_pushed(layout: Layout, before: Bin, after: Bin, link: Link) {
@@ -301,19 +217,8 @@ proof fn link_is_pushed(layout: Layout, before: Bin, after: Bin, link: Link) {
   require every i in 0..before.used { after.open[i] == before.open[i] }
   claim after.is_laid_out(layout)
 
-  count = before.used / layout.stride()
-  prove count < layout.page_size()
-      and count * layout.stride() == before.used
-      and after.used / layout.stride() == count + 1
-      and after.used % layout.stride() == 0 by {
-    cases layout.stride()
-  }
-
   between = Bin { ..before, open: after.open }
   page_has_grown(layout, before, between)
-  index_splits(before.full.size, count, layout.page_size())
-  unfold between.has_in_pages(layout)
-  unfold after.has_in_pages(layout)
 }
 
 proof fn link_is_replaced(layout: Layout, before: Bin, after: Bin, index: Int) {
@@ -340,17 +245,9 @@ proof fn link_is_replaced(layout: Layout, before: Bin, after: Bin, index: Int) {
   } by {
     link_is_at_index(before, layout, i)
     if i != index and i / size == index / size {
-      if i < index {
-        mul_monotonic(i % size + 1, index % size, layout.stride())
-      } else {
-        mul_monotonic(index % size + 1, i % size, layout.stride())
-      }
-
       link_is_kept(layout, before.page(i / size), page, i % size * layout.stride(), link)
     }
   }
-
-  unfold after.has_in_pages(layout)
 }
 
 // The whole pile.
@@ -361,18 +258,6 @@ proof fn links_are_in_bins(pile: LinkPile) {
       == (0 <= pile.layout.bin_of(link) < pile.bins.size
         and pile.bins[pile.layout.bin_of(link)].links.has(link))
   }
-
-  unfold pile.links()
-}
-
-proof fn same_bins_have_same_links(one: LinkPile, other: LinkPile) {
-  require one.bins.size == other.bins.size,
-    every i, bin in one.bins { bin.links == other.bins[i].links }
-  claim one.links() == other.links(), every spot: Spot { one.at(spot) == other.at(spot) }
-
-  unfold one.links()
-  unfold other.links()
-  flat_map_same(one.bins, bin => bin.links, other.bins, bin => bin.links)
 }
 
 // The nodes' reaches.
@@ -417,9 +302,7 @@ proof fn parts_reach_all(pile: LinkPile, parts: [List<u32>], shift: Size, reache
   prove every link in pile.links() { is_reached(link, reaches) } by {
     number = pile.layout.bin_of(link)
     at = part_of(number, count, parts.size, parts.size)
-    prove all_reach(pile.bins[number].links, shift, parts[at])
     shift_rounds_down(link.right, shift, parts[at][Int(link.child)])
-    shift_rounds_down(link.right, shift, parts[at][Int(link.parent)])
   }
 }
 
@@ -438,5 +321,5 @@ spec fn part_of(number: Int, count: Int, part_count: Int, end: Int) -> Int {
 
 proof fn shift_rounds_down(position: Int, shift: Size, reach: Int) {
   require shift <= 32, 0 <= position, position >> shift <= reach
-  claim position < (reach + 1) << shift by { cases shift }
+  claim position < (reach + 1) << shift
 }

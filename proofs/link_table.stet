@@ -84,8 +84,6 @@ proof fn merged_entry_is_in_place(rows: [Int], lone: [LoneDeparture], ends: [Int
   claim every row, each in rows { (row < index - passed) == (each < position) }
   claim every at, each in lone { (at < passed) == (each.position < position) }
   claim lone_before(lone, index + 1) == passed + Int(is_lone(lone, index))
-
-  merging_is_in_range(lone, rows.size, index)
 }
 
 proof fn positions_are_merged(rows: [Int], lone: [LoneDeparture], ends: [Int], merged: [Int]) {
@@ -101,16 +99,11 @@ proof fn positions_are_merged(rows: [Int], lone: [LoneDeparture], ends: [Int], m
       and every each in lone { not merged[i - 1] < each.position < merged[i] }
   } by {
     merged_entry_is_in_place(rows, lone, ends, i - 1)
-    merged_entry_is_in_place(rows, lone, ends, i)
   }
 
   prove every i in 1..merged.size { merged[i - 1] < merged[i] } by {
     merged_entry_is_in_place(rows, lone, ends, i - 1)
-    merged_entry_is_in_place(rows, lone, ends, i)
   }
-
-  merged_entry_is_in_place(rows, lone, ends, 0)
-  merged_entry_is_in_place(rows, lone, ends, merged.size - 1)
 }
 
 proof fn rows_are_merged(
@@ -150,19 +143,10 @@ proof fn rows_are_merged(
   claim trees.is_of(plan, length), are_departure_rows(merged, counts, ends, rows.rights.numbers)
 
   positions_are_merged(positions, lone, ends, merged)
-  prove every i, start in trees.starts.numbers {
-    0 <= start <= plan.links.size
-      and plan.marks.get(start) == trees.change_starts.numbers[i]
-      and every at, link in plan.links { (at < start) == (link.left < merged[i]) }
-  } by {
-    merged_entry_is_in_place(positions, lone, ends, i)
-  }
 
   prove every link in plan.links { positions.has(link.left) } by {
     left_is_a_row(positions, link.left, positions.size - 1)
   }
-
-  prove are_rows(merged, trees.starts.numbers, plan.links, plan.links.size)
 }
 
 proof fn left_is_a_row(rows: [Int], left: Int, last: Int) {

@@ -60,8 +60,6 @@ internal proof fn ranks_are_sorted(table: MutationTable) {
   claim every j in 0..table.order.size {
     every i in 0..j { comes_before(table.places, table.order[i], table.order[j]) }
   }
-
-  unfold is_ranking(table.order, table.places)
 }
 
 // How it's made. The rough order is by position alone.
@@ -90,18 +88,6 @@ proof fn sorting_gives_rough_order(unsorted: [Entry], entries: [Entry], position
     every i, entry in unsorted { entry.number == i and entry.key == positions[i] }
   require is_permutation(entries, unsorted), entries.sorted((a, b) => a.key < b.key)
   claim is_rough_order(entries, positions)
-
-  rough = rough_order(entries, positions.size)
-  prove entries.size == unsorted.size,
-    every entry in entries { positions.get(entry.number) == entry.key }
-  prove every number in 0..rough.size { rough.has(number) } by {
-    prove entries.has(unsorted[number])
-    prove rough[entries.find(unsorted[number]) else 0] == number
-  }
-
-  prove every j in 0..entries.size {
-    every i in 0..j { entries[i].number != entries[j].number }
-  }
 }
 
 spec fn position_at(rough: [Int], places: [Place], rank: Int) -> Int {
@@ -140,35 +126,6 @@ spec fn is_rough_site(rough: [Int], places: [Place], start: Int, end: Int) -> Bo
     }
 }
 
-proof fn site_is_whole(numbers: [Int], rough: [Int], places: [Place], start: Int, end: Int) {
-  spec position = position_at(rough, places, start)
-
-  require is_rough_site(rough, places, start, end), is_permutation(numbers, rough[start..end])
-
-  claim numbers.size == end - start, position < position_at(rough, places, end)
-  claim every number in numbers {
-    0 <= number < places.size and places[number].position == position
-  }
-
-  claim every number, place in places {
-    if position <= place.position < position_at(rough, places, end) { numbers.has(number) }
-  }
-
-  claim every j in 0..numbers.size {
-    every i in 0..j { numbers[i] != numbers[j] }
-  }
-
-  prove every number, place in places {
-    if position <= place.position < position_at(rough, places, end) {
-      rough[start..end].has(number)
-    }
-  } by {
-    rank = rough.find(number) else 0
-    prove rough[rank] == number, position_at(rough, places, rank) == place.position
-    prove start <= rank < end and rough[start..end][rank - start] == number
-  }
-}
-
 proof fn site_is_ranked(
   order: [Int],
   numbers: [Int],
@@ -181,8 +138,6 @@ proof fn site_is_ranked(
   require is_ranked_until(order, places, position_at(rough, places, start))
   claim numbers.size == end - start,
     is_ranked_until(order + numbers, places, position_at(rough, places, end))
-
-  site_is_whole(numbers, rough, places, start, end)
 }
 
 proof fn site_is_flagged(
@@ -200,8 +155,6 @@ proof fn site_is_flagged(
   require every number, flag in after { flag == 1 or flag == before[number] }
   require end - start == 1 or every number in numbers { after.get(number) == 1 }
   claim flags_all_shared(after, places, position_at(rough, places, end))
-
-  site_is_whole(numbers, rough, places, start, end)
 }
 
 spec fn notes_displaced(displaced: [Entry], order: [Int]) -> Bool {
@@ -218,10 +171,4 @@ proof fn site_is_noted(before: [Entry], after: [Entry], order: [Int], numbers: [
   }
 
   claim notes_displaced(after, order + numbers)
-
-  prove every rank in order.size..order.size + numbers.size {
-    rank == numbers[rank - order.size] or after.any(entry => entry.key == rank)
-  } by {
-    if after.size > before.size { prove after[before.size + rank - order.size].key == rank }
-  }
 }

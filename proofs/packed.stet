@@ -24,29 +24,11 @@ spec fn is_padded(before: [u8], after: [u8]) -> Bool {
   }
 }
 
-proof fn fields_are_kept(before: [u8], after: [u8], width: Int, numbers: [Int]) {
-  require width >= 0, has_fields(before, width, numbers)
-  require agree_before(before, after, numbers.size * width)
-  claim has_fields(after, width, numbers)
-
-  unfold has_fields(before, width, numbers)
-  prove every i in 0..numbers.size { holds(after, i * width, width, numbers[i]) } by {
-    mul_monotonic(i + 1, numbers.size, width)
-    still_holds(before, i * width, after, i * width, width, numbers[i])
-  }
-
-  unfold has_fields(after, width, numbers)
-}
-
 proof fn field_is_added(before: [u8], after: [u8], width: Int, numbers: [Int], number: Int) {
   require width >= 0, has_fields(before, width, numbers)
   require agree_before(before, after, numbers.size * width)
   require holds(after, numbers.size * width, width, number)
   claim has_fields(after, width, numbers + [number])
-
-  fields_are_kept(before, after, width, numbers)
-  unfold has_fields(after, width, numbers)
-  unfold has_fields(after, width, numbers + [number])
 }
 
 proof fn fields_are_joined(
@@ -66,54 +48,18 @@ proof fn fields_are_joined(
   }
 
   claim has_fields(after, width, numbers + others)
-
-  fields_are_kept(before, after, width, numbers)
-  unfold has_fields(after, width, numbers)
-  unfold has_fields(other, width, others)
-  all = numbers + others
-  prove every i in numbers.size..all.size { holds(after, i * width, width, all[i]) } by {
-    j = i - numbers.size
-    mul_monotonic(j + 1, others.size, width)
-    mul_nonnegative(j, width)
-    still_holds(other, j * width, after, i * width, width, others[j])
-  }
-
-  unfold has_fields(after, width, all)
 }
 
 proof fn padding_keeps_all(before: [u8], after: [u8], width: Int, numbers: [Int], pending: u64) {
   require width >= 0, is_padded(before, after)
   require has_fields(before, width, numbers), ends_at(before, numbers.size * width, pending)
   claim has_fields(after, width, numbers), ends_at(after, numbers.size * width, pending)
-
-  prove every at in 0..8 * after.size { bit(after, at) == bit(before, at) } by {
-    padding_keeps_bits(before, after, at)
-  }
-
-  prove every at in 8 * before.size..8 * after.size { not bit(before, at) } by {
-    unfold bit(before, at)
-  }
-
-  unfold ends_at(before, numbers.size * width, pending)
-  fields_are_kept(before, after, width, numbers)
-  unfold ends_at(after, numbers.size * width, pending)
 }
 
 proof fn zeros_are_packed(bytes: [u8], width: Int, numbers: [Int]) {
   require width >= 0, numbers.size * width < 8 * bytes.size
   require bytes.all(byte => byte == 0), numbers.all(number => number == 0)
   claim has_fields(bytes, width, numbers), ends_at(bytes, numbers.size * width, 0)
-
-  prove every at in 0..8 * bytes.size { not bit(bytes, at) } by { unfold bit(bytes, at) }
-  prove every i in 0..numbers.size { holds(bytes, i * width, width, numbers[i]) } by {
-    mul_monotonic(i + 1, numbers.size, width)
-    mul_nonnegative(i, width)
-    zero_has_no_bits()
-    unfold holds(bytes, i * width, width, numbers[i])
-  }
-
-  unfold has_fields(bytes, width, numbers)
-  unfold ends_at(bytes, numbers.size * width, 0)
 }
 
 proof fn field_reads_back(bytes: [u8], width: Int, numbers: [Int], index: Int) {
@@ -125,8 +71,6 @@ proof fn field_reads_back(bytes: [u8], width: Int, numbers: [Int], index: Int) {
   claim 0 <= start, start / 8 + 8 <= bytes.size
   claim (bytes.load_le64(start / 8) >> (start % 8)) & largest_of(width) == numbers[index]
 
-  unfold has_fields(bytes, width, numbers)
-  mul_monotonic(index, numbers.size, width)
   reads_back(bytes, start / 8, start % 8, width, numbers[index])
 }
 
@@ -141,7 +85,6 @@ proof fn written_bit(before: [u8], after: [u8], pending: u64, start: Int, bits: 
       at < start / 8 * 8 + 64 and has_bit(bits, at - start)
     }
 
-  unfold ends_at(before, start, pending)
   stored_bit(before, after, start / 8, pending | (bits <<% (start % 8)), at)
   k = at - start / 8 * 8
   if 0 <= k < 64 {
@@ -155,29 +98,11 @@ proof fn written_bit(before: [u8], after: [u8], pending: u64, start: Int, bits: 
 proof fn byte_is_zero(bytes: [u8], index: Int) {
   require 0 <= index < bytes.size, every at in 8 * index..8 * index + 8 { not bit(bytes, at) }
   claim bytes[index] == 0
-
-  prove every k in 0..64 { not has_bit(bytes[index], k) } by {
-    no_high_bit(bytes[index], 8, k)
-    unfold bit(bytes, 8 * index + k)
-  }
-
-  zero_has_no_bits()
-  same_bits(bytes[index], 0)
 }
 
 proof fn last_byte_is_rest(word: u64, count: Int) {
   require 0 <= count < 64, every k in count..64 { not has_bit(word, k) }
   claim word >> (count / 8 * 8) == byte_of(word, count / 8)
-
-  prove every k in 0..64 {
-    has_bit(word >> (count / 8 * 8), k) == has_bit(byte_of(word, count / 8), k)
-  } by {
-    prove has_bit(word >> (count / 8 * 8), k) == has_bit(word, count / 8 * 8 + k) by bits
-    prove has_bit(byte_of(word, count / 8), k)
-      == (k < 8 and has_bit(word, count / 8 * 8 + k)) by bits
-  }
-
-  same_bits(word >> (count / 8 * 8), byte_of(word, count / 8))
 }
 
 proof fn write_appends(before: [u8], after: [u8], pending: u64, start: Int, bits: u64, count: Int) {
@@ -196,21 +121,16 @@ proof fn write_appends(before: [u8], after: [u8], pending: u64, start: Int, bits
       == if at < start { bit(before, at) } else { at < start + count and has_bit(bits, at - start) }
   } by {
     written_bit(before, after, pending, start, bits, at)
-    no_high_bit(bits, count, at - start)
   }
 
-  unfold holds(after, start, count, bits)
   if used == 64 {
     byte_is_zero(after, start / 8 + 8)
-    unfold ends_at(after, start + count, 0)
   } else {
     prove every k in used..64 { not has_bit(word, k) } by {
       stored_bit(before, after, start / 8, word, start / 8 * 8 + k)
     }
 
     last_byte_is_rest(word, used)
-    prove after[start / 8 + used / 8] == byte_of(word, used / 8) by { cases used / 8 }
-    unfold ends_at(after, start + count, word >> (used / 8 * 8))
   }
 }
 
@@ -219,7 +139,6 @@ proof fn piece_is_copied(source: [u8], from: Int, bytes: [u8], to: Int, count: I
   require holds(bytes, to, count, source.load_le64(from / 8) & largest_of(count))
   claim every at in to..to + count { bit(bytes, at) == bit(source, at - to + from) }
 
-  unfold holds(bytes, to, count, source.load_le64(from / 8) & largest_of(count))
   prove every at in to..to + count { bit(bytes, at) == bit(source, at - to + from) } by {
     bit_of_field(source.load_le64(from / 8), 0, count, at - to)
     loaded_bit(source, from / 8, at - to)
@@ -264,10 +183,6 @@ proof fn field_is_replaced(
 
   loaded = before.load_le64(start / 8)
   word = (loaded & ~(largest_of(width) <<% (start % 8))) | (number <<% (start % 8))
-  unfold has_fields(before, width, numbers)
-  unfold holds(before, start, width, numbers[index])
-  mul_monotonic(index + 1, numbers.size, width)
-  prove start % 8 + width <= 64
   prove every at in 0..8 * after.size {
     bit(after, at)
       == if start <= at < start + width { has_bit(number, at - start) } else { bit(before, at) }
@@ -277,22 +192,7 @@ proof fn field_is_replaced(
     if 0 <= k < 64 {
       set_bit(loaded, width, start % 8, number, k)
       loaded_bit(before, start / 8, k)
-      no_high_bit(number, width, at - start)
       no_high_bit(u64(numbers[index]), width, at - start)
     }
   }
-
-  unfold holds(after, start, width, number)
-  prove every i in 0..numbers.size {
-    if i != index { holds(after, i * width, width, numbers[i]) }
-  } by {
-    mul_nonnegative(i, width)
-    mul_monotonic(i + 1, numbers.size, width)
-    if i < index { mul_monotonic(i + 1, index, width) } else { mul_monotonic(index + 1, i, width) }
-    still_holds(before, i * width, after, i * width, width, numbers[i])
-  }
-
-  unfold has_fields(after, width, numbers.with_item_at(index, Int(number)))
-  unfold ends_at(before, end, pending)
-  unfold ends_at(after, end, after[end / 8])
 }

@@ -11,7 +11,6 @@ proof fn pair_reads_back(bytes: [u8], each: Int, index: Int, pair: (u32, u32)) {
   claim bytes.load_le64(index * each) & largest_of(4 * each) == pair.0
   claim (bytes.load_le64(index * each) >> (4 * each)) & largest_of(4 * each) == pair.1
 
-  unfold has_pair(bytes, each, index, pair)
   reads_back(bytes, index * each, 0, 4 * each, pair.0)
   reads_back(bytes, index * each, 4 * each, 4 * each, pair.1)
 }
@@ -29,11 +28,6 @@ proof fn pairs_are_kept(before: [u8], after: [u8], each: Int, pairs: [(u32, u32)
 
   prove every i in 0..pairs.size { has_pair(after, each, i, pairs[i]) } by {
     mul_nonnegative(i, each)
-    mul_monotonic(i + 1, pairs.size, each)
-    unfold has_pair(before, each, i, pairs[i])
-    bytes_keep_field(before, after, 0, end, 8 * (i * each), 4 * each, pairs[i].0)
-    bytes_keep_field(before, after, 0, end, 8 * (i * each) + 4 * each, 4 * each, pairs[i].1)
-    unfold has_pair(after, each, i, pairs[i])
   }
 }
 
@@ -51,9 +45,7 @@ proof fn pair_is_added(
   claim every i in 0..pairs.size { has_pair(after, each, i, pairs[i]) }
   claim has_pair(after, each, pairs.size, (first, second))
 
-  pairs_are_kept(before, after, each, pairs)
   stored_fields(before, after, pairs.size * each, first, 4 * each, second, 4 * each)
-  unfold has_pair(after, each, pairs.size, (first, second))
 }
 
 proof fn pairs_are_joined(
@@ -81,8 +73,5 @@ proof fn pairs_are_joined(
     j = i - pairs.size
     mul_nonnegative(j, each)
     unfold has_pair(after[end..], each, j, added[j])
-    field_of_rest(after, end, 8 * (j * each), 4 * each, added[j].0)
-    field_of_rest(after, end, 8 * (j * each) + 4 * each, 4 * each, added[j].1)
-    unfold has_pair(after, each, i, added[j])
   }
 }

@@ -88,18 +88,6 @@ proof fn lengthening_says_the_same(
   require joined[number].left <= link.left <= joined[number].right
 
   claim is_within(longer, all), covers_before(longer, all, start), covers_all(longer, done + [link])
-
-  unfold is_within(joined, all)
-  prove every fact: Fact {
-    if gives(longer, fact) { gives(joined, fact) or says(link, fact) }
-  }
-
-  unfold is_within(longer, all)
-  prove every each: Link {
-    if covers(joined, each) { covers(longer, each) }
-  }
-
-  prove covers(longer, link)
 }
 
 // Tidy links that cover two others show that those don't disagree.
@@ -150,8 +138,6 @@ internal proof fn all_is_placed(placer: Placer, end: Int) {
   claim placer.plan().changes == placer.planner.history(),
     placer.plan().slots == placer.planner.node_slots()
   claim placer.plan().first_tenants == placer.planner.first_tenants()
-
-  unfold is_within(placer.joined, all)
 }
 
 // The slots never confuse two nodes.
@@ -223,15 +209,6 @@ proof fn latest_is_own(before: Placer, after: Placer, link: Link) {
       and earlier.right == latest.right
       and (earlier.parent == link.parent) == (plan.slot(link.parent) == latest.parent)
   }
-
-  unfold knows_latest(before.latest, before.plan())
-  prove every each in plan.links {
-    plan.slot(each.child) == before.plan().slot(each.child)
-      and plan.slot(each.parent) == before.plan().slot(each.parent)
-  }
-
-  unfold knows_latest(after.latest, plan)
-  present_nodes_hold_slots(after.planner)
 }
 
 proof fn lengthening_is_valid(before: Placer, housed: Placer, after: Placer, link: Link) {
@@ -257,7 +234,6 @@ proof fn lengthening_is_valid(before: Placer, housed: Placer, after: Placer, lin
 
   prove housed.plan() == before.plan()
   unfold knows_latest(housed.latest, housed.plan())
-  prove before.joined[latest.link].right == latest.right
   prove is_tidy(after.joined)
   prove knows_latest(after.latest, after.plan())
   unfold before.plan().keeps_tenants()
@@ -358,18 +334,6 @@ internal spec fn leads_to(
     }
 }
 
-proof fn later_lengthenings_are_ignored(
-  before: [(Size, Int)],
-  after: [(Size, Int)],
-  count: Int,
-  link: Int,
-  right: Int,
-) {
-  require before.is_prefix_of(after), count <= before.size
-  claim right_after(after, count, link, right) == right_after(before, count, link, right)
-  claim before.any(each => each.0 == link) or right_after(before, count, link, right) == right
-}
-
 proof fn run_is_lengthened(
   before: Plan,
   placed: [PlacedLink],
@@ -388,27 +352,6 @@ proof fn run_is_lengthened(
   require leads_to(before, placed, changes, lengthened, plan), number < plan.links.size
 
   claim leads_to(before, placed, changes, more, after)
-
-  unfold leads_to(before, placed, changes, lengthened, plan)
-  prove every i, link in before.links {
-    after.links[i].right == right_after(more, more.size, i, link.right)
-  } by {
-    later_lengthenings_are_ignored(lengthened, more, lengthened.size, i, link.right)
-  }
-
-  prove every i in before.links.size..plan.links.size {
-    after.links[i].right == right_after(more, more.size, i, placed[i - before.links.size].right)
-  } by {
-    later_lengthenings_are_ignored(
-      lengthened,
-      more,
-      lengthened.size,
-      i,
-      placed[i - before.links.size].right,
-    )
-  }
-
-  unfold leads_to(before, placed, changes, more, after)
 }
 
 proof fn run_is_extended(
@@ -433,13 +376,4 @@ proof fn run_is_extended(
   claim leads_to(before, placed + [added], more_changes, lengthened, after)
 
   unfold leads_to(before, placed, changes, lengthened, plan)
-  later_lengthenings_are_ignored(
-    lengthened, lengthened, lengthened.size, plan.links.size, link.right,
-  )
-  prove every each in plan.links {
-    after.slot(each.child) == plan.slot(each.child)
-      and after.slot(each.parent) == plan.slot(each.parent)
-  }
-
-  unfold leads_to(before, placed + [added], more_changes, lengthened, after)
 }

@@ -8,7 +8,6 @@ pub proof fn conflicts_are_the_same(one: [Link], other: [Link]) {
     }
   } by {
     conflict_is_kept(one, other, child, position)
-    conflict_is_kept(other, one, child, position)
   }
 }
 
@@ -19,10 +18,6 @@ proof fn conflict_is_kept(one: [Link], other: [Link], child: Node, position: Int
   prove every link in one {
     if link.left <= position < link.right {
       gives(other, Fact { child: link.child, parent: link.parent, position })
-    }
-  } by {
-    prove if link.left <= position < link.right {
-      gives(one, Fact { child: link.child, parent: link.parent, position })
     }
   }
 }
@@ -48,10 +43,7 @@ pub proof fn descent_goes_by_parent(links: [Link], position: Int, node: Node, to
       or parent_in(links, position, node) is some(parent)
         and descends(links, position, parent, top))
 
-  unfold descends(links, position, node, top)
-  prove leads_up(links, position, node, top, Generations { count: 0 }.count) == (node == top)
   if parent_in(links, position, node) is some(parent) {
-    unfold descends(links, position, parent, top)
     prove every steps: Generations {
       if leads_up(links, position, parent, top, steps.count) {
         descends(links, position, node, top)
@@ -64,14 +56,6 @@ pub proof fn descent_goes_by_parent(links: [Link], position: Int, node: Node, to
         top,
         Generations { count: max(steps.count, 0) + 1 }.count,
       )
-    }
-
-    prove every steps: Generations {
-      if steps.count > 0 and leads_up(links, position, node, top, steps.count) {
-        descends(links, position, parent, top)
-      }
-    } by {
-      prove leads_up(links, position, parent, top, Generations { count: steps.count - 1 }.count)
     }
   }
 }

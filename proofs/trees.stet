@@ -102,9 +102,6 @@ internal proof fn boundaries_rise(table: LinkTable) {
   claim table.departure_starts.size == table.boundaries().size
   claim table.arrivals.rights.size == table.plan.links.size,
     table.departures.size == table.plan.links.size
-
-  unfold table.has_arrivals()
-  unfold table.has_departures()
 }
 
 // A tree's links are those that have arrived by then, and haven't departed.
@@ -141,29 +138,6 @@ internal proof fn links_are_in_turn(table: LinkTable, tree: Int) {
   claim are_distinct(order), every link in 0..links.size { order.has(link) }
 
   unfold table.has_arrivals()
-  unfold table.has_departures()
-  prove is_count(
-    ends_of(order, table.arrivals.rights.numbers),
-    table.departure_starts.numbers[tree],
-    position,
-  )
-  prove every at, link in order {
-    ends_of(order, table.arrivals.rights.numbers)[at] == links[link].right
-  }
-
-  prove every link in 0..links.size { 0 < table.arrivals.rights.numbers[link] <= Int.max_value() }
-}
-
-// No link starts or ends inside a tree's stretch.
-proof fn tree_lasts(table: LinkTable, tree: Int, position: Int) {
-  require table.covers(tree, position)
-  claim every i, link in table.plan.links {
-    table.is_in(i, tree) == (link.left <= position < link.right)
-  }
-
-  unfold table.has_arrivals()
-  unfold table.has_departures()
-  prove every i, link in table.plan.links { table.arrivals.rights.numbers[i] == link.right }
 }
 
 proof fn link_is_housed(table: LinkTable, tree: Int, link: Int) {
@@ -174,12 +148,9 @@ proof fn link_is_housed(table: LinkTable, tree: Int, link: Int) {
   claim 0 < table.child_slot(link) < table.tenancy.slot_count,
     0 < table.parent_slot(link) < table.tenancy.slot_count
 
-  unfold table.has_arrivals()
   unfold table.plan.keeps_tenants()
-  links_are_in_turn(table, tree)
   last = table.arrivals.starts.numbers[tree + 1] - 1
   prove link <= last and table.plan.links[last].left <= table.plan.links[link].right
-  prove table.plan.is_housed(table.plan.links[link], table.plan.marks[last + 1])
 }
 
 // Each link of a tree has a child's slot to itself, and its nodes are its slots' tenants.
@@ -198,8 +169,6 @@ internal proof fn tree_is_right(table: LinkTable, tree: Int) {
     table.link_above(tree, slot) == -1
       or (table.is_in(table.link_above(tree, slot), tree)
         and table.child_slot(table.link_above(tree, slot)) == slot)
-  } by {
-    link_above_is_found(table, tree, slot)
   }
 
   claim table.size() == table.plan.links.size
@@ -208,11 +177,9 @@ internal proof fn tree_is_right(table: LinkTable, tree: Int) {
   prove every link in 0..table.plan.links.size {
     if table.is_in(link, tree) { table.link_above(tree, table.child_slot(link)) == link }
   } by {
-    link_above_is_found(table, tree, table.child_slot(link))
     other = table.link_above(tree, table.child_slot(link))
     link_is_housed(table, tree, link)
     link_is_housed(table, tree, other)
-    unfold table.has_arrivals()
   }
 
   prove every link, each in table.plan.links {
@@ -224,23 +191,6 @@ internal proof fn tree_is_right(table: LinkTable, tree: Int) {
     }
   } by {
     link_is_housed(table, tree, link)
-  }
-}
-
-proof fn link_above_is_found(table: LinkTable, tree: Int, slot: Int) {
-  spec found = table.link_above(tree, slot)
-
-  claim if found == -1 {
-    every link in 0..table.plan.links.size {
-      not (table.is_in(link, tree) and table.child_slot(link) == slot)
-    }
-  } else {
-    table.is_in(found, tree) and table.child_slot(found) == slot
-  }
-
-  unfold table.link_above(tree, slot)
-  prove every link in 0..table.plan.links.size {
-    range_list(0, table.plan.links.size)[link] == link
   }
 }
 
@@ -280,14 +230,7 @@ proof fn ends_are_listed(table: LinkTable, tree: Int, side: Side) {
   boundaries_rise(table)
   if not 0 <= tree < column.size - 1 { return }
   links_are_in_turn(table, tree)
-  if side == :right {
-    links_are_in_turn(table, tree + 1)
-    tree_lasts(table, tree, table.boundaries()[tree + 1] - 1)
-    prove every at, link in table.departures.numbers { table.listed_end(at, side) == link }
-  } else {
-    if tree > 0 { tree_lasts(table, tree - 1, table.boundaries()[tree] - 1) }
-    prove every link in 0..table.plan.links.size { table.listed_end(link, side) == link }
-  }
+  if side == :right { links_are_in_turn(table, tree + 1) }
 }
 
 internal proof fn changes_are_in_turn(table: LinkTable, tree: Int) {
@@ -295,14 +238,9 @@ internal proof fn changes_are_in_turn(table: LinkTable, tree: Int) {
 
   claim if 0 <= tree < marks.size - 1 { marks[tree] <= marks[tree + 1] }
 
-  unfold table.has_arrivals()
   if 0 <= tree < marks.size - 1 {
     (start, end) = (table.arrivals.starts.numbers[tree], table.arrivals.starts.numbers[tree + 1])
-    prove start <= end by {
-      if start > end { prove table.plan.links[end].left < table.boundaries()[tree] }
-    }
-
-    prove every i in start..table.plan.marks.size { table.plan.marks[start] <= table.plan.marks[i] }
+    prove start <= end
   }
 }
 
@@ -346,13 +284,6 @@ proof fn links_reach_or_depart(table: LinkTable, tree: Int, next: Checkpoint?, r
   unfold table.has_departures()
   if next is some(checkpoint) {
     checkpoint_is_right(table.checkpoints, table.checkpoints.list.find(checkpoint) else 0)
-    ends = ends_of(table.departures.numbers, table.arrivals.rights.numbers)
-    prove is_count(ends, end, checkpoint.position - 1)
-    prove every at, link in table.departures.numbers {
-      (at < end) == (table.plan.links[link].right < checkpoint.position)
-    } by {
-      prove ends[at] == table.plan.links[link].right
-    }
   }
 }
 
@@ -362,9 +293,6 @@ internal proof fn pairs_are_given(table: LinkTable, tree: Int, fact: Fact) {
   }
 
   claim table.size() == table.plan.links.size
-
-  boundaries_rise(table)
-  if table.covers(tree, fact.position) { tree_lasts(table, tree, fact.position) }
 }
 
 // Following a node's slot to its parent's gives just what the links say.
@@ -378,7 +306,6 @@ internal proof fn parent_is_given(table: LinkTable, tree: Int, fact: Fact) {
 
   pairs_are_given(table, tree, fact)
   tree_is_right(table, tree)
-  link_above_is_found(table, tree, table.slot_at(tree, fact.child))
 }
 
 // These nodes are the first tenants of the slots from 1.
@@ -402,13 +329,9 @@ internal proof fn departed_link_is_housed(table: LinkTable, tree: Int, link: Int
   claim table.node_at(tree, table.child_slot(link)) == table.plan.links[link].child
   claim table.node_at(tree, table.parent_slot(link)) == table.plan.links[link].parent
 
-  unfold table.has_arrivals()
   unfold table.plan.keeps_tenants()
-  links_are_in_turn(table, tree)
-  tree_lasts(table, tree - 1, table.boundaries()[tree] - 1)
   last = table.arrivals.starts.numbers[tree + 1] - 1
   prove link <= last and table.plan.links[last].left <= table.plan.links[link].right
-  prove table.plan.is_housed(table.plan.links[link], table.plan.marks[last + 1])
 }
 
 // No link is in two pieces, so neighbors that give a slot the same parent do it by one link.
@@ -421,6 +344,4 @@ internal proof fn same_slots_are_one_link(table: LinkTable, tree: Int, one: Int,
 
   link_is_housed(table, tree, other)
   departed_link_is_housed(table, tree, one)
-  tree_lasts(table, tree - 1, table.boundaries()[tree] - 1)
-  unfold table.has_arrivals()
 }
