@@ -84,20 +84,37 @@ tmp/bench time tmp/study
 - **Distances.** One sweep turns each tree into the next by moving subtrees (sweep.stet), and the moves' corrections are summed in batches (batch.stet, strips.stet).
 
 ## What's proved
-The proofs cover what the Builder accepts, for calls that return.
-- A link or a tree is accepted exactly when its nodes exist, its span is a stretch of the chromosome, and `Ages.is_older` says that each parent is older than its child. That `is_older` agrees with the ages that were given is only tested.
-- A mutation is accepted exactly when its node exists and its position is on the chromosome.
-- If any of those is refused, the Builder is unchanged.
+The rules' words are in rules.stet, which calls none of the code that it judges. The rules that span several calls are in proved.stet, and the lemmas are in proofs/.
 
-It's also proved that a `seek` fails only for a position off the chromosome, and then leaves the cursor as it was.
+**What's accepted**
+- A link or a tree is accepted exactly when its nodes exist, its span is a stretch of the chromosome, and each parent was given a greater age than its child. A mutation is accepted exactly when its node exists and its position is on the chromosome.
+- Each `add_` call records just what it was given, and loses nothing. If it's refused, the Builder is unchanged.
+- `finish` fails exactly when some child has two parents at one position. It names the leftmost such position, and a child that has two there.
+- In every tree a parent is older than its child, so nobody is their own ancestor.
+
+**What's stored**
+- The packed links give just the trees that were given. No link is stored twice or left in pieces, and `links()` returns them in order of their left ends.
+- `length`, `animals`, `age`, `is_animal` and `place` give back what was added.
+
+**The tree at a position**
+- A cursor's `parent`, `children` and `pairs` are the ones that were given, at every position from `left()` up to `right()`. That holds after any series of steps, jumps and calls of `carriers`.
+- `seek` and `tree_at` succeed exactly for a position on the chromosome, and land on the tree that covers it. A `seek` that fails leaves the cursor as it was.
+- `next` and `previous` go to the adjoining tree, and stay only at the chromosome's end. `first_tree` and `last_tree` start at its ends.
+
+**Carriers**
+- `Ancestry.carriers` and `Cursor.carriers` list, in rising order, just the animals that descend from the mutation's branch and inherited no later mutation at that position. That holds for small trees and large, and when a cursor works ahead.
+- No animal carries two mutations at one position.
+
+**Where the proofs stop**
+- They're about calls that return. It isn't proved that a call ends, or that it doesn't panic. Indexes and arithmetic that aren't proved safe are checked at run time, as is a caller's asking about a node or a mutation that doesn't exist.
+- They trust the standard library's claims, such as those of its sorts, and that work on several threads gives what a plain loop would.
 
 ## What's only tested
-Storing the links that were accepted, joining them, and every answer that's read from them are tested, and not proved.
-- Nothing that was added is lost or invented, and no link is left in two pieces. `finish` fails exactly when some child has two parents at one position.
+Most tests compare the answers with a plain version, plain.tests, that keeps a whole tree for every position.
+- Each pair's average distance is the plain one, and so is its `joined_length`. The sums are exact, and only the last division is done in floats.
+- A cursor's `common_ancestor`, `roots` and `mutations`.
+- Neighboring stretches with the same links count as one tree.
+- A step touches only the links that differ. A test plants a wrong parent on a link that two trees share, and sees that a step leaves it there.
+- Which `Refusal` a bad node, link or mutation gets, and the words of each.
 
-The tests compare the answers with a plain version, plain.tests, that keeps a whole tree for every position:
-- The tree at a position is the one that was given, from the left, from the right and after a jump. A step touches only the links that differ.
-- An animal carries a mutation exactly when it descends from that branch and no later mutation there replaced it.
-- Each pair's average is the plain one. Its sums are exact, and only the last division is done in floats.
-
-test/scale.sh checks a sample of the answers on 2 million trees, and on 1,000 animals. Indexes and arithmetic that aren't proved safe are checked at run time.
+The tests try both sides of the limits on small trees. test/scale.sh checks a sample of the answers in optimized code: on 2 million trees, on 1,000 animals, and on 4,200. Speed and memory are only measured by hand.
