@@ -130,6 +130,7 @@ internal inline fn Tenancy.apply(self, edit tenants: [u32], change: Int) -> Slot
 
   (slot, difference) = @changes.at(change)
   tenants[slot] ^= difference
+  proof change_is_a_flip(self, change, slot, difference, (old tenants)[slot])
   slot
 }
 

@@ -273,6 +273,7 @@ spec fn all_reach(links: [Link], shift: Size, reaches: [u32]) -> Bool {
   every link in links {
     Int(link.child) < reaches.size
       and Int(link.parent) < reaches.size
+      and shift < 64
       and link.right >> shift <= reaches[Int(link.child)]
       and link.right >> shift <= reaches[Int(link.parent)]
   }

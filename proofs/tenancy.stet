@@ -73,3 +73,13 @@ internal proof fn pinned_slots_stay(tenancy: Tenancy, count: Int, slot: Int) {
 
   if count > 0 { pinned_slots_stay(tenancy, count - 1, slot) }
 }
+
+proof fn change_is_a_flip(tenancy: Tenancy, change: Int, slot: Slot, difference: u32, value: u32) {
+  require tenancy.history().get(change) == (slot, difference)
+  claim flipped(value, tenancy.tenant(change, slot), tenancy.tenant(change + 1, slot))
+    == value ^ difference
+
+  prove tenancy.tenant(change + 1, slot) == tenancy.tenant(change, slot) ^ difference
+
+  unfold flipped(value, tenancy.tenant(change, slot), tenancy.tenant(change + 1, slot))
+}
