@@ -194,10 +194,6 @@ inline fn Clades.arrive(edit self, ancestry: Ancestry, neighbor: Size, side: Sid
       )
     }
 
-    invariant every slot, parent in @census.parents() {
-      parent == table.parent_at(from, slot) or parent == table.parent_at(neighbor, slot)
-    }
-
     (child, parent) = table.slots(table.end_link(at, side))
     spec before = self
     @census.arrive(child, parent)
@@ -275,7 +271,6 @@ inline fn Clades.move_toward(edit self, move: Move, ancestry: Ancestry, neighbor
   spec ages = ages_in(ancestry, max(@index, neighbor))
   var climb = @census.start_move(move)
   proof mixtures_are_aged(ancestry, @index, neighbor, @census.parents())
-  proof climb_starts(before, @census, animal_count, ages, move, climb)
   edit blocks = @blocks[..]
   width = @width
   first = loaded(blocks[move.child * width])
@@ -424,8 +419,6 @@ inline fn listed(blocks: [Block], most: u32, animals: [Node]) -> List<Node> {
       count += byte.count_ones()
       spec passed = at + 1
     }
-
-    proof zero_has_no_bits()
   }
 
   found.truncate(count)

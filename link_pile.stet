@@ -395,11 +395,6 @@ simd fn LinkPile.reaches_in(
 
   var reaches = List.filled(node_count, u32(0))
   for number in start..end {
-    invariant reaches.size == node_count
-    invariant every done in start..min(number, @bins.size) {
-      all_reach(@bins[done].links, shift, reaches)
-    }
-
     @bins[number].extend_reaches(@layout, number, shift, edit reaches)
   }
 
@@ -412,12 +407,8 @@ inline fn Bin.extend_reaches(self, layout: Layout, number: Size, shift: Size, ed
   claim all_reach(@links, shift, reaches)
 
   for page in 0..@page_count() {
-    invariant every node, reach in reaches { reach >= (old reaches)[node] }
-    invariant all_reach(@links[..@page_start(layout, page)], shift, reaches)
-
     proof page_holds_links(self, layout, page)
     @each_in_page(layout, number, page, (at, link) => {
-      invariant every node, reach in reaches { reach >= (old reaches)[node] }
       invariant 0 <= at <= @links.size and all_reach(@links[..at], shift, reaches)
 
       reach = u32(link.right >> shift)

@@ -83,12 +83,10 @@ internal simd fn MutationTable.of(
     prove is_site(numbers, rough[start..end], places)
     proof site_is_ranked(order, numbers, rough, places, start, end)
     proof site_is_flagged(flags, shared_flags.numbers, numbers, rough, places, start, end)
-    proof site_is_noted(noted, displaced, order, numbers)
     spec order = order + numbers
     start = end
   }
 
-  prove is_ranking(order, places)
   (to_rank, to_number, bias) = offsets(displaced, count, proof_only(order))
   MutationTable {
     positions,
@@ -185,8 +183,6 @@ inline fn note_site(
   claim every entry in site { shared_flags.numbers.get(entry.number) == 1 }
 
   for at, entry in site {
-    invariant displaced.size == old displaced.size + at, (old displaced).is_prefix_of(displaced)
-
     shared_flags.set(entry.number, 1)
     displaced.push(Entry { ..entry, key: start + at })
   }

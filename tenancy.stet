@@ -214,8 +214,6 @@ internal fn SlotPlanner.new(take reaches: List<Int>, pinned: [Node]) -> SlotPlan
       if state < 0 { -state <= at and Int(pinned[-state - 1]) == each } else { state == ends[each] }
     }
 
-    invariant every done in pinned[..at] { Int(done) < reaches.size and reaches[Int(done)] < 0 }
-
     reaches[Int(node)] = -(at + 1)
   }
 

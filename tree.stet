@@ -103,10 +103,9 @@ internal fn Tree.move_with(edit self, edit forest: Forest, target: Size) {
   proof tree_is_right(table, @index)
   proof tree_is_right(table, target)
   table.list_only_in(@index, target, edit @changing)
-  for at, link in @changing {
+  for link in @changing {
     invariant @parents.size == old @parents.size, table.is_unlinking(@parents, @index, target)
     invariant forest.parents == @parents
-    invariant every done in @changing[..at] { @parents.get(table.child_slot(done)) == nobody }
 
     (child, _) = table.slots(link)
     forest.detach(child)

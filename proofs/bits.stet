@@ -72,7 +72,6 @@ pub proof fn reads_back(bytes: [u8], at: Int, shift: Int, width: Int, number: In
 
   field = (bytes.load_le64(at) >> shift) & largest_of(width)
   prove every k in 0..64 { has_bit(field, k) == has_bit(u64(number), k) } by {
-    bit_of_field(bytes.load_le64(at), shift, width, k)
     if k < width { loaded_bit(bytes, at, shift + k) }
   }
 }

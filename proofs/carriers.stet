@@ -112,8 +112,6 @@ proof fn lone_mutation_stays(mutations: MutationTable, site: Site, mutation: Mut
   claim site.size > 1 or every other, place in mutations.places {
     other == Int(mutation) or place.position != mutations.places[Int(mutation)].position
   }
-
-  prove every other in 0..mutations.places.size { mutations.order.has(other) }
 }
 
 // Descent from the mutation's node, in terms of slots.

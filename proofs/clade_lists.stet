@@ -159,16 +159,7 @@ proof fn byte_is_listed(
 
   claim lists_bits(after, count + byte.count_ones(), blocks, base + 8)
 
-  end = count + byte.count_ones()
   places_are_right(byte)
-
-  prove every j in 0..byte.count_ones() {
-    if place_of(byte, j) >= 0 {
-      any i in count..end { Int(after[i]) == base + place_of(byte, j) }
-    }
-  } by {
-    prove Int(after[count + j]) == base + place_of(byte, j)
-  }
 }
 
 proof fn first_nodes_are_their_places(animals: [Node]) {

@@ -362,26 +362,6 @@ spec fn is_climbing(
     }
 }
 
-proof fn climb_starts(
-  before: Clades,
-  census: Census,
-  animal_count: Int,
-  ages: [Int],
-  move: Move,
-  climb: Climb,
-) {
-  require is_moved(before.census.parents(), census.parents(), ages, move.child),
-    keeps_counts(before.census, census)
-  require census.parents()[move.child] == move.parent
-  require climb == Climb {
-    on_old: before.census.parents()[move.child],
-    on_new: move.parent,
-    moved: before.census.branches[move.child].count,
-  }
-
-  claim is_climbing(before, census, before.blocks, ages, move, climb)
-}
-
 proof fn first_block_is_flipped(
   before: Clades,
   census: Census,

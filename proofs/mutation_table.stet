@@ -161,14 +161,3 @@ spec fn notes_displaced(displaced: [Entry], order: [Int]) -> Bool {
   (every entry in displaced { order.get(entry.key) == Int(entry.number) })
     and every rank, number in order { rank == number or displaced.any(entry => entry.key == rank) }
 }
-
-proof fn site_is_noted(before: [Entry], after: [Entry], order: [Int], numbers: [Int]) {
-  require notes_displaced(before, order), before.is_prefix_of(after)
-  require after.size == before.size + numbers.size
-    or after.size == before.size and numbers == [order.size]
-  require every i in before.size..after.size {
-    after[i].key == order.size + i - before.size and after[i].number == numbers[i - before.size]
-  }
-
-  claim notes_displaced(after, order + numbers)
-}

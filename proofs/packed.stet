@@ -90,7 +90,6 @@ proof fn written_bit(before: [u8], after: [u8], pending: u64, start: Int, bits: 
   if 0 <= k < 64 {
     bit_of_joined(pending, bits, start % 8, k)
     no_high_bit(pending, 8, k)
-    unfold bit(before, at)
   }
 }
 

@@ -25,10 +25,6 @@ proof fn pairs_are_kept(before: [u8], after: [u8], each: Int, pairs: [(u32, u32)
   require every i in 0..pairs.size { has_pair(before, each, i, pairs[i]) }
 
   claim every i in 0..pairs.size { has_pair(after, each, i, pairs[i]) }
-
-  prove every i in 0..pairs.size { has_pair(after, each, i, pairs[i]) } by {
-    mul_nonnegative(i, each)
-  }
 }
 
 proof fn pair_is_added(

@@ -233,10 +233,8 @@ proof fn lengthening_is_valid(before: Placer, housed: Placer, after: Placer, lin
   claim after.is_valid(after.joined.size)
 
   prove housed.plan() == before.plan()
-  unfold knows_latest(housed.latest, housed.plan())
   prove is_tidy(after.joined)
   prove knows_latest(after.latest, after.plan())
-  unfold before.plan().keeps_tenants()
   prove after.plan().keeps_tenants()
 }
 

@@ -78,8 +78,4 @@ proof fn change_is_a_flip(tenancy: Tenancy, change: Int, slot: Slot, difference:
   require tenancy.history().get(change) == (slot, difference)
   claim flipped(value, tenancy.tenant(change, slot), tenancy.tenant(change + 1, slot))
     == value ^ difference
-
-  prove tenancy.tenant(change + 1, slot) == tenancy.tenant(change, slot) ^ difference
-
-  unfold flipped(value, tenancy.tenant(change, slot), tenancy.tenant(change + 1, slot))
 }

@@ -173,7 +173,6 @@ internal proof fn tree_is_right(table: LinkTable, tree: Int) {
 
   claim table.size() == table.plan.links.size
 
-  boundaries_rise(table)
   prove every link in 0..table.plan.links.size {
     if table.is_in(link, tree) { table.link_above(tree, table.child_slot(link)) == link }
   } by {
