@@ -1,13 +1,13 @@
 // Descent among a Tree's slots is descent among the nodes in the trees that were given.
 
-import /ancestry { Ancestry }
-import /link_table {
+import ../ancestry { Ancestry }
+import ../link_table {
   Node, boundaries_rise, departed_link_is_housed, same_slots_are_one_link, parent_is_given,
   tree_is_right,
 }
-import /rules { Fact, descends, descent_goes_by_parent, gives, parent_in }
-import /tenancy { Slot }
-import /tree { Tree }
+import ../rules { Fact, descends, descent_goes_by_parent, gives, parent_in }
+import ../tenancy { Slot }
+import ../tree { Tree }
 import ./lineage { is_aged, is_under, under_goes_by_parent, up }
 
 pub spec fn is_view(ancestry: Ancestry, tree: Tree) -> Bool {

@@ -1,6 +1,6 @@
 // Descent among slots, in a list of their parents. Slot 0 is nobody.
 
-import /rules { Generations }
+import ../rules { Generations }
 
 pub spec fn up(parents: [u32], slot: Int) -> Int { parents.get(slot) else 0 }
 

@@ -1,8 +1,8 @@
 // What a LinkTable holds, as plain lists: the joined links, and the slots that their nodes have.
 
-import /link_table { Link, Node }
-import /rules { is_by_left, is_tidy }
-import /tenancy { tenant_after }
+import ../link_table { Link, Node }
+import ../rules { is_by_left, is_tidy }
+import ../tenancy { tenant_after }
 
 pub spec data Plan {
   links: List<Link>,
