@@ -20,6 +20,7 @@ fn main() -> u8 {
       file = StudyFile.open("{path}")
       checks.check_study(file, filled_builder(file).finish())
     }
+    ["walk", path] => time_walks(filled_builder(StudyFile.open("{path}")).finish())
     else => return usage()
   }
 
@@ -27,7 +28,7 @@ fn main() -> u8 {
 }
 
 fn usage() -> u8 {
-  Log.line("usage: bench simulate FILE ANIMALS TREES | bench time FILE | bench check FILE")
+  Log.line("usage: bench simulate FILE ANIMALS TREES | bench time|check|walk FILE")
   2
 }
 
@@ -68,6 +69,34 @@ fn time_study(file: StudyFile) {
   ]
 
   for digest in digests { Console.print(digest.hex(16)) }
+}
+
+// Prints how many nodes a walk down every tree meets, and the best of five times in microseconds.
+fn time_walks(trees: Ancestry) {
+  var met = 0, best = Int.max_value()
+  for _ in 0..5 {
+    start = Clock.monotonic()
+    met = walk_down(trees)
+    best = min(best, (Clock.monotonic() - start).micros())
+  }
+
+  Console.print("{met} {best}")
+}
+
+// A simulated tree has one root.
+fn walk_down(trees: Ancestry) -> Int {
+  var cursor = trees.first_tree(), met = 0
+  loop {
+    var root = trees.animals[0]
+    while cursor.parent(root) is some(parent) { root = parent }
+    var waiting: List<Node> = [root]
+    while waiting.pop() is some(node) {
+      met += 1
+      waiting.extend(cursor.children(node))
+    }
+
+    if not cursor.next() { return met }
+  }
 }
 
 fn mix(edit digest: u64, number: u64) { digest = digest *% 1_000_003 +% number }
