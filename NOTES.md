@@ -13,6 +13,8 @@
 3. A pair's average distance is the exact average over the trees, each counted by its length.
 4. Each parent link is stored once with its whole span, and a cursor slides by changing only the links that differ.
 5. Input that isn't a family tree is refused: nobody has two parents at one position, or is their own ancestor.
+6. A separate program can add the package and run the first example, just as README.md shows.
+7. A node's children are the ones that I gave, in rising order, however the cursor got to the tree. After `keep_children()`, they cost about as much as there are children, whatever the size of the tree.
 
 ## Other rules
 - A mutation on a root is inherited by all below it, and one on a node with no animal at or below it has no carriers. Neither is refused.

@@ -24,6 +24,18 @@ fn main() {
 }
 ```
 
+To walk down trees, call `keep_children()` on the cursor first. From then on, wherever it moves, a node's children cost about as much as there are children. Without that call the answers are the same, but each `children` may read the whole tree.
+
+```stet
+var cursor = trees.first_tree()
+cursor.keep_children()
+loop {
+  var waiting = cursor.roots()
+  while waiting.pop() is some(node) { waiting.extend(cursor.children(node)) }
+  if not cursor.next() { break }
+}
+```
+
 demo/main.stet is a longer example. Build and run it with `stet build demo/main.stet -o tmp/demo && tmp/demo`.
 
 ## Calls
@@ -41,6 +53,7 @@ demo/main.stet is a longer example. Build and run it with `stet build demo/main.
 | `Cursor` | `next()`, `previous()`, `seek(position)` | Moves. A step changes only the links that differ, and a far jump takes about as long as reading one tree. |
 | | `index`, `left()`, `right()`, `pairs()`, `roots()`, `mutations()` | Describe the tree that it's on. |
 | | `parent(node)`, `children(node)`, `common_ancestor(a, b)` | Follow that tree's links. |
+| | `keep_children()` | Makes `children` quick from now on, and moves a little slower. |
 | | `carriers(mutation)` | Moves to the mutation's tree, and returns its carriers. |
 | `Distances` | `mean(a, b)` | The time back to the pair's most recent common ancestor, averaged over the positions where they have one. |
 | | `joined_length(a, b)` | How many such positions there are. |

@@ -31,8 +31,8 @@ pub type OffChromosome = cursor.OffChromosome
 pub type Place = mutation_table.Place
 pub type Refusal = builder.Refusal
 
-// Trees within both of these sizes are small. A cursor on those keeps no lists of children, since
-// it can read all the slots quickly, and finds carriers by a bit for each animal and slot.
+// Trees within both of these sizes are small. A cursor on those finds carriers by a bit for each
+// animal and slot, so it needs no lists of children unless it's asked to keep them.
 const most_small_slots = 16_384
 const most_small_animals = 4096
 

@@ -24,7 +24,8 @@ pub type Cursor {
   ancestry: read Ancestry,
   tree: Tree,
 
-  // The same links with lists of children, which are only kept for large trees.
+  // The same links with lists of children, which slow each move. They're always kept for large
+  // trees, and for small ones after `keep_children`.
   forest: Forest?,
 
   // For small trees, once carriers have been asked for.
@@ -36,15 +37,21 @@ pub type Cursor {
 }
   claim identical(@tree.table, @ancestry.table), @tree.index == @index
   claim if @forest is some(forest) { forest.parents == @tree.parents }
-  claim (@forest is none) == @ancestry.has_small_trees, @read_ahead.is_of(@ancestry)
+  claim @keeps_children() or @ancestry.has_small_trees, @read_ahead.is_of(@ancestry)
   claim if @clades is some(clades) { clades.is_of(@ancestry) }
   claim every method { identical(@ancestry, old @ancestry) }
+  claim every method {
+    if (old self).keeps_children() { @keeps_children() }
+  }
 
 // The Ancestry that it looks at.
 pub spec fn Cursor.source(self) -> Ancestry { @ancestry }
 
 // Whether its tree is the one at a position.
 pub spec fn Cursor.is_at(self, position: Int) -> Bool { @ancestry.table.covers(@index, position) }
+
+// Whether it has each node's children at hand.
+pub spec fn Cursor.keeps_children(self) -> Bool { @forest is not none }
 
 internal fn Cursor.at_tree(ancestry: Ancestry, index: Size) -> Cursor {
   claim identical(result.source(), ancestry), result.index == index
@@ -133,6 +140,16 @@ pub fn Cursor.parent(self, node: Node) -> Node? {
   if parent == nobody { none } else { @tree.node_in(parent) }
 }
 
+// Says that this cursor will be used for walking down. From now on `children` takes time only for
+// the children that it returns, and moves take a little longer. No answer changes.
+pub fn Cursor.keep_children(edit self) {
+  claim @keeps_children(), @index == old @index
+
+  proof nobody_has_no_parent(@ancestry, @tree)
+  if @forest is none { @forest = Forest.of(@tree.parents) }
+}
+
+// Unless `keep_children` has been called, it may read the whole tree.
 pub fn Cursor.children(self, node: Node) -> List<Node> {
   require Int(node) < @ancestry.node_count()
 
@@ -145,13 +162,23 @@ pub fn Cursor.children(self, node: Node) -> List<Node> {
   claim are_rising(result)
 
   // The work goes by the number of children alone. Most of this bound is the sort's.
-  claim if succeeds { cost.steps() <= 1100 * (result.size + 1) }
+  claim if succeeds {
+    not @keeps_children() or cost.steps() <= 1100 * (result.size + 1)
+  }
 
   top = @tree.slot_of(node)
   slots = if @forest is some(forest) { forest.children(top) } else { @tree.search_children(top) }
-  children = slots.map(slot => @tree.node_in(slot))
+  var children = slots.map(slot => @tree.node_in(slot))
   proof children_are_given(@ancestry, @tree, node, slots, children)
-  children.sorted()
+
+  // Most nodes have two children or none, and those aren't worth a call of the sort.
+  if children.size > 2 {
+    children.sort()
+  } else if children is [first, second] and second < first {
+    children.swap(0, 1)
+  }
+
+  children
 }
 
 // Returns the whole tree as `Builder.add_tree` takes it: a (child, parent) pair for each link.
@@ -209,7 +236,7 @@ pub simd fn Cursor.carriers(edit self, mutation: Mutation) -> List<Node> {
   target = ancestry.table.tree_near(@index, ancestry.mutations.position(mutation))
   if target != @index { @move_to(target) }
 
-  if @forest is some(forest) {
+  if not ancestry.has_small_trees and @forest is some(forest) {
     return carriers.by_descent(ancestry, @tree, forest, mutation)
   }
 

@@ -1,5 +1,5 @@
 import random
-import ./ancestry { Builder, set_small_trees }
+import ./ancestry { Builder, Place, set_small_trees }
 import ./plain { Plain }
 import ./tree
 
@@ -53,6 +53,37 @@ test "a long walk of steps and jumps stays on the trees that were given" {
       0 => _ = cursor.next()
       1 => _ = cursor.previous()
       else => cursor.seek(rng.below(3000))
+    }
+
+    expect_tree(cursor, plain, cursor.left())
+  }
+}
+
+test "a cursor that starts to keep children midway has the given ones after any move" (seed: Int) {
+  var rng = random.new(seed)
+  var plain = Plain.any(edit rng, 1 + rng.below(20), 1 + rng.below(60))
+  plain.places = List.filled_by(5, _ => {
+    Place { position: rng.below(plain.trees.size), node: Node(rng.below(plain.ages.size)) }
+  })
+
+  ancestry = plain.build(edit rng)
+  var cursor = ancestry.tree_at(rng.below(ancestry.length))
+  for _ in 0..30 {
+    match rng.below(5) {
+      0 => _ = cursor.next()
+      1 => _ = cursor.previous()
+      2 => cursor.seek(rng.below(ancestry.length))
+      3 => {
+        mutation = Mutation(rng.below(5))
+        position = ancestry.place(mutation).position
+        expect cursor.carriers(mutation)
+          == plain.animals.filter(animal => plain.inherited(position, animal) == mutation)
+      }
+      else => {
+        index = cursor.index
+        cursor.keep_children()
+        expect cursor.index == index
+      }
     }
 
     expect_tree(cursor, plain, cursor.left())

@@ -86,6 +86,7 @@ fn time_walks(trees: Ancestry) {
 // A simulated tree has one root.
 fn walk_down(trees: Ancestry) -> Int {
   var cursor = trees.first_tree(), met = 0
+  cursor.keep_children()
   loop {
     var root = trees.animals[0]
     while cursor.parent(root) is some(parent) { root = parent }

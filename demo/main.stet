@@ -52,6 +52,7 @@ fn drawing(trees: Ancestry, cursor: Cursor, node: Node) -> Text {
 fn print_trees(trees: Ancestry) {
   Console.print("{trees.tree_count()} trees, stored as {trees.link_count()} links")
   var cursor = trees.first_tree()
+  cursor.keep_children()
   loop {
     roots = cursor.roots().map(root => drawing(trees, cursor, root))
     Console.print("  {cursor.left()}..{cursor.right()}: {roots.join(" ")}")

@@ -53,6 +53,7 @@ test "a lower mutation replaces the one above it" {
 test "the children follow a cursor's steps and jumps" {
   trees = three_trees()
   var cursor = trees.first_tree()
+  if each(false, true) { cursor.keep_children() }
   expect cursor.children(3) == [0, 1] and cursor.children(4) == [2, 3]
   expect cursor.next()
   expect cursor.children(3) == [1, 2] and cursor.children(4) == [0, 3]
