@@ -185,3 +185,32 @@ test "a step leaves alone each link that both trees have, however many others di
     expect cursor.parent(steady) == other and cursor.parent(movers[0]) == [one, other][position]
   }
 }
+
+// Of 1,000 animals, the first few have a new parent in each of four trees. The other links span the
+// whole chromosome.
+fn four_trees(mover_count: Size) -> Ancestry {
+  var builder = Builder(4)
+  animals = List.filled_by(1000, _ => builder.add_animal())
+  parents = List.filled_by(4, _ => builder.add_ancestor(1))
+  builder.add_tree(0, 4, animals[mover_count..].map(animal => (animal, parents[0])))
+  for left, parent in parents {
+    builder.add_tree(left, left + 1, animals[..mover_count].map(animal => (animal, parent)))
+  }
+
+  builder.finish()
+}
+
+// With 100 movers, a jump passes 600 changes, and the whole tree has 1,000 links.
+test "a jump over a few trees, and back, leaves alone the links that span them" {
+  mover_count = each(1, 100)
+  ancestry = four_trees(mover_count)
+  (movers, steady) = (ancestry.animals[..mover_count], ancestry.animals[mover_count..])
+  var cursor = ancestry.first_tree()
+  if each(false, true) { cursor.keep_children() }
+  for animal in steady { tree.plant(edit cursor.tree, animal, movers[0]) }
+  for position in [3, 0] {
+    cursor.seek(position)
+    expect movers.all(animal => cursor.parent(animal) == Node(1000 + position))
+    expect steady.all(animal => cursor.parent(animal) == movers[0])
+  }
+}
