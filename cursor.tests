@@ -214,3 +214,58 @@ test "a jump over a few trees, and back, leaves alone the links that span them" 
     expect steady.all(animal => cursor.parent(animal) == movers[0])
   }
 }
+
+// Returns how many links arrive or depart between a position and the next, for each position.
+fn changes_along(plain: Plain) -> List<Int> {
+  List.filled_by(plain.trees.size - 1, position => {
+    (here, next) = (plain.trees[position], plain.trees[position + 1])
+    plain.nodes()
+      .filter(node => here[Int(node)] != next[Int(node)])
+      .sum(node => Int(here[Int(node)] is not none) + Int(next[Int(node)] is not none))
+  })
+}
+
+// Spoils a child's link, in one way among the parents and in another among the lists of children.
+// Writing either afresh would show, whether from the table or from the other.
+fn Cursor.spoil(edit self, child: Node) {
+  tree.plant(edit @tree, child, child)
+  if edit @forest is some(forest) { forest.detach(@tree.slot_of(child)) }
+}
+
+// Writing a tree whole writes each of its links, so it can't be less work than as many changes.
+test "a slide, or a jump past no more changes than links, leaves lasting links alone" (seed: Int) {
+  var rng = random.new(seed)
+  plain = Plain.any(edit rng, 1 + rng.below([10, 300][rng.below(2)]), 2 + rng.below(60))
+  (ancestry, changes) = (plain.build(edit rng), changes_along(plain))
+  for _ in 0..20 {
+    from = rng.below(ancestry.length)
+    reach = [1, ancestry.length][rng.below(2)]
+    to = rng.between(max(0, from - reach), min(from + reach, ancestry.length - 1))
+    (low, high) = (min(from, to), max(from, to))
+    is_slide = changes[low..high].count(count => count > 0) == 1
+    if not is_slide and changes[low..high].sum() > plain.pairs(to).size { continue }
+
+    lasts = List.filled_by(plain.ages.size, child => {
+      parent = plain.trees[to][child]
+      parent is not none and plain.trees[low..=high].all(parents => parents[child] == parent)
+    })
+
+    var cursor = ancestry.tree_at(from)
+    if rng.chance(0.3) { cursor.keep_children() }
+    for child in plain.nodes().filter(node => lasts[Int(node)]) { cursor.spoil(child) }
+    if is_slide and rng.chance(0.5) {
+      expect if from < to { cursor.next() } else { cursor.previous() }
+    } else {
+      cursor.seek(to)
+    }
+
+    for node in plain.nodes() {
+      given = plain.trees[to][Int(node)]
+      expect cursor.parent(node) == if lasts[Int(node)] { node } else { given }
+      if cursor.forest is not none and given is some(parent) {
+        expect cursor.children(parent).has(node) == not lasts[Int(node)]
+        expect not cursor.children(node).has(node)
+      }
+    }
+  }
+}
