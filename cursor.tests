@@ -168,7 +168,7 @@ test "a step leaves alone each link that both trees have, however many others di
   var builder = Builder(4)
   (one, other) = (builder.add_ancestor(1), builder.add_ancestor(2))
   steady = builder.add_animal()
-  movers = List.filled_by(each(1, 50), _ => builder.add_animal())
+  movers = List.filled_by(each(1, 50, 500), _ => builder.add_animal())
   builder.add_tree(0, 4, [(steady, one), (one, other)])
   for left in 0..4 {
     builder.add_tree(left, left + 1, movers.map(mover => (mover, [one, other][left % 2])))

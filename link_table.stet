@@ -357,6 +357,11 @@ internal inline fn LinkTable.step_tenants(self, edit tenants: [u32], tree: Size)
 // Returns how many links arrive before a tree.
 inline fn LinkTable.arrived_before(self, tree: Size) -> Int { @arrivals.starts.at(tree) }
 
+// Returns how many links a tree has.
+internal inline fn LinkTable.tree_size(self, tree: Size) -> Int {
+  @arrived_before(tree + 1) - @departure_starts.at(tree)
+}
+
 // Returns how many links arrive or depart on the way from one tree to another.
 internal inline fn LinkTable.links_between(self, one: Size, other: Size) -> Int {
   (@arrived_before(one + 1) - @arrived_before(other + 1)).abs()
@@ -535,7 +540,7 @@ internal inline fn LinkTable.list_only_in(self, tree: Size, other: Size, edit li
   proof boundaries_rise(self)
   links.clear()
   arrived = @arrived_before(tree + 1)
-  tree_size = arrived - @departure_starts.at(tree)
+  tree_size = @tree_size(tree)
   if other < tree {
     // It arrives after `other`, and lasts until `tree`.
     (start, position) = (@arrived_before(other + 1), @boundary(tree))

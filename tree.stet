@@ -83,7 +83,7 @@ internal inline fn Tree.move_to(edit self, target: Size) {
 fn Tree.jump(edit self, target: Size) {
   claim @index == target
 
-  if @table.links_between(@index, target) <= @parents.size / 2 {
+  if @table.links_between(@index, target) <= @work_to_write(target) {
     while @index < target { @step_right() }
     while @index > target { @step_left() }
   } else {
@@ -92,6 +92,12 @@ fn Tree.jump(edit self, target: Size) {
     @table.move_tenants(edit @tenants, @index, target)
     @index = target
   }
+}
+
+// Returns the work of writing a tree whole, counted in changes. As measured, a link costs about one
+// change. The rest is for clearing the slots and finding the links, and errs on the high side.
+inline fn Tree.work_to_write(self, target: Size) -> Int {
+  @table.tree_size(target) + @parents.size / 4 + 64
 }
 
 // Moves together with a forest that has the same links, and changes only those that differ.
