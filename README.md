@@ -50,10 +50,10 @@ demo/main.stet is a longer example. Build and run it with `stet build demo/main.
 | | `distances()`, `distances_among(nodes)` | Makes the `Distances` of all pairs of animals, or of some nodes. |
 | | `length`, `animals`, `links()`, `age(node)`, `is_animal(node)`, `place(mutation)` | Read back what was added. |
 | | `tree_count()`, `link_count()`, `node_count()`, `mutation_count()`, `byte_size()` | Say how large it is. |
-| `Cursor` | `next()`, `previous()`, `seek(position)` | Moves. A step changes only the links that differ, and a far jump takes about as long as reading one tree. |
+| `Cursor` | `next()`, `previous()`, `seek(position)` | Moves, by changing only the links that differ. A far jump may write the tree whole if that's less work, so it takes about as long as reading one tree. |
 | | `index`, `left()`, `right()`, `pairs()`, `roots()`, `mutations()` | Describe the tree that it's on. |
 | | `parent(node)`, `children(node)`, `common_ancestor(a, b)` | Follow that tree's links. |
-| | `keep_children()` | Makes `children` quick from now on, and moves a little slower. |
+| | `keep_children()` | Makes `children` quick from now on, and moves slower. |
 | | `carriers(mutation)` | Moves to the mutation's tree, and returns its carriers. |
 | `Distances` | `mean(a, b)` | The time back to the pair's most recent common ancestor, averaged over the positions where they have one. |
 | | `joined_length(a, b)` | How many such positions there are. |
@@ -86,13 +86,14 @@ tmp/bench time tmp/study
 | The distances of all pairs | 0.17 s | 0.69 s |
 
 - `finish` and the distances use several threads. So does a cursor that's asked for the carriers of thousands of mutations in order, since it then works ahead. On one core, the 1,000 animals take 5.3 s in all instead of 2.3.
-- A cursor is fastest with up to 4,096 animals, and up to about 14,000 nodes in use at a time. A node is in use from its first link to its last. Past either size, it finds carriers by walking down the tree.
+- After `keep_children()`, walking down a tree takes about 17 ns a node, which `tmp/bench walk FILE` measures on every tree of a study. With 1,000 animals, a step then takes about 1.6 times as long, and a far jump 3 times.
+- A cursor is fastest with up to 4,096 animals, and up to about 14,000 nodes in use at a time. A node is in use from its first link to its last. Past either size, it always keeps children, and finds carriers by walking down the tree.
 - Adding links is quicker if the ancestors were added roughly in order of age.
 - The distances' memory grows with the square of the number of nodes, so for tens of thousands of animals, use `distances_among`.
 
 ## How it works
 - **Building.** Links are dealt into bins by position (link_pile.stet), and then sorted, joined (placer.stet) and packed (arrivals.stet, departures.stet).
-- **Slots.** Links name small slots that nodes hold in turn (tenancy.stet), so a cursor's tree (tree.stet) fits in the cache. A jump finds its links from a checkpoint (checkpoints.stet).
+- **Slots.** Links name small slots that nodes hold in turn (tenancy.stet), so a cursor's tree (tree.stet) fits in the cache. A jump finds its links from a checkpoint (checkpoints.stet). Lists of children are kept beside the tree (forest.stet).
 - **Carriers.** A cursor keeps each slot's animals as bits (clades.stet).
 - **Distances.** One sweep turns each tree into the next by moving subtrees (sweep.stet), and the moves' corrections are summed in batches (batch.stet, strips.stet).
 
@@ -110,7 +111,8 @@ The rules' words are in rules.stet, which calls none of the code that it judges.
 - `length`, `animals`, `age`, `is_animal` and `place` give back what was added.
 
 **The tree at a position**
-- A cursor's `parent`, `children` and `pairs` are the ones that were given, at every position from `left()` up to `right()`. That holds after any series of steps, jumps and calls of `carriers`.
+- A cursor's `parent`, `children` and `pairs` are the ones that were given, at every position from `left()` up to `right()`. That holds after any series of steps, jumps and calls of `carriers` or `keep_children`. The children are in rising order.
+- Once `keep_children` has been called, the work of `children` is at most a fixed multiple of one more than their number, wherever the cursor goes and however large the tree is. That's by Stet's count of steps, and the multiple is a loose 1,100, so the real time is only tested.
 - `seek` and `tree_at` succeed exactly for a position on the chromosome, and land on the tree that covers it. A `seek` that fails leaves the cursor as it was.
 - `next` and `previous` go to the adjoining tree, and stay only at the chromosome's end. `first_tree` and `last_tree` start at its ends.
 
@@ -127,7 +129,8 @@ Most tests compare the answers with a plain version, plain.tests, that keeps a w
 - Each pair's average distance is the plain one, and so is its `joined_length`. The sums are exact, and only the last division is done in floats.
 - A cursor's `common_ancestor`, `roots` and `mutations`.
 - Neighboring stretches with the same links count as one tree.
-- A step touches only the links that differ. A test plants a wrong parent on a link that two trees share, and sees that a step leaves it there.
+- A step touches only the links that differ, and so does a jump past no more changes than the new tree has links. The tests plant wrong parents on the links that span both trees, and see that the move leaves them there. Just where writing a tree whole becomes less work was measured by hand.
+- A separate program can add the package. test/readme.sh follows this page's command and first example, and test/importer.sh makes every call.
 - Which `Refusal` a bad node, link or mutation gets, and the words of each.
 
-The tests try both sides of the limits on small trees. test/scale.sh checks a sample of the answers in optimized code: on 2 million trees, on 1,000 animals, and on 4,200. Speed and memory are only measured by hand.
+The tests try both sides of the limits on small trees. test/scale.sh checks a sample of the answers in optimized code: on 2 million trees, on 1,000 animals, and on 4,200. test/walk.sh compares the time of walking down small trees and large. Other speeds, and memory, are only measured by hand.

@@ -141,7 +141,7 @@ pub fn Cursor.parent(self, node: Node) -> Node? {
 }
 
 // Says that this cursor will be used for walking down. From now on `children` takes time only for
-// the children that it returns, and moves take a little longer. No answer changes.
+// the children that it returns, and moves take longer. No answer changes.
 pub fn Cursor.keep_children(edit self) {
   claim @keeps_children(), @index == old @index
 
