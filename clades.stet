@@ -400,6 +400,7 @@ inline fn listed(blocks: [Block], most: u32, animals: [Node]) -> List<Node> {
 
   var found = List.filled(Int(most) + 8, Node(0)), count: Size = 0
   for number in 0..2 * blocks.size {
+    // The list has just the set bits of the vectors so far.
     invariant lists_bits(found, count, blocks, 512 * number)
 
     (vector, first) = (blocks[number / 2][number % 2], u16(512 * number))
