@@ -1,7 +1,7 @@
 # Notes
 
 ## Open questions about the spec
-None.
+- **Does rule 4 cover the sets of animals that a cursor keeps for `carriers`?** We take it to be about the tree's links, and the lists of children. A move doesn't touch those sets. The next call of `carriers` brings them up to date, and makes them afresh if many links have changed, even after one slide.
 
 ## Rules that must always hold
 1. The tree at a position is the one that I gave, whether the cursor arrived from the left, from the right or by jumping.
