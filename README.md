@@ -112,7 +112,7 @@ The rules' words are in rules.stet, which calls none of the code that it judges.
 
 **The tree at a position**
 - A cursor's `parent`, `children` and `pairs` are the ones that were given, at every position from `left()` up to `right()`. That holds after any series of steps, jumps and calls of `carriers` or `keep_children`. The children are in rising order.
-- Once `keep_children` has been called, the work of `children` is at most a fixed multiple of one more than their number, wherever the cursor goes and however large the tree is. That's by Stet's count of steps, and the multiple is a loose 1,100, so the real time is only tested.
+- Once `keep_children` has been called, a cursor has its lists of children wherever it goes. That this makes `children` quick is only tested.
 - `seek` and `tree_at` succeed exactly for a position on the chromosome, and land on the tree that covers it. A `seek` that fails leaves the cursor as it was.
 - `next` and `previous` go to the adjoining tree, and stay only at the chromosome's end. `first_tree` and `last_tree` start at its ends.
 

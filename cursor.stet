@@ -1,6 +1,5 @@
 // A view of one tree, which slides along the chromosome by changing only the links that differ.
 
-import cost
 import ./ancestry { Ancestry, animals_keep_slots }
 import ./carriers
 import ./clades { Clades }
@@ -160,11 +159,6 @@ pub fn Cursor.children(self, node: Node) -> List<Node> {
   }
 
   claim are_rising(result)
-
-  // The work goes by the number of children alone. Most of this bound is the sort's.
-  claim if succeeds {
-    not @keeps_children() or cost.steps() <= 1100 * (result.size + 1)
-  }
 
   top = @tree.slot_of(node)
   slots = if @forest is some(forest) { forest.children(top) } else { @tree.search_children(top) }

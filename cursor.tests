@@ -90,6 +90,21 @@ test "a cursor that starts to keep children midway has the given ones after any 
   }
 }
 
+// Wrong parents are planted in the tree, and a search of it would find them.
+test "a cursor that keeps children doesn't search the tree for them" (seed: Int) {
+  var rng = random.new(seed)
+  plain = Plain.any(edit rng, 1 + rng.below(20), 1 + rng.below(60))
+  ancestry = plain.build(edit rng)
+  var cursor = ancestry.first_tree()
+  cursor.keep_children()
+  for _ in 0..rng.below(4) { cursor.seek(rng.below(ancestry.length)) }
+  pairs = plain.pairs(cursor.left())
+  for (child, _) in pairs { tree.plant(edit cursor.tree, child, child) }
+  for node in plain.nodes() {
+    expect cursor.children(node) == pairs.filter(pair => pair.1 == node).map(pair => pair.0)
+  }
+}
+
 test "trees and links are counted once for each unbroken run" (seed: Int) {
   var rng = random.new(seed)
   plain = Plain.random(edit rng, rng.below(10), 1 + rng.below(30))

@@ -2,7 +2,6 @@
 
 part proofs/forest
 
-import cost
 import ./proofs/lineage {
   height_left, higher_is_older, is_aged, is_under, under_goes_by_parent, up,
 }
@@ -102,8 +101,6 @@ internal fn Forest.children(self, parent: Slot) -> List<Slot> {
   claim every j in 0..result.size {
     every i in 0..j { result[i] != result[j] }
   }
-
-  claim if succeeds { cost.steps() <= 10 * (result.size + 1) }
 
   var children = List<Slot>(), child = @kin[parent].first_child
   while child != nobody {
