@@ -69,6 +69,13 @@ test "the oldest ancestor can last for the longest chromosome" {
   expect builder.finish().distances().mean(0, 1) == F64(most)
 }
 
+test "a pair with one ancestor along three billion positions has just that ancestor's age" {
+  var builder = Builder(3_000_000_001)
+  for age in [0, 0, 7_000_002] { _ = builder.add_animal(age) }
+  builder.add_tree(0, 3_000_000_001, [(0, 2), (1, 2)])
+  expect builder.finish().distances().mean(0, 1) == 7_000_002.0
+}
+
 // Ages and lengths this large are summed in several planes. Powers of two keep the floats exact.
 test "stretching time and the chromosome changes the averages in proportion" (seed: Int) {
   var rng = random.new(seed)
