@@ -1,3 +1,4 @@
+import big { Integer }
 import random
 import ./ancestry { Builder, Link }
 import ./plain { Plain }
@@ -98,6 +99,55 @@ test "stretching time and the chromosome changes the averages in proportion" (se
     for b in plain.animals {
       expect found.joined_length(a, b) == expected.joined_length(a, b) * length_scale
       expect found.mean(a, b) == expected.mean(a, b).map(mean => mean * F64(age_scale))
+    }
+  }
+}
+
+// Returns rising numbers from 0, whose gaps may be of any size that lets the last one fit.
+fn rising(edit rng: random.Rng, count: Size) -> List<Int> {
+  widest = max(1, (Int.max_value() / count) >> rng.below(60))
+  var numbers: List<Int> = [0]
+  for at in 1..count { numbers.push(numbers[at - 1] + 1 + rng.below(widest)) }
+  numbers
+}
+
+// Whether no float is closer to `total / count`, which is at least a half. It doesn't divide.
+fn is_nearest(float: F64, total: i128, count: i128) -> Bool {
+  errors = [float, float.nextafter(0.0), float.nextafter(F64.infinity())].map(each => {
+    scaled = Integer.from_float(each.ldexp(64)) else panic("a mean is finite")
+    scaled.mul(Integer.from_i128(count)).sub(Integer.from_i128(total).shl(64)).abs()
+  })
+
+  errors.all(error => errors[0].compare(error) <= 0)
+}
+
+test "a mean is the float nearest to the exact average, at any ages and lengths" (seed: Int) {
+  var rng = random.new(seed)
+  plain = Plain.random(edit rng, 2 + rng.below(8), 1 + rng.below(8))
+  times = rising(edit rng, plain.ages.size)
+  (ages, starts) = (plain.ages.map(age => times[age]), rising(edit rng, plain.trees.size + 1))
+  var builder = Builder(starts[plain.trees.size])
+  for age in ages { _ = builder.add_animal(age) }
+  for tree in 0..plain.trees.size {
+    builder.add_tree(starts[tree], starts[tree + 1], plain.pairs(tree))
+  }
+
+  distances = builder.finish().distances()
+  for a in 0..ages.size {
+    for b in 0..a {
+      var paths = i128(0), joined = 0
+      for tree in 0..plain.trees.size {
+        top = plain.common_ancestor(tree, Node(a), Node(b)) else continue
+        (age, length) = (i128(ages[Int(top)]), starts[tree + 1] - starts[tree])
+        paths += ((age - ages[a]) + (age - ages[b])) * length
+        joined += length
+      }
+
+      expect distances.joined_length(Node(a), Node(b)) == joined
+      match distances.mean(Node(a), Node(b)) {
+        some(mean) => expect joined > 0 and is_nearest(mean, paths, 2 * i128(joined))
+        none => expect joined == 0
+      }
     }
   }
 }
