@@ -126,7 +126,7 @@ The rules' words are in rules.stet, which calls none of the code that it judges.
 
 ## What's only tested
 Most tests compare the answers with a plain version, plain.tests, that keeps a whole tree for every position.
-- Each pair's average distance is the plain one, and so is its `joined_length`. The sums are exact, and only the last division is done in floats.
+- Each pair's average distance is the plain one, and so is its `joined_length`. The sums are exact, and `mean` is the float nearest to the exact average.
 - A cursor's `common_ancestor`, `roots` and `mutations`.
 - Neighboring stretches with the same links count as one tree.
 - A step touches only the links that differ, and so does a jump past no more changes than the new tree has links. The tests plant wrong parents on the links that span both trees, and see that the move leaves them there. Just where writing a tree whole becomes less work was measured by hand.

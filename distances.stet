@@ -1,8 +1,12 @@
 // Each pair's average distance to their most recent common ancestor.
 
+import big { Integer }
 import ./ancestry { Ancestry }
 import ./link_table { Node }
 import ./pair_sums { PairSums }
+
+// A float holds every whole number up to this one.
+const largest_exact = 1 << 53
 
 // Its methods require two of the nodes that it was made for.
 pub type Distances {
@@ -43,7 +47,14 @@ pub fn Distances.mean(self, a: Node, b: Node) -> F64? {
 
   // Everything is exact until the division, so a small distance between old nodes isn't lost.
   both_times = 2 * @sums.age_sum(row, column) - (i128(@ages[row]) + @ages[column]) * length
-  F64(both_times) / (2.0 * F64(length))
+  nearest_float(both_times, 2 * i128(length))
+}
+
+// Divides, and rounds just once. Floats can do that only if they hold both numbers exactly.
+inline fn nearest_float(total: i128, count: i128) -> F64 {
+  if total <= largest_exact and count <= largest_exact { return F64(total) / F64(count) }
+  Integer.from_i128(total).divide_to_float(Integer.from_i128(count))
+    else panic("the count isn't zero")
 }
 
 // Returns the number of positions at which the pair has a common ancestor.
