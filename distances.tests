@@ -41,7 +41,23 @@ test "so do a few chosen nodes, in any order and with repeats" (seed: Int) {
   var rng = random.new(seed)
   plain = Plain.any(edit rng, 1 + rng.below(25), 1 + rng.below(20))
   chosen = List.filled_by(rng.below(6), _ => Node(rng.below(plain.ages.size)))
-  expect_plain(plain.build(edit rng).distances_among(chosen), plain, chosen)
+  distances = plain.build(edit rng).distances_among(chosen)
+  expect_plain(distances, plain, chosen)
+  for node in plain.nodes() { expect distances.has(node) == chosen.has(node) }
+}
+
+// While all the animals have one root, the lengths over which pairs are joined aren't summed. The
+// longer chromosome is summed in parts.
+test "animals that part in just one tree of many have that tree left out" (seed: Int) {
+  var rng = random.new(seed)
+  length = each(50, 2500)
+  var plain = Plain { ages: [0, 0, 0, 1, 2, 3], animals: [0, 1, 2], trees: [] }
+  for position in 0..length {
+    plain.trees.push([Node(3), Node(3 + position % 2), Node(4), Node(5), Node(5), none])
+  }
+
+  plain.trees[rng.below(length)][rng.below(5)] = none
+  expect_plain(plain.build(edit rng).distances(), plain, plain.animals)
 }
 
 test "the largest ages and positions don't overflow, or swamp a small distance" {
