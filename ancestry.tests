@@ -56,6 +56,25 @@ test "a link that lasts costs nothing for each further tree" {
   expect ancestry.byte_size() < 12 * ancestry.link_count()
 }
 
+// Passing the trees one by one would take minutes.
+test "a far jump doesn't visit the trees between its ends" {
+  length = 200_000
+  var builder = Builder(length)
+  animal = builder.add_animal()
+  parents = List.filled_by(length, _ => builder.add_ancestor(1))
+  for left, parent in parents { builder.add_tree(left, left + 1, [(animal, parent)]) }
+  ancestry = builder.finish()
+
+  var cursor = ancestry.first_tree()
+  if each(false, true) { cursor.keep_children() }
+  for near in 0..length / 4 {
+    for position in [length - 1 - near, near] {
+      cursor.seek(position)
+      expect cursor.parent(animal) == parents[position]
+    }
+  }
+}
+
 // Three ancestors come first, so no animal's number is its place among the animals. Each third
 // animal is a child of node 0, and the others of node 1. At position 5 they change places.
 fn flock(animal_count: Size) -> Builder {
