@@ -112,6 +112,7 @@ The rules' words are in rules.stet, which calls none of the code that it judges.
 
 **The tree at a position**
 - A cursor's `parent`, `children` and `pairs` are the ones that were given, at every position from `left()` up to `right()`. That holds after any series of steps, jumps and calls of `carriers` or `keep_children`. The children are in rising order.
+- `common_ancestor` is the most recent one in the trees that were given: the two nodes share just it and its ancestors. It's none only if they share none.
 - Once `keep_children` has been called, a cursor has its lists of children wherever it goes. That this makes `children` quick is only tested.
 - `seek` and `tree_at` succeed exactly for a position on the chromosome, and land on the tree that covers it. A `seek` that fails leaves the cursor as it was.
 - `next` and `previous` go to the adjoining tree, and stay only at the chromosome's end. `first_tree` and `last_tree` start at its ends.
@@ -127,7 +128,7 @@ The rules' words are in rules.stet, which calls none of the code that it judges.
 ## What's only tested
 Most tests compare the answers with a plain version, plain.tests, that keeps a whole tree for every position.
 - Each pair's average distance is the plain one, and so is its `joined_length`. The sums are exact, and `mean` is the float nearest to the exact average.
-- A cursor's `common_ancestor`, `roots` and `mutations`.
+- A cursor's `roots` and `mutations`.
 - Neighboring stretches with the same links count as one tree.
 - A step touches only the links that differ, and so does a jump past no more changes than the new tree has links. The tests plant wrong parents on the links that span both trees, and see that the move leaves them there. Just where writing a tree whole becomes less work was measured by hand.
 - A separate program can add the package. test/readme.sh follows this page's command and first example, and test/importer.sh makes every call.

@@ -6,9 +6,9 @@ import ./clades { Clades }
 import ./forest { Forest }
 import ./link_table { Node, boundaries_rise, pairs_are_given, parent_is_given }
 import ./mutation_table { Mutation }
-import ./proofs/descent { children_are_given, nobody_has_no_parent }
+import ./proofs/descent { children_are_given, meeting_is_by_slots, nobody_has_no_parent }
 import ./read_ahead { ReadAhead }
-import ./rules { Fact, are_rising, gives }
+import ./rules { Fact, are_rising, gives, meet_at }
 import ./tenancy { nobody }
 import ./tree { Tree }
 
@@ -209,8 +209,13 @@ pub fn Cursor.roots(self) -> List<Node> {
 pub fn Cursor.common_ancestor(self, a: Node, b: Node) -> Node? {
   require Int(a) < @ancestry.node_count(), Int(b) < @ancestry.node_count()
 
+  claim every position: Int {
+    if @is_at(position) { meet_at(@ancestry.given, position, a, b, result) }
+  }
+
   if a == b { return a }
-  slot = @tree.common_ancestor(@tree.slot_of(a), @tree.slot_of(b), node => @ancestry.age(node))
+  slot = @tree.common_ancestor(@tree.slot_of(a), @tree.slot_of(b), @ancestry)
+  proof meeting_is_by_slots(@ancestry, @tree, a, b, slot)
   if slot == nobody { none } else { @tree.node_in(slot) }
 }
 

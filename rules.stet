@@ -110,6 +110,14 @@ pub spec fn descends(links: [Link], position: Int, node: Node, top: Node) -> Boo
   any steps: Generations { leads_up(links, position, node, top, steps.count) }
 }
 
+// The ancestors that two nodes share are just `meeting` and its own. If it's none, they share none.
+pub spec fn meet_at(links: [Link], position: Int, a: Node, b: Node, meeting: Node?) -> Bool {
+  every top: Node {
+    (descends(links, position, a, top) and descends(links, position, b, top))
+      == (meeting is some(node) and descends(links, position, node, top))
+  }
+}
+
 // The mutation `other` is later than `number` at its position: it's on a lower branch, or it's on
 // the same one and was added after it.
 pub spec fn is_later(links: [Link], places: [Place], other: Int, number: Int) -> Bool {

@@ -1,9 +1,14 @@
 // One tree, as a parent and a tenant for each slot.
 
 import sorted/numbers
+import ./ancestry { Ancestry }
 import ./forest { Forest }
 import ./link_table { LinkTable, Node, tree_is_right }
-import ./proofs/lineage { is_under, under_goes_by_parent }
+import ./proofs/descent { ages_in, is_view, slots_are_aged }
+import ./proofs/lineage {
+  is_aged, is_line, is_under, line_goes_on, line_meets_its_ancestor, lines_meet_over_siblings,
+  nobody_is_under_none, share_the_same, under_goes_by_parent, up, younger_can_climb,
+}
 import ./tenancy { Slot, nobody }
 
 // Lines of descent up to this long are compared without looking at ages.
@@ -150,21 +155,32 @@ internal fn Tree.is_below(self, slot: Slot, top: Slot) -> Bool {
 }
 
 // Returns the most recent ancestor of both slots, or nobody.
-internal inline fn Tree.common_ancestor(self, a: Slot, b: Slot, age: fn(Node) -> Int) -> Slot {
-  if meeting_of_short_lines(@parents, a, b) is some(meeting) { return meeting }
+internal inline fn Tree.common_ancestor(self, a: Slot, b: Slot, ancestry: Ancestry) -> Slot {
+  proved require is_view(ancestry, self)
+  claim share_the_same(@parents, a, b, result, result)
+
+  ages: ProofOnly<List<Int>> = proof_only(ages_in(ancestry, @index))
+  proof slots_are_aged(ancestry, self)
+  proof nobody_is_under_none(@parents)
+  if meeting_of_short_lines(@parents, a, b, ages) is some(meeting) { return meeting }
 
   // The younger of the two can't be the other's ancestor, so it's the one that has to climb.
   if a == nobody or b == nobody { return nobody }
-  var one = a, other = b, one_age = age(@node_in(a)), other_age = age(@node_in(b))
+  var one = a, other = b, one_age = ancestry.age(@node_in(a)), other_age = ancestry.age(@node_in(b))
   while one != other {
+    invariant one != nobody, other != nobody, ages.get(one) == one_age, ages.get(other) == other_age
+    invariant share_the_same(@parents, a, b, one, other)
+
     if one_age <= other_age {
+      proof younger_can_climb(@parents, ages, one, other)
       one = @parents[one]
       if one == nobody { return nobody }
-      one_age = age(@node_in(one))
+      one_age = ancestry.age(@node_in(one))
     } else {
+      proof younger_can_climb(@parents, ages, other, one)
       other = @parents[other]
       if other == nobody { return nobody }
-      other_age = age(@node_in(other))
+      other_age = ancestry.age(@node_in(other))
     }
   }
 
@@ -173,11 +189,26 @@ internal inline fn Tree.common_ancestor(self, a: Slot, b: Slot, age: fn(Node) ->
 
 // Climbs from both slots to their roots at once, since neither climb has to wait for the other, and
 // comes down while the two lines agree. It's none if a line is too long.
-fn meeting_of_short_lines(parents: [Slot], a: Slot, b: Slot) -> Slot? {
+fn meeting_of_short_lines(parents: [Slot], a: Slot, b: Slot, ages: ProofOnly<List<Int>>) -> Slot? {
+  proved require is_aged(parents, ages)
+  claim if result is some(meeting) { share_the_same(parents, a, b, meeting, meeting) }
+
+  proof under_goes_by_parent(parents, a, a)
+  proof under_goes_by_parent(parents, b, b)
   var line_a = [nobody; short_line], line_b = [nobody; short_line]
   var one = a, other = b, size_a = 0, size_b = 0
   for start in 0..short_line by 4 {
+    invariant is_line(parents, line_a, size_a, a, one), is_line(parents, line_b, size_b, b, other)
+    invariant size_a <= start, one == nobody or size_a == start
+    invariant size_b <= start, other == nobody or size_b == start
+
     for k in 0..4 {
+      invariant is_line(parents, line_a, size_a, a, one), is_line(parents, line_b, size_b, b, other)
+      invariant size_a <= start + k, one == nobody or size_a == start + k
+      invariant size_b <= start + k, other == nobody or size_b == start + k
+
+      proof line_goes_on(parents, ages, a, one)
+      proof line_goes_on(parents, ages, b, other)
       (line_a[start + k], line_b[start + k]) = (one, other)
       size_a += Int(one != nobody)
       size_b += Int(other != nobody)
@@ -189,11 +220,27 @@ fn meeting_of_short_lines(parents: [Slot], a: Slot, b: Slot) -> Slot? {
 
   if one | other != nobody { return none }
   var meeting = nobody
-  for down in 1..=min(size_a, size_b) {
-    if line_a[size_a - down] != line_b[size_b - down] { break }
+  for down in 1..min(size_a, size_b) + 1 {
+    invariant meeting == if down == 1 { nobody } else { line_a[size_a - down + 1] }
+    invariant meeting == if down == 1 { nobody } else { line_b[size_b - down + 1] }
+
+    if line_a[size_a - down] != line_b[size_b - down] {
+      proof lines_meet_over_siblings(
+        parents,
+        ages,
+        a,
+        b,
+        line_a[size_a - down],
+        line_b[size_b - down],
+      )
+      return meeting
+    }
+
     meeting = line_a[size_a - down]
   }
 
+  proof line_meets_its_ancestor(parents, ages, a, meeting)
+  proof line_meets_its_ancestor(parents, ages, b, meeting)
   meeting
 }
 

@@ -5,10 +5,13 @@ import ../link_table {
   Node, boundaries_rise, departed_link_is_housed, same_slots_are_one_link, parent_is_given,
   tree_is_right,
 }
-import ../rules { Fact, descends, descent_goes_by_parent, gives, parent_in }
+import ../rules { Fact, descends, descent_goes_by_parent, gives, meet_at, parent_in }
 import ../tenancy { Slot }
 import ../tree { Tree }
-import ./lineage { is_aged, is_under, under_goes_by_parent, up }
+import ./lineage {
+  height_left, higher_is_older, is_aged, is_under, nobody_is_under_none, share_the_same,
+  under_goes_by_parent, up,
+}
 
 pub spec fn is_view(ancestry: Ancestry, tree: Tree) -> Bool {
   identical(tree.table, ancestry.table)
@@ -114,6 +117,55 @@ pub proof fn descent_is_by_slots(
   if parent != 0 {
     descent_is_by_slots(ancestry, tree, position, tree.table.node_at(tree.index, parent), top)
     under_goes_by_parent(tree.parents, parent, high)
+  }
+}
+
+pub proof fn meeting_is_by_slots(ancestry: Ancestry, tree: Tree, a: Node, b: Node, slot: Slot) {
+  spec table = tree.table
+  spec (one, other) = (table.slot_at(tree.index, a), table.slot_at(tree.index, b))
+  spec meeting = if slot == 0 { none } else { table.node_at(tree.index, slot) }
+
+  require is_view(ancestry, tree), a != b, share_the_same(tree.parents, one, other, slot, slot)
+
+  claim every position: Int {
+    if table.covers(tree.index, position) { meet_at(ancestry.given, position, a, b, meeting) }
+  } by {
+    if table.covers(tree.index, position) {
+      prove every top: Node {
+        (descends(ancestry.given, position, a, top) and descends(ancestry.given, position, b, top))
+          == (meeting is some(node) and descends(ancestry.given, position, node, top))
+      } by {
+        descent_is_by_slots(ancestry, tree, position, a, top)
+        descent_is_by_slots(ancestry, tree, position, b, top)
+        descent_is_by_slots(ancestry, tree, position, table.node_at(tree.index, slot), top)
+        high = table.slot_at(tree.index, top)
+        under_goes_by_parent(tree.parents, high, high)
+        higher_is_older(tree.parents, ages_in(ancestry, tree.index), one, high)
+        higher_is_older(tree.parents, ages_in(ancestry, tree.index), other, high)
+        higher_is_older(tree.parents, ages_in(ancestry, tree.index), slot, high)
+      }
+    }
+  }
+
+  slots_are_aged(ancestry, tree)
+  nobody_is_under_none(tree.parents)
+  under_goes_by_parent(tree.parents, slot, slot)
+  ancestor_has_own_slot(ancestry, tree, one, slot)
+  ancestor_has_own_slot(ancestry, tree, other, slot)
+}
+
+proof fn ancestor_has_own_slot(ancestry: Ancestry, tree: Tree, slot: Int, top: Int) {
+  require is_view(ancestry, tree)
+  decreases height_left(ages_in(ancestry, tree.index), slot)
+  claim if slot != top and is_under(tree.parents, slot, top) {
+    tree.table.slot_at(tree.index, tree.table.node_at(tree.index, top)) == top
+  }
+
+  slots_are_aged(ancestry, tree)
+  slot_is_its_node(tree, slot)
+  under_goes_by_parent(tree.parents, slot, top)
+  if up(tree.parents, slot) != 0 {
+    ancestor_has_own_slot(ancestry, tree, up(tree.parents, slot), top)
   }
 }
 

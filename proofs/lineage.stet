@@ -82,3 +82,122 @@ pub proof fn moving_changes_descent(
 
   higher_is_older(before, ages, after[child], child)
 }
+
+// The slots that are over both `a` and `b` are just those over both `one` and `other`.
+pub spec fn share_the_same(parents: [u32], a: Int, b: Int, one: Int, other: Int) -> Bool {
+  every top: u32 {
+    top == 0
+      or (is_under(parents, a, top) and is_under(parents, b, top))
+        == (is_under(parents, one, top) and is_under(parents, other, top))
+  }
+}
+
+pub proof fn nobody_is_under_none(parents: [u32]) {
+  require parents.first() == 0
+  claim every top: u32 { top == 0 or not is_under(parents, 0, top) } by {
+    under_goes_by_parent(parents, 0, top)
+  }
+}
+
+// Of two different slots, one that's no older can climb without passing an ancestor of both.
+pub proof fn younger_can_climb(parents: [u32], ages: [Int], younger: Int, other: Int) {
+  require is_aged(parents, ages), 0 < younger < ages.size, 0 < other < ages.size
+  require younger != other, ages[younger] <= ages[other]
+  claim share_the_same(parents, younger, other, up(parents, younger), other)
+
+  higher_is_older(parents, ages, other, younger)
+  nobody_is_under_none(parents)
+  prove every top: u32 {
+    top == 0
+      or top == younger
+      or is_under(parents, younger, top) == is_under(parents, up(parents, younger), top)
+  } by {
+    under_goes_by_parent(parents, younger, top)
+  }
+}
+
+// A slot's line goes on up from any ancestor, and all its other ancestors are under that one.
+pub proof fn line_goes_through(parents: [u32], ages: [Int], slot: Int, middle: Int, top: Int) {
+  require is_aged(parents, ages), is_under(parents, slot, middle)
+  decreases height_left(ages, slot)
+  claim if is_under(parents, middle, top) { is_under(parents, slot, top) }
+  claim if is_under(parents, slot, top) {
+    is_under(parents, middle, top) or is_under(parents, top, middle)
+  }
+
+  under_goes_by_parent(parents, slot, middle)
+  under_goes_by_parent(parents, slot, top)
+  if slot != middle {
+    line_goes_through(parents, ages, up(parents, slot), middle, top)
+  }
+}
+
+pub proof fn line_meets_its_ancestor(parents: [u32], ages: [Int], slot: Int, higher: Int) {
+  require is_aged(parents, ages), higher == 0 or is_under(parents, slot, higher)
+  claim share_the_same(parents, slot, higher, higher, higher)
+
+  nobody_is_under_none(parents)
+  prove every top: u32 {
+    if top != 0 and is_under(parents, higher, top) { is_under(parents, slot, top) }
+  } by {
+    if higher != 0 { line_goes_through(parents, ages, slot, higher, top) }
+  }
+}
+
+// Lines that go through two siblings meet at their parent, and through two roots don't meet.
+pub proof fn lines_meet_over_siblings(
+  parents: [u32],
+  ages: [Int],
+  a: Int,
+  b: Int,
+  one: Int,
+  other: Int,
+) {
+  spec parent = up(parents, one)
+
+  require is_aged(parents, ages), is_under(parents, a, one), is_under(parents, b, other)
+  require one != other, one != 0, other != 0, up(parents, other) == parent
+
+  claim share_the_same(parents, a, b, parent, parent)
+
+  nobody_is_under_none(parents)
+  higher_is_older(parents, ages, parent, one)
+  higher_is_older(parents, ages, parent, other)
+  under_goes_by_parent(parents, one, other)
+  under_goes_by_parent(parents, other, one)
+  line_goes_through(parents, ages, b, other, one)
+  prove every top: u32 {
+    top == 0
+      or (is_under(parents, a, top) and is_under(parents, b, top)) == is_under(parents, parent, top)
+  } by {
+    line_goes_through(parents, ages, a, one, top)
+    line_goes_through(parents, ages, b, other, top)
+    if is_under(parents, b, top) { line_goes_through(parents, ages, b, top, one) }
+    under_goes_by_parent(parents, one, top)
+    under_goes_by_parent(parents, other, top)
+  }
+}
+
+// Its first `size` slots are `start` and its ancestors in turn, and `next` is the one after those.
+pub spec fn is_line(parents: [u32], line: [u32], size: Int, start: Int, next: Int) -> Bool {
+  0 <= size <= line.size
+    and (if size == 0 {
+      next == start
+    } else {
+      line[0] == start and next == up(parents, line[size - 1])
+    })
+    and (next == 0 or is_under(parents, start, next))
+    and (every i in 0..size { line[i] != 0 and is_under(parents, start, line[i]) })
+    and every i in 1..size { line[i] == up(parents, line[i - 1]) }
+}
+
+pub proof fn line_goes_on(parents: [u32], ages: [Int], start: Int, slot: Int) {
+  require is_aged(parents, ages), slot == 0 or is_under(parents, start, slot)
+  claim up(parents, slot) == 0 or is_under(parents, start, up(parents, slot))
+
+  under_goes_by_parent(parents, slot, up(parents, slot))
+  under_goes_by_parent(parents, up(parents, slot), up(parents, slot))
+  if slot != 0 {
+    line_goes_through(parents, ages, start, slot, up(parents, slot))
+  }
+}
