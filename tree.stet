@@ -7,7 +7,7 @@ import ./link_table { LinkTable, Node, tree_is_right }
 import ./proofs/descent { ages_in, is_view, slots_are_aged }
 import ./proofs/lineage {
   is_aged, is_line, is_under, line_goes_on, line_meets_its_ancestor, lines_meet_over_siblings,
-  nobody_is_under_none, share_the_same, under_goes_by_parent, up, younger_can_climb,
+  share_the_same, under_goes_by_parent, up, younger_can_climb,
 }
 import ./tenancy { Slot, nobody }
 
@@ -161,7 +161,6 @@ internal inline fn Tree.common_ancestor(self, a: Slot, b: Slot, ancestry: Ancest
 
   ages: ProofOnly<List<Int>> = proof_only(ages_in(ancestry, @index))
   proof slots_are_aged(ancestry, self)
-  proof nobody_is_under_none(@parents)
   if meeting_of_short_lines(@parents, a, b, ages) is some(meeting) { return meeting }
 
   // The younger of the two can't be the other's ancestor, so it's the one that has to climb.
@@ -193,11 +192,10 @@ fn meeting_of_short_lines(parents: [Slot], a: Slot, b: Slot, ages: ProofOnly<Lis
   proved require is_aged(parents, ages)
   claim if result is some(meeting) { share_the_same(parents, a, b, meeting, meeting) }
 
-  proof under_goes_by_parent(parents, a, a)
-  proof under_goes_by_parent(parents, b, b)
   var line_a = [nobody; short_line], line_b = [nobody; short_line]
   var one = a, other = b, size_a = 0, size_b = 0
   for start in 0..short_line by 4 {
+    // Each line has gained a slot at every step, until it passed its root.
     invariant is_line(parents, line_a, size_a, a, one), is_line(parents, line_b, size_b, b, other)
     invariant size_a <= start, one == nobody or size_a == start
     invariant size_b <= start, other == nobody or size_b == start
@@ -207,6 +205,7 @@ fn meeting_of_short_lines(parents: [Slot], a: Slot, b: Slot, ages: ProofOnly<Lis
       invariant size_a <= start + k, one == nobody or size_a == start + k
       invariant size_b <= start + k, other == nobody or size_b == start + k
 
+      // On both lines, the next slot is an ancestor of the first.
       proof line_goes_on(parents, ages, a, one)
       proof line_goes_on(parents, ages, b, other)
       (line_a[start + k], line_b[start + k]) = (one, other)

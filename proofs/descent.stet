@@ -9,8 +9,7 @@ import ../rules { Fact, descends, descent_goes_by_parent, gives, meet_at, parent
 import ../tenancy { Slot }
 import ../tree { Tree }
 import ./lineage {
-  height_left, higher_is_older, is_aged, is_under, nobody_is_under_none, share_the_same,
-  under_goes_by_parent, up,
+  height_left, higher_is_older, is_aged, is_under, share_the_same, under_goes_by_parent, up,
 }
 
 pub spec fn is_view(ancestry: Ancestry, tree: Tree) -> Bool {
@@ -137,7 +136,6 @@ pub proof fn meeting_is_by_slots(ancestry: Ancestry, tree: Tree, a: Node, b: Nod
       } by {
         descent_is_by_slots(ancestry, tree, position, a, top)
         descent_is_by_slots(ancestry, tree, position, b, top)
-        descent_is_by_slots(ancestry, tree, position, table.node_at(tree.index, slot), top)
         high = table.slot_at(tree.index, top)
         under_goes_by_parent(tree.parents, high, high)
         higher_is_older(tree.parents, ages_in(ancestry, tree.index), one, high)
@@ -148,10 +146,8 @@ pub proof fn meeting_is_by_slots(ancestry: Ancestry, tree: Tree, a: Node, b: Nod
   }
 
   slots_are_aged(ancestry, tree)
-  nobody_is_under_none(tree.parents)
   under_goes_by_parent(tree.parents, slot, slot)
   ancestor_has_own_slot(ancestry, tree, one, slot)
-  ancestor_has_own_slot(ancestry, tree, other, slot)
 }
 
 proof fn ancestor_has_own_slot(ancestry: Ancestry, tree: Tree, slot: Int, top: Int) {
@@ -163,7 +159,6 @@ proof fn ancestor_has_own_slot(ancestry: Ancestry, tree: Tree, slot: Int, top: I
 
   slots_are_aged(ancestry, tree)
   slot_is_its_node(tree, slot)
-  under_goes_by_parent(tree.parents, slot, top)
   if up(tree.parents, slot) != 0 {
     ancestor_has_own_slot(ancestry, tree, up(tree.parents, slot), top)
   }

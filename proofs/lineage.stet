@@ -92,13 +92,6 @@ pub spec fn share_the_same(parents: [u32], a: Int, b: Int, one: Int, other: Int)
   }
 }
 
-pub proof fn nobody_is_under_none(parents: [u32]) {
-  require parents.first() == 0
-  claim every top: u32 { top == 0 or not is_under(parents, 0, top) } by {
-    under_goes_by_parent(parents, 0, top)
-  }
-}
-
 // Of two different slots, one that's no older can climb without passing an ancestor of both.
 pub proof fn younger_can_climb(parents: [u32], ages: [Int], younger: Int, other: Int) {
   require is_aged(parents, ages), 0 < younger < ages.size, 0 < other < ages.size
@@ -106,7 +99,6 @@ pub proof fn younger_can_climb(parents: [u32], ages: [Int], younger: Int, other:
   claim share_the_same(parents, younger, other, up(parents, younger), other)
 
   higher_is_older(parents, ages, other, younger)
-  nobody_is_under_none(parents)
   prove every top: u32 {
     top == 0
       or top == younger
@@ -126,7 +118,6 @@ pub proof fn line_goes_through(parents: [u32], ages: [Int], slot: Int, middle: I
   }
 
   under_goes_by_parent(parents, slot, middle)
-  under_goes_by_parent(parents, slot, top)
   if slot != middle {
     line_goes_through(parents, ages, up(parents, slot), middle, top)
   }
@@ -136,7 +127,6 @@ pub proof fn line_meets_its_ancestor(parents: [u32], ages: [Int], slot: Int, hig
   require is_aged(parents, ages), higher == 0 or is_under(parents, slot, higher)
   claim share_the_same(parents, slot, higher, higher, higher)
 
-  nobody_is_under_none(parents)
   prove every top: u32 {
     if top != 0 and is_under(parents, higher, top) { is_under(parents, slot, top) }
   } by {
@@ -160,11 +150,8 @@ pub proof fn lines_meet_over_siblings(
 
   claim share_the_same(parents, a, b, parent, parent)
 
-  nobody_is_under_none(parents)
   higher_is_older(parents, ages, parent, one)
-  higher_is_older(parents, ages, parent, other)
   under_goes_by_parent(parents, one, other)
-  under_goes_by_parent(parents, other, one)
   line_goes_through(parents, ages, b, other, one)
   prove every top: u32 {
     top == 0
@@ -173,8 +160,6 @@ pub proof fn lines_meet_over_siblings(
     line_goes_through(parents, ages, a, one, top)
     line_goes_through(parents, ages, b, other, top)
     if is_under(parents, b, top) { line_goes_through(parents, ages, b, top, one) }
-    under_goes_by_parent(parents, one, top)
-    under_goes_by_parent(parents, other, top)
   }
 }
 
@@ -196,7 +181,6 @@ pub proof fn line_goes_on(parents: [u32], ages: [Int], start: Int, slot: Int) {
   claim up(parents, slot) == 0 or is_under(parents, start, up(parents, slot))
 
   under_goes_by_parent(parents, slot, up(parents, slot))
-  under_goes_by_parent(parents, up(parents, slot), up(parents, slot))
   if slot != 0 {
     line_goes_through(parents, ages, start, slot, up(parents, slot))
   }
