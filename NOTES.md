@@ -1,12 +1,13 @@
 # Notes
 
 ## Open questions about the spec
-- **Does rule 4 cover the sets of animals that a cursor keeps for `carriers`?** We take it to be about the tree's links, and the lists of children. A move doesn't touch those sets. The next call of `carriers` brings them up to date, and makes them afresh if many links have changed, even after one slide.
+- **Does rule 4 cover the sets of animals that a cursor keeps for `carriers`?** We take it to be about the tree's links, and the lists of children. A move doesn't touch those sets. The next call of `carriers` brings them up to date, and makes them afresh if many links have changed, even after one slide. The alternative is always to change them link by link. That was 7 times as fast on a flat tree with 1,100 changes, but 10 times as slow on one that was 4,000 links deep.
+- **Should a jump cost only as much as its own tree?** The spec doesn't say. Today it costs as much as the most nodes in use at once, which is far more if many ancestors leave and come back, and `pairs()` costs as much as the largest tree nearby. README.md has the times. The alternative is to let a node change slots, and to add checkpoints where trees shrink, which means reworking how the links are stored.
 
 ## Rules that must always hold
 1. The tree at a position is the one that I gave, whether the cursor arrived from the left, from the right or by jumping.
 2. An animal carries a mutation exactly when it descends from that branch and no later mutation there replaced it.
-3. A pair's average distance is the exact average over the trees, each counted by its length.
+3. A pair's average distance is the exact average over the trees, each counted by its length. It's rounded once, to the nearest float.
 4. Each parent link is stored once with its whole span. A slide or a jump leaves alone each link whose span covers both trees. The one exception is a jump past so many changes that writing the tree whole is less work. A slide has no exception.
 5. Input that isn't a family tree is refused: nobody has two parents at one position, or is their own ancestor.
 6. A separate program can add the package and run the first example, just as README.md shows.

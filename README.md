@@ -50,13 +50,14 @@ demo/main.stet is a longer example. Build and run it with `stet build demo/main.
 | | `distances()`, `distances_among(nodes)` | Makes the `Distances` of all pairs of animals, or of some nodes. |
 | | `length`, `animals`, `links()`, `age(node)`, `is_animal(node)`, `place(mutation)` | Read back what was added. |
 | | `tree_count()`, `link_count()`, `node_count()`, `mutation_count()`, `byte_size()` | Say how large it is. |
-| `Cursor` | `next()`, `previous()`, `seek(position)` | Moves, by changing only the links that differ. A far jump may write the tree whole if that's less work, so it takes about as long as reading one tree. |
-| | `index`, `left()`, `right()`, `pairs()`, `roots()`, `mutations()` | Describe the tree that it's on. |
+| `Cursor` | `next()`, `previous()`, `seek(position)` | Moves, by changing only the links that differ. A far jump may write the tree whole if that's less work, and doesn't visit the trees between. |
+| | `index`, `left()`, `right()`, `pairs()`, `roots()`, `mutations()` | Describe the tree that it's on. `roots()` lists only those with an animal at or below them. |
 | | `parent(node)`, `children(node)`, `common_ancestor(a, b)` | Follow that tree's links. |
 | | `keep_children()` | Makes `children` quick from now on, and moves slower. |
 | | `carriers(mutation)` | Moves to the mutation's tree, and returns its carriers. |
 | `Distances` | `mean(a, b)` | The time back to the pair's most recent common ancestor, averaged over the positions where they have one. |
 | | `joined_length(a, b)` | How many such positions there are. |
+| | `has(node)` | Whether it's one of the nodes that these were made for. The other two calls panic for any that isn't. |
 
 - Positions and ages are whole numbers from 0, and a span includes `left` but not `right`. Scale fractional ages to a finer unit first. There can be 2^32 - 1 nodes.
 - A node stands for one copy of the chromosome, so add an animal twice to follow both of its copies.
@@ -86,10 +87,11 @@ tmp/bench time tmp/study
 | The distances of all pairs | 0.17 s | 0.69 s |
 
 - `finish` and the distances use several threads. So does a cursor that's asked for the carriers of thousands of mutations in order, since it then works ahead. On one core, the 1,000 animals take 5.3 s in all instead of 2.3.
-- After `keep_children()`, walking down a tree takes about 17 ns a node, which `tmp/bench walk FILE` measures on every tree of a study. With 1,000 animals, a step then takes about 1.6 times as long, and a far jump 3 times.
+- After `keep_children()`, walking down a tree takes about 17 ns a node, which `tmp/bench walk FILE` measures on every tree of a study. Starting from `roots()`, as the example does, about doubles that. With 1,000 animals, a step then takes about 1.6 times as long, and a far jump 3 times.
 - A cursor is fastest with up to 4,096 animals, and up to about 14,000 nodes in use at a time. A node is in use from its first link to its last. Past either size, it always keeps children, and finds carriers by walking down the tree.
+- A far jump, a new cursor and `Ancestry.carriers` can take time for the most nodes that are ever in use at once, and `pairs()` for the largest tree nearby, however small their own tree is. If a million ancestors each come back far along the chromosome, a jump takes 0.5 ms and a new cursor 2.5 ms, even with two links to a tree. Slides aren't affected in that way.
 - Adding links is quicker if the ancestors were added roughly in order of age.
-- The distances' memory grows with the square of the number of nodes, so for tens of thousands of animals, use `distances_among`.
+- The distances' memory grows with the square of the number of nodes, so for tens of thousands of animals, use `distances_among`. The result is 16 to 32 bytes a pair while the oldest age times the length is below 2^63. Past that, memory and time grow with the ages' digits, so don't use a finer unit than you need.
 
 ## How it works
 - **Building.** Links are dealt into bins by position (link_pile.stet), and then sorted, joined (placer.stet) and packed (arrivals.stet, departures.stet).
@@ -131,6 +133,7 @@ Most tests compare the answers with a plain version, plain.tests, that keeps a w
 - A cursor's `roots` and `mutations`.
 - Neighboring stretches with the same links count as one tree.
 - A step touches only the links that differ, and so does a jump past no more changes than the new tree has links. The tests plant wrong parents on the links that span both trees, and see that the move leaves them there. Just where writing a tree whole becomes less work was measured by hand.
+- A far jump doesn't visit the trees between its ends.
 - A separate program can add the package. test/readme.sh follows this page's command and first example, and test/importer.sh makes every call.
 - Which `Refusal` a bad node, link or mutation gets, and the words of each.
 

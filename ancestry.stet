@@ -177,7 +177,8 @@ pub fn Ancestry.carriers(self, mutation: Mutation) -> List<Node> {
   carriers.by_descent(self, tree, Forest.of(tree.parents), mutation)
 }
 
-// Works out the distance for every pair of animals. The result takes 16 to 32 bytes a pair.
+// Works out the distance for every pair of animals. The result takes 16 to 32 bytes a pair, or
+// several times that if the oldest age times the length nears or passes 2^64.
 pub fn Ancestry.distances(self) -> Distances { Distances.of(self, @animals) }
 
 // Works it out just for the pairs of these nodes, which needn't be animals.

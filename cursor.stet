@@ -82,7 +82,7 @@ pub fn Cursor.previous(edit self) -> Bool {
   true
 }
 
-// Jumps to the tree at a position. However far that is, it takes about as long as reading one tree.
+// Jumps to the tree at a position. However far that is, it takes about as long as a new cursor.
 pub fn Cursor.seek(edit self, position: Int) fails OffChromosome {
   claim succeeds == (0 <= position < @ancestry.length)
   claim if fails refusal {
