@@ -1,17 +1,19 @@
 # Notes
 
 ## Open questions about the spec
-- **Does rule 4 cover the sets of animals that a cursor keeps for `carriers`?** We take it to be about the tree's links, and the lists of children. A move doesn't touch those sets. The next call of `carriers` brings them up to date, and makes them afresh if many links have changed, even after one slide. The alternative is always to change them link by link. That was 7 times as fast on a flat tree with 1,100 changes, but 10 times as slow on one that was 4,000 links deep.
-- **Should a jump cost only as much as its own tree?** The spec doesn't say. Today it costs as much as the most nodes in use at once, which is far more if many ancestors leave and come back, and `pairs()` costs as much as the largest tree nearby. README.md has the times. The alternative is to let a node change slots, and to add checkpoints where trees shrink, which means reworking how the links are stored.
+None.
 
 ## Rules that must always hold
 1. The tree at a position is the one that I gave, whether the cursor arrived from the left, from the right or by jumping.
 2. An animal carries a mutation exactly when it descends from that branch and no later mutation there replaced it.
 3. A pair's average distance is the exact average over the trees, each counted by its length. It's rounded once, to the nearest float.
-4. Each parent link is stored once with its whole span. A slide or a jump leaves alone each link whose span covers both trees. The one exception is a jump past so many changes that writing the tree whole is less work. A slide has no exception.
+4. Each parent link is stored once with its whole span. A slide or a jump leaves alone each link whose span covers both trees. The one exception is a jump past so many changes that writing the tree whole is less work. A slide has no exception. This is about a tree's links and lists of children, and not the sets that are kept for carriers.
 5. Input that isn't a family tree is refused: nobody has two parents at one position, or is their own ancestor.
 6. A separate program can add the package and run the first example, just as README.md shows.
 7. A node's children are the ones that I gave, in rising order, however the cursor got to the tree. After `keep_children()`, they cost about as much as there are children, whatever the size of the tree.
+8. Cutting changes no answer about the kept animals at the kept positions. Two of them have the same most recent common ancestor as before, or none as before. Each carries the same mutations. A pair's distance is the exact average over just those positions.
+9. A cut holds nothing needless: every node in a tree that isn't a kept animal has at least two children there, and every mutation has a carrier.
+10. Every rule that holds of an ancestry holds of a cut.
 
 ## Other rules
 - At one position, a mutation on a lower branch is later than one above it, and on the same branch the one that was added last is later.
@@ -23,3 +25,11 @@
 - Neighboring stretches with the same links are one tree, and a stretch with no links is a tree too.
 - Every list of nodes, and a tree's list of pairs, is in rising order, so no answer shows which way a cursor came.
 - A node counts as its own ancestor. So an animal carries a mutation on its own branch, and its distance to itself is 0.
+- A jump may take time for the most nodes that are ever in use at once, so long as README.md says so.
+- A cut's animals and regions come in any order, and may repeat, touch or overlap. An empty list keeps nothing. A node that isn't an animal is refused and named, and so is a region that's empty, reversed or off the chromosome. If there are several, it's the first such node, or else the first such region.
+- A cut has the original's length and positions, and no links or mutations outside its regions. At a kept position a node stays if it's a kept animal, or if two or more of its children have one at or below them. Its parent is its nearest ancestor that stays there.
+- A cut's nodes are the kept animals and the nodes that stay somewhere, with their ages and in their order, numbered from 0. Only the kept animals are animals.
+- A mutation stays in a cut exactly when its position is kept and a kept animal carries it. It's put on the nearest node at or below its own that stays there. Mutations keep their order, and are numbered from 0.
+- A cut says which node or mutation each of its own was, and what became of each of the original's. For a cut of a cut, the original is the first cut. Asking this of an ancestry that isn't a cut is a caller's bug.
+- An animal is its own ancestor outside a cut's regions too, so its `joined_length` with itself is still the whole length.
+- A cut doesn't read every tree whole, and a narrow one costs about what its regions hold, after a jump to reach them.
