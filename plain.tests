@@ -113,6 +113,21 @@ pub fn Plain.inherited(self, position: Int, animal: Node) -> Mutation? {
   carried
 }
 
+// Whether a node stays in a tree that's cut down to some animals.
+pub fn Plain.stays(self, position: Int, kept: [Node], node: Node) -> Bool {
+  lineages = kept.map(animal => @lineage(position, animal))
+  children = @nodes().filter(child => @trees[position][Int(child)] == node)
+  kept.has(node) or children.count(child => lineages.any(lineage => lineage.has(child))) >= 2
+}
+
+// Returns that tree's links, with the nodes' present numbers.
+pub fn Plain.pruned_pairs(self, position: Int, kept: [Node]) -> List<(Node, Node)> {
+  staying = @nodes().filter(node => @stays(position, kept, node))
+  staying.filter_map(child => {
+    (child, try @lineage(position, child)[1..].filter(node => staying.has(node)).first())
+  })
+}
+
 // Gives the trees to a Builder, either whole and in order, or as shuffled links.
 pub fn Plain.build(self, edit rng: random.Rng) -> Ancestry {
   var builder = Builder(@trees.size), links = List<Link>()

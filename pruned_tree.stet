@@ -1,0 +1,146 @@
+// One tree, as it is when it's cut down to some animals. It moves along the chromosome by changing
+// only the links that differ, and says which of the cut's links that may have changed.
+//
+// A node is live if it has a kept animal at or below it. It stays if it's a kept animal, or has two
+// or more live children. So above each node that stays is a chain of nodes with one live child,
+// which may be empty, and the node that ends the chain is its parent in the cut.
+
+import ./link_table { LinkTable, Node }
+import ./tenancy { Slot, nobody }
+
+data Branch {
+  parent: Slot = nobody,
+  live_count: u32 = 0,
+
+  // The XOR of its live children's slots. If it has just one, this is that child.
+  live_children: Slot = nobody,
+
+  // This is about the slot's tenant only while the slot has a link.
+  is_kept: Bool = false,
+  is_marked: Bool = false,
+}
+
+inline fn Branch.is_live(self) -> Bool { @is_kept or @live_count > 0 }
+
+inline fn Branch.stays(self) -> Bool { @is_kept or @live_count > 1 }
+
+internal type PrunedTree {
+  table: read LinkTable,
+  kept: read Set<Node>,
+
+  // No kept animal is above this node, which saves looking most nodes up.
+  last_kept: Node,
+  index: Size,
+
+  // These have an entry for each slot.
+  tenants: List<u32>,
+  branches: List<Branch>,
+
+  // If a node's link in the cut may have changed since `each_change`, then it or a node of its
+  // chain is marked. These are the marked slots.
+  marked: List<Slot> = [],
+
+  // Room for the links that a move changes.
+  changing: List<Int> = [],
+}
+
+internal fn PrunedTree.new(table: LinkTable, kept: Set<Node>, index: Size) -> PrunedTree {
+  var tree = PrunedTree {
+    table,
+    kept,
+    last_kept: kept.keys().max() else 0,
+    index,
+    tenants: table.tenants(index),
+    branches: List.filled(table.tenancy.slot_count, Branch {}),
+  }
+
+  for link in table.links_in(index) { tree.add_link(link) }
+  tree
+}
+
+internal fn PrunedTree.move_to(edit self, target: Size) {
+  require @index < @table.tree_count(), target < @table.tree_count()
+
+  table = @table
+  var links = @changing.take()
+  table.list_only_in(@index, target, edit links)
+  for link in links { @detach(table.slots(link).0) }
+  table.move_tenants(edit @tenants, @index, target)
+  table.list_only_in(target, @index, edit links)
+  for link in links { @add_link(link) }
+  (@index, @changing) = (target, links)
+}
+
+inline fn PrunedTree.node_in(self, slot: Slot) -> Node { Node(@tenants[slot]) }
+
+inline fn PrunedTree.is_kept(self, node: Node) -> Bool { node <= @last_kept and @kept.has(node) }
+
+inline fn PrunedTree.add_link(edit self, link: Int) {
+  (child, parent) = @table.slots(link)
+  for slot in [child, parent] { @branches[slot].is_kept = @is_kept(@node_in(slot)) }
+  @attach(child, parent)
+}
+
+inline fn PrunedTree.attach(edit self, child: Slot, parent: Slot) {
+  @branches[child].parent = parent
+  if @branches[child].is_live() { @recount(child, 1) }
+}
+
+inline fn PrunedTree.detach(edit self, child: Slot) {
+  if @branches[child].is_live() { @recount(child, -1) }
+  @branches[child].parent = nobody
+}
+
+// Counts a live child in or out. It climbs only as far as that makes nodes live, or stops them
+// being so.
+fn PrunedTree.recount(edit self, child: Slot, change: Int) {
+  @mark(child)
+  var below = child
+  while @branches[below].parent != nobody {
+    slot = @branches[below].parent
+    before = @branches[slot]
+    after = Branch {
+      ..before,
+      live_count: u32(Int(before.live_count) + change),
+      live_children: before.live_children ^ below,
+    }
+
+    @branches[slot] = after
+    if after.stays() != before.stays() {
+      // This joins two chains, or it splits one, and then the lower part needs a mark of its own.
+      @mark(slot)
+      if after.stays() { @mark(before.live_children) }
+    }
+
+    if after.is_live() == before.is_live() { return }
+    below = slot
+  }
+}
+
+inline fn PrunedTree.mark(edit self, slot: Slot) {
+  if not replace(edit @branches[slot].is_marked, true) { @marked.push(slot) }
+}
+
+// Visits each slot whose link in the cut may have changed since the last call, with that link as a
+// (child, parent) pair, or none if it now has none. The first call visits all the links.
+internal inline fn PrunedTree.each_change(edit self, visit: fn(Slot, (Node, Node)?)) {
+  // Marks are handed down their chains, so a chain is walked once, however many it has.
+  var at = 0
+  while @marked.get(at) is some(slot) {
+    branch = @branches[slot]
+    if branch.is_live() and not branch.stays() { @mark(branch.live_children) }
+    parent = if branch.stays() { @end_of_chain(slot) } else { nobody }
+    visit(slot, if parent == nobody { none } else { (@node_in(slot), @node_in(parent)) })
+    at += 1
+  }
+
+  for slot in @marked { @branches[slot].is_marked = false }
+  @marked.clear()
+}
+
+// Returns the nearest ancestor that stays, or nobody.
+inline fn PrunedTree.end_of_chain(self, slot: Slot) -> Slot {
+  var above = @branches[slot].parent
+  while above != nobody and not @branches[above].stays() { above = @branches[above].parent }
+  above
+}
