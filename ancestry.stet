@@ -9,6 +9,7 @@ import ./ages { Ages }
 import ./builder
 import ./carriers
 import ./cursor
+import ./cut { cut_down }
 import ./distances
 import ./forest { Forest }
 import ./link_pile { LinkPile }
@@ -16,6 +17,7 @@ import ./link_table { LinkTable, boundaries_rise, pinned_nodes_stay }
 import ./mutation_table { MutationTable }
 import ./packed { Packed }
 import ./proofs/descent { nobody_has_no_parent }
+import ./region
 import ./rules {
   are_rising, inherits, is_by_left, is_first_conflict, is_sound, is_tidy, say_the_same,
 }
@@ -23,6 +25,7 @@ import ./tree { Tree }
 
 pub type Builder = builder.Builder
 pub type Cursor = cursor.Cursor
+pub type CutRefusal = cut.CutRefusal
 pub type Distances = distances.Distances
 pub type Link = link_table.Link
 pub type Mutation = mutation_table.Mutation
@@ -30,6 +33,7 @@ pub type Node = link_table.Node
 pub type OffChromosome = cursor.OffChromosome
 pub type Place = mutation_table.Place
 pub type Refusal = builder.Refusal
+pub type Region = region.Region
 
 // Trees within both of these sizes are small. A cursor on those finds carriers by a bit for each
 // animal and slot, so it needs no lists of children unless it's asked to keep them.
@@ -186,6 +190,15 @@ pub fn Ancestry.distances_among(self, nodes: [Node]) -> Distances {
   require nodes.all(node => Int(node) < @node_count())
 
   Distances.of(self, nodes)
+}
+
+// Returns a new ancestry of just these animals, on just these regions. If the regions are left out,
+// it keeps the whole chromosome. Both may come in any order, and repeat or overlap.
+pub fn Ancestry.cut(self, animals: [Node], regions: [Region]? = none) -> Ancestry fails CutRefusal {
+  require animals.all(node => Int(node) < @node_count())
+
+  whole = [Region { left: 0, right: @length }]
+  cut_down(self, animals, regions else whole[..])
 }
 
 // Returns a cursor on the leftmost tree. Moving a cursor is much cheaper than making another.

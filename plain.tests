@@ -2,7 +2,7 @@
 // position, and uses the package only to build the Ancestry that's being tested.
 
 import random
-import ./ancestry { Ancestry, Builder, Link, Mutation, Node, Place, set_small_trees }
+import ./ancestry { Ancestry, Builder, Link, Mutation, Node, Place, Region, set_small_trees }
 import ./link_pile { LinkPile }
 import ./link_table { LinkTable }
 
@@ -127,6 +127,38 @@ pub fn Plain.pruned_pairs(self, position: Int, kept: [Node]) -> List<(Node, Node
     (child, try @lineage(position, child)[1..].filter(node => staying.has(node)).first())
   })
 }
+
+// Returns the nodes of a cut, with their present numbers.
+pub fn Plain.cut_nodes(self, kept: [Node], regions: [Region]) -> List<Node> {
+  positions = List.filled_by(@trees.size, at => at).filter(at => is_in(regions, at))
+  @nodes().filter(node => kept.has(node) or positions.any(at => @stays(at, kept, node)))
+}
+
+pub fn is_in(regions: [Region], position: Int) -> Bool {
+  regions.any(region => region.left <= position < region.right)
+}
+
+pub fn Plain.cut(self, kept: [Node], regions: [Region]) -> Plain {
+  nodes = @cut_nodes(kept, regions)
+  trees = List.filled_by(@trees.size, position => {
+    var parents = List<Node?>.filled(nodes.size, none)
+    if is_in(regions, position) {
+      for (child, parent) in @pruned_pairs(position, kept) {
+        parents[Int(renumbered(nodes, child))] = renumbered(nodes, parent)
+      }
+    }
+
+    parents
+  })
+
+  Plain {
+    ages: nodes.map(node => @ages[Int(node)]),
+    animals: nodes.filter(node => kept.has(node)).map(node => renumbered(nodes, node)),
+    trees,
+  }
+}
+
+fn renumbered(nodes: [Node], node: Node) -> Node { Node(nodes.find(node) else panic("it stays")) }
 
 // Gives the trees to a Builder, either whole and in order, or as shuffled links.
 pub fn Plain.build(self, edit rng: random.Rng) -> Ancestry {

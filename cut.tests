@@ -1,0 +1,196 @@
+import random
+import ./plain { Plain }
+
+// The nodes of `four_lemurs`.
+const a: Node = 0
+const b: Node = 1
+const c: Node = 2
+const d: Node = 3
+const p: Node = 4
+const q: Node = 5
+const r: Node = 6
+const s: Node = 7
+
+fn four_lemurs() -> Ancestry {
+  var builder = Builder(100)
+  for _ in 0..4 { _ = builder.add_animal() }
+  for age in [10, 20, 50, 80] { _ = builder.add_ancestor(age) }
+  builder.add_tree(0, 40, [(a, p), (b, p), (p, r), (c, q), (d, q), (q, r)])
+  builder.add_tree(40, 70, [(a, p), (b, p), (p, q), (c, q), (q, r), (d, r)])
+  builder.add_tree(70, 100, [(a, p), (d, p), (p, r), (b, q), (c, q), (q, s), (r, s)])
+  for (position, node) in [(10, q), (50, r), (50, p), (60, d), (80, p), (80, r), (90, s)] {
+    _ = builder.add_mutation(position, node)
+  }
+
+  builder.finish()
+}
+
+fn span(left: Int, right: Int) -> Region { Region { left, right } }
+
+fn ages_of(ancestry: Ancestry) -> List<Int> {
+  List.filled_by(ancestry.node_count(), node => ancestry.age(Node(node)))
+}
+
+// Each is a child, a parent and a span. They're sorted.
+fn links_of(ancestry: Ancestry) -> List<(Node, Node, Int, Int)> {
+  ancestry.links().map(link => (link.child, link.parent, link.left, link.right)).sorted()
+}
+
+fn tree_starts(ancestry: Ancestry) -> List<Int> {
+  var cursor = ancestry.first_tree(), starts: List<Int> = [0]
+  while cursor.next() { starts.push(cursor.left()) }
+  starts
+}
+
+test "an ancestor leaves each tree in which it no longer joins two lines" {
+  original = four_lemurs()
+  cut = original.cut([a, b, c])
+  expect ages_of(cut) == [0, 0, 0, 10, 20, 50, 80] and cut.animals == [0, 1, 2]
+  expect cut.tree_count() == 3
+    and links_of(cut) == [
+      (0, 3, 0, 70),
+      (0, 6, 70, 100),
+      (1, 3, 0, 70),
+      (1, 4, 70, 100),
+      (2, 4, 40, 100),
+      (2, 5, 0, 40),
+      (3, 4, 40, 70),
+      (3, 5, 0, 40),
+      (4, 6, 70, 100),
+    ]
+
+  distances = cut.distances()
+  for (one, other, mean) in [(a, b, 31.0), (a, c, 50.0), (b, c, 32.0)] {
+    expect distances.mean(one, other) == mean and distances.joined_length(one, other) == 100
+  }
+
+  expect original.node_count() == 8 and original.link_count() == 13
+  expect original.mutation_count() == 7
+}
+
+test "animals may repeat, and trees that become equal are one" {
+  cut = four_lemurs().cut([d, a, d])
+  expect ages_of(cut) == [0, 0, 10, 50] and cut.tree_count() == 2
+  expect links_of(cut) == [(0, 2, 70, 100), (0, 3, 0, 70), (1, 2, 70, 100), (1, 3, 0, 70)]
+  expect cut.distances().mean(0, 1) == 38.0
+}
+
+test "regions may come in any order, and touch or overlap" {
+  cut = four_lemurs().cut([a, b], [span(75, 90), span(10, 30), span(20, 45), span(45, 50)])
+  expect ages_of(cut) == [0, 0, 10, 80] and tree_starts(cut) == [0, 10, 50, 75, 90]
+  expect links_of(cut) == [(0, 2, 10, 50), (0, 3, 75, 90), (1, 2, 10, 50), (1, 3, 75, 90)]
+  expect cut.distances().mean(0, 1) == 1600.0 / 55.0 and cut.distances().joined_length(0, 1) == 55
+}
+
+test "a cut of a cut is the same as one cut" {
+  source = if each(false, true) { four_lemurs().cut([a, b, c]) } else { four_lemurs() }
+  cut = source.cut([a, c], [span(30, 80)])
+  expect ages_of(cut) == [0, 0, 20, 50, 80]
+    and links_of(cut) == [
+      (0, 2, 40, 70),
+      (0, 3, 30, 40),
+      (0, 4, 70, 80),
+      (1, 2, 40, 70),
+      (1, 3, 30, 40),
+      (1, 4, 70, 80),
+    ]
+
+  expect cut.distances().mean(0, 1) == 38.0 and cut.distances().joined_length(0, 1) == 50
+}
+
+test "one animal, no regions or no animals leave one tree with no links" {
+  original = four_lemurs()
+  (alone, nowhere, empty) = (original.cut([c]), original.cut([a, b], []), original.cut([]))
+  for cut in [alone, nowhere, empty] {
+    expect cut.length == 100 and cut.tree_count() == 1 and cut.link_count() == 0
+  }
+
+  expect alone.node_count() == 1 and nowhere.node_count() == 2 and empty.node_count() == 0
+  expect nowhere.distances().mean(0, 1) is none
+}
+
+test "a refusal names the ancestor or the region" {
+  original = four_lemurs()
+  expect original.cut([a, p]) fails :not_an_animal(4)
+  expect original.cut([a, q, p], [span(9, 9)]) fails :not_an_animal(5)
+  for bad in [span(30, 30), span(40, 30), span(-1, 10), span(90, 101)] {
+    for regions in [[bad][..], [span(0, 100), bad][..], [bad, span(7, 7)][..]] {
+      expect original.cut([a], regions) fails :bad_region(named) and named == bad
+    }
+  }
+
+  expect links_of(original.cut([a, b], [span(99, 100)])) == [(0, 2, 99, 100), (1, 2, 99, 100)]
+  expect "{CutRefusal.not_an_animal(p)}" == "node 4 isn't an animal"
+  expect "{CutRefusal.bad_region(span(40, 30))}"
+    == "the region 40..30 is empty, reversed or leaves the chromosome"
+}
+
+// Node 0 is the mother of the animals 1 and 2, but of 2 only on 0..6.
+fn mother_and_young() -> Ancestry {
+  var builder = Builder(10)
+  for age in [5, 0, 0] { _ = builder.add_animal(age) }
+  _ = builder.add_ancestor(30)
+  builder.add_tree(0, 6, [(1, 0), (0, 3), (2, 0)])
+  builder.add_tree(6, 10, [(1, 0), (0, 3), (2, 3)])
+  _ = builder.add_mutation(8, 0)
+  builder.finish()
+}
+
+test "an animal that stays without being kept is a plain ancestor" {
+  cut = mother_and_young().cut([1, 2])
+  expect ages_of(cut) == [5, 0, 0, 30] and cut.animals == [1, 2] and not cut.is_animal(0)
+  expect links_of(cut) == [(1, 0, 0, 6), (1, 3, 6, 10), (2, 0, 0, 6), (2, 3, 6, 10)]
+  expect cut.distances().mean(1, 2) == 15.0
+}
+
+test "a kept animal stays with just one child" {
+  cut = mother_and_young().cut([0, 1])
+  expect links_of(cut) == [(1, 0, 0, 10)] and cut.distances().mean(0, 1) == 2.5
+}
+
+test "keeping everything still drops an ancestor where it has one child" {
+  original = four_lemurs()
+  cut = original.cut(original.animals)
+  expect cut.node_count() == 8 and cut.link_count() == 12
+  expect cut.tree_at(70).pairs() == [(a, p), (b, q), (c, q), (d, p), (p, s), (q, s)]
+  for one in original.animals {
+    for other in original.animals {
+      expect cut.distances().mean(one, other) == original.distances().mean(one, other)
+    }
+  }
+}
+
+// What to keep of a drawn study. The lists are in no order, and may be empty or have repeats.
+data Choice { animals: List<Node>, regions: List<Region> }
+
+fn Choice.any(edit rng: random.Rng, plain: Plain) -> Choice {
+  length = plain.trees.size
+  regions = List.filled_by(rng.below(5), _ => {
+    left = rng.below(length)
+    span(left, rng.between(left + 1, if rng.chance(0.5) { length } else { min(left + 3, length) }))
+  })
+
+  count = rng.below(2 * plain.animals.size + 1)
+  Choice {
+    animals: List.filled_by(count, _ => plain.animals[rng.below(plain.animals.size)]),
+    regions: if rng.chance(0.2) { [span(0, length)] } else { regions },
+  }
+}
+
+fn expect_same(found: Ancestry, expected: Ancestry) {
+  expect found.length == expected.length and found.animals == expected.animals
+  expect ages_of(found) == ages_of(expected) and links_of(found) == links_of(expected)
+  expect tree_starts(found) == tree_starts(expected)
+}
+
+test "a cut is the plain one, and so is a cut of that" (seed: Int) {
+  var rng = random.new(seed)
+  var plain = Plain.any(edit rng, rng.below(20), 1 + rng.below(25))
+  var ancestry = plain.build(edit rng)
+  for _ in 0..2 {
+    choice = Choice.any(edit rng, plain)
+    plain = plain.cut(choice.animals, choice.regions)
+    ancestry = ancestry.cut(choice.animals, choice.regions)
+    expect_same(ancestry, plain.build(edit rng))
+  }
+}
