@@ -58,5 +58,10 @@ fn assemble(original: Ancestry, kept: Set<Node>, take clippings: Clippings) -> A
     builder.add_link(Link { ..link, child: new_nodes[link.child], parent: new_nodes[link.parent] })
   }
 
+  clippings.mutations.sort_by_int(((mutation, _)) => Int(mutation))
+  for (_, place) in clippings.mutations {
+    _ = builder.add_mutation(place.position, new_nodes[place.node])
+  }
+
   builder.finish()
 }

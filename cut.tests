@@ -1,4 +1,5 @@
 import random
+import ./mutation_table { Mutation, Place }
 import ./plain { Plain }
 
 // The nodes of `four_lemurs`.
@@ -36,6 +37,21 @@ fn links_of(ancestry: Ancestry) -> List<(Node, Node, Int, Int)> {
   ancestry.links().map(link => (link.child, link.parent, link.left, link.right)).sorted()
 }
 
+// Each is a position and a node.
+fn places_of(ancestry: Ancestry) -> List<(Int, Node)> {
+  mutations_of(ancestry).map(mutation => {
+    (ancestry.place(mutation).position, ancestry.place(mutation).node)
+  })
+}
+
+fn mutations_of(ancestry: Ancestry) -> List<Mutation> {
+  List.filled_by(ancestry.mutation_count(), number => Mutation(number))
+}
+
+fn carriers_of(ancestry: Ancestry) -> List<List<Node>> {
+  mutations_of(ancestry).map(mutation => ancestry.carriers(mutation))
+}
+
 fn tree_starts(ancestry: Ancestry) -> List<Int> {
   var cursor = ancestry.first_tree(), starts: List<Int> = [0]
   while cursor.next() { starts.push(cursor.left()) }
@@ -59,6 +75,8 @@ test "an ancestor leaves each tree in which it no longer joins two lines" {
       (4, 6, 70, 100),
     ]
 
+  expect places_of(cut) == [(10, 2), (50, 4), (50, 3), (80, 0), (90, 6)]
+  expect carriers_of(cut) == [[c], [c], [a, b], [a], [a, b, c]]
   distances = cut.distances()
   for (one, other, mean) in [(a, b, 31.0), (a, c, 50.0), (b, c, 32.0)] {
     expect distances.mean(one, other) == mean and distances.joined_length(one, other) == 100
@@ -72,13 +90,15 @@ test "animals may repeat, and trees that become equal are one" {
   cut = four_lemurs().cut([d, a, d])
   expect ages_of(cut) == [0, 0, 10, 50] and cut.tree_count() == 2
   expect links_of(cut) == [(0, 2, 70, 100), (0, 3, 0, 70), (1, 2, 70, 100), (1, 3, 0, 70)]
-  expect cut.distances().mean(0, 1) == 38.0
+  expect places_of(cut) == [(10, 1), (50, 3), (50, 0), (60, 1), (80, 2), (90, 2)]
+  expect cut.carriers(1) == [1] and cut.distances().mean(0, 1) == 38.0
 }
 
 test "regions may come in any order, and touch or overlap" {
   cut = four_lemurs().cut([a, b], [span(75, 90), span(10, 30), span(20, 45), span(45, 50)])
   expect ages_of(cut) == [0, 0, 10, 80] and tree_starts(cut) == [0, 10, 50, 75, 90]
   expect links_of(cut) == [(0, 2, 10, 50), (0, 3, 75, 90), (1, 2, 10, 50), (1, 3, 75, 90)]
+  expect places_of(cut) == [(80, 0)]
   expect cut.distances().mean(0, 1) == 1600.0 / 55.0 and cut.distances().joined_length(0, 1) == 55
 }
 
@@ -95,6 +115,7 @@ test "a cut of a cut is the same as one cut" {
       (1, 4, 70, 80),
     ]
 
+  expect places_of(cut) == [(50, 2), (50, 0)]
   expect cut.distances().mean(0, 1) == 38.0 and cut.distances().joined_length(0, 1) == 50
 }
 
@@ -106,6 +127,8 @@ test "one animal, no regions or no animals leave one tree with no links" {
   }
 
   expect alone.node_count() == 1 and nowhere.node_count() == 2 and empty.node_count() == 0
+  expect places_of(alone) == [(10, 0), (50, 0), (90, 0)] and carriers_of(alone) == [[0], [0], [0]]
+  expect nowhere.mutation_count() == 0 and empty.mutation_count() == 0
   expect nowhere.distances().mean(0, 1) is none
 }
 
@@ -140,12 +163,14 @@ test "an animal that stays without being kept is a plain ancestor" {
   cut = mother_and_young().cut([1, 2])
   expect ages_of(cut) == [5, 0, 0, 30] and cut.animals == [1, 2] and not cut.is_animal(0)
   expect links_of(cut) == [(1, 0, 0, 6), (1, 3, 6, 10), (2, 0, 0, 6), (2, 3, 6, 10)]
+  expect places_of(cut) == [(8, 1)] and cut.carriers(0) == [1]
   expect cut.distances().mean(1, 2) == 15.0
 }
 
 test "a kept animal stays with just one child" {
   cut = mother_and_young().cut([0, 1])
   expect links_of(cut) == [(1, 0, 0, 10)] and cut.distances().mean(0, 1) == 2.5
+  expect cut.carriers(0) == [0, 1]
 }
 
 test "keeping everything still drops an ancestor where it has one child" {
@@ -153,11 +178,23 @@ test "keeping everything still drops an ancestor where it has one child" {
   cut = original.cut(original.animals)
   expect cut.node_count() == 8 and cut.link_count() == 12
   expect cut.tree_at(70).pairs() == [(a, p), (b, q), (c, q), (d, p), (p, s), (q, s)]
+  expect places_of(cut) == [(10, q), (50, r), (50, p), (60, d), (80, p), (90, s)]
   for one in original.animals {
     for other in original.animals {
       expect cut.distances().mean(one, other) == original.distances().mean(one, other)
     }
   }
+}
+
+// Many of the mutations share a position, and some a branch too.
+fn any_study(edit rng: random.Rng) -> Plain {
+  var plain = Plain.any(edit rng, 1 + rng.below(20), 1 + rng.below(25))
+  sites = List.filled_by(1 + rng.below(12), _ => rng.below(plain.trees.size))
+  plain.places = List.filled_by(rng.below(40), _ => {
+    Place { position: sites[rng.below(sites.size)], node: Node(rng.below(plain.ages.size)) }
+  })
+
+  plain
 }
 
 // What to keep of a drawn study. The lists are in no order, and may be empty or have repeats.
@@ -180,12 +217,12 @@ fn Choice.any(edit rng: random.Rng, plain: Plain) -> Choice {
 fn expect_same(found: Ancestry, expected: Ancestry) {
   expect found.length == expected.length and found.animals == expected.animals
   expect ages_of(found) == ages_of(expected) and links_of(found) == links_of(expected)
-  expect tree_starts(found) == tree_starts(expected)
+  expect tree_starts(found) == tree_starts(expected) and places_of(found) == places_of(expected)
 }
 
 test "a cut is the plain one, and so is a cut of that" (seed: Int) {
   var rng = random.new(seed)
-  var plain = Plain.any(edit rng, rng.below(20), 1 + rng.below(25))
+  var plain = any_study(edit rng)
   var ancestry = plain.build(edit rng)
   for _ in 0..2 {
     choice = Choice.any(edit rng, plain)

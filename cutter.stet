@@ -2,11 +2,13 @@
 
 import ./ancestry { Ancestry }
 import ./link_table { Link, Node }
+import ./mutation_table { Mutation, Place }
 import ./pruned_tree { PrunedTree }
 import ./region { Region }
 import ./tenancy { Slot }
 
-internal data Clippings { links: List<Link> = [] }
+// Each mutation is listed with its new place. Neither list is in any particular order.
+internal data Clippings { links: List<Link> = [], mutations: List<(Mutation, Place)> = [] }
 
 // The regions have to run from left to right, with gaps between them.
 internal fn Clippings.of(ancestry: Ancestry, kept: Set<Node>, regions: [Region]) -> Clippings {
@@ -31,10 +33,15 @@ fn Cutter.sweep(edit self, region: Region) {
   // The last region's links go on, unless the move to this one's first tree changes them.
   for _, edit link in @open { (link.left, link.right) = (region.left, region.right) }
 
-  table = @ancestry.table
+  (table, mutations) = (@ancestry.table, @ancestry.mutations)
+  var rank = mutations.count_before(region.left)
   for index in table.tree_at(region.left)..=table.tree_at(region.right - 1) {
     @tree.move_to(index)
     @relink(max(region.left, table.boundary(index)), region.right)
+    right = min(region.right, table.boundary(index + 1))
+    while rank < mutations.size() and mutations.position(mutations.ranked(rank)) < right {
+      rank += @clip_site(mutations.ranked(rank))
+    }
   }
 
   for _, link in @open { @clippings.links.push(link) }
@@ -53,4 +60,29 @@ inline fn Cutter.relink(edit self, left: Int, right: Int) {
 
     if pair is some((child, parent)) { open[slot] = Link { child, parent, left, right } }
   })
+}
+
+// Keeps the mutations at this one's position that a kept animal carries. It returns how many
+// mutations that position had.
+fn Cutter.clip_site(edit self, first: Mutation) -> Size {
+  mutations = @ancestry.mutations
+  if mutations.is_alone(first) {
+    if @tree.is_live(mutations.node(first)) { @keep(first) }
+    return 1
+  }
+
+  // A site is sorted by node and then number, and only the last mutation on a branch is inherited.
+  site = mutations.site(first)
+  var latest = List.filled_by(site.size, at => mutations.ranked(site.start + site.size - 1 - at))
+  latest.dedup_by(mutation => mutations.node(mutation))
+  for at, is_carried in @tree.are_live_apart(latest.map(mutation => mutations.node(mutation))) {
+    if is_carried { @keep(latest[at]) }
+  }
+
+  site.size
+}
+
+inline fn Cutter.keep(edit self, mutation: Mutation) {
+  place = @ancestry.mutations.place(mutation)
+  @clippings.mutations.push((mutation, Place { ..place, node: @tree.start_of_chain(place.node) }))
 }

@@ -300,6 +300,11 @@ fn MutationTable.first_rank(self, start: Size, end: Size, passes: fn(Mutation) -
   low
 }
 
+// Returns how many mutations come before a position.
+internal fn MutationTable.count_before(self, position: Int) -> Size {
+  @first_rank(0, @size(), mutation => @position(mutation) >= position)
+}
+
 // Whether the last mutation on a node's branch, at this one's site, is some other mutation.
 internal fn MutationTable.is_replaced_at(self, site: Site, mutation: Mutation, node: Node) -> Bool {
   claim if @places.get(Int(mutation)) is some(own) and @is_site_at(site, own.position) {

@@ -138,6 +138,23 @@ pub fn is_in(regions: [Region], position: Int) -> Bool {
   regions.any(region => region.left <= position < region.right)
 }
 
+// Returns the mutations of a cut, with their present numbers.
+pub fn Plain.cut_mutations(self, kept: [Node], regions: [Region]) -> List<Mutation> {
+  List.filled_by(@places.size, number => Mutation(number)).filter(mutation => {
+    position = @places[Int(mutation)].position
+    is_in(regions, position) and kept.any(animal => @inherited(position, animal) == mutation)
+  })
+}
+
+// Returns the nearest node at or below a place that stays there. There has to be one.
+fn Plain.nearest_staying(self, place: Place, kept: [Node]) -> Node {
+  @nodes()
+      .filter(node => @stays(place.position, kept, node))
+      .filter(node => @lineage(place.position, node).has(place.node))
+      .min_by(node => @lineage(place.position, node).size)
+    else panic("it has a carrier")
+}
+
 pub fn Plain.cut(self, kept: [Node], regions: [Region]) -> Plain {
   nodes = @cut_nodes(kept, regions)
   trees = List.filled_by(@trees.size, position => {
@@ -155,6 +172,10 @@ pub fn Plain.cut(self, kept: [Node], regions: [Region]) -> Plain {
     ages: nodes.map(node => @ages[Int(node)]),
     animals: nodes.filter(node => kept.has(node)).map(node => renumbered(nodes, node)),
     trees,
+    places: @cut_mutations(kept, regions).map(mutation => {
+      place = @places[Int(mutation)]
+      Place { ..place, node: renumbered(nodes, @nearest_staying(place, kept)) }
+    }),
   }
 }
 

@@ -71,6 +71,8 @@ internal fn PrunedTree.move_to(edit self, target: Size) {
   (@index, @changing) = (target, links)
 }
 
+inline fn PrunedTree.slot_of(self, node: Node) -> Slot { @table.tenancy.slot_among(@tenants, node) }
+
 inline fn PrunedTree.node_in(self, slot: Slot) -> Node { Node(@tenants[slot]) }
 
 inline fn PrunedTree.is_kept(self, node: Node) -> Bool { node <= @last_kept and @kept.has(node) }
@@ -143,4 +145,34 @@ inline fn PrunedTree.end_of_chain(self, slot: Slot) -> Slot {
   var above = @branches[slot].parent
   while above != nobody and not @branches[above].stays() { above = @branches[above].parent }
   above
+}
+
+internal inline fn PrunedTree.is_live(self, node: Node) -> Bool {
+  @is_kept(node) or @branches[@slot_of(node)].live_count > 0
+}
+
+// Returns the nearest node at or below a live one that stays.
+internal fn PrunedTree.start_of_chain(self, node: Node) -> Node {
+  require @is_live(node)
+
+  if @is_kept(node) { return node }
+  var below = @slot_of(node)
+  while not @branches[below].stays() { below = @branches[below].live_children }
+  @node_in(below)
+}
+
+// Returns, for each of some nodes, whether a kept animal is at or below it with none of the others
+// on the way. That's whether it's still live once they've all been parted from their parents.
+internal fn PrunedTree.are_live_apart(edit self, nodes: [Node]) -> List<Bool> {
+  var parted = List<(Slot, Slot)>()
+  for node in nodes {
+    slot = @slot_of(node)
+    if @branches[slot].parent == nobody { continue }
+    parted.push((slot, @branches[slot].parent))
+    @detach(slot)
+  }
+
+  answers = nodes.map(node => @is_live(node))
+  for (child, parent) in parted { @attach(child, parent) }
+  answers
 }
