@@ -15,6 +15,7 @@ import ./forest { Forest }
 import ./link_pile { LinkPile }
 import ./link_table { LinkTable, boundaries_rise, pinned_nodes_stay }
 import ./mutation_table { MutationTable }
+import ./origin { Origin }
 import ./packed { Packed }
 import ./proofs/descent { nobody_has_no_parent }
 import ./region
@@ -57,6 +58,9 @@ pub type Ancestry {
 
   // No answer depends on this, so the tests clear it to try the code for large trees.
   internal readonly has_small_trees: Bool,
+
+  // It's none unless this is a cut.
+  origin: Origin? = none,
 
   // Every link that its Builder accepted.
   pub readonly given: ProofOnly<List<Link>>,
@@ -201,6 +205,41 @@ pub fn Ancestry.cut(self, animals: [Node], regions: [Region]? = none) -> Ancestr
   cut_down(self, animals, regions else whole[..])
 }
 
+internal fn Ancestry.with_origin(take self, take origin: Origin) -> Ancestry {
+  @origin = origin
+  self
+}
+
+// Whether `cut` made it. The four calls below require that. For them, the original is the ancestry
+// that `cut` was called on, even if that was a cut too.
+pub fn Ancestry.is_cut(self) -> Bool { @origin is not none }
+
+// Returns which node this was in the original.
+pub fn Ancestry.original_node(self, node: Node) -> Node {
+  require Int(node) < @node_count()
+
+  Node(@cut_origin().nodes.original(Int(node)))
+}
+
+pub fn Ancestry.original_mutation(self, mutation: Mutation) -> Mutation {
+  require 0 <= Int(mutation) < @mutation_count()
+
+  Mutation(@cut_origin().mutations.original(Int(mutation)))
+}
+
+// Returns which node one of the original's became, or none if it's gone.
+pub fn Ancestry.node_from_original(self, node: Node) -> Node? {
+  Node(try @cut_origin().nodes.number_of(Int(node)))
+}
+
+pub fn Ancestry.mutation_from_original(self, mutation: Mutation) -> Mutation? {
+  Mutation(try @cut_origin().mutations.number_of(Int(mutation)))
+}
+
+fn Ancestry.cut_origin(self) -> read Origin {
+  @origin else panic("this ancestry isn't a cut, so it has no original")
+}
+
 // Returns a cursor on the leftmost tree. Moving a cursor is much cheaper than making another.
 pub fn Ancestry.first_tree(self) -> Cursor {
   claim identical(result.source(), self), result.is_at(0)
@@ -246,4 +285,5 @@ pub fn Ancestry.byte_size(self) -> Size {
     + @table.byte_size()
     + @mutations.byte_size()
     + @mutation_starts.byte_size()
+    + (@origin?.byte_size() else 0)
 }

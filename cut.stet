@@ -8,6 +8,7 @@ import ./ancestry { Ancestry }
 import ./builder { Builder, Refusal }
 import ./cutter { Clippings }
 import ./link_table { Link, Node }
+import ./origin { Origin, Selection }
 import ./region { Region, merged }
 
 pub type CutRefusal = not_an_animal(Node) | bad_region(Region)
@@ -44,8 +45,9 @@ fn assemble(original: Ancestry, kept: Set<Node>, take clippings: Clippings) -> A
   var staying = kept
   for link in clippings.links { staying.add(link.parent) }
 
+  nodes = staying.keys().sorted()
   var builder = Builder(original.length), new_nodes = Map<Node, Node>()
-  for node in staying.keys().sorted() {
+  for node in nodes {
     age = original.age(node)
     new_nodes[node] = if kept.has(node) {
       builder.add_animal(age)
@@ -63,5 +65,11 @@ fn assemble(original: Ancestry, kept: Set<Node>, take clippings: Clippings) -> A
     _ = builder.add_mutation(place.position, new_nodes[place.node])
   }
 
-  builder.finish()
+  builder.finish().with_origin(Origin {
+    nodes: Selection.of(nodes.map(node => Int(node)), original.node_count()),
+    mutations: Selection.of(
+      clippings.mutations.map(((mutation, _)) => Int(mutation)),
+      original.mutation_count(),
+    ),
+  })
 }

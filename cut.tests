@@ -28,9 +28,11 @@ fn four_lemurs() -> Ancestry {
 
 fn span(left: Int, right: Int) -> Region { Region { left, right } }
 
-fn ages_of(ancestry: Ancestry) -> List<Int> {
-  List.filled_by(ancestry.node_count(), node => ancestry.age(Node(node)))
+fn nodes_of(ancestry: Ancestry) -> List<Node> {
+  List.filled_by(ancestry.node_count(), number => Node(number))
 }
+
+fn ages_of(ancestry: Ancestry) -> List<Int> { nodes_of(ancestry).map(node => ancestry.age(node)) }
 
 // Each is a child, a parent and a span. They're sorted.
 fn links_of(ancestry: Ancestry) -> List<(Node, Node, Int, Int)> {
@@ -58,9 +60,23 @@ fn tree_starts(ancestry: Ancestry) -> List<Int> {
   starts
 }
 
+// Expects that a cut has just these of the original's nodes and mutations, asked either way.
+fn expect_kept(original: Ancestry, cut: Ancestry, nodes: [Node], mutations: [Mutation]) {
+  expect nodes_of(cut).map(node => cut.original_node(node)) == nodes
+  expect mutations_of(cut).map(mutation => cut.original_mutation(mutation)) == mutations
+  for node in nodes_of(original) {
+    expect cut.node_from_original(node) == nodes.find(node).map(at => Node(at))
+  }
+
+  for mutation in mutations_of(original) {
+    expect cut.mutation_from_original(mutation) == mutations.find(mutation).map(at => Mutation(at))
+  }
+}
+
 test "an ancestor leaves each tree in which it no longer joins two lines" {
   original = four_lemurs()
   cut = original.cut([a, b, c])
+  expect_kept(original, cut, [a, b, c, p, q, r, s], [0, 1, 2, 4, 6])
   expect ages_of(cut) == [0, 0, 0, 10, 20, 50, 80] and cut.animals == [0, 1, 2]
   expect cut.tree_count() == 3
     and links_of(cut) == [
@@ -83,11 +99,12 @@ test "an ancestor leaves each tree in which it no longer joins two lines" {
   }
 
   expect original.node_count() == 8 and original.link_count() == 13
-  expect original.mutation_count() == 7
+  expect original.mutation_count() == 7 and cut.is_cut() and not original.is_cut()
 }
 
 test "animals may repeat, and trees that become equal are one" {
   cut = four_lemurs().cut([d, a, d])
+  expect_kept(four_lemurs(), cut, [a, d, p, r], [0, 1, 2, 3, 4, 6])
   expect ages_of(cut) == [0, 0, 10, 50] and cut.tree_count() == 2
   expect links_of(cut) == [(0, 2, 70, 100), (0, 3, 0, 70), (1, 2, 70, 100), (1, 3, 0, 70)]
   expect places_of(cut) == [(10, 1), (50, 3), (50, 0), (60, 1), (80, 2), (90, 2)]
@@ -96,6 +113,7 @@ test "animals may repeat, and trees that become equal are one" {
 
 test "regions may come in any order, and touch or overlap" {
   cut = four_lemurs().cut([a, b], [span(75, 90), span(10, 30), span(20, 45), span(45, 50)])
+  expect_kept(four_lemurs(), cut, [a, b, p, s], [4])
   expect ages_of(cut) == [0, 0, 10, 80] and tree_starts(cut) == [0, 10, 50, 75, 90]
   expect links_of(cut) == [(0, 2, 10, 50), (0, 3, 75, 90), (1, 2, 10, 50), (1, 3, 75, 90)]
   expect places_of(cut) == [(80, 0)]
@@ -105,6 +123,7 @@ test "regions may come in any order, and touch or overlap" {
 test "a cut of a cut is the same as one cut" {
   source = if each(false, true) { four_lemurs().cut([a, b, c]) } else { four_lemurs() }
   cut = source.cut([a, c], [span(30, 80)])
+  expect_kept(source, cut, if source.is_cut() { [a, c, 4, 5, 6] } else { [a, c, q, r, s] }, [1, 2])
   expect ages_of(cut) == [0, 0, 20, 50, 80]
     and links_of(cut) == [
       (0, 2, 40, 70),
@@ -122,6 +141,9 @@ test "a cut of a cut is the same as one cut" {
 test "one animal, no regions or no animals leave one tree with no links" {
   original = four_lemurs()
   (alone, nowhere, empty) = (original.cut([c]), original.cut([a, b], []), original.cut([]))
+  expect_kept(original, alone, [c], [0, 1, 6])
+  expect_kept(original, nowhere, [a, b], [])
+  expect_kept(original, empty, [], [])
   for cut in [alone, nowhere, empty] {
     expect cut.length == 100 and cut.tree_count() == 1 and cut.link_count() == 0
   }
@@ -176,6 +198,7 @@ test "a kept animal stays with just one child" {
 test "keeping everything still drops an ancestor where it has one child" {
   original = four_lemurs()
   cut = original.cut(original.animals)
+  expect_kept(original, cut, nodes_of(original), [0, 1, 2, 3, 4, 6])
   expect cut.node_count() == 8 and cut.link_count() == 12
   expect cut.tree_at(70).pairs() == [(a, p), (b, q), (c, q), (d, p), (p, s), (q, s)]
   expect places_of(cut) == [(10, q), (50, r), (50, p), (60, d), (80, p), (90, s)]
@@ -225,9 +248,16 @@ test "a cut is the plain one, and so is a cut of that" (seed: Int) {
   var plain = any_study(edit rng)
   var ancestry = plain.build(edit rng)
   for _ in 0..2 {
-    choice = Choice.any(edit rng, plain)
-    plain = plain.cut(choice.animals, choice.regions)
-    ancestry = ancestry.cut(choice.animals, choice.regions)
-    expect_same(ancestry, plain.build(edit rng))
+    Choice { animals, regions } = Choice.any(edit rng, plain)
+    cut = ancestry.cut(animals, regions)
+    expect_kept(
+      ancestry,
+      cut,
+      plain.cut_nodes(animals, regions),
+      plain.cut_mutations(animals, regions),
+    )
+    plain = plain.cut(animals, regions)
+    expect_same(cut, plain.build(edit rng))
+    ancestry = cut
   }
 }

@@ -1,0 +1,31 @@
+// Matches a cut's nodes and mutations with those of the ancestry that was cut.
+
+import ./packed { Packed }
+
+internal data Origin { nodes: Selection, mutations: Selection }
+
+// Some of the numbers `0..original_count`, numbered afresh in the same order. It has an entry only
+// for those that were kept, so a small cut of a large study is small.
+internal type Selection { originals: Packed, internal readonly original_count: Size }
+
+// The numbers have to rise.
+internal fn Selection.of(originals: [Int], original_count: Size) -> Selection {
+  Selection {
+    originals: Packed.filled_by(originals.size, original_count, at => originals[at]),
+    original_count,
+  }
+}
+
+internal fn Selection.original(self, number: Int) -> Int { @originals.at(number) }
+
+// It's none if that one wasn't kept.
+internal fn Selection.number_of(self, original: Int) -> Size? {
+  require 0 <= original < @original_count
+
+  number = @originals.partition_point(each => each < original)
+  if number < @originals.size and @originals.at(number) == original { number } else { none }
+}
+
+internal fn Origin.byte_size(self) -> Size {
+  @nodes.originals.byte_size() + @mutations.originals.byte_size()
+}
