@@ -1,6 +1,6 @@
 import random
 import ./mutation_table { Mutation, Place }
-import ./plain { Plain }
+import ./plain { Plain, is_in }
 
 // The nodes of `four_lemurs`.
 const a: Node = 0
@@ -259,5 +259,151 @@ test "a cut is the plain one, and so is a cut of that" (seed: Int) {
     plain = plain.cut(animals, regions)
     expect_same(cut, plain.build(edit rng))
     ancestry = cut
+  }
+}
+
+// These ask the package about both ancestries, and don't use the plain version's idea of a cut.
+test "cutting changes no answer about the kept animals at the kept positions" (seed: Int) {
+  var rng = random.new(seed)
+  plain = any_study(edit rng)
+  (original, choice) = (plain.build(edit rng), Choice.any(edit rng, plain))
+  cut = original.cut(choice.animals, choice.regions)
+  expect cut.animals.map(animal => cut.original_node(animal))
+    == Set.of(choice.animals).keys().sorted()
+
+  positions = List.filled_by(cut.length, at => at).filter(at => is_in(choice.regions, at))
+  distances = cut.distances()
+  for at, one in cut.animals {
+    for other in cut.animals[..at] {
+      (old_one, old_other) = (cut.original_node(one), cut.original_node(other))
+      var paths = List<Int>()
+      for position in positions {
+        top = original.tree_at(position).common_ancestor(old_one, old_other)
+        expect cut.tree_at(position)
+            .common_ancestor(one, other)
+            .map(node => cut.original_node(node))
+          == top
+        if top is some(node) {
+          paths.push(2 * original.age(node) - original.age(old_one) - original.age(old_other))
+        }
+      }
+
+      expect distances.joined_length(one, other) == paths.size
+      expect distances.mean(one, other)
+        == if paths.is_empty() { none } else { F64(paths.sum()) / F64(2 * paths.size) }
+    }
+  }
+
+  var cursor = cut.first_tree()
+  for mutation in mutations_of(original) {
+    if not is_in(choice.regions, original.place(mutation).position) { continue }
+    carriers = if cut.mutation_from_original(mutation) is some(kept) {
+      cursor.carriers(kept)
+    } else {
+      []
+    }
+
+    expect carriers.map(animal => cut.original_node(animal))
+      == original.carriers(mutation).filter(animal => choice.animals.has(animal))
+  }
+}
+
+test "a cut holds nothing needless" (seed: Int) {
+  var rng = random.new(seed)
+  plain = any_study(edit rng)
+  Choice { animals, regions } = Choice.any(edit rng, plain)
+  cut = plain.build(edit rng).cut(animals, regions)
+
+  var used = Set.of(cut.animals)
+  for position in 0..cut.length {
+    tree = cut.tree_at(position)
+    for (child, parent) in tree.pairs() {
+      expect is_in(regions, position)
+      expect [child, parent].all(node => cut.is_animal(node) or tree.children(node).size >= 2)
+      used.add(parent)
+    }
+  }
+
+  expect used.size == cut.node_count()
+  for mutation in mutations_of(cut) {
+    expect is_in(regions, cut.place(mutation).position) and not cut.carriers(mutation).is_empty()
+  }
+}
+
+test "regions far apart on a long chromosome have the plain trees" {
+  var rng = random.new(each(0..3))
+  plain = Plain.recombining(edit rng, 12, 900)
+  kept = rng.sample(plain.animals, 7)
+  regions = List.filled_by(8, at => span(110 * at + rng.below(100), 110 * at + 103))
+  cut = plain.build(edit rng).cut(kept, regions)
+  for region in regions {
+    for position in [region.left, region.right - 1] {
+      pairs = cut.tree_at(position).pairs()
+      expect pairs.map(((child, parent)) => (cut.original_node(child), cut.original_node(parent)))
+        == plain.pruned_pairs(position, kept)
+    }
+  }
+}
+
+test "the largest ages and positions can be cut" {
+  most = Int.max_value()
+  var builder = Builder(most)
+  for age in [0, 0, most] { _ = builder.add_animal(age) }
+  builder.add_tree(0, most, [(0, 2), (1, 2)])
+  _ = builder.add_mutation(most - 1, 2)
+  original = builder.finish()
+
+  cut = original.cut([0, 1], [span(most - 1, most), span(0, 1)])
+  expect tree_starts(cut) == [0, 1, most - 1] and places_of(cut) == [(most - 1, 2)]
+  expect cut.distances().mean(0, 1) == F64(most) and cut.distances().joined_length(0, 1) == 2
+  expect original.cut([0], [span(most, Int.min_value())]) fails :bad_region(_)
+}
+
+// The rest are shapes that would take minutes if the work grew with the square of their size.
+
+test "a very deep line with a mutation on every branch is cut to its ends" {
+  depth = 100_000
+  var builder = Builder(10)
+  (low, high) = (builder.add_animal(), builder.add_animal())
+  line = List.filled_by(depth, at => builder.add_ancestor(at + 1))
+  builder.add_tree(0, 10, List.filled_by(depth - 1, at => (line[at], line[at + 1])))
+  builder.add_tree(0, 10, [(low, line[0]), (high, line[depth - 1])])
+  for node in line { _ = builder.add_mutation(3, node) }
+
+  cut = builder.finish().cut([low, high])
+  expect links_of(cut) == [(0, 2, 0, 10), (1, 2, 0, 10)] and cut.age(2) == depth
+  expect places_of(cut) == [(3, 0), (3, 2)] and carriers_of(cut) == [[0], [1]]
+}
+
+// One animal changes its parent at every position, and each position has a mutation on that animal.
+fn restless_flock(animal_count: Size, length: Size) -> Ancestry {
+  var builder = Builder(length)
+  animals = List.filled_by(animal_count, _ => builder.add_animal())
+  (mother, root) = (builder.add_ancestor(1), builder.add_ancestor(2))
+  builder.add_tree(0, length, animals[1..].map(animal => (animal, mother)) + [(mother, root)])
+  for left in 0..length {
+    parent = builder.add_ancestor(3)
+    builder.add_tree(left, left + 1, [(animals[0], parent), (root, parent)])
+    _ = builder.add_mutation(left, animals[0])
+  }
+
+  builder.finish()
+}
+
+test "a cut doesn't read every tree whole, or start each region afresh" {
+  original = restless_flock(50_000, 50_000)
+  cut = original.cut(original.animals)
+  expect cut.link_count() == 49_999 + 2 * 50_000 and cut.mutation_count() == 50_000
+
+  striped = original.cut([0, 1], List.filled_by(25_000, at => span(2 * at, 2 * at + 1)))
+  expect striped.link_count() == 50_000 and striped.mutation_count() == 25_000
+}
+
+test "a narrow cut doesn't read the rest of the study, or keep room for it" {
+  original = restless_flock(3, 100_000)
+  for left in 0..100_000 by 25 {
+    cut = original.cut([0, 1], [span(left, left + 2)])
+    expect cut.node_count() == 4 and cut.original_mutation(1) == Mutation(left + 1)
+    expect cut.byte_size() < 1000
   }
 }
