@@ -1,6 +1,6 @@
 // Checks a sample of the answers on a simulated study against the tables that it was built from.
 
-import ancestry { Ancestry, Cursor, Mutation, Node }
+import ancestry { Ancestry, Cursor, Mutation, Node, Region }
 import ./study { StudyFile }
 
 // The links that the tables give for one position, as sorted (child, parent) pairs.
@@ -18,6 +18,7 @@ pub fn check_study(file: StudyFile, trees: Ancestry) {
   check_cursors(trees, snapshots)
   check_carriers(trees)
   check_distances(trees)
+  check_cuts(trees)
 }
 
 fn snapshots_of(file: StudyFile) -> List<Snapshot> {
@@ -107,4 +108,56 @@ fn check_distances(trees: Ancestry) {
 
     check(distances.mean(a, b) == F64(total) / F64(trees.length), "a distance")
   }
+}
+
+// The troop is every other animal. It's cut to the whole chromosome, and then to seven stripes.
+fn check_cuts(trees: Ancestry) {
+  troop = trees.animals.filter(animal => Int(animal) % 2 == 1)
+  check_cut(trees, troop, [Region { left: 0, right: trees.length }])
+  check_cut(trees, troop, List.filled_by(7, at => {
+    Region { left: trees.length * (2 * at + 1) / 15, right: trees.length * (2 * at + 2) / 15 }
+  }))
+}
+
+// The troop is in rising order, and so are the regions, which don't overlap.
+fn check_cut(trees: Ancestry, troop: [Node], regions: [Region]) {
+  cut = trees.cut(troop, regions)
+  check(cut.animals.map(animal => cut.original_node(animal)) == troop, "a cut's animals")
+  check_cut_pair(trees, cut, regions)
+  for region in regions {
+    check(cut.tree_at(region.left).pairs().size == 2 * troop.size - 2, "the size of a cut's tree")
+  }
+
+  kept = Set.of(troop)
+  for number in 0..trees.mutation_count() by 97 {
+    mutation = Mutation(number)
+    position = trees.place(mutation).position
+    is_kept = regions.any(region => region.left <= position < region.right)
+    expected = trees.carriers(mutation).filter(animal => is_kept and kept.has(animal))
+    found = cut.mutation_from_original(mutation)
+      .map(own => { cut.carriers(own).map(animal => cut.original_node(animal)) })
+
+    check(if expected.is_empty() { found is none } else { found == expected }, "a cut's carriers")
+  }
+}
+
+// Compares the first and last animals' common ancestor in every tree, and then their distance.
+fn check_cut_pair(trees: Ancestry, cut: Ancestry, regions: [Region]) {
+  (some(a), some(b)) = (cut.animals.first(), cut.animals.last()) else return
+  var before = trees.first_tree(), after = cut.first_tree(), total = 0, length = 0
+  for region in regions {
+    var left = region.left
+    while left < region.right {
+      before.seek(left)
+      after.seek(left)
+      top = before.common_ancestor(cut.original_node(a), cut.original_node(b))
+        else fail WrongAnswer { question: "an ancestor" }
+      check(after.common_ancestor(a, b) == cut.node_from_original(top), "a cut's ancestor")
+      right = min(region.right, before.right())
+      (total, length) = (total + trees.age(top) * (right - left), length + right - left)
+      left = right
+    }
+  }
+
+  check(cut.distances_among([a, b]).mean(a, b) == F64(total) / F64(length), "a cut's distance")
 }

@@ -1,6 +1,6 @@
 // Makes up a study, times each question on it, or checks a sample of the answers.
 
-import ancestry { Ancestry, Builder, Cursor, Mutation, Node }
+import ancestry { Ancestry, Builder, Cursor, Mutation, Node, Region }
 import io
 import random
 import ./checks
@@ -21,6 +21,8 @@ fn main() -> u8 {
       checks.check_study(file, filled_builder(file).finish())
     }
     ["walk", path] => time_walks(filled_builder(StudyFile.open("{path}")).finish())
+    ["cut", path] => time_cuts(filled_builder(StudyFile.open("{path}")).finish())
+    ["narrow", path] => time_narrow_cuts(filled_builder(StudyFile.open("{path}")).finish())
     else => return usage()
   }
 
@@ -28,7 +30,7 @@ fn main() -> u8 {
 }
 
 fn usage() -> u8 {
-  Log.line("usage: bench simulate FILE ANIMALS TREES | bench time|check|walk FILE")
+  Log.line("usage: bench simulate FILE ANIMALS TREES | bench time|check|walk|cut|narrow FILE")
   2
 }
 
@@ -69,6 +71,48 @@ fn time_study(file: StudyFile) {
   ]
 
   for digest in digests { Console.print(digest.hex(16)) }
+}
+
+// Cuts to 20 animals, to half of them and to all: first the whole chromosome, and then each of a
+// thousand windows. The times go to the log, and a digest of each scan's distances is printed.
+fn time_cuts(trees: Ancestry) {
+  count = trees.animals.size
+  for size in [min(20, count), count / 2, count] {
+    troop = List.filled_by(size, at => trees.animals[at * count / size])
+    cut = timed("cut to {size} animals", () => trees.cut(troop))
+    Log.line("{cut.tree_count()} trees and {cut.link_count()} links in {cut.byte_size()} bytes")
+    timed("cut 1,000 windows", () => each_window(trees, troop, _ => {}))
+    var digest = u64(0)
+    timed("the same, with distances", () => {
+      each_window(trees, troop, window => mix(edit digest, all_distances(window)))
+    })
+
+    Console.print(digest.hex(16))
+  }
+}
+
+fn each_window(trees: Ancestry, troop: [Node], visit: fn(Ancestry)) {
+  width = trees.length.ceil_div(1000)
+  for left in 0..trees.length by width {
+    visit(trees.cut(troop, [Region { left, right: min(left + width, trees.length) }]))
+  }
+}
+
+// Prints the best of five times, in microseconds, for a thousand cuts of about ten trees each.
+fn time_narrow_cuts(trees: Ancestry) {
+  width = min(trees.length, 10 * (trees.length / trees.tree_count()))
+  var best = Int.max_value(), rng = random.new(4)
+  for _ in 0..5 {
+    start = Clock.monotonic()
+    for _ in 0..1000 {
+      left = rng.between(0, trees.length - width)
+      _ = trees.cut(trees.animals.first_items(20), [Region { left, right: left + width }])
+    }
+
+    best = min(best, (Clock.monotonic() - start).micros())
+  }
+
+  Console.print("{best}")
 }
 
 // Prints how many nodes a walk down every tree meets, and the best of five times in microseconds.

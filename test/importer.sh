@@ -11,7 +11,8 @@ stet add "$package" lemurs/ancestry
 
 cat > src/main.tests <<'END'
 import lemurs/ancestry {
-  Ancestry, Builder, Cursor, Distances, Link, Mutation, Node, OffChromosome, Place, Refusal,
+  Ancestry, Builder, Cursor, CutRefusal, Distances, Link, Mutation, Node, OffChromosome, Place,
+  Refusal, Region,
 }
 
 // Nodes 0 to 2 are animals. In the middle stretch, animal 1 is closest to 2 instead of 0.
@@ -73,10 +74,23 @@ test "a cursor describes its tree" {
   expect cursor.mutations() == [1, 0]
 }
 
+test "a cut is matched with its original, and can be cut again" {
+  trees = three_trees()
+  cut: Ancestry = trees.cut([2, 1])
+  expect cut.is_cut() and not trees.is_cut() and cut.distances().mean(0, 1) == 24.0
+  expect cut.original_node(0) == 1 and cut.node_from_original(4) == 3
+  expect cut.node_from_original(0) is none
+  again = cut.cut([1], [Region { left: 45, right: 60 }])
+  expect again.original_node(0) == 1 and again.original_mutation(0) == 1
+  expect again.mutation_from_original(1) == 0 and again.mutation_from_original(0) is none
+}
+
 test "the failures can be named" {
   expect Builder(0) fails Refusal.empty_chromosome
   trees = three_trees()
   expect trees.tree_at(100) fails OffChromosome { position: 100 }
+  expect trees.cut([3]) fails CutRefusal.not_an_animal(3)
+  expect trees.cut([0], [Region { left: 5, right: 5 }]) fails :bad_region(Region { left: 5, .. })
 }
 END
 stet test
