@@ -6,6 +6,7 @@
 pub module
 
 import ./ages { Ages }
+import ./arrivals { is_rising }
 import ./builder
 import ./carriers
 import ./cursor
@@ -20,7 +21,8 @@ import ./packed { Packed }
 import ./proofs/descent { nobody_has_no_parent }
 import ./region
 import ./rules {
-  are_rising, inherits, is_by_left, is_first_conflict, is_sound, is_tidy, say_the_same,
+  are_copies, are_rising, inherits, is_by_left, is_first_conflict, is_region, is_sound, is_tidy,
+  names_bad_choice, say_the_same,
 }
 import ./tree { Tree }
 
@@ -78,6 +80,31 @@ pub type Ancestry {
 
 // Every mutation that its Builder accepted, by number.
 pub spec fn Ancestry.places(self) -> [Place] { @mutations.places }
+
+// For a cut, the number that each of its nodes had in the original.
+pub spec fn Ancestry.node_origins(self) -> [Int] {
+  if @origin is some(origin) { origin.nodes.list() } else { [] }
+}
+
+pub spec fn Ancestry.mutation_origins(self) -> [Int] {
+  if @origin is some(origin) { origin.mutations.list() } else { [] }
+}
+
+// Its nodes are some of the original's, in their order and with their ages. The kept animals are
+// all there, and only they are animals.
+pub spec fn Ancestry.has_nodes_of(self, original: Ancestry, kept: [Node]) -> Bool {
+  is_rising(@node_origins())
+    and (every animal in kept { @node_origins().has(Int(animal)) })
+    and are_copies(@ages.list(), @animals, @node_origins(), original.ages.list(), kept)
+}
+
+// Its mutations are some of the original's, in their order and at their positions.
+pub spec fn Ancestry.has_mutations_of(self, original: Ancestry) -> Bool {
+  origins = @mutation_origins()
+  origins.size == @places().size and is_rising(origins) and every number, was in origins {
+    @places().get(number)?.position == original.places().get(was)?.position
+  }
+}
 
 // In small trees, the animals have the slots from 1 all along the chromosome.
 internal proof fn animals_keep_slots(ancestry: Ancestry, tree: Int) {
@@ -199,13 +226,30 @@ pub fn Ancestry.distances_among(self, nodes: [Node]) -> Distances {
 // Returns a new ancestry of just these animals, on just these regions. If the regions are left out,
 // it keeps the whole chromosome. Both may come in any order, and repeat or overlap.
 pub fn Ancestry.cut(self, animals: [Node], regions: [Region]? = none) -> Ancestry fails CutRefusal {
+  spec chosen = regions else [Region { left: 0, right: @length }][..]
+
   require animals.all(node => Int(node) < @node_count())
+  claim succeeds
+    == ((every node in animals { @animals.has(node) })
+      and every each in chosen { is_region(each, @length) })
+  claim if fails refusal {
+    names_bad_choice(refusal, animals, chosen, @animals, @length)
+  }
+
+  claim if succeeds {
+    result.is_cut()
+      and result.length == @length
+      and result.has_nodes_of(self, animals)
+      and result.has_mutations_of(self)
+  }
 
   whole = [Region { left: 0, right: @length }]
   cut_down(self, animals, regions else whole[..])
 }
 
 internal fn Ancestry.with_origin(take self, take origin: Origin) -> Ancestry {
+  claim identical(result, Ancestry { ..old self, origin })
+
   @origin = origin
   self
 }
@@ -217,22 +261,36 @@ pub fn Ancestry.is_cut(self) -> Bool { @origin is not none }
 // Returns which node this was in the original.
 pub fn Ancestry.original_node(self, node: Node) -> Node {
   require Int(node) < @node_count()
+  claim @node_origins().get(Int(node)) == Int(result)
 
   Node(@cut_origin().nodes.original(Int(node)))
 }
 
 pub fn Ancestry.original_mutation(self, mutation: Mutation) -> Mutation {
   require 0 <= Int(mutation) < @mutation_count()
+  claim @mutation_origins().get(Int(mutation)) == Int(result)
 
   Mutation(@cut_origin().mutations.original(Int(mutation)))
 }
 
 // Returns which node one of the original's became, or none if it's gone.
 pub fn Ancestry.node_from_original(self, node: Node) -> Node? {
+  claim if result is some(own) {
+    @node_origins().get(Int(own)) == Int(node)
+  } else {
+    not @node_origins().has(Int(node))
+  }
+
   Node(try @cut_origin().nodes.number_of(Int(node)))
 }
 
 pub fn Ancestry.mutation_from_original(self, mutation: Mutation) -> Mutation? {
+  claim if result is some(own) {
+    @mutation_origins().get(Int(own)) == Int(mutation)
+  } else {
+    not @mutation_origins().has(Int(mutation))
+  }
+
   Mutation(try @cut_origin().mutations.number_of(Int(mutation)))
 }
 

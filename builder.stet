@@ -50,9 +50,9 @@ Refusal is Shown {
 data OpenLink { parent: Node, right: Int, spot: Spot, is_lengthened: Bool = false }
 
 pub type Builder {
-  length: Int,
-  ages: Ages = Ages(),
-  animals: List<Node> = [],
+  internal readonly length: Int,
+  internal readonly ages: Ages = Ages(),
+  internal readonly animals: List<Node> = [],
   links: LinkPile,
   mutation_positions: Packed,
   mutation_nodes: Packed = Packed(),

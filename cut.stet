@@ -6,10 +6,11 @@
 
 import ./ancestry { Ancestry }
 import ./builder { Builder, Refusal }
-import ./cutter { Clippings }
+import ./cutter { Clippings, are_in_place }
 import ./link_table { Link, Node }
 import ./origin { Origin, Selection }
 import ./region { Region, merged }
+import ./rules { are_copies, is_region, names_bad_choice }
 
 pub type CutRefusal = not_an_animal(Node) | bad_region(Region)
 
@@ -25,6 +26,20 @@ CutRefusal is Shown {
 
 internal fn cut_down(original: Ancestry, animals: [Node], regions: [Region]) -> Ancestry
     fails CutRefusal {
+  claim succeeds
+    == ((every node in animals { original.animals.has(node) })
+      and every region in regions { is_region(region, original.length) })
+  claim if fails refusal {
+    names_bad_choice(refusal, animals, regions, original.animals, original.length)
+  }
+
+  claim if succeeds {
+    result.is_cut()
+      and result.length == original.length
+      and result.has_nodes_of(original, animals)
+      and result.has_mutations_of(original)
+  }
+
   for node in animals {
     if not original.is_animal(node) { fail :not_an_animal(node) }
   }
@@ -33,43 +48,78 @@ internal fn cut_down(original: Ancestry, animals: [Node], regions: [Region]) -> 
     if not 0 <= region.left < region.right <= original.length { fail :bad_region(region) }
   }
 
-  kept = Set.of(animals)
-  assemble(original, kept, Clippings.of(original, kept, merged(regions))) catch _ {
+  assemble(original, animals, Clippings.of(original, Set.of(animals), merged(regions))) catch _ {
     panic("a cut of family trees is family trees")
   }
 }
 
-fn assemble(original: Ancestry, kept: Set<Node>, take clippings: Clippings) -> Ancestry
+fn assemble(original: Ancestry, animals: [Node], take clippings: Clippings) -> Ancestry
     fails Refusal {
-  // A node that stays is a kept animal, or else it has children.
-  var staying = kept
-  for link in clippings.links { staying.add(link.parent) }
-
-  nodes = staying.keys().sorted()
-  var builder = Builder(original.length), new_nodes = Map<Node, Node>()
-  for node in nodes {
-    age = original.age(node)
-    new_nodes[node] = if kept.has(node) {
-      builder.add_animal(age)
-    } else {
-      builder.add_ancestor(age)
-    }
+  proved require are_in_place(clippings.mutations, original.places())
+  claim if succeeds {
+    result.is_cut()
+      and result.length == original.length
+      and result.has_nodes_of(original, animals)
+      and result.has_mutations_of(original)
   }
 
-  for link in take clippings.links {
+  Clippings { links, mutations } = take clippings
+  nodes = staying_nodes(animals, links)
+  new_nodes = Map.of_pairs(List.filled_by(nodes.size, at => (Node(nodes[at]), Node(at))))
+  var builder = with_nodes(original, animals, nodes)
+  for link in take links {
     builder.add_link(Link { ..link, child: new_nodes[link.child], parent: new_nodes[link.parent] })
   }
 
-  clippings.mutations.sort_by_int(((mutation, _)) => Int(mutation))
-  for (_, place) in clippings.mutations {
+  in_order = mutations.sorted_by(((mutation, _)) => mutation)
+  for at, (_, place) in in_order {
+    invariant builder.places.size == at,
+      every i in 0..at { builder.places[i].position == in_order[i].1.position }
+
     _ = builder.add_mutation(place.position, new_nodes[place.node])
   }
 
   builder.finish().with_origin(Origin {
-    nodes: Selection.of(nodes.map(node => Int(node)), original.node_count()),
+    nodes: Selection.of(nodes, original.node_count()),
     mutations: Selection.of(
-      clippings.mutations.map(((mutation, _)) => Int(mutation)),
+      in_order.map(((mutation, _)) => Int(mutation)),
       original.mutation_count(),
     ),
   })
+}
+
+// Returns their numbers, in order. A node that stays is a kept animal, or else it has children.
+fn staying_nodes(animals: [Node], links: [Link]) -> List<Int> {
+  claim every animal in animals { result.has(Int(animal)) }
+
+  var staying = Set.of(animals.map(animal => Int(animal)))
+  for link in links {
+    invariant every animal in animals { staying.has(Int(animal)) }
+
+    staying.add(Int(link.parent))
+  }
+
+  staying.keys().sorted()
+}
+
+fn with_nodes(original: Ancestry, animals: [Node], nodes: [Int]) -> Builder fails Refusal {
+  spec ages = original.ages.list()
+
+  claim if succeeds {
+    result.length == original.length
+      and result.given == []
+      and result.places == []
+      and are_copies(result.ages.list(), result.animals, nodes, ages, animals)
+  }
+
+  kept = Set.of(animals)
+  var builder = Builder(original.length)
+  for at, number in nodes {
+    invariant are_copies(builder.ages.list(), builder.animals, nodes[..at], ages, animals)
+
+    (node, age) = (Node(number), original.age(Node(number)))
+    _ = if kept.has(node) { builder.add_animal(age) } else { builder.add_ancestor(age) }
+  }
+
+  builder
 }

@@ -10,8 +10,15 @@ import ./tenancy { Slot }
 // Each mutation is listed with its new place. Neither list is in any particular order.
 internal data Clippings { links: List<Link> = [], mutations: List<(Mutation, Place)> = [] }
 
+// Each mutation has the position that it had.
+internal spec fn are_in_place(mutations: [(Mutation, Place)], places: [Place]) -> Bool {
+  every each in mutations { places.get(Int(each.0))?.position == each.1.position }
+}
+
 // The regions have to run from left to right, with gaps between them.
 internal fn Clippings.of(ancestry: Ancestry, kept: Set<Node>, regions: [Region]) -> Clippings {
+  claim are_in_place(result.mutations, ancestry.places())
+
   first = regions.first() else return Clippings {}
   table = ancestry.table
   var cutter = Cutter { ancestry, tree: PrunedTree(table, kept, table.tree_at(first.left)) }
@@ -28,6 +35,8 @@ type Cutter {
   open: Map<Slot, Link> = Map(),
   clippings: Clippings = Clippings {},
 }
+  claim are_in_place(@clippings.mutations, @ancestry.places())
+  claim every method { identical(@ancestry, old @ancestry) }
 
 fn Cutter.sweep(edit self, region: Region) {
   // The last region's links go on, unless the move to this one's first tree changes them.

@@ -4,8 +4,10 @@
 part proofs/rules
 
 import ./builder { Refusal }
+import ./cut { CutRefusal }
 import ./link_table { Link, Node }
 import ./mutation_table { Place }
+import ./region { Region }
 
 // A child has this parent at this position. The trees are just a set of these.
 pub spec data Fact { child: Node, parent: Node, position: Int }
@@ -135,5 +137,44 @@ pub spec fn inherits(links: [Link], places: [Place], node: Node, number: Int) ->
   own = places.get(number) else return false
   descends(links, own.position, node, own.node) and every other, rival in places {
     not (is_later(links, places, other, number) and descends(links, own.position, node, rival.node))
+  }
+}
+
+// Cuts.
+
+pub spec fn is_region(region: Region, length: Int) -> Bool {
+  0 <= region.left < region.right <= length
+}
+
+pub spec fn is_within(regions: [Region], position: Int) -> Bool {
+  any region in regions { region.left <= position < region.right }
+}
+
+// The refusal names one of the chosen nodes that isn't an animal, or one of the bad regions.
+pub spec fn names_bad_choice(
+  refusal: CutRefusal,
+  chosen: [Node],
+  regions: [Region],
+  animals: [Node],
+  length: Int,
+) -> Bool {
+  match refusal {
+    :not_an_animal(node) => chosen.has(node) and not animals.has(node)
+    :bad_region(region) => regions.has(region) and not is_region(region, length)
+  }
+}
+
+// Each node has the age of the one that it was, and is an animal exactly if that one was kept.
+pub spec fn are_copies(
+  ages: [Int],
+  animals: [Node],
+  origins: [Int],
+  old_ages: [Int],
+  kept: [Node],
+) -> Bool {
+  opaque
+  ages.size == origins.size and every node, was in origins {
+    old_ages.get(was) == ages[node]
+      and animals.any(animal => Int(animal) == node) == kept.any(animal => Int(animal) == was)
   }
 }
