@@ -22,7 +22,7 @@ import ./proofs/descent { nobody_has_no_parent }
 import ./region
 import ./rules {
   are_copies, are_rising, inherits, is_by_left, is_first_conflict, is_region, is_sound, is_tidy,
-  names_bad_choice, say_the_same,
+  names_bad_choice, stay_within, say_the_same,
 }
 import ./tree { Tree }
 
@@ -241,6 +241,7 @@ pub fn Ancestry.cut(self, animals: [Node], regions: [Region]? = none) -> Ancestr
       and result.length == @length
       and result.has_nodes_of(self, animals)
       and result.has_mutations_of(self)
+      and stay_within(chosen, result.given, result.places())
   }
 
   whole = [Region { left: 0, right: @length }]

@@ -6,11 +6,11 @@
 
 import ./ancestry { Ancestry }
 import ./builder { Builder, Refusal }
-import ./cutter { Clippings, are_in_place }
+import ./cutter { Clippings }
 import ./link_table { Link, Node }
 import ./origin { Origin, Selection }
-import ./region { Region, merged }
-import ./rules { are_copies, is_region, names_bad_choice }
+import ./region { Region }
+import ./rules { are_copies, is_region, names_bad_choice, lies_within, is_within, stay_within }
 
 pub type CutRefusal = not_an_animal(Node) | bad_region(Region)
 
@@ -38,6 +38,7 @@ internal fn cut_down(original: Ancestry, animals: [Node], regions: [Region]) -> 
       and result.length == original.length
       and result.has_nodes_of(original, animals)
       and result.has_mutations_of(original)
+      and stay_within(regions, result.given, result.places())
   }
 
   for node in animals {
@@ -48,19 +49,25 @@ internal fn cut_down(original: Ancestry, animals: [Node], regions: [Region]) -> 
     if not 0 <= region.left < region.right <= original.length { fail :bad_region(region) }
   }
 
-  assemble(original, animals, Clippings.of(original, Set.of(animals), merged(regions))) catch _ {
+  clippings = Clippings.of(original, Set.of(animals), regions)
+  assemble(original, animals, clippings, proof_only(regions)) catch _ {
     panic("a cut of family trees is family trees")
   }
 }
 
-fn assemble(original: Ancestry, animals: [Node], take clippings: Clippings) -> Ancestry
-    fails Refusal {
-  proved require are_in_place(clippings.mutations, original.places())
+fn assemble(
+  original: Ancestry,
+  animals: [Node],
+  take clippings: Clippings,
+  regions: ProofOnly<List<Region>>,
+) -> Ancestry fails Refusal {
+  proved require clippings.are_from(original, regions)
   claim if succeeds {
     result.is_cut()
       and result.length == original.length
       and result.has_nodes_of(original, animals)
       and result.has_mutations_of(original)
+      and stay_within(regions, result.given, result.places())
   }
 
   Clippings { links, mutations } = take clippings
@@ -68,6 +75,8 @@ fn assemble(original: Ancestry, animals: [Node], take clippings: Clippings) -> A
   new_nodes = Map.of_pairs(List.filled_by(nodes.size, at => (Node(nodes[at]), Node(at))))
   var builder = with_nodes(original, animals, nodes)
   for link in take links {
+    invariant every added in builder.given { lies_within(regions, added) }
+
     builder.add_link(Link { ..link, child: new_nodes[link.child], parent: new_nodes[link.parent] })
   }
 

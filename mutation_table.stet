@@ -302,6 +302,9 @@ fn MutationTable.first_rank(self, start: Size, end: Size, passes: fn(Mutation) -
 
 // Returns how many mutations come before a position.
 internal fn MutationTable.count_before(self, position: Int) -> Size {
+  claim every rank, number in @order { (rank < result) == (@places[number].position < position) }
+
+  proof ranks_are_sorted(self)
   @first_rank(0, @size(), mutation => @position(mutation) >= position)
 }
 

@@ -8,6 +8,10 @@ pub data Region { left: Int, right: Int }
 // Returns the same positions as regions that run from left to right, with a gap between each two.
 internal fn merged(regions: [Region]) -> List<Region> {
   proved require every region in regions { region.left < region.right }
+  claim every region in result {
+    is_within(regions, region.left) and is_within(regions, region.right - 1)
+  }
+
   claim every position: Int { is_within(result, position) == is_within(regions, position) }
   claim every region in result { region.left < region.right }
   claim every at in 1..result.size { result[at - 1].right < result[at].left }

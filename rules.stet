@@ -150,6 +150,19 @@ pub spec fn is_within(regions: [Region], position: Int) -> Bool {
   any region in regions { region.left <= position < region.right }
 }
 
+pub spec fn lies_within(regions: [Region], link: Link) -> Bool {
+  opaque
+  every position: Int {
+    if link.left <= position < link.right { is_within(regions, position) }
+  }
+}
+
+// There's no link or mutation outside the regions.
+pub spec fn stay_within(regions: [Region], links: [Link], places: [Place]) -> Bool {
+  (every link in links { lies_within(regions, link) })
+    and every place in places { is_within(regions, place.position) }
+}
+
 // The refusal names one of the chosen nodes that isn't an animal, or one of the bad regions.
 pub spec fn names_bad_choice(
   refusal: CutRefusal,
