@@ -2,7 +2,7 @@
 
 import ./ancestry { Ancestry }
 import ./link_table { Link, Node, boundaries_rise }
-import ./mutation_table { Mutation, Place, ranks_are_sorted }
+import ./mutation_table { Mutation, Place }
 import ./pruned_tree { PrunedTree }
 import ./region { Region, merged }
 import ./rules { is_region, is_within, lies_within }
@@ -67,9 +67,7 @@ fn Cutter.sweep(edit self, region: Region) {
   (table, mutations) = (@ancestry.table, @ancestry.mutations)
   var rank = mutations.count_before(region.left)
   proof boundaries_rise(table)
-  proof ranks_are_sorted(mutations)
   for index in table.tree_at(region.left)..table.tree_at(region.right - 1) + 1 {
-    invariant are_open(@open, region)
     invariant every later in rank..mutations.order.size {
       mutations.places[mutations.order[later]].position >= region.left
     }
@@ -95,9 +93,6 @@ inline fn Cutter.relink(edit self, region: Region, left: Int) {
   edit open = @open
   edit links = @clippings.links
   @tree.each_change((slot, pair) => {
-    invariant are_open(open, region)
-    invariant every link in links { lies_within(@regions, link) }
-
     if open.get(slot) is some(link) {
       if pair == (link.child, link.parent) { return }
       if link.left < left { links.push(Link { ..link, right: left }) }

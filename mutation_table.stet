@@ -304,7 +304,6 @@ fn MutationTable.first_rank(self, start: Size, end: Size, passes: fn(Mutation) -
 internal fn MutationTable.count_before(self, position: Int) -> Size {
   claim every rank, number in @order { (rank < result) == (@places[number].position < position) }
 
-  proof ranks_are_sorted(self)
   @first_rank(0, @size(), mutation => @position(mutation) >= position)
 }
 

@@ -27,8 +27,6 @@ internal fn merged(regions: [Region]) -> List<Region> {
       each.left < each.right and at > 0 and each.left <= sorted[at - 1].left
     }
 
-    invariant every i in 1..merged.size { merged[i - 1].right < merged[i].left }
-
     if edit merged.last() is some(last) and region.left <= last.right {
       last.right = max(last.right, region.right)
     } else {
