@@ -20,6 +20,11 @@ test "the changes add up to the plain pruned tree, after any steps and jumps" (s
     })
 
     expect pairs.values().sorted() == plain.pruned_pairs(position, kept.keys())
+    lineages = kept.keys().map(animal => plain.lineage(position, animal))
+    for link in links {
+      expect tree.is_live(link.parent) == lineages.any(lineage => lineage.has(link.parent))
+    }
+
     position = if rng.chance(0.8) {
       (position + 1) % plain.trees.size
     } else {
@@ -43,4 +48,16 @@ test "a step visits only the slots near the links that differ" {
   tree.move_to(1)
   tree.each_change((_, pair) => visits.push(pair))
   expect visits.size == 3 and visits.filter_map(pair => pair).sorted() == [(0, 101), (100, 101)]
+}
+
+test "a node that takes over a kept animal's slot doesn't count as kept" {
+  // Each of the nodes 0 to 9 has one link, to node 10, so they share slots.
+  links =
+    List.filled_by(10, at => Link { child: Node(at), parent: 10, left: 2 * at, right: 2 * at + 1 })
+  (table, kept) = (table_of(links, 20, []), Set.of([Node(each(0..10))]))
+  var tree = PrunedTree(table, kept, 0)
+  for index in [each(0..19), each(0..20)] {
+    tree.move_to(index)
+    for link in links { expect tree.is_live(link.child) == kept.has(link.child) }
+  }
 }
