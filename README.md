@@ -1,5 +1,5 @@
 # ancestry
-The family tree of a group of animals changes a little from one stretch of chromosome to the next. This package stores millions of such trees as a succinct tree sequence: each parent link once, with its span and packed orders of arrival and departure. It gives the tree at any position, the carriers of a mutation, and each pair's average distance to a common ancestor.
+The family tree of a group of animals changes a little from one stretch of chromosome to the next. This package stores millions of such trees as a succinct tree sequence: each parent link once, with its span and packed orders of arrival and departure. It gives the tree at any position, the carriers of a mutation, and each pair's average distance to a common ancestor. A study can be cut down to some animals and some regions.
 
 Add it to a program with `stet add DIR lemurs/ancestry`, where DIR is this folder.
 
@@ -38,6 +38,45 @@ loop {
 
 demo/main.stet is a longer example. Build and run it with `stet build demo/main.stet -o tmp/demo && tmp/demo`.
 
+## Cutting a study down
+`cut` returns a new `Ancestry` of just some animals, on just some regions, and every call works on it. `trees.cut(troop)` keeps the whole chromosome. This scans a troop's distances window by window:
+
+```stet
+import lemurs/ancestry { Ancestry, Builder, Node, Region }
+
+fn scan(trees: Ancestry, troop: [Node], width: Int) {
+  for left in 0..trees.length by width {
+    right = min(left + width, trees.length)
+    window = trees.cut(troop, [Region { left, right }])
+    distances = window.distances()
+    for at, a in window.animals {
+      for b in window.animals[at + 1..] {
+        mean = distances.mean(a, b) else continue
+
+        // A cut numbers its nodes afresh.
+        (one, other) = (window.original_node(a), window.original_node(b))
+        Console.print("{left}..{right}, animals {one} and {other}: {mean}")
+      }
+    }
+  }
+}
+
+fn main() {
+  var builder = Builder(1000)
+  (aina, bako, fara) = (builder.add_animal(), builder.add_animal(), builder.add_animal())
+  (recent, ancient) = (builder.add_ancestor(20), builder.add_ancestor(200))
+  builder.add_tree(0, 750, [(bako, recent), (fara, recent), (recent, ancient), (aina, ancient)])
+  builder.add_tree(750, 1000, [(aina, recent), (bako, recent), (recent, ancient), (fara, ancient)])
+  scan(builder.finish(), [bako, fara], 500)  // Their distance is 20 on 0..500, and 110 after that.
+}
+```
+
+- Animals and regions may come in any order, and repeat, touch or overlap. An empty list keeps nothing.
+- The length and the positions stay as they were. Outside the regions there are no links and no mutations, so a pair's distance is the average over the regions.
+- At a kept position, a node stays in the tree if it's a kept animal, or if two or more of its children have one at or below them. Its parent is its nearest ancestor that stays there. Only the kept animals are animals.
+- A mutation stays if its position is kept and a kept animal carries it. It's put on the nearest node at or below its own that stays there.
+- Nodes and mutations keep their order, but are numbered afresh from 0. So ask a cut about `cut.node_from_original(animal)`, and not about the animal's old number.
+
 ## Calls
 | On | Call | What it does |
 |-|-|-|
@@ -50,6 +89,10 @@ demo/main.stet is a longer example. Build and run it with `stet build demo/main.
 | | `distances()`, `distances_among(nodes)` | Makes the `Distances` of all pairs of animals, or of some nodes. |
 | | `length`, `animals`, `links()`, `age(node)`, `is_animal(node)`, `place(mutation)` | Read back what was added. |
 | | `tree_count()`, `link_count()`, `node_count()`, `mutation_count()`, `byte_size()` | Say how large it is. |
+| | `cut(animals)`, `cut(animals, regions)` | Makes a new `Ancestry` of those animals, on the whole chromosome or on those regions. |
+| | `original_node(node)`, `original_mutation(mutation)` | On a cut, say which one this was in the ancestry that was cut. For a cut of a cut, that's the first cut. |
+| | `node_from_original(node)`, `mutation_from_original(mutation)` | On a cut, say which one that became, or none if it's gone. |
+| | `is_cut()` | Whether `cut` made it. The four calls above panic if it didn't. |
 | `Cursor` | `next()`, `previous()`, `seek(position)` | Moves, by changing only the links that differ. A far jump may write the tree whole if that's less work, and doesn't visit the trees between. |
 | | `index`, `left()`, `right()`, `pairs()`, `roots()`, `mutations()` | Describe the tree that it's on. `roots()` lists only those with an animal at or below them. |
 | | `parent(node)`, `children(node)`, `common_ancestor(a, b)` | Follow that tree's links. |
@@ -63,7 +106,7 @@ demo/main.stet is a longer example. Build and run it with `stet build demo/main.
 - A node stands for one copy of the chromosome, so add an animal twice to follow both of its copies.
 - A parent has to be older than its child. A tree may have several roots, or no links at all, and an animal may be another's ancestor.
 - If one branch has several mutations at one position, add them oldest first.
-- Bad input fails with a `Refusal`, and a bad position to look at with `OffChromosome`. Asking about a node or a mutation that doesn't exist is a caller's bug, and panics.
+- Bad input fails with a `Refusal`, and a bad position to look at with `OffChromosome`. `cut` fails with a `CutRefusal`, which names the first node that isn't an animal, or else the first region that's empty, reversed or reaches off the chromosome. Asking about a node or a mutation that doesn't exist is a caller's bug, and panics.
 
 ## Speed
 These are for 2 million simulated trees, with 7 million links and 2 million mutations, on a shared machine with four cores. To repeat them:
@@ -93,11 +136,25 @@ tmp/bench time tmp/study
 - Adding links is quicker if the ancestors were added roughly in order of age.
 - The distances' memory grows with the square of the number of nodes, so for tens of thousands of animals, use `distances_among`. The result is 16 to 32 bytes a pair while the oldest age times the length is below 2^63. Past that, memory and time grow with the ages' digits, so don't use a finer unit than you need.
 
+`tmp/bench cut tmp/study` times cuts of the 1,000 animals. A window is a thousandth of the chromosome, or about 2,000 trees. These varied by about a quarter either way from run to run.
+
+| Animals kept | 20 | 500 | 1,000 |
+|-|-:|-:|-:|
+| Cutting the whole chromosome | 1.6 s | 2.6 s | 2.8 s |
+| Size of that cut | 59 MB | 140 MB | 156 MB |
+| Cutting one window | 1.4 ms | 2.2 ms | 2.6 ms |
+| The same, with the distances of all its pairs | 1.8 ms | 10 ms | 34 ms |
+
+- A cut reads one whole tree, as a new cursor does, and then only the links that change and the mutations in its regions. It jumps between regions. So like a cursor, it can take time for the most nodes that are ever in use at once. Otherwise the rest of the study costs it almost nothing: a cut of ten trees to 20 animals takes 60 µs.
+- A change or a mutation also costs a step for each ancestor in a row that the cut leaves out there. That only shows on very long lines: with 10,000 such ancestors above a link that changes in every tree, a tree takes 0.1 ms.
+- While it works, a cut holds its links unpacked. The peak for these was 550 MB, with the original.
+
 ## How it works
 - **Building.** Links are dealt into bins by position (link_pile.stet), and then sorted, joined (placer.stet) and packed (arrivals.stet, departures.stet).
 - **Slots.** Links name small slots that nodes hold in turn (tenancy.stet), so a cursor's tree (tree.stet) fits in the cache. A jump finds its links from a checkpoint (checkpoints.stet). Lists of children are kept beside the tree (forest.stet).
 - **Carriers.** A cursor keeps each slot's animals as bits (clades.stet).
 - **Distances.** One sweep turns each tree into the next by moving subtrees (sweep.stet), and the moves' corrections are summed in batches (batch.stet, strips.stet).
+- **Cuts.** A tree that counts each node's children with kept animals (pruned_tree.stet) is swept over the regions (cutter.stet). What stays is numbered afresh (origin.stet) and given to a Builder (cut.stet).
 
 ## What's proved
 The rules' words are in rules.stet, which calls none of the code that it judges. The rules that span several calls are in proved.stet, and the lemmas are in proofs/.
@@ -123,6 +180,13 @@ The rules' words are in rules.stet, which calls none of the code that it judges.
 - `Ancestry.carriers` and `Cursor.carriers` list, in rising order, just the animals that descend from the mutation's branch and inherited no later mutation at that position. That holds for small trees and large, and when a cursor works ahead.
 - No animal carries two mutations at one position.
 
+**Cuts**
+- `cut` is refused exactly when a node isn't an animal, or a region is empty, reversed or reaches off the chromosome. The refusal names such a node or region.
+- A cut has the original's length, and no link or mutation outside the regions.
+- Its nodes are some of the original's, with their ages, and its mutations are some of the original's, at their positions. It has every kept animal, and only those are animals. That both keep their order is checked on every call.
+- The four calls that match up nodes and mutations agree with that, and with each other.
+- A cut is an `Ancestry`, so what's proved above holds of it, for the links and mutations that `cut` chose. That it chooses the right ones, and the right ancestors, is only tested.
+
 **Where the proofs stop**
 - They're about calls that return. It isn't proved that a call ends, or that it doesn't panic. Indexes and arithmetic that aren't proved safe are checked at run time, as is a caller's asking about a node or a mutation that doesn't exist.
 - They trust the standard library's claims, such as those of its sorts, and that work on several threads gives what a plain loop would.
@@ -134,7 +198,9 @@ Most tests compare the answers with a plain version, plain.tests, that keeps a w
 - Neighboring stretches with the same links count as one tree.
 - A step touches only the links that differ, and so does a jump past no more changes than the new tree has links. The tests plant wrong parents on the links that span both trees, and see that the move leaves them there. Just where writing a tree whole becomes less work was measured by hand.
 - A far jump doesn't visit the trees between its ends.
-- A separate program can add the package. test/readme.sh follows this page's command and first example, and test/importer.sh makes every call.
-- Which `Refusal` a bad node, link or mutation gets, and the words of each.
+- A cut has the plain version's trees, nodes and mutations. It changes no common ancestor, carrier or distance of the kept animals at the kept positions. Each of its other nodes has two or more children wherever it's in a tree, and each of its mutations has a carrier.
+- A cut doesn't read every tree whole, and a narrow one doesn't read the rest of the study.
+- A separate program can add the package. test/readme.sh follows this page's command, first example and scan, and test/importer.sh makes every call.
+- Which `Refusal` a bad node, link or mutation gets, which of several bad choices `cut` names, and the words of each.
 
-The tests try both sides of the limits on small trees. test/scale.sh checks a sample of the answers in optimized code: on 2 million trees, on 1,000 animals, and on 4,200. test/walk.sh compares the time of walking down small trees and large. Other speeds, and memory, are only measured by hand.
+The tests try both sides of the limits on small trees. test/scale.sh checks a sample of the answers, and of two cuts' answers, in optimized code: on 2 million trees, on 1,000 animals, and on 4,200. test/walk.sh compares the time of walking down small trees and large, and test/narrow.sh that of narrow cuts of a short study and a long one. Other speeds, and memory, are only measured by hand.

@@ -43,7 +43,8 @@ pub type Region = region.Region
 const most_small_slots = 16_384
 const most_small_animals = 4096
 
-// The trees of one chromosome. Its methods require nodes and mutations from its own Builder.
+// The trees of one chromosome. Its methods require its own nodes and mutations, and a cut has
+// different numbers for those than its original.
 pub type Ancestry {
   // Positions run from 0 up to but not including this.
   pub readonly length: Int,
@@ -274,7 +275,8 @@ pub fn Ancestry.original_mutation(self, mutation: Mutation) -> Mutation {
   Mutation(@cut_origin().mutations.original(Int(mutation)))
 }
 
-// Returns which node one of the original's became, or none if it's gone.
+// Returns which node one of the original's became, or none if it's gone. The original has to have
+// had that node.
 pub fn Ancestry.node_from_original(self, node: Node) -> Node? {
   claim if result is some(own) {
     @node_origins().get(Int(own)) == Int(node)

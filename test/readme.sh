@@ -1,6 +1,6 @@
 #!/bin/sh
 # Follows README.md in a new, empty program: adds the package by its command, and runs its first
-# example.
+# example and its scan.
 set -e
 package=$PWD
 folder=$(mktemp -d)
@@ -12,8 +12,15 @@ command=$(sed -n 's/.*`\(stet add DIR [^`]*\)`.*/\1/p' "$package/README.md")
 test -n "$command"
 eval "$(echo "$command" | sed 's/DIR/"$package"/')"
 
-awk '/^```/ { if (inside) exit; inside = $0 == "```stet"; next } inside' "$package/README.md" \
-  > src/main.stet
-stet build src/main.stet -o "$folder/example"
-"$folder/example" > "$folder/printed"
-printf '%s\n' true true 65 | diff - "$folder/printed"
+# Takes an example's number, counting from 1, and then the lines that it should print.
+run() {
+  awk -v wanted="$1" '/^```/ { inside = $0 == "```stet" && ++seen == wanted; next } inside' \
+    "$package/README.md" > src/main.stet
+  shift
+  stet build src/main.stet -o "$folder/example"
+  "$folder/example" > "$folder/printed"
+  printf '%s\n' "$@" | diff - "$folder/printed"
+}
+
+run 1 true true 65
+run 3 "0..500, animals 1 and 2: 20" "500..1000, animals 1 and 2: 110"
