@@ -22,7 +22,7 @@ import ./proofs/descent { nobody_has_no_parent }
 import ./region
 import ./rules {
   are_copies, are_rising, inherits, is_by_left, is_first_conflict, is_region, is_sound, is_tidy,
-  names_bad_choice, stay_within, say_the_same,
+  names_bad_choice, say_the_same, stay_within,
 }
 import ./tree { Tree }
 
@@ -229,7 +229,6 @@ pub fn Ancestry.distances_among(self, nodes: [Node]) -> Distances {
 pub fn Ancestry.cut(self, animals: [Node], regions: [Region]? = none) -> Ancestry fails CutRefusal {
   spec chosen = regions else [Region { left: 0, right: @length }][..]
 
-  require animals.all(node => Int(node) < @node_count())
   claim succeeds
     == ((every node in animals { @animals.has(node) })
       and every each in chosen { is_region(each, @length) })
@@ -244,6 +243,9 @@ pub fn Ancestry.cut(self, animals: [Node], regions: [Region]? = none) -> Ancestr
       and result.has_mutations_of(self)
       and stay_within(chosen, result.given, result.places())
   }
+
+  // As a `require`, this would give a slow-guard warning to each caller that cuts in a loop.
+  if animals.any(node => Int(node) >= @node_count()) { panic("a node to keep doesn't exist") }
 
   whole = [Region { left: 0, right: @length }]
   cut_down(self, animals, regions else whole[..])

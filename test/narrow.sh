@@ -1,8 +1,8 @@
 #!/bin/sh
 # Makes the same number of narrow cuts of a short study and a long one, in optimized code. They
-# should cost about the same. Times are only compared with each other, and loosely, so that a slow or
-# busy machine passes. Clearing a list of the long study's nodes for each cut takes over 10 times as
-# long.
+# should cost about the same. Times are only compared with each other, and loosely, so that a slow
+# or busy machine passes. Filling a list of the long study's nodes for each cut takes about 20 times
+# as long.
 set -e
 folder=$(mktemp -d)
 trap 'rm -r "$folder"' EXIT
