@@ -1,7 +1,7 @@
 # Notes
 
 ## Open questions about the spec
-None.
+- **Should a rare mutation stay in a cut when it replaced a common one?** Say that C and D carry a mutation, and that A descends from its branch too but carries a later one at that position. A minimum of 2 asks for A's to be left out. But by rule 2, A would then carry C and D's, which it never did, and that breaks rule 8. Leaving both out breaks rule 11. So for now A's stays, and such a cut can have a mutation with fewer carriers than its minimum.
 
 ## Rules that must always hold
 1. The tree at a position is the one that I gave, whether the cursor arrived from the left, from the right or by jumping.
@@ -11,9 +11,11 @@ None.
 5. Input that isn't a family tree is refused: nobody has two parents at one position, or is their own ancestor.
 6. A separate program can add the package and run the first example, just as README.md shows.
 7. A node's children are the ones that I gave, in rising order, however the cursor got to the tree. After `keep_children()`, they cost about as much as there are children, whatever the size of the tree.
-8. Cutting changes no answer about the kept animals at the kept positions. Two of them have the same most recent common ancestor as before, or none as before. Each carries the same mutations. A pair's distance is the exact average over just those positions.
+8. Cutting changes no answer about the kept animals at the kept positions. Two of them have the same most recent common ancestor as before, or none as before. Each carries the same mutations, apart from any that a minimum left out, and never gains one. A pair's distance is the exact average over just those positions.
 9. A cut holds nothing needless: every node in a tree that isn't a kept animal has at least two children there, and every mutation has a carrier.
 10. Every rule that holds of an ancestry holds of a cut.
+11. A cut never loses a mutation at a kept position if at least the minimum number of kept animals carry it.
+12. The minimum changes no node, tree or distance of the cut.
 
 ## Other rules
 - At one position, a mutation on a lower branch is later than one above it, and on the same branch the one that was added last is later.
@@ -26,10 +28,11 @@ None.
 - Every list of nodes, and a tree's list of pairs, is in rising order, so no answer shows which way a cursor came.
 - A node counts as its own ancestor. So an animal carries a mutation on its own branch, and its distance to itself is 0.
 - A jump may take time for the most nodes that are ever in use at once, so long as README.md says so.
-- A cut's animals and regions come in any order, and may repeat, touch or overlap. An empty list keeps nothing. A node that isn't an animal is refused and named, and so is a region that's empty, reversed or off the chromosome. If there are several, it's the first such node, or else the first such region.
+- A cut's animals and regions come in any order, and may repeat, touch or overlap. An empty list keeps nothing. A node that isn't an animal is refused and named, and so is a region that's empty, reversed or off the chromosome, and a minimum below 1. If there are several, it's the first such node, or else the first such region, or else the minimum.
 - A cut has the original's length and positions, and no links or mutations outside its regions. At a kept position a node stays if it's a kept animal, or if two or more of its children have one at or below them. Its parent is its nearest ancestor that stays there.
 - A cut's nodes are the kept animals and the nodes that stay somewhere, with their ages and in their order, numbered from 0. Only the kept animals are animals.
-- A mutation stays in a cut exactly when its position is kept and a kept animal carries it. It's put on the nearest node at or below its own that stays there. Mutations keep their order, and are numbered from 0.
+- A cut's minimum number of carriers is 1 unless it's given, and may be more than the kept animals. Only kept animals count, each once. It doesn't apply to a later cut of that cut.
+- A mutation stays in a cut exactly when its position is kept, a kept animal carries it, and either it or one above it at that position has at least the minimum number of carriers. It's put on the nearest node at or below its own that stays there. Mutations keep their order, and are numbered from 0.
 - A cut says which node or mutation each of its own was, and what became of each of the original's. For a cut of a cut, the original is the first cut. Asking this of an ancestry that isn't a cut is a caller's bug.
 - An animal is its own ancestor outside a cut's regions too, so its `joined_length` with itself is still the whole length.
-- A cut doesn't read every tree whole, and a narrow one costs about what its regions hold, after a jump to reach them.
+- A cut doesn't read every tree whole, and a narrow one costs about what its regions hold, after a jump to reach them. That holds with a minimum too.
