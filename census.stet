@@ -89,6 +89,11 @@ internal inline fn bottom_up(parents: [Slot], ages: ProofOnly<List<Int>>) -> Lis
   ready
 }
 
+// Says whether a slot that has no links is chosen, for when the chosen nodes have no fixed slots.
+internal inline fn Census.reset(edit self, slot: Slot, is_chosen: Bool) {
+  @branches[slot].count = u32(is_chosen)
+}
+
 // Gives a root a parent that's also a root.
 internal inline fn Census.adopt(edit self, child: Slot, parent: Slot) {
   claim child < @branches.size and @parents() == (old self).parents().with_item_at(child, parent),
