@@ -226,14 +226,23 @@ pub fn Ancestry.distances_among(self, nodes: [Node]) -> Distances {
 
 // Returns a new ancestry of just these animals, on just these regions. If the regions are left out,
 // it keeps the whole chromosome. Both may come in any order, and repeat or overlap.
-pub fn Ancestry.cut(self, animals: [Node], regions: [Region]? = none) -> Ancestry fails CutRefusal {
+//
+// It leaves out each mutation that fewer than `min_carriers` of these animals carry, unless its
+// carriers would then inherit another that stays at the same position.
+pub fn Ancestry.cut(
+  self,
+  animals: [Node],
+  regions: [Region]? = none,
+  min_carriers: Int = 1,
+) -> Ancestry fails CutRefusal {
   spec chosen = regions else [Region { left: 0, right: @length }][..]
 
   claim succeeds
     == ((every node in animals { @animals.has(node) })
-      and every each in chosen { is_region(each, @length) })
+      and (every each in chosen { is_region(each, @length) })
+      and min_carriers >= 1)
   claim if fails refusal {
-    names_bad_choice(refusal, animals, chosen, @animals, @length)
+    names_bad_choice(refusal, animals, chosen, min_carriers, @animals, @length)
   }
 
   claim if succeeds {
@@ -248,7 +257,7 @@ pub fn Ancestry.cut(self, animals: [Node], regions: [Region]? = none) -> Ancestr
   if animals.any(node => Int(node) >= @node_count()) { panic("a node to keep doesn't exist") }
 
   whole = [Region { left: 0, right: @length }]
-  cut_down(self, animals, regions else whole[..])
+  cut_down(self, animals, regions else whole[..], min_carriers)
 }
 
 internal fn Ancestry.with_origin(take self, take origin: Origin) -> Ancestry {
@@ -256,6 +265,14 @@ internal fn Ancestry.with_origin(take self, take origin: Origin) -> Ancestry {
 
   @origin = origin
   self
+}
+
+// Returns a cut with just these of its mutations, which have to be in rising order.
+internal fn Ancestry.with_only_mutations(take self, numbers: [Int]) -> Ancestry {
+  mutations = @mutations.only(numbers, @length, @node_count())
+  Origin { nodes, mutations: before } = @cut_origin()
+  origin = Origin { nodes, mutations: before.only(numbers) }
+  Ancestry { ..self, mutation_starts: mutations.tree_starts(@table), mutations, origin }
 }
 
 // Whether `cut` made it. The four calls below require that. For them, the original is the ancestry

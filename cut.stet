@@ -9,10 +9,11 @@ import ./builder { Builder, Refusal }
 import ./cutter { Clippings }
 import ./link_table { Link, Node }
 import ./origin { Origin, Selection }
+import ./rare { without_rare }
 import ./region { Region }
 import ./rules { are_copies, is_region, names_bad_choice, lies_within, is_within, stay_within }
 
-pub type CutRefusal = not_an_animal(Node) | bad_region(Region)
+pub type CutRefusal = not_an_animal(Node) | bad_region(Region) | bad_minimum(Int)
 
 CutRefusal is Shown {
   fn text(self) -> Text {
@@ -20,17 +21,23 @@ CutRefusal is Shown {
       :not_an_animal(node) => "node {node} isn't an animal"
       :bad_region(region) =>
         "the region {region.left}..{region.right} is empty, reversed or leaves the chromosome"
+      :bad_minimum(number) => "the minimum number of carriers is {number}, but has to be at least 1"
     }
   }
 }
 
-internal fn cut_down(original: Ancestry, animals: [Node], regions: [Region]) -> Ancestry
-    fails CutRefusal {
+internal fn cut_down(
+  original: Ancestry,
+  animals: [Node],
+  regions: [Region],
+  min_carriers: Int,
+) -> Ancestry fails CutRefusal {
   claim succeeds
     == ((every node in animals { original.animals.has(node) })
-      and every region in regions { is_region(region, original.length) })
+      and (every region in regions { is_region(region, original.length) })
+      and min_carriers >= 1)
   claim if fails refusal {
-    names_bad_choice(refusal, animals, regions, original.animals, original.length)
+    names_bad_choice(refusal, animals, regions, min_carriers, original.animals, original.length)
   }
 
   claim if succeeds {
@@ -49,10 +56,15 @@ internal fn cut_down(original: Ancestry, animals: [Node], regions: [Region]) -> 
     if not 0 <= region.left < region.right <= original.length { fail :bad_region(region) }
   }
 
+  if min_carriers < 1 { fail :bad_minimum(min_carriers) }
+
   clippings = Clippings.of(original, Set.of(animals), regions)
-  assemble(original, animals, clippings, proof_only(regions)) catch _ {
+  cut = assemble(original, animals, clippings, proof_only(regions)) catch _ {
     panic("a cut of family trees is family trees")
   }
+
+  // Each of its mutations already has one carrier.
+  if min_carriers == 1 { cut } else { without_rare(cut, min_carriers) }
 }
 
 fn assemble(

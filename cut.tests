@@ -209,6 +209,84 @@ test "keeping everything still drops an ancestor where it has one child" {
   }
 }
 
+test "a minimum leaves out the mutations with fewer carriers" {
+  original = four_lemurs()
+  cut = original.cut([a, b, c, d], min_carriers: 2)
+  expect_kept(original, cut, nodes_of(original), [0, 1, 2, 4, 6])
+  expect places_of(cut) == [(10, q), (50, r), (50, p), (80, p), (90, s)]
+  expect carriers_of(cut) == [[c, d], [c, d], [a, b], [a, d], [a, b, c, d]]
+  expect cut.mutation_from_original(4) == 3 and cut.tree_at(70).mutations() == [3, 4]
+}
+
+test "a minimum may be all of the kept animals, or more" {
+  original = four_lemurs()
+  minimum = each(4, 5, Int.max_value())
+  cut = original.cut([a, b, c, d], min_carriers: minimum)
+  expect_kept(original, cut, nodes_of(original), if minimum == 4 { [6] } else { [] })
+  expect cut.node_count() == 8 and cut.tree_count() == 3 and cut.link_count() == 12
+  expect cut.distances().mean(a, b) == 31.0
+  expect_kept(original, original.cut([], min_carriers: minimum), [], [])
+  expect_kept(original, original.cut([a], [], minimum), [a], [])
+}
+
+test "animals that aren't kept don't count as carriers" {
+  original = four_lemurs()
+  cut = original.cut([a, b, c], min_carriers: 2)
+  expect_kept(original, cut, [a, b, c, p, q, r, s], [2, 6])
+  expect places_of(cut) == [(50, 3), (90, 6)]
+  expect cut.node_count() == 7 and cut.tree_count() == 3 and cut.link_count() == 9
+  for (one, other, mean) in [(a, b, 31.0), (a, c, 50.0), (b, c, 32.0)] {
+    expect cut.distances().mean(one, other) == mean
+  }
+
+  for full in [original.cut([a, b, c], min_carriers: 1), original.cut([a, b, c])] {
+    expect_kept(original, full, [a, b, c, p, q, r, s], [0, 1, 2, 4, 6])
+  }
+}
+
+test "an animal that's listed twice counts as one carrier" {
+  cut = four_lemurs().cut([d, a, d], min_carriers: 2)
+  expect_kept(four_lemurs(), cut, [a, d, p, r], [4, 6])
+  expect places_of(cut) == [(80, 2), (90, 2)]
+}
+
+test "a minimum can be given with regions" {
+  original = four_lemurs()
+  cut = original.cut([a, b, c, d], [span(0, 50), span(55, 85)], min_carriers: 2)
+  expect_kept(original, cut, nodes_of(original), [0, 4])
+  expect places_of(cut) == [(10, q), (80, p)]
+}
+
+test "a minimum doesn't apply to a later cut" {
+  first = four_lemurs().cut([a, b, c], min_carriers: 2)
+  cut = first.cut([a, c])
+  expect_kept(first, cut, [a, c, 4, 5, 6], [0, 1])
+  expect places_of(cut) == [(50, 0), (90, 4)] and cut.age(4) == 80
+}
+
+test "a minimum below 1 is refused, unless a node or a region is bad too" {
+  original = four_lemurs()
+  minimum = each(0, -3, Int.min_value())
+  expect original.cut([a, b], min_carriers: minimum) fails :bad_minimum(named) and named == minimum
+  expect original.cut([], [], minimum) fails :bad_minimum(_)
+  expect original.cut([a, p], min_carriers: minimum) fails :not_an_animal(4)
+  expect original.cut([a], [span(40, 30)], minimum) fails :bad_region(region)
+    and region == span(40, 30)
+  expect "{CutRefusal.bad_minimum(-3)}"
+    == "the minimum number of carriers is -3, but has to be at least 1"
+}
+
+test "a rare mutation stays if its carrier would otherwise inherit a common one" {
+  // At 50, C and D carry mutation 1. A descends from its branch too, but carries mutation 2.
+  original = four_lemurs()
+  cut = original.cut([a, c, d], [span(50, 51)], min_carriers: 2)
+  expect_kept(original, cut, [a, c, d, q, r], [1, 2])
+  expect carriers_of(cut) == [[1, 2], [0]]
+
+  // All three descend from the branch of mutation 1, but it's the carriers that count.
+  expect original.cut([a, c, d], [span(50, 51)], min_carriers: 3).mutation_count() == 0
+}
+
 // Many of the mutations share a position, and some a branch too.
 fn any_study(edit rng: random.Rng) -> Plain {
   var plain = Plain.any(edit rng, 1 + rng.below(20), 1 + rng.below(25))
@@ -249,14 +327,15 @@ test "a cut is the plain one, and so is a cut of that" (seed: Int) {
   var ancestry = plain.build(edit rng)
   for _ in 0..2 {
     Choice { animals, regions } = Choice.any(edit rng, plain)
-    cut = ancestry.cut(animals, regions)
+    minimum = if rng.chance(0.5) { 1 } else { rng.between(2, 4) }
+    cut = ancestry.cut(animals, regions, minimum)
     expect_kept(
       ancestry,
       cut,
       plain.cut_nodes(animals, regions),
-      plain.cut_mutations(animals, regions),
+      plain.cut_mutations(animals, regions, minimum),
     )
-    plain = plain.cut(animals, regions)
+    plain = plain.cut(animals, regions, minimum)
     expect_same(cut, plain.build(edit rng))
     ancestry = cut
   }

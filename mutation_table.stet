@@ -100,6 +100,21 @@ internal simd fn MutationTable.of(
   }
 }
 
+// Returns a table of just these mutations, numbered afresh in this order. The other two arguments
+// say how wide its columns are.
+internal fn MutationTable.only(
+  self,
+  numbers: [Int],
+  length: Size,
+  node_count: Size,
+) -> MutationTable {
+  MutationTable.of(
+    Packed.filled_by(numbers.size, length, at => @positions.at(numbers[at])),
+    Packed.filled_by(numbers.size, node_count, at => @nodes.at(numbers[at])),
+    proof_only(numbers.map(number => @places[number])),
+  )
+}
+
 // Returns each mutation with its position as the key, or nothing if they're already in order.
 inline fn sorted_by_position(positions: Packed) -> List<Entry> {
   claim is_rough_order(result, positions.numbers)

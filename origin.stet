@@ -23,6 +23,11 @@ internal fn Selection.of(originals: [Int], original_count: Size) -> Selection {
   }
 }
 
+// Keeps just these of its numbers, and numbers them afresh again.
+internal fn Selection.only(self, numbers: [Int]) -> Selection {
+  Selection.of(numbers.map(number => @original(number)), @original_count)
+}
+
 internal fn Selection.original(self, number: Int) -> Int {
   claim @list().get(number) == result
 

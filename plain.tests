@@ -138,12 +138,29 @@ pub fn is_in(regions: [Region], position: Int) -> Bool {
   regions.any(region => region.left <= position < region.right)
 }
 
-// Returns the mutations of a cut, with their present numbers.
-pub fn Plain.cut_mutations(self, kept: [Node], regions: [Region]) -> List<Mutation> {
-  List.filled_by(@places.size, number => Mutation(number)).filter(mutation => {
+// Returns the mutations of a cut, with their present numbers. It starts from those that enough
+// animals carry. Then, for as long as some animal would inherit a wrong one, it puts back its own.
+pub fn Plain.cut_mutations(self, kept: [Node], regions: [Region], minimum: Int) -> List<Mutation> {
+  animals = Set.of(kept).keys()
+  var staying = List.filled_by(@places.size, number => Mutation(number)).filter(mutation => {
     position = @places[Int(mutation)].position
-    is_in(regions, position) and kept.any(animal => @inherited(position, animal) == mutation)
+    is_in(regions, position)
+      and animals.count(animal => @inherited(position, animal) == mutation) >= minimum
   })
+
+  loop {
+    thinned = Plain { ..self, places: staying.map(mutation => @places[Int(mutation)]) }
+    missed = thinned.places.flat_map(place => {
+      animals.filter_map(animal => {
+        own = try @inherited(place.position, animal)
+        found = try thinned.inherited(place.position, animal)
+        if staying[Int(found)] == own { none } else { own }
+      })
+    })
+
+    if missed.is_empty() { return staying }
+    staying = Set.of(staying + missed).keys().sorted()
+  }
 }
 
 // Returns the nearest node at or below a place that stays there. There has to be one.
@@ -155,7 +172,7 @@ fn Plain.nearest_staying(self, place: Place, kept: [Node]) -> Node {
     else panic("it has a carrier")
 }
 
-pub fn Plain.cut(self, kept: [Node], regions: [Region]) -> Plain {
+pub fn Plain.cut(self, kept: [Node], regions: [Region], minimum: Int) -> Plain {
   nodes = @cut_nodes(kept, regions)
   trees = List.filled_by(@trees.size, position => {
     var parents = List<Node?>.filled(nodes.size, none)
@@ -172,7 +189,7 @@ pub fn Plain.cut(self, kept: [Node], regions: [Region]) -> Plain {
     ages: nodes.map(node => @ages[Int(node)]),
     animals: nodes.filter(node => kept.has(node)).map(node => renumbered(nodes, node)),
     trees,
-    places: @cut_mutations(kept, regions).map(mutation => {
+    places: @cut_mutations(kept, regions, minimum).map(mutation => {
       place = @places[Int(mutation)]
       Place { ..place, node: renumbered(nodes, @nearest_staying(place, kept)) }
     }),

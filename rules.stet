@@ -163,17 +163,23 @@ pub spec fn stay_within(regions: [Region], links: [Link], places: [Place]) -> Bo
     and every place in places { is_within(regions, place.position) }
 }
 
-// The refusal names one of the chosen nodes that isn't an animal, or one of the bad regions.
+// The refusal names one of the chosen nodes that isn't an animal, or one of the bad regions. It
+// gives a bad minimum only if there's neither.
 pub spec fn names_bad_choice(
   refusal: CutRefusal,
   chosen: [Node],
   regions: [Region],
+  minimum: Int,
   animals: [Node],
   length: Int,
 ) -> Bool {
   match refusal {
     :not_an_animal(node) => chosen.has(node) and not animals.has(node)
     :bad_region(region) => regions.has(region) and not is_region(region, length)
+    :bad_minimum(number) => number == minimum
+      and minimum < 1
+      and (every node in chosen { animals.has(node) })
+      and every region in regions { is_region(region, length) }
   }
 }
 
