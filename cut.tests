@@ -409,6 +409,38 @@ test "a cut holds nothing needless" (seed: Int) {
   }
 }
 
+test "a minimum loses no common mutation, and changes no carrier, node, tree or distance" (
+  seed: Int,
+) {
+  var rng = random.new(seed)
+  plain = any_study(edit rng)
+  (original, choice) = (plain.build(edit rng), Choice.any(edit rng, plain))
+  minimum = rng.between(2, 5)
+  full = original.cut(choice.animals, choice.regions)
+  cut = original.cut(choice.animals, choice.regions, minimum)
+  expect nodes_of(cut).map(node => cut.original_node(node))
+    == nodes_of(full).map(node => full.original_node(node))
+  expect cut.animals == full.animals and ages_of(cut) == ages_of(full)
+  expect links_of(cut) == links_of(full) and tree_starts(cut) == tree_starts(full)
+  (distances, full_distances) = (cut.distances(), full.distances())
+  for one in cut.animals {
+    for other in cut.animals {
+      expect distances.mean(one, other) == full_distances.mean(one, other)
+    }
+  }
+
+  var cursor = cut.first_tree()
+  for mutation in mutations_of(original) {
+    carriers = original.carriers(mutation).filter(animal => choice.animals.has(animal))
+    if cut.mutation_from_original(mutation) is some(kept) {
+      expect cursor.carriers(kept).map(animal => cut.original_node(animal)) == carriers
+      expect cursor.mutations().has(kept)
+    } else {
+      expect carriers.size < minimum or not is_in(choice.regions, original.place(mutation).position)
+    }
+  }
+}
+
 test "regions far apart on a long chromosome have the plain trees" {
   var rng = random.new(each(0..3))
   plain = Plain.recombining(edit rng, 12, 900)
@@ -478,11 +510,40 @@ test "a cut doesn't read every tree whole, or start each region afresh" {
   expect striped.link_count() == 50_000 and striped.mutation_count() == 25_000
 }
 
+// Each rung has one more animal below it than the last. The two lowest rungs swap their animals at
+// every position, and the regions' ends make the whole ladder come and go.
+test "a minimum doesn't count a deep tree afresh for each change or mutation" {
+  (height, length) = (60_000, 60_000)
+  var builder = Builder(length)
+  animals = List.filled_by(height, _ => builder.add_animal())
+  rungs = [animals[0]] + List.filled_by(height - 1, at => builder.add_ancestor(at + 1))
+  builder.add_tree(0, length, List.filled_by(height - 1, at => (rungs[at], rungs[at + 1])))
+  builder.add_tree(0, length, List.filled_by(height - 3, at => (animals[at + 3], rungs[at + 3])))
+  for left in 0..length {
+    builder.add_tree(left, left + 1, [
+      (animals[1], rungs[1 + left % 2]),
+      (animals[2], rungs[2 - left % 2]),
+    ])
+    _ = builder.add_mutation(left, rungs[left])
+  }
+
+  // At the last position, the top rung's mutation is replaced in each animal of the lower half.
+  for animal in animals[..height / 2] { _ = builder.add_mutation(length - 1, animal) }
+
+  original = builder.finish()
+  regions = [span(0, 40_000), span(40_001, length)]
+  cut = original.cut(animals, regions, min_carriers: height / 2)
+  expect cut.original_mutation(0) == Mutation(height / 2 - 1) and cut.mutation_count() == height
+  expect original.cut(animals, [span(length - 1, length)], height / 2 + 1).mutation_count() == 0
+}
+
 test "a narrow cut doesn't read the rest of the study, or keep room for it" {
   original = restless_flock(3, 100_000)
   for left in 0..100_000 by 25 {
     cut = original.cut([0, 1], [span(left, left + 2)])
     expect cut.node_count() == 4 and cut.original_mutation(1) == Mutation(left + 1)
     expect cut.byte_size() < 1000
+    thinned = original.cut([0, 1], [span(left, left + 2)], min_carriers: 2)
+    expect thinned.mutation_count() == 0 and thinned.byte_size() < 1000
   }
 }
