@@ -124,6 +124,10 @@ fn check_cut(trees: Ancestry, troop: [Node], regions: [Region]) {
   cut = trees.cut(troop, regions)
   check(cut.animals.map(animal => cut.original_node(animal)) == troop, "a cut's animals")
   check_cut_pair(trees, cut, regions)
+  for minimum in [2, troop.size / 2] {
+    check_minimum(cut, trees.cut(troop, regions, minimum), minimum)
+  }
+
   for region in regions {
     check(cut.tree_at(region.left).pairs().size == 2 * troop.size - 2, "the size of a cut's tree")
   }
@@ -139,6 +143,36 @@ fn check_cut(trees: Ancestry, troop: [Node], regions: [Region]) {
 
     check(if expected.is_empty() { found is none } else { found == expected }, "a cut's carriers")
   }
+}
+
+// Compares every mutation with the same cut's that has no minimum.
+fn check_minimum(full: Ancestry, cut: Ancestry, minimum: Int) {
+  check(cut.node_count() == full.node_count() and cut.links() == full.links(), "a cut's links")
+  var before = full.first_tree(), after = cut.first_tree()
+  for number in 0..full.mutation_count() {
+    mutation = Mutation(number)
+    carriers = before.carriers(mutation)
+    found = cut.mutation_from_original(full.original_mutation(mutation))
+    stays = carriers.size >= minimum or is_below_common(full, edit before, mutation, minimum)
+    check(stays == (found is not none), "which mutations stay")
+    if found is some(own) {
+      check(after.carriers(own) == carriers, "the carriers of one that stays")
+    }
+  }
+}
+
+// Whether a mutation with that many carriers is above this one at its position. The cursor has to
+// be on that tree.
+fn is_below_common(trees: Ancestry, edit cursor: Cursor, mutation: Mutation, minimum: Int) -> Bool {
+  own = trees.place(mutation)
+  for other in cursor.mutations() {
+    place = trees.place(other)
+    if other == mutation or place.position != own.position { continue }
+    is_above = cursor.common_ancestor(own.node, place.node) == place.node
+    if is_above and cursor.carriers(other).size >= minimum { return true }
+  }
+
+  false
 }
 
 // Compares the first and last animals' common ancestor in every tree, and then their distance.

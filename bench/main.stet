@@ -22,7 +22,10 @@ fn main() -> u8 {
     }
     ["walk", path] => time_walks(filled_builder(StudyFile.open("{path}")).finish())
     ["cut", path] => time_cuts(filled_builder(StudyFile.open("{path}")).finish())
-    ["narrow", path] => time_narrow_cuts(filled_builder(StudyFile.open("{path}")).finish())
+    ["narrow", path] => {
+      trees = filled_builder(StudyFile.open("{path}")).finish()
+      Console.print("{time_narrow_cuts(trees, 1)} {time_narrow_cuts(trees, 2)}")
+    }
     else => return usage()
   }
 
@@ -81,38 +84,45 @@ fn time_cuts(trees: Ancestry) {
     troop = List.filled_by(size, at => trees.animals[at * count / size])
     cut = timed("cut to {size} animals", () => trees.cut(troop))
     Log.line("{cut.tree_count()} trees and {cut.link_count()} links in {cut.byte_size()} bytes")
-    timed("cut 1,000 windows", () => each_window(trees, troop, _ => {}))
+    timed("cut 1,000 windows", () => each_window(trees, troop, 1, _ => {}))
     var digest = u64(0)
     timed("the same, with distances", () => {
-      each_window(trees, troop, window => mix(edit digest, all_distances(window)))
+      each_window(trees, troop, 1, window => mix(edit digest, all_distances(window)))
     })
 
     Console.print(digest.hex(16))
+    common = timed("cut with a minimum of 3", () => trees.cut(troop, min_carriers: 3))
+    Log.line("{common.mutation_count()} mutations instead of {cut.mutation_count()}")
+    timed("1,000 windows with a minimum", () => each_window(trees, troop, 3, _ => {}))
   }
 }
 
-fn each_window(trees: Ancestry, troop: [Node], visit: fn(Ancestry)) {
+fn each_window(trees: Ancestry, troop: [Node], min_carriers: Int, visit: fn(Ancestry)) {
   width = trees.length.ceil_div(1000)
   for left in 0..trees.length by width {
-    visit(trees.cut(troop, [Region { left, right: min(left + width, trees.length) }]))
+    visit(trees.cut(troop, [Region { left, right: min(left + width, trees.length) }], min_carriers))
   }
 }
 
-// Prints the best of five times, in microseconds, for a thousand cuts of about ten trees each.
-fn time_narrow_cuts(trees: Ancestry) {
+// Returns the best of five times, in microseconds, for a thousand cuts of about ten trees each.
+fn time_narrow_cuts(trees: Ancestry, min_carriers: Int) -> Int {
   width = min(trees.length, 10 * (trees.length / trees.tree_count()))
   var best = Int.max_value(), rng = random.new(4)
   for _ in 0..5 {
     start = Clock.monotonic()
     for _ in 0..1000 {
       left = rng.between(0, trees.length - width)
-      _ = trees.cut(trees.animals.first_items(20), [Region { left, right: left + width }])
+      _ = trees.cut(
+        trees.animals.first_items(20),
+        [Region { left, right: left + width }],
+        min_carriers,
+      )
     }
 
     best = min(best, (Clock.monotonic() - start).micros())
   }
 
-  Console.print("{best}")
+  best
 }
 
 // Prints how many nodes a walk down every tree meets, and the best of five times in microseconds.

@@ -85,12 +85,20 @@ test "a cut is matched with its original, and can be cut again" {
   expect again.mutation_from_original(1) == 0 and again.mutation_from_original(0) is none
 }
 
+test "a cut can leave out rare mutations, with regions or without" {
+  trees = three_trees()
+  expect trees.cut([1, 2], min_carriers: 1).mutation_count() == 2
+  expect trees.cut([1, 2], min_carriers: 2).mutation_from_original(0) is none
+  expect trees.cut([1, 2], [Region { left: 45, right: 60 }], 2).mutation_count() == 0
+}
+
 test "the failures can be named" {
   expect Builder(0) fails Refusal.empty_chromosome
   trees = three_trees()
   expect trees.tree_at(100) fails OffChromosome { position: 100 }
   expect trees.cut([3]) fails CutRefusal.not_an_animal(3)
   expect trees.cut([0], [Region { left: 5, right: 5 }]) fails :bad_region(Region { left: 5, .. })
+  expect trees.cut([0], min_carriers: 0) fails CutRefusal.bad_minimum(0)
 }
 END
 stet test
