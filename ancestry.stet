@@ -107,6 +107,24 @@ pub spec fn Ancestry.has_mutations_of(self, original: Ancestry) -> Bool {
   }
 }
 
+// Both are cuts with the same nodes and trees. Its mutations are some of the other's, in their
+// order and at their places.
+pub spec fn Ancestry.is_thinned_from(self, full: Ancestry) -> Bool {
+  origins = @mutation_origins()
+  @is_cut()
+    and (@length, @animals, @given) == (full.length, full.animals, full.given)
+    and identical(@ages, full.ages)
+    and identical(@table, full.table)
+    and @node_origins() == full.node_origins()
+    and origins.size == @places().size
+    and is_rising(origins)
+    and every number, was in origins {
+      any other, same in full.mutation_origins() {
+        same == was and full.places().get(other) == @places().get(number)
+      }
+    }
+}
+
 // In small trees, the animals have the slots from 1 all along the chromosome.
 internal proof fn animals_keep_slots(ancestry: Ancestry, tree: Int) {
   require ancestry.has_small_trees
@@ -269,6 +287,8 @@ internal fn Ancestry.with_origin(take self, take origin: Origin) -> Ancestry {
 
 // Returns a cut with just these of its mutations, which have to be in rising order.
 internal fn Ancestry.with_only_mutations(take self, numbers: [Int]) -> Ancestry {
+  claim result.is_thinned_from(old self)
+
   mutations = @mutations.only(numbers, @length, @node_count())
   Origin { nodes, mutations: before } = @cut_origin()
   origin = Origin { nodes, mutations: before.only(numbers) }

@@ -48,6 +48,11 @@ internal fn cut_down(
       and stay_within(regions, result.given, result.places())
   }
 
+  claim if succeeds {
+    full = full_cut(original, animals, regions)
+    if min_carriers == 1 { identical(result, full) } else { result.is_thinned_from(full) }
+  }
+
   for node in animals {
     if not original.is_animal(node) { fail :not_an_animal(node) }
   }
@@ -58,13 +63,24 @@ internal fn cut_down(
 
   if min_carriers < 1 { fail :bad_minimum(min_carriers) }
 
+  // Each mutation of a full cut already has one carrier.
+  full = full_cut(original, animals, regions)
+  if min_carriers == 1 { full } else { without_rare(full, min_carriers) }
+}
+
+// Returns the cut that has no minimum.
+fn full_cut(original: Ancestry, animals: [Node], regions: [Region]) -> Ancestry {
+  proved require every region in regions { is_region(region, original.length) }
+  claim result.is_cut()
+    and result.length == original.length
+    and result.has_nodes_of(original, animals)
+    and result.has_mutations_of(original)
+    and stay_within(regions, result.given, result.places())
+
   clippings = Clippings.of(original, Set.of(animals), regions)
-  cut = assemble(original, animals, clippings, proof_only(regions)) catch _ {
+  assemble(original, animals, clippings, proof_only(regions)) catch _ {
     panic("a cut of family trees is family trees")
   }
-
-  // Each of its mutations already has one carrier.
-  if min_carriers == 1 { cut } else { without_rare(cut, min_carriers) }
 }
 
 fn assemble(

@@ -108,6 +108,9 @@ internal fn MutationTable.only(
   length: Size,
   node_count: Size,
 ) -> MutationTable {
+  claim result.places.size == numbers.size,
+    every at, number in numbers { @places.get(number) == result.places[at] }
+
   MutationTable.of(
     Packed.filled_by(numbers.size, length, at => @positions.at(numbers[at])),
     Packed.filled_by(numbers.size, node_count, at => @nodes.at(numbers[at])),

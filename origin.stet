@@ -25,6 +25,9 @@ internal fn Selection.of(originals: [Int], original_count: Size) -> Selection {
 
 // Keeps just these of its numbers, and numbers them afresh again.
 internal fn Selection.only(self, numbers: [Int]) -> Selection {
+  claim result.list().size == numbers.size,
+    every at, number in numbers { @list().get(number) == result.list()[at] }
+
   Selection.of(numbers.map(number => @original(number)), @original_count)
 }
 

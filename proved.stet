@@ -1,6 +1,6 @@
 // Rules that span several calls, and harms that must never happen. Nothing imports this file.
 
-import ./ancestry { Ancestry, Builder, Cursor, Link, Mutation, Node }
+import ./ancestry { Ancestry, Builder, Cursor, Link, Mutation, Node, Region }
 import ./proofs/descent { ancestor_is_older, ancestors_form_a_line, parent_is_older }
 import ./rules { Fact, descends, gives, parent_in }
 
@@ -67,4 +67,17 @@ pub proof fn no_animal_carries_two(
 
   (a, b) = (ancestry.place(one), ancestry.place(other))
   ancestors_form_a_line(ancestry, a.position, animal, a.node, b.node)
+}
+
+// A minimum only takes mutations away. All else is as it is in the same cut without one.
+pub fn minimum_changes_only_mutations(
+  ancestry: Ancestry,
+  animals: [Node],
+  regions: [Region]?,
+  min_carriers: Int,
+) -> ProofOnly<Bool> {
+  claim if succeeds { result }
+
+  (thinned, full) = (ancestry.cut(animals, regions, min_carriers), ancestry.cut(animals, regions))
+  proof_only(thinned.is_thinned_from(full))
 }

@@ -8,6 +8,8 @@ import ./headcount { Headcount }
 import ./link_table { Node }
 
 internal fn without_rare(take cut: Ancestry, min_carriers: Int) -> Ancestry {
+  claim result.is_thinned_from(old cut)
+
   var staying = List<Int>()
   for number, stays in which_stay(cut, min_carriers) {
     if stays { staying.push(number) }
