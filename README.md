@@ -1,5 +1,5 @@
 # ancestry
-The family tree of a group of animals changes a little from one stretch of chromosome to the next. This package stores millions of such trees as a succinct tree sequence: each parent link once, with its span and packed orders of arrival and departure. It gives the tree at any position, the carriers of a mutation, and each pair's average distance to a common ancestor. A study can be cut down to some animals and some regions.
+The family tree of a group of animals changes a little from one stretch of chromosome to the next. This package stores millions of such trees as a succinct tree sequence: each parent link once, with its span and packed orders of arrival and departure. It gives the tree at any position, the carriers of a mutation, and each pair's average distance to a common ancestor. A study can be cut down to some animals and some regions, and its rare mutations left out.
 
 Add it to a program with `stet add DIR lemurs/ancestry`, where DIR is this folder.
 
@@ -74,8 +74,32 @@ fn main() {
 - Animals and regions may come in any order, and repeat, touch or overlap. An empty list keeps nothing.
 - The length and the positions stay as they were. Outside the regions there are no links and no mutations, so a pair's distance is the average over the regions.
 - At a kept position, a node stays in the tree if it's a kept animal, or if two or more of its children have one at or below them. Its parent is its nearest ancestor that stays there. Only the kept animals are animals.
-- A mutation stays if its position is kept and a kept animal carries it. It's put on the nearest node at or below its own that stays there.
+- A mutation stays if its position is kept and a kept animal carries it, unless a minimum leaves it out. It's put on the nearest node at or below its own that stays there.
 - Nodes and mutations keep their order, but are numbered afresh from 0. So ask a cut about `cut.node_from_original(animal)`, and not about the animal's old number.
+
+### Leaving out rare mutations
+Give `cut` a `min_carriers`, with regions or without, to leave out the mutations that fewer of the kept animals carry.
+
+```stet
+import lemurs/ancestry { Builder }
+
+fn main() {
+  var builder = Builder(1000)
+  (aina, bako, fara) = (builder.add_animal(), builder.add_animal(), builder.add_animal())
+  (recent, ancient) = (builder.add_ancestor(20), builder.add_ancestor(200))
+  builder.add_tree(0, 1000, [(aina, recent), (bako, recent), (recent, ancient), (fara, ancient)])
+  rare = builder.add_mutation(100, fara)
+  common = builder.add_mutation(200, recent)  // Aina and Bako carry this one.
+
+  cut = builder.finish().cut([aina, bako, fara], min_carriers: 2)
+  Console.print("{cut.mutation_from_original(rare) is none}")  // true
+  if cut.mutation_from_original(common) is some(number) { Console.print("{number}") }  // 0
+}
+```
+
+- The minimum is 1 unless it's given, and may be more than the number of kept animals. An animal counts once, however often it's listed.
+- It changes no node, tree or distance, and doesn't apply to a later cut of that cut.
+- **A rare mutation stays if it replaced one that stays,** at the same position. Without it, its carriers would inherit the older one, which they never had. So each mutation that stays has just the kept carriers that it had before.
 
 ## Calls
 | On | Call | What it does |
@@ -90,6 +114,7 @@ fn main() {
 | | `length`, `animals`, `links()`, `age(node)`, `is_animal(node)`, `place(mutation)` | Read back what was added. |
 | | `tree_count()`, `link_count()`, `node_count()`, `mutation_count()`, `byte_size()` | Say how large it is. |
 | | `cut(animals)`, `cut(animals, regions)` | Makes a new `Ancestry` of those animals, on the whole chromosome or on those regions. |
+| | `cut(animals, min_carriers: n)`, `cut(animals, regions, min_carriers: n)` | The same, without the rare mutations. |
 | | `original_node(node)`, `original_mutation(mutation)` | On a cut, say which one this was in the ancestry that was cut. For a cut of a cut, that's the first cut. |
 | | `node_from_original(node)`, `mutation_from_original(mutation)` | On a cut, say which one that became, or none if it's gone. |
 | | `is_cut()` | Whether `cut` made it. The four calls above panic if it didn't. |
@@ -106,7 +131,7 @@ fn main() {
 - A node stands for one copy of the chromosome, so add an animal twice to follow both of its copies.
 - A parent has to be older than its child. A tree may have several roots, or no links at all, and an animal may be another's ancestor.
 - If one branch has several mutations at one position, add them oldest first.
-- Bad input fails with a `Refusal`, and a bad position to look at with `OffChromosome`. `cut` fails with a `CutRefusal`, which names the first node that isn't an animal, or else the first region that's empty, reversed or reaches off the chromosome. Asking about a node or a mutation that doesn't exist is a caller's bug, and panics.
+- Bad input fails with a `Refusal`, and a bad position to look at with `OffChromosome`. `cut` fails with a `CutRefusal`, which names the first node that isn't an animal, or else the first region that's empty, reversed or reaches off the chromosome, or else a minimum below 1. Asking about a node or a mutation that doesn't exist is a caller's bug, and panics.
 
 ## Speed
 These are for 2 million simulated trees, with 7 million links and 2 million mutations, on a shared machine with four cores. To repeat them:
@@ -144,9 +169,12 @@ tmp/bench time tmp/study
 | Size of that cut | 59 MB | 140 MB | 156 MB |
 | Cutting one window | 1.4 ms | 2.2 ms | 2.6 ms |
 | The same, with the distances of all its pairs | 1.8 ms | 10 ms | 34 ms |
+| What a minimum of 3 adds to the whole chromosome's cut | 0.1 s | 0.2 s | 0.2 s |
+| What it adds to one window's | 0.1 ms | 0.3 ms | 0.3 ms |
 
 - A cut reads one whole tree, as a new cursor does, and then only the links that change and the mutations in its regions. It jumps between regions. So like a cursor, it can take time for the most nodes that are ever in use at once. Otherwise the rest of the study costs it almost nothing: a cut of ten trees to 20 animals takes 60 µs.
 - A change or a mutation also costs a step for each ancestor in a row that the cut leaves out there. That only shows on very long lines: with 10,000 such ancestors above a link that changes in every tree, a tree takes 0.1 ms.
+- A minimum takes one more pass, over the cut's own trees and mutations, and its size hardly matters. A subtree that moves costs a step for each ancestor between its old place and its new one, and mutations that share a position cost a step for each above them. That only shows on very deep trees: if 1,000 animals form a ladder, and one goes from end to end in each of 2 million trees, a minimum adds about 10 s.
 - While it works, a cut holds its links unpacked. The peak for these was 550 MB, with the original.
 
 ## How it works
@@ -154,7 +182,7 @@ tmp/bench time tmp/study
 - **Slots.** Links name small slots that nodes hold in turn (tenancy.stet), so a cursor's tree (tree.stet) fits in the cache. A jump finds its links from a checkpoint (checkpoints.stet). Lists of children are kept beside the tree (forest.stet).
 - **Carriers.** A cursor keeps each slot's animals as bits (clades.stet).
 - **Distances.** One sweep turns each tree into the next by moving subtrees (sweep.stet), and the moves' corrections are summed in batches (batch.stet, strips.stet).
-- **Cuts.** A tree that counts each node's children with kept animals (pruned_tree.stet) is swept over the regions (cutter.stet). What stays is numbered afresh (origin.stet) and given to a Builder (cut.stet).
+- **Cuts.** A tree that counts each node's children with kept animals (pruned_tree.stet) is swept over the regions (cutter.stet). What stays is numbered afresh (origin.stet) and given to a Builder (cut.stet). For a minimum, a count of the animals below each node (headcount.stet) is then swept over that cut, to find its rare mutations (rare.stet).
 
 ## What's proved
 The rules' words are in rules.stet, which calls none of the code that it judges. The rules that span several calls are in proved.stet, and the lemmas are in proofs/.
@@ -181,10 +209,11 @@ The rules' words are in rules.stet, which calls none of the code that it judges.
 - No animal carries two mutations at one position.
 
 **Cuts**
-- `cut` is refused exactly when a node isn't an animal, or a region is empty, reversed or reaches off the chromosome. The refusal names such a node or region.
+- `cut` is refused exactly when a node isn't an animal, a region is empty, reversed or reaches off the chromosome, or the minimum is below 1. The refusal names such a node or region, and gives the minimum only if there's neither.
 - A cut has the original's length, and no link or mutation outside the regions.
 - Its nodes are some of the original's, with their ages, and its mutations are some of the original's, at their positions. It has every kept animal, and only those are animals. That both keep their order is checked on every call.
 - The four calls that match up nodes and mutations agree with that, and with each other.
+- With a minimum, a cut has the same nodes, ages, animals and stored trees as without one. Its mutations are some of that cut's, at the same positions and on the same nodes. Which of them it keeps is only tested.
 - A cut is an `Ancestry`, so what's proved above holds of it, for the links and mutations that `cut` chose. That it chooses the right ones, and the right ancestors, is only tested.
 
 **Where the proofs stop**
@@ -198,9 +227,10 @@ Most tests compare the answers with a plain version, plain.tests, that keeps a w
 - Neighboring stretches with the same links count as one tree.
 - A step touches only the links that differ, and so does a jump past no more changes than the new tree has links. The tests plant wrong parents on the links that span both trees, and see that the move leaves them there. Just where writing a tree whole becomes less work was measured by hand.
 - A far jump doesn't visit the trees between its ends.
-- A cut has the plain version's trees, nodes and mutations. It changes no common ancestor, carrier or distance of the kept animals at the kept positions. Each of its other nodes has two or more children wherever it's in a tree, and each of its mutations has a carrier.
-- A cut doesn't read every tree whole, and a narrow one doesn't read the rest of the study.
-- A separate program can add the package. test/readme.sh follows this page's command, first example and scan, and test/importer.sh makes every call.
-- Which `Refusal` a bad node, link or mutation gets, which of several bad choices `cut` names, and the words of each.
+- A cut has the plain version's trees, nodes and mutations. It changes no common ancestor or distance of the kept animals at the kept positions, and no carrier of a mutation that stays. Each of its other nodes has two or more children wherever it's in a tree, and each of its mutations has a carrier.
+- A minimum loses no mutation that enough kept animals carry, and leaves out all the others but those that replaced one that stays. It changes no distance.
+- A cut doesn't read every tree whole, and a narrow one doesn't read the rest of the study, with a minimum or without.
+- A separate program can add the package. test/readme.sh follows this page's command, first example, scan and example of a minimum, and test/importer.sh makes every call.
+- Which `Refusal` a bad node, link or mutation gets, which of several bad nodes and regions `cut` names, and the words of each.
 
-The tests try both sides of the limits on small trees. test/scale.sh checks a sample of the answers, and of two cuts' answers, in optimized code: on 2 million trees, on 1,000 animals, and on 4,200. test/walk.sh compares the time of walking down small trees and large, and test/narrow.sh that of narrow cuts of a short study and a long one. Other speeds, and memory, are only measured by hand.
+The tests try both sides of the limits on small trees. test/scale.sh checks a sample of the answers, and of two cuts' answers with a minimum and without, in optimized code: on 2 million trees, on 1,000 animals, and on 4,200. test/walk.sh compares the time of walking down small trees and large, and test/narrow.sh that of narrow cuts of a short study and a long one. Other speeds, and memory, are only measured by hand.

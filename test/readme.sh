@@ -1,6 +1,6 @@
 #!/bin/sh
 # Follows README.md in a new, empty program: adds the package by its command, and runs its first
-# example and its scan.
+# example, its scan and its example of a minimum.
 set -e
 package=$PWD
 folder=$(mktemp -d)
@@ -24,3 +24,4 @@ run() {
 
 run 1 true true 65
 run 3 "0..500, animals 1 and 2: 20" "500..1000, animals 1 and 2: 110"
+run 4 true 0
