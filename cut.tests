@@ -287,6 +287,17 @@ test "a rare mutation stays if its carrier would otherwise inherit a common one"
   expect original.cut([a, c, d], [span(50, 51)], min_carriers: 3).mutation_count() == 0
 }
 
+test "a rare mutation stays if it replaced a rare one that stays" {
+  // Each of the animals 0 to 2 is the next one's parent, and 0 is the parent of 4 too.
+  var builder = Builder(10)
+  for age in [3, 2, 1, 0, 0] { _ = builder.add_animal(age) }
+  builder.add_tree(0, 10, [(1, 0), (2, 1), (3, 2), (4, 0)])
+  for node in [3, 0, 2, 1] { _ = builder.add_mutation(5, Node(node)) }
+  original = builder.finish()
+  expect carriers_of(original.cut(original.animals, min_carriers: 2)) == [[3], [0, 4], [2], [1]]
+  expect original.cut([0, 1, 2, 3], min_carriers: 2).mutation_count() == 0
+}
+
 // Many of the mutations share a position, and some a branch too.
 fn any_study(edit rng: random.Rng) -> Plain {
   var plain = Plain.any(edit rng, 1 + rng.below(20), 1 + rng.below(25))
@@ -531,9 +542,9 @@ test "a minimum doesn't count a deep tree afresh for each change or mutation" {
   for animal in animals[..height / 2] { _ = builder.add_mutation(length - 1, animal) }
 
   original = builder.finish()
-  regions = [span(0, 40_000), span(40_001, length)]
+  regions = List.filled_by(6, at => span(10_000 * at + 1, 10_000 * at + 10_000))
   cut = original.cut(animals, regions, min_carriers: height / 2)
-  expect cut.original_mutation(0) == Mutation(height / 2 - 1) and cut.mutation_count() == height
+  expect cut.original_mutation(0) == Mutation(height / 2 - 1) and cut.mutation_count() == height - 2
   expect original.cut(animals, [span(length - 1, length)], height / 2 + 1).mutation_count() == 0
 }
 
