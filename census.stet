@@ -9,7 +9,8 @@ internal data Branch { parent: Slot, count: u32 }
 
 internal data Move { child: Slot, parent: Slot }
 
-// The chosen nodes have the slots from 1. Nobody counts more than anyone, so no climb passes it.
+// The chosen nodes have the slots from 1, unless `reset` picks others. Nobody counts more than
+// anyone, so no climb passes it.
 internal type Census {
   internal readonly branches: List<Branch>,
 
