@@ -185,7 +185,7 @@ tmp/bench time tmp/study
 - **Cuts.** A tree that counts each node's children with kept animals (pruned_tree.stet) is swept over the regions (cutter.stet). What stays is numbered afresh (origin.stet) and given to a Builder (cut.stet). For a minimum, a count of the animals below each node (headcount.stet) is then swept over that cut, to find its rare mutations (rare.stet).
 
 ## What's proved
-The rules' words are in rules.stet, which calls none of the code that it judges. The rules that span several calls are in proved.stet, and the lemmas are in proofs/.
+The stored trees, a cursor's links and the carriers are proved. Cuts are proved only in part, and distances not at all. Each rule below is about calls that return: it isn't proved that a call ends, or that it doesn't panic.
 
 **What's accepted**
 - A link or a tree is accepted exactly when its nodes exist, its span is a stretch of the chromosome, and each parent was given a greater age than its child. A mutation is accepted exactly when its node exists and its position is on the chromosome.
@@ -198,27 +198,34 @@ The rules' words are in rules.stet, which calls none of the code that it judges.
 - `length`, `animals`, `age`, `is_animal` and `place` give back what was added.
 
 **The tree at a position**
-- A cursor's `parent`, `children` and `pairs` are the ones that were given, at every position from `left()` up to `right()`. That holds after any series of steps, jumps and calls of `carriers` or `keep_children`. The children are in rising order.
-- `common_ancestor` is the most recent one in the trees that were given: the two nodes share just it and its ancestors. It's none only if they share none.
-- Once `keep_children` has been called, a cursor has its lists of children wherever it goes. That this makes `children` quick is only tested.
+- A cursor's `parent`, `children` and `pairs` are the ones that were given, at every position from `left()` up to `right()`. That holds however the cursor got there. The children are in rising order.
+- `common_ancestor` is the most recent ancestor that the two nodes share in the tree that was given. It's none only if they share none.
+- `keep_children` stays in effect wherever the cursor goes. That it makes `children` quick is only tested.
 - `seek` and `tree_at` succeed exactly for a position on the chromosome, and land on the tree that covers it. A `seek` that fails leaves the cursor as it was.
-- `next` and `previous` go to the adjoining tree, and stay only at the chromosome's end. `first_tree` and `last_tree` start at its ends.
+- `next` and `previous` go to the adjoining tree, unless there's none on that side. `first_tree` and `last_tree` start at the chromosome's ends.
 
 **Carriers**
-- `Ancestry.carriers` and `Cursor.carriers` list, in rising order, just the animals that descend from the mutation's branch and inherited no later mutation at that position. That holds for small trees and large, and when a cursor works ahead.
+- `Ancestry.carriers` and `Cursor.carriers` list, in rising order, just the animals that descend from the mutation's branch and inherited no later mutation at that position. A mutation is later if it's on a lower branch, or was added afterward on the same one.
 - No animal carries two mutations at one position.
 
 **Cuts**
-- `cut` is refused exactly when a node isn't an animal, a region is empty, reversed or reaches off the chromosome, or the minimum is below 1. The refusal names such a node or region, and gives the minimum only if there's neither.
+- `cut` is refused exactly when one of the nodes isn't an animal, a region is empty, reversed or reaches off the chromosome, or the minimum is below 1. The refusal names such a node or region, and gives the minimum only if there's neither.
 - A cut has the original's length, and no link or mutation outside the regions.
-- Its nodes are some of the original's, with their ages, and its mutations are some of the original's, at their positions. It has every kept animal, and only those are animals. That both keep their order is checked on every call.
-- The four calls that match up nodes and mutations agree with that, and with each other.
-- With a minimum, a cut has the same nodes, ages, animals and stored trees as without one. Its mutations are some of that cut's, at the same positions and on the same nodes. Which of them it keeps is only tested.
-- A cut is an `Ancestry`, so what's proved above holds of it, for the links and mutations that `cut` chose. That it chooses the right ones, and the right ancestors, is only tested.
+- It has every kept animal, and only those are animals.
+- Each of its nodes is one of the original's, with the same age. Each of its mutations is one of the original's, at the same position. The four calls that match them up say which, and agree with each other.
+- A minimum can only take mutations away. The nodes, ages, animals and trees are the same as without one, and the mutations that stay have the same positions and nodes.
+- The rules above for trees and carriers hold of a cut's own links and mutations.
+
+That a cut gives the same answers as the original is only tested. The proofs don't say which ancestors, links and mutations it keeps, with a minimum or without, or which node a mutation is put on. So they don't rule out a lost mutation or a changed carrier.
+
+Two rules are checked on every call of `cut`, which would panic if one were broken: its links form family trees, and its nodes and mutations keep their order.
 
 **Where the proofs stop**
-- They're about calls that return. It isn't proved that a call ends, or that it doesn't panic. Indexes and arithmetic that aren't proved safe are checked at run time, as is a caller's asking about a node or a mutation that doesn't exist.
-- They trust the standard library's claims, such as those of its sorts, and that work on several threads gives what a plain loop would.
+- Indexes and arithmetic that aren't proved safe are checked at run time, and panic if they're wrong. So does passing a node or a mutation that doesn't exist to an `Ancestry` or a `Cursor`, even to `cut`.
+- One panic is a known bug: `cut` with a minimum above 1, on a chromosome longer than 2^56. See REVIEWS.md.
+- The proofs trust the standard library's claims, such as those of its sorts, and that work on several threads gives what a plain loop would.
+
+The claims are on the calls themselves, and most of their terms are defined in rules.stet, which calls none of the code that it judges. The rules that span several calls are in proved.stet, and the lemmas are in proofs/.
 
 ## What's only tested
 Most tests compare the answers with a plain version, plain.tests, that keeps a whole tree for every position.
