@@ -1,7 +1,7 @@
 # Notes
 
 ## Open questions about the spec
-- **Should a rare mutation stay in a cut when it replaced a common one?** Say that C and D carry a mutation, and that A descends from its branch too but carries a later one at that position. A minimum of 2 asks for A's to be left out. But by rule 2, A would then carry C and D's, which it never did, and that breaks rule 8. Leaving both out breaks rule 11. So for now A's stays, and such a cut can have a mutation with fewer carriers than its minimum.
+None.
 
 ## Rules that must always hold
 1. The tree at a position is the one that I gave, whether the cursor arrived from the left, from the right or by jumping.
@@ -11,7 +11,7 @@
 5. Input that isn't a family tree is refused: nobody has two parents at one position, or is their own ancestor.
 6. A separate program can add the package and run the first example, just as README.md shows.
 7. A node's children are the ones that I gave, in rising order, however the cursor got to the tree. After `keep_children()`, they cost about as much as there are children, whatever the size of the tree.
-8. Cutting changes no answer about the kept animals at the kept positions. Two of them have the same most recent common ancestor as before, or none as before. Each carries the same mutations, apart from any that a minimum left out, and never gains one. A pair's distance is the exact average over just those positions.
+8. Cutting changes no answer about the kept animals at the kept positions. Two of them have the same most recent common ancestor as before, or none as before. Each carries the same mutations, apart from any that a minimum left out, and never gains one. That comes before the minimum, so a rare mutation stays where it replaced one that stays. A pair's distance is the exact average over just those positions.
 9. A cut holds nothing needless: every node in a tree that isn't a kept animal has at least two children there, and every mutation has a carrier.
 10. Every rule that holds of an ancestry holds of a cut.
 11. A cut never loses a mutation at a kept position if at least the minimum number of kept animals carry it.

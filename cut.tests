@@ -13,16 +13,18 @@ const r: Node = 6
 const s: Node = 7
 
 fn four_lemurs() -> Ancestry {
+  four_lemurs_with([(10, q), (50, r), (50, p), (60, d), (80, p), (80, r), (90, s)])
+}
+
+// Each mutation is a position and a node.
+fn four_lemurs_with(mutations: [(Int, Node)]) -> Ancestry {
   var builder = Builder(100)
   for _ in 0..4 { _ = builder.add_animal() }
   for age in [10, 20, 50, 80] { _ = builder.add_ancestor(age) }
   builder.add_tree(0, 40, [(a, p), (b, p), (p, r), (c, q), (d, q), (q, r)])
   builder.add_tree(40, 70, [(a, p), (b, p), (p, q), (c, q), (q, r), (d, r)])
   builder.add_tree(70, 100, [(a, p), (d, p), (p, r), (b, q), (c, q), (q, s), (r, s)])
-  for (position, node) in [(10, q), (50, r), (50, p), (60, d), (80, p), (80, r), (90, s)] {
-    _ = builder.add_mutation(position, node)
-  }
-
+  for (position, node) in mutations { _ = builder.add_mutation(position, node) }
   builder.finish()
 }
 
@@ -285,6 +287,13 @@ test "a rare mutation stays if its carrier would otherwise inherit a common one"
 
   // All three descend from the branch of mutation 1, but it's the carriers that count.
   expect original.cut([a, c, d], [span(50, 51)], min_carriers: 3).mutation_count() == 0
+}
+
+test "a rare mutation on an animal's own branch stays below a common one on the root" {
+  original = four_lemurs_with([(10, r), (10, a)])
+  cut = original.cut([a, c, d], min_carriers: 2)
+  expect_kept(original, cut, [a, c, d, p, q, r, s], [0, 1])
+  expect carriers_of(cut) == [[1, 2], [0]]
 }
 
 test "a rare mutation stays if it replaced a rare one that stays" {
