@@ -490,6 +490,22 @@ test "the largest ages and positions can be cut" {
   expect original.cut([0], [span(most, Int.min_value())]) fails :bad_region(_)
 }
 
+test "a minimum works on the longest chromosomes" {
+  length = each((1 << 56) + 1, 1 << 62, Int.max_value())
+  var builder = Builder(length)
+  for _ in 0..2 { _ = builder.add_animal() }
+  parent = builder.add_ancestor(10)
+  builder.add_tree(0, length, [(a, parent), (b, parent)])
+  _ = builder.add_mutation(5, a)
+  _ = builder.add_mutation(length - 1, parent)
+  original = builder.finish()
+
+  cut = original.cut([a, b], min_carriers: 2)
+  expect_kept(original, cut, [a, b, parent], [1])
+  expect places_of(cut) == [(length - 1, parent)] and carriers_of(cut) == [[a, b]]
+  expect original.cut([a, b], min_carriers: 3).mutation_count() == 0
+}
+
 // The rest are shapes that would take minutes if the work grew with the square of their size.
 
 test "a very deep line with a mutation on every branch is cut to its ends" {
