@@ -222,7 +222,6 @@ Two rules are checked on every call of `cut`, which would panic if one were brok
 
 **Where the proofs stop**
 - Indexes and arithmetic that aren't proved safe are checked at run time, and panic if they're wrong. So does passing a node or a mutation that doesn't exist to an `Ancestry` or a `Cursor`, even to `cut`.
-- One panic is a known bug: `cut` with a minimum above 1, on a chromosome longer than 2^56. See REVIEWS.md.
 - The proofs trust the standard library's claims, such as those of its sorts, and that work on several threads gives what a plain loop would.
 
 The claims are on the calls themselves, and most of their terms are defined in rules.stet, which calls none of the code that it judges. The rules that span several calls are in proved.stet, and the lemmas are in proofs/.
@@ -236,6 +235,7 @@ Most tests compare the answers with a plain version, plain.tests, that keeps a w
 - A far jump doesn't visit the trees between its ends.
 - A cut has the plain version's trees, nodes and mutations. It changes no common ancestor or distance of the kept animals at the kept positions, and no carrier of a mutation that stays. Each of its other nodes has two or more children wherever it's in a tree, and each of its mutations has a carrier.
 - A minimum loses no mutation that enough kept animals carry, and leaves out all the others but those that replaced one that stays. It changes no distance.
+- A cut that isn't refused doesn't panic, and is the same at any scale of length, positions and ages, up to 2^63 - 1.
 - A cut doesn't read every tree whole, and a narrow one doesn't read the rest of the study, with a minimum or without.
 - A separate program can add the package. test/readme.sh follows this page's command, first example, scan and example of a minimum, and test/importer.sh makes every call.
 - Which `Refusal` a bad node, link or mutation gets, which of several bad nodes and regions `cut` names, and the words of each.

@@ -5,7 +5,7 @@ part proofs/mutation_table
 
 import parallel
 import ./link_table { LinkTable, Node }
-import ./packed { Packed }
+import ./packed { Natural, Packed }
 
 // Mutations are numbered from 0, in the order that they were added.
 pub type Mutation = distinct Int
@@ -105,7 +105,7 @@ internal simd fn MutationTable.of(
 internal fn MutationTable.only(
   self,
   numbers: [Int],
-  length: Size,
+  length: Natural,
   node_count: Size,
 ) -> MutationTable {
   claim result.places.size == numbers.size,
