@@ -1,6 +1,6 @@
 import random
 import ./mutation_table { Mutation, Place }
-import ./plain { Plain, is_in }
+import ./plain { Plain, add_ladder, is_in }
 
 // The nodes of `four_lemurs`.
 const a: Node = 0
@@ -120,6 +120,17 @@ test "regions may come in any order, and touch or overlap" {
   expect links_of(cut) == [(0, 2, 10, 50), (0, 3, 75, 90), (1, 2, 10, 50), (1, 3, 75, 90)]
   expect places_of(cut) == [(80, 0)]
   expect cut.distances().mean(0, 1) == 1600.0 / 55.0 and cut.distances().joined_length(0, 1) == 55
+}
+
+test "distances are averaged over several regions, with a tree of no links between each two" {
+  cut = four_lemurs().cut([a, b, c, d], [span(10, 20), span(30, 50), span(60, 65), span(90, 95)])
+  distances = cut.distances()
+  for (one, other, mean) in [(a, b, 18.75), (a, c, 42.5), (c, d, 38.75)] {
+    expect distances.mean(one, other) == mean and distances.joined_length(one, other) == 40
+  }
+
+  expect distances.joined_length(a, a) == 100
+  expect cut.tree_count() == 10 and cut.tree_at(25).pairs() == []
 }
 
 test "a cut of a cut is the same as one cut" {
@@ -633,4 +644,15 @@ test "a narrow cut doesn't read the rest of the study, or keep room for it" {
     thinned = original.cut([0, 1], [span(left, left + 2)], min_carriers: 2)
     expect thinned.mutation_count() == 0 and thinned.byte_size() < 1000
   }
+}
+
+test "the distances of a cut don't start afresh in each region" {
+  set_time_limit(60s)
+  var builder = Builder(1_000_000)
+  builder.add_tree(0, 1_000_000, add_ladder(edit builder, 1000))
+  original = builder.finish()
+  regions = List.filled_by(1000, at => span(1000 * at, 1000 * at + 500))
+  distances = original.cut(original.animals, regions).distances()
+  expect distances.mean(0, 1) == 1.0 and distances.joined_length(0, 1) == 500_000
+  expect distances.mean(3, 700) == 700.0 and distances.joined_length(3, 700) == 500_000
 }

@@ -224,6 +224,20 @@ pub fn Plain.build(self, edit rng: random.Rng) -> Ancestry {
   ancestry
 }
 
+// Adds the nodes of a tree in which each ancestor joins one more animal than the last, and returns
+// its pairs. The ancestor of age k joins animal k to those before it.
+pub fn add_ladder(edit builder: Builder, animal_count: Size) -> List<(Node, Node)> {
+  animals = List.filled_by(animal_count, _ => builder.add_animal())
+  var pairs = List<(Node, Node)>(), top = animals[0]
+  for age in 1..animal_count {
+    parent = builder.add_ancestor(age)
+    pairs.extend([(top, parent), (animals[age], parent)])
+    top = parent
+  }
+
+  pairs
+}
+
 // Makes a table straight from links, whose nodes need no ages.
 internal fn table_of(links: [Link], length: Int, pinned: [Node]) -> LinkTable {
   node_count = 1 + (links.map(link => max(Int(link.child), Int(link.parent))).max() else 0)
