@@ -2,7 +2,7 @@
 //
 // The file is a series of 32-bit numbers: five counts, and then the ages, links and mutations.
 
-import ancestry { Link, Node, Place }
+import ancestry { Ancestry, Builder, Link, Node, Place }
 import io
 
 // The first nodes are the animals.
@@ -34,6 +34,17 @@ pub fn Study.sort_by_age(edit self) {
   }
 
   @links.sort_by(link => (link.parent, link.child, link.left))
+}
+
+pub fn Study.built(self) -> Ancestry {
+  var builder = Builder(@length)
+  for node, age in @ages {
+    _ = if node < @animal_count { builder.add_animal(age) } else { builder.add_ancestor(age) }
+  }
+
+  for link in @links { builder.add_link(link) }
+  for place in @places { _ = builder.add_mutation(place.position, place.node) }
+  builder.finish()
 }
 
 pub fn Study.save(self, path: Path) {

@@ -1,0 +1,73 @@
+// Draws studies, and checks that a question costs about what an equal one does.
+//
+// Times are only compared with each other, and loosely, so that a slow or busy machine passes.
+
+import ancestry { Ancestry, Link, Node, Region }
+import random
+import ./genealogy { simulate_study }
+import ./study { Study }
+
+data TooSlow { question: Text }
+data WrongAnswer { question: Text }
+
+fn main() {
+  var rng = random.new(1)
+  for _ in 0..4 { check_gaps(edit rng) }
+}
+
+// Returns the best of three times, in microseconds.
+fn micros<E>(work: fn() fails E) -> Int fails E {
+  var best = Int.max_value()
+  for _ in 0..3 {
+    start = Clock.monotonic()
+    work()
+    best = min(best, (Clock.monotonic() - start).micros())
+  }
+
+  best
+}
+
+fn check_time(question: Str, time: Int, limit: Int) {
+  Console.print("{question}: {time} microseconds, of at most {limit}")
+  if time > limit { fail TooSlow { question } }
+}
+
+// Gaps add no more to the cost of distances than reading the links that they split.
+fn check_gaps(edit rng: random.Rng) {
+  study = simulate_study(rng.between(500, 1500), rng.between(1000, 10_000))
+  ends = rng.sample(List.filled_by(study.length, at => at), 2 * rng.between(100, 500)).sorted()
+  regions =
+    List.filled_by(ends.size / 2, at => Region { left: ends[2 * at], right: ends[2 * at + 1] })
+  (whole, gapless) = (study.built(), clipped(study, regions, false).built())
+  expected = gapless.distances()
+  limit = 5 * micros(() => _ = gapless.distances())
+  for trees in [whole.cut(whole.animals, regions), clipped(study, regions, true).built()] {
+    question = "the distances of {trees.animals.size} animals on {regions.size} regions"
+    reading = micros(() => _ = trees.links())
+    check_time(question, micros(() => _ = trees.distances()), limit + 5 * reading)
+    distances = trees.distances()
+    for a in trees.animals {
+      if trees.animals.any(b => distances.mean(a, b) != expected.mean(a, b)) {
+        fail WrongAnswer { question }
+      }
+    }
+  }
+}
+
+// Returns just the links in some regions, either where they were or with the regions end to end.
+fn clipped(study: Study, regions: [Region], has_gaps: Bool) -> Study {
+  var links = List<Link>(), covered = 0
+  for region in regions {
+    shift = if has_gaps { 0 } else { region.left - covered }
+    for link in study.links {
+      (left, right) = (max(link.left, region.left), min(link.right, region.right))
+      if left < right {
+        links.push(Link { ..link, left: left - shift, right: right - shift })
+      }
+    }
+
+    covered += region.right - region.left
+  }
+
+  Study { ..study, length: if has_gaps { study.length } else { covered }, links, places: [] }
+}
