@@ -37,3 +37,4 @@ None.
 - A cut says which node or mutation each of its own was, and what became of each of the original's. For a cut of a cut, the original is the first cut. Asking this of an ancestry that isn't a cut is a caller's bug.
 - An animal is its own ancestor outside a cut's regions too, so its `joined_length` with itself is still the whole length.
 - A cut doesn't read every tree whole, and a narrow one costs about what its regions hold, after a jump to reach them. That holds with a minimum too.
+- A stretch with no links costs the distances no more than reading the links that end and start at it, in a cut or in any other study.

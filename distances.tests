@@ -46,6 +46,20 @@ test "so do a few chosen nodes, in any order and with repeats" (seed: Int) {
   for node in plain.nodes() { expect distances.has(node) == chosen.has(node) }
 }
 
+// On the longer chromosomes, ancestors take over each other's slots across the gaps.
+test "so do the nodes of a study with gaps" (seed: Int) {
+  var rng = random.new(seed)
+  var plain = Plain.any(edit rng, 1 + rng.below(14), 1 + rng.below(60))
+  plain.make_gaps(edit rng)
+  chosen = if rng.chance(0.5) {
+    plain.animals
+  } else {
+    rng.sample(plain.nodes(), min(plain.ages.size, 6))
+  }
+
+  expect_plain(plain.build(edit rng).distances_among(chosen), plain, chosen)
+}
+
 // While all the animals have one root, the lengths over which pairs are joined aren't summed. The
 // longer chromosome is summed in parts.
 test "animals that part in just one tree of many have that tree left out" (seed: Int) {
@@ -57,6 +71,16 @@ test "animals that part in just one tree of many have that tree left out" (seed:
   }
 
   plain.trees[rng.below(length)][rng.below(5)] = none
+  expect_plain(plain.build(edit rng).distances(), plain, plain.animals)
+}
+
+test "animals that part or meet only across a gap are joined on just the one side" {
+  joined: List<Node?> = [Node(3), Node(3), Node(4), Node(4), none]
+  parted: List<Node?> = [Node(3), Node(3), none, none, none]
+  (first, last) = each((joined, parted), (parted, joined), (joined, joined))
+  trees: List<List<Node?>> = [first, [none, none, none, none, none], last]
+  plain = Plain { ages: [0, 0, 0, 1, 2], animals: [0, 1, 2], trees }
+  var rng = random.new(1)
   expect_plain(plain.build(edit rng).distances(), plain, plain.animals)
 }
 

@@ -14,10 +14,11 @@ internal type PairSums {
   ages: List<Matrix>,
   bits_each: Size,
 
-  // The length over which each pair is joined. It's none if that's the whole length for every pair.
-  joined: Matrix?,
-  length: Int,
+  joined: Joined,
 }
+
+// The length over which each pair is joined. Often it's all of the trees that have links.
+type Joined = same_for_all(Int) | by_pair(Matrix)
 
 // How many parts the chromosome is summed in, and how many cuts a batch may have.
 data Division { parts: Size, most_cuts: Size }
@@ -45,24 +46,29 @@ fn PairSums.divided(ancestry: Ancestry, chosen: Map<Node, Size>, division: Divis
   require 1 <= division.parts <= ancestry.tree_count()
 
   bits_each = 64 - u64(ancestry.length).bit_width()
-  var ages = List<Matrix>(), is_always_joined = false
+  var ages = List<Matrix>(), common_length: Int? = none
   for shift in 0..u64(ancestry.ages.oldest()).bit_width() by bits_each {
-    (sums, is_joined) = sum_plane(ancestry, chosen, :age_bits(shift, bits_each), division)
+    (sums, length) = sum_plane(ancestry, chosen, :age_bits(shift, bits_each), division)
     ages.push(sums)
-    is_always_joined = is_joined
+    common_length = length
   }
 
-  joined = if is_always_joined { none } else { sum_plane(ancestry, chosen, :joined, division).0 }
-  PairSums { ages, bits_each, joined, length: ancestry.length }
+  joined: Joined = match common_length {
+    some(length) => :same_for_all(length)
+    none => :by_pair(sum_plane(ancestry, chosen, :joined, division).0)
+  }
+
+  PairSums { ages, bits_each, joined }
 }
 
-// Also returns whether all the chosen nodes have a common ancestor in every tree.
+// If all the chosen nodes have a common ancestor in every tree that has links, it also returns the
+// length of those trees.
 fn sum_plane(
   ancestry: Ancestry,
   chosen: Map<Node, Size>,
   plane: Plane,
   division: Division,
-) -> (Matrix, Bool) {
+) -> (Matrix, Int?) {
   (trees, count) = (ancestry.tree_count(), division.parts)
   var parts = parallel.filled_by(count, part => {
     sum_trees(
@@ -76,9 +82,9 @@ fn sum_plane(
   })
 
   var whole = parts.swap_remove(0)
-  for (sums, is_joined) in parts {
+  for (sums, length) in parts {
     whole.0.add(sums)
-    whole.1 = whole.1 and is_joined
+    whole.1 = if (whole.1, length) is (some(before), some(more)) { before + more } else { none }
   }
 
   whole
@@ -86,7 +92,10 @@ fn sum_plane(
 
 // The number of positions at which two different chosen nodes have a common ancestor.
 internal fn PairSums.joined_length(self, a: Size, b: Size) -> Int {
-  Int(pair_sum(@joined else return @length, a, b))
+  match @joined {
+    :same_for_all(length) => length
+    :by_pair(sums) => Int(pair_sum(sums, a, b))
+  }
 }
 
 // That ancestor's age, summed over those positions.

@@ -4,7 +4,8 @@ import ./plain { Plain }
 
 test "the sums are the same in any number of parts" (seed: Int) {
   var rng = random.new(seed)
-  plain = Plain.any(edit rng, rng.below(14), 1 + rng.below(12))
+  var plain = Plain.any(edit rng, rng.below(14), 1 + rng.below(12))
+  if each(false, true) { plain.make_gaps(edit rng) }
   ancestry = plain.build(edit rng)
   chosen = Map.of_pairs(List.filled_by(plain.animals.size, at => (plain.animals[at], Size(at))))
   whole = PairSums.divided(ancestry, chosen, Division { parts: 1, most_cuts: 1000 })
@@ -21,7 +22,8 @@ test "the sums are the same in any number of parts" (seed: Int) {
 
 test "the sums are the same in batches of any size" (seed: Int) {
   var rng = random.new(seed)
-  plain = Plain.any(edit rng, rng.below(24), 1 + rng.below(40))
+  var plain = Plain.any(edit rng, rng.below(24), 1 + rng.below(40))
+  if each(false, true) { plain.make_gaps(edit rng) }
   ancestry = plain.build(edit rng)
   nodes = rng.sample(plain.nodes(), min(plain.ages.size, 2 + rng.below(12)))
   chosen = Map.of_pairs(List.filled_by(nodes.size, at => (nodes[at], Size(at))))

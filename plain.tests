@@ -73,6 +73,16 @@ pub fn Plain.any(edit rng: random.Rng, node_count: Size, length: Size) -> Plain 
   Plain.recombining(edit rng, node_count / 2, length)
 }
 
+// Takes all the links out of some stretches, which may be at either end, or be the whole.
+pub fn Plain.make_gaps(edit self, edit rng: random.Rng) {
+  var is_gap = rng.chance(0.5)
+  change_chance = [0.1, 0.3, 1.0][rng.below(3)]
+  for edit parents in @trees {
+    if is_gap { parents.fill(none) }
+    if rng.chance(change_chance) { is_gap = not is_gap }
+  }
+}
+
 pub fn Plain.nodes(self) -> List<Node> { List.filled_by(@ages.size, index => Node(index)) }
 
 pub fn Plain.pairs(self, position: Int) -> List<(Node, Node)> {

@@ -3,11 +3,14 @@
 // A pair's sum is always kept as if the current tree went on to the end. So it needs correcting
 // only where the pair's ancestor changes, by the change in weight times the length that's left. One
 // tree becomes the next by moving subtrees, and a Batch turns those moves into corrections.
+//
+// A gap, where there are no links, adds nothing to any sum. So it's given no length, and the tree
+// before it becomes the one after it directly. Going through it would correct every pair twice.
 
 import ./ancestry { Ancestry }
 import ./batch { Batch }
 import ./census { Census, Move }
-import ./link_table { Node }
+import ./link_table { LinkTable, Node }
 import ./strips { Matrix }
 import ./tenancy { Slot, nobody }
 
@@ -21,7 +24,8 @@ fn Plane.weight(self, age: Int) -> u64 {
   }
 }
 
-// It has slots of its own. The chosen nodes keep the first, and the table's slots follow.
+// It has slots of its own. The chosen nodes keep the first, and the table's slots follow. If there
+// are gaps, those come twice, since one may have different tenants on the two sides of a gap.
 type Sweep {
   ancestry: read Ancestry,
   chosen: read Map<Node, Size>,
@@ -40,11 +44,19 @@ type Sweep {
   is_always_joined: Bool = true,
   has_new_root: Bool = true,
 
+  // For each of its own slots, the last tree after a gap in which it had a parent. It's empty if
+  // there are no gaps.
+  linked_in: List<Size>,
+
   // This is kept only to reuse its memory.
   staged: List<[Move; 3]> = [],
 }
 
-// Returns the sums for the trees `first..end`, and whether each of them joins all the chosen nodes.
+// The trees `first..end`.
+data Stretch { first: Size, end: Size }
+
+// Returns the sums for the trees `first..end`. If each of those that has links joins all the chosen
+// nodes, it also returns their length.
 internal simd fn sum_trees(
   ancestry: Ancestry,
   chosen: Map<Node, Size>,
@@ -52,16 +64,43 @@ internal simd fn sum_trees(
   most_cuts: Size,
   first: Size,
   end: Size,
-) -> (Matrix, Bool) {
+) -> (Matrix, Int?) {
   table = ancestry.table
-  var sweep = Sweep(ancestry, chosen, plane, most_cuts, first)
-  sweep.build(first, u64(table.boundary(end) - table.boundary(first)))
-  for tree in first + 1..end {
-    sweep.enter(tree, u64(table.boundary(end) - table.boundary(tree)))
+  stretches = between_gaps(table, first, end)
+  start = stretches.first()?.first else return (Matrix(chosen.size), 0)
+  length = stretches.sum(stretch => table.boundary(stretch.end) - table.boundary(stretch.first))
+  var sweep = Sweep(ancestry, chosen, plane, most_cuts, start, stretches.size > 1)
+  var length_left = length
+  for at, stretch in stretches {
+    if at == 0 {
+      sweep.build(start, u64(length_left))
+    } else {
+      sweep.cross_gap(stretches[at - 1].end - 1, stretch.first, u64(length_left))
+    }
+
+    left = table.boundary(stretch.first)
+    for tree in stretch.first + 1..stretch.end {
+      sweep.enter(tree, u64(length_left - (table.boundary(tree) - left)))
+    }
+
+    length_left -= table.boundary(stretch.end) - left
   }
 
   sweep.settle()
-  (take sweep.sums, sweep.is_always_joined)
+  (take sweep.sums, if sweep.is_always_joined { length } else { none })
+}
+
+// Returns the runs of trees that have links, among `first..end`.
+simd fn between_gaps(table: LinkTable, first: Size, end: Size) -> List<Stretch> {
+  var stretches = List<Stretch>(), tree = first
+  while tree < end {
+    start = tree
+    while tree < end and table.tree_size(tree) > 0 { tree += 1 }
+    if start < tree { stretches.push(Stretch { first: start, end: tree }) }
+    tree += 1
+  }
+
+  stretches
 }
 
 fn Sweep.new(
@@ -70,9 +109,10 @@ fn Sweep.new(
   plane: Plane,
   most_cuts: Size,
   tree: Size,
+  has_gaps: Bool,
 ) -> Sweep {
   tenants = ancestry.table.tenants(tree)
-  census = Census(chosen.size + tenants.size, chosen.size)
+  census = Census(chosen.size + tenants.size * if has_gaps { 2 } else { 1 }, chosen.size)
   var sweep = Sweep {
     ancestry,
     chosen,
@@ -80,24 +120,25 @@ fn Sweep.new(
     plane,
     weights: List.filled(census.branches.size, u64(0)),
     own_slots: List.filled(tenants.size, nobody),
+    linked_in: List.filled(if has_gaps { census.branches.size } else { 0 }, Size(0)),
     tenants,
     batch: Batch(census, chosen.size, most_cuts),
     census,
     sums: Matrix(chosen.size),
   }
 
-  for slot in 1..sweep.tenants.size { sweep.welcome(Slot(slot)) }
+  for slot in 1..sweep.tenants.size { sweep.welcome(Slot(slot), false) }
   sweep
 }
 
-// Takes note of a slot's tenant.
-inline fn Sweep.welcome(edit self, slot: Slot) {
+// Takes note of a slot's tenant, and gives it the first or the second of that slot's own.
+inline fn Sweep.welcome(edit self, slot: Slot, takes_second: Bool) {
   node = Node(@tenants[slot])
   own = Slot(
     if node <= @last_chosen and @chosen.get(node) is some(column) {
       column + 1
     } else {
-      @chosen.size + slot
+      @chosen.size + slot + if takes_second { @tenants.size } else { 0 }
     }
   )
   @own_slots[slot] = own
@@ -128,7 +169,7 @@ fn Sweep.build(edit self, tree: Size, length_left: u64) {
 inline fn Sweep.enter(edit self, tree: Size, length_left: u64) {
   table = @ancestry.table
   table.each_change(tree, change => {
-    @welcome(table.tenancy.apply(edit @tenants, change))
+    @welcome(table.tenancy.apply(edit @tenants, change), false)
     @ancestry.ages.prefetch(table.tenancy.likely_tenant(@tenants, change + 4))
   })
 
@@ -138,13 +179,40 @@ inline fn Sweep.enter(edit self, tree: Size, length_left: u64) {
   })
 
   @make_moves(length_left)
-  table.each_departure(tree - 1, link => {
-    move = @link(link)
-    if @census.depart(move.child, move.parent) {
-      @move(Move { ..move, parent: nobody }, length_left)
-    }
+  table.each_departure(tree - 1, link => @depart(@link(link), length_left))
+  @end_tree()
+}
+
+// Changes the tree before a gap into the one after it. All the links of one depart and all those of
+// the other arrive, but only the ones that differ are moved.
+simd fn Sweep.cross_gap(edit self, before: Size, after: Size, length_left: u64) {
+  table = @ancestry.table
+  var departing = List<Move>()
+  table.each_departure(before, link => departing.push(@link(link)))
+  table.each_change(after, change => {
+    slot = table.tenancy.apply(edit @tenants, change)
+    @welcome(slot, @own_slots[slot] == @chosen.size + slot)
   })
 
+  table.each_arrival(after, link => {
+    move = @link(link)
+    @linked_in[move.child] = after
+    if @census.parent(move.child) != move.parent { @census.arrive(move.child, move.parent) }
+  })
+
+  @make_moves(length_left)
+  for move in departing {
+    if @linked_in[move.child] != after { @depart(move, length_left) }
+  }
+
+  @end_tree()
+}
+
+inline fn Sweep.depart(edit self, link: Move, length_left: u64) {
+  if @census.depart(link.child, link.parent) { @move(Move { ..link, parent: nobody }, length_left) }
+}
+
+inline fn Sweep.end_tree(edit self) {
   if @has_new_root { @check_joined() }
   if @batch.is_full() { @settle() }
 }
