@@ -2,9 +2,9 @@
 //
 // Times are only compared with each other, and loosely, so that a slow or busy machine passes.
 
-import ancestry { Ancestry, Link, Node, Region }
+import ancestry { Ancestry, Link, Mutation, Node, Region }
 import random
-import ./genealogy { simulate_study }
+import ./genealogy { simulate_pedigree, simulate_study }
 import ./study { Study }
 
 data TooSlow { question: Text }
@@ -13,15 +13,17 @@ data WrongAnswer { question: Text }
 fn main() {
   var rng = random.new(1)
   for _ in 0..4 { check_gaps(edit rng) }
+  check_against_cut("a pedigree of 5,000 generations", simulate_pedigree(200, 5000).built())
 }
 
-// Returns the best of three times, in microseconds.
+// Returns the best of three times, in microseconds. Work that takes over a second is done once.
 fn micros<E>(work: fn() fails E) -> Int fails E {
   var best = Int.max_value()
   for _ in 0..3 {
     start = Clock.monotonic()
     work()
     best = min(best, (Clock.monotonic() - start).micros())
+    if best > 1_000_000 { break }
   }
 
   best
@@ -70,4 +72,34 @@ fn clipped(study: Study, regions: [Region], has_gaps: Bool) -> Study {
   }
 
   Study { ..study, length: if has_gaps { study.length } else { covered }, links, places: [] }
+}
+
+// A study's carriers cost about as much as cutting it to all its animals and asking that.
+fn check_against_cut(shape: Str, trees: Ancestry) {
+  question = "the carriers in {shape}"
+  limit = 4 * micros(() => each_list(trees.cut(trees.animals), (_, _) => {}))
+  check_time(question, micros(() => each_list(trees, (_, _) => {})), limit)
+
+  cut = trees.cut(trees.animals)
+  var cursor = cut.first_tree()
+  each_list(trees, (mutation, carriers) => {
+    expected = if cut.mutation_from_original(mutation) is some(own) {
+      cursor.carriers(own)
+    } else {
+      []
+    }
+
+    if carriers != expected.map(animal => cut.original_node(animal)) {
+      fail WrongAnswer { question }
+    }
+  })
+}
+
+// Visits each mutation with its carriers, tree by tree.
+fn each_list<E>(trees: Ancestry, visit: fn(Mutation, [Node]) fails E) fails E {
+  var cursor = trees.first_tree()
+  loop {
+    for mutation in cursor.mutations() { visit(mutation, cursor.carriers(mutation)) }
+    if not cursor.next() { return }
+  }
 }

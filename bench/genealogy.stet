@@ -32,6 +32,30 @@ pub fn simulate_study(animal_count: Size, tree_count: Size) -> Study {
   study
 }
 
+// Records every birth, as a forward simulation does, so most nodes have no animal below them. Each
+// has one crossover and one mutation.
+pub fn simulate_pedigree(animal_count: Size, generations: Size) -> Study {
+  length = 100_000_000
+  var study = Study { length, animal_count, tree_count: 0 }, rng = random.new(5)
+  var children = List.filled_by(animal_count, _ => study.add_node(0))
+  for age in 1..=generations {
+    parents = List.filled_by(animal_count, _ => study.add_node(age))
+    for child in children {
+      crossover = 1 + rng.below(length - 1)
+      for (left, right) in [(0, crossover), (crossover, length)] {
+        study.links.push(Link { child, parent: parents[rng.below(animal_count)], left, right })
+      }
+
+      study.places.push(Place { position: rng.below(length), node: child })
+    }
+
+    children = parents
+  }
+
+  study.tree_count = Set.of(study.links.map(link => link.left)).size
+  study
+}
+
 // A node of the current tree, and the branch above it, which began at the position `since`.
 data Branch { node: Node, age: Int, parent: Size? = none, since: Int = 0 }
 
