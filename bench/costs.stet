@@ -13,6 +13,7 @@ data WrongAnswer { question: Text }
 fn main() {
   var rng = random.new(1)
   for _ in 0..4 { check_gaps(edit rng) }
+  for _ in 0..4 { check_extinct_lines(edit rng) }
   check_against_cut("a pedigree of 5,000 generations", simulate_pedigree(200, 5000).built())
 }
 
@@ -72,6 +73,37 @@ fn clipped(study: Study, regions: [Region], has_gaps: Bool) -> Study {
   }
 
   Study { ..study, length: if has_gaps { study.length } else { covered }, links, places: [] }
+}
+
+// Ancestors who left no animal add little to the cost of carriers, whatever shape they make.
+fn check_extinct_lines(edit rng: random.Rng) {
+  animal_count = rng.between(20, if rng.chance(0.5) { 200 } else { 6000 })
+  var study = simulate_study(animal_count, rng.between(10_000, 20_000))
+  for _ in 0..rng.between(1, 4) { add_extinct_family(edit study, edit rng) }
+  check_against_cut("{animal_count} animals with extinct relatives", study.built())
+  (size, generations) = (rng.between(20, 200), rng.between(1000, 1500))
+  check_against_cut(
+    "a pedigree of {size} by {generations}",
+    simulate_pedigree(size, generations).built(),
+  )
+}
+
+// Its founder is the sibling of an animal in every tree. It may be a line, a star or a bush.
+fn add_extinct_family(edit study: Study, edit rng: random.Rng) {
+  (size, first) = (rng.between(20_000, 40_000), study.ages.size)
+  (parent_count, reach) = [(size, 1), (1, size), (size, size)][rng.below(3)]
+  for edit age in study.ages[study.animal_count..] { age += size }
+  for at in 0..size {
+    child = study.add_node(size - at)
+    if at == 0 { continue }
+    parent = Node(first + rng.between(max(0, at - reach), min(at, parent_count) - 1))
+    study.links.push(Link { child, parent, left: 0, right: study.length })
+  }
+
+  sibling = Node(rng.below(study.animal_count))
+  for link in study.links.filter(link => link.child == sibling) {
+    study.links.push(Link { ..link, child: Node(first) })
+  }
 }
 
 // A study's carriers cost about as much as cutting it to all its animals and asking that.
