@@ -7,7 +7,7 @@ None.
 1. The tree at a position is the one that I gave, whether the cursor arrived from the left, from the right or by jumping.
 2. An animal carries a mutation exactly when it descends from that branch and no later mutation there replaced it.
 3. A pair's average distance is the exact average over the trees, each counted by its length. It's rounded once, to the nearest float.
-4. Each parent link is stored once with its whole span. A slide or a jump leaves alone each link whose span covers both trees. The one exception is a jump past so many changes that writing the tree whole is less work. A slide has no exception. This is about a tree's links and lists of children, and not the sets that are kept for carriers.
+4. Each parent link is stored once with its whole span. A slide or a jump leaves alone each link whose span covers both trees. The one exception is a jump past so many changes that writing the tree whole is less work. A slide has no exception. This is about a tree's links and lists of children, and not what's kept for carriers.
 5. Input that isn't a family tree is refused: nobody has two parents at one position, or is their own ancestor.
 6. A separate program can add the package and run the first example, just as README.md shows.
 7. A node's children are the ones that I gave, in rising order, however the cursor got to the tree. After `keep_children()`, they cost about as much as there are children, whatever the size of the tree.
@@ -38,3 +38,4 @@ None.
 - An animal is its own ancestor outside a cut's regions too, so its `joined_length` with itself is still the whole length.
 - A cut doesn't read every tree whole, and a narrow one costs about what its regions hold, after a jump to reach them. That holds with a minimum too.
 - A stretch with no links costs the distances no more than reading the links that end and start at it, in a cut or in any other study.
+- Going tree by tree, ancestors who left no animal add little to the cost of a cursor's carriers.

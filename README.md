@@ -157,6 +157,7 @@ tmp/bench time tmp/study
 - `finish` and the distances use several threads. So does a cursor that's asked for the carriers of thousands of mutations in order, since it then works ahead. On one core, the 1,000 animals take 5.3 s in all instead of 2.3.
 - After `keep_children()`, walking down a tree takes about 17 ns a node, which `tmp/bench walk FILE` measures on every tree of a study. Starting from `roots()`, as the example does, about doubles that. With 1,000 animals, a step then takes about 1.6 times as long, and a far jump 3 times.
 - A cursor is fastest with up to 4,096 animals, and up to about 14,000 nodes in use at a time. A node is in use from its first link to its last. Past either size, it always keeps children, and finds carriers by walking down the tree.
+- That walk takes a step for each node between a mutation and its carriers. It passes ancestors who left no animal just once, so long as the cursor goes from tree to tree. So a whole pedigree needs no cut: with 200 animals and 5,000 generations, the carriers of all its million mutations take about 1.5 s. That grows with the square of the generations, and 50,000 take a minute.
 - A far jump, a new cursor and `Ancestry.carriers` can take time for the most nodes that are ever in use at once, and `pairs()` for the largest tree nearby, however small their own tree is. If a million ancestors each come back far along the chromosome, a jump takes 0.5 ms and a new cursor 2.5 ms, even with two links to a tree. Slides aren't affected in that way.
 - Adding links is quicker if the ancestors were added roughly in order of age.
 - The distances pass over each gap that has no links, such as those between a cut's regions. With 4,000 animals and 200,000 trees they take about 1.5 s, and so do those of a cut to 2,000 regions. But a tree that shares few links with the one before it can take time for every pair: 50 ms for 4,000 animals, if all its ancestors are new.
@@ -181,7 +182,7 @@ tmp/bench time tmp/study
 ## How it works
 - **Building.** Links are dealt into bins by position (link_pile.stet), and then sorted, joined (placer.stet) and packed (arrivals.stet, departures.stet).
 - **Slots.** Links name small slots that nodes hold in turn (tenancy.stet), so a cursor's tree (tree.stet) fits in the cache. A jump finds its links from a checkpoint (checkpoints.stet). Lists of children are kept beside the tree (forest.stet).
-- **Carriers.** A cursor keeps each slot's animals as bits (clades.stet).
+- **Carriers.** A cursor keeps each slot's animals as bits (clades.stet). On large trees it walks down instead (carriers.stet), and drops the links that led to no animal (live_forest.stet).
 - **Distances.** One sweep turns each tree into the next by moving subtrees (sweep.stet), and the moves' corrections are summed in batches (batch.stet, strips.stet). It goes straight from the tree before a gap to the one after it.
 - **Cuts.** A tree that counts each node's children with kept animals (pruned_tree.stet) is swept over the regions (cutter.stet). What stays is numbered afresh (origin.stet) and given to a Builder (cut.stet). For a minimum, a count of the animals below each node (headcount.stet) is then swept over that cut, to find its rare mutations (rare.stet).
 
@@ -241,4 +242,4 @@ Most tests compare the answers with a plain version, plain.tests, that keeps a w
 - A separate program can add the package. test/readme.sh follows this page's command, first example, scan and example of a minimum, and test/importer.sh makes every call.
 - Which `Refusal` a bad node, link or mutation gets, which of several bad nodes and regions `cut` names, and the words of each.
 
-The tests try both sides of the limits on small trees. test/scale.sh checks a sample of the answers, and of two cuts' answers with a minimum and without, in optimized code: on 2 million trees, on 1,000 animals, and on 4,200. test/walk.sh compares the time of walking down small trees and large, and test/narrow.sh that of narrow cuts of a short study and a long one. test/costs.sh compares the time of distances with gaps and without. Other speeds, and memory, are only measured by hand.
+The tests try both sides of the limits on small trees. test/scale.sh checks a sample of the answers, and of two cuts' answers with a minimum and without, in optimized code: on 2 million trees, on 1,000 animals, and on 4,200. test/walk.sh compares the time of walking down small trees and large, and test/narrow.sh that of narrow cuts of a short study and a long one. test/costs.sh compares the time of distances with gaps and without, and that of a pedigree's carriers with its cut's. Other speeds, and memory, are only measured by hand.

@@ -228,7 +228,7 @@ pub fn Ancestry.carriers(self, mutation: Mutation) -> List<Node> {
 
   tree = Tree(@table, @table.tree_at(@place(mutation).position))
   proof nobody_has_no_parent(self, tree)
-  carriers.by_descent(self, tree, Forest.of(tree.parents), mutation)
+  carriers.by_descent(self, tree, Forest.of(tree.parents), mutation).carriers
 }
 
 // Works out the distance for every pair of animals. The result takes 16 to 32 bytes a pair, or

@@ -8,11 +8,12 @@ import ./ancestry { Ancestry, animals_keep_slots }
 import ./clades { Clades, clades_have_parents }
 import ./forest { Forest, Walk, walk_reaches_all, walk_starts, walk_stays_open }
 import ./link_table { Node }
+import ./live_forest { LiveForest, has_live_links, live_line_is_whole, live_links_are_aged }
 import ./mutation_table { Mutation, MutationTable, Site, ranks_are_sorted }
 import ./proofs/descent {
   ages_in, descent_is_by_slots, is_view, nobody_has_no_parent, slot_is_its_node, slots_are_aged,
 }
-import ./proofs/lineage { higher_is_older, is_under, under_goes_by_parent }
+import ./proofs/lineage { higher_is_older, is_under, under_goes_by_parent, up }
 import ./rules { are_rising, descends, inherits, is_later }
 import ./tenancy { Slot, nobody }
 import ./tree { Tree }
@@ -20,24 +21,29 @@ import ./tree { Tree }
 // At a site with more mutations than this, it's quicker to descend than to look at each of them.
 const most_rivals = 64
 
-// Visits each node below the mutation's. It suits large trees, and a single question.
+// A dead end is a slot that has a parent and no children, and isn't an animal.
+internal data Descent { carriers: List<Node>, dead_ends: List<Slot> }
+
+// Visits each node below the mutation's. It suits large trees, and a single question. The forest
+// may lack links that have no animal below them.
 internal fn by_descent(
   ancestry: Ancestry,
   tree: Tree,
   forest: Forest,
   mutation: Mutation,
-) -> List<Node> {
-  proved require is_at_mutation(ancestry, tree, mutation), forest.parents == tree.parents
-  claim ancestry.are_carriers(result, mutation)
+) -> Descent {
+  proved require is_at_mutation(ancestry, tree, mutation),
+    has_live_links(forest.parents, ancestry, tree.index)
+  claim ancestry.are_carriers(result.carriers, mutation)
 
   mutations = ancestry.mutations
   (origin, site) = (mutations.place(mutation).node, mutations.site(mutation))
   top = tree.slot_of(origin)
-  var carriers = List<u32>(), slot = top
+  var carriers = List<u32>(), dead_ends = List<Slot>(), slot = top
   var walk: ProofOnly<Walk> = proof_only(first_walk(ancestry, tree, mutation))
   spec start = walk
   spec var passed = List<Slot>()
-  proof slots_are_aged(ancestry, tree)
+  proof live_links_are_aged(forest.parents, ancestry, tree)
   proof walk_starts(forest, walk, top)
   loop {
     invariant walk.ages == start.ages,
@@ -46,13 +52,18 @@ internal fn by_descent(
     invariant forest.is_walk(walk, top, slot), not passed.has(slot)
     invariant are_found(ancestry, tree, mutation, carriers, passed)
 
-    proof walk_stays_open(forest, walk, top, slot)
+    proof walk_is_in_tree(ancestry, tree, forest, walk, top, slot)
     proof carrier_is_found(ancestry, tree, mutation, carriers, passed, slot)
     node = if slot == top { origin } else { tree.node_in(slot) }
     is_replaced = site.size > 1 and mutations.is_replaced_at(site, mutation, node)
     proof lone_mutation_stays(mutations, site, mutation)
     prove is_replaced == is_blocked(ancestry, mutation, node)
-    if not is_replaced and ancestry.is_animal(node) { carriers.push(u32(node)) }
+    if ancestry.is_animal(node) {
+      if not is_replaced { carriers.push(u32(node)) }
+    } else if not forest.has_children(slot) and forest.parent(slot) != nobody {
+      dead_ends.push(slot)
+    }
+
     spec passed = passed + [slot]
     slot = forest.after(top, slot, not is_replaced, walk) else break
     walk = proof_only(walk.and_then(slot))
@@ -60,7 +71,32 @@ internal fn by_descent(
 
   proof walk_finds_carriers(ancestry, tree, forest, mutation, walk, carriers)
   numbers.sort_u32s(edit carriers)
-  carriers.map(number => Node(number))
+  Descent { carriers: carriers.map(number => Node(number)), dead_ends }
+}
+
+// Descends by the links that earlier walks have left, if those are of a tree that's near. It suits
+// many questions about large trees.
+internal fn by_live_links(
+  ancestry: Ancestry,
+  tree: Tree,
+  whole: Forest,
+  edit live: LiveForest?,
+  mutation: Mutation,
+) -> List<Node> {
+  proved require is_at_mutation(ancestry, tree, mutation), whole.parents == tree.parents
+  proved require if live is some(kept) { kept.is_of(ancestry) }
+  claim ancestry.are_carriers(result, mutation), if live is some(kept) { kept.is_of(ancestry) }
+
+  if edit live is some(kept) and kept.is_near(tree) {
+    kept.catch_up(ancestry, tree)
+    descent = by_descent(ancestry, tree, kept.forest, mutation)
+    kept.prune(ancestry, tree, descent.dead_ends)
+    return take descent.carriers
+  }
+
+  descent = by_descent(ancestry, tree, whole, mutation)
+  live = if descent.dead_ends.is_empty() { none } else { LiveForest(ancestry, tree, whole) }
+  take descent.carriers
 }
 
 // Reads them from the sets that are kept for small trees.
@@ -112,7 +148,7 @@ fn with_rivals(
   site = mutations.site(mutation)
   if site.size > most_rivals {
     proof nobody_has_no_parent(ancestry, tree)
-    return by_descent(ancestry, tree, Forest.of(tree.parents), mutation)
+    return by_descent(ancestry, tree, Forest.of(tree.parents), mutation).carriers
   }
 
   var later = List<Slot>()

@@ -5,6 +5,7 @@ import ./carriers
 import ./clades { Clades }
 import ./forest { Forest }
 import ./link_table { Node, boundaries_rise, pairs_are_given, parent_is_given }
+import ./live_forest { LiveForest }
 import ./mutation_table { Mutation }
 import ./proofs/descent { children_are_given, meeting_is_by_slots, nobody_has_no_parent }
 import ./read_ahead { ReadAhead }
@@ -31,6 +32,9 @@ pub type Cursor {
   clades: Clades? = none,
   read_ahead: ReadAhead = ReadAhead.new(),
 
+  // For large trees, once a walk for carriers has met a dead end.
+  live: LiveForest? = none,
+
   // The tree's number, counting from 0 at the left.
   pub readonly index: Size,
 }
@@ -38,6 +42,7 @@ pub type Cursor {
   claim if @forest is some(forest) { forest.parents == @tree.parents }
   claim @keeps_children() or @ancestry.has_small_trees, @read_ahead.is_of(@ancestry)
   claim if @clades is some(clades) { clades.is_of(@ancestry) }
+  claim if @live is some(live) { live.is_of(@ancestry) }
   claim every method { identical(@ancestry, old @ancestry) }
   claim every method {
     if (old self).keeps_children() { @keeps_children() }
@@ -236,7 +241,7 @@ pub simd fn Cursor.carriers(edit self, mutation: Mutation) -> List<Node> {
   if target != @index { @move_to(target) }
 
   if not ancestry.has_small_trees and @forest is some(forest) {
-    return carriers.by_descent(ancestry, @tree, forest, mutation)
+    return carriers.by_live_links(ancestry, @tree, forest, edit @live, mutation)
   }
 
   if @read_ahead.carriers(ancestry, mutation) is some(list) { return list }

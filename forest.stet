@@ -58,6 +58,12 @@ internal fn Forest.of(parents: [Slot]) -> Forest {
 
 internal inline fn Forest.parent(self, child: Slot) -> Slot { @kin[child].parent }
 
+internal inline fn Forest.has_children(self, parent: Slot) -> Bool {
+  claim result == (parent != nobody and @parents.has(parent))
+
+  @kin[parent].first_child != nobody
+}
+
 internal inline fn Forest.attach(edit self, child: Slot, parent: Slot) {
   require @parent(child) == nobody
   proved require child != nobody, parent != nobody

@@ -14,7 +14,7 @@ fn main() {
   var rng = random.new(1)
   for _ in 0..4 { check_gaps(edit rng) }
   for _ in 0..4 { check_extinct_lines(edit rng) }
-  check_against_cut("a pedigree of 5,000 generations", simulate_pedigree(200, 5000).built())
+  check_against_cut("a pedigree of 5,000 generations", simulate_pedigree(200, 5000).built(), 4)
 }
 
 // Returns the best of three times, in microseconds. Work that takes over a second is done once.
@@ -80,11 +80,14 @@ fn check_extinct_lines(edit rng: random.Rng) {
   animal_count = rng.between(20, if rng.chance(0.5) { 200 } else { 6000 })
   var study = simulate_study(animal_count, rng.between(10_000, 20_000))
   for _ in 0..rng.between(1, 4) { add_extinct_family(edit study, edit rng) }
-  check_against_cut("{animal_count} animals with extinct relatives", study.built())
+
+  // The cut may have small trees, whose carriers take a tenth of the time of walking down.
+  check_against_cut("{animal_count} animals with extinct relatives", study.built(), 16)
   (size, generations) = (rng.between(20, 200), rng.between(1000, 1500))
   check_against_cut(
     "a pedigree of {size} by {generations}",
     simulate_pedigree(size, generations).built(),
+    4,
   )
 }
 
@@ -107,9 +110,9 @@ fn add_extinct_family(edit study: Study, edit rng: random.Rng) {
 }
 
 // A study's carriers cost about as much as cutting it to all its animals and asking that.
-fn check_against_cut(shape: Str, trees: Ancestry) {
+fn check_against_cut(shape: Str, trees: Ancestry, most_times: Int) {
   question = "the carriers in {shape}"
-  limit = 4 * micros(() => each_list(trees.cut(trees.animals), (_, _) => {}))
+  limit = most_times * micros(() => each_list(trees.cut(trees.animals), (_, _) => {}))
   check_time(question, micros(() => each_list(trees, (_, _) => {})), limit)
 
   cut = trees.cut(trees.animals)

@@ -193,6 +193,52 @@ proof fn clear_way_inherits(
   }
 }
 
+proof fn walk_is_in_tree(
+  ancestry: Ancestry,
+  tree: Tree,
+  forest: Forest,
+  walk: Walk,
+  top: Slot,
+  at: Slot,
+) {
+  require is_view(ancestry, tree), has_live_links(forest.parents, ancestry, tree.index)
+  require forest.is_walk(walk, top, at)
+  claim every slot in walk.visited {
+    slot < tree.parents.size and is_under(tree.parents, slot, top)
+  } by {
+    walk_stays_open(forest, walk, top, at)
+    live_line_is_whole(forest.parents, ancestry, tree, slot, top)
+  }
+}
+
+// No link is missing on an animal's way up.
+proof fn animal_has_same_way(
+  ancestry: Ancestry,
+  tree: Tree,
+  parents: [Slot],
+  walk: Walk,
+  node: Node,
+  top: Slot,
+) {
+  spec slot = tree.table.slot_at(tree.index, node)
+
+  require is_view(ancestry, tree), has_live_links(parents, ancestry, tree.index)
+  require ancestry.animals.has(node)
+
+  claim walk.is_clear(parents, slot, top) == walk.is_clear(tree.parents, slot, top)
+
+  nobody_has_no_parent(ancestry, tree)
+  prove up(parents, slot) == up(tree.parents, slot)
+  live_line_is_whole(parents, ancestry, tree, slot, top)
+  prove every each in 0..parents.size {
+    (is_under(parents, slot, each) and is_under(parents, each, top))
+      == (is_under(tree.parents, slot, each) and is_under(tree.parents, each, top))
+  } by {
+    live_line_is_whole(parents, ancestry, tree, slot, each)
+    live_line_is_whole(parents, ancestry, tree, each, top)
+  }
+}
+
 proof fn walk_finds_carriers(
   ancestry: Ancestry,
   tree: Tree,
@@ -203,7 +249,8 @@ proof fn walk_finds_carriers(
 ) {
   spec top = top_of(ancestry, tree, mutation)
 
-  require is_at_mutation(ancestry, tree, mutation), forest.parents == tree.parents
+  require is_at_mutation(ancestry, tree, mutation),
+    has_live_links(forest.parents, ancestry, tree.index)
   require walk.blocked == first_walk(ancestry, tree, mutation).blocked,
     walk.ages == ages_in(ancestry, tree.index)
   require forest.is_finished(walk, Slot(top)),
@@ -220,6 +267,11 @@ proof fn walk_finds_carriers(
         and inherits(ancestry.given, ancestry.places(), node, Int(mutation)))
   } by {
     clear_way_inherits(ancestry, tree, mutation, walk, node)
+    live_links_are_aged(forest.parents, ancestry, tree)
+    if ancestry.animals.has(node) {
+      animal_has_same_way(ancestry, tree, forest.parents, walk, node, Slot(top))
+    }
+
     walk_reaches_all(forest, walk, Slot(top), Slot(tree.table.slot_at(tree.index, node)))
   }
 
