@@ -15,6 +15,7 @@ fn main() {
   for _ in 0..4 { check_gaps(edit rng) }
   for _ in 0..4 { check_extinct_lines(edit rng) }
   check_against_cut("a pedigree of 5,000 generations", simulate_pedigree(200, 5000).built(), 4)
+  check_branch_by_branch()
 }
 
 // Returns the best of three times, in microseconds. Work that takes over a second is done once.
@@ -136,5 +137,32 @@ fn each_list<E>(trees: Ancestry, visit: fn(Mutation, [Node]) fails E) fails E {
   loop {
     for mutation in cursor.mutations() { visit(mutation, cursor.carriers(mutation)) }
     if not cursor.next() { return }
+  }
+}
+
+fn check_branch_by_branch() {
+  var study = simulate_study(4000, 20_000)
+  study.places.sort_by(place => place.node)
+  by_number = List.filled_by(study.places.size, number => Mutation(number))
+  check_against_study("branch by branch", study.built(), by_number, false)
+}
+
+// A cursor takes at most about twice as long as the study itself, and gives the same lists.
+fn check_against_study(order: Str, trees: Ancestry, asked: [Mutation], keeps_children: Bool) {
+  question = "the carriers among {trees.animals.size} animals, {order}"
+  var start = trees.first_tree()
+  if keeps_children { start.keep_children() }
+  limit = 3 * micros(() => {
+    for mutation in asked { _ = trees.carriers(mutation) }
+  })
+
+  time = micros(() => {
+    var cursor = copy start
+    for mutation in asked { _ = cursor.carriers(mutation) }
+  })
+
+  check_time(question, time, limit)
+  for mutation in asked {
+    if start.carriers(mutation) != trees.carriers(mutation) { fail WrongAnswer { question } }
   }
 }
