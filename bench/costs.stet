@@ -2,7 +2,7 @@
 //
 // Times are only compared with each other, and loosely, so that a slow or busy machine passes.
 
-import ancestry { Ancestry, Link, Mutation, Node, Region }
+import ancestry { Ancestry, Link, Mutation, Node, Place, Region }
 import random
 import ./genealogy { simulate_pedigree, simulate_study }
 import ./study { Study }
@@ -16,6 +16,12 @@ fn main() {
   for _ in 0..4 { check_extinct_lines(edit rng) }
   check_against_cut("a pedigree of 5,000 generations", simulate_pedigree(200, 5000).built(), 4)
   check_branch_by_branch()
+  for animal_count in [100, 1000, 4000, 5000] {
+    check_orders(simulate_study(animal_count, 20_000).built(), edit rng)
+  }
+
+  check_orders(simulate_pedigree(50, 400).built(), edit rng)
+  check_orders(restless_ladder(2000, 20_000, edit rng).built(), edit rng)
 }
 
 // Returns the best of three times, in microseconds. Work that takes over a second is done once.
@@ -145,6 +151,47 @@ fn check_branch_by_branch() {
   study.places.sort_by(place => place.node)
   by_number = List.filled_by(study.places.size, number => Mutation(number))
   check_against_study("branch by branch", study.built(), by_number, false)
+}
+
+// Each order asks for one mutation or a few in a row, and then skips some or very many, either way.
+fn check_orders(trees: Ancestry, edit rng: random.Rng) {
+  var in_order = List<Mutation>()
+  each_list(trees, (mutation, _) => in_order.push(mutation))
+  for number in 0..8 {
+    scale = 10.pow(1 + number / 2)
+    (run, skip) =
+      (if number % 2 == 0 { 1 } else { rng.between(2, 16) }, rng.between(scale / 2, scale))
+    direction = if rng.chance(0.5) { 1 } else { -1 }
+    asked = List.filled_by(2_000_000 / trees.first_tree().pairs().size, at => {
+      in_order[(direction * (at / run * skip + at)).floor_mod(in_order.size)]
+    })
+
+    order = "in runs of {run} that are {direction * skip} apart"
+    check_against_study(order, trees, asked, false)
+    check_against_study("{order}, keeping children", trees, asked, true)
+  }
+}
+
+// One animal goes from end to end of a deep tree at every position, so each step changes many sets.
+fn restless_ladder(animal_count: Size, length: Size, edit rng: random.Rng) -> Study {
+  var study = Study { length, animal_count, tree_count: length, ages: List.filled(animal_count, 0) }
+  var top = Node(1)
+  for animal in 2..animal_count {
+    parent = study.add_node(animal)
+    for child in [top, Node(animal)] {
+      study.links.push(Link { child, parent, left: 0, right: length })
+    }
+
+    top = parent
+  }
+
+  for left in 0..length {
+    parent = if left % 2 == 0 { top } else { Node(animal_count) }
+    study.links.push(Link { child: 0, parent, left, right: left + 1 })
+    study.places.push(Place { position: left, node: Node(rng.below(study.ages.size)) })
+  }
+
+  study
 }
 
 // A cursor takes at most about twice as long as the study itself, and gives the same lists.
