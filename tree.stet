@@ -88,15 +88,24 @@ internal inline fn Tree.move_to(edit self, target: Size) {
 fn Tree.jump(edit self, target: Size) {
   claim @index == target
 
-  if @table.links_between(@index, target) <= @work_to_write(target) {
-    while @index < target { @step_right() }
-    while @index > target { @step_left() }
-  } else {
-    @parents.fill(nobody)
-    @table.write_parents(edit @parents, target)
-    @table.move_tenants(edit @tenants, @index, target)
-    @index = target
-  }
+  if @is_far_from(target) { return @write(target) }
+  while @index < target { @step_right() }
+  while @index > target { @step_left() }
+}
+
+// Whether writing a tree whole is less work than making the changes on the way. A neighbor is never
+// far, since a slide has to leave the lasting links alone.
+inline fn Tree.is_far_from(self, target: Size) -> Bool {
+  (target - @index).abs() > 1 and @table.links_between(@index, target) > @work_to_write(target)
+}
+
+inline fn Tree.write(edit self, target: Size) {
+  claim @index == target
+
+  @parents.fill(nobody)
+  @table.write_parents(edit @parents, target)
+  @table.move_tenants(edit @tenants, @index, target)
+  @index = target
 }
 
 // Returns the work of writing a tree whole, counted in changes. As measured, a link costs about one
@@ -105,7 +114,8 @@ inline fn Tree.work_to_write(self, target: Size) -> Int {
   @table.tree_size(target) + @parents.size / 4 + 64
 }
 
-// Moves together with a forest that has the same links, and changes only those that differ.
+// Moves together with a forest that has the same links. Unless the tree is far, it changes only
+// those that differ.
 internal fn Tree.move_with(edit self, edit forest: Forest, target: Size) {
   proved require target < @table.tree_count(), forest.parents == @parents
   claim @index == target, forest.parents == @parents
@@ -113,6 +123,12 @@ internal fn Tree.move_with(edit self, edit forest: Forest, target: Size) {
   table = @table
   proof tree_is_right(table, @index)
   proof tree_is_right(table, target)
+  if @is_far_from(target) {
+    @write(target)
+    forest = Forest.of(@parents)
+    return
+  }
+
   table.list_only_in(@index, target, edit @changing)
   for link in @changing {
     invariant @parents.size == old @parents.size, table.is_unlinking(@parents, @index, target)
