@@ -109,7 +109,7 @@ fn main() {
 | | `add_mutation(position, node)` | Adds a mutation on the branch above a node, and returns it. |
 | | `finish()` | Packs it all into an `Ancestry`. |
 | `Ancestry` | `first_tree()`, `last_tree()`, `tree_at(position)` | Makes a `Cursor`. |
-| | `carriers(mutation)` | Returns the animals that carry it. For many mutations, use a cursor. |
+| | `carriers(mutation)` | Returns the animals that carry it. For many mutations, use a cursor, and ask in order of position. |
 | | `distances()`, `distances_among(nodes)` | Makes the `Distances` of all pairs of animals, or of some nodes. |
 | | `length`, `animals`, `links()`, `age(node)`, `is_animal(node)`, `place(mutation)` | Read back what was added. |
 | | `tree_count()`, `link_count()`, `node_count()`, `mutation_count()`, `byte_size()` | Say how large it is. |
@@ -122,7 +122,7 @@ fn main() {
 | | `index`, `left()`, `right()`, `pairs()`, `roots()`, `mutations()` | Describe the tree that it's on. `roots()` lists only those with an animal at or below them. |
 | | `parent(node)`, `children(node)`, `common_ancestor(a, b)` | Follow that tree's links. |
 | | `keep_children()` | Makes `children` quick from now on, and moves slower. |
-| | `carriers(mutation)` | Moves to the mutation's tree, and returns its carriers. |
+| | `carriers(mutation)` | Moves to the mutation's tree, and returns its carriers. It's quickest tree by tree, for each of `mutations()`. |
 | `Distances` | `mean(a, b)` | The time back to the pair's most recent common ancestor, averaged over the positions where they have one. |
 | | `joined_length(a, b)` | How many such positions there are. |
 | | `has(node)` | Whether it's one of the nodes that these were made for. The other two calls panic for any that isn't. |
@@ -155,6 +155,7 @@ tmp/bench time tmp/study
 | The distances of all pairs | 0.17 s | 0.69 s |
 
 - `finish` and the distances use several threads. So does a cursor that's asked for the carriers of thousands of mutations in order, since it then works ahead. On one core, the 1,000 animals take 5.3 s in all instead of 2.3.
+- **Ask a cursor for carriers in order of position,** by going tree by tree and asking about each of `mutations()`. Mutations are numbered as they were added, so asking by number is only quick if they were added in that order. Out of order, each question can take about as long as `Ancestry.carriers`, and at most about twice that. With 4,000 animals that's about 80 µs, against 1 µs in order.
 - After `keep_children()`, walking down a tree takes about 17 ns a node, which `tmp/bench walk FILE` measures on every tree of a study. Starting from `roots()`, as the example does, about doubles that. With 1,000 animals, a step then takes about 1.6 times as long, and a far jump 3 times.
 - A cursor is fastest with up to 4,096 animals, and up to about 14,000 nodes in use at a time. A node is in use from its first link to its last. Past either size, it always keeps children, and finds carriers by walking down the tree.
 - That walk takes a step for each node between a mutation and its carriers. It passes ancestors who left no animal just once, so long as the cursor goes from tree to tree. So a whole pedigree needs no cut: with 200 animals and 5,000 generations, the carriers of all its million mutations take about 1.5 s. That grows with the square of the generations, and 50,000 take a minute.
@@ -182,7 +183,7 @@ tmp/bench time tmp/study
 ## How it works
 - **Building.** Links are dealt into bins by position (link_pile.stet), and then sorted, joined (placer.stet) and packed (arrivals.stet, departures.stet).
 - **Slots.** Links name small slots that nodes hold in turn (tenancy.stet), so a cursor's tree (tree.stet) fits in the cache. A jump finds its links from a checkpoint (checkpoints.stet). Lists of children are kept beside the tree (forest.stet).
-- **Carriers.** A cursor keeps each slot's animals as bits (clades.stet). On large trees it walks down instead (carriers.stet), and drops the links that led to no animal (live_forest.stet).
+- **Carriers.** A cursor keeps each slot's animals as bits (clades.stet), as far as its questions repay that (clade_budget.stet). On large trees it walks down instead (carriers.stet), and drops the links that led to no animal (live_forest.stet).
 - **Distances.** One sweep turns each tree into the next by moving subtrees (sweep.stet), and the moves' corrections are summed in batches (batch.stet, strips.stet). It goes straight from the tree before a gap to the one after it.
 - **Cuts.** A tree that counts each node's children with kept animals (pruned_tree.stet) is swept over the regions (cutter.stet). What stays is numbered afresh (origin.stet) and given to a Builder (cut.stet). For a minimum, a count of the animals below each node (headcount.stet) is then swept over that cut, to find its rare mutations (rare.stet).
 
@@ -242,4 +243,4 @@ Most tests compare the answers with a plain version, plain.tests, that keeps a w
 - A separate program can add the package. test/readme.sh follows this page's command, first example, scan and example of a minimum, and test/importer.sh makes every call.
 - Which `Refusal` a bad node, link or mutation gets, which of several bad nodes and regions `cut` names, and the words of each.
 
-The tests try both sides of the limits on small trees. test/scale.sh checks a sample of the answers, and of two cuts' answers with a minimum and without, in optimized code: on 2 million trees, on 1,000 animals, and on 4,200. test/walk.sh compares the time of walking down small trees and large, and test/narrow.sh that of narrow cuts of a short study and a long one. test/costs.sh compares the time of distances with gaps and without, and that of a pedigree's carriers with its cut's. Other speeds, and memory, are only measured by hand.
+The tests try both sides of the limits on small trees. test/scale.sh checks a sample of the answers, and of two cuts' answers with a minimum and without, in optimized code: on 2 million trees, on 1,000 animals, and on 4,200. test/walk.sh compares the time of walking down small trees and large, and test/narrow.sh that of narrow cuts of a short study and a long one. test/costs.sh compares the time of distances with gaps and without, that of a pedigree's carriers with its cut's, and that of a cursor's carriers in many orders with the study's. Other speeds, and memory, are only measured by hand.

@@ -12,13 +12,11 @@ import ./carriers
 import ./cursor
 import ./cut { cut_down }
 import ./distances
-import ./forest { Forest }
 import ./link_pile { LinkPile }
 import ./link_table { LinkTable, boundaries_rise, pinned_nodes_stay }
 import ./mutation_table { MutationTable }
 import ./origin { Origin }
 import ./packed { Packed }
-import ./proofs/descent { nobody_has_no_parent }
 import ./region
 import ./rules {
   are_copies, are_rising, inherits, is_by_left, is_first_conflict, is_region, is_sound, is_tidy,
@@ -222,13 +220,13 @@ pub fn Ancestry.place(self, mutation: Mutation) -> Place {
   @mutations.place(mutation)
 }
 
-// Returns the animals that carry a mutation. To ask about many, `Cursor.carriers` is much faster.
+// Returns the animals that carry a mutation. To ask about many, `Cursor.carriers` is much faster if
+// they're in order of position.
 pub fn Ancestry.carriers(self, mutation: Mutation) -> List<Node> {
   claim @are_carriers(result, mutation)
 
   tree = Tree(@table, @table.tree_at(@place(mutation).position))
-  proof nobody_has_no_parent(self, tree)
-  carriers.by_descent(self, tree, Forest.of(tree.parents), mutation).carriers
+  carriers.by_new_forest(self, tree, mutation)
 }
 
 // Works out the distance for every pair of animals. The result takes 16 to 32 bytes a pair, or

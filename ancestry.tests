@@ -1,6 +1,8 @@
 // Shapes that are too large for the plain version, and that would show a recursion or a slow
 // search.
 
+import ./cursor { carriers_by_sets }
+
 // Chooses which code a cursor uses. Small trees need few animals.
 internal fn set_small_trees(edit ancestry: Ancestry, is_small: Bool) {
   ancestry.has_small_trees = is_small
@@ -103,6 +105,7 @@ test "the carriers are right on both sides of each limit on the number of animal
     (lower, thirds),
   ] {
     expect cursor.carriers(mutation) == expected and ancestry.carriers(mutation) == expected
+    expect carriers_by_sets(edit cursor, mutation) == expected
   }
 }
 
@@ -120,4 +123,6 @@ test "the carriers are right on both sides of the limit on slots" {
 
   var cursor = ancestry.first_tree()
   expect cursor.carriers(before) == [low] and cursor.carriers(after) == [low, high]
+  expect carriers_by_sets(edit cursor, before) == [low]
+  expect carriers_by_sets(edit cursor, after) == [low, high]
 }

@@ -74,6 +74,15 @@ internal fn by_descent(
   Descent { carriers: carriers.map(number => Node(number)), dead_ends }
 }
 
+// Descends in a tree that has no lists of children yet.
+internal fn by_new_forest(ancestry: Ancestry, tree: Tree, mutation: Mutation) -> List<Node> {
+  proved require is_at_mutation(ancestry, tree, mutation)
+  claim ancestry.are_carriers(result, mutation)
+
+  proof nobody_has_no_parent(ancestry, tree)
+  by_descent(ancestry, tree, Forest.of(tree.parents), mutation).carriers
+}
+
 // Descends by the links that earlier walks have left, if those are of a tree that's near. It suits
 // many questions about large trees.
 internal fn by_live_links(
@@ -108,14 +117,13 @@ internal inline fn by_clades(
 ) -> List<Node> {
   proved require is_at_mutation(ancestry, tree, mutation),
     ancestry.has_small_trees,
-    clades.is_of(ancestry)
+    clades.is_of(ancestry),
+    clades.index == tree.index
   claim ancestry.are_carriers(result, mutation), clades.is_of(ancestry)
 
   mutations = ancestry.mutations
   node = mutations.node(mutation)
-  ancestry.table.tenancy.prefetch_slot(node)
   proof animals_keep_slots(ancestry, tree.index)
-  clades.catch_up(ancestry, tree)
   proof clades_have_parents(clades, ancestry, tree)
   top = tree.slot_of(node)
   if top == nobody {
@@ -146,10 +154,7 @@ fn with_rivals(
 
   mutations = ancestry.mutations
   site = mutations.site(mutation)
-  if site.size > most_rivals {
-    proof nobody_has_no_parent(ancestry, tree)
-    return by_descent(ancestry, tree, Forest.of(tree.parents), mutation).carriers
-  }
+  if site.size > most_rivals { return by_new_forest(ancestry, tree, mutation) }
 
   var later = List<Slot>()
   for rank in site.start..site.start + site.size {

@@ -29,7 +29,19 @@ internal type Clades {
   // Each slot has `width` blocks. Nobody's are free for working out an answer.
   blocks: List<Block>,
   width: Int where 1 <= it < 1 << 24,
+
+  // How many sets have been changed since `step_toward` began.
+  flip_count: Int = 0,
 }
+
+// Work is counted in what a descent takes for each slot, with the making of its forest. As
+// measured, a new block costs about 5. A link that changes costs 1, and a set 1 more than it has
+// blocks.
+internal inline fn work_to_make(ancestry: Ancestry) -> Int {
+  5 * width_for(ancestry.animals.size) * ancestry.table.tenancy.slot_count
+}
+
+inline fn width_for(animal_count: Size) -> Int { max(1, animal_count.ceil_div(block_bits)) }
 
 // Each slot has just the animals that are at or below it in one of these trees.
 internal spec fn Clades.is_of(self, ancestry: Ancestry) -> Bool {
@@ -76,7 +88,7 @@ inline fn Clades.of_roots(slot_count: Size, animal_count: Size, index: Size) -> 
   claim result.census.branches.size == slot_count,
     every parent in result.census.parents() { parent == nobody }
 
-  width = max(1, animal_count.ceil_div(block_bits))
+  width = width_for(animal_count)
   var blocks = List.filled(slot_count * width, empty_block)
   for bit in 0..animal_count {
     blocks[(bit + 1) * width + bit / block_bits] = block_with(bit % block_bits)
@@ -136,28 +148,20 @@ inline fn flip_set(edit blocks: [Block], width: Size, slot: Slot, child: Slot) {
   }
 }
 
-// Steps to a tree that's near, and starts afresh for any other.
-internal inline fn Clades.catch_up(edit self, ancestry: Ancestry, tree: Tree) {
-  proved require @is_of(ancestry),
-    is_view(ancestry, tree),
-    ancestry.animals.size < tree.parents.size
-  claim @is_of(ancestry), @index == tree.index
-
-  if tree.index == @index { return }
-  if tree.table.links_between(@index, tree.index) <= 16 + tree.parents.size / 4 {
-    @step_to(ancestry, tree.index)
-  } else {
-    self = Clades(ancestry, tree)
-  }
-}
-
-simd fn Clades.step_to(edit self, ancestry: Ancestry, target: Size) {
+// Stops at the target, or at the first tree by which it has done this much work. It returns the
+// work that it did.
+internal simd fn Clades.step_toward(edit self, ancestry: Ancestry, target: Size, most: Int) -> Int {
   proved require @is_of(ancestry)
-  claim @is_of(ancestry), @index == target
+  claim @is_of(ancestry)
 
-  while @index < target { @step(ancestry, @index + 1, :right, :left) }
-  while @index > target { @step(ancestry, @index - 1, :left, :right) }
+  start = @index
+  @flip_count = 0
+  while @index < target and @flip_work() < most { @step(ancestry, @index + 1, :right, :left) }
+  while @index > target and @flip_work() < most { @step(ancestry, @index - 1, :left, :right) }
+  @flip_work() + ancestry.table.links_between(start, @index)
 }
+
+inline fn Clades.flip_work(self) -> Int { @flip_count * (@width + 1) }
 
 // Goes to the neighbor that's `ahead`. The links that come are placed before any go.
 inline fn Clades.step(edit self, ancestry: Ancestry, neighbor: Size, ahead: Side, behind: Side) {
@@ -274,6 +278,7 @@ inline fn Clades.move_toward(edit self, move: Move, ancestry: Ancestry, neighbor
   edit blocks = @blocks[..]
   width = @width
   first = loaded(blocks[move.child * width])
+  var passed = 0
   if width == 1 {
     while climb.on_old != climb.on_new {
       // This is the general loop below, for sets of one block, and it keeps the same rule.
@@ -283,6 +288,7 @@ inline fn Clades.move_toward(edit self, move: Move, ancestry: Ancestry, neighbor
       spec (census, sets, last) = (@census, blocks, climb)
       (slot, _, _is_old) = @census.step_up(edit climb)
       flip(edit blocks[slot], first)
+      passed += 1
       proof first_block_is_flipped(before, census, sets, blocks, ages, move, last, slot, first)
       proof climb_goes_on(
         before, census, sets, last, @census, blocks, climb, ages, move, slot, _is_old,
@@ -296,12 +302,14 @@ inline fn Clades.move_toward(edit self, move: Move, ancestry: Ancestry, neighbor
       spec (census, sets, last) = (@census, blocks, climb)
       (slot, _, _is_old) = @census.step_up(edit climb)
       flip_set(edit blocks, width, slot, move.child)
+      passed += 1
       proof climb_goes_on(
         before, census, sets, last, @census, blocks, climb, ages, move, slot, _is_old,
       )
     }
   }
 
+  @flip_count += passed
   proof climb_ends(before, self, animal_count, ages, move, climb)
 }
 

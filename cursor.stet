@@ -1,8 +1,8 @@
 // A view of one tree, which slides along the chromosome by changing only the links that differ.
 
-import ./ancestry { Ancestry, animals_keep_slots }
+import ./ancestry { Ancestry }
 import ./carriers
-import ./clades { Clades }
+import ./clade_budget { CladeBudget }
 import ./forest { Forest }
 import ./link_table { Node, boundaries_rise, pairs_are_given, parent_is_given }
 import ./live_forest { LiveForest }
@@ -28,8 +28,8 @@ pub type Cursor {
   // trees, and for small ones after `keep_children`.
   forest: Forest?,
 
-  // For small trees, once carriers have been asked for.
-  clades: Clades? = none,
+  // For the carriers in small trees.
+  clades: CladeBudget = CladeBudget(none),
   read_ahead: ReadAhead = ReadAhead.new(),
 
   // For large trees, once a walk for carriers has met a dead end.
@@ -41,7 +41,7 @@ pub type Cursor {
   claim identical(@tree.table, @ancestry.table), @tree.index == @index
   claim if @forest is some(forest) { forest.parents == @tree.parents }
   claim @keeps_children() or @ancestry.has_small_trees, @read_ahead.is_of(@ancestry)
-  claim if @clades is some(clades) { clades.is_of(@ancestry) }
+  claim @clades.is_of(@ancestry)
   claim if @live is some(live) { live.is_of(@ancestry) }
   claim every method { identical(@ancestry, old @ancestry) }
   claim every method {
@@ -232,6 +232,9 @@ pub simd fn Cursor.mutations(self) -> List<Mutation> {
 
 // Moves to a mutation's tree, and returns the animals that carry it. Those are the ones at or below
 // its node that didn't inherit a later mutation at the same position.
+//
+// It's quickest in order of position. No order takes over about twice as long as
+// `Ancestry.carriers`.
 pub simd fn Cursor.carriers(edit self, mutation: Mutation) -> List<Node> {
   require 0 <= Int(mutation) < @ancestry.mutation_count()
   claim @ancestry.are_carriers(result, mutation), @is_at(@ancestry.places()[Int(mutation)].position)
@@ -245,7 +248,5 @@ pub simd fn Cursor.carriers(edit self, mutation: Mutation) -> List<Node> {
   }
 
   if @read_ahead.carriers(ancestry, mutation) is some(list) { return list }
-  if @clades is none { @clades = Clades(ancestry, @tree) }
-  edit clades = @clades else panic("they were just made")
-  carriers.by_clades(ancestry, @tree, edit clades, mutation)
+  @clades.carriers(ancestry, @tree, @forest, mutation)
 }

@@ -1,5 +1,6 @@
 import random
 import ./ancestry { Builder, Cursor, set_small_trees }
+import ./cursor { carriers_by_sets }
 import ./plain { Plain }
 
 // Animals 0 and 1 are under node 4, which is under node 5 with animal 2. Animal 3 has no parent.
@@ -54,13 +55,14 @@ test "the carriers are the animals that inherit the mutation" (seed: Int) {
   var rng = random.new(seed)
   plain = mutated(edit rng)
   ancestry = plain.build(edit rng)
-  var cursor = ancestry.first_tree()
+  var cursor = ancestry.first_tree(), with_sets = ancestry.first_tree()
   for number, place in plain.places {
     mutation = Mutation(number)
     expected = plain.animals.filter(animal => plain.inherited(place.position, animal) == mutation)
     expect ancestry.place(mutation) == place
     expect ancestry.carriers(mutation) == expected
     expect cursor.carriers(mutation) == expected
+    expect carriers_by_sets(edit with_sets, mutation) == expected
   }
 }
 
@@ -104,8 +106,9 @@ test "the trees' mutations are found on either side of where the work is divided
 
 fn expect_carriers(edit cursor: Cursor, plain: Plain, mutation: Mutation) {
   position = plain.places[Int(mutation)].position
-  expect cursor.carriers(mutation)
-    == plain.animals.filter(animal => plain.inherited(position, animal) == mutation)
+  expected = plain.animals.filter(animal => plain.inherited(position, animal) == mutation)
+  expect (copy cursor).carriers(mutation) == expected
+  expect carriers_by_sets(edit cursor, mutation) == expected
   expect cursor.left() <= position < cursor.right()
 }
 

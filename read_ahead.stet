@@ -2,7 +2,7 @@
 // next few thousand lists on several threads. It's only for small trees.
 
 import ./ancestry { Ancestry, animals_keep_slots }
-import ./carriers
+import ./clade_budget { CladeBudget }
 import ./clades { Clades }
 import ./link_table { Node }
 import ./mutation_table { Mutation }
@@ -83,13 +83,13 @@ simd fn read_part(ancestry: Ancestry, first: Size, edit lists: [List<Node>?]) {
 
   (table, mutations) = (ancestry.table, ancestry.mutations)
   var tree = Tree(table, table.tree_at(mutations.position(mutations.ranked(first))))
-  var clades = Clades(ancestry, tree)
+  var clades = CladeBudget(Clades(ancestry, tree))
   for at, edit list in lists {
     // Each list so far has the carriers of the mutation of its rank.
     invariant every done in 0..at { is_for_rank(lists[done], ancestry, first + done) }
 
     mutation = mutations.ranked(first + at)
     tree.move_to(table.tree_near(tree.index, mutations.position(mutation)))
-    list = carriers.by_clades(ancestry, tree, edit clades, mutation)
+    list = clades.carriers(ancestry, tree, none, mutation)
   }
 }

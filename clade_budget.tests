@@ -1,0 +1,56 @@
+import random
+import ./ancestry { Place, set_small_trees }
+import ./plain { Plain }
+
+// Lets the sets answer a question about this tree, unless they have very far to step.
+internal fn favor_sets(edit budget: CladeBudget, index: Size) {
+  (budget.savings, budget.last_index) = (1 << 60, index)
+}
+
+fn CladeBudget.has_sets_of(self, tree: Tree) -> Bool { @clades?.index == tree.index }
+
+// Each position has one mutation, with the same number.
+fn mutated(edit rng: random.Rng, animal_count: Size, length: Size) -> (Plain, Ancestry) {
+  var plain = Plain.recombining(edit rng, animal_count, length)
+  plain.places = List.filled_by(length, position => {
+    lineage = plain.lineage(position, Node(rng.below(animal_count)))
+    Place { position, node: lineage[rng.below(lineage.size)] }
+  })
+
+  var ancestry = plain.build(edit rng)
+  set_small_trees(edit ancestry, true)
+  (plain, ancestry)
+}
+
+test "the carriers are the plain ones in any order, whatever has been saved or owed" (seed: Int) {
+  var rng = random.new(seed)
+  (plain, ancestry) = mutated(edit rng, 2 + rng.below(20), 1 + rng.below(100))
+  var budget = CladeBudget(none), tree = Tree(ancestry.table, 0), position = 0
+  for _ in 0..100 {
+    reach = [1, 10, 100][rng.below(3)]
+    position = (position + rng.between(-reach, reach)).floor_mod(ancestry.length)
+    if rng.chance(0.2) { budget.savings = rng.between(-100, 500) }
+    tree.move_to(ancestry.table.tree_at(position))
+    forest = if rng.chance(0.5) { Forest.of(tree.parents) } else { none }
+    expect budget.carriers(ancestry, tree, forest, Mutation(position))
+      == plain.animals.filter(animal => plain.inherited(position, animal) == Mutation(position))
+  }
+}
+
+test "the sets answer a run in order, and aren't made again for far questions" {
+  var rng = random.new(1)
+  (_, ancestry) = mutated(edit rng, 100, 1000)
+  var budget = CladeBudget(none), tree = Tree(ancestry.table, 0)
+  for position in 0..1000 {
+    tree.move_to(ancestry.table.tree_at(position))
+    _ = budget.carriers(ancestry, tree, none, Mutation(position))
+    expect position < 10 or budget.has_sets_of(tree)
+  }
+
+  for at in 0..100 {
+    position = at % 2 * 400 + at
+    tree.move_to(ancestry.table.tree_at(position))
+    _ = budget.carriers(ancestry, tree, none, Mutation(position))
+    expect not budget.has_sets_of(tree)
+  }
+}
