@@ -21,7 +21,9 @@ fn main() {
   }
 
   check_orders(simulate_pedigree(50, 400).built(), edit rng)
-  check_orders(restless_ladder(2000, 20_000, edit rng).built(), edit rng)
+  for (length, site_size) in [(20_000, 1), (300, 60)] {
+    check_orders(restless_ladder(2000, length, site_size, edit rng).built(), edit rng)
+  }
 }
 
 // Returns the best of three times, in microseconds. Work that takes over a second is done once.
@@ -173,7 +175,12 @@ fn check_orders(trees: Ancestry, edit rng: random.Rng) {
 }
 
 // One animal goes from end to end of a deep tree at every position, so each step changes many sets.
-fn restless_ladder(animal_count: Size, length: Size, edit rng: random.Rng) -> Study {
+fn restless_ladder(
+  animal_count: Size,
+  length: Size,
+  site_size: Size,
+  edit rng: random.Rng,
+) -> Study {
   var study = Study { length, animal_count, tree_count: length, ages: List.filled(animal_count, 0) }
   var top = Node(1)
   for animal in 2..animal_count {
@@ -188,7 +195,9 @@ fn restless_ladder(animal_count: Size, length: Size, edit rng: random.Rng) -> St
   for left in 0..length {
     parent = if left % 2 == 0 { top } else { Node(animal_count) }
     study.links.push(Link { child: 0, parent, left, right: left + 1 })
-    study.places.push(Place { position: left, node: Node(rng.below(study.ages.size)) })
+    for _ in 0..site_size {
+      study.places.push(Place { position: left, node: Node(rng.below(study.ages.size)) })
+    }
   }
 
   study
