@@ -13,7 +13,7 @@ import ./mutation_table { Mutation, MutationTable, Site, ranks_are_sorted }
 import ./proofs/descent {
   ages_in, descent_is_by_slots, is_view, nobody_has_no_parent, slot_is_its_node, slots_are_aged,
 }
-import ./proofs/lineage { higher_is_older, is_under, under_goes_by_parent, up }
+import ./proofs/lineage { higher_is_older, is_under, line_goes_through, under_goes_by_parent, up }
 import ./rules { are_rising, descends, inherits, is_later }
 import ./tenancy { Slot, nobody }
 import ./tree { Tree }
@@ -156,24 +156,38 @@ fn with_rivals(
   site = mutations.site(mutation)
   if site.size > most_rivals { return by_new_forest(ancestry, tree, mutation) }
 
-  var later = List<Slot>()
+  // A younger node is either below this one, or has none of its animals. So its set can be taken
+  // away without a climb to find out which.
+  age = ancestry.age(mutations.node(mutation))
+  var excluded = List<Slot>()
   for rank in site.start..site.start + site.size {
-    // The list has only slots of later mutations, and lacks none of those that were passed.
-    invariant every slot in later { is_later_slot(ancestry, tree, mutation, slot) }
+    // The list has no slot with a carrier, and lacks none of the later mutations that were passed.
+    invariant every slot in excluded { can_exclude(ancestry, tree, mutation, slot) }
     invariant every done in site.start..rank {
-      is_noted(ancestry, tree, mutation, later, mutations.order[done])
+      is_noted(ancestry, tree, mutation, excluded, mutations.order[done])
     }
 
     rival = mutations.ranked(rank)
-    slot = tree.slot_of(mutations.node(rival))
+    node = mutations.node(rival)
+    slot = tree.slot_of(node)
     proof later_is_by_slots(ancestry, tree, mutation, Int(rival))
-    if if slot == top { rival > mutation } else { tree.is_below(slot, top) } { later.push(slot) }
+    proof younger_is_below_or_apart(ancestry, tree, slot, top)
+    may_replace = if slot == top {
+      rival > mutation
+    } else {
+      slot != nobody and ancestry.age(node) < age
+    }
+
+    if may_replace { excluded.push(slot) }
   }
 
   proof ranks_are_sorted(mutations)
-  prove every other in 0..mutations.places.size { is_noted(ancestry, tree, mutation, later, other) }
+  prove every other in 0..mutations.places.size {
+    is_noted(ancestry, tree, mutation, excluded, other)
+  }
+
   proof clades_have_parents(clades, ancestry, tree)
-  carriers = clades.list(top, later, ancestry)
-  proof sets_give_carriers(ancestry, tree, mutation, later, carriers)
+  carriers = clades.list(top, excluded, ancestry)
+  proof sets_give_carriers(ancestry, tree, mutation, excluded, carriers)
   carriers
 }

@@ -155,21 +155,6 @@ internal fn Tree.move_with(edit self, edit forest: Forest, target: Size) {
   @index = target
 }
 
-internal fn Tree.is_below(self, slot: Slot, top: Slot) -> Bool {
-  claim if slot != top { result == is_under(@parents, slot, top) }
-
-  proof under_goes_by_parent(@parents, slot, top)
-  var at = @parents[slot]
-  while at != top and at != nobody {
-    invariant slot == top
-      or is_under(@parents, slot, top) == (at != nobody and is_under(@parents, at, top))
-
-    at = @parents[at]
-  }
-
-  at != nobody
-}
-
 // Returns the most recent ancestor of both slots, or nobody.
 internal inline fn Tree.common_ancestor(self, a: Slot, b: Slot, ancestry: Ancestry) -> Slot {
   proved require is_view(ancestry, self)

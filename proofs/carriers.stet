@@ -295,15 +295,51 @@ spec fn is_later_slot(ancestry: Ancestry, tree: Tree, mutation: Mutation, slot: 
   }
 }
 
+// No slot is under both.
+spec fn are_apart(parents: [Slot], one: Int, other: Int) -> Bool {
+  every slot in 0..parents.size {
+    not (is_under(parents, slot, one) and is_under(parents, slot, other))
+  }
+}
+
+spec fn can_exclude(ancestry: Ancestry, tree: Tree, mutation: Mutation, slot: Slot) -> Bool {
+  is_later_slot(ancestry, tree, mutation, slot)
+    or slot != nobody
+      and slot < tree.parents.size
+      and are_apart(tree.parents, slot, top_of(ancestry, tree, mutation))
+}
+
+proof fn younger_is_below_or_apart(ancestry: Ancestry, tree: Tree, slot: Slot, top: Slot) {
+  spec (parents, ages) = (tree.parents, ages_in(ancestry, tree.index))
+
+  require is_view(ancestry, tree), slot < parents.size, top < parents.size
+
+  claim if slot != top and is_under(parents, slot, top) { ages[slot] < ages[top] }
+  claim if ages[slot] < ages[top] {
+    is_under(parents, slot, top) or are_apart(parents, slot, top)
+  }
+
+  slots_are_aged(ancestry, tree)
+  higher_is_older(parents, ages, slot, top)
+  higher_is_older(parents, ages, top, slot)
+  prove every each in 0..parents.size {
+    if is_under(parents, each, slot) and is_under(parents, each, top) {
+      is_under(parents, slot, top) or is_under(parents, top, slot)
+    }
+  } by {
+    line_goes_through(parents, ages, each, slot, top)
+  }
+}
+
 spec fn is_noted(
   ancestry: Ancestry,
   tree: Tree,
   mutation: Mutation,
-  later: [Slot],
+  excluded: [Slot],
   other: Int,
 ) -> Bool {
   not is_later(ancestry.given, ancestry.places(), other, Int(mutation))
-    or later.any(slot => slot == slot_of_mutation(ancestry, tree, other))
+    or excluded.any(slot => slot == slot_of_mutation(ancestry, tree, other))
 }
 
 proof fn later_is_by_slots(ancestry: Ancestry, tree: Tree, mutation: Mutation, other: Int) {
@@ -369,22 +405,22 @@ proof fn sets_give_carriers(
   ancestry: Ancestry,
   tree: Tree,
   mutation: Mutation,
-  later: [Slot],
+  excluded: [Slot],
   carriers: [Node],
 ) {
   spec top = top_of(ancestry, tree, mutation)
 
   require is_at_mutation(ancestry, tree, mutation), ancestry.has_small_trees, top != nobody
-  require every slot in later { is_later_slot(ancestry, tree, mutation, slot) }
+  require every slot in excluded { can_exclude(ancestry, tree, mutation, slot) }
   require every other in 0..ancestry.places().size {
-    is_noted(ancestry, tree, mutation, later, other)
+    is_noted(ancestry, tree, mutation, excluded, other)
   }
 
   require are_rising(carriers), every node in carriers { ancestry.animals.has(node) }
   require every bit, animal in ancestry.animals {
     carriers.has(animal)
       == (is_under(tree.parents, bit + 1, top)
-        and not any slot in later { is_under(tree.parents, bit + 1, slot) })
+        and not any slot in excluded { is_under(tree.parents, bit + 1, slot) })
   }
 
   claim ancestry.are_carriers(carriers, mutation)
