@@ -1,3 +1,5 @@
+import ./plain { add_ladder }
+
 // Nodes 0 and 1 are animals, and 2 and 3 are ancestors of ages 10 and 20.
 fn four_nodes(length: Int) -> Builder {
   var builder = Builder(length)
@@ -35,6 +37,16 @@ test "whole trees that are given link by link don't pile up" {
 
   expect builder.links.size < 20 + tree_like_run
   expect builder.finish().link_count() == 20
+}
+
+test "whole trees that are given from right to left don't pile up" {
+  var builder = Builder(1_000_000)
+  pairs = add_ladder(edit builder, 1000)
+  for left in reverse 0..500 { builder.add_tree(2000 * left, 2000 * left + 2000, pairs) }
+  expect builder.links.size <= 2 * pairs.size
+
+  ancestry = builder.finish()
+  expect ancestry.tree_count() == 1 and ancestry.link_count() == 1998
 }
 
 test "a chromosome with no nodes has one empty tree" {
