@@ -1,4 +1,5 @@
-import ./plain { add_ladder }
+import random
+import ./plain { Plain, add_ladder }
 
 // Nodes 0 and 1 are animals, and 2 and 3 are ancestors of ages 10 and 20.
 fn four_nodes(length: Int) -> Builder {
@@ -47,6 +48,85 @@ test "whole trees that are given from right to left don't pile up" {
 
   ancestry = builder.finish()
   expect ancestry.tree_count() == 1 and ancestry.link_count() == 1998
+}
+
+// How a tree's pairs are given to a Builder.
+type Manner = whole | in_halves | link_by_link
+
+// Gives the trees at these positions, each with its pairs in an order of its own. It also returns
+// every link that it gave.
+fn given_in_order(
+  plain: Plain,
+  positions: [Int],
+  manner: Manner,
+  edit rng: random.Rng,
+) -> (Builder, List<Link>) {
+  var builder = Builder(plain.trees.size), given = List<Link>()
+  for age in plain.ages { _ = builder.add_ancestor(age) }
+  for left in positions {
+    var pairs = plain.pairs(left)
+    rng.shuffle(edit pairs)
+    links = pairs.map(((child, parent)) => Link { child, parent, left, right: left + 1 })
+    match manner {
+      :whole => builder.add_tree(left, left + 1, pairs)
+      :in_halves => {
+        builder.add_tree(left, left + 1, pairs[..pairs.size / 2])
+        builder.add_tree(left, left + 1, pairs[pairs.size / 2..])
+      }
+      :link_by_link => for link in links { builder.add_link(link) }
+    }
+
+    given.extend(links)
+  }
+
+  (builder, given)
+}
+
+test "a Builder holds about as much from right to left as from left to right" (
+  seed: Int,
+  manner: Manner,
+) {
+  var rng = random.new(seed)
+  plain = Plain.any(edit rng, 30 + rng.below(30), 50 + rng.below(100))
+  rightward = List.filled_by(plain.trees.size, at => at)
+  largest = rightward.map(at => plain.pairs(at).size).max() else 0
+  (one, _) = given_in_order(plain, rightward, manner, edit rng)
+  (other, _) = given_in_order(plain, rightward.reversed(), manner, edit rng)
+  expect other.links.size <= one.links.size + 2 * largest
+}
+
+// Returns the plain links with their whole spans, by their left ends, and then in the order that
+// their leftmost pieces were given.
+fn joined_links(plain: Plain, given: [Link]) -> List<Link> {
+  firsts = given.filter(
+    link => link.left == 0 or plain.trees[link.left - 1][Int(link.child)] != link.parent
+  )
+  firsts.sorted_by(link => link.left).map(link => {
+    var right = link.right
+    while right < plain.trees.size and plain.trees[right][Int(link.child)] == link.parent {
+      right += 1
+    }
+
+    Link { ..link, right }
+  })
+}
+
+test "the links are the same in any order of the trees" (seed: Int, manner: Manner) {
+  var rng = random.new(seed)
+  plain = Plain.any(edit rng, 1 + rng.below(30), 1 + rng.below(60))
+
+  // Runs of trees go either way, and are sometimes shuffled.
+  var runs = List<List<Int>>(), start = 0
+  longest = 1 + rng.below(2 * plain.trees.size)
+  while start < plain.trees.size {
+    run = List.filled_by(min(1 + rng.below(longest), plain.trees.size - start), at => start + at)
+    runs.push(if rng.chance(0.7) { run.reversed() } else { run })
+    start += run.size
+  }
+
+  if rng.chance(0.5) { rng.shuffle(edit runs) }
+  (builder, given) = given_in_order(plain, runs.flat_map(run => run), manner, edit rng)
+  expect builder.finish().links() == joined_links(plain, given)
 }
 
 test "a chromosome with no nodes has one empty tree" {
