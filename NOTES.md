@@ -17,7 +17,7 @@ None.
 11. A cut never loses a mutation at a kept position if at least the minimum number of kept animals carry it.
 12. The minimum changes no node, tree or distance of the cut.
 13. A cut that isn't refused never crashes, however large the study's length, positions or ages.
-14. A mutation's carriers are the same whatever the order in which I ask for them.
+14. A mutation's carriers are the same whatever the order in which I ask for them, and a study's trees are the same whatever the order in which I add them.
 
 ## Other rules
 - At one position, a mutation on a lower branch is later than one above it, and on the same branch the one that was added last is later.

@@ -105,7 +105,7 @@ fn main() {
 | On | Call | What it does |
 |-|-|-|
 | `Builder` | `add_animal(age = 0)`, `add_ancestor(age)` | Adds a node, and returns it. |
-| | `add_tree(left, right, pairs)`, `add_link(link)` | Adds a whole tree or one link, in any order. |
+| | `add_tree(left, right, pairs)`, `add_link(link)` | Adds a whole tree or one link, in any order. Shuffled trees cost far more: see Speed. |
 | | `add_mutation(position, node)` | Adds a mutation on the branch above a node, and returns it. |
 | | `finish()` | Packs it all into an `Ancestry`. |
 | `Ancestry` | `first_tree()`, `last_tree()`, `tree_at(position)` | Makes a `Cursor`. |
@@ -160,6 +160,7 @@ tmp/bench time tmp/study
 - A cursor is fastest with up to 4,096 animals, and up to about 14,000 nodes in use at a time. A node is in use from its first link to its last. Past either size, it always keeps children, and finds carriers by walking down the tree.
 - That walk takes a step for each node between a mutation and its carriers. It passes ancestors who left no animal just once, so long as the cursor goes from tree to tree. So a whole pedigree needs no cut: with 200 animals and 5,000 generations, the carriers of all its million mutations take about 1.5 s. That grows with the square of the generations, and 50,000 take a minute.
 - A far jump, a new cursor and `Ancestry.carriers` can take time for the most nodes that are ever in use at once, and `pairs()` for the largest tree nearby, however small their own tree is. If a million ancestors each come back far along the chromosome, a jump takes 0.5 ms and a new cursor 2.5 ms, even with two links to a tree. Slides aren't affected in that way.
+- **Add whole trees in order,** from left to right or from right to left. Then a link that neighbors share is held once: 200,000 trees of 1,000 animals take about 40 MB, and 1.2 s or 1.6 s. Shuffled trees are held whole until `finish`, at about 12 bytes for each link of each tree, and up to 24 on the longest chromosomes. The same trees then take 4.6 GB and 20 s.
 - Adding links is quicker if the ancestors were added roughly in order of age.
 - The distances pass over each gap that has no links, such as those between a cut's regions. With 4,000 animals and 200,000 trees they take about 1.5 s, and so do those of a cut to 2,000 regions. But a tree that shares few links with the one before it can take time for every pair: 50 ms for 4,000 animals, if all its ancestors are new.
 - The distances' memory grows with the square of the number of nodes, so for tens of thousands of animals, use `distances_among`. The result is 16 to 32 bytes a pair while the oldest age times the length is below 2^63. Past that, memory and time grow with the ages' digits, so don't use a finer unit than you need.
@@ -181,7 +182,7 @@ tmp/bench time tmp/study
 - While it works, a cut holds its links unpacked. The peak for these was 550 MB, with the original.
 
 ## How it works
-- **Building.** Links are dealt into bins by position (link_pile.stet), and then sorted, joined (placer.stet) and packed (arrivals.stet, departures.stet).
+- **Building.** Links are dealt into bins by position (link_pile.stet), and then sorted, joined (placer.stet) and packed (arrivals.stet, departures.stet). Trees that come from right to left are joined on their way there (backlog.stet).
 - **Slots.** Links name small slots that nodes hold in turn (tenancy.stet), so a cursor's tree (tree.stet) fits in the cache. A jump finds its links from a checkpoint (checkpoints.stet). Lists of children are kept beside the tree (forest.stet).
 - **Carriers.** A cursor keeps each slot's animals as bits (clades.stet), as far as its questions repay that (clade_budget.stet). On large trees it walks down instead (carriers.stet), and drops the links that led to no animal (live_forest.stet).
 - **Distances.** One sweep turns each tree into the next by moving subtrees (sweep.stet), and the moves' corrections are summed in batches (batch.stet, strips.stet). It goes straight from the tree before a gap to the one after it.
@@ -236,6 +237,7 @@ Most tests compare the answers with a plain version, plain.tests, that keeps a w
 - Neighboring stretches with the same links count as one tree.
 - A step touches only the links that differ, and so does a jump past no more changes than the new tree has links. The tests plant wrong parents on the links that span both trees, and see that the move leaves them there. Just where writing a tree whole becomes less work was measured by hand.
 - A far jump doesn't visit the trees between its ends.
+- A Builder holds about as many links from right to left as from left to right. In `links()`, those with one left end are in the order that they were given.
 - A cut has the plain version's trees, nodes and mutations. It changes no common ancestor or distance of the kept animals at the kept positions, and no carrier of a mutation that stays. Each of its other nodes has two or more children wherever it's in a tree, and each of its mutations has a carrier.
 - A minimum loses no mutation that enough kept animals carry, and leaves out all the others but those that replaced one that stays. It changes no distance.
 - A cut that isn't refused doesn't panic, and is the same at any scale of length, positions and ages, up to 2^63 - 1.
@@ -243,4 +245,4 @@ Most tests compare the answers with a plain version, plain.tests, that keeps a w
 - A separate program can add the package. test/readme.sh follows this page's command, first example, scan and example of a minimum, and test/importer.sh makes every call.
 - Which `Refusal` a bad node, link or mutation gets, which of several bad nodes and regions `cut` names, and the words of each.
 
-The tests try both sides of the limits on small trees. test/scale.sh checks a sample of the answers, and of two cuts' answers with a minimum and without, in optimized code: on 2 million trees, on 1,000 animals, and on 4,200. test/walk.sh compares the time of walking down small trees and large, and test/narrow.sh that of narrow cuts of a short study and a long one. test/costs.sh compares the time of distances with gaps and without, that of a pedigree's carriers with its cut's, and that of a cursor's carriers in many orders with the study's. Other speeds, and memory, are only measured by hand.
+The tests try both sides of the limits on small trees. test/scale.sh checks a sample of the answers, and of two cuts' answers with a minimum and without, in optimized code: on 2 million trees, on 1,000 animals, and on 4,200. test/walk.sh compares the time of walking down small trees and large, and test/narrow.sh that of narrow cuts of a short study and a long one. test/costs.sh compares the time of distances with gaps and without, of a pedigree's carriers and its cut's, of a cursor's carriers in many orders and the study's, and of adding trees each way. Other speeds, and memory, are only measured by hand.

@@ -2,7 +2,7 @@
 //
 // Times are only compared with each other, and loosely, so that a slow or busy machine passes.
 
-import ancestry { Ancestry, Link, Mutation, Node, Place, Region }
+import ancestry { Ancestry, Builder, Link, Mutation, Node, Place, Region }
 import random
 import ./genealogy { simulate_pedigree, simulate_study }
 import ./study { Study }
@@ -24,6 +24,8 @@ fn main() {
   for (length, site_size) in [(20_000, 1), (300, 60)] {
     check_orders(restless_ladder(2000, length, site_size, edit rng).built(), edit rng)
   }
+
+  check_right_to_left()
 }
 
 // Returns the best of three times, in microseconds. Work that takes over a second is done once.
@@ -221,4 +223,27 @@ fn check_against_study(order: Str, trees: Ancestry, asked: [Mutation], keeps_chi
   for mutation in asked {
     if start.carriers(mutation) != trees.carriers(mutation) { fail WrongAnswer { question } }
   }
+}
+
+// The same tree is given 50,000 times. What a Builder holds meanwhile is tested in builder.tests.
+fn check_right_to_left() {
+  question = "whole trees from right to left"
+  var empty = Builder(1_000_000), pairs = List<(Node, Node)>()
+  animals = List.filled_by(1000, _ => empty.add_animal())
+  var top = animals[0]
+  for age in 1..1000 {
+    parent = empty.add_ancestor(age)
+    pairs.extend([(top, parent), (animals[age], parent)])
+    top = parent
+  }
+
+  lefts = List.filled_by(50_000, at => 20 * at)
+  times = [lefts, lefts.reversed()].map(order => micros(() => {
+    var builder = copy empty
+    for left in order { builder.add_tree(left, left + 20, pairs) }
+    trees = builder.finish()
+    if (trees.tree_count(), trees.link_count()) != (1, 1998) { fail WrongAnswer { question } }
+  }))
+
+  check_time(question, times[1], 4 * times[0])
 }
