@@ -284,10 +284,7 @@ fn Builder.hold(edit self, left: Int, right: Int, pairs: [(Node, Node)]) {
 
   claim @given == old @given + pairs.map(((child, parent)) => Link { child, parent, left, right })
 
-  for at, (child, parent) in pairs {
-    invariant @given
-      == old @given + pairs[..at].map(pair => Link { child: pair.0, parent: pair.1, left, right })
-
+  for (child, parent) in pairs {
     link = Link { child, parent, left, right }
     @backlog.add(link, proof_only(@ages.list()), proof_only(@length))
     @given = proof_only(@given + [link])

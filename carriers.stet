@@ -49,6 +49,8 @@ internal fn by_descent(
     invariant walk.ages == start.ages,
       walk.blocked == start.blocked,
       walk.visited == passed + [slot]
+
+    // It has come to a new slot, and has found the carriers among those that it passed.
     invariant forest.is_walk(walk, top, slot), not passed.has(slot)
     invariant are_found(ancestry, tree, mutation, carriers, passed)
 
@@ -57,7 +59,6 @@ internal fn by_descent(
     node = if slot == top { origin } else { tree.node_in(slot) }
     is_replaced = site.size > 1 and mutations.is_replaced_at(site, mutation, node)
     proof lone_mutation_stays(mutations, site, mutation)
-    prove is_replaced == is_blocked(ancestry, mutation, node)
     if ancestry.is_animal(node) {
       if not is_replaced { carriers.push(u32(node)) }
     } else if not forest.has_children(slot) and forest.parent(slot) != nobody {

@@ -5,7 +5,7 @@
 // steps to a tree that's near. So each question is allowed the work of one and a half descents, and
 // the sets get only what has been saved of that. No order of questions can cost more.
 
-import ./ancestry { Ancestry, animals_keep_slots }
+import ./ancestry { Ancestry }
 import ./carriers { is_at_mutation }
 import ./clades { Clades, work_to_make }
 import ./forest { Forest }
@@ -79,7 +79,6 @@ inline fn CladeBudget.catch_up(edit self, ancestry: Ancestry, tree: Tree) {
   // After a far jump, the next question may well be far too.
   if @savings < work_to_make(ancestry) or not is_near(tree, @last_index) { return }
   @savings -= work_to_make(ancestry)
-  proof animals_keep_slots(ancestry, tree.index)
   @clades = Clades(ancestry, tree)
 }
 

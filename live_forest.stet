@@ -52,6 +52,7 @@ internal fn LiveForest.catch_up(edit self, ancestry: Ancestry, tree: Tree) {
   proof tree_is_right(table, tree.index)
   table.list_only_in(@index, tree.index, edit @changing)
   for at, link in @changing {
+    // Only links that depart have gone, and all those that were passed have.
     invariant is_parting(@forest.parents, ancestry, from, tree.index)
     invariant every done in @changing[..at] {
       up(@forest.parents, table.child_slot(done)) == nobody
@@ -64,7 +65,7 @@ internal fn LiveForest.catch_up(edit self, ancestry: Ancestry, tree: Tree) {
   proof lasting_links_are_right(@forest.parents, ancestry, from, tree)
   table.list_only_in(tree.index, @index, edit @changing)
   for at, link in @changing {
-    invariant is_part(@forest.parents, tree.parents)
+    // A slot can lack a link that it needs only if that link is still to come.
     invariant every slot in 0..tree.parents.size {
       is_right(@forest.parents, ancestry, tree.index, slot)
         or @changing[at..].any(later => table.child_slot(later) == slot)
@@ -86,8 +87,6 @@ internal fn LiveForest.prune(edit self, ancestry: Ancestry, tree: Tree, dead_end
 
     var slot = dead_end
     while @forest.parent(slot) != nobody and not needs_link(@forest, ancestry, tree, slot) {
-      invariant has_live_links(@forest.parents, ancestry, tree.index)
-
       parent = @forest.parent(slot)
       @forest.detach(slot)
       slot = parent

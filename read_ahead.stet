@@ -1,7 +1,7 @@
 // Notices a cursor that's asked for the carriers of one mutation after another, and works out the
 // next few thousand lists on several threads. It's only for small trees.
 
-import ./ancestry { Ancestry, animals_keep_slots }
+import ./ancestry { Ancestry }
 import ./clade_budget { CladeBudget }
 import ./clades { Clades }
 import ./link_table { Node }

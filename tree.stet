@@ -6,8 +6,8 @@ import ./forest { Forest }
 import ./link_table { LinkTable, Node, tree_is_right }
 import ./proofs/descent { ages_in, is_view, slots_are_aged }
 import ./proofs/lineage {
-  is_aged, is_line, is_under, line_goes_on, line_meets_its_ancestor, lines_meet_over_siblings,
-  share_the_same, under_goes_by_parent, up, younger_can_climb,
+  is_aged, is_line, line_goes_on, line_meets_its_ancestor, lines_meet_over_siblings, share_the_same,
+  up, younger_can_climb,
 }
 import ./tenancy { Slot, nobody }
 

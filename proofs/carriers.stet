@@ -206,6 +206,7 @@ proof fn walk_is_in_tree(
   claim every slot in walk.visited {
     slot < tree.parents.size and is_under(tree.parents, slot, top)
   } by {
+    // The walk stays under `top` by the forest's links, and those are the tree's.
     walk_stays_open(forest, walk, top, at)
     live_line_is_whole(forest.parents, ancestry, tree, slot, top)
   }
@@ -227,9 +228,6 @@ proof fn animal_has_same_way(
 
   claim walk.is_clear(parents, slot, top) == walk.is_clear(tree.parents, slot, top)
 
-  nobody_has_no_parent(ancestry, tree)
-  prove up(parents, slot) == up(tree.parents, slot)
-  live_line_is_whole(parents, ancestry, tree, slot, top)
   prove every each in 0..parents.size {
     (is_under(parents, slot, each) and is_under(parents, each, top))
       == (is_under(tree.parents, slot, each) and is_under(tree.parents, each, top))
@@ -267,7 +265,6 @@ proof fn walk_finds_carriers(
         and inherits(ancestry.given, ancestry.places(), node, Int(mutation)))
   } by {
     clear_way_inherits(ancestry, tree, mutation, walk, node)
-    live_links_are_aged(forest.parents, ancestry, tree)
     if ancestry.animals.has(node) {
       animal_has_same_way(ancestry, tree, forest.parents, walk, node, Slot(top))
     }
@@ -321,7 +318,6 @@ proof fn younger_is_below_or_apart(ancestry: Ancestry, tree: Tree, slot: Slot, t
 
   slots_are_aged(ancestry, tree)
   higher_is_older(parents, ages, slot, top)
-  higher_is_older(parents, ages, top, slot)
   prove every each in 0..parents.size {
     if is_under(parents, each, slot) and is_under(parents, each, top) {
       is_under(parents, slot, top) or is_under(parents, top, slot)

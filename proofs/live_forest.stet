@@ -72,7 +72,6 @@ internal proof fn live_line_is_whole(
 
   live_links_are_aged(parents, ancestry, tree)
   under_goes_by_parent(parents, slot, top)
-  under_goes_by_parent(tree.parents, slot, top)
   if up(parents, slot) != nobody {
     live_line_is_whole(parents, ancestry, tree, up(parents, slot), top)
   }
