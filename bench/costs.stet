@@ -2,7 +2,7 @@
 //
 // Times are only compared with each other, and loosely, so that a slow or busy machine passes.
 
-import ancestry { Ancestry, Builder, Link, Mutation, Node, Place, Region }
+import ancestry { Ancestry, Builder, Cursor, Link, Mutation, Node, Place, Region }
 import random
 import ./genealogy { simulate_pedigree, simulate_study }
 import ./study { Study }
@@ -28,22 +28,23 @@ fn main() {
   check_right_to_left()
 }
 
-// Returns the best of three times, in microseconds. Work that takes over a second is done once.
 fn micros<E>(work: fn() fails E) -> Int fails E {
-  var best = Int.max_value()
-  for _ in 0..3 {
-    start = Clock.monotonic()
-    work()
-    best = min(best, (Clock.monotonic() - start).micros())
-    if best > 1_000_000 { break }
-  }
-
-  best
+  start = Clock.monotonic()
+  work()
+  (Clock.monotonic() - start).micros()
 }
 
-fn check_time(question: Str, time: Int, limit: Int) {
-  Console.print("{question}: {time} microseconds, of at most {limit}")
-  if time > limit { fail TooSlow { question } }
+// Times both in turn, several times if need be, since the machine may have been busy for just one.
+// The usual work is first done once untimed, so that a cold start doesn't raise the limit.
+fn check_time<E>(question: Str, most_times: Int, usual: fn() fails E, work: fn() fails E) {
+  usual()
+  for _ in 0..5 {
+    (limit, time) = (most_times * micros(usual), micros(work))
+    Console.print("{question}: {time} microseconds, of at most {limit}")
+    if time <= limit { return }
+  }
+
+  fail TooSlow { question }
 }
 
 // Gaps add no more to the cost of distances than reading the links that they split.
@@ -54,11 +55,14 @@ fn check_gaps(edit rng: random.Rng) {
     List.filled_by(ends.size / 2, at => Region { left: ends[2 * at], right: ends[2 * at + 1] })
   (whole, gapless) = (study.built(), clipped(study, regions, false).built())
   expected = gapless.distances()
-  limit = 5 * micros(() => _ = gapless.distances())
   for trees in [whole.cut(whole.animals, regions), clipped(study, regions, true).built()] {
     question = "the distances of {trees.animals.size} animals on {regions.size} regions"
-    reading = micros(() => _ = trees.links())
-    check_time(question, micros(() => _ = trees.distances()), limit + 5 * reading)
+    check_time(
+      question,
+      5,
+      () => _ = (gapless.distances(), trees.links()),
+      () => _ = trees.distances(),
+    )
     distances = trees.distances()
     for a in trees.animals {
       if trees.animals.any(b => distances.mean(a, b) != expected.mean(a, b)) {
@@ -123,8 +127,12 @@ fn add_extinct_family(edit study: Study, edit rng: random.Rng) {
 // A study's carriers cost about as much as cutting it to all its animals and asking that.
 fn check_against_cut(shape: Str, trees: Ancestry, most_times: Int) {
   question = "the carriers in {shape}"
-  limit = most_times * micros(() => each_list(trees.cut(trees.animals), (_, _) => {}))
-  check_time(question, micros(() => each_list(trees, (_, _) => {})), limit)
+  check_time(
+    question,
+    most_times,
+    () => each_list(trees.cut(trees.animals), (_, _) => {}),
+    () => each_list(trees, (_, _) => {}),
+  )
 
   cut = trees.cut(trees.animals)
   var cursor = cut.first_tree()
@@ -210,24 +218,22 @@ fn check_against_study(order: Str, trees: Ancestry, asked: [Mutation], keeps_chi
   question = "the carriers among {trees.animals.size} animals, {order}"
   var start = trees.first_tree()
   if keeps_children { start.keep_children() }
-  limit = 3 * micros(() => {
-    for mutation in asked { _ = trees.carriers(mutation) }
-  })
-
-  time = micros(() => {
-    var cursor = copy start
-    for mutation in asked { _ = cursor.carriers(mutation) }
-  })
-
-  check_time(question, time, limit)
+  check_time(question, 3, () => ask_study(trees, asked), () => ask_cursor(copy start, asked))
   for mutation in asked {
     if start.carriers(mutation) != trees.carriers(mutation) { fail WrongAnswer { question } }
   }
 }
 
+fn ask_study(trees: Ancestry, asked: [Mutation]) {
+  for mutation in asked { _ = trees.carriers(mutation) }
+}
+
+fn ask_cursor(take cursor: Cursor, asked: [Mutation]) {
+  for mutation in asked { _ = cursor.carriers(mutation) }
+}
+
 // The same tree is given 50,000 times. What a Builder holds meanwhile is tested in builder.tests.
 fn check_right_to_left() {
-  question = "whole trees from right to left"
   var empty = Builder(1_000_000), pairs = List<(Node, Node)>()
   animals = List.filled_by(1000, _ => empty.add_animal())
   var top = animals[0]
@@ -238,12 +244,18 @@ fn check_right_to_left() {
   }
 
   lefts = List.filled_by(50_000, at => 20 * at)
-  times = [lefts, lefts.reversed()].map(order => micros(() => {
-    var builder = copy empty
-    for left in order { builder.add_tree(left, left + 20, pairs) }
-    trees = builder.finish()
-    if (trees.tree_count(), trees.link_count()) != (1, 1998) { fail WrongAnswer { question } }
-  }))
+  check_time(
+    "whole trees from right to left",
+    4,
+    () => add_ladders(empty, pairs, lefts),
+    () => add_ladders(empty, pairs, lefts.reversed()),
+  )
+}
 
-  check_time(question, times[1], 4 * times[0])
+fn add_ladders(take builder: Builder, pairs: [(Node, Node)], lefts: [Int]) {
+  for left in lefts { builder.add_tree(left, left + 20, pairs) }
+  trees = builder.finish()
+  if (trees.tree_count(), trees.link_count()) != (1, 1998) {
+    fail WrongAnswer { question: "the links of a ladder" }
+  }
 }
