@@ -20,6 +20,9 @@ internal type CladeBudget {
   // Work is counted as in `Clades`. A step can overdraw this, and later questions repay it.
   savings: Int = 0,
 
+  // Saving stops here, so that a long run in order doesn't pay for waste after it.
+  most_savings: Int,
+
   // The tree of the last question.
   last_index: Size = 0,
 }
@@ -28,7 +31,9 @@ internal spec fn CladeBudget.is_of(self, ancestry: Ancestry) -> Bool {
   if @clades is some(clades) { clades.is_of(ancestry) } else { true }
 }
 
-internal fn CladeBudget.new(take clades: Clades?) -> CladeBudget { CladeBudget { clades } }
+internal fn CladeBudget.new(ancestry: Ancestry, take clades: Clades?) -> CladeBudget {
+  CladeBudget { clades, most_savings: 2 * work_to_make(ancestry) }
+}
 
 // The forest, if there is one, saves a descent from making its own.
 internal inline fn CladeBudget.carriers(
@@ -46,9 +51,8 @@ internal inline fn CladeBudget.carriers(
 
   ancestry.table.tenancy.prefetch_slot(ancestry.mutations.node(mutation))
 
-  // Savings are capped, so that a long run in order doesn't pay for waste after it.
   descent = tree.parents.size
-  @savings = min(@savings + descent + descent / 2, 2 * work_to_make(ancestry))
+  if @savings < @most_savings { @savings += descent + descent / 2 }
   @catch_up(ancestry, tree)
   @last_index = tree.index
   if edit @clades is some(clades) and clades.index == tree.index {
@@ -70,18 +74,29 @@ inline fn CladeBudget.catch_up(edit self, ancestry: Ancestry, tree: Tree) {
 
   if edit @clades is some(clades) {
     if clades.index == tree.index { return }
-    if is_near(tree, clades.index) {
-      @savings -= clades.step_toward(ancestry, tree.index, @savings)
+    links = tree.table.links_between(clades.index, tree.index)
+    if are_few(links, tree) {
+      if @savings > 0 {
+        @savings -= links + clades.step_toward(ancestry, tree.index, @savings)
+      }
+
       return
     }
   }
 
+  @start_afresh(ancestry, tree)
+}
+
+fn CladeBudget.start_afresh(edit self, ancestry: Ancestry, tree: Tree) {
+  proved require @is_of(ancestry), is_view(ancestry, tree), ancestry.has_small_trees
+  claim @is_of(ancestry)
+
   // After a far jump, the next question may well be far too.
-  if @savings < work_to_make(ancestry) or not is_near(tree, @last_index) { return }
+  is_near_last = are_few(tree.table.links_between(@last_index, tree.index), tree)
+  if @savings < work_to_make(ancestry) or not is_near_last { return }
   @savings -= work_to_make(ancestry)
   @clades = Clades(ancestry, tree)
 }
 
-inline fn is_near(tree: Tree, index: Size) -> Bool {
-  tree.table.links_between(index, tree.index) <= 16 + tree.parents.size / 4
-}
+// Whether stepping past this many links is likely to be less work than making the sets afresh.
+inline fn are_few(links: Int, tree: Tree) -> Bool { links <= 16 + tree.parents.size / 4 }

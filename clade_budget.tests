@@ -2,7 +2,7 @@ import random
 import ./ancestry { Place, set_small_trees }
 import ./plain { Plain }
 
-// Lets the sets answer a question about this tree, unless they have very far to step.
+// Lets the sets answer a question about this tree.
 internal fn favor_sets(edit budget: CladeBudget, index: Size) {
   (budget.savings, budget.last_index) = (1 << 60, index)
 }
@@ -25,7 +25,7 @@ fn mutated(edit rng: random.Rng, animal_count: Size, length: Size) -> (Plain, An
 test "the carriers are the plain ones in any order, whatever has been saved or owed" (seed: Int) {
   var rng = random.new(seed)
   (plain, ancestry) = mutated(edit rng, 2 + rng.below(20), 1 + rng.below(100))
-  var budget = CladeBudget(none), tree = Tree(ancestry.table, 0), position = 0
+  var budget = CladeBudget(ancestry, none), tree = Tree(ancestry.table, 0), position = 0
   for _ in 0..100 {
     reach = [1, 10, 100][rng.below(3)]
     position = (position + rng.between(-reach, reach)).floor_mod(ancestry.length)
@@ -40,7 +40,7 @@ test "the carriers are the plain ones in any order, whatever has been saved or o
 test "the sets answer a run in order, and aren't made again for far questions" {
   var rng = random.new(1)
   (_, ancestry) = mutated(edit rng, 100, 1000)
-  var budget = CladeBudget(none), tree = Tree(ancestry.table, 0)
+  var budget = CladeBudget(ancestry, none), tree = Tree(ancestry.table, 0)
   for position in 0..1000 {
     tree.move_to(ancestry.table.tree_at(position))
     _ = budget.carriers(ancestry, tree, none, Mutation(position))

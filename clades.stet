@@ -148,17 +148,16 @@ inline fn flip_set(edit blocks: [Block], width: Size, slot: Slot, child: Slot) {
   }
 }
 
-// Stops at the target, or at the first tree by which it has done this much work. It returns the
-// work that it did.
+// Stops at the target, or at the first tree by which the sets have taken this much work. It returns
+// the work that they took.
 internal simd fn Clades.step_toward(edit self, ancestry: Ancestry, target: Size, most: Int) -> Int {
   proved require @is_of(ancestry)
   claim @is_of(ancestry)
 
-  start = @index
   @flip_count = 0
   while @index < target and @flip_work() < most { @step(ancestry, @index + 1, :right, :left) }
   while @index > target and @flip_work() < most { @step(ancestry, @index - 1, :left, :right) }
-  @flip_work() + ancestry.table.links_between(start, @index)
+  @flip_work()
 }
 
 inline fn Clades.flip_work(self) -> Int { @flip_count * (@width + 1) }

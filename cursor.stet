@@ -29,7 +29,7 @@ pub type Cursor {
   forest: Forest?,
 
   // For the carriers in small trees.
-  clades: CladeBudget = CladeBudget(none),
+  clades: CladeBudget,
   read_ahead: ReadAhead = ReadAhead.new(),
 
   // For large trees, once a walk for carriers has met a dead end.
@@ -63,7 +63,7 @@ internal fn Cursor.at_tree(ancestry: Ancestry, index: Size) -> Cursor {
   tree = Tree(ancestry.table, index)
   proof nobody_has_no_parent(ancestry, tree)
   forest = if ancestry.has_small_trees { none } else { Forest.of(tree.parents) }
-  Cursor { ancestry, tree, forest, index }
+  Cursor { ancestry, tree, forest, clades: CladeBudget(ancestry, none), index }
 }
 
 // Moves one tree to the right. At the last tree it stays, and returns false.

@@ -83,7 +83,7 @@ simd fn read_part(ancestry: Ancestry, first: Size, edit lists: [List<Node>?]) {
 
   (table, mutations) = (ancestry.table, ancestry.mutations)
   var tree = Tree(table, table.tree_at(mutations.position(mutations.ranked(first))))
-  var clades = CladeBudget(Clades(ancestry, tree))
+  var clades = CladeBudget(ancestry, Clades(ancestry, tree))
   for at, edit list in lists {
     // Each list so far has the carriers of the mutation of its rank.
     invariant every done in 0..at { is_for_rank(lists[done], ancestry, first + done) }
