@@ -156,7 +156,7 @@ tmp/bench time tmp/study
 
 - `finish` and the distances use several threads. So does a cursor that's asked for the carriers of thousands of mutations in order, since it then works ahead. On one core, the 1,000 animals take 5.3 s in all instead of 2.3.
 - **Ask a cursor for carriers in order of position,** by going tree by tree and asking about each of `mutations()`. Mutations are numbered as they were added, so asking by number is only quick if they were added in that order. Out of order, each question can take about as long as `Ancestry.carriers`, and at most about twice that. With 4,000 animals that's about 80 µs, against 1 µs in order.
-- After `keep_children()`, walking down a tree takes about 17 ns a node, which `tmp/bench walk FILE` measures on every tree of a study. Starting from `roots()`, as the example does, about doubles that. With 1,000 animals, a step then takes about 1.6 times as long, and a far jump 3 times.
+- After `keep_children()`, walking down a tree takes about 17 ns a node, which `tmp/bench walk FILE` measures on every tree of a study. Starting from `roots()`, as the example does, about doubles that. With 1,000 animals, a step or a far jump then takes about 1.7 times as long.
 - A cursor is fastest with up to 4,096 animals, and up to about 14,000 nodes in use at a time. A node is in use from its first link to its last. Past either size, it always keeps children, and finds carriers by walking down the tree.
 - That walk takes a step for each node between a mutation and its carriers. It passes ancestors who left no animal just once, so long as the cursor goes from tree to tree. So a whole pedigree needs no cut: with 200 animals and 5,000 generations, the carriers of all its million mutations take about 1.5 s. That grows with the square of the generations, and 50,000 take a minute.
 - A far jump, a new cursor and `Ancestry.carriers` can take time for the most nodes that are ever in use at once, and `pairs()` for the largest tree nearby, however small their own tree is. If a million ancestors each come back far along the chromosome, a jump takes 0.5 ms and a new cursor 2.5 ms, even with two links to a tree. Slides aren't affected in that way.
@@ -172,7 +172,7 @@ tmp/bench time tmp/study
 | Cutting the whole chromosome | 1.6 s | 2.6 s | 2.8 s |
 | Size of that cut | 59 MB | 140 MB | 156 MB |
 | Cutting one window | 1.4 ms | 2.2 ms | 2.6 ms |
-| The same, with the distances of all its pairs | 1.8 ms | 10 ms | 34 ms |
+| The same, with the distances of all its pairs | 1.6 ms | 6 ms | 20 ms |
 | What a minimum of 3 adds to the whole chromosome's cut | 0.1 s | 0.2 s | 0.2 s |
 | What it adds to one window's | 0.1 ms | 0.3 ms | 0.3 ms |
 

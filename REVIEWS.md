@@ -1,5 +1,7 @@
 # Reviews
 
+These describe the code as it was. Bugs 1 to 3 have since been fixed, and so have a cursor's carriers out of order and trees from right to left. A rare mutation that replaced one that stays is meant to stay.
+
 ## 2027-01-09, at e42d385
 Two bugs, and no wrong answer. Times are for four cores.
 
