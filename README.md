@@ -158,7 +158,7 @@ tmp/bench time tmp/study
 - **Ask a cursor for carriers in order of position,** by going tree by tree and asking about each of `mutations()`. Mutations are numbered as they were added, so asking by number is only quick if they were added in that order. Out of order, each question can take about as long as `Ancestry.carriers`, and at most about twice that. With 4,000 animals that's about 80 µs, against 1 µs in order.
 - After `keep_children()`, walking down a tree takes about 17 ns a node, which `tmp/bench walk FILE` measures on every tree of a study. Starting from `roots()`, as the example does, about doubles that. With 1,000 animals, a step or a far jump then takes about 1.7 times as long.
 - A cursor is fastest with up to 4,096 animals, and up to about 14,000 nodes in use at a time. A node is in use from its first link to its last. Past either size, it always keeps children, and finds carriers by walking down the tree.
-- That walk takes a step for each node between a mutation and its carriers. It passes ancestors who left no animal just once, so long as the cursor goes from tree to tree. So a whole pedigree needs no cut: with 200 animals and 5,000 generations, the carriers of all its million mutations take about 1.5 s. That grows with the square of the generations, and 50,000 take a minute.
+- That walk takes a step for each node between a mutation and its carriers. It passes ancestors who left no animal just once, so long as the cursor goes from tree to tree. So a whole pedigree needs no cut: with 200 animals and 5,000 generations, the carriers of all its million mutations take about 1.5 s. That grows with the square of the generations, and 20 animals with 50,000 take a minute.
 - A far jump, a new cursor and `Ancestry.carriers` can take time for the most nodes that are ever in use at once, and `pairs()` for the largest tree nearby, however small their own tree is. If a million ancestors each come back far along the chromosome, a jump takes 0.5 ms and a new cursor 2.5 ms, even with two links to a tree. Slides aren't affected in that way.
 - **Add whole trees in order,** from left to right or from right to left. Then a link that neighbors share is held once: 200,000 trees of 1,000 animals take about 40 MB, and 1.2 s or 1.6 s. Shuffled trees are held whole until `finish`, at about 12 bytes for each link of each tree, and up to 24 on the longest chromosomes. The same trees then take 4.6 GB and 20 s.
 - Adding links is quicker if the ancestors were added roughly in order of age.
