@@ -4,8 +4,9 @@
 // Links leave in the order that their leftmost pieces came. So those with one left end reach the
 // pile in the order that they were given, which shows in `Ancestry.links`.
 
+import ./link_pile { LinkPile }
 import ./link_table { Link }
-import ./rules { Fact, gives, is_sound, says }
+import ./rules { Fact, gives, says }
 
 // Its turn is how many links had been added before its leftmost piece.
 data Held { link: Link, turn: Int }
@@ -19,7 +20,10 @@ internal type Backlog {
   latest: List<u32> = [],
 
   // Whether any link has been lengthened since some were last taken.
-  internal readonly has_lengthened: Bool = false,
+  has_lengthened: Bool = false,
+
+  // The most links of any tree that has been added.
+  tree_size: Int = 0,
 }
   claim every each in @held { each.turn < @next_turn }
 
@@ -27,22 +31,26 @@ internal spec fn Backlog.gives(self, fact: Fact) -> Bool {
   any each in @held { says(each.link, fact) }
 }
 
-internal spec fn Backlog.is_sound(self, ages: [Int], length: Int) -> Bool {
-  every each in @held { is_sound(each.link, ages, length) }
+internal spec fn Backlog.fits_in(self, pile: LinkPile) -> Bool {
+  every each in @held { pile.has_room_for(each.link) }
+}
+
+// Between them, it and these links hold just what it held before.
+internal spec fn Backlog.has_let_go(self, before: Backlog, links: [Link]) -> Bool {
+  (every fact: Fact { before.gives(fact) == (@gives(fact) or gives(links, fact)) })
+    and (every each in @held { before.held.has(each) })
+    and every link in links {
+      any each in before.held { each.link == link }
+    }
 }
 
 internal fn Backlog.new() -> Backlog { Backlog {} }
 
-internal inline fn Backlog.size(self) -> Size { @held.size }
+internal inline fn Backlog.is_empty(self) -> Bool { @held.is_empty() }
 
-internal inline fn Backlog.add(
-  edit self,
-  link: Link,
-  ages: ProofOnly<List<Int>>,
-  length: ProofOnly<Int>,
-) {
-  proved require is_sound(link, ages, length), @is_sound(ages, length)
-  claim @is_sound(ages, length)
+internal inline fn Backlog.add(edit self, link: Link, pile: ProofOnly<LinkPile>) {
+  proved require pile.has_room_for(link), @fits_in(pile)
+  claim @fits_in(pile)
   claim every fact: Fact { @gives(fact) == ((old self).gives(fact) or says(link, fact)) }
 
   (child, turn) = (Int(link.child), @next_turn)
@@ -58,18 +66,28 @@ internal inline fn Backlog.add(
   }
 }
 
+// Takes out the oldest links once four trees' worth are held. It's told how many links the latest
+// tree has had so far.
+internal inline fn Backlog.take_due(edit self, tree_size: Int) -> List<Link>? {
+  claim if result is some(due) { @has_let_go(old self, due) } else { @has_let_go(old self, []) }
+
+  @tree_size = max(@tree_size, tree_size)
+  if @held.size < 4 * @tree_size { return none }
+
+  // Two trees' worth stay, since a link may be first in one tree and last in the next. If none was
+  // lengthened, the trees no longer go left.
+  if @has_lengthened { @take_all_but(2 * @tree_size) } else { @take_all() }
+}
+
+internal fn Backlog.take_all(edit self) -> List<Link> {
+  claim @has_let_go(old self, result), @is_empty()
+
+  @take_all_but(0)
+}
+
 // Takes out the links that have no piece among the last `recent` to be added.
-internal fn Backlog.take_all_but(edit self, recent: Size) -> List<Link> {
-  claim every fact: Fact {
-    (old self).gives(fact) == (@gives(fact) or gives(result, fact))
-  }
-
-  claim every each in @held { (old @held).has(each) }
-  claim every link in result {
-    any each in old @held { each.link == link }
-  }
-
-  claim if recent == 0 { @size() == 0 }
+fn Backlog.take_all_but(edit self, recent: Size) -> List<Link> {
+  claim @has_let_go(old self, result), if recent == 0 { @is_empty() }
 
   end = @next_turn - recent
   var due = @held.filter(each => each.turn < end)

@@ -1,4 +1,4 @@
-part of builder
+part of open_pile
 
 spec fn OpenLink.is_in(self, links: LinkPile) -> Bool {
   links.at(@spot) is some(link)
@@ -26,22 +26,6 @@ spec fn is_pending(links: LinkPile, latest: OpenLink?, fact: Fact) -> Bool {
   latest is some(open)
     and links.at(open.spot) is some(link)
     and says(Link { ..link, right: open.right }, fact)
-}
-
-spec fn is_stored(links: LinkPile, latest_links: [OpenLink?], fact: Fact) -> Bool {
-  gives(links.links(), fact) or is_pending(links, latest_of(latest_links, fact.child), fact)
-}
-
-spec fn stores(links: LinkPile, latest_links: [OpenLink?], given: [Link]) -> Bool {
-  every fact: Fact { gives(given, fact) == is_stored(links, latest_links, fact) }
-}
-
-// What a Builder claims of its pile and its open links.
-spec fn is_kept_up(links: LinkPile, latest_links: [OpenLink?], ages: [Int]) -> Bool {
-  (every link in links.links() { is_sound(link, ages, links.length) })
-    and are_open(links, latest_links, 0)
-    and links.node_count == ages.size
-    and links.frontier() == 0
 }
 
 spec fn only_lengthens(before: LinkPile, after: LinkPile) -> Bool {
