@@ -36,8 +36,9 @@ pub type Place = mutation_table.Place
 pub type Refusal = builder.Refusal
 pub type Region = region.Region
 
-// Trees within both of these sizes are small. A cursor on those finds carriers by a bit for each
-// animal and slot, so it needs no lists of children unless it's asked to keep them.
+// Trees within both of these sizes are small. A cursor on those can afford a bit for each animal
+// and slot, and keeps no lists of children unless it's asked to. carrier_finder.stet says when it
+// uses the bits.
 const most_small_slots = 16_384
 const most_small_animals = 4096
 

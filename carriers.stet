@@ -1,5 +1,6 @@
 // Finds the animals at or below a mutation's node that didn't inherit a later mutation at the same
-// position. Each way of doing so needs the tree at that position.
+// position. Each way of doing so needs the tree at that position, and carrier_finder.stet chooses
+// among them.
 
 part proofs/carriers
 
@@ -8,7 +9,7 @@ import ./ancestry { Ancestry, animals_keep_slots }
 import ./clades { Clades, clades_have_parents }
 import ./forest { Forest, Walk, walk_reaches_all, walk_starts, walk_stays_open }
 import ./link_table { Node }
-import ./live_forest { LiveForest, has_live_links, live_line_is_whole, live_links_are_aged }
+import ./live_forest { has_live_links, live_line_is_whole, live_links_are_aged }
 import ./mutation_table { Mutation, MutationTable, Site, ranks_are_sorted }
 import ./proofs/descent {
   ages_in, descent_is_by_slots, is_view, nobody_has_no_parent, slot_is_its_node, slots_are_aged,
@@ -18,20 +19,16 @@ import ./rules { are_rising, descends, inherits, is_later }
 import ./tenancy { Slot, nobody }
 import ./tree { Tree }
 
-// At a site with more mutations than this, it's quicker to descend than to look at each of them.
-const most_rivals = 64
-
 // A dead end is a slot that has a parent and no children, and isn't an animal.
-internal data Descent { carriers: List<Node>, dead_ends: List<Slot> }
+internal data Findings { carriers: List<Node>, dead_ends: List<Slot> }
 
-// Visits each node below the mutation's. It suits large trees, and a single question. The forest
-// may lack links that have no animal below them.
+// Visits each node below the mutation's. The forest may lack links that have no animal below them.
 internal fn by_descent(
   ancestry: Ancestry,
   tree: Tree,
   forest: Forest,
   mutation: Mutation,
-) -> Descent {
+) -> Findings {
   proved require is_at_mutation(ancestry, tree, mutation),
     has_live_links(forest.parents, ancestry, tree.index)
   claim ancestry.are_carriers(result.carriers, mutation)
@@ -72,7 +69,7 @@ internal fn by_descent(
 
   proof walk_finds_carriers(ancestry, tree, forest, mutation, walk, carriers)
   numbers.sort_u32s(edit carriers)
-  Descent { carriers: carriers.map(number => Node(number)), dead_ends }
+  Findings { carriers: carriers.map(number => Node(number)), dead_ends }
 }
 
 // Descends in a tree that has no lists of children yet.
@@ -84,78 +81,41 @@ internal fn by_new_forest(ancestry: Ancestry, tree: Tree, mutation: Mutation) ->
   by_descent(ancestry, tree, Forest.of(tree.parents), mutation).carriers
 }
 
-// Descends by the links that earlier walks have left, if those are of a tree that's near. It suits
-// many questions about large trees.
-internal fn by_live_links(
-  ancestry: Ancestry,
-  tree: Tree,
-  whole: Forest,
-  edit live: LiveForest?,
-  mutation: Mutation,
-) -> List<Node> {
-  proved require is_at_mutation(ancestry, tree, mutation), whole.parents == tree.parents
-  proved require if live is some(kept) { kept.is_of(ancestry) }
-  claim ancestry.are_carriers(result, mutation), if live is some(kept) { kept.is_of(ancestry) }
-
-  if edit live is some(kept) and kept.is_near(tree) {
-    kept.catch_up(ancestry, tree)
-    descent = by_descent(ancestry, tree, kept.forest, mutation)
-    kept.prune(ancestry, tree, descent.dead_ends)
-    return take descent.carriers
-  }
-
-  descent = by_descent(ancestry, tree, whole, mutation)
-  live = if descent.dead_ends.is_empty() { none } else { LiveForest(ancestry, tree, whole) }
-  take descent.carriers
-}
-
-// Reads them from the sets that are kept for small trees.
+// Reads them from a small tree's sets, for a mutation that's alone at its site. `top` is the slot
+// of its node.
 internal inline fn by_clades(
-  ancestry: Ancestry,
-  tree: Tree,
-  edit clades: Clades,
-  mutation: Mutation,
-) -> List<Node> {
-  proved require is_at_mutation(ancestry, tree, mutation),
-    ancestry.has_small_trees,
-    clades.is_of(ancestry),
-    clades.index == tree.index
-  claim ancestry.are_carriers(result, mutation), clades.is_of(ancestry)
-
-  mutations = ancestry.mutations
-  node = mutations.node(mutation)
-  proof animals_keep_slots(ancestry, tree.index)
-  proof clades_have_parents(clades, ancestry, tree)
-  top = tree.slot_of(node)
-  if top == nobody {
-    proof slotless_node_has_no_carriers(ancestry, tree, mutation)
-    return []
-  }
-
-  if mutations.is_alone(mutation) {
-    carriers = clades.list(top, [], ancestry)
-    return carriers
-  }
-
-  with_rivals(ancestry, tree, edit clades, mutation, top)
-}
-
-fn with_rivals(
   ancestry: Ancestry,
   tree: Tree,
   edit clades: Clades,
   mutation: Mutation,
   top: Slot,
 ) -> List<Node> {
-  proved require is_at_mutation(ancestry, tree, mutation),
-    ancestry.has_small_trees,
-    clades.is_of(ancestry)
-  proved require clades.index == tree.index, top == top_of(ancestry, tree, mutation), top != nobody
+  proved require can_read_sets(ancestry, tree, clades, mutation, top)
+  proved require every other, place in ancestry.places() {
+    other == Int(mutation) or place.position != ancestry.places()[Int(mutation)].position
+  }
+
+  claim ancestry.are_carriers(result, mutation), clades.is_of(ancestry)
+
+  proof animals_keep_slots(ancestry, tree.index)
+  proof clades_have_parents(clades, ancestry, tree)
+  clades.list(top, [], ancestry)
+}
+
+// The same for a mutation that shares its site, which takes a look at each of the others.
+internal fn by_clades_with_rivals(
+  ancestry: Ancestry,
+  tree: Tree,
+  edit clades: Clades,
+  mutation: Mutation,
+  top: Slot,
+  site: Site,
+) -> List<Node> {
+  proved require can_read_sets(ancestry, tree, clades, mutation, top)
+  proved require ancestry.mutations.is_site_at(site, ancestry.places()[Int(mutation)].position)
   claim ancestry.are_carriers(result, mutation), clades.is_of(ancestry)
 
   mutations = ancestry.mutations
-  site = mutations.site(mutation)
-  if site.size > most_rivals { return by_new_forest(ancestry, tree, mutation) }
 
   // A younger node is either below this one, or has none of its animals. So its set can be taken
   // away without a climb to find out which.

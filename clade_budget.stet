@@ -6,16 +6,13 @@
 // the sets get only what has been saved of that. No order of questions can cost more.
 
 import ./ancestry { Ancestry }
-import ./carriers { is_at_mutation }
 import ./clades { Clades, work_to_make }
-import ./forest { Forest }
-import ./link_table { Node }
-import ./mutation_table { Mutation }
 import ./proofs/descent { is_view }
 import ./tree { Tree }
 
 internal type CladeBudget {
-  clades: Clades?,
+  // The sets that it has paid for, which may be those of an earlier question's tree.
+  internal clades: Clades?,
 
   // Work is counted as in `Clades`. A step can overdraw this, and later questions repay it.
   savings: Int = 0,
@@ -35,37 +32,27 @@ internal fn CladeBudget.new(ancestry: Ancestry, take clades: Clades?) -> CladeBu
   CladeBudget { clades, most_savings: 2 * work_to_make(ancestry) }
 }
 
-// The forest, if there is one, saves a descent from making its own.
-internal inline fn CladeBudget.carriers(
-  edit self,
-  ancestry: Ancestry,
-  tree: Tree,
-  forest: Forest?,
-  mutation: Mutation,
-) -> List<Node> {
-  proved require @is_of(ancestry),
-    is_at_mutation(ancestry, tree, mutation),
-    ancestry.has_small_trees
-  proved require if forest is some(kept) { kept.parents == tree.parents }
-  claim @is_of(ancestry), ancestry.are_carriers(result, mutation)
+// Takes one question's allowance, and brings the sets up to its tree if the savings allow.
+internal inline fn CladeBudget.prepare_for(edit self, ancestry: Ancestry, tree: Tree) {
+  proved require @is_of(ancestry), is_view(ancestry, tree), ancestry.has_small_trees
+  claim @is_of(ancestry)
 
-  ancestry.table.tenancy.prefetch_slot(ancestry.mutations.node(mutation))
+  if @savings < @most_savings {
+    @savings += work_to_descend(tree) + work_to_descend(tree) / 2
+  }
 
-  descent = tree.parents.size
-  if @savings < @most_savings { @savings += descent + descent / 2 }
   @catch_up(ancestry, tree)
   @last_index = tree.index
-  if edit @clades is some(clades) and clades.index == tree.index {
-    return carriers.by_clades(ancestry, tree, edit clades, mutation)
-  }
-
-  @savings -= descent
-  if forest is some(kept) {
-    return carriers.by_descent(ancestry, tree, kept, mutation).carriers
-  }
-
-  carriers.by_new_forest(ancestry, tree, mutation)
 }
+
+// Pays for a question whose tree the sets didn't reach.
+internal inline fn CladeBudget.pay_for_descent(edit self, tree: Tree) {
+  claim identical(@clades, old @clades)
+
+  @savings -= work_to_descend(tree)
+}
+
+inline fn work_to_descend(tree: Tree) -> Int { tree.parents.size }
 
 // Steps toward a tree that's near, or starts afresh at any other, as far as the savings allow.
 inline fn CladeBudget.catch_up(edit self, ancestry: Ancestry, tree: Tree) {

@@ -1,5 +1,7 @@
 import random
-import ./ancestry { Place, set_small_trees }
+import ./ancestry { Mutation, Node, Place, set_small_trees }
+import ./carrier_finder { in_small_tree }
+import ./forest { Forest }
 import ./plain { Plain }
 
 // Lets the sets answer a question about this tree.
@@ -32,7 +34,7 @@ test "the carriers are the plain ones in any order, whatever has been saved or o
     if rng.chance(0.2) { budget.savings = rng.between(-100, 500) }
     tree.move_to(ancestry.table.tree_at(position))
     forest = if rng.chance(0.5) { Forest.of(tree.parents) } else { none }
-    expect budget.carriers(ancestry, tree, forest, Mutation(position))
+    expect in_small_tree(ancestry, tree, forest, edit budget, Mutation(position))
       == plain.animals.filter(animal => plain.inherited(position, animal) == Mutation(position))
   }
 }
@@ -43,14 +45,14 @@ test "the sets answer a run in order, and aren't made again for far questions" {
   var budget = CladeBudget(ancestry, none), tree = Tree(ancestry.table, 0)
   for position in 0..1000 {
     tree.move_to(ancestry.table.tree_at(position))
-    _ = budget.carriers(ancestry, tree, none, Mutation(position))
+    _ = in_small_tree(ancestry, tree, none, edit budget, Mutation(position))
     expect position < 10 or budget.has_sets_of(tree)
   }
 
   for at in 0..100 {
     position = at % 2 * 400 + at
     tree.move_to(ancestry.table.tree_at(position))
-    _ = budget.carriers(ancestry, tree, none, Mutation(position))
+    _ = in_small_tree(ancestry, tree, none, edit budget, Mutation(position))
     expect not budget.has_sets_of(tree)
   }
 }

@@ -1,14 +1,11 @@
 // A view of one tree, which slides along the chromosome by changing only the links that differ.
 
 import ./ancestry { Ancestry }
-import ./carriers
-import ./clade_budget { CladeBudget }
+import ./carrier_finder { CarrierFinder }
 import ./forest { Forest }
 import ./link_table { Node, boundaries_rise, pairs_are_given, parent_is_given }
-import ./live_forest { LiveForest }
 import ./mutation_table { Mutation }
 import ./proofs/descent { children_are_given, meeting_is_by_slots, nobody_has_no_parent }
-import ./read_ahead { ReadAhead }
 import ./rules { Fact, are_rising, gives, meet_at }
 import ./tenancy { nobody }
 import ./tree { Tree }
@@ -27,22 +24,14 @@ pub type Cursor {
   // The same links with lists of children, which slow each move. They're always kept for large
   // trees, and for small ones after `keep_children`.
   forest: Forest?,
-
-  // For the carriers in small trees.
-  clades: CladeBudget,
-  read_ahead: ReadAhead = ReadAhead.new(),
-
-  // For large trees, once a walk for carriers has met a dead end.
-  live: LiveForest? = none,
+  finder: CarrierFinder,
 
   // The tree's number, counting from 0 at the left.
   pub readonly index: Size,
 }
   claim identical(@tree.table, @ancestry.table), @tree.index == @index
   claim if @forest is some(forest) { forest.parents == @tree.parents }
-  claim @keeps_children() or @ancestry.has_small_trees, @read_ahead.is_of(@ancestry)
-  claim @clades.is_of(@ancestry)
-  claim if @live is some(live) { live.is_of(@ancestry) }
+  claim @keeps_children() or @ancestry.has_small_trees, @finder.is_of(@ancestry)
   claim every method { identical(@ancestry, old @ancestry) }
   claim every method {
     if (old self).keeps_children() { @keeps_children() }
@@ -63,7 +52,7 @@ internal fn Cursor.at_tree(ancestry: Ancestry, index: Size) -> Cursor {
   tree = Tree(ancestry.table, index)
   proof nobody_has_no_parent(ancestry, tree)
   forest = if ancestry.has_small_trees { none } else { Forest.of(tree.parents) }
-  Cursor { ancestry, tree, forest, clades: CladeBudget(ancestry, none), index }
+  Cursor { ancestry, tree, forest, finder: CarrierFinder(ancestry), index }
 }
 
 // Moves one tree to the right. At the last tree it stays, and returns false.
@@ -242,11 +231,5 @@ pub simd fn Cursor.carriers(edit self, mutation: Mutation) -> List<Node> {
   ancestry = @ancestry
   target = ancestry.table.tree_near(@index, ancestry.mutations.position(mutation))
   if target != @index { @move_to(target) }
-
-  if not ancestry.has_small_trees and @forest is some(forest) {
-    return carriers.by_live_links(ancestry, @tree, forest, edit @live, mutation)
-  }
-
-  if @read_ahead.carriers(ancestry, mutation) is some(list) { return list }
-  @clades.carriers(ancestry, @tree, @forest, mutation)
+  @finder.carriers(ancestry, @tree, @forest, mutation)
 }

@@ -1,13 +1,13 @@
 import random
 import ./ancestry { Builder, Place, set_small_trees }
-import ./clade_budget
+import ./carrier_finder
 import ./plain { Plain }
 import ./tree
 
 // A few questions don't pay for a small tree's sets, so this asks a cursor that can afford them.
 internal fn carriers_by_sets(edit cursor: Cursor, mutation: Mutation) -> List<Node> {
   position = cursor.ancestry.place(mutation).position
-  clade_budget.favor_sets(edit cursor.clades, cursor.ancestry.table.tree_at(position))
+  carrier_finder.favor_sets(edit cursor.finder, cursor.ancestry.table.tree_at(position))
   cursor.carriers(mutation)
 }
 

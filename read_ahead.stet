@@ -2,6 +2,7 @@
 // next few thousand lists on several threads. It's only for small trees.
 
 import ./ancestry { Ancestry }
+import ./carrier_finder { in_small_tree }
 import ./clade_budget { CladeBudget }
 import ./clades { Clades }
 import ./link_table { Node }
@@ -83,13 +84,13 @@ simd fn read_part(ancestry: Ancestry, first: Size, edit lists: [List<Node>?]) {
 
   (table, mutations) = (ancestry.table, ancestry.mutations)
   var tree = Tree(table, table.tree_at(mutations.position(mutations.ranked(first))))
-  var clades = CladeBudget(ancestry, Clades(ancestry, tree))
+  var budget = CladeBudget(ancestry, Clades(ancestry, tree))
   for at, edit list in lists {
     // Each list so far has the carriers of the mutation of its rank.
     invariant every done in 0..at { is_for_rank(lists[done], ancestry, first + done) }
 
     mutation = mutations.ranked(first + at)
     tree.move_to(table.tree_near(tree.index, mutations.position(mutation)))
-    list = clades.carriers(ancestry, tree, none, mutation)
+    list = in_small_tree(ancestry, tree, none, edit budget, mutation)
   }
 }

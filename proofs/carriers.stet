@@ -281,6 +281,22 @@ proof fn walk_finds_carriers(
 
 // Finding them by sets.
 
+// The sets are those of the mutation's tree, in which its node has the slot `top`.
+spec fn can_read_sets(
+  ancestry: Ancestry,
+  tree: Tree,
+  clades: Clades,
+  mutation: Mutation,
+  top: Slot,
+) -> Bool {
+  is_at_mutation(ancestry, tree, mutation)
+    and ancestry.has_small_trees
+    and clades.is_of(ancestry)
+    and clades.index == tree.index
+    and top == top_of(ancestry, tree, mutation)
+    and top != nobody
+}
+
 spec fn slot_of_mutation(ancestry: Ancestry, tree: Tree, number: Int) -> Int {
   tree.table.slot_at(tree.index, ancestry.places().get(number)?.node else Node(0))
 }
@@ -383,7 +399,11 @@ proof fn animals_descend_by_slots(
   higher_is_older(tree.parents, ages_in(ancestry, tree.index), bit + 1, slot)
 }
 
-proof fn slotless_node_has_no_carriers(ancestry: Ancestry, tree: Tree, mutation: Mutation) {
+internal proof fn slotless_node_has_no_carriers(
+  ancestry: Ancestry,
+  tree: Tree,
+  mutation: Mutation,
+) {
   require is_at_mutation(ancestry, tree, mutation),
     ancestry.has_small_trees,
     top_of(ancestry, tree, mutation) == nobody
