@@ -20,6 +20,7 @@ import ./forest { Forest }
 import ./link_table { Node }
 import ./live_forest { LiveForest }
 import ./mutation_table { Mutation }
+import ./nearness { is_near_for_live_links }
 import ./read_ahead { ReadAhead }
 import ./tenancy { nobody }
 import ./tree { Tree }
@@ -85,7 +86,7 @@ fn in_large_tree(
   proved require if live is some(kept) { kept.is_of(ancestry) }
   claim ancestry.are_carriers(result, mutation), if live is some(kept) { kept.is_of(ancestry) }
 
-  if edit live is some(kept) and kept.is_near(tree) {
+  if edit live is some(kept) and is_near_for_live_links(tree.table, kept.index, tree.index) {
     kept.catch_up(ancestry, tree)
     found = carriers.by_descent(ancestry, tree, kept.forest, mutation)
     kept.prune(ancestry, tree, found.dead_ends)

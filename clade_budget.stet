@@ -7,6 +7,7 @@
 
 import ./ancestry { Ancestry }
 import ./clades { Clades, work_to_make }
+import ./nearness { is_near_for_counts }
 import ./proofs/descent { is_view }
 import ./tree { Tree }
 
@@ -61,8 +62,8 @@ inline fn CladeBudget.catch_up(edit self, ancestry: Ancestry, tree: Tree) {
 
   if edit @clades is some(clades) {
     if clades.index == tree.index { return }
-    links = tree.table.links_between(clades.index, tree.index)
-    if are_few(links, tree) {
+    if is_near_for_counts(tree.table, clades.index, tree.index) {
+      links = tree.table.links_between(clades.index, tree.index)
       if @savings > 0 {
         @savings -= links + clades.step_toward(ancestry, tree.index, @savings)
       }
@@ -79,11 +80,8 @@ fn CladeBudget.start_afresh(edit self, ancestry: Ancestry, tree: Tree) {
   claim @is_of(ancestry)
 
   // After a far jump, the next question may well be far too.
-  is_near_last = are_few(tree.table.links_between(@last_index, tree.index), tree)
+  is_near_last = is_near_for_counts(tree.table, @last_index, tree.index)
   if @savings < work_to_make(ancestry) or not is_near_last { return }
   @savings -= work_to_make(ancestry)
   @clades = Clades(ancestry, tree)
 }
-
-// Whether stepping past this many links is likely to be less work than making the sets afresh.
-inline fn are_few(links: Int, tree: Tree) -> Bool { links <= 16 + tree.parents.size / 4 }

@@ -3,6 +3,7 @@
 import ./ancestry { Ancestry }
 import ./census { Census, Move }
 import ./link_table { Node }
+import ./nearness { is_near_for_counts }
 import ./tenancy { Slot, nobody }
 
 internal type Headcount {
@@ -40,7 +41,7 @@ internal fn Headcount.advance_to(edit self, position: Int) {
   table = @ancestry.table
   target = table.tree_near(@index, position)
   if target < @index { panic("a headcount only moves right") }
-  if table.links_between(@index, target) <= 16 + @tenants.size / 4 {
+  if is_near_for_counts(table, @index, target) {
     while @index < target { @step() }
   } else {
     self = Headcount(@ancestry, target)

@@ -35,11 +35,6 @@ internal fn LiveForest.new(ancestry: Ancestry, tree: Tree, take forest: Forest) 
   LiveForest { index: tree.index, forest }
 }
 
-// Whether catching up with a tree is little work beside writing it whole.
-internal fn LiveForest.is_near(self, tree: Tree) -> Bool {
-  tree.table.links_between(@index, tree.index) <= 16 + tree.parents.size / 16
-}
-
 internal fn LiveForest.catch_up(edit self, ancestry: Ancestry, tree: Tree) {
   spec from = old @index
 

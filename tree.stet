@@ -4,6 +4,7 @@ import sorted/numbers
 import ./ancestry { Ancestry }
 import ./forest { Forest }
 import ./link_table { LinkTable, Node, tree_is_right }
+import ./nearness { is_near_for_parents }
 import ./proofs/descent { ages_in, is_view, slots_are_aged }
 import ./proofs/lineage {
   is_aged, is_line, line_goes_on, line_meets_its_ancestor, lines_meet_over_siblings, share_the_same,
@@ -88,15 +89,9 @@ internal inline fn Tree.move_to(edit self, target: Size) {
 fn Tree.jump(edit self, target: Size) {
   claim @index == target
 
-  if @is_far_from(target) { return @write(target) }
+  if not is_near_for_parents(@table, @index, target) { return @write(target) }
   while @index < target { @step_right() }
   while @index > target { @step_left() }
-}
-
-// Whether writing a tree whole is less work than making the changes on the way. A neighbor is never
-// far, since a slide has to leave the lasting links alone.
-inline fn Tree.is_far_from(self, target: Size) -> Bool {
-  (target - @index).abs() > 1 and @table.links_between(@index, target) > @work_to_write(target)
 }
 
 inline fn Tree.write(edit self, target: Size) {
@@ -108,12 +103,6 @@ inline fn Tree.write(edit self, target: Size) {
   @index = target
 }
 
-// Returns the work of writing a tree whole, counted in changes. As measured, a link costs about one
-// change. The rest is for clearing the slots and finding the links, and errs on the high side.
-inline fn Tree.work_to_write(self, target: Size) -> Int {
-  @table.tree_size(target) + @parents.size / 4 + 64
-}
-
 // Moves together with a forest that has the same links. Unless the tree is far, it changes only
 // those that differ.
 internal fn Tree.move_with(edit self, edit forest: Forest, target: Size) {
@@ -123,7 +112,7 @@ internal fn Tree.move_with(edit self, edit forest: Forest, target: Size) {
   table = @table
   proof tree_is_right(table, @index)
   proof tree_is_right(table, target)
-  if @is_far_from(target) {
+  if not is_near_for_parents(@table, @index, target) {
     @write(target)
     forest = Forest.of(@parents)
     return
