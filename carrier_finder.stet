@@ -116,7 +116,7 @@ internal inline fn in_small_tree(
   ancestry.table.tenancy.prefetch_slot(node)
   budget.prepare_for(ancestry, tree)
   if edit budget.clades is some(clades) and clades.index == tree.index {
-    top = tree.slot_of(node)
+    top = tree.tenants.slot_of(node)
     if top == nobody {
       proof slotless_node_has_no_carriers(ancestry, tree, mutation)
       return []

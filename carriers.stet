@@ -35,7 +35,7 @@ internal fn by_descent(
 
   mutations = ancestry.mutations
   (origin, site) = (mutations.place(mutation).node, mutations.site(mutation))
-  top = tree.slot_of(origin)
+  top = tree.tenants.slot_of(origin)
   var carriers = List<u32>(), dead_ends = List<Slot>(), slot = top
   var walk: ProofOnly<Walk> = proof_only(first_walk(ancestry, tree, mutation))
   spec start = walk
@@ -53,7 +53,7 @@ internal fn by_descent(
 
     proof walk_is_in_tree(ancestry, tree, forest, walk, top, slot)
     proof carrier_is_found(ancestry, tree, mutation, carriers, passed, slot)
-    node = if slot == top { origin } else { tree.node_in(slot) }
+    node = if slot == top { origin } else { tree.tenants.node_in(slot) }
     is_replaced = site.size > 1 and mutations.is_replaced_at(site, mutation, node)
     proof lone_mutation_stays(mutations, site, mutation)
     if ancestry.is_animal(node) {
@@ -99,7 +99,9 @@ internal inline fn by_clades(
 
   proof animals_keep_slots(ancestry, tree.index)
   proof clades_have_parents(clades, ancestry, tree)
-  clades.list(top, [], ancestry)
+  carriers = clades.list(top, [], ancestry)
+  proof sets_give_carriers(ancestry, tree, mutation, [], carriers)
+  carriers
 }
 
 // The same for a mutation that shares its site, which takes a look at each of the others.
@@ -130,7 +132,7 @@ internal fn by_clades_with_rivals(
 
     rival = mutations.ranked(rank)
     node = mutations.node(rival)
-    slot = tree.slot_of(node)
+    slot = tree.tenants.slot_of(node)
     proof later_is_by_slots(ancestry, tree, mutation, Int(rival))
     proof younger_is_below_or_apart(ancestry, tree, slot, top)
     may_replace = if slot == top {

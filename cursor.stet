@@ -129,8 +129,8 @@ pub fn Cursor.parent(self, node: Node) -> Node? {
     parent_is_given(@ancestry.table, @index, fact)
   }
 
-  parent = @tree.parents[@tree.slot_of(node)]
-  if parent == nobody { none } else { @tree.node_in(parent) }
+  parent = @tree.parents[@tree.tenants.slot_of(node)]
+  if parent == nobody { none } else { @tree.tenants.node_in(parent) }
 }
 
 // Says that this cursor will be used for walking down. From now on `children` takes time only for
@@ -154,9 +154,9 @@ pub fn Cursor.children(self, node: Node) -> List<Node> {
 
   claim are_rising(result)
 
-  top = @tree.slot_of(node)
+  top = @tree.tenants.slot_of(node)
   slots = if @forest is some(forest) { forest.children(top) } else { @tree.search_children(top) }
-  var children = slots.map(slot => @tree.node_in(slot))
+  var children = slots.map(slot => @tree.tenants.node_in(slot))
   proof children_are_given(@ancestry, @tree, node, slots, children)
 
   // Most nodes have two children or none, and those aren't worth a call of the sort.
@@ -208,9 +208,9 @@ pub fn Cursor.common_ancestor(self, a: Node, b: Node) -> Node? {
   }
 
   if a == b { return a }
-  slot = @tree.common_ancestor(@tree.slot_of(a), @tree.slot_of(b), @ancestry)
+  slot = @tree.common_ancestor(@tree.tenants.slot_of(a), @tree.tenants.slot_of(b), @ancestry)
   proof meeting_is_by_slots(@ancestry, @tree, a, b, slot)
-  if slot == nobody { none } else { @tree.node_in(slot) }
+  if slot == nobody { none } else { @tree.tenants.node_in(slot) }
 }
 
 // Returns the mutations on this tree's stretch, sorted by position, then node, then number.

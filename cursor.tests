@@ -252,7 +252,7 @@ fn changes_along(plain: Plain) -> List<Int> {
 // Writing either afresh would show, whether from the table or from the other.
 fn Cursor.spoil(edit self, child: Node) {
   tree.plant(edit @tree, child, child)
-  if edit @forest is some(forest) { forest.detach(@tree.slot_of(child)) }
+  if edit @forest is some(forest) { forest.detach(@tree.tenants.slot_of(child)) }
 }
 
 // Writing a tree whole writes each of its links, so it can't be less work than as many changes.

@@ -5,13 +5,11 @@ import ./census { Census, Move }
 import ./link_table { Node }
 import ./nearness { is_near_for_counts }
 import ./tenancy { Slot, nobody }
+import ./tenants { Tenants }
 
 internal type Headcount {
   ancestry: read Ancestry,
-  index: Size,
-
-  // These have an entry for each slot.
-  tenants: List<u32>,
+  tenants: Tenants,
   census: Census,
 
   // The climbs of `nearest_above` are numbered from 1, and each slot has the last to have passed
@@ -22,27 +20,27 @@ internal type Headcount {
 
 internal fn Headcount.new(ancestry: Ancestry, index: Size) -> Headcount {
   table = ancestry.table
-  tenants = table.tenants(index)
-  var census = Census(tenants.size, 0)
-  for slot in 1..tenants.size {
-    census.reset(Slot(slot), ancestry.is_animal(Node(tenants[slot])))
+  (tenants, slot_count) = (Tenants(table, index), table.tenancy.slot_count)
+  var census = Census(slot_count, 0)
+  for slot in 1..slot_count {
+    census.reset(Slot(slot), ancestry.is_animal(tenants.node_in(Slot(slot))))
   }
 
   // In this order, each link joins two roots.
   var links = table.links_in(index).map(link => table.slots(link))
-  links.sort_by_int(((_, parent)) => ancestry.age(Node(tenants[parent])))
+  links.sort_by_int(((_, parent)) => ancestry.age(tenants.node_in(parent)))
   for (child, parent) in links { census.adopt(child, parent) }
-  Headcount { ancestry, index, last_climbs: List.filled(tenants.size, 0), tenants, census }
+  Headcount { ancestry, tenants, census, last_climbs: List.filled(slot_count, 0) }
 }
 
 // Steps to the tree at a position, or starts afresh there if much of the tree may change on the
 // way.
 internal fn Headcount.advance_to(edit self, position: Int) {
   table = @ancestry.table
-  target = table.tree_near(@index, position)
-  if target < @index { panic("a headcount only moves right") }
-  if is_near_for_counts(table, @index, target) {
-    while @index < target { @step() }
+  target = table.tree_near(@tenants.index, position)
+  if target < @tenants.index { panic("a headcount only moves right") }
+  if is_near_for_counts(table, @tenants.index, target) {
+    while @tenants.index < target { @step() }
   } else {
     self = Headcount(@ancestry, target)
   }
@@ -50,14 +48,9 @@ internal fn Headcount.advance_to(edit self, position: Int) {
 
 // The links that come are placed before any go, so a move climbs only to where its two ways meet.
 inline fn Headcount.step(edit self) {
-  (ancestry, table, next) = (@ancestry, @ancestry.table, @index + 1)
+  (ancestry, table, next) = (@ancestry, @ancestry.table, @tenants.index + 1)
   edit census = @census
-  edit tenants = @tenants
-  table.each_change(next, change => {
-    slot = table.tenancy.apply(edit tenants, change)
-    census.reset(slot, ancestry.is_animal(Node(tenants[slot])))
-  })
-
+  @tenants.step_right_with((slot, node) => census.reset(slot, ancestry.is_animal(node)))
   table.each_arrival(next, link => {
     (child, parent) = table.slots(link)
     census.arrive(child, parent)
@@ -73,17 +66,11 @@ inline fn Headcount.step(edit self) {
       _ = census.move(Move { child, parent: nobody }, (_, _, _) => {})
     }
   })
-
-  @index = next
-}
-
-inline fn Headcount.slot_of(self, node: Node) -> Slot {
-  @ancestry.table.tenancy.slot_among(@tenants, node)
 }
 
 // Returns how many animals are at or below a node.
 internal inline fn Headcount.of(self, node: Node) -> Int {
-  slot = @slot_of(node)
+  slot = @tenants.slot_of(node)
   if slot == nobody { Int(@ancestry.is_animal(node)) } else { Int(@census.count(slot)) }
 }
 
@@ -96,7 +83,7 @@ internal fn Headcount.nearest_above(edit self, nodes: [Node]) -> List<Int?> {
   var nearest = List<Int?>()
   for at, node in nodes {
     // A slot that counts more than any of the nodes has none of them above it. Nobody always does.
-    var slot = @slot_of(node)
+    var slot = @tenants.slot_of(node)
     while @census.count(slot) <= most and @last_climbs[slot] < first_climb {
       @last_climbs[slot] = first_climb + at
       slot = @census.parent(slot)
@@ -105,7 +92,7 @@ internal fn Headcount.nearest_above(edit self, nodes: [Node]) -> List<Int?> {
     // It has come to an earlier node, or to the way up from one, or else to the top.
     met = @last_climbs[slot] - first_climb
     nearest.push(
-      if met < 0 { none } else if @slot_of(nodes[met]) == slot { met } else { nearest[met] }
+      if met < 0 { none } else if @tenants.slot_of(nodes[met]) == slot { met } else { nearest[met] }
     )
   }
 

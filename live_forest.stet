@@ -115,5 +115,5 @@ inline fn revive(edit forest: Forest, ancestry: Ancestry, tree: Tree, start: Slo
 }
 
 inline fn needs_link(forest: Forest, ancestry: Ancestry, tree: Tree, slot: Slot) -> Bool {
-  forest.has_children(slot) or ancestry.is_animal(tree.node_in(slot))
+  forest.has_children(slot) or ancestry.is_animal(tree.tenants.node_in(slot))
 }

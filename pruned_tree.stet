@@ -7,6 +7,7 @@
 
 import ./link_table { LinkTable, Node }
 import ./tenancy { Slot, nobody }
+import ./tenants { Tenants }
 
 data Branch {
   parent: Slot = nobody,
@@ -25,15 +26,13 @@ inline fn Branch.is_live(self) -> Bool { @is_kept or @live_count > 0 }
 inline fn Branch.stays(self) -> Bool { @is_kept or @live_count > 1 }
 
 internal type PrunedTree {
-  table: read LinkTable,
+  tenants: Tenants,
   kept: read Set<Node>,
 
   // No kept animal is above this node, which saves looking most nodes up.
   last_kept: Node,
-  index: Size,
 
-  // These have an entry for each slot.
-  tenants: List<u32>,
+  // This has an entry for each slot.
   branches: List<Branch>,
 
   // If a node's link in the cut may have changed since `each_change`, then it or a node of its
@@ -46,11 +45,9 @@ internal type PrunedTree {
 
 internal fn PrunedTree.new(table: LinkTable, kept: Set<Node>, index: Size) -> PrunedTree {
   var tree = PrunedTree {
-    table,
+    tenants: Tenants(table, index),
     kept,
     last_kept: kept.keys().max() else 0,
-    index,
-    tenants: table.tenants(index),
     branches: List.filled(table.tenancy.slot_count, Branch {}),
   }
 
@@ -59,27 +56,21 @@ internal fn PrunedTree.new(table: LinkTable, kept: Set<Node>, index: Size) -> Pr
 }
 
 internal fn PrunedTree.move_to(edit self, target: Size) {
-  require @index < @table.tree_count(), target < @table.tree_count()
-
-  table = @table
+  (table, from) = (@tenants.table, @tenants.index)
+  @tenants.move_to(target)
   var links = @changing.take()
-  table.list_only_in(@index, target, edit links)
+  table.list_only_in(from, target, edit links)
   for link in links { @detach(table.slots(link).0) }
-  table.move_tenants(edit @tenants, @index, target)
-  table.list_only_in(target, @index, edit links)
+  table.list_only_in(target, from, edit links)
   for link in links { @add_link(link) }
-  (@index, @changing) = (target, links)
+  @changing = links
 }
-
-inline fn PrunedTree.slot_of(self, node: Node) -> Slot { @table.tenancy.slot_among(@tenants, node) }
-
-inline fn PrunedTree.node_in(self, slot: Slot) -> Node { Node(@tenants[slot]) }
 
 inline fn PrunedTree.is_kept(self, node: Node) -> Bool { node <= @last_kept and @kept.has(node) }
 
 inline fn PrunedTree.add_link(edit self, link: Int) {
-  (child, parent) = @table.slots(link)
-  for slot in [child, parent] { @branches[slot].is_kept = @is_kept(@node_in(slot)) }
+  (child, parent) = @tenants.table.slots(link)
+  for slot in [child, parent] { @branches[slot].is_kept = @is_kept(@tenants.node_in(slot)) }
   @attach(child, parent)
 }
 
@@ -132,7 +123,10 @@ internal inline fn PrunedTree.each_change(edit self, visit: fn(Slot, (Node, Node
     branch = @branches[slot]
     if branch.is_live() and not branch.stays() { @mark(branch.live_children) }
     parent = if branch.stays() { @end_of_chain(slot) } else { nobody }
-    visit(slot, if parent == nobody { none } else { (@node_in(slot), @node_in(parent)) })
+    visit(
+      slot,
+      if parent == nobody { none } else { (@tenants.node_in(slot), @tenants.node_in(parent)) },
+    )
     at += 1
   }
 
@@ -148,7 +142,7 @@ inline fn PrunedTree.end_of_chain(self, slot: Slot) -> Slot {
 }
 
 internal inline fn PrunedTree.is_live(self, node: Node) -> Bool {
-  @is_kept(node) or @branches[@slot_of(node)].live_count > 0
+  @is_kept(node) or @branches[@tenants.slot_of(node)].live_count > 0
 }
 
 // Returns the nearest node at or below a live one that stays.
@@ -156,9 +150,9 @@ internal fn PrunedTree.start_of_chain(self, node: Node) -> Node {
   require @is_live(node)
 
   if @is_kept(node) { return node }
-  var below = @slot_of(node)
+  var below = @tenants.slot_of(node)
   while not @branches[below].stays() { below = @branches[below].live_children }
-  @node_in(below)
+  @tenants.node_in(below)
 }
 
 // Returns, for each of some nodes, whether a kept animal is at or below it with none of the others
@@ -166,7 +160,7 @@ internal fn PrunedTree.start_of_chain(self, node: Node) -> Node {
 internal fn PrunedTree.are_live_apart(edit self, nodes: [Node]) -> List<Bool> {
   var parted = List<(Slot, Slot)>()
   for node in nodes {
-    slot = @slot_of(node)
+    slot = @tenants.slot_of(node)
     if @branches[slot].parent == nobody { continue }
     parted.push((slot, @branches[slot].parent))
     @detach(slot)

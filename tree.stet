@@ -11,6 +11,7 @@ import ./proofs/lineage {
   up, younger_can_climb,
 }
 import ./tenancy { Slot, nobody }
+import ./tenants { Tenants }
 
 // Lines of descent up to this long are compared without looking at ages.
 const short_line = 32
@@ -19,14 +20,16 @@ internal type Tree {
   internal readonly table: read LinkTable,
   internal readonly index: Size,
   internal readonly parents: List<Slot>,
-  tenants: List<u32>,
+  internal readonly tenants: Tenants,
 
   // Room for the links that a move with a forest changes.
   changing: List<Int> = [],
 }
   // However it got there, it has the parents and the tenants of its own tree.
   claim @index < @table.tree_count(), @parents.size == @table.tenancy.slot_count
-  claim @table.has_parents(@parents, @index), @table.has_tenants(@tenants, @index)
+  claim @table.has_parents(@parents, @index),
+    identical(@tenants.table, @table),
+    @tenants.index == @index
   claim every method { identical(@table, old @table) }
 
 internal fn Tree.new(table: LinkTable, index: Size) -> Tree {
@@ -34,20 +37,7 @@ internal fn Tree.new(table: LinkTable, index: Size) -> Tree {
 
   var parents = List.filled(table.tenancy.slot_count, nobody)
   table.write_parents(edit parents, index)
-  Tree { table, index, parents, tenants: table.tenants(index) }
-}
-
-// A node that isn't in this tree may have nobody's slot, which has no parent and no children.
-internal inline fn Tree.slot_of(self, node: Node) -> Slot {
-  claim result == @table.slot_at(@index, node)
-
-  @table.tenancy.slot_among(@tenants, node)
-}
-
-internal inline fn Tree.node_in(self, slot: Slot) -> Node {
-  claim result == @table.node_at(@index, slot)
-
-  Node(@tenants[slot])
+  Tree { table, index, parents, tenants: Tenants(table, index) }
 }
 
 internal simd fn Tree.step_right(edit self) {
@@ -57,7 +47,7 @@ internal simd fn Tree.step_right(edit self) {
   edit parents = @parents[..]
   table.unlink(edit parents, index, :right)
   table.link(edit parents, index + 1, :left)
-  table.step_tenants(edit @tenants, index + 1)
+  @tenants.step_right()
   @index = index + 1
 }
 
@@ -68,7 +58,7 @@ internal simd fn Tree.step_left(edit self) {
   edit parents = @parents[..]
   table.unlink(edit parents, index, :left)
   table.link(edit parents, index - 1, :right)
-  table.step_tenants(edit @tenants, index)
+  @tenants.step_left()
   @index = index - 1
 }
 
@@ -99,7 +89,7 @@ inline fn Tree.write(edit self, target: Size) {
 
   @parents.fill(nobody)
   @table.write_parents(edit @parents, target)
-  @table.move_tenants(edit @tenants, @index, target)
+  @tenants.move_to(target)
   @index = target
 }
 
@@ -140,7 +130,7 @@ internal fn Tree.move_with(edit self, edit forest: Forest, target: Size) {
     @parents[child] = parent
   }
 
-  table.move_tenants(edit @tenants, @index, target)
+  @tenants.move_to(target)
   @index = target
 }
 
@@ -155,7 +145,10 @@ internal inline fn Tree.common_ancestor(self, a: Slot, b: Slot, ancestry: Ancest
 
   // The younger of the two can't be the other's ancestor, so it's the one that has to climb.
   if a == nobody or b == nobody { return nobody }
-  var one = a, other = b, one_age = ancestry.age(@node_in(a)), other_age = ancestry.age(@node_in(b))
+  var one = a
+  var other = b
+  var one_age = ancestry.age(@tenants.node_in(a))
+  var other_age = ancestry.age(@tenants.node_in(b))
   while one != other {
     invariant one != nobody, other != nobody, ages.get(one) == one_age, ages.get(other) == other_age
     invariant share_the_same(@parents, a, b, one, other)
@@ -164,12 +157,12 @@ internal inline fn Tree.common_ancestor(self, a: Slot, b: Slot, ancestry: Ancest
       proof younger_can_climb(@parents, ages, one, other)
       one = @parents[one]
       if one == nobody { return nobody }
-      one_age = ancestry.age(@node_in(one))
+      one_age = ancestry.age(@tenants.node_in(one))
     } else {
       proof younger_can_climb(@parents, ages, other, one)
       other = @parents[other]
       if other == nobody { return nobody }
-      other_age = ancestry.age(@node_in(other))
+      other_age = ancestry.age(@tenants.node_in(other))
     }
   }
 
@@ -278,7 +271,7 @@ internal simd fn Tree.pairs(self) -> List<(Node, Node)> {
   links = @table.links_in(@index)
   var keys = links.map(link => {
     (child, parent) = @table.slots(link)
-    joined(Node(@tenants[child]), Node(@tenants[parent]))
+    joined(@tenants.node_in(child), @tenants.node_in(parent))
   })
 
   prove every at, key in keys {
