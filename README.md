@@ -184,6 +184,7 @@ tmp/bench time tmp/study
 ## How it works
 - **Building.** Links are dealt into bins by position (link_pile.stet), and then sorted, joined (placer.stet) and packed (arrivals.stet, departures.stet). Whole trees are joined on their way there (joiner.stet), to the right (open_pile.stet) or to the left (backlog.stet).
 - **Slots.** Links name small slots that nodes hold in turn (tenancy.stet), so a cursor's tree (tree.stet) fits in the cache. A jump finds its links from a checkpoint (checkpoints.stet). Lists of children are kept beside the tree (forest.stet).
+- **Moving.** Whatever follows a tree along the chromosome asks whether the next is near enough to step to (nearness.stet), finds the links that differ (difference.stet) and keeps up with who holds each slot (tenants.stet).
 - **Carriers.** carrier_finder.stet says which way is used when. A cursor keeps each slot's animals as bits (clades.stet), as far as its questions repay that (clade_budget.stet). On large trees it walks down instead (carriers.stet), and drops the links that led to no animal (live_forest.stet).
 - **Distances.** One sweep turns each tree into the next by moving subtrees (sweep.stet), and the moves' corrections are summed in batches (batch.stet, strips.stet). It goes straight from the tree before a gap to the one after it.
 - **Cuts.** A tree that counts each node's children with kept animals (pruned_tree.stet) is swept over the regions (cutter.stet). What stays is numbered afresh (origin.stet) and given to a Builder (cut.stet). For a minimum, a count of the animals below each node (headcount.stet) is then swept over that cut, to find its rare mutations (rare.stet).

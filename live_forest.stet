@@ -7,6 +7,7 @@
 part proofs/live_forest
 
 import ./ancestry { Ancestry }
+import ./difference { Difference }
 import ./forest { Forest }
 import ./link_table { tree_is_right }
 import ./proofs/descent { ages_in, is_view, nobody_has_no_parent, slots_are_aged }
@@ -18,9 +19,7 @@ internal type LiveForest {
   // The tree that it describes, which may lag behind a cursor's.
   internal readonly index: Size,
   internal readonly forest: Forest,
-
-  // Room for the links that a move changes.
-  changing: List<Int> = [],
+  difference: Difference = Difference(),
 }
 
 internal spec fn LiveForest.is_of(self, ancestry: Ancestry) -> Bool {
@@ -45,29 +44,32 @@ internal fn LiveForest.catch_up(edit self, ancestry: Ancestry, tree: Tree) {
   table = ancestry.table
   proof tree_is_right(table, from)
   proof tree_is_right(table, tree.index)
-  table.list_only_in(@index, tree.index, edit @changing)
-  for at, link in @changing {
-    // Only links that depart have gone, and all those that were passed have.
-    invariant is_parting(@forest.parents, ancestry, from, tree.index)
-    invariant every done in @changing[..at] {
-      up(@forest.parents, table.child_slot(done)) == nobody
+  @difference.find(table, @index, tree.index)
+  difference = @difference
+  edit forest = @forest
+  difference.each_change(table, (done, child, parent) => {
+    // At first only links that depart have gone, and all those that were passed have. Then a slot
+    // can lack a link that it needs only if that link is still to come.
+    invariant if done <= difference.departing.size {
+      is_parting(forest.parents, ancestry, from, tree.index)
+        and every link in difference.departed(done) {
+          up(forest.parents, table.child_slot(link)) == nobody
+        }
+    } else {
+      is_part(forest.parents, tree.parents) and every slot in 0..tree.parents.size {
+        is_right(forest.parents, ancestry, tree.index, slot)
+          or difference.arriving[difference.arrived(done).size..].any(
+            later => table.child_slot(later) == slot
+          )
+      }
     }
 
-    (child, _) = table.slots(link)
-    if @forest.parent(child) != nobody { @forest.detach(child) }
-  }
-
-  proof lasting_links_are_right(@forest.parents, ancestry, from, tree)
-  table.list_only_in(tree.index, @index, edit @changing)
-  for at, link in @changing {
-    // A slot can lack a link that it needs only if that link is still to come.
-    invariant every slot in 0..tree.parents.size {
-      is_right(@forest.parents, ancestry, tree.index, slot)
-        or @changing[at..].any(later => table.child_slot(later) == slot)
+    if parent is not none {
+      revive(edit forest, ancestry, tree, child)
+    } else if forest.parent(child) != nobody {
+      forest.detach(child)
     }
-
-    revive(edit @forest, ancestry, tree, table.slots(link).0)
-  }
+  })
 
   @index = tree.index
 }

@@ -5,6 +5,7 @@
 // or more live children. So above each node that stays is a chain of nodes with one live child,
 // which may be empty, and the node that ends the chain is its parent in the cut.
 
+import ./difference { Difference }
 import ./link_table { LinkTable, Node }
 import ./tenancy { Slot, nobody }
 import ./tenants { Tenants }
@@ -38,9 +39,7 @@ internal type PrunedTree {
   // If a node's link in the cut may have changed since `each_change`, then it or a node of its
   // chain is marked. These are the marked slots.
   marked: List<Slot> = [],
-
-  // Room for the links that a move changes.
-  changing: List<Int> = [],
+  difference: Difference = Difference(),
 }
 
 internal fn PrunedTree.new(table: LinkTable, kept: Set<Node>, index: Size) -> PrunedTree {
@@ -51,25 +50,28 @@ internal fn PrunedTree.new(table: LinkTable, kept: Set<Node>, index: Size) -> Pr
     branches: List.filled(table.tenancy.slot_count, Branch {}),
   }
 
-  for link in table.links_in(index) { tree.add_link(link) }
+  for link in table.links_in(index) {
+    (child, parent) = table.slots(link)
+    tree.add_link(child, parent)
+  }
+
   tree
 }
 
 internal fn PrunedTree.move_to(edit self, target: Size) {
-  (table, from) = (@tenants.table, @tenants.index)
+  var difference = replace(edit @difference, Difference())
+  difference.find(@tenants.table, @tenants.index, target)
   @tenants.move_to(target)
-  var links = @changing.take()
-  table.list_only_in(from, target, edit links)
-  for link in links { @detach(table.slots(link).0) }
-  table.list_only_in(target, from, edit links)
-  for link in links { @add_link(link) }
-  @changing = links
+  difference.each_change(@tenants.table, (_, child, parent) => {
+    if parent is some(slot) { @add_link(child, slot) } else { @detach(child) }
+  })
+
+  @difference = difference
 }
 
 inline fn PrunedTree.is_kept(self, node: Node) -> Bool { node <= @last_kept and @kept.has(node) }
 
-inline fn PrunedTree.add_link(edit self, link: Int) {
-  (child, parent) = @tenants.table.slots(link)
+inline fn PrunedTree.add_link(edit self, child: Slot, parent: Slot) {
   for slot in [child, parent] { @branches[slot].is_kept = @is_kept(@tenants.node_in(slot)) }
   @attach(child, parent)
 }

@@ -2,6 +2,7 @@
 
 import sorted/numbers
 import ./ancestry { Ancestry }
+import ./difference { Difference }
 import ./forest { Forest }
 import ./link_table { LinkTable, Node, tree_is_right }
 import ./nearness { is_near_for_parents }
@@ -21,9 +22,7 @@ internal type Tree {
   internal readonly index: Size,
   internal readonly parents: List<Slot>,
   internal readonly tenants: Tenants,
-
-  // Room for the links that a move with a forest changes.
-  changing: List<Int> = [],
+  difference: Difference = Difference(),
 }
   // However it got there, it has the parents and the tenants of its own tree.
   claim @index < @table.tree_count(), @parents.size == @table.tenancy.slot_count
@@ -40,10 +39,11 @@ internal fn Tree.new(table: LinkTable, index: Size) -> Tree {
   Tree { table, index, parents, tenants: Tenants(table, index) }
 }
 
+// A step reads the table and the index from its tenants, so that they're loaded just once.
 internal simd fn Tree.step_right(edit self) {
   claim @index == old @index + 1
 
-  (table, index) = (@table, @index)
+  (table, index) = (@tenants.table, @tenants.index)
   edit parents = @parents[..]
   table.unlink(edit parents, index, :right)
   table.link(edit parents, index + 1, :left)
@@ -54,7 +54,7 @@ internal simd fn Tree.step_right(edit self) {
 internal simd fn Tree.step_left(edit self) {
   claim @index == old @index - 1
 
-  (table, index) = (@table, @index)
+  (table, index) = (@tenants.table, @tenants.index)
   edit parents = @parents[..]
   table.unlink(edit parents, index, :left)
   table.link(edit parents, index - 1, :right)
@@ -108,27 +108,24 @@ internal fn Tree.move_with(edit self, edit forest: Forest, target: Size) {
     return
   }
 
-  table.list_only_in(@index, target, edit @changing)
-  for link in @changing {
-    invariant @parents.size == old @parents.size, table.is_unlinking(@parents, @index, target)
-    invariant forest.parents == @parents
-
-    (child, _) = table.slots(link)
-    forest.detach(child)
-    @parents[child] = nobody
-  }
-
-  table.list_only_in(target, @index, edit @changing)
-  for at, link in @changing {
-    invariant @parents.size == old @parents.size, table.is_linking(@parents, @index, target)
-    invariant every done in @changing[..at] {
-      @parents.get(table.child_slot(done)) == table.parent_slot(done)
+  @difference.find(table, @index, target)
+  (difference, from) = (@difference, @index)
+  edit parents = @parents[..]
+  difference.each_change(table, (done, child, parent) => {
+    invariant forest.parents == parents
+    invariant if done <= difference.departing.size {
+      table.is_unlinking(parents, from, target) and every link in difference.departed(done) {
+        parents.get(table.child_slot(link)) == nobody
+      }
+    } else {
+      table.is_linking(parents, from, target) and every link in difference.arrived(done) {
+        parents.get(table.child_slot(link)) == table.parent_slot(link)
+      }
     }
 
-    (child, parent) = table.slots(link)
-    forest.attach(child, parent)
-    @parents[child] = parent
-  }
+    if parent is some(slot) { forest.attach(child, slot) } else { forest.detach(child) }
+    parents[child] = parent else nobody
+  })
 
   @tenants.move_to(target)
   @index = target

@@ -28,26 +28,6 @@ spec fn is_parting(parents: [Slot], ancestry: Ancestry, from: Int, to: Int) -> B
   }
 }
 
-proof fn lasting_links_are_right(parents: [Slot], ancestry: Ancestry, from: Int, tree: Tree) {
-  spec (table, to) = (ancestry.table, tree.index)
-
-  require is_view(ancestry, tree), is_parting(parents, ancestry, from, to)
-  require every link in 0..table.size() {
-    if table.is_in(link, from) and not table.is_in(link, to) {
-      up(parents, table.child_slot(link)) == nobody
-    }
-  }
-
-  claim is_part(parents, tree.parents)
-  claim every slot in 0..parents.size {
-    link = table.link_above(to, slot)
-    is_right(parents, ancestry, to, slot) or table.is_in(link, to) and not table.is_in(link, from)
-  }
-
-  tree_is_right(table, from)
-  tree_is_right(table, to)
-}
-
 internal proof fn live_links_are_aged(parents: [Slot], ancestry: Ancestry, tree: Tree) {
   require is_view(ancestry, tree), has_live_links(parents, ancestry, tree.index)
   claim is_part(parents, tree.parents), is_aged(parents, ages_in(ancestry, tree.index))
