@@ -2,8 +2,8 @@
 //
 // A move corrects the pairs that have one member in the moved subtree, and the other below a node
 // on its way. Two things keep that from costing a cell for each pair:
-// - Chosen nodes that stay together all through the batch form a troop, and need the same
-//   corrections. So a troop is worked out once, in one lane of a vector.
+// - Chosen nodes that stay together all through the batch form a convoy, and need the same
+//   corrections. So a convoy is worked out once, in one lane of a vector.
 // - A correction for everyone below a node is written once, in a row that belongs to that node.
 //   The rows are only handed down to the chosen nodes when the batch ends.
 
@@ -16,14 +16,14 @@ data Note { row: u32, origin: Slot }
 
 internal type Batch {
   chosen_count: Size,
-  most_cuts: Size,
+  most_regrafts: Size,
 
   // The forest that the batch began with, as `surveyed` lists it. A slot's `origin` is the node of
-  // that forest whose subtree it has, give or take whole troops. Cutting that node off makes its
-  // subtree whole troops too.
+  // that forest whose subtree it has, give or take whole convoys. Parting that node from the rest
+  // makes its subtree whole convoys too.
   survey: List<(Slot, Slot)> = [],
   notes: List<Note>,
-  cuts: List<Slot> = [],
+  regrafts: List<Slot> = [],
 
   // The slots that have been given rows, and the rows that have been handed back as zeros.
   touched: List<Slot> = [],
@@ -38,11 +38,11 @@ internal type Batch {
   strips: Strips,
 }
 
-internal fn Batch.new(census: Census, chosen_count: Size, most_cuts: Size) -> Batch {
+internal fn Batch.new(census: Census, chosen_count: Size, most_regrafts: Size) -> Batch {
   slot_count = census.branches.size
   var batch = Batch {
     chosen_count,
-    most_cuts,
+    most_regrafts,
     notes: List.filled_by(slot_count, slot => Note { row: 0, origin: Slot(slot) }),
     marks: List.filled(slot_count, u32(0)),
     strips: Strips {},
@@ -52,9 +52,9 @@ internal fn Batch.new(census: Census, chosen_count: Size, most_cuts: Size) -> Ba
   batch
 }
 
-// Moves that aren't cuts take memory too, so they're also bounded.
+// Moves that aren't regrafts take memory too, so they're also bounded.
 internal inline fn Batch.is_full(self) -> Bool {
-  @cuts.size >= @most_cuts or @hops.size + @touched.size >= 32 * @most_cuts
+  @regrafts.size >= @most_regrafts or @hops.size + @touched.size >= 32 * @most_regrafts
 }
 
 inline fn Batch.row_of(edit self, slot: Slot) -> u32 {
@@ -81,7 +81,7 @@ internal inline fn Batch.insert(edit self, slot: Slot, child: Slot) {
 // Notes that a child was moved up past a parent that had no other chosen nodes.
 internal inline fn Batch.bypass(edit self, slot: Slot, child: Slot) {
   row = @row_of(slot)
-  @hikes.push(Hike { row: @row_of(child), is_cut: false, other: row })
+  @hikes.push(Hike { row: @row_of(child), kind: :bypass(row) })
   @notes[slot] = Note { row: 0, origin: nobody }
   @spare_rows.push(row)
 }
@@ -98,15 +98,15 @@ internal inline fn Batch.pass(edit self, slot: Slot, is_old: Bool, correction: u
 }
 
 // Notes the subtree that has passed those nodes.
-internal inline fn Batch.cut(edit self, child: Slot) {
-  @cuts.push(@notes[child].origin)
-  @hikes.push(Hike { row: @row_of(child), is_cut: true, other: u32(@hops.size - @hops_before) })
+internal inline fn Batch.regraft(edit self, child: Slot) {
+  @regrafts.push(@notes[child].origin)
+  @hikes.push(Hike { row: @row_of(child), kind: :regraft(u32(@hops.size - @hops_before)) })
   @hops_before = @hops.size
 }
 
 // Adds the batch's corrections to the sums, and starts another from the census as it is now.
 internal fn Batch.settle(edit self, census: Census, edit sums: Matrix) {
-  (members, troop_starts) = @troops()
+  (members, convoy_starts) = @convoys()
   @survey = @surveyed(census)
 
   // A node that has no row shares that of its nearest ancestor that has.
@@ -129,29 +129,29 @@ internal fn Batch.settle(edit self, census: Census, edit sums: Matrix) {
     inheritances,
     chosen_rows,
     members,
-    troop_starts,
+    convoy_starts,
   }
 
   @strips.add_to(edit sums, plan)
   for slot in @touched { @notes[slot] = Note { row: 0, origin: slot } }
   @touched.clear()
   @spare_rows.clear()
-  @cuts.clear()
+  @regrafts.clear()
   @hops.clear()
   @hikes.clear()
   (@row_count, @hops_before) = (1, 0)
 }
 
-// Returns the columns of the chosen nodes troop by troop, and where each troop starts. A node's
-// troop is that of the nearest cut at or above it, and those that never moved are in none.
-fn Batch.troops(edit self) -> (List<u32>, List<Int>) {
-  for at, slot in @cuts { @marks[slot] = u32(at + 1) }
+// Returns the columns of the chosen nodes convoy by convoy, and where each convoy starts. A node's
+// convoy is that of the nearest regraft at or above it, and those that never moved are in none.
+fn Batch.convoys(edit self) -> (List<u32>, List<Int>) {
+  for at, slot in @regrafts { @marks[slot] = u32(at + 1) }
   @marks[nobody] = 0
   for (slot, parent) in @survey {
     @marks[slot] = if @marks[slot] == 0 { @marks[parent] } else { @marks[slot] }
   }
 
-  var ends = List.filled(@cuts.size + 1, 0), starts: List<Int> = [0]
+  var ends = List.filled(@regrafts.size + 1, 0), starts: List<Int> = [0]
   for mark in @marks[1..=@chosen_count] { ends[mark] += 1 }
   for edit end in ends[1..] {
     start = starts[starts.size - 1]
@@ -166,7 +166,7 @@ fn Batch.troops(edit self) -> (List<u32>, List<Int>) {
     ends[mark] += 1
   }
 
-  for slot in @cuts { @marks[slot] = 0 }
+  for slot in @regrafts { @marks[slot] = 0 }
   @clear_marks()
   (members, starts)
 }

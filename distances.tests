@@ -192,7 +192,7 @@ test "a mean is the float nearest to the exact average, at any ages and lengths"
   }
 }
 
-// The first makes several batches, and the second more troops than one vector of bits can hold.
+// The first makes several batches, and the second more convoys than one vector of bits can hold.
 test "many animals on a long chromosome have the plain averages" {
   var rng = random.new(each(0..3))
   (animal_count, length) = each((70, 1500), (520, 2000))
@@ -200,7 +200,7 @@ test "many animals on a long chromosome have the plain averages" {
   expect_plain(plain.build(edit rng).distances(), plain, rng.sample(plain.animals, 6))
 }
 
-// Each tree deals the animals into families afresh, so nearly every animal is a troop by itself.
+// Each tree deals the animals into families afresh, so nearly every animal is a convoy by itself.
 fn family_of(animal: Size, tree: Size) -> Size {
   animal / [1, 7, 1, 64][tree] % [7, 11, 97, 5][tree]
 }

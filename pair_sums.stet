@@ -20,16 +20,16 @@ internal type PairSums {
 // The length over which each pair is joined. Often it's all of the trees that have links.
 type Joined = same_for_all(Int) | by_pair(Matrix)
 
-// How many parts the chromosome is summed in, and how many cuts a batch may have.
-data Division { parts: Size, most_cuts: Size }
+// How many parts the chromosome is summed in, and how many regrafts a batch may have.
+data Division { parts: Size, most_regrafts: Size }
 
 // The map numbers the chosen nodes from 0.
 internal fn PairSums.of(ancestry: Ancestry, chosen: Map<Node, Size>) -> PairSums {
-  // A longer batch has more troops, and a shorter one adds to every pair's sum more often.
-  most_cuts = (2 * chosen.size).clamp(256, 16_384)
+  // A longer batch has more convoys, and a shorter one adds to every pair's sum more often.
+  most_regrafts = (2 * chosen.size).clamp(256, 16_384)
   PairSums.divided(ancestry, chosen, Division {
     parts: part_count(ancestry.tree_count(), chosen.size),
-    most_cuts,
+    most_regrafts,
   })
 }
 
@@ -75,7 +75,7 @@ fn sum_plane(
       ancestry,
       chosen,
       plane,
-      division.most_cuts,
+      division.most_regrafts,
       trees * part / count,
       trees * (part + 1) / count,
     )

@@ -8,9 +8,9 @@ test "the sums are the same in any number of parts" (seed: Int) {
   if each(false, true) { plain.make_gaps(edit rng) }
   ancestry = plain.build(edit rng)
   chosen = Map.of_pairs(List.filled_by(plain.animals.size, at => (plain.animals[at], Size(at))))
-  whole = PairSums.divided(ancestry, chosen, Division { parts: 1, most_cuts: 1000 })
+  whole = PairSums.divided(ancestry, chosen, Division { parts: 1, most_regrafts: 1000 })
   for count in 2..=ancestry.tree_count() {
-    split = PairSums.divided(ancestry, chosen, Division { parts: count, most_cuts: 1000 })
+    split = PairSums.divided(ancestry, chosen, Division { parts: count, most_regrafts: 1000 })
     for a in 0..plain.animals.size {
       for b in 0..a {
         expect split.age_sum(a, b) == whole.age_sum(a, b)
@@ -27,9 +27,9 @@ test "the sums are the same in batches of any size" (seed: Int) {
   ancestry = plain.build(edit rng)
   nodes = rng.sample(plain.nodes(), min(plain.ages.size, 2 + rng.below(12)))
   chosen = Map.of_pairs(List.filled_by(nodes.size, at => (nodes[at], Size(at))))
-  expected = PairSums.divided(ancestry, chosen, Division { parts: 1, most_cuts: 1 })
-  for most_cuts in [2, 3, 5, 9, 20, 1000] {
-    found = PairSums.divided(ancestry, chosen, Division { parts: 1, most_cuts })
+  expected = PairSums.divided(ancestry, chosen, Division { parts: 1, most_regrafts: 1 })
+  for most_regrafts in [2, 3, 5, 9, 20, 1000] {
+    found = PairSums.divided(ancestry, chosen, Division { parts: 1, most_regrafts })
     for a in 0..nodes.size {
       for b in 0..a {
         expect found.age_sum(a, b) == expected.age_sum(a, b)
@@ -39,9 +39,9 @@ test "the sums are the same in batches of any size" (seed: Int) {
   }
 }
 
-// An ancestor with one child comes and goes, which fills a batch without a cut. Then the pair
+// An ancestor with one child comes and goes, which fills a batch without a regraft. Then the pair
 // parts.
-test "a batch that fills up between two cuts loses nothing" {
+test "a batch that fills up between two regrafts loses nothing" {
   var builder = Builder(500)
   (a, b) = (builder.add_animal(), builder.add_animal())
   (middle, near, far) = (builder.add_ancestor(1), builder.add_ancestor(5), builder.add_ancestor(9))
@@ -54,8 +54,11 @@ test "a batch that fills up between two cuts loses nothing" {
   }
 
   chosen = Map.of_pairs([(a, Size(0)), (b, Size(1))])
-  sums =
-    PairSums.divided(builder.finish(), chosen, Division { parts: 1, most_cuts: each(2, 3, 1000) })
+  sums = PairSums.divided(builder.finish(), chosen, Division {
+    parts: 1,
+    most_regrafts: each(2, 3, 1000),
+  })
+
   expect sums.age_sum(0, 1) == 400 * 5 + 100 * 9 and sums.joined_length(0, 1) == 500
 }
 

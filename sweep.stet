@@ -4,6 +4,9 @@
 // only where the pair's ancestor changes, by the change in weight times the length that's left. One
 // tree becomes the next by moving subtrees, and a Batch turns those moves into corrections.
 //
+// There are three kinds of move. An insertion puts an ancestor with no chosen nodes on a branch,
+// and a bypass takes one off it again. Those change no pair. Any other move is a regraft.
+//
 // A gap, where there are no links, adds nothing to any sum. So it's given no length, and the tree
 // before it becomes the one after it directly. Going through it would correct every pair twice.
 
@@ -61,7 +64,7 @@ internal simd fn sum_trees(
   ancestry: Ancestry,
   chosen: Map<Node, Size>,
   plane: Plane,
-  most_cuts: Size,
+  most_regrafts: Size,
   first: Size,
   end: Size,
 ) -> (Matrix, Int?) {
@@ -69,7 +72,7 @@ internal simd fn sum_trees(
   stretches = between_gaps(table, first, end)
   start = stretches.first()?.first else return (Matrix(chosen.size), 0)
   length = stretches.sum(stretch => table.boundary(stretch.end) - table.boundary(stretch.first))
-  var sweep = Sweep(ancestry, chosen, plane, most_cuts, start, stretches.size > 1)
+  var sweep = Sweep(ancestry, chosen, plane, most_regrafts, start, stretches.size > 1)
   var length_left = length
   for at, stretch in stretches {
     if at == 0 {
@@ -107,7 +110,7 @@ fn Sweep.new(
   ancestry: Ancestry,
   chosen: Map<Node, Size>,
   plane: Plane,
-  most_cuts: Size,
+  most_regrafts: Size,
   tree: Size,
   has_gaps: Bool,
 ) -> Sweep {
@@ -122,7 +125,7 @@ fn Sweep.new(
     own_slots: List.filled(tenants.size, nobody),
     linked_in: List.filled(if has_gaps { census.branches.size } else { 0 }, Size(0)),
     tenants,
-    batch: Batch(census, chosen.size, most_cuts),
+    batch: Batch(census, chosen.size, most_regrafts),
     census,
     sums: Matrix(chosen.size),
   }
@@ -225,7 +228,7 @@ inline fn Sweep.make_moves(edit self, length_left: u64) {
     (one, other) = (@census.waiting_move(0), @census.waiting_move(1))
     above = @census.parent(one.parent)
     @insert(one)
-    @cut(other, length_left)
+    @regraft(other, length_left)
     @move(Move { child: one.parent, parent: above }, length_left)
     return
   }
@@ -243,12 +246,12 @@ inline fn Sweep.make_moves(edit self, length_left: u64) {
   }
 
   for at in 0..sizes[0] { @move(@staged[at][0], length_left) }
-  for at in 0..sizes[1] { @cut(@staged[at][1], length_left) }
+  for at in 0..sizes[1] { @regraft(@staged[at][1], length_left) }
   for at in 0..sizes[2] { @move(@staged[at][2], length_left) }
 }
 
 // Whether two siblings go to a new ancestor in their old one's place. The new one can then be put
-// below the old one first, whatever their ages, and only one of the two has to be cut.
+// below the old one first, whatever their ages, and only one of the two has to be regrafted.
 inline fn Sweep.changes_age_only(self, one: Move, other: Move) -> Bool {
   old_parent = @census.parent(one.child)
   one.parent == other.parent
@@ -267,7 +270,7 @@ inline fn Sweep.move(edit self, move: Move, length_left: u64) {
     @census.bypass(old_parent, move.child)
     @batch.bypass(old_parent, move.child)
   } else {
-    @cut(move, length_left)
+    @regraft(move, length_left)
   }
 }
 
@@ -278,13 +281,13 @@ inline fn Sweep.insert(edit self, move: Move) {
 
 // On the old way, a pair that met at or below a node now meets above it. On the new way it's the
 // other way around. So each node's correction is for the step from its weight to its parent's.
-simd fn Sweep.cut(edit self, move: Move, length_left: u64) {
+simd fn Sweep.regraft(edit self, move: Move, length_left: u64) {
   meeting = @census.move(move, (slot, branch, is_old) => {
     @batch.pass(slot, is_old, (@weights[branch.parent] -% @weights[slot]) *% length_left)
   })
 
   @has_new_root |= meeting == nobody
-  @batch.cut(move.child)
+  @batch.regraft(move.child)
   if @batch.is_full() { @settle() }
 }
 
