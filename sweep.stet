@@ -47,9 +47,9 @@ type Sweep {
   is_always_joined: Bool = true,
   has_new_root: Bool = true,
 
-  // For each of its own slots, the last tree after a gap in which it had a parent. It's empty if
-  // there are no gaps.
-  linked_in: List<Size>,
+  // For each of its own slots, the last tree in which it had the same parent as before a gap. It's
+  // empty if there are no gaps.
+  lasted_to: List<Size>,
 
   // This is kept only to reuse its memory.
   staged: List<[Move; 3]> = [],
@@ -123,29 +123,37 @@ fn Sweep.new(
     plane,
     weights: List.filled(census.branches.size, u64(0)),
     own_slots: List.filled(tenants.size, nobody),
-    linked_in: List.filled(if has_gaps { census.branches.size } else { 0 }, Size(0)),
+    lasted_to: List.filled(if has_gaps { census.branches.size } else { 0 }, Size(0)),
     tenants,
     batch: Batch(census, chosen.size, most_regrafts),
     census,
     sums: Matrix(chosen.size),
   }
 
-  for slot in 1..sweep.tenants.size { sweep.welcome(Slot(slot), false) }
+  for slot in 1..sweep.tenants.size { sweep.welcome(Slot(slot), is_after_gap: false) }
   sweep
 }
 
-// Takes note of a slot's tenant, and gives it the first or the second of that slot's own.
-inline fn Sweep.welcome(edit self, slot: Slot, takes_second: Bool) {
+// Gives a slot's new tenant one of the sweep's own slots, and a weight.
+inline fn Sweep.welcome(edit self, slot: Slot, is_after_gap: Bool) {
   node = Node(@tenants[slot])
   own = Slot(
     if node <= @last_chosen and @chosen.get(node) is some(column) {
       column + 1
     } else {
-      @chosen.size + slot + if takes_second { @tenants.size } else { 0 }
+      @vacant_slot(slot, is_after_gap)
     }
   )
   @own_slots[slot] = own
   @weights[own] = @plane.weight(@ancestry.age(node))
+}
+
+// A table's slot stands empty for a tree between two tenants. If that tree is a gap, the sweep
+// never sees it, so the old tenant still has its links when the new one comes.
+inline fn Sweep.vacant_slot(self, slot: Slot, is_after_gap: Bool) -> Int {
+  first = @chosen.size + slot
+  is_first_taken = is_after_gap and @own_slots[slot] == first
+  if is_first_taken { first + @tenants.size } else { first }
 }
 
 inline fn Sweep.link(self, link: Int) -> Move {
@@ -167,48 +175,48 @@ fn Sweep.build(edit self, tree: Size, length_left: u64) {
   @check_joined()
 }
 
-// Changes the previous tree into this one. Parents are older than their children, so the forest has
-// no cycle whatever the order of the moves.
+// Changes the previous tree into this one.
 inline fn Sweep.enter(edit self, tree: Size, length_left: u64) {
   table = @ancestry.table
+  @bring_in(tree, length_left, is_after_gap: false)
+  table.each_departure(tree - 1, link => @depart(@link(link), length_left))
+  @end_tree()
+}
+
+// Changes the tree before a gap into the one after it. The links that depart have to be read while
+// their slots still have the old tenants.
+simd fn Sweep.cross_gap(edit self, before: Size, after: Size, length_left: u64) {
+  table = @ancestry.table
+  var departing = List<Move>()
+  table.each_departure(before, link => departing.push(@link(link)))
+  @bring_in(after, length_left, is_after_gap: true)
+  for move in departing {
+    if @lasted_to[move.child] != after { @depart(move, length_left) }
+  }
+
+  @end_tree()
+}
+
+// Takes a tree's new tenants and links. After a gap all its links are new, but only those that
+// differ are moved. Parents are older than their children, so the forest has no cycle whatever the
+// order of the moves.
+inline fn Sweep.bring_in(edit self, tree: Size, length_left: u64, is_after_gap: Bool) {
+  table = @ancestry.table
   table.each_change(tree, change => {
-    @welcome(table.tenancy.apply(edit @tenants, change), false)
+    @welcome(table.tenancy.apply(edit @tenants, change), is_after_gap)
     @ancestry.ages.prefetch(table.tenancy.likely_tenant(@tenants, change + 4))
   })
 
   table.each_arrival(tree, link => {
     move = @link(link)
-    @census.arrive(move.child, move.parent)
+    if is_after_gap and @census.parent(move.child) == move.parent {
+      @lasted_to[move.child] = tree
+    } else {
+      @census.arrive(move.child, move.parent)
+    }
   })
 
   @make_moves(length_left)
-  table.each_departure(tree - 1, link => @depart(@link(link), length_left))
-  @end_tree()
-}
-
-// Changes the tree before a gap into the one after it. All the links of one depart and all those of
-// the other arrive, but only the ones that differ are moved.
-simd fn Sweep.cross_gap(edit self, before: Size, after: Size, length_left: u64) {
-  table = @ancestry.table
-  var departing = List<Move>()
-  table.each_departure(before, link => departing.push(@link(link)))
-  table.each_change(after, change => {
-    slot = table.tenancy.apply(edit @tenants, change)
-    @welcome(slot, @own_slots[slot] == @chosen.size + slot)
-  })
-
-  table.each_arrival(after, link => {
-    move = @link(link)
-    @linked_in[move.child] = after
-    if @census.parent(move.child) != move.parent { @census.arrive(move.child, move.parent) }
-  })
-
-  @make_moves(length_left)
-  for move in departing {
-    if @linked_in[move.child] != after { @depart(move, length_left) }
-  }
-
-  @end_tree()
 }
 
 inline fn Sweep.depart(edit self, link: Move, length_left: u64) {
