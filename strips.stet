@@ -125,10 +125,11 @@ simd fn play(plan: Plan, movers: [Vector], strip: Size, edit rows: [Row]) {
   var start = 0
   for at, hike in plan.hikes {
     match hike.kind {
-      :bypass(parent_row) => play_bypass(edit rows, hike.row, parent_row)
+      :bypass(parent_row) => play_bypass(edit rows, hike, parent_row)
       :regraft(hop_count) => {
-        play_regraft(edit rows, hike.row, plan.hops[start..start + hop_count], movers[at][strip])
+        hops = plan.hops[start..start + hop_count]
         start += hop_count
+        play_regraft(edit rows, hike, hops, movers[at][strip])
       }
     }
   }
@@ -140,15 +141,15 @@ simd fn play(plan: Plan, movers: [Vector], strip: Size, edit rows: [Row]) {
   }
 }
 
-inline fn play_bypass(edit rows: [Row], own: u32, parent_row: u32) {
+inline fn play_bypass(edit rows: [Row], hike: Hike, parent_row: u32) {
   var carried = [[u64(0); 8]; 8]
   add_row(edit carried, rows[parent_row])
   rows[parent_row] = [[0; 8]; 8]
-  add_row(edit rows[own], carried)
+  add_row(edit rows[hike.row], carried)
 }
 
 // There's a bit for each of the strip's convoys that it moves.
-inline fn play_regraft(edit rows: [Row], own: u32, hops: [Hop], bits: u64) {
+inline fn play_regraft(edit rows: [Row], hike: Hike, hops: [Hop], bits: u64) {
   var carried = [[u64(0); 8]; 8]
 
   // A row that's to be taken off has its bits flipped instead, which takes off 1 too many.
@@ -164,7 +165,7 @@ inline fn play_regraft(edit rows: [Row], own: u32, hops: [Hop], bits: u64) {
       for k in 0..8 { carried[j][k] +%= flips }
     }
 
-    add_row(edit rows[own], carried)
+    add_row(edit rows[hike.row], carried)
   } else {
     var lanes = [[u64(0); 8]; 8]
     for j in 0..8 {
@@ -186,7 +187,7 @@ inline fn play_regraft(edit rows: [Row], own: u32, hops: [Hop], bits: u64) {
       for k in 0..8 { carried[j][k] +%= flips +% (lanes[j][k] & taken) }
     }
 
-    add_row(edit rows[own], carried)
+    add_row(edit rows[hike.row], carried)
   }
 }
 
