@@ -45,26 +45,14 @@ test "on one branch, the mutation that was added last replaces the others" {
   expect mutations.map(mutation => ancestry.carriers(mutation)) == [[], [], [0, 1]]
 }
 
-// There are few positions, so that mutations often share a site or a branch. Half of the time
-// they're added in order of position.
-internal fn mutated(edit rng: random.Rng) -> Plain {
-  var plain = Plain.any(edit rng, 1 + rng.below(12), 1 + rng.below(5))
-  plain.places = List.filled_by(rng.below(25), _ => {
-    Place { position: rng.below(plain.trees.size), node: Node(rng.below(plain.ages.size)) }
-  })
-
-  if rng.chance(0.5) { plain.places.sort_by(place => place.position) }
-  plain
-}
-
 test "the carriers are the animals that inherit the mutation" (seed: Int) {
   var rng = random.new(seed)
-  plain = mutated(edit rng)
+  plain = Plain.any_study(edit rng, 12, 5)
   ancestry = plain.build(edit rng)
   var cursor = ancestry.first_tree(), with_sets = ancestry.first_tree()
   for number, place in plain.places {
     mutation = Mutation(number)
-    expected = plain.animals.filter(animal => plain.inherited(place.position, animal) == mutation)
+    expected = plain.carriers(mutation)
     expect ancestry.place(mutation) == place
     expect ancestry.carriers(mutation) == expected
     expect cursor.carriers(mutation) == expected
@@ -74,7 +62,7 @@ test "the carriers are the animals that inherit the mutation" (seed: Int) {
 
 test "no animal carries two mutations at one position" (seed: Int) {
   var rng = random.new(seed)
-  plain = mutated(edit rng)
+  plain = Plain.any_study(edit rng, 12, 5)
   ancestry = plain.build(edit rng)
   var carried = Set<(Node, Int)>()
   for number, place in plain.places {
@@ -86,7 +74,7 @@ test "no animal carries two mutations at one position" (seed: Int) {
 
 fn expect_carriers(edit cursor: Cursor, plain: Plain, mutation: Mutation) {
   position = plain.places[Int(mutation)].position
-  expected = plain.animals.filter(animal => plain.inherited(position, animal) == mutation)
+  expected = plain.carriers(mutation)
   expect (copy cursor).carriers(mutation) == expected
   expect carriers_by_sets(edit cursor, mutation) == expected
   expect cursor.left() <= position < cursor.right()
@@ -109,7 +97,7 @@ test "a cursor finds the carriers among many animals, whichever way it goes" {
 test "a crowded site has the plain carriers" {
   var rng = random.new(each(0..8))
   var plain = Plain.random(edit rng, 60, 1)
-  plain.places = List.filled_by(each(64, 65), _ => Place { position: 0, node: Node(rng.below(40)) })
+  plain.mutate(edit rng, List.filled(each(64, 65), 0))
   ancestry = plain.build(edit rng)
   var cursor = ancestry.first_tree()
   for number in 0..plain.places.size { expect_carriers(edit cursor, plain, Mutation(number)) }

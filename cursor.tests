@@ -1,5 +1,5 @@
 import random
-import ./ancestry { Builder, Place, set_small_trees }
+import ./ancestry { Builder, set_small_trees }
 import ./carrier_finder
 import ./plain { Plain }
 import ./tree
@@ -70,10 +70,7 @@ test "a long walk of steps and jumps stays on the trees that were given" {
 test "a cursor that starts to keep children midway has the given ones after any move" (seed: Int) {
   var rng = random.new(seed)
   var plain = Plain.any(edit rng, 1 + rng.below(20), 1 + rng.below(60))
-  plain.places = List.filled_by(5, _ => {
-    Place { position: rng.below(plain.trees.size), node: Node(rng.below(plain.ages.size)) }
-  })
-
+  plain.mutate(edit rng, plain.any_positions(edit rng, 5))
   ancestry = plain.build(edit rng)
   var cursor = ancestry.tree_at(rng.below(ancestry.length))
   for _ in 0..30 {
@@ -83,9 +80,7 @@ test "a cursor that starts to keep children midway has the given ones after any 
       2 => cursor.seek(rng.below(ancestry.length))
       3 => {
         mutation = Mutation(rng.below(5))
-        position = ancestry.place(mutation).position
-        expect cursor.carriers(mutation)
-          == plain.animals.filter(animal => plain.inherited(position, animal) == mutation)
+        expect cursor.carriers(mutation) == plain.carriers(mutation)
       }
       else => {
         index = cursor.index

@@ -1,5 +1,5 @@
 import random
-import ./mutation_table { Mutation, Place }
+import ./mutation_table { Mutation }
 import ./plain { Plain, add_ladder, is_in }
 
 // The nodes of `four_lemurs`.
@@ -318,17 +318,6 @@ test "a rare mutation stays if it replaced a rare one that stays" {
   expect original.cut([0, 1, 2, 3], min_carriers: 2).mutation_count() == 0
 }
 
-// Many of the mutations share a position, and some a branch too.
-fn any_study(edit rng: random.Rng) -> Plain {
-  var plain = Plain.any(edit rng, 1 + rng.below(20), 1 + rng.below(25))
-  sites = List.filled_by(1 + rng.below(12), _ => rng.below(plain.trees.size))
-  plain.places = List.filled_by(rng.below(40), _ => {
-    Place { position: sites[rng.below(sites.size)], node: Node(rng.below(plain.ages.size)) }
-  })
-
-  plain
-}
-
 // What to keep of a drawn study. The lists are in no order, and may be empty or have repeats.
 data Choice { animals: List<Node>, regions: List<Region> }
 
@@ -354,7 +343,7 @@ fn expect_same(found: Ancestry, expected: Ancestry) {
 
 test "a cut is the plain one, and so is a cut of that" (seed: Int) {
   var rng = random.new(seed)
-  var plain = any_study(edit rng)
+  var plain = Plain.any_study(edit rng)
   var ancestry = plain.build(edit rng)
   for _ in 0..2 {
     Choice { animals, regions } = Choice.any(edit rng, plain)
@@ -375,7 +364,7 @@ test "a cut is the plain one, and so is a cut of that" (seed: Int) {
 // These ask the package about both ancestries, and don't use the plain version's idea of a cut.
 test "cutting changes no answer about the kept animals at the kept positions" (seed: Int) {
   var rng = random.new(seed)
-  plain = any_study(edit rng)
+  plain = Plain.any_study(edit rng)
   (original, choice) = (plain.build(edit rng), Choice.any(edit rng, plain))
   cut = original.cut(choice.animals, choice.regions)
   expect cut.animals.map(animal => cut.original_node(animal))
@@ -420,7 +409,7 @@ test "cutting changes no answer about the kept animals at the kept positions" (s
 
 test "a cut holds nothing needless" (seed: Int) {
   var rng = random.new(seed)
-  plain = any_study(edit rng)
+  plain = Plain.any_study(edit rng)
   Choice { animals, regions } = Choice.any(edit rng, plain)
   cut = plain.build(edit rng).cut(animals, regions)
 
@@ -444,7 +433,7 @@ test "a minimum loses no common mutation, and changes no carrier, node, tree or 
   seed: Int,
 ) {
   var rng = random.new(seed)
-  plain = any_study(edit rng)
+  plain = Plain.any_study(edit rng)
   (original, choice) = (plain.build(edit rng), Choice.any(edit rng, plain))
   minimum = rng.between(2, 5)
   full = original.cut(choice.animals, choice.regions)
@@ -552,7 +541,7 @@ fn stretched(small: Ancestry, starts: [Int], times: [Int]) -> Ancestry {
 
 test "a cut is the same at any scale of length, positions and ages" (seed: Int) {
   var rng = random.new(seed)
-  plain = any_study(edit rng)
+  plain = Plain.any_study(edit rng)
   (small, choice) = (plain.build(edit rng), Choice.any(edit rng, plain))
   ages = Set.of(plain.ages).keys().sorted()
   (starts, scale) = (any_scale(edit rng, small.length + 1), any_scale(edit rng, ages.size))

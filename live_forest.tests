@@ -1,5 +1,5 @@
 import random
-import ./ancestry { Mutation, Node, Place }
+import ./ancestry { Mutation }
 import ./carriers
 import ./plain { Plain }
 
@@ -7,16 +7,13 @@ test "it gives the plain carriers after any moves, and meets no dead end twice" 
   var rng = random.new(seed)
   var plain = Plain.any(edit rng, 1 + rng.below(30), 1 + rng.below(40))
   plain.animals = rng.sample(plain.nodes(), rng.below(plain.ages.size / 3 + 1)).sorted()
-  plain.places = List.filled_by(60, _ => {
-    Place { position: rng.below(plain.trees.size), node: Node(rng.below(plain.ages.size)) }
-  })
-
+  plain.mutate(edit rng, plain.any_positions(edit rng, 60))
   ancestry = plain.build(edit rng)
   var tree = Tree(ancestry.table, 0)
   var live = LiveForest(ancestry, tree, Forest.of(tree.parents))
   for number, place in plain.places {
     mutation = Mutation(number)
-    expected = plain.animals.filter(animal => plain.inherited(place.position, animal) == mutation)
+    expected = plain.carriers(mutation)
     tree.move_to(ancestry.table.tree_at(place.position))
     live.catch_up(ancestry, tree)
     first = carriers.by_descent(ancestry, tree, live.forest, mutation)

@@ -1,10 +1,10 @@
 import random
 import ./ancestry { Builder }
-import ./carrier_finder { mutated }
+import ./plain { Plain }
 
 test "each tree lists the mutations of its own stretch" (seed: Int) {
   var rng = random.new(seed)
-  plain = mutated(edit rng)
+  plain = Plain.any_study(edit rng, 12, 5)
   ancestry = plain.build(edit rng)
   in_order = List
     .filled_by(plain.places.size, number => (plain.places[number], number))

@@ -73,6 +73,36 @@ pub fn Plain.any(edit rng: random.Rng, node_count: Size, length: Size) -> Plain 
   Plain.recombining(edit rng, node_count / 2, length)
 }
 
+// Trees with mutations, many of which share a position, and some a branch too. Half of the time
+// they're in order of position.
+pub fn Plain.any_study(edit rng: random.Rng, most_nodes: Size = 20, longest: Size = 25) -> Plain {
+  var plain = Plain.any(edit rng, 1 + rng.below(most_nodes), 1 + rng.below(longest))
+  sites = plain.any_positions(edit rng, 1 + rng.below(12))
+  positions = List.filled_by(rng.below(40), _ => sites[rng.below(sites.size)])
+  plain.mutate(edit rng, if rng.chance(0.5) { positions.sorted() } else { positions })
+  plain
+}
+
+pub fn Plain.any_positions(self, edit rng: random.Rng, count: Size) -> List<Int> {
+  List.filled_by(count, _ => rng.below(@trees.size))
+}
+
+// Adds a mutation at each of these positions, on any node.
+pub fn Plain.mutate(edit self, edit rng: random.Rng, positions: [Int]) {
+  for position in positions {
+    @places.push(Place { position, node: Node(rng.below(@ages.size)) })
+  }
+}
+
+// The same, but each is on a node with an animal at or below it. In a long study, few nodes have
+// one.
+pub fn Plain.mutate_above_animals(edit self, edit rng: random.Rng, positions: [Int]) {
+  for position in positions {
+    lineage = @lineage(position, @animals[rng.below(@animals.size)])
+    @places.push(Place { position, node: lineage[rng.below(lineage.size)] })
+  }
+}
+
 // Takes all the links out of some stretches, which may be at either end, or be the whole.
 pub fn Plain.make_gaps(edit self, edit rng: random.Rng) {
   var is_gap = rng.chance(0.5)
@@ -121,6 +151,10 @@ pub fn Plain.inherited(self, position: Int, animal: Node) -> Mutation? {
   }
 
   carried
+}
+
+pub fn Plain.carriers(self, mutation: Mutation) -> List<Node> {
+  @animals.filter(animal => @inherited(@places[Int(mutation)].position, animal) == mutation)
 }
 
 // Whether a node stays in a tree that's cut down to some animals.

@@ -19,12 +19,7 @@ fn untidy_run(edit rng: random.Rng, count: Size) -> List<Int> {
 test "a long run of questions gets the same carriers as single ones" {
   var rng = random.new(each(0..2))
   var plain = Plain.recombining(edit rng, 10, 400)
-  plain.places = List.filled_by(3 * shortest_run, _ => {
-    position = rng.below(400)
-    lineage = plain.lineage(position, Node(rng.below(10)))
-    Place { position, node: lineage[rng.below(lineage.size)] }
-  })
-
+  plain.mutate_above_animals(edit rng, plain.any_positions(edit rng, 3 * shortest_run))
   var ancestry = plain.build(edit rng)
   set_small_trees(edit ancestry, true)
   var cursor = ancestry.first_tree(), read_ahead = ReadAhead(), found = 0
