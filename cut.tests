@@ -1,6 +1,9 @@
-import random
-import ./mutation_table { Mutation }
-import ./plain { Plain, add_ladder, is_in }
+// Cuts that are worked out by hand. Those of drawn studies are in cut_drawn.tests, and the tests of
+// cost are in cut_costs.tests.
+
+import ./contents {
+  ages_of, carriers_of, expect_kept, links_of, nodes_of, places_of, span, tree_starts,
+}
 
 // The nodes of `four_lemurs`.
 const a: Node = 0
@@ -26,53 +29,6 @@ fn four_lemurs_with(mutations: [(Int, Node)]) -> Ancestry {
   builder.add_tree(70, 100, [(a, p), (d, p), (p, r), (b, q), (c, q), (q, s), (r, s)])
   for (position, node) in mutations { _ = builder.add_mutation(position, node) }
   builder.finish()
-}
-
-fn span(left: Int, right: Int) -> Region { Region { left, right } }
-
-fn nodes_of(ancestry: Ancestry) -> List<Node> {
-  List.filled_by(ancestry.node_count(), number => Node(number))
-}
-
-fn ages_of(ancestry: Ancestry) -> List<Int> { nodes_of(ancestry).map(node => ancestry.age(node)) }
-
-// Each is a child, a parent and a span. They're sorted.
-fn links_of(ancestry: Ancestry) -> List<(Node, Node, Int, Int)> {
-  ancestry.links().map(link => (link.child, link.parent, link.left, link.right)).sorted()
-}
-
-// Each is a position and a node.
-fn places_of(ancestry: Ancestry) -> List<(Int, Node)> {
-  mutations_of(ancestry).map(mutation => {
-    (ancestry.place(mutation).position, ancestry.place(mutation).node)
-  })
-}
-
-fn mutations_of(ancestry: Ancestry) -> List<Mutation> {
-  List.filled_by(ancestry.mutation_count(), number => Mutation(number))
-}
-
-fn carriers_of(ancestry: Ancestry) -> List<List<Node>> {
-  mutations_of(ancestry).map(mutation => ancestry.carriers(mutation))
-}
-
-fn tree_starts(ancestry: Ancestry) -> List<Int> {
-  var cursor = ancestry.first_tree(), starts: List<Int> = [0]
-  while cursor.next() { starts.push(cursor.left()) }
-  starts
-}
-
-// Expects that a cut has just these of the original's nodes and mutations, asked either way.
-fn expect_kept(original: Ancestry, cut: Ancestry, nodes: [Node], mutations: [Mutation]) {
-  expect nodes_of(cut).map(node => cut.original_node(node)) == nodes
-  expect mutations_of(cut).map(mutation => cut.original_mutation(mutation)) == mutations
-  for node in nodes_of(original) {
-    expect cut.node_from_original(node) == nodes.find(node).map(at => Node(at))
-  }
-
-  for mutation in mutations_of(original) {
-    expect cut.mutation_from_original(mutation) == mutations.find(mutation).map(at => Mutation(at))
-  }
 }
 
 test "an ancestor leaves each tree in which it no longer joins two lines" {
@@ -318,164 +274,6 @@ test "a rare mutation stays if it replaced a rare one that stays" {
   expect original.cut([0, 1, 2, 3], min_carriers: 2).mutation_count() == 0
 }
 
-// What to keep of a drawn study. The lists are in no order, and may be empty or have repeats.
-data Choice { animals: List<Node>, regions: List<Region> }
-
-fn Choice.any(edit rng: random.Rng, plain: Plain) -> Choice {
-  length = plain.trees.size
-  regions = List.filled_by(rng.below(5), _ => {
-    left = rng.below(length)
-    span(left, rng.between(left + 1, if rng.chance(0.5) { length } else { min(left + 3, length) }))
-  })
-
-  count = rng.below(2 * plain.animals.size + 1)
-  Choice {
-    animals: List.filled_by(count, _ => plain.animals[rng.below(plain.animals.size)]),
-    regions: if rng.chance(0.2) { [span(0, length)] } else { regions },
-  }
-}
-
-fn expect_same(found: Ancestry, expected: Ancestry) {
-  expect found.length == expected.length and found.animals == expected.animals
-  expect ages_of(found) == ages_of(expected) and links_of(found) == links_of(expected)
-  expect tree_starts(found) == tree_starts(expected) and places_of(found) == places_of(expected)
-}
-
-test "a cut is the plain one, and so is a cut of that" (seed: Int) {
-  var rng = random.new(seed)
-  var plain = Plain.any_study(edit rng)
-  var ancestry = plain.build(edit rng)
-  for _ in 0..2 {
-    Choice { animals, regions } = Choice.any(edit rng, plain)
-    minimum = if rng.chance(0.5) { 1 } else { rng.between(2, 4) }
-    cut = ancestry.cut(animals, regions, minimum)
-    expect_kept(
-      ancestry,
-      cut,
-      plain.cut_nodes(animals, regions),
-      plain.cut_mutations(animals, regions, minimum),
-    )
-    plain = plain.cut(animals, regions, minimum)
-    expect_same(cut, plain.build(edit rng))
-    ancestry = cut
-  }
-}
-
-// These ask the package about both ancestries, and don't use the plain version's idea of a cut.
-test "cutting changes no answer about the kept animals at the kept positions" (seed: Int) {
-  var rng = random.new(seed)
-  plain = Plain.any_study(edit rng)
-  (original, choice) = (plain.build(edit rng), Choice.any(edit rng, plain))
-  cut = original.cut(choice.animals, choice.regions)
-  expect cut.animals.map(animal => cut.original_node(animal))
-    == Set.of(choice.animals).keys().sorted()
-
-  positions = List.filled_by(cut.length, at => at).filter(at => is_in(choice.regions, at))
-  distances = cut.distances()
-  for at, one in cut.animals {
-    for other in cut.animals[..at] {
-      (old_one, old_other) = (cut.original_node(one), cut.original_node(other))
-      var paths = List<Int>()
-      for position in positions {
-        top = original.tree_at(position).common_ancestor(old_one, old_other)
-        expect cut.tree_at(position)
-            .common_ancestor(one, other)
-            .map(node => cut.original_node(node))
-          == top
-        if top is some(node) {
-          paths.push(2 * original.age(node) - original.age(old_one) - original.age(old_other))
-        }
-      }
-
-      expect distances.joined_length(one, other) == paths.size
-      expect distances.mean(one, other)
-        == if paths.is_empty() { none } else { F64(paths.sum()) / F64(2 * paths.size) }
-    }
-  }
-
-  var cursor = cut.first_tree()
-  for mutation in mutations_of(original) {
-    if not is_in(choice.regions, original.place(mutation).position) { continue }
-    carriers = if cut.mutation_from_original(mutation) is some(kept) {
-      cursor.carriers(kept)
-    } else {
-      []
-    }
-
-    expect carriers.map(animal => cut.original_node(animal))
-      == original.carriers(mutation).filter(animal => choice.animals.has(animal))
-  }
-}
-
-test "a cut holds nothing needless" (seed: Int) {
-  var rng = random.new(seed)
-  plain = Plain.any_study(edit rng)
-  Choice { animals, regions } = Choice.any(edit rng, plain)
-  cut = plain.build(edit rng).cut(animals, regions)
-
-  var used = Set.of(cut.animals)
-  for position in 0..cut.length {
-    tree = cut.tree_at(position)
-    for (child, parent) in tree.pairs() {
-      expect is_in(regions, position)
-      expect [child, parent].all(node => cut.is_animal(node) or tree.children(node).size >= 2)
-      used.add(parent)
-    }
-  }
-
-  expect used.size == cut.node_count()
-  for mutation in mutations_of(cut) {
-    expect is_in(regions, cut.place(mutation).position) and not cut.carriers(mutation).is_empty()
-  }
-}
-
-test "a minimum loses no common mutation, and changes no carrier, node, tree or distance" (
-  seed: Int,
-) {
-  var rng = random.new(seed)
-  plain = Plain.any_study(edit rng)
-  (original, choice) = (plain.build(edit rng), Choice.any(edit rng, plain))
-  minimum = rng.between(2, 5)
-  full = original.cut(choice.animals, choice.regions)
-  cut = original.cut(choice.animals, choice.regions, minimum)
-  expect nodes_of(cut).map(node => cut.original_node(node))
-    == nodes_of(full).map(node => full.original_node(node))
-  expect cut.animals == full.animals and ages_of(cut) == ages_of(full)
-  expect links_of(cut) == links_of(full) and tree_starts(cut) == tree_starts(full)
-  (distances, full_distances) = (cut.distances(), full.distances())
-  for one in cut.animals {
-    for other in cut.animals {
-      expect distances.mean(one, other) == full_distances.mean(one, other)
-    }
-  }
-
-  var cursor = cut.first_tree()
-  for mutation in mutations_of(original) {
-    carriers = original.carriers(mutation).filter(animal => choice.animals.has(animal))
-    if cut.mutation_from_original(mutation) is some(kept) {
-      expect cursor.carriers(kept).map(animal => cut.original_node(animal)) == carriers
-      expect cursor.mutations().has(kept)
-    } else {
-      expect carriers.size < minimum or not is_in(choice.regions, original.place(mutation).position)
-    }
-  }
-}
-
-test "regions far apart on a long chromosome have the plain trees" {
-  var rng = random.new(each(0..3))
-  plain = Plain.recombining(edit rng, 12, 900)
-  kept = rng.sample(plain.animals, 7)
-  regions = List.filled_by(8, at => span(110 * at + rng.below(100), 110 * at + 103))
-  cut = plain.build(edit rng).cut(kept, regions)
-  for region in regions {
-    for position in [region.left, region.right - 1] {
-      pairs = cut.tree_at(position).pairs()
-      expect pairs.map(((child, parent)) => (cut.original_node(child), cut.original_node(parent)))
-        == plain.pruned_pairs(position, kept)
-    }
-  }
-}
-
 test "the largest ages and positions can be cut" {
   most = Int.max_value()
   var builder = Builder(most)
@@ -504,144 +302,4 @@ test "a minimum works on the longest chromosomes" {
   expect_kept(original, cut, [a, b, parent], [1])
   expect places_of(cut) == [(length - 1, parent)] and carriers_of(cut) == [[a, b]]
   expect original.cut([a, b], min_carriers: 3).mutation_count() == 0
-}
-
-// Returns rising numbers from 0. The last is within 1 of a power of two, and often a large one.
-fn any_scale(edit rng: random.Rng, count: Size) -> List<Int> {
-  bits = rng.between(if rng.chance(0.5) { 8 } else { 55 }, 63)
-  last = if bits == 63 { Int.max_value() } else { (1 << bits) + rng.between(-1, 1) }
-  var numbers = Set.of([0, last])
-  while numbers.size < count {
-    gap = rng.below(last) >> rng.below(bits)
-    numbers.add(if rng.chance(0.5) { gap } else { last - gap })
-  }
-
-  numbers.keys().sorted()
-}
-
-// Position p becomes `starts[p]..starts[p + 1]`, with its mutations at the end, and age t becomes
-// `times[t]`.
-fn stretched(small: Ancestry, starts: [Int], times: [Int]) -> Ancestry {
-  var builder = Builder(starts[small.length])
-  for node in nodes_of(small) {
-    age = times[small.age(node)]
-    _ = if small.is_animal(node) { builder.add_animal(age) } else { builder.add_ancestor(age) }
-  }
-
-  for link in small.links() {
-    builder.add_link(Link { ..link, left: starts[link.left], right: starts[link.right] })
-  }
-
-  for (position, node) in places_of(small) {
-    _ = builder.add_mutation(starts[position + 1] - 1, node)
-  }
-
-  builder.finish()
-}
-
-test "a cut is the same at any scale of length, positions and ages" (seed: Int) {
-  var rng = random.new(seed)
-  plain = Plain.any_study(edit rng)
-  (small, choice) = (plain.build(edit rng), Choice.any(edit rng, plain))
-  ages = Set.of(plain.ages).keys().sorted()
-  (starts, scale) = (any_scale(edit rng, small.length + 1), any_scale(edit rng, ages.size))
-  var times = List.filled(1 + ages[ages.size - 1], 0)
-  for at, age in ages { times[age] = scale[at] }
-
-  regions = choice.regions.map(region => span(starts[region.left], starts[region.right]))
-  for minimum in 1..=3 {
-    cut = stretched(small, starts, times).cut(choice.animals, regions, minimum)
-    expected = small.cut(choice.animals, choice.regions, minimum)
-    expect_same(cut, stretched(expected, starts, times))
-    expect carriers_of(cut) == carriers_of(expected)
-  }
-}
-
-// The rest are shapes that would take minutes if the work grew with the square of their size.
-
-test "a very deep line with a mutation on every branch is cut to its ends" {
-  depth = 100_000
-  var builder = Builder(10)
-  (low, high) = (builder.add_animal(), builder.add_animal())
-  line = List.filled_by(depth, at => builder.add_ancestor(at + 1))
-  builder.add_tree(0, 10, List.filled_by(depth - 1, at => (line[at], line[at + 1])))
-  builder.add_tree(0, 10, [(low, line[0]), (high, line[depth - 1])])
-  for node in line { _ = builder.add_mutation(3, node) }
-
-  cut = builder.finish().cut([low, high])
-  expect links_of(cut) == [(0, 2, 0, 10), (1, 2, 0, 10)] and cut.age(2) == depth
-  expect places_of(cut) == [(3, 0), (3, 2)] and carriers_of(cut) == [[0], [1]]
-}
-
-// One animal changes its parent at every position, and each position has a mutation on that animal.
-fn restless_flock(animal_count: Size, length: Size) -> Ancestry {
-  var builder = Builder(length)
-  animals = List.filled_by(animal_count, _ => builder.add_animal())
-  (mother, root) = (builder.add_ancestor(1), builder.add_ancestor(2))
-  builder.add_tree(0, length, animals[1..].map(animal => (animal, mother)) + [(mother, root)])
-  for left in 0..length {
-    parent = builder.add_ancestor(3)
-    builder.add_tree(left, left + 1, [(animals[0], parent), (root, parent)])
-    _ = builder.add_mutation(left, animals[0])
-  }
-
-  builder.finish()
-}
-
-test "a cut doesn't read every tree whole, or start each region afresh" {
-  original = restless_flock(50_000, 50_000)
-  cut = original.cut(original.animals)
-  expect cut.link_count() == 49_999 + 2 * 50_000 and cut.mutation_count() == 50_000
-
-  striped = original.cut([0, 1], List.filled_by(25_000, at => span(2 * at, 2 * at + 1)))
-  expect striped.link_count() == 50_000 and striped.mutation_count() == 25_000
-}
-
-// Each rung has one more animal below it than the last. The two lowest rungs swap their animals at
-// every position, and the regions' ends make the whole ladder come and go.
-test "a minimum doesn't count a deep tree afresh for each change or mutation" {
-  (height, length) = (60_000, 60_000)
-  var builder = Builder(length)
-  animals = List.filled_by(height, _ => builder.add_animal())
-  rungs = [animals[0]] + List.filled_by(height - 1, at => builder.add_ancestor(at + 1))
-  builder.add_tree(0, length, List.filled_by(height - 1, at => (rungs[at], rungs[at + 1])))
-  builder.add_tree(0, length, List.filled_by(height - 3, at => (animals[at + 3], rungs[at + 3])))
-  for left in 0..length {
-    builder.add_tree(left, left + 1, [
-      (animals[1], rungs[1 + left % 2]),
-      (animals[2], rungs[2 - left % 2]),
-    ])
-    _ = builder.add_mutation(left, rungs[left])
-  }
-
-  // At the last position, the top rung's mutation is replaced in each animal of the lower half.
-  for animal in animals[..height / 2] { _ = builder.add_mutation(length - 1, animal) }
-
-  original = builder.finish()
-  regions = List.filled_by(6, at => span(10_000 * at + 1, 10_000 * at + 10_000))
-  cut = original.cut(animals, regions, min_carriers: height / 2)
-  expect cut.original_mutation(0) == Mutation(height / 2 - 1) and cut.mutation_count() == height - 2
-  expect original.cut(animals, [span(length - 1, length)], height / 2 + 1).mutation_count() == 0
-}
-
-test "a narrow cut doesn't read the rest of the study, or keep room for it" {
-  original = restless_flock(3, 100_000)
-  for left in 0..100_000 by 25 {
-    cut = original.cut([0, 1], [span(left, left + 2)])
-    expect cut.node_count() == 4 and cut.original_mutation(1) == Mutation(left + 1)
-    expect cut.byte_size() < 1000
-    thinned = original.cut([0, 1], [span(left, left + 2)], min_carriers: 2)
-    expect thinned.mutation_count() == 0 and thinned.byte_size() < 1000
-  }
-}
-
-test "the distances of a cut don't start afresh in each region" {
-  set_time_limit(60s)
-  var builder = Builder(1_000_000)
-  builder.add_tree(0, 1_000_000, add_ladder(edit builder, 1000))
-  original = builder.finish()
-  regions = List.filled_by(1000, at => span(1000 * at, 1000 * at + 500))
-  distances = original.cut(original.animals, regions).distances()
-  expect distances.mean(0, 1) == 1.0 and distances.joined_length(0, 1) == 500_000
-  expect distances.mean(3, 700) == 700.0 and distances.joined_length(3, 700) == 500_000
 }
