@@ -1,12 +1,13 @@
 // Cuts of drawn studies, compared with the plain version and with the original.
 
 import random
-import ./ancestry { Ancestry, Builder, Link, Node, Region }
+import ./ancestry { Node, Region }
 import ./contents {
-  ages_of, carriers_of, expect_kept, expect_same, links_of, mutations_of, nodes_of, places_of, span,
+  ages_of, carriers_of, expect_kept, expect_same, links_of, mutations_of, nodes_of, span,
   tree_starts,
 }
 import ./plain { Plain, is_in }
+import ./scale { Scale }
 
 // What to keep of a drawn study. The lists are in no order, and may be empty or have repeats.
 data Choice { animals: List<Node>, regions: List<Region> }
@@ -160,53 +161,17 @@ test "regions far apart on a long chromosome have the plain trees" {
   }
 }
 
-// Returns rising numbers from 0. The last is within 1 of a power of two, and often a large one.
-fn any_scale(edit rng: random.Rng, count: Size) -> List<Int> {
-  bits = rng.between(if rng.chance(0.5) { 8 } else { 55 }, 63)
-  last = if bits == 63 { Int.max_value() } else { (1 << bits) + rng.between(-1, 1) }
-  var numbers = Set.of([0, last])
-  while numbers.size < count {
-    gap = rng.below(last) >> rng.below(bits)
-    numbers.add(if rng.chance(0.5) { gap } else { last - gap })
-  }
-
-  numbers.keys().sorted()
-}
-
-// Position p becomes `starts[p]..starts[p + 1]`, with its mutations at the end, and age t becomes
-// `times[t]`.
-fn stretched(small: Ancestry, starts: [Int], times: [Int]) -> Ancestry {
-  var builder = Builder(starts[small.length])
-  for node in nodes_of(small) {
-    age = times[small.age(node)]
-    _ = if small.is_animal(node) { builder.add_animal(age) } else { builder.add_ancestor(age) }
-  }
-
-  for link in small.links() {
-    builder.add_link(Link { ..link, left: starts[link.left], right: starts[link.right] })
-  }
-
-  for (position, node) in places_of(small) {
-    _ = builder.add_mutation(starts[position + 1] - 1, node)
-  }
-
-  builder.finish()
-}
-
 test "a cut is the same at any scale of length, positions and ages" (seed: Int) {
   var rng = random.new(seed)
   plain = Plain.any_study(edit rng)
   (small, choice) = (plain.build(edit rng), Choice.any(edit rng, plain))
-  ages = Set.of(plain.ages).keys().sorted()
-  (starts, scale) = (any_scale(edit rng, small.length + 1), any_scale(edit rng, ages.size))
-  var times = List.filled(1 + ages[ages.size - 1], 0)
-  for at, age in ages { times[age] = scale[at] }
-
-  regions = choice.regions.map(region => span(starts[region.left], starts[region.right]))
+  scale = Scale.any(edit rng, plain)
+  regions =
+    choice.regions.map(region => span(scale.starts[region.left], scale.starts[region.right]))
   for minimum in 1..=3 {
-    cut = stretched(small, starts, times).cut(choice.animals, regions, minimum)
+    cut = scale.stretched(small).cut(choice.animals, regions, minimum)
     expected = small.cut(choice.animals, choice.regions, minimum)
-    expect_same(cut, stretched(expected, starts, times))
+    expect_same(cut, scale.stretched(expected))
     expect carriers_of(cut) == carriers_of(expected)
   }
 }

@@ -1,7 +1,8 @@
 import big { Integer }
 import random
-import ./ancestry { Builder, Link }
+import ./ancestry { Builder }
 import ./plain { Plain }
+import ./scale { Scale }
 
 test "each tree counts by its length, and a stretch with no common ancestor is left out" {
   var builder = Builder(100)
@@ -123,32 +124,14 @@ test "stretching time and the chromosome changes the averages in proportion" (se
   plain = Plain.random(edit rng, rng.below(14), 1 + rng.below(15))
   small = plain.build(edit rng)
   (age_scale, length_scale) = (1 << rng.below(60), 1 << rng.below(60))
-
-  var builder = Builder(small.length * length_scale)
-  for age in plain.ages { _ = builder.add_animal(age * age_scale) }
-  for link in small.links() {
-    builder.add_link(Link {
-      ..link,
-      left: link.left * length_scale,
-      right: link.right * length_scale,
-    })
-  }
-
-  (expected, found) = (small.distances(), builder.finish().distances())
+  large = Scale.even(plain, length_scale, age_scale).stretched(small)
+  (expected, found) = (small.distances(), large.distances_among(plain.nodes()))
   for a in plain.animals {
     for b in plain.animals {
       expect found.joined_length(a, b) == expected.joined_length(a, b) * length_scale
       expect found.mean(a, b) == expected.mean(a, b).map(mean => mean * F64(age_scale))
     }
   }
-}
-
-// Returns rising numbers from 0, whose gaps may be of any size that lets the last one fit.
-fn rising(edit rng: random.Rng, count: Size) -> List<Int> {
-  widest = max(1, (Int.max_value() / count) >> rng.below(60))
-  var numbers: List<Int> = [0]
-  for at in 1..count { numbers.push(numbers[at - 1] + 1 + rng.below(widest)) }
-  numbers
 }
 
 // Whether no float is closer to `total / count`, which is at least a half. It doesn't divide.
@@ -164,15 +147,9 @@ fn is_nearest(float: F64, total: i128, count: i128) -> Bool {
 test "a mean is the float nearest to the exact average, at any ages and lengths" (seed: Int) {
   var rng = random.new(seed)
   plain = Plain.random(edit rng, 2 + rng.below(8), 1 + rng.below(8))
-  times = rising(edit rng, plain.ages.size)
-  (ages, starts) = (plain.ages.map(age => times[age]), rising(edit rng, plain.trees.size + 1))
-  var builder = Builder(starts[plain.trees.size])
-  for age in ages { _ = builder.add_animal(age) }
-  for tree in 0..plain.trees.size {
-    builder.add_tree(starts[tree], starts[tree + 1], plain.pairs(tree))
-  }
-
-  distances = builder.finish().distances()
+  scale = Scale.any(edit rng, plain)
+  (ages, starts) = (plain.ages.map(age => scale.times[age]), scale.starts)
+  distances = scale.stretched(plain.build(edit rng)).distances_among(plain.nodes())
   for a in 0..ages.size {
     for b in 0..a {
       var paths = i128(0), joined = 0
