@@ -246,4 +246,4 @@ Most tests compare the answers with a plain version, plain.tests, that keeps a w
 - A separate program can add the package. test/readme.sh follows this page's command, first example, scan and example of a minimum, and test/importer.sh makes every call.
 - Which `Refusal` a bad node, link or mutation gets, which of several bad nodes and regions `cut` names, and the words of each.
 
-The tests try both sides of the limits on small trees. test/scale.sh checks a sample of the answers, and of two cuts' answers with a minimum and without, in optimized code: on 2 million trees, on 1,000 animals, and on 4,200. test/walk.sh compares the time of walking down small trees and large, and test/narrow.sh that of narrow cuts of a short study and a long one. test/costs.sh compares the time of distances with gaps and without, of a pedigree's carriers and its cut's, of a cursor's carriers in many orders and the study's, and of adding trees each way. Other speeds, and memory, are only measured by hand.
+The tests try both sides of the limits on small trees. test/scale.sh checks a sample of the answers, and of two cuts' answers with a minimum and without, in optimized code: on 2 million trees, on 1,000 animals, and on 4,200. test/costs.sh compares the time of walking down small trees and large, of narrow cuts of a short study and a long one, of distances with gaps and without, of a pedigree's carriers and its cut's, of a cursor's carriers in many orders and the study's, and of adding trees each way. Other speeds, and memory, are only measured by hand.

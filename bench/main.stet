@@ -1,10 +1,10 @@
-// Makes up a study, times each question on it, or checks a sample of the answers.
+// Makes up a study, or times questions on one. It checks nothing: the tests are in test/.
 
 import ancestry { Ancestry, Builder, Cursor, Mutation, Node, Region }
 import io
 import random
-import ./checks
 import ./genealogy
+import ./questions { cut_narrowly, each_list, walk_down }
 import ./study { StudyFile }
 
 fn main() -> u8 {
@@ -16,16 +16,8 @@ fn main() -> u8 {
       genealogy.simulate_study(animal_count, tree_count).save("{path}")
     }
     ["time", path] => time_study(StudyFile.open("{path}"))
-    ["check", path] => {
-      file = StudyFile.open("{path}")
-      checks.check_study(file, filled_builder(file).finish())
-    }
     ["walk", path] => time_walks(filled_builder(StudyFile.open("{path}")).finish())
     ["cut", path] => time_cuts(filled_builder(StudyFile.open("{path}")).finish())
-    ["narrow", path] => {
-      trees = filled_builder(StudyFile.open("{path}")).finish()
-      Console.print("{time_narrow_cuts(trees, 1)} {time_narrow_cuts(trees, 2)}")
-    }
     else => return usage()
   }
 
@@ -33,7 +25,7 @@ fn main() -> u8 {
 }
 
 fn usage() -> u8 {
-  Log.line("usage: bench simulate FILE ANIMALS TREES | bench time|check|walk|cut|narrow FILE")
+  Log.line("usage: bench simulate FILE ANIMALS TREES | bench time|walk|cut FILE")
   2
 }
 
@@ -77,7 +69,8 @@ fn time_study(file: StudyFile) {
 }
 
 // Cuts to 20 animals, to half of them and to all: first the whole chromosome, and then each of a
-// thousand windows. The times go to the log, and a digest of each scan's distances is printed.
+// thousand windows. Last come narrow cuts. The times go to the log, and a digest of each scan's
+// distances is printed.
 fn time_cuts(trees: Ancestry) {
   count = trees.animals.size
   for size in [min(20, count), count / 2, count] {
@@ -95,6 +88,8 @@ fn time_cuts(trees: Ancestry) {
     Log.line("{common.mutation_count()} mutations instead of {cut.mutation_count()}")
     timed("1,000 windows with a minimum", () => each_window(trees, troop, 3, _ => {}))
   }
+
+  timed("1,000 narrow cuts", () => cut_narrowly(trees, 1))
 }
 
 fn each_window(trees: Ancestry, troop: [Node], min_carriers: Int, visit: fn(Ancestry)) {
@@ -104,54 +99,9 @@ fn each_window(trees: Ancestry, troop: [Node], min_carriers: Int, visit: fn(Ance
   }
 }
 
-// Returns the best of five times, in microseconds, for a thousand cuts of about ten trees each.
-fn time_narrow_cuts(trees: Ancestry, min_carriers: Int) -> Int {
-  width = min(trees.length, 10 * (trees.length / trees.tree_count()))
-  var best = Int.max_value(), rng = random.new(4)
-  for _ in 0..5 {
-    start = Clock.monotonic()
-    for _ in 0..1000 {
-      left = rng.between(0, trees.length - width)
-      _ = trees.cut(
-        trees.animals.first_items(20),
-        [Region { left, right: left + width }],
-        min_carriers,
-      )
-    }
-
-    best = min(best, (Clock.monotonic() - start).micros())
-  }
-
-  best
-}
-
-// Prints how many nodes a walk down every tree meets, and the best of five times in microseconds.
+// Walks down every tree. The time goes to the log, and how many nodes it met is printed.
 fn time_walks(trees: Ancestry) {
-  var met = 0, best = Int.max_value()
-  for _ in 0..5 {
-    start = Clock.monotonic()
-    met = walk_down(trees)
-    best = min(best, (Clock.monotonic() - start).micros())
-  }
-
-  Console.print("{met} {best}")
-}
-
-// A simulated tree has one root.
-fn walk_down(trees: Ancestry) -> Int {
-  var cursor = trees.first_tree(), met = 0
-  cursor.keep_children()
-  loop {
-    var root = trees.animals[0]
-    while cursor.parent(root) is some(parent) { root = parent }
-    var waiting: List<Node> = [root]
-    while waiting.pop() is some(node) {
-      met += 1
-      waiting.extend(cursor.children(node))
-    }
-
-    if not cursor.next() { return met }
-  }
+  Console.print("{timed("walk down every tree", () => walk_down(trees))}")
 }
 
 fn mix(edit digest: u64, number: u64) { digest = digest *% 1_000_003 +% number }
@@ -211,11 +161,9 @@ fn some_carriers(trees: Ancestry, edit rng: random.Rng) -> u64 {
 }
 
 fn all_carriers(trees: Ancestry) -> u64 {
-  var cursor = trees.first_tree(), digest = u64(0)
-  loop {
-    for mutation in cursor.mutations() { mix_carriers(edit digest, cursor.carriers(mutation)) }
-    if not cursor.next() { return digest }
-  }
+  var digest = u64(0)
+  each_list(trees, (_, carriers) => mix_carriers(edit digest, carriers))
+  digest
 }
 
 fn all_distances(trees: Ancestry) -> u64 {

@@ -1,14 +1,11 @@
 // Draws studies, and checks that a question costs about what an equal one does.
-//
-// Times are only compared with each other, and loosely, so that a slow or busy machine passes.
 
 import ancestry { Ancestry, Builder, Cursor, Link, Mutation, Node, Place, Region }
 import random
-import ./genealogy { simulate_pedigree, simulate_study }
-import ./study { Study }
-
-data TooSlow { question: Text }
-data WrongAnswer { question: Text }
+import /bench/genealogy { simulate_pedigree, simulate_study }
+import /bench/questions { cut_narrowly, each_list, walk_down }
+import /bench/study { Study }
+import ./verdict { check, check_time }
 
 fn main() {
   var rng = random.new(1)
@@ -26,25 +23,8 @@ fn main() {
   }
 
   check_right_to_left()
-}
-
-fn micros<E>(work: fn() fails E) -> Int fails E {
-  start = Clock.monotonic()
-  work()
-  (Clock.monotonic() - start).micros()
-}
-
-// Times both in turn, several times if need be, since the machine may have been busy for just one.
-// The usual work is first done once untimed, so that a cold start doesn't raise the limit.
-fn check_time<E>(question: Str, most_times: Int, usual: fn() fails E, work: fn() fails E) {
-  usual()
-  for _ in 0..5 {
-    (limit, time) = (most_times * micros(usual), micros(work))
-    Console.print("{question}: {time} microseconds, of at most {limit}")
-    if time <= limit { return }
-  }
-
-  fail TooSlow { question }
+  check_walks()
+  check_narrow_cuts()
 }
 
 // Gaps add no more to the cost of distances than reading the links that they split.
@@ -65,9 +45,7 @@ fn check_gaps(edit rng: random.Rng) {
     )
     distances = trees.distances()
     for a in trees.animals {
-      if trees.animals.any(b => distances.mean(a, b) != expected.mean(a, b)) {
-        fail WrongAnswer { question }
-      }
+      check(trees.animals.all(b => distances.mean(a, b) == expected.mean(a, b)), question)
     }
   }
 }
@@ -143,19 +121,8 @@ fn check_against_cut(shape: Str, trees: Ancestry, most_times: Int) {
       []
     }
 
-    if carriers != expected.map(animal => cut.original_node(animal)) {
-      fail WrongAnswer { question }
-    }
+    check(carriers == expected.map(animal => cut.original_node(animal)), question)
   })
-}
-
-// Visits each mutation with its carriers, tree by tree.
-fn each_list<E>(trees: Ancestry, visit: fn(Mutation, [Node]) fails E) fails E {
-  var cursor = trees.first_tree()
-  loop {
-    for mutation in cursor.mutations() { visit(mutation, cursor.carriers(mutation)) }
-    if not cursor.next() { return }
-  }
 }
 
 fn check_branch_by_branch() {
@@ -220,7 +187,7 @@ fn check_against_study(order: Str, trees: Ancestry, asked: [Mutation], keeps_chi
   if keeps_children { start.keep_children() }
   check_time(question, 3, () => ask_study(trees, asked), () => ask_cursor(copy start, asked))
   for mutation in asked {
-    if start.carriers(mutation) != trees.carriers(mutation) { fail WrongAnswer { question } }
+    check(start.carriers(mutation) == trees.carriers(mutation), question)
   }
 }
 
@@ -255,7 +222,33 @@ fn check_right_to_left() {
 fn add_ladders(take builder: Builder, pairs: [(Node, Node)], lefts: [Int]) {
   for left in lefts { builder.add_tree(left, left + 20, pairs) }
   trees = builder.finish()
-  if (trees.tree_count(), trees.link_count()) != (1, 1998) {
-    fail WrongAnswer { question: "the links of a ladder" }
+  check(trees.tree_count() == 1 and trees.link_count() == 1998, "the links of a ladder")
+}
+
+// A node costs about the same to walk past in trees of any size. A search of the whole tree for
+// each node takes over 20 times as long. Each walk meets about 2 million, and the last is past the
+// limit on small trees.
+fn check_walks() {
+  small = simulate_study(10, 105_000).built()
+  check(walk_down(small) == 1_995_000, "the nodes of small trees")
+  for (animal_count, tree_count, met) in [(1000, 1000, 1_999_000), (5000, 200, 1_999_800)] {
+    large = simulate_study(animal_count, tree_count).built()
+    question = "walking down trees of {animal_count} animals"
+    check_time(question, 5, () => _ = walk_down(small), () => _ = walk_down(large))
+    check(walk_down(large) == met, question)
+  }
+}
+
+// A narrow cut costs about the same in a long study as in a short one. Filling a list of the long
+// study's nodes for each cut takes about 20 times as long.
+fn check_narrow_cuts() {
+  (short, long) = (simulate_study(40, 1000).built(), simulate_study(40, 2_000_000).built())
+  for minimum in [1, 2] {
+    check_time(
+      "narrow cuts with a minimum of {minimum}",
+      5,
+      () => cut_narrowly(short, minimum),
+      () => cut_narrowly(long, minimum),
+    )
   }
 }

@@ -1,35 +1,39 @@
-// Checks a sample of the answers on a simulated study against the tables that it was built from.
+// Checks a sample of the answers on simulated studies against the tables that they were built from.
 
 import ancestry { Ancestry, Cursor, Mutation, Node, Region }
-import ./study { StudyFile }
+import /bench/genealogy { simulate_study }
+import /bench/study { Study }
+import ./verdict { WrongAnswer, check }
 
 // The links that the tables give for one position, as sorted (child, parent) pairs.
 data Snapshot { position: Int, pairs: List<(Node, Node)> = [] }
 
-data WrongAnswer { question: Text }
-
-fn check(is_right: Bool, question: Str) {
-  if not is_right { fail WrongAnswer { question } }
+// There are many trees, then many animals, and last too many for small trees.
+fn main() {
+  for (animal_count, tree_count) in [(100, 2_000_000), (1000, 100_000), (4200, 5000)] {
+    check_study(simulate_study(animal_count, tree_count))
+  }
 }
 
-pub fn check_study(file: StudyFile, trees: Ancestry) {
-  check(trees.tree_count() == file.tree_count, "the number of trees")
-  snapshots = snapshots_of(file)
+fn check_study(study: Study) {
+  trees = study.built()
+  check(trees.tree_count() == study.tree_count, "the number of trees")
+  snapshots = snapshots_of(study)
   check_cursors(trees, snapshots)
   check_carriers(trees)
   check_distances(trees)
   check_cuts(trees)
 }
 
-fn snapshots_of(file: StudyFile) -> List<Snapshot> {
-  var snapshots = List.filled_by(51, at => Snapshot { position: (file.length - 1) * at / 50 })
-  file.each_link(link => {
+fn snapshots_of(study: Study) -> List<Snapshot> {
+  var snapshots = List.filled_by(51, at => Snapshot { position: (study.length - 1) * at / 50 })
+  for link in study.links {
     for edit snapshot in snapshots {
       if link.left <= snapshot.position < link.right {
         snapshot.pairs.push((link.child, link.parent))
       }
     }
-  })
+  }
 
   for edit snapshot in snapshots { snapshot.pairs.sort() }
   snapshots
