@@ -5,7 +5,7 @@ import io
 import random
 import ./genealogy
 import ./questions { cut_narrowly, each_list, walk_down }
-import ./study { StudyFile }
+import ./study { StudyFile, Tables }
 
 fn main() -> u8 {
   match Env.args() {
@@ -16,8 +16,8 @@ fn main() -> u8 {
       genealogy.simulate_study(animal_count, tree_count).save("{path}")
     }
     ["time", path] => time_study(StudyFile.open("{path}"))
-    ["walk", path] => time_walks(filled_builder(StudyFile.open("{path}")).finish())
-    ["cut", path] => time_cuts(filled_builder(StudyFile.open("{path}")).finish())
+    ["walk", path] => time_walks(StudyFile.open("{path}").built())
+    ["cut", path] => time_cuts(StudyFile.open("{path}").built())
     else => return usage()
   }
 
@@ -27,18 +27,6 @@ fn main() -> u8 {
 fn usage() -> u8 {
   Log.line("usage: bench simulate FILE ANIMALS TREES | bench time|walk|cut FILE")
   2
-}
-
-fn filled_builder(file: StudyFile) -> Builder {
-  var builder = Builder(file.length), added = 0
-  file.each_age(age => {
-    _ = if added < file.animal_count { builder.add_animal(age) } else { builder.add_ancestor(age) }
-    added += 1
-  })
-
-  file.each_link(link => builder.add_link(link))
-  file.each_place(place => _ = builder.add_mutation(place.position, place.node))
-  builder
 }
 
 fn timed<T, E>(label: Str, work: fn() -> T fails E) -> T fails E {
@@ -51,7 +39,7 @@ fn timed<T, E>(label: Str, work: fn() -> T fails E) -> T fails E {
 
 // The times go to the log. A digest of each kind of answer is printed, for comparing two builds.
 fn time_study(file: StudyFile) {
-  var builder = timed("add", () => filled_builder(file))
+  var builder = timed("add", () => file.filled_builder())
   trees = timed("finish", () => replace(edit builder, Builder(1)).finish())
   Log.line("{trees.tree_count()} trees and {trees.link_count()} links in {trees.byte_size()} bytes")
 

@@ -2,10 +2,33 @@
 //
 // The file is a series of 32-bit numbers: five counts, and then the ages, links and mutations.
 
-import ancestry { Ancestry, Builder, Link, Node, Place }
+import ancestry { Ancestry, Builder, Link, Node, Place, Refusal }
 import io
 
-// The first nodes are the animals.
+// A study's rows, whether they're in memory or in a file. The first nodes are the animals.
+pub trait Tables {
+  // Returns the chromosome's length and the number of animals.
+  header(self) -> (Int, Size)
+  each_age(self, visit: fn(Int) fails Refusal) fails Refusal | io.Error | CutShort
+  each_link(self, visit: fn(Link) fails Refusal) fails Refusal | io.Error | CutShort
+  each_place(self, visit: fn(Place) fails Refusal) fails Refusal | io.Error | CutShort
+}
+
+pub fn Tables.filled_builder(self) -> Builder {
+  (length, animal_count) = @header()
+  var builder = Builder(length), added = 0
+  @each_age(age => {
+    _ = if added < animal_count { builder.add_animal(age) } else { builder.add_ancestor(age) }
+    added += 1
+  })
+
+  @each_link(link => builder.add_link(link))
+  @each_place(place => _ = builder.add_mutation(place.position, place.node))
+  builder
+}
+
+pub fn Tables.built(self) -> Ancestry { @filled_builder().finish() }
+
 pub data Study {
   length: Int,
   animal_count: Size,
@@ -36,15 +59,20 @@ pub fn Study.sort_by_age(edit self) {
   @links.sort_by(link => (link.parent, link.child, link.left))
 }
 
-pub fn Study.built(self) -> Ancestry {
-  var builder = Builder(@length)
-  for node, age in @ages {
-    _ = if node < @animal_count { builder.add_animal(age) } else { builder.add_ancestor(age) }
+pub Study is Tables {
+  fn header(self) -> (Int, Size) { (@length, @animal_count) }
+
+  inline fn each_age(self, visit: fn(Int) fails Refusal) {
+    for age in @ages { visit(age) }
   }
 
-  for link in @links { builder.add_link(link) }
-  for place in @places { _ = builder.add_mutation(place.position, place.node) }
-  builder.finish()
+  inline fn each_link(self, visit: fn(Link) fails Refusal) {
+    for link in @links { visit(link) }
+  }
+
+  inline fn each_place(self, visit: fn(Place) fails Refusal) {
+    for place in @places { visit(place) }
+  }
 }
 
 pub fn Study.save(self, path: Path) {
@@ -71,7 +99,7 @@ pub type StudyFile {
   places_start: Size,
 }
 
-data CutShort {}
+pub data CutShort {}
 
 const ages_start = 20
 
@@ -91,21 +119,25 @@ pub fn StudyFile.open(path: Path) -> StudyFile {
 
 fn number(record: [u8], index: Size) -> Size { Int(record.load_le32(4 * index)) }
 
-pub inline fn StudyFile.each_age<E>(self, visit: fn(Int) fails E) {
-  @each_record(ages_start, @links_start, 4, record => visit(number(record, 0)))
-}
+pub StudyFile is Tables {
+  fn header(self) -> (Int, Size) { (@length, @animal_count) }
 
-pub inline fn StudyFile.each_link<E>(self, visit: fn(Link) fails E) {
-  @each_record(@links_start, @places_start, 16, record => {
-    (child, parent) = (Node(number(record, 0)), Node(number(record, 1)))
-    visit(Link { child, parent, left: number(record, 2), right: number(record, 3) })
-  })
-}
+  inline fn each_age(self, visit: fn(Int) fails Refusal) {
+    @each_record(ages_start, @links_start, 4, record => visit(number(record, 0)))
+  }
 
-pub inline fn StudyFile.each_place<E>(self, visit: fn(Place) fails E) {
-  @each_record(@places_start, @file.size(), 8, record => {
-    visit(Place { position: number(record, 0), node: Node(number(record, 1)) })
-  })
+  inline fn each_link(self, visit: fn(Link) fails Refusal) {
+    @each_record(@links_start, @places_start, 16, record => {
+      (child, parent) = (Node(number(record, 0)), Node(number(record, 1)))
+      visit(Link { child, parent, left: number(record, 2), right: number(record, 3) })
+    })
+  }
+
+  inline fn each_place(self, visit: fn(Place) fails Refusal) {
+    @each_record(@places_start, @file.size(), 8, record => {
+      visit(Place { position: number(record, 0), node: Node(number(record, 1)) })
+    })
+  }
 }
 
 inline fn StudyFile.each_record<E>(

@@ -2,7 +2,7 @@
 
 import ancestry { Ancestry, Cursor, Mutation, Node, Region }
 import /bench/genealogy { simulate_study }
-import /bench/study { Study }
+import /bench/study { Study, Tables }
 import ./verdict { WrongAnswer, check }
 
 // The links that the tables give for one position, as sorted (child, parent) pairs.

@@ -4,7 +4,7 @@ import ancestry { Ancestry, Builder, Cursor, Link, Mutation, Node, Place, Region
 import random
 import /bench/genealogy { simulate_pedigree, simulate_study }
 import /bench/questions { cut_narrowly, each_list, walk_down }
-import /bench/study { Study }
+import /bench/study { Study, Tables }
 import ./verdict { check, check_time }
 
 fn main() {
@@ -151,16 +151,11 @@ fn check_orders(trees: Ancestry, edit rng: random.Rng) {
   }
 }
 
-// One animal goes from end to end of a deep tree at every position, so each step changes many sets.
-fn restless_ladder(
-  animal_count: Size,
-  length: Size,
-  site_size: Size,
-  edit rng: random.Rng,
-) -> Study {
-  var study = Study { length, animal_count, tree_count: length, ages: List.filled(animal_count, 0) }
-  var top = Node(1)
-  for animal in 2..animal_count {
+// Returns one tree, in which each ancestor joins one more animal than the last.
+fn ladder(animal_count: Size, length: Size) -> Study {
+  var study = Study { length, animal_count, tree_count: 1, ages: List.filled(animal_count, 0) }
+  var top = Node(0)
+  for animal in 1..animal_count {
     parent = study.add_node(animal)
     for child in [top, Node(animal)] {
       study.links.push(Link { child, parent, left: 0, right: length })
@@ -169,8 +164,22 @@ fn restless_ladder(
     top = parent
   }
 
+  study
+}
+
+// One animal goes from end to end of a deep tree at every position, so each step changes many sets.
+fn restless_ladder(
+  animal_count: Size,
+  length: Size,
+  site_size: Size,
+  edit rng: random.Rng,
+) -> Study {
+  var study = ladder(animal_count, length)
+  study.links.retain(link => link.child != 0)
+  study.tree_count = length
+  (bottom, top) = (Node(animal_count), Node(study.ages.size - 1))
   for left in 0..length {
-    parent = if left % 2 == 0 { top } else { Node(animal_count) }
+    parent = if left % 2 == 0 { top } else { bottom }
     study.links.push(Link { child: 0, parent, left, right: left + 1 })
     for _ in 0..site_size {
       study.places.push(Place { position: left, node: Node(rng.below(study.ages.size)) })
@@ -201,15 +210,9 @@ fn ask_cursor(take cursor: Cursor, asked: [Mutation]) {
 
 // The same tree is given 50,000 times. What a Builder holds meanwhile is tested in builder.tests.
 fn check_right_to_left() {
-  var empty = Builder(1_000_000), pairs = List<(Node, Node)>()
-  animals = List.filled_by(1000, _ => empty.add_animal())
-  var top = animals[0]
-  for age in 1..1000 {
-    parent = empty.add_ancestor(age)
-    pairs.extend([(top, parent), (animals[age], parent)])
-    top = parent
-  }
-
+  study = ladder(1000, 1_000_000)
+  empty = Study { ..study, links: [] }.filled_builder()
+  pairs = study.links.map(link => (link.child, link.parent))
   lefts = List.filled_by(50_000, at => 20 * at)
   check_time(
     "whole trees from right to left",
