@@ -23,5 +23,5 @@ run() {
 }
 
 run 1 true true 65
-run 3 "0..500, animals 1 and 2: 20" "500..1000, animals 1 and 2: 110"
-run 4 true 0
+run 2 "0..500, animals 1 and 2: 20" "500..1000, animals 1 and 2: 110"
+run 3 true 0
