@@ -47,8 +47,10 @@ internal fn by_descent(
       walk.blocked == start.blocked,
       walk.visited == passed + [slot]
 
-    // It has come to a new slot, and has found the carriers among those that it passed.
+    // It has come to a new slot.
     invariant forest.is_walk(walk, top, slot), not passed.has(slot)
+
+    // It has found the carriers among those that it passed.
     invariant are_found(ancestry, tree, mutation, carriers, passed)
 
     proof walk_is_in_tree(ancestry, tree, forest, walk, top, slot)
@@ -97,7 +99,6 @@ internal inline fn by_clades(
 
   claim ancestry.are_carriers(result, mutation), clades.is_of(ancestry)
 
-  proof animals_keep_slots(ancestry, tree.index)
   proof clades_have_parents(clades, ancestry, tree)
   carriers = clades.list(top, [], ancestry)
   proof sets_give_carriers(ancestry, tree, mutation, [], carriers)

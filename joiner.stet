@@ -123,9 +123,7 @@ inline fn Joiner.join_rightward(edit self, left: Int, right: Int, pairs: [(Node,
   proved require @has_room_for(left, right, pairs)
   claim @given == old @given + links_of(left, right, pairs)
 
-  for at, (child, parent) in pairs {
-    invariant @given == old @given + links_of(left, right, pairs[..at])
-
+  for (child, parent) in pairs {
     link = Link { child, parent, left, right }
     @open.add(link)
     @given = proof_only(@given + [link])
@@ -136,9 +134,7 @@ fn Joiner.join_leftward(edit self, left: Int, right: Int, pairs: [(Node, Node)])
   proved require @has_room_for(left, right, pairs)
   claim @given == old @given + links_of(left, right, pairs)
 
-  for at, (child, parent) in pairs {
-    invariant @given == old @given + links_of(left, right, pairs[..at])
-
+  for (child, parent) in pairs {
     link = Link { child, parent, left, right }
     @backlog.add(link, proof_only(@open.pile))
     @given = proof_only(@given + [link])
@@ -165,11 +161,5 @@ fn add_each(edit open: OpenPile, links: [Link]) {
 
   claim open.pile.length == old open.pile.length, open.pile.node_count == old open.pile.node_count
 
-  for at, link in links {
-    invariant every fact: Fact {
-      open.gives(fact) == ((old open).gives(fact) or gives(links[..at], fact))
-    }
-
-    open.add(link)
-  }
+  for link in links { open.add(link) }
 }

@@ -175,8 +175,9 @@ fn meeting_of_short_lines(parents: [Slot], a: Slot, b: Slot, ages: ProofOnly<Lis
   var line_a = [nobody; short_line], line_b = [nobody; short_line]
   var one = a, other = b, size_a = 0, size_b = 0
   for start in 0..short_line by 4 {
-    // Each line has gained a slot at every step, until it passed its root.
     invariant is_line(parents, line_a, size_a, a, one), is_line(parents, line_b, size_b, b, other)
+
+    // Each line has gained a slot at every step, until it passed its root.
     invariant size_a <= start, one == nobody or size_a == start
     invariant size_b <= start, other == nobody or size_b == start
 
