@@ -33,7 +33,7 @@ internal inline fn Difference.find(edit self, table: LinkTable, from: Size, to: 
 //
 // A Census goes the other way around, and so only from a tree to its neighbor. It has to know where
 // a subtree is going before it leaves, so that a move climbs only to where its two ways meet.
-internal inline fn Difference.each_change(self, table: LinkTable, visit: fn(Int, Slot, Slot?)) {
+internal inline fn Difference.each_link(self, table: LinkTable, visit: fn(Int, Slot, Slot?)) {
   for at, link in @departing { visit(at, table.slots(link).0, none) }
   for at, link in @arriving {
     (child, parent) = table.slots(link)

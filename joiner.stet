@@ -1,6 +1,6 @@
 // Takes a Builder's links once they've been checked, and joins those of whole trees as they come.
 //
-// `finish` joins links anyway. But whole trees repeat most of their links, so a long series of them
+// Packing joins links anyway. But whole trees repeat most of their links, so a long series of them
 // would take the memory of all those copies until then. A link goes one of three ways:
 // - Until a whole tree has been seen, it's piled as it is, since joining is slow.
 // - While trees go left, it waits in the Backlog, which lengthens links to the left.
@@ -13,17 +13,17 @@ import ./open_pile { OpenPile }
 import ./rules { Fact, gives, say_the_same }
 
 // This many links in a row with one span show that they're being given a whole tree at a time.
-const tree_like_run = 8
+const tree_like_streak = 8
 
 // Some links in a row that have one span.
-data Run { left: Int, right: Int, size: Int }
+data Streak { left: Int, right: Int, size: Int }
 
 internal type Joiner {
   internal readonly open: OpenPile,
   backlog: Backlog = Backlog(),
 
-  // The latest links, and where the last run that was known to be a whole tree starts.
-  run: Run = Run { left: 0, right: 0, size: 0 },
+  // The latest links, and where the last streak that was known to be a whole tree starts.
+  streak: Streak = Streak { left: 0, right: 0, size: 0 },
   tree_left: Int = 0,
 
   // Every link that was added, just as it was given.
@@ -70,8 +70,8 @@ internal inline fn Joiner.add_link(edit self, link: Link) {
   proved require @open.pile.has_room_for(link)
   claim @given == old @given + [link]
 
-  @run.extend(link.left, link.right, 1)
-  is_tree = @run.size >= tree_like_run
+  @streak.extend(link.left, link.right, 1)
+  is_tree = @streak.size >= tree_like_streak
   if not @open.is_tracking() {
     if not is_tree { return @pile_unjoined(link) }
     @open.start_tracking()
@@ -84,15 +84,15 @@ internal inline fn Joiner.add_tree(edit self, left: Int, right: Int, pairs: [(No
   proved require @has_room_for(left, right, pairs)
   claim @given == old @given + links_of(left, right, pairs)
 
-  @run.extend(left, right, pairs.size)
+  @streak.extend(left, right, pairs.size)
   @open.start_tracking()
   @join(left, right, pairs, is_tree: true)
 }
 
 // Starts afresh if the span is another. Spans can come in any order, so it doesn't branch on that.
-inline fn Run.extend(edit self, left: Int, right: Int, link_count: Size) {
+inline fn Streak.extend(edit self, left: Int, right: Int, link_count: Size) {
   is_same_span = (left == @left) & (right == @right)
-  self = Run { left, right, size: link_count + @size * Int(is_same_span) }
+  self = Streak { left, right, size: link_count + @size * Int(is_same_span) }
 }
 
 inline fn Joiner.pile_unjoined(edit self, link: Link) {
@@ -140,7 +140,7 @@ fn Joiner.join_leftward(edit self, left: Int, right: Int, pairs: [(Node, Node)])
     @given = proof_only(@given + [link])
   }
 
-  if @backlog.take_due(@run.size) is some(due) { add_each(edit @open, due) }
+  if @backlog.take_due(@streak.size) is some(due) { add_each(edit @open, due) }
 }
 
 // Returns a pile of all that was added.

@@ -12,7 +12,7 @@ test "whole trees that are given link by link don't pile up" {
     }
   }
 
-  expect piled_count(builder) < 20 + tree_like_run
+  expect piled_count(builder) < 20 + tree_like_streak
   expect builder.finish().link_count() == 20
 }
 

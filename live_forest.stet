@@ -47,7 +47,7 @@ internal fn LiveForest.catch_up(edit self, ancestry: Ancestry, tree: Tree) {
   @difference.find(table, @index, tree.index)
   difference = @difference
   edit forest = @forest
-  difference.each_change(table, (done, child, parent) => {
+  difference.each_link(table, (done, child, parent) => {
     // At first only links that depart have gone, and all those that were passed have. Then a slot
     // can lack a link that it needs only if that link is still to come.
     invariant if done <= difference.departing.size {

@@ -62,7 +62,7 @@ internal fn PrunedTree.move_to(edit self, target: Size) {
   var difference = replace(edit @difference, Difference())
   difference.find(@tenants.table, @tenants.index, target)
   @tenants.move_to(target)
-  difference.each_change(@tenants.table, (_, child, parent) => {
+  difference.each_link(@tenants.table, (_, child, parent) => {
     if parent is some(slot) { @add_link(child, slot) } else { @detach(child) }
   })
 

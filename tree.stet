@@ -111,7 +111,7 @@ internal fn Tree.move_with(edit self, edit forest: Forest, target: Size) {
   @difference.find(table, @index, target)
   (difference, from) = (@difference, @index)
   edit parents = @parents[..]
-  difference.each_change(table, (done, child, parent) => {
+  difference.each_link(table, (done, child, parent) => {
     invariant forest.parents == parents
     invariant if done <= difference.departing.size {
       table.is_unlinking(parents, from, target) and every link in difference.departed(done) {
