@@ -198,4 +198,4 @@ Most tests compare the answers with a plain version that keeps a whole tree for 
 - **Carriers.** carrier_finder.stet says which way of finding them is used when.
 - **Distances.** sweep.stet turns each tree into the next by moving subtrees, and batch.stet sums the changes.
 - **Cuts.** cutter.stet collects what stays, cut.stet gives that to a Builder, and rare.stet applies a minimum.
-- **Checks.** Claims are on the calls themselves, or in proved.stet if they span several. Most of their terms are in rules.stet, and their lemmas are in proofs/. The tests' plain version is plain.tests, and test/ has the checks that need optimized code or a separate program.
+- **Checks.** Claims are on the calls themselves, or in proved.stet if they span several. Most of their terms are in rules.stet, and their lemmas are in proofs/. The tests' plain version is plain.tests, and the scripts in test/ try the package from a separate program and run the large checks in checks/. bench/ only measures.

@@ -1,4 +1,4 @@
-// Makes up a study, or times questions on one. It checks nothing: the tests are in test/.
+// Makes up a study, or times questions on one. The checks of its studies are in checks/.
 
 import ancestry { Ancestry, Builder, Cursor, Mutation, Node, Region }
 import io

@@ -3,5 +3,5 @@
 set -e
 folder=$(mktemp -d)
 trap 'rm -r "$folder"' EXIT
-stet build test/programs/costs.stet -o "$folder/costs"
+stet build checks/costs.stet -o "$folder/costs"
 "$folder/costs"

@@ -3,5 +3,5 @@
 set -e
 folder=$(mktemp -d)
 trap 'rm -r "$folder"' EXIT
-stet build test/programs/answers.stet -o "$folder/answers"
+stet build checks/answers.stet -o "$folder/answers"
 "$folder/answers"

@@ -2,9 +2,9 @@
 
 import ancestry { Ancestry, Builder, Cursor, Link, Mutation, Node, Place, Region }
 import random
-import /bench/genealogy { simulate_pedigree, simulate_study }
-import /bench/questions { cut_narrowly, each_list, walk_down }
-import /bench/study { Study, Tables }
+import ../bench/genealogy { simulate_pedigree, simulate_study }
+import ../bench/questions { cut_narrowly, each_list, walk_down }
+import ../bench/study { Study, Tables }
 import ./verdict { check, check_time }
 
 fn main() {

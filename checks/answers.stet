@@ -1,8 +1,8 @@
 // Checks a sample of the answers on simulated studies against the tables that they were built from.
 
 import ancestry { Ancestry, Cursor, Mutation, Node, Region }
-import /bench/genealogy { simulate_study }
-import /bench/study { Study, Tables }
+import ../bench/genealogy { simulate_study }
+import ../bench/study { Study, Tables }
 import ./verdict { WrongAnswer, check }
 
 // The links that the tables give for one position, as sorted (child, parent) pairs.
